@@ -1,0 +1,3 @@
+# partkeeper
+
+A command that tracks numbered parts through a lens patent draft.

@@ -1,0 +1,173 @@
+// Splits a draft into words, numbers and symbols, each with its place.
+import unicode
+
+pub type Kind =
+  | word      // "lens", "object-side", "L12" or "2nd"
+  | number    // "12", "12a", "12'", "3.5" or "12mm"
+  | symbol    // any other single character
+  | exempt    // a whole `{=…}`, by which the author says that it holds no part numbers
+  | unclosed  // a `{=` that's never closed, and all that follows it
+  | boundary  // a blank line, or either end of the draft
+
+// What separates a token from the one before it. A wide gap has a tab or several spaces.
+pub type Gap = joined | space | wide | new_line
+
+// Both count from 1, and a column counts characters.
+pub data Place { line: Int, column: Int }
+
+pub Place is Ordered
+
+pub data Token { kind: Kind, text: Str, start: Size, gap: Gap, place: Place }
+
+pub fn Token.end(self) -> Int { @start + @text.size }
+
+// Returns the text in lower case, with spaces for hyphens, so that "Beam-splitter" and "beam
+// splitter" are spelled alike.
+pub fn Token.spelling(self) -> Text {
+  if @text.bytes.is_ascii() { return @text.lower_ascii().replace("-", " ") }
+
+  var spelled = ""
+  for c in unicode.name_key(@text).chars {
+    if is_hyphen(c) {
+      spelled.push(' ')
+    } else if not unicode.is_default_ignorable(c) {
+      spelled.push_char(if c == '’' { '\'' } else { c })
+    }
+  }
+
+  spelled
+}
+
+pub fn Token.is_one_of(self, words: Set<Text>) -> Bool {
+  @kind is :word | :symbol and (words.has(@text) or words.has(@spelling()))
+}
+
+pub fn Token.is_capitalized(self) -> Bool {
+  var rest = @text
+  rest.next_char() is some(first) and unicode.is_upper(first)
+}
+
+fn is_hyphen(c: Char) -> Bool { c is '-' | '\u{2010}' | '\u{2011}' }
+
+fn is_word_character(c: Char) -> Bool {
+  if Int(c) < 128 { return c is 'a'..='z' | 'A'..='Z' | '0'..='9' }
+  unicode.is_letter(c) or unicode.category(c) is :nonspacing_mark or c == '\u{ad}'
+}
+
+fn char_at(text: Str, at: Int) -> Char? {
+  var rest = text[at..]
+  rest.next_char()
+}
+
+fn is_letter_at(text: Str, at: Int) -> Bool {
+  char_at(text, at) is some(c) and unicode.is_letter(c)
+}
+
+fn is_digit_at(text: Str, at: Int) -> Bool { text.get(at) is some(byte) and byte.is_digit() }
+
+// Returns where the run of characters that pass `test` ends.
+fn skip(text: Str, from: Int, test: fn(Char) -> Bool) -> Int {
+  var at = from
+  while char_at(text, at) is some(c) and test(c) { at += c.utf8_size() }
+  at
+}
+
+fn word_end(text: Str, start: Int) -> Int {
+  var at = skip(text, start, is_word_character)
+  while char_at(text, at) is some(c)
+      and (is_hyphen(c) or c is '/' | '\'' | '’')
+      and is_letter_at(text, at + c.utf8_size()) {
+    at = skip(text, at + c.utf8_size(), is_word_character)
+  }
+
+  at
+}
+
+// Returns the kind and the end of the token that starts with the digit or decimal point at `start`.
+fn read_number(text: Str, start: Int) -> (Kind, Int) {
+  var digits_end = skip(text, start, c => c.is_digit())
+  while text.get(digits_end) == '.' and is_digit_at(text, digits_end + 1) {
+    digits_end = skip(text, digits_end + 1, c => c.is_digit())
+  }
+
+  letters_end = skip(text, digits_end, is_word_character)
+  if text[digits_end..letters_end] is "st" | "nd" | "rd" | "th" { return (:word, letters_end) }
+
+  // The apostrophe in "lens 12's rim" isn't a prime.
+  primes_end = skip(text, letters_end, c => c is '\'' | '’' | '′' | '\u{2033}')
+  (:number, if is_letter_at(text, primes_end) { letters_end } else { primes_end })
+}
+
+fn read_exempt(text: Str, start: Int) -> (Kind, Int) {
+  var depth = 0
+  for at in start..text.size {
+    if text[at] == '{' { depth += 1 }
+    if text[at] == '}' { depth -= 1 }
+    if depth == 0 { return (:exempt, at + 1) }
+  }
+
+  (:unclosed, text.size)
+}
+
+fn read_token(text: Str, start: Int, first: Char, gap: Gap) -> (Kind, Int) {
+  if first.is_digit() or (first == '.' and gap != :joined and is_digit_at(text, start + 1)) {
+    read_number(text, start)
+  } else if unicode.is_letter(first) {
+    (:word, word_end(text, start))
+  } else if text[start..].starts_with("\{=") {
+    read_exempt(text, start)
+  } else if text[start..].starts_with("--") {
+    (:symbol, skip(text, start, c => c == '-'))
+  } else {
+    (:symbol, start + first.utf8_size())
+  }
+}
+
+// Moves past `text`, in which a line may end with LF, CR LF or CR.
+fn Place.advance(edit self, text: Str) {
+  var follows_return = false
+  for c in text.chars {
+    if c == '\r' or (c == '\n' and not follows_return) {
+      self = Place { line: @line + 1, column: 1 }
+    } else if c is not '\n' | '\u{feff}' {
+      @column += 1
+    }
+
+    follows_return = c == '\r'
+  }
+}
+
+fn is_blank(c: Char) -> Bool {
+  c.is_space() or (Int(c) >= 128 and unicode.is_default_ignorable(c))
+}
+
+fn gap_within_line(blank: Str) -> Gap {
+  spaces = blank.char_list().count(c => c.is_space())
+  if spaces == 0 { :joined } else if spaces == 1 and not blank.has('\t') { :space } else { :wide }
+}
+
+// The first and last tokens are boundaries, so any other kind of token has one on each side.
+pub fn tokenize(text: Str) -> List<Token> {
+  var tokens = List<Token>(), at = 0, place = Place { line: 1, column: 1 }
+  loop {
+    start = skip(text, at, is_blank)
+    line_before = place.line
+    place.advance(text[at..start])
+    first = char_at(text, start)
+    edge = Token { kind: :boundary, text: "", start, gap: :new_line, place }
+    is_paragraph_start = tokens.is_empty() or place.line > line_before + 1
+    if is_paragraph_start or first is none { tokens.push(edge) }
+
+    some(c) = first else return tokens
+    gap: Gap = if is_paragraph_start or place.line > line_before {
+      :new_line
+    } else {
+      gap_within_line(text[at..start])
+    }
+
+    (kind, end) = read_token(text, start, c, gap)
+    tokens.push(Token { kind, text: text[start..end], start, gap, place })
+    place.advance(text[start..end])
+    at = end
+  }
+}
