@@ -1,0 +1,121 @@
+// Reads numbers that are written together, such as "12, 14 and 18-22", without deciding what they
+// stand for.
+import ./tokens { Token }
+
+// What a part is called in the drawings. "12a" has the number 12 and the suffix "a".
+pub data Label { number: Size, suffix: Text = "" }
+
+pub Label is Ordered
+
+pub Label is Shown {
+  fn text(self) -> Text { "{@number}{@suffix}" }
+}
+
+// Returns none for a number that can't be a label, such as 3.5 or the paragraph number 0012.
+fn read_label(text: Str) -> Label? {
+  digits_end = text.skip(0, ascii_set("0123456789."))
+  if text.starts_with("0") { return none }
+
+  number = try text[..digits_end].parse_digits(10)
+  Label { number: try Size.of(number), suffix: text[digits_end..] }
+}
+
+// What joins a number to the one before it. A tight link makes one quantity of "12-14 mm", where a
+// loose one leaves room for "moves the lens 12 to 14 mm".
+pub table Link | is_tight: Bool | is_range: Bool {
+  start        | false          | false
+  comma        | false          | false  // 12, 14
+  conjunction  | false          | false  // 12 and 14
+  by           | false          | false  // 12 by 14
+  to           | false          | true   // 12 to 14, or 12 - 14
+  dash         | true           | true   // 12-14
+  bare_comma   | true           | false  // 12,14
+  slash        | true           | false  // 12/14
+  arithmetic   | true           | false  // 12 × 14, 12 ± 1 or 12:14
+}
+
+// `at` is the position of the number's token.
+pub data Numeral { at: Size, label: Label?, link: Link }
+
+// `first` is the position of the run's first token, and `after` that of the token that follows it.
+pub data Run { numerals: List<Numeral>, first: Size, after: Size }
+
+pub const dashes =
+  Set.of<Text>(["-", "--", "\u{2010}", "\u{2011}", "\u{2012}", "–", "−", "~", "〜"])
+
+const conjunctions = Set.of<Text>(["and", "or", "and/or", "nor", "&"])
+const range_words = Set.of<Text>(["to", "through", "thru"])
+const operators = Set.of<Text>(["x", "×", "±"])
+
+pub fn is_conjunction(token: Token) -> Bool { token.is_one_of(conjunctions) }
+
+pub fn is_range_word(token: Token) -> Bool { token.is_one_of(range_words) }
+
+// Returns the link that starts at `at`, and the position after it.
+fn read_link(tokens: [Token], at: Size) -> (Link, Size)? {
+  token = tokens[at]
+  if token.kind == :boundary { return none }
+
+  next = tokens[at + 1]
+  is_joined = token.gap == :joined and next.gap == :joined
+  if token.text == "," and is_conjunction(next) { return (:conjunction, at + 2) }
+
+  link: Link = if token.text == "," {
+    if is_joined { :bare_comma } else { :comma }
+  } else if token.is_one_of(dashes) and token.gap != :new_line {  // There it would be a bullet.
+    if is_joined { :dash } else { :to }
+  } else if is_range_word(token) {
+    :to
+  } else if is_conjunction(token) {
+    :conjunction
+  } else if token.text == "by" {
+    :by
+  } else if token.text == "/" {
+    :slash
+  } else if token.is_one_of(operators) or (token.text == ":" and is_joined) {
+    :arithmetic
+  } else {
+    return none
+  }
+
+  (link, at + 1)
+}
+
+fn is_joined_letter(token: Token) -> Bool {
+  token.kind == :word and token.text.size == 1 and token.gap == :joined
+}
+
+// Returns the position after the number at `at`, and after the letters of "12(a)" or "12a-c".
+pub fn after_number(tokens: [Token], at: Size) -> Size {
+  next = tokens[at + 1]
+  if next.gap != :joined or not is_joined_letter(tokens[at + 2]) { return at + 1 }
+  if next.text == "(" and tokens[at + 3].text == ")" { return at + 4 }
+
+  ends_with_letter = tokens[at].text.bytes.last() is some(last) and last.is_letter()
+  if next.is_one_of(dashes) and ends_with_letter { at + 3 } else { at + 1 }
+}
+
+// Returns the link that starts at `at` and the position of the number that it leads to, if there is
+// one. Each number may have its own parentheses, as in "(12) and (14)".
+fn read_continuation(tokens: [Token], at: Size) -> (Link, Size)? {
+  is_enclosed = tokens[at].text == ")"
+  (link, after_link) = try read_link(tokens, if is_enclosed { at + 1 } else { at })
+  if is_enclosed and tokens[after_link].text != "(" { return none }
+
+  number_at = if is_enclosed { after_link + 1 } else { after_link }
+  if tokens[number_at].kind == :number { (link, number_at) } else { none }
+}
+
+pub fn read_run(tokens: [Token], first: Size) -> Run {
+  require tokens[first].kind == :number
+
+  var numerals = List<Numeral>(), link = Link.start, at = first
+  loop {
+    numerals.push(Numeral { at, label: read_label(tokens[at].text), link })
+    after = after_number(tokens, at)
+    (next_link, next_at) = read_continuation(tokens, after)
+      else return Run { numerals, first, after }
+    link = next_link
+    at = next_at
+  }
+}
