@@ -23,11 +23,11 @@ pub fn Token.end(self) -> Int { @start + @text.size }
 
 // Returns the text in lower case, with spaces for hyphens, so that "Beam-splitter" and "beam
 // splitter" are spelled alike.
-pub fn Token.spelling(self) -> Text {
-  if @text.bytes.is_ascii() { return @text.lower_ascii().replace("-", " ") }
+pub fn spelling_of(text: Str) -> Text {
+  if text.bytes.is_ascii() { return text.lower_ascii().replace("-", " ") }
 
   var spelled = ""
-  for c in unicode.name_key(@text).chars {
+  for c in unicode.name_key(text).chars {
     if is_hyphen(c) {
       spelled.push(' ')
     } else if not unicode.is_default_ignorable(c) {
@@ -37,6 +37,8 @@ pub fn Token.spelling(self) -> Text {
 
   spelled
 }
+
+pub fn Token.spelling(self) -> Text { spelling_of(@text) }
 
 pub fn Token.is_one_of(self, words: Set<Text>) -> Bool {
   @kind is :word | :symbol and (words.has(@text) or words.has(@spelling()))

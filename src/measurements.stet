@@ -1,0 +1,144 @@
+// Recognizes measurements and other quantities.
+import ./english { word_set }
+import ./runs { Label, Run }
+import ./tokens { Token, spelling_of }
+
+// A possible unit has another reading too: "12D" may be 12 diopters or a suffix, and "pixels" may
+// belong to the sensor 12.
+pub type Unit = certain | possible
+
+const certain_units = word_set("""
+  % ‰ ° º ℃ ℉ å λ π ω mm cm nm pm km um μm micron micrometer micrometre millimeter millimetre
+  centimeter centimetre nanometer nanometre meter metre kilometer kilometre angstrom inch foot ft
+  mil deg degree rad radian mrad milliradian μrad arcmin arcminute arcsec arcsecond sr percent wt
+  mol vol ppm ppb diopter dioptre dpt lp cy dpi ppi px mp megapixel fps hz khz mhz ghz thz rpm ms μs
+  ns ps fs sec min minute hr hour mw kw μw mj μj mv kv ev ma μa db dbm lux lx lm lumen cd nit kelvin
+  kg mg gram pa kpa mpa gpa psi mn ml
+  """)
+
+const possible_units = word_set("""
+  times pixels seconds cycles waves wavelengths fringes lines pairs bits frames stops layers fold
+  units points per
+  """)
+
+// These are units after a space, but may be a suffix when they're joined to the number.
+const letter_units = word_set("m s g x X D K V W")
+const other_letter_units = word_set("h C F N J")
+
+const dimensions = word_set("thick long wide deep high tall away apart")
+
+fn is_certain_unit(spelled: Str) -> Bool {
+  // Only the start of "lp/mm", "mm-thick" or "mm2" matters.
+  unit = spelled.cut_in(ascii_set(" /23")).0
+  certain_units.has(unit) or (unit.size > 3 and certain_units.has(english.singular(unit)))
+}
+
+pub fn has_unit_as_suffix(label: Label) -> Bool { is_certain_unit(spelling_of(label.suffix)) }
+
+// Returns true for a suffix that has no other reading, as in "12a".
+pub fn has_plain_suffix(label: Label) -> Bool {
+  label.suffix.size == 0
+    or (label.suffix.size == 1
+      and label.suffix[0].is_letter()
+      and not letter_units.has(label.suffix))
+}
+
+// Returns the kind of unit that starts at `at`, just after a number.
+pub fn unit_at(tokens: [Token], at: Size) -> Unit? {
+  token = tokens[at]
+  if token.kind is not :word | :symbol { return none }
+
+  next = tokens[at + 1]
+  if token.text == "-" and token.gap == :joined and next.kind == :word and next.gap == :joined {
+    return unit_at(tokens, at + 1) else :possible  // "12-mm" or "12-element"
+  }
+
+  letter = token.text.cut('/').0
+  is_letter_unit = letter_units.has(letter) or other_letter_units.has(letter)
+  is_inches = token.text == "in"
+    and (next.is_one_of(dimensions)
+      or (next.text == "."
+        and tokens[at + 2].kind == :word
+        and not tokens[at + 2].is_capitalized()))
+  if is_letter_unit or is_inches or is_certain_unit(token.spelling()) {
+    :certain
+  } else if token.is_one_of(possible_units)
+      or (token.text is "\"" | "”" | "×" and token.gap == :joined) {
+    :possible
+  } else {
+    none
+  }
+}
+
+const signs_before = word_set(`= < > ≤ ≥ ≦ ≧ ≈ ≠ ± × + − ^ / · √ ~ $ € £ ¥`)
+const signs_after = word_set("= < > ≤ ≥ ≦ ≧ ≈ ≠ × + − ^ ·")
+
+// Words that only a quantity follows.
+const quantity_words = word_set("""
+  approximately roughly nearly almost exactly substantially least most equal equals exceed exceeds
+  exceeding
+  """)
+
+// Quantities that have no unit.
+const pure_numbers = word_set("""
+  number ratio index magnification factor value power order total range coefficient constant
+  contrast count fno na
+  """)
+
+// Words that can stand between such a quantity and its value, as in "a ratio of about 12".
+const linking_words = word_set("of about around from between above below over under than up to")
+
+const comparatives = word_set("more less fewer greater")
+const copulas = word_set("is are was were be")
+
+const counting_words = word_set("""
+  has have having had comprise comprises comprising include includes including contain contains
+  containing use uses using with of in into all the these those are only about than to
+  """)
+
+fn follows_pure_number(tokens: [Token], first: Size) -> Bool {
+  var at = first - 1
+  while tokens[at].is_one_of(linking_words) { at -= 1 }
+
+  spelled = tokens[at].spelling()
+  noun = spelled.cut_last(' ').1 else spelled  // The end of "f-number"
+  pure_numbers.has(english.singular(noun))
+    or tokens[at].is_one_of(comparatives)
+    or (tokens[at].is_one_of(copulas) and (at == first - 1 or tokens[first - 1].text == "about"))
+}
+
+fn follows_sign(tokens: [Token], first: Size) -> Bool {
+  before = tokens[first - 1]
+  if before.kind != :symbol { return false }
+  if before.is_one_of(signs_before) { return true }
+  if tokens[first].gap != :joined { return false }
+
+  is_minus =
+    before.is_one_of(runs.dashes) and (before.gap != :joined or tokens[first - 2].text == "(")
+  is_subscript = before.gap == :joined and before.text == "_"
+  is_minus or is_subscript or (before.text == "\{" and tokens[first - 2].text is "^" | "_")
+}
+
+// Returns true if a run that has no unit and no part's name is a quantity all the same, as in
+// "n = 12", "an Abbe number of 20 to 40", "16:9" or "has 12 blades".
+pub fn is_quantity(tokens: [Token], run: Run) -> Bool {
+  before = tokens[run.first - 1]
+  follows_sign(tokens, run.first)
+    or tokens[run.after].is_one_of(signs_after)
+    or before.is_one_of(quantity_words)
+    or follows_pure_number(tokens, run.first)
+    or (before.is_one_of(counting_words) and english.reads_as_counted(tokens, run.after))
+    or run.numerals.any(numeral => numeral.link is :slash | :arithmetic)
+}
+
+// Returns true if a line is a row of a table of data, such as "12  35.2  4.1  N-BK7": it has
+// several numbers, a decimal among them, and nothing that belongs in a sentence.
+pub fn is_data_row(line: [Token]) -> Bool {
+  line.count(token => token.kind == :number) >= 2
+    and line.any(token => token.kind == :number and token.text.has('.'))
+    and line.all(token => match token.kind {
+      :word => english.is_content_word(token) and not is_certain_unit(token.spelling())
+      :symbol => token.text is not "." | "," | ";" | "="
+      else => true
+    })
+}
