@@ -1,0 +1,94 @@
+// Recognizes the numbers of figures, claims, tables and the like, and dates.
+import ./english { word_set }
+import ./runs { Run }
+import ./tokens { Token }
+
+// A possible citation starts with a word that can name a part too, as in "Table 2" and "the rotary
+// table 30".
+pub type Citation = certain | possible
+
+const certain_words = word_set("""
+  figure fig drawing claim example embodiment aspect clause paragraph page equation eq expression
+  formula inequality condition chapter appendix document literature patent ptl npl iso
+  """)
+
+const possible_words = word_set("table step section line column row sheet chart graph")
+
+// These may have a period after them.
+const abbreviations = word_set("""
+  fig figs eq eqs eqn eqns no nos pat para paras col cols p pp sec ex vol math jan feb mar apr jun
+  jul aug sep sept oct nov dec
+  """)
+
+const months = word_set("""
+  January February March April May June July August September October November December
+  """)
+
+// Returns the kind of citation that `noun` starts. It's singular and in lower case.
+pub fn started_by(noun: Str) -> Citation? {
+  if certain_words.has(noun) {
+    :certain
+  } else if possible_words.has(noun) {
+    :possible
+  } else {
+    none
+  }
+}
+
+// Returns the position of the token that introduces a run, which may be outside a parenthesis.
+pub fn lead_of(tokens: [Token], run: Run) -> Size {
+  if tokens[run.first - 1].text == "(" { run.first - 2 } else { run.first - 1 }
+}
+
+// Returns the kind of citation that the run is, and the position of the word that says so.
+pub fn citation_of(tokens: [Token], run: Run) -> (Citation, Size)? {
+  lead = lead_of(tokens, run)
+  if tokens[lead].text == "." {
+    return if tokens[lead - 1].is_one_of(abbreviations) { (:certain, lead - 1) } else { none }
+  }
+
+  if tokens[lead].text is "§" | "¶" or months.has(tokens[lead].text) { return (:certain, lead) }
+  if tokens[lead].kind != :word { return none }
+
+  (try started_by(english.singular(tokens[lead].spelling())), lead)
+}
+
+// Returns how many of the run's numbers the citation's word surely covers. The 12 is left out of
+// "In FIG. 3, 12 denotes" and "In FIGS. 3 and 4, 12 denotes".
+pub fn cited_count(run: Run, word: Token) -> Size {
+  var is_complete = not word.spelling().ends_with("s")
+  for index, numeral in run.numerals {
+    if is_complete and numeral.link == :comma { return index }
+    if numeral.link == :conjunction { is_complete = true }
+  }
+
+  run.numerals.size
+}
+
+// Returns true if the token at `at` starts a line that doesn't just carry on a wrapped sentence.
+pub fn starts_item(tokens: [Token], at: Size) -> Bool {
+  before = tokens[at - 1]
+  tokens[at].gap == :new_line and (before.kind != :word or before.is_capitalized())
+}
+
+// Returns true for the number of a claim or a list's item ("12. A lens"), a note ("[12]") or a day
+// ("12 March").
+pub fn is_ordinal(tokens: [Token], run: Run) -> Bool {
+  before = tokens[run.first - 1]
+  after = tokens[run.after]
+  if (before.text == "[" and after.text == "]") or months.has(after.text) { return true }
+  if run.numerals.size > 1 or after.text is not "." | ")" { return false }
+
+  starts_item(tokens, if before.text == "(" { run.first - 1 } else { run.first })
+}
+
+const relations = word_set("= < > ≤ ≥ ≦ ≧ ≈")
+
+pub fn has_formula(line: [Token]) -> Bool { line.any(token => token.is_one_of(relations)) }
+
+// Returns true if the run is in parentheses at the end of its line, as a formula's number is.
+pub fn closes_line(tokens: [Token], run: Run) -> Bool {
+  tokens[run.first - 1].text == "("
+    and tokens[run.after].text == ")"
+    and tokens[run.after + 1].gap == :new_line
+}
