@@ -1,0 +1,86 @@
+// Reads the marks with which an author introduces parts, such as `{front element 12}`.
+import ./citations
+import ./english
+import ./measurements
+import ./runs { Label, Run }
+import ./tokens { Place, Token }
+
+pub table Flaw | advice: Str {
+  malformed    | `a mark holds a name and then a number, as in {front element 12}`
+  not_a_label  | "a part's number is a whole number with no unit or leading zero, such as 12 or 12a"
+  citation     | "figures, claims and the like can't be marked as parts"
+  range        | `a mark lists each of its numbers, as in {spacers 20, 22 and 24}`
+  unclosed     | `this {= has no closing }`
+}
+
+// `key` is the name's spelling, with its last word made singular.
+pub data Part { label: Label, name: Text, key: Text, place: Place }
+
+// There's one part for each of the run's numbers. `after` is the position after the closing brace.
+pub data Mark { parts: List<Part>, run: Run, after: Size }
+
+pub data BadMark { flaw: Flaw, after: Size }
+
+// Returns true if the brace at `at` opens a mark, or an attempt at one. Other braces belong to
+// formulas, as in `r^{12}`, `\frac{cr}{2}` or `{1 + k}`.
+pub fn opens_mark(tokens: [Token], at: Size) -> Bool {
+  if tokens[at].text != "\{" { return false }
+
+  before = tokens[at - 1]
+  is_attached = before.kind is :word | :number or before.text is "^" | "_" | "}" | "\\"
+  if is_attached and tokens[at].gap == :joined { return false }
+
+  name = tokens[at + 1..after_words(tokens, at + 1)]
+  next = tokens[at + 1 + name.size]
+  has_number = next.kind == :number or (next.text == "(" and next.gap != :joined)
+  longest = name.map(word => word.text.char_count()).max() else 0
+  (has_number and longest >= 2) or (next.text == "}" and longest >= 4)
+}
+
+fn after_words(tokens: [Token], from: Size) -> Size {
+  var at = from
+  while tokens[at].kind == :word { at += 1 }
+  at
+}
+
+pub fn key_of(words: [Token]) -> Text {
+  english.singular_phrase(words.map(word => word.spelling()).join(" "))
+}
+
+pub fn text_of(words: [Token]) -> Text { words.map(word => word.text).join(" ") }
+
+// Reads the mark that opens at `open`.
+pub fn read_mark(tokens: [Token], open: Size) -> Mark {
+  name_start = if tokens[open + 1].is_one_of(english.determiners) { open + 2 } else { open + 1 }
+  name_end = after_words(tokens, name_start)
+  is_enclosed = tokens[name_end].text == "("
+  first = if is_enclosed { name_end + 1 } else { name_end }
+  if name_start == name_end or tokens[first].kind != :number {
+    fail BadMark { flaw: :malformed, after: first }
+  }
+
+  run = runs.read_run(tokens, first)
+  close = if is_enclosed and tokens[run.after].text == ")" { run.after + 1 } else { run.after }
+  if tokens[close].text != "}" { fail BadMark { flaw: :malformed, after: close } }
+
+  after = close + 1
+  words = tokens[name_start..name_end]
+  if citations.started_by(key_of(words[words.size - 1..])) == :certain {
+    fail BadMark { flaw: :citation, after }
+  }
+
+  key = key_of(words)
+  name = if run.numerals.size > 1 { key } else { text_of(words) }
+  var parts = List<Part>()
+  for numeral in run.numerals {
+    if numeral.link is not :start | :comma | :bare_comma | :conjunction {
+      fail BadMark { flaw: :range, after }
+    }
+
+    label = numeral.label else fail BadMark { flaw: :not_a_label, after }
+    if measurements.has_unit_as_suffix(label) { fail BadMark { flaw: :not_a_label, after } }
+    parts.push(Part { label, name, key, place: tokens[numeral.at].place })
+  }
+
+  Mark { parts, run, after }
+}
