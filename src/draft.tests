@@ -1,0 +1,26 @@
+fn problems_in(text: Str) -> List<Text> { read(text).problems.map(problem => problem.message("d")) }
+
+test "a number that's marked with two names is reported with both places" {
+  expect problems_in("A \{lens 12}.\nA \{mirror 12}.")
+    == [`d:2:11: 12 is "mirror" here, but "lens" at d:1:9`]
+}
+
+test "a name that's marked with two numbers is reported with both places" {
+  expect problems_in(`{stop 14} {Stop 16}`) == [`d:1:17: "stop" is 16 here, but 14 at d:1:7`]
+}
+
+test "marks that agree" {
+  text = each(
+    `{front element 12} {front element 12} {element 12}`,
+    `{spacers 20 and 22} {spacer 22}`,
+    `{front surface 12a} {front surface 14a}`,
+  )
+  expect problems_in(text) == []
+}
+
+test "a mark that's wrong is reported" {
+  expect problems_in(`A {lens} 12 {=3`) == [
+    `d:1:3: a mark holds a name and then a number, as in {front element 12}`,
+    `d:1:13: this {= has no closing }`,
+  ]
+}

@@ -1,0 +1,27 @@
+// What the author has to settle, and how it's worded.
+import ./marks { Flaw, Part }
+import ./runs { Label }
+import ./tokens { Place }
+
+pub type Trouble =
+  | bad_mark(Flaw)
+  | two_names(label: Label, name: Text, marked: Part)
+  | two_numbers(label: Label, marked: Part)
+
+pub data Problem { place: Place, trouble: Trouble }
+
+fn locate(file: Str, place: Place) -> Text { "{file}:{place.line}:{place.column}" }
+
+pub fn Problem.message(self, file: Str) -> Text {
+  explanation: Text = match @trouble {
+    :bad_mark(flaw) => flaw.advice
+    :two_names(label, name, marked) => {
+      subject = if marked.label == label { "" } else { "{marked.label} is " }
+      "{label} is \"{name}\" here, but {subject}\"{marked.name}\" at {locate(file, marked.place)}"
+    }
+    :two_numbers(label, marked) =>
+      "\"{marked.name}\" is {label} here, but {marked.label} at {locate(file, marked.place)}"
+  }
+
+  "{locate(file, @place)}: {explanation}"
+}
