@@ -1,6 +1,6 @@
 // The parts that a draft's marks introduce.
 import ./marks { Mark, Part }
-import ./problems { Problem }
+import ./problems { Problem, Trouble }
 import ./runs { Label }
 
 pub type Catalog {
@@ -10,12 +10,18 @@ pub type Catalog {
   // The first part that has each name, leaving out parts with suffixes, since many a lens may have
   // a "front surface".
   by_key: Map<Text, Part> = Map(),
+
+  // The parts that have each number, such as 12, 12a and 12b.
+  families: Map<Size, List<Part>> = Map(),
+
+  // Every name, and every way to shorten one by leaving out its first words.
+  endings: Set<Text> = Set(),
 }
 
 pub fn Catalog.new() -> Catalog { Catalog {} }
 
 // Returns true if the words of `ending` are the last ones of `phrase`, or all of them.
-pub fn is_ending(ending: Str, phrase: Str) -> Bool {
+fn is_ending(ending: Str, phrase: Str) -> Bool {
   phrase.strip_suffix(ending) is some(start) and (start.is_empty() or start.ends_with(" "))
 }
 
@@ -24,6 +30,7 @@ pub fn Catalog.learn(edit self, mark: Mark) -> List<Problem> {
   var found = List<Problem>()
   namesake = copy @by_key.get(mark.parts[0].key)  // Parts that share a mark may share its name.
   for part in mark.parts {
+    @add_endings(part.key)
     if @parts.get(part.label) is some(marked) {
       if not is_ending(part.key, marked.key) {
         found.push(Problem {
@@ -36,6 +43,7 @@ pub fn Catalog.learn(edit self, mark: Mark) -> List<Problem> {
     }
 
     @parts[part.label] = part
+    @families.get_or_insert(part.label.number, []).push(part)
     if not part.label.suffix.is_empty() { continue }
 
     if namesake is some(marked) {
@@ -46,4 +54,50 @@ pub fn Catalog.learn(edit self, mark: Mark) -> List<Problem> {
   }
 
   found
+}
+
+fn Catalog.add_endings(edit self, key: Str) {
+  @endings.add(key)
+  for at, byte in key.bytes {
+    if byte == ' ' { @endings.add(key[at + 1..]) }
+  }
+}
+
+pub fn Catalog.knows_ending(self, key: Str) -> Bool { @endings.has(key) }
+
+// Returns the part with this label, or else the first one that has its number.
+pub fn Catalog.nearest(self, label: Label) -> read Part? {
+  @parts.get(label) else @families.get(label.number)?.first()
+}
+
+// What a mention calls a part. In "the rear element", if no mark says "rear element", the key is
+// "element" and the qualifier is "rear". A mention like "reference numeral 12" has an empty key.
+pub data Name { text: Text, key: Text, qualifier: Text? = none }
+
+// A name fits a part if it's the part's whole name, whatever comes before it, or is a shortened
+// name that adds nothing.
+fn Name.fits(self, part: Part) -> Bool {
+  if @key.is_empty() or @key == part.key { return true }
+  if not is_ending(@key, part.key) { return false }
+
+  some(qualifier) = @qualifier else return true
+  " {part.key} ".contains(" {qualifier} ")
+}
+
+// Returns what's wrong with using this name and this label together. A label that isn't marked may
+// go by a relative's name, as in "lenses 12a and 12b" after `{lens 12}`.
+pub fn Catalog.disagreement(self, name: Name, label: Label) -> Trouble? {
+  if @parts.get(label) is some(marked) {
+    return if name.fits(marked) { none } else { :two_names(label, name.text, marked) }
+  }
+
+  if @families.get(label.number) is some(family) and family.any(part => name.fits(part)) {
+    return none
+  }
+
+  if name.qualifier is none and @by_key.get(name.key) is some(marked) {
+    return :two_numbers(label, marked)
+  }
+
+  :unmarked(label, name.text)
 }

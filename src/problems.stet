@@ -7,6 +7,7 @@ pub type Trouble =
   | bad_mark(Flaw)
   | two_names(label: Label, name: Text, marked: Part)
   | two_numbers(label: Label, marked: Part)
+  | unmarked(label: Label, name: Text)
 
 pub data Problem { place: Place, trouble: Trouble }
 
@@ -15,10 +16,10 @@ fn locate(file: Str, place: Place) -> Text { "{file}:{place.line}:{place.column}
 pub fn Problem.message(self, file: Str) -> Text {
   explanation: Text = match @trouble {
     :bad_mark(flaw) => flaw.advice
-    :two_names(label, name, marked) => {
-      subject = if marked.label == label { "" } else { "{marked.label} is " }
-      "{label} is \"{name}\" here, but {subject}\"{marked.name}\" at {locate(file, marked.place)}"
-    }
+    :two_names(label, name, marked) =>
+      "{label} is \"{name}\" here, but \"{marked.name}\" at {locate(file, marked.place)}"
+    :unmarked(label, name) =>
+      "{label} is never marked; write \{{name} {label}} if it's a part, or \{={label}} if it isn't"
     :two_numbers(label, marked) =>
       "\"{marked.name}\" is {label} here, but {marked.label} at {locate(file, marked.place)}"
   }

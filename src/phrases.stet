@@ -1,0 +1,76 @@
+// Finds the name that stands before a number.
+import ./catalog { Catalog, Name }
+import ./english { determiners, distinguishing_words, is_content_word, looks_plural, word_set }
+import ./marks { key_of, text_of }
+import ./tokens { Token }
+
+// `start` and `last` are the positions of the words that the name's key and qualifier come from. A
+// phrase is familiar if its noun is one that a mark uses, or one that suits any part.
+pub data Phrase {
+  name: Name,
+  start: Size,
+  last: Size,
+  is_familiar: Bool,
+  is_plural: Bool,
+  is_determined: Bool,  // It starts with a word such as "the".
+}
+
+const generic_nouns = word_set("part parts component components numeral numerals")
+const generic_modifiers = word_set("reference part")
+const words_for_label = word_set("number numbers sign signs character characters")
+
+fn is_generic(tokens: [Token], last: Size) -> Bool {
+  generic_nouns.has(tokens[last].text)
+    or (tokens[last].is_one_of(words_for_label) and tokens[last - 1].is_one_of(generic_modifiers))
+}
+
+// Returns where the longest marked name, or ending of one, that ends at `last` starts.
+fn familiar_start(tokens: [Token], last: Size, catalog: Catalog) -> Size? {
+  var start = last + 1
+  while tokens[start - 1].kind == :word and catalog.knows_ending(key_of(tokens[start - 1..=last])) {
+    start -= 1
+  }
+
+  if start <= last { start } else { none }
+}
+
+// Returns true if the word at `at` is part of the name after it, as in "the movable element 12",
+// and not a verb, as in "rays strike element 12". Several parts may be described in any way, as in
+// "the cemented elements 12 and 16".
+fn is_qualifier(tokens: [Token], at: Size, is_plural: Bool) -> Bool {
+  tokens[at].is_one_of(distinguishing_words)
+    or (not is_plural
+      and is_content_word(tokens[at])
+      and not looks_plural(tokens[at])
+      and tokens[at - 1].is_one_of(determiners))
+}
+
+// Returns the name that ends with the token at `last`, if that can be a noun.
+pub fn phrase_ending_at(tokens: [Token], last: Size, catalog: Catalog) -> Phrase? {
+  if tokens[last].kind != :word { return none }
+
+  is_plural = looks_plural(tokens[last])
+  familiar = familiar_start(tokens, last, catalog)
+  var start = familiar else last
+  var key = key_of(tokens[start..=last]), qualifier: Text? = none
+  if familiar is not none {
+    if is_qualifier(tokens, start - 1, is_plural) {
+      start -= 1
+      qualifier = tokens[start].spelling()
+    }
+  } else if is_generic(tokens, last) {
+    key = ""
+  } else if not is_content_word(tokens[last]) or tokens[last].is_one_of(distinguishing_words) {
+    return none
+  }
+
+  determined_start = english.determined_phrase_start(tokens, start)
+  Phrase {
+    name: Name { text: text_of(tokens[(determined_start else start)..=last]), key, qualifier },
+    start,
+    last,
+    is_familiar: familiar is not none or key.is_empty(),
+    is_plural,
+    is_determined: determined_start is not none,
+  }
+}
