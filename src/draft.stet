@@ -1,15 +1,24 @@
-// Reads a whole draft.
+// Reads a whole draft: first its marks, and then every other number in the light of them.
 import ./catalog { Catalog }
-import ./marks
+import ./marks { Mark }
+import ./mentions { Reader, Site }
 import ./problems { Problem }
-import ./tokens { tokenize }
+import ./runs { Run }
+import ./tokens { Token, tokenize }
 
-// The problems are in the order of their places.
-pub data Draft { catalog: Catalog, problems: List<Problem> }
+// The lists are in the order of the text. The strays are the numbers that nothing explains.
+pub data Draft {
+  catalog: Catalog,
+  references: List<Site>,
+  strays: List<Site>,
+  problems: List<Problem>,
+}
 
-pub fn read(text: Str) -> Draft {
-  all = tokenize(text)
-  var catalog = Catalog.new(), problems = List<Problem>(), at: Size = 0
+type Passage = mark(Mark) | run(Run)
+
+// Returns the marks and the runs of numbers outside them, and adds any bad marks to `problems`.
+fn find_passages(all: [Token], edit problems: List<Problem>) -> List<Passage> {
+  var passages = List<Passage>(), at: Size = 0
   while at < all.size {
     place = all[at].place
     if all[at].kind == :unclosed {
@@ -23,12 +32,44 @@ pub fn read(text: Str) -> Draft {
         continue
       }
 
-      problems.append(catalog.learn(mark))
       at = mark.after
+      passages.push(:mark(mark))
+    } else if all[at].kind == :number {
+      run = runs.read_run(all, at)
+      at = run.after
+      passages.push(:run(run))
     } else {
       at += 1
     }
   }
 
-  Draft { catalog, problems }
+  passages
+}
+
+pub fn read(text: Str) -> Draft {
+  all = tokenize(text)
+  var catalog = Catalog.new(), problems = List<Problem>()
+  passages = find_passages(all, edit problems)
+  for passage in passages {
+    if passage is :mark(mark) { problems.append(catalog.learn(mark)) }
+  }
+
+  var reader = Reader.new(all, catalog)
+  for passage in passages {
+    match passage {
+      :mark(mark) => reader.add_mark(mark)
+      :run(run) => reader.add_run(run)
+    }
+  }
+
+  found = reader.findings
+  problems.extend(found.problems)
+  for stray in found.strays {
+    if catalog.nearest(stray.label) is some(part) {
+      problems.push(Problem { place: stray.place, trouble: :unclear(stray.label, part) })
+    }
+  }
+
+  problems.sort_by(problem => problem.place)
+  Draft { references: found.references, strays: found.strays, catalog, problems }
 }

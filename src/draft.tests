@@ -24,3 +24,20 @@ test "a mark that's wrong is reported" {
     `d:1:13: this {= has no closing }`,
   ]
 }
+
+test "a later mention with another name is reported with both places" {
+  name = each("rear element", "fold mirror")
+  expect problems_in("\{front element 12} \{rear element 16}\nThe {name}\n12 tilts.")
+    == ["d:3:1: 12 is \"{name}\" here, but \"front element\" at d:1:16"]
+}
+
+test "a later mention with another number is reported with both places" {
+  expect problems_in(`{stop 14} The stop 18.`) == [`d:1:20: "stop" is 18 here, but 14 at d:1:7`]
+}
+
+test "an unmarked or unclear number is reported with the ways to settle it" {
+  expect problems_in(`{stop 14} The fold mirror 22 is behind 14.`) == [
+    `d:1:27: 22 is never marked; write {fold mirror 22} if it's a part, or {=22} if it isn't`,
+    `d:1:40: 14 may be "stop" at d:1:7; write {stop 14} if it is, or {=14} if it isn't`,
+  ]
+}

@@ -1,0 +1,181 @@
+// Decides what each number outside a mark stands for. A number only counts as a part's if a name
+// that agrees with the marks says so. One that nothing explains is a stray, and is never guessed
+// at.
+import ./catalog { Catalog, Name }
+import ./citations
+import ./english
+import ./marks { Mark }
+import ./measurements { Unit }
+import ./phrases { Phrase }
+import ./problems { Problem, Trouble }
+import ./runs { Label, Numeral, Run }
+import ./tokens { Place, Token }
+
+// A label where it's written. `start` and `end` count bytes.
+pub data Site { label: Label, start: Size, end: Size, place: Place }
+
+pub data Findings {
+  references: List<Site> = [],
+  strays: List<Site> = [],
+  problems: List<Problem> = [],
+}
+
+pub type Reader { tokens: [Token], catalog: read Catalog, pub readonly findings: Findings }
+
+pub fn Reader.new(tokens: [Token], catalog: Catalog) -> Reader {
+  Reader { tokens, catalog, findings: Findings {} }
+}
+
+// Returns none for a number that can't be a label.
+fn Reader.site(self, numeral: Numeral) -> Site? {
+  token = @tokens[numeral.at]
+  Site { label: try numeral.label, start: token.start, end: token.end(), place: token.place }
+}
+
+fn Reader.add_strays(edit self, numerals: [Numeral]) {
+  for numeral in numerals {
+    if @site(numeral) is some(site) { @findings.strays.push(site) }
+  }
+}
+
+fn Reader.report(edit self, site: Site, trouble: Trouble) {
+  @findings.problems.push(Problem { place: site.place, trouble })
+}
+
+pub fn Reader.add_mark(edit self, mark: Mark) {
+  for numeral in mark.run.numerals {
+    @findings.references.push(@site(numeral) else panic("a mark's numbers are all labels"))
+  }
+}
+
+pub fn Reader.add_run(edit self, run: Run) {
+  phrase = phrases.phrase_ending_at(@tokens, citations.lead_of(@tokens, run), @catalog)
+  if @add_citation(run, phrase) or @add_measurement(run, phrase) { return }
+
+  if phrase is some(name) and name.is_familiar {
+    @add_mentions(run.numerals, name)
+  } else if not measurements.is_quantity(@tokens, run) and not citations.is_ordinal(@tokens, run) {
+    @add_unfamiliar(run.numerals, phrase)
+  }
+}
+
+// Returns false if the run isn't the number of a figure, a claim or the like.
+fn Reader.add_citation(edit self, run: Run, phrase: Phrase?) -> Bool {
+  (citation, word_at) = citations.citation_of(@tokens, run) else return false
+  word = @tokens[word_at]
+  if citation == :possible and phrase is some(name) {
+    is_longer_name = name.is_familiar and name.name.key.has(' ')
+    if is_longer_name or (name.is_determined and not word.is_capitalized()) { return false }
+  }
+
+  // "Table 12" may be a marked table, and "lens No. 12" a marked lens.
+  may_be_part = (citation == :possible and phrase?.is_familiar == true)
+    or (word.spelling() is "no" | "nos" and @is_marked_noun(word_at - 1))
+  @add_strays(run.numerals[(if may_be_part { 0 } else { citations.cited_count(run, word) })..])
+  true
+}
+
+fn Reader.is_marked_noun(self, at: Size) -> Bool {
+  @tokens[at].kind == :word and @catalog.knows_ending(marks.key_of(@tokens[at..=at]))
+}
+
+// Returns how surely the run's number at `index` is a measurement, or none if it doesn't look like
+// one.
+fn Reader.unit_of(self, run: Run, index: Size) -> Unit? {
+  numeral = run.numerals[index]
+  label = numeral.label else return :certain
+  if measurements.has_unit_as_suffix(label) or numeral.link == :arithmetic { return :certain }
+
+  follows_sibling = index > 0 and run.numerals[index - 1].label?.number == label.number
+  if not (measurements.has_plain_suffix(label) or @catalog.parts.has(label) or follows_sibling) {
+    return :possible
+  }
+
+  if index == run.numerals.size - 1 { measurements.unit_at(@tokens, run.after) } else { none }
+}
+
+fn Reader.first_measured(self, run: Run) -> (Size, Unit)? {
+  for index in 0..run.numerals.size {
+    if @unit_of(run, index) is some(unit) { return (index, unit) }
+  }
+
+  none
+}
+
+// Returns false if none of the run's numbers is a measurement.
+fn Reader.add_measurement(edit self, run: Run, phrase: Phrase?) -> Bool {
+  (measured, unit) = @first_measured(run) else return false
+  name = phrase else return true
+  numerals = run.numerals
+
+  // The measurement takes in the numbers that are tied to it, as in "12-14 mm".
+  var start = measured
+  while numerals[start].link.is_tight { start -= 1 }
+
+  if start > 0 and @ends_mention(numerals[..start], name, numerals[start]) {
+    if name.is_familiar {
+      @add_mentions(numerals[..start], name)
+    } else if not measurements.is_quantity(@tokens, run) {
+      @add_unfamiliar(numerals[..start], name)
+    }
+  } else if name.is_familiar {
+    @add_strays(numerals[..start])  // "Moves the lens 12 to 14 mm" can be read either way.
+  }
+
+  if name.is_familiar or (name.is_determined and unit == :possible) {
+    @add_strays(
+      numerals[(if unit == :possible { start } else { measured + 1 })..].filter(
+        numeral => numeral.link != :arithmetic
+      )
+    )
+  }
+
+  true
+}
+
+// Returns true if a measurement that starts with `next` can't take in the numbers before it, as in
+// "the lens 12, 3 mm thick", "lenses 12 and 14, 3 mm apart" and "moves the lens 12 by 3 mm".
+fn Reader.ends_mention(self, before: [Numeral], name: Phrase, next: Numeral) -> Bool {
+  is_complete = match before[before.size - 1].link {
+    :start => not name.is_plural
+    :conjunction | :dash | :to => true
+    else => false
+  }
+
+  // "A sensor 24 by 36 mm" gives a size.
+  is_indefinite = @tokens[name.start - 1].spelling() is "a" | "an"
+  match next.link {
+    :comma => is_complete
+    :by => name.is_familiar and not is_indefinite
+    else => false
+  }
+}
+
+// Adds numbers that follow a familiar name.
+fn Reader.add_mentions(edit self, numerals: [Numeral], phrase: Phrase) {
+  @add_mention(@site(numerals[0]) else panic("only a measurement has no label"), phrase.name)
+  @add_strays(numerals[1..])
+}
+
+fn Reader.add_mention(edit self, site: Site, name: Name) {
+  if @catalog.disagreement(name, site.label) is some(trouble) {
+    @report(site, trouble)
+  } else {
+    @findings.references.push(site)
+  }
+}
+
+// Adds numbers that follow no marked name. They're reported under the name that they do follow, as
+// long as that's likely to be one.
+fn Reader.add_unfamiliar(edit self, numerals: [Numeral], phrase: Phrase?) {
+  name = phrase else return @add_strays(numerals)
+  site = @site(numerals[0]) else panic("only a measurement has no label")
+  word = @tokens[name.last].text
+  is_verb = (name.is_plural and numerals.size == 1) or word.ends_with("ed") or word.ends_with("ly")
+  is_part = @catalog.parts.has(site.label)
+    or (name.is_determined and not english.reads_as_counted(@tokens, numerals[0].at + 1))
+  if is_verb or not is_part { return @add_strays(numerals) }
+
+  @add_mention(site, name.name)
+  @add_strays(numerals[1..])
+}

@@ -1,0 +1,94 @@
+import ./draft
+
+const marked = `{front element 12} {middle element 14} {rear element 16} {stop 18} {rim 18a} `
+  + `{sensor 24} {rotary table 30}`
+  + "\n\n"
+
+// Returns `text`, read after the marks above, with < before each reference, ? before each unclear
+// number and ! before each other problem. `text` has to be ASCII wherever it has a problem.
+fn annotated(text: Str) -> Text {
+  whole = marked + text
+  found = draft.read(whole)
+  var notes = found.references.map(site => (site.start, "<"))
+  for problem in found.problems {
+    lines_before = whole.split_inclusive('\n')[..problem.place.line - 1]
+    start = lines_before.sum(line => line.size) + problem.place.column - 1
+    notes.push((start, if problem.trouble is :unclear(_, _) { "?" } else { "!" }))
+  }
+
+  var shown: Text = text
+  for (start, note) in notes.sorted_by(entry => -entry.0) {
+    if start >= marked.size { shown.insert(start - marked.size, note) }
+  }
+
+  shown
+}
+
+// Each line of `cases` is a text as `annotated` should show it, with ⏎ for a line break.
+fn check(cases: Str) {
+  for line in cases.lines() {
+    expected = line.replace("⏎", "\n")
+    expect annotated(expected.replace("<", "").replace("?", "").replace("!", "")) == expected
+  }
+}
+
+test "later mentions are found" {
+  check("""
+    The front element <12 faces the stop <18.
+    Element <12's rim <18a is in front of the stop⏎<18. It is round.
+    a front element (<12), and the element <12a in the barrel
+    Reference numeral <12 denotes it.
+    The focal length of the front element <12 = 50 mm.
+    """)
+}
+
+test "names and numbers that disagree are problems" {
+  check("""
+    the rear element !12, the mirror !12, the front element !20 and the element !20
+    Mirror !12 faces the prism !22, which has a face !22a.
+    """)
+}
+
+test "measurements aren't mentions, even after a part's name" {
+  check("""
+    the front element 12 mm from the stop 18.5 mm wide, at 12°, 12% or 12 to 14 mm
+    a front element 12mm thick, a stop 12-18 mm wide, a stop 18 ± 0.1 mm, a stop 18,5 mm wide
+    a sensor 24 x 36 mm, at f/12, with a 12x zoom, a 12-element lens and a focal length 12 to 14 mm
+    thicknesses of 12, 14 and 16 mm, magnified 12 times, in 12,000 steps, n = 12, in [0012]
+    """)
+}
+
+test "a mention may come just before a measurement" {
+  check("""
+    the front element <12, 14 mm thick
+    moves the front element <12 by 14 mm
+    the mirror !12, 3.5 mm thick
+    """)
+}
+
+test "a number that reads either way is unclear" {
+  check("""
+    moves the front element ?12 to 14 mm
+    a sensor ?24 by 36 mm, and the sensor ?24 pixels
+    the front element ?12D, the front element ?12' and the mirror ?12'
+    the gap between ?12 and ?14, and the rim of ?18a
+    light passes ?12, as element No. ?12 shows
+    """)
+}
+
+test "a number that no part has needs no explanation" {
+  check("the gap between 3 and 5, the stop 3 times, the iris uses 9 blades, the first 3 lenses")
+}
+
+test "figures and claims aren't mentions" {
+  check("""
+    FIG. 12, FIGS. 12-16 and 18a, Figure 14 and claim 16 of U.S. Pat. No. 12,014,016
+    12. The lens of claim 12, as in Section 12, column 12, lines 14-16, on May 12, 2020
+    In FIG. 3, ?12 denotes the front element.
+    the rotary table <30, the table <30, Table ?30, table ?12 and the sheet !12
+    """)
+}
+
+test "the author's own word settles a number" {
+  check(`between {=12 and 14}, moves the {element <12} to 14 mm, {element <12D} and element <12D`)
+}
