@@ -63,6 +63,9 @@ fn Catalog.add_endings(edit self, key: Str) {
   }
 }
 
+// Returns each number once, in the order of the marks.
+pub fn Catalog.numbers(self) -> List<Size> { @families.keys() }
+
 pub fn Catalog.knows_ending(self, key: Str) -> Bool { @endings.has(key) }
 
 // Returns the part with this label, or else the first one that has its number.

@@ -1,15 +1,16 @@
 // Reads a whole draft: first its marks, and then every other number in the light of them.
 import ./catalog { Catalog }
 import ./marks { Mark }
-import ./mentions { Reader, Site }
+import ./mentions { Reader }
 import ./problems { Problem }
+import ./references { Reference, Site }
 import ./runs { Run }
 import ./tokens { Token, tokenize }
 
 // The lists are in the order of the text. The strays are the numbers that nothing explains.
 pub data Draft {
   catalog: Catalog,
-  references: List<Site>,
+  references: List<Reference>,
   strays: List<Site>,
   problems: List<Problem>,
 }

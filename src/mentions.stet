@@ -8,28 +8,35 @@ import ./marks { Mark }
 import ./measurements { Unit }
 import ./phrases { Phrase }
 import ./problems { Problem, Trouble }
-import ./runs { Label, Numeral, Run }
-import ./tokens { Place, Token }
-
-// A label where it's written. `start` and `end` count bytes.
-pub data Site { label: Label, start: Size, end: Size, place: Place }
+import ./references { Range, Reference, Site }
+import ./runs { Numeral, Run }
+import ./tokens { Token }
 
 pub data Findings {
-  references: List<Site> = [],
+  references: List<Reference> = [],
   strays: List<Site> = [],
   problems: List<Problem> = [],
 }
 
-pub type Reader { tokens: [Token], catalog: read Catalog, pub readonly findings: Findings }
+pub type Reader {
+  tokens: [Token],
+  catalog: read Catalog,
+  numbers: List<Size>,  // The parts' numbers, in rising order.
+  pub readonly findings: Findings,
+}
 
 pub fn Reader.new(tokens: [Token], catalog: Catalog) -> Reader {
-  Reader { tokens, catalog, findings: Findings {} }
+  Reader { tokens, catalog, numbers: catalog.numbers().sorted(), findings: Findings {} }
 }
 
 // Returns none for a number that can't be a label.
 fn Reader.site(self, numeral: Numeral) -> Site? {
   token = @tokens[numeral.at]
   Site { label: try numeral.label, start: token.start, end: token.end(), place: token.place }
+}
+
+fn Reader.label_site(self, numeral: Numeral) -> Site {
+  @site(numeral) else panic("only a measurement has a number that isn't a label")
 }
 
 fn Reader.add_strays(edit self, numerals: [Numeral]) {
@@ -43,9 +50,7 @@ fn Reader.report(edit self, site: Site, trouble: Trouble) {
 }
 
 pub fn Reader.add_mark(edit self, mark: Mark) {
-  for numeral in mark.run.numerals {
-    @findings.references.push(@site(numeral) else panic("a mark's numbers are all labels"))
-  }
+  for numeral in mark.run.numerals { @findings.references.push(:single(@label_site(numeral))) }
 }
 
 pub fn Reader.add_run(edit self, run: Run) {
@@ -151,17 +156,73 @@ fn Reader.ends_mention(self, before: [Numeral], name: Phrase, next: Numeral) -> 
   }
 }
 
-// Adds numbers that follow a familiar name.
+// Adds numbers that follow a familiar name: one, a range, or a list of either.
 fn Reader.add_mentions(edit self, numerals: [Numeral], phrase: Phrase) {
-  @add_mention(@site(numerals[0]) else panic("only a measurement has no label"), phrase.name)
-  @add_strays(numerals[1..])
+  name = phrase.name
+  is_several = phrase.is_plural or @tokens[phrase.start - 1].spelling() is "each" | "every"
+  var index = 0
+  while index < numerals.size {
+    if index > 0 and not @continues_list(numerals[index], name, is_several) {
+      return @add_strays(numerals[index..])
+    }
+
+    // "Moves lens 12 to 16" isn't a range.
+    if numerals.get(index + 1) is some(to)
+        and (to.link == :dash or (to.link == :to and is_several)) {
+      is_enclosed = @tokens[numerals[0].at - 1].text == "("
+      @add_range(
+        numerals[index],
+        to,
+        name,
+        takes_and: index + 2 == numerals.size and not is_enclosed,
+      )
+      index += 2
+    } else {
+      @add_mention(@label_site(numerals[index]), name)
+      index += 1
+    }
+  }
+}
+
+// Returns true if the name covers this later number too. It doesn't cover the 14 in "lenses 10 and
+// 12, and 14 spacers", or in "the lens 12 and 14 blades".
+fn Reader.continues_list(self, numeral: Numeral, name: Name, is_several: Bool) -> Bool {
+  if numeral.link is not :comma | :bare_comma | :conjunction | :slash { return false }
+
+  agrees = @catalog.disagreement(name, @label_site(numeral).label) is none
+  is_count = english.reads_as_counted(@tokens, numeral.at + 1)
+  if is_several { agrees or not is_count } else { agrees and not is_count }
+}
+
+fn Reader.add_range(edit self, first: Numeral, last: Numeral, name: Name, takes_and: Bool) {
+  from = @label_site(first)
+  to = @label_site(last)
+  members = references.members(from.label, to.label, @numbers)
+    else return @report(from, :bad_range(from.label, to.label))
+
+  // Writing out "12(a)-16(c)" would lose its letters.
+  if [first, last].any(end => runs.after_number(@tokens, end.at) != end.at + 1)
+      and from.label.number != to.label.number {
+    return @report(from, :bad_range(from.label, to.label))
+  }
+
+  var is_sound = true
+  for member in members {
+    trouble = @catalog.disagreement(name, member) else continue
+    @report(if member == to.label { to } else { from }, trouble)
+    is_sound = false
+  }
+
+  if is_sound {
+    @findings.references.push(:range(Range { from, to, members, takes_and }))
+  }
 }
 
 fn Reader.add_mention(edit self, site: Site, name: Name) {
   if @catalog.disagreement(name, site.label) is some(trouble) {
     @report(site, trouble)
   } else {
-    @findings.references.push(site)
+    @findings.references.push(:single(site))
   }
 }
 
@@ -169,7 +230,7 @@ fn Reader.add_mention(edit self, site: Site, name: Name) {
 // long as that's likely to be one.
 fn Reader.add_unfamiliar(edit self, numerals: [Numeral], phrase: Phrase?) {
   name = phrase else return @add_strays(numerals)
-  site = @site(numerals[0]) else panic("only a measurement has no label")
+  site = @label_site(numerals[0])
   word = @tokens[name.last].text
   is_verb = (name.is_plural and numerals.size == 1) or word.ends_with("ed") or word.ends_with("ly")
   is_part = @catalog.parts.has(site.label)

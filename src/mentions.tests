@@ -9,7 +9,7 @@ const marked = `{front element 12} {middle element 14} {rear element 16} {stop 1
 fn annotated(text: Str) -> Text {
   whole = marked + text
   found = draft.read(whole)
-  var notes = found.references.map(site => (site.start, "<"))
+  var notes = found.references.map(reference => (reference.first().start, "<"))
   for problem in found.problems {
     lines_before = whole.split_inclusive('\n')[..problem.place.line - 1]
     start = lines_before.sum(line => line.size) + problem.place.column - 1
@@ -91,4 +91,29 @@ test "figures and claims aren't mentions" {
 
 test "the author's own word settles a number" {
   check(`between {=12 and 14}, moves the {element <12} to 14 mm, {element <12D} and element <12D`)
+}
+
+test "a name covers a list or a range" {
+  check("""
+    elements <12, <14 and <16, elements (<12, <16), elements (<12) and (<14), elements <12,<14
+    elements <12-16, elements <12 through 14 or <16, each element <12 to 16, parts <12–18
+    elements <12a-12d, elements <12A-12D, elements <12a-c, and either element <12 or <14 is thin
+    elements <12 and <16, 14 mm apart
+    """)
+}
+
+test "every part in a list or a range has to agree with its name" {
+  check("""
+    elements <12 and !18, elements <12 and !20, elements 12-!18, elements !12-!24
+    elements !16-12, elements !12a-16b, elements !12(a)-16(b)
+    """)
+}
+
+test "a list ends where the numbers may be something else" {
+  check("""
+    elements <12 and <14, and ?18 blades, elements <12 and <14, and 3 spacers
+    the element <12 and ?14 blades, the element <12, ?18
+    moves element <12 to ?16, elements <12-14-?16
+    elements ?12, ?14 and 16 mm thick
+    """)
 }

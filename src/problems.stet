@@ -8,6 +8,7 @@ pub type Trouble =
   | two_names(label: Label, name: Text, marked: Part)
   | two_numbers(label: Label, marked: Part)
   | unmarked(label: Label, name: Text)
+  | bad_range(from: Label, to: Label)
   | unclear(label: Label, marked: Part)
 
 pub data Problem { place: Place, trouble: Trouble }
@@ -19,6 +20,7 @@ pub fn Problem.message(self, file: Str) -> Text {
     :bad_mark(flaw) => flaw.advice
     :two_names(label, name, marked) =>
       "{label} is \"{name}\" here, but \"{marked.name}\" at {locate(file, marked.place)}"
+    :bad_range(from, to) => "can't tell which parts {from} to {to} are; list each of them"
     :unclear(label, marked) => "{label} may be \"{marked.name}\" at {locate(file, marked.place)}; "
       + "write \{{marked.name} {label}} if it is, or \{={label}} if it isn't"
     :unmarked(label, name) =>
