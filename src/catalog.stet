@@ -28,8 +28,10 @@ fn is_ending(ending: Str, phrase: Str) -> Bool {
 // Adds a mark's parts, and returns the ways in which it disagrees with earlier marks.
 pub fn Catalog.learn(edit self, mark: Mark) -> List<Problem> {
   var found = List<Problem>()
-  namesake = copy @by_key.get(mark.parts[0].key)  // Parts that share a mark may share its name.
-  for part in mark.parts {
+
+  // These are looked up first, because parts that share a mark may share its name.
+  namesakes = mark.parts.map(part => copy @by_key.get(part.key))
+  for index, part in mark.parts {
     @add_endings(part.key)
     if @parts.get(part.label) is some(marked) {
       if not is_ending(part.key, marked.key) {
@@ -46,7 +48,7 @@ pub fn Catalog.learn(edit self, mark: Mark) -> List<Problem> {
     @families.get_or_insert(part.label.number, []).push(part)
     if not part.label.suffix.is_empty() { continue }
 
-    if namesake is some(marked) {
+    if namesakes[index] is some(marked) {
       found.push(Problem { place: part.place, trouble: :two_numbers(part.label, marked) })
     }
 

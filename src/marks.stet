@@ -49,6 +49,16 @@ pub fn key_of(words: [Token]) -> Text {
 
 pub fn text_of(words: [Token]) -> Text { words.map(word => word.text).join(" ") }
 
+// Returns the key of one of a mark's `count` parts. They all have the same one, except in a pair
+// like `{front and rear elements 12 and 16}`.
+fn key_at(words: [Token], index: Size, count: Size) -> Text {
+  if count == 2 and words.size > 3 and words[1].text == "and" {
+    "{words[2 * index].spelling()} {key_of(words[3..])}"
+  } else {
+    key_of(words)
+  }
+}
+
 // Reads the mark that opens at `open`.
 pub fn read_mark(tokens: [Token], open: Size) -> Mark {
   name_start = if tokens[open + 1].is_one_of(english.determiners) { open + 2 } else { open + 1 }
@@ -69,16 +79,14 @@ pub fn read_mark(tokens: [Token], open: Size) -> Mark {
     fail BadMark { flaw: :citation, after }
   }
 
-  key = key_of(words)
-  name = if run.numerals.size > 1 { key } else { text_of(words) }
   var parts = List<Part>()
-  for numeral in run.numerals {
-    if numeral.link is not :start | :comma | :bare_comma | :conjunction {
-      fail BadMark { flaw: :range, after }
-    }
+  for index, numeral in run.numerals {
+    if index > 0 and not numeral.link.is_list { fail BadMark { flaw: :range, after } }
 
     label = numeral.label else fail BadMark { flaw: :not_a_label, after }
     if measurements.has_unit_as_suffix(label) { fail BadMark { flaw: :not_a_label, after } }
+    key = key_at(words, index, run.numerals.size)
+    name = if run.numerals.size > 1 { key } else { text_of(words) }
     parts.push(Part { label, name, key, place: tokens[numeral.at].place })
   }
 

@@ -11,6 +11,8 @@ test "a mark gives a name and one or more labels" {
   expect marked(`{an object-side surface (12a)}`) == "12a object-side surface [object side surface]"
   expect marked(`{relay lenses 20 and 22}`)
     == "20 relay lens [relay lens], 22 relay lens [relay lens]"
+  expect marked(`{left and right lenses 20, 22}`)
+    == "20 left lens [left lens], 22 right lens [right lens]"
 }
 
 test "a mark that's wrong says why" {

@@ -158,7 +158,15 @@ fn Reader.ends_mention(self, before: [Numeral], name: Phrase, next: Numeral) -> 
 
 // Adds numbers that follow a familiar name: one, a range, or a list of either.
 fn Reader.add_mentions(edit self, numerals: [Numeral], phrase: Phrase) {
-  name = phrase.name
+  joint = if numerals.size > 1 { phrases.joint_name(@tokens, phrase, @catalog) } else { none }
+  if joint is some(joined)
+      and joined.names.size == numerals.size
+      and numerals[1..].all(numeral => numeral.link.is_list) {
+    for index, numeral in numerals { @add_mention(@label_site(numeral), joined.names[index]) }
+    return
+  }
+
+  name = joint?.shared else phrase.name
   is_several = phrase.is_plural or @tokens[phrase.start - 1].spelling() is "each" | "every"
   var index = 0
   while index < numerals.size {
@@ -187,7 +195,7 @@ fn Reader.add_mentions(edit self, numerals: [Numeral], phrase: Phrase) {
 // Returns true if the name covers this later number too. It doesn't cover the 14 in "lenses 10 and
 // 12, and 14 spacers", or in "the lens 12 and 14 blades".
 fn Reader.continues_list(self, numeral: Numeral, name: Name, is_several: Bool) -> Bool {
-  if numeral.link is not :comma | :bare_comma | :conjunction | :slash { return false }
+  if not numeral.link.is_list { return false }
 
   agrees = @catalog.disagreement(name, @label_site(numeral).label) is none
   is_count = english.reads_as_counted(@tokens, numeral.at + 1)

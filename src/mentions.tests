@@ -117,3 +117,13 @@ test "a list ends where the numbers may be something else" {
     elements ?12, ?14 and 16 mm thick
     """)
 }
+
+test "names that share a noun go with their numbers in order" {
+  check("""
+    the front and rear elements <12 and <16, the front and the rear element <12, <16
+    the front, middle, and rear elements <12, <14, and <16
+    the front to rear elements <12-16, the front, middle and rear elements <12 to 16
+    the front and rear elements !16 and !12
+    the stop and rear elements <16a and <16b
+    """)
+}

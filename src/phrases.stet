@@ -2,6 +2,7 @@
 import ./catalog { Catalog, Name }
 import ./english { determiners, distinguishing_words, is_content_word, looks_plural, word_set }
 import ./marks { key_of, text_of }
+import ./runs
 import ./tokens { Token }
 
 // `start` and `last` are the positions of the words that the name's key and qualifier come from. A
@@ -73,4 +74,36 @@ pub fn phrase_ending_at(tokens: [Token], last: Size, catalog: Catalog) -> Phrase
     is_plural,
     is_determined: determined_start is not none,
   }
+}
+
+// Names that share their last words, as in "the first, second and third lenses". `names` is empty
+// if the phrase doesn't spell them all out, as in "the first to third lenses".
+pub data JointName { shared: Name, names: List<Name> }
+
+// Returns none unless the phrase is the end of a joint name.
+pub fn joint_name(tokens: [Token], phrase: Phrase, catalog: Catalog) -> JointName? {
+  if phrase.start == phrase.last { return none }
+
+  words = tokens[phrase.start + 1..=phrase.last]
+  shared = Name { text: text_of(words), key: key_of(words) }
+  joiner = phrase.start - (if tokens[phrase.start - 1].text == "the" { 2 } else { 1 })
+  is_range = runs.is_range_word(tokens[joiner])
+  if not is_range and not runs.is_conjunction(tokens[joiner]) { return none }
+
+  var modifiers: List<Text> = [tokens[phrase.start].spelling()]
+  var at = joiner - (if tokens[joiner - 1].text == "," { 2 } else { 1 })
+  while tokens[at].is_one_of(distinguishing_words)
+      or (tokens[at].kind == :word
+        and catalog.knows_ending("{tokens[at].spelling()} {shared.key}")) {
+    modifiers.push(tokens[at].spelling())
+    if tokens[at - 1].text != "," { break }
+    at -= 2
+  }
+
+  if modifiers.size == 1 { return none }
+  if is_range { return JointName { shared, names: [] } }
+
+  names = modifiers.reversed()
+    .map(modifier => Name { text: "{modifier} {shared.key}", key: shared.key, qualifier: modifier })
+  JointName { shared, names }
 }

@@ -22,15 +22,15 @@ fn read_label(text: Str) -> Label? {
 
 // What joins a number to the one before it. A tight link makes one quantity of "12-14 mm", where a
 // loose one leaves room for "moves the lens 12 to 14 mm".
-pub table Link | is_tight: Bool | is_range: Bool {
+pub table Link | is_tight: Bool | is_list: Bool {
   start        | false          | false
-  comma        | false          | false  // 12, 14
-  conjunction  | false          | false  // 12 and 14
+  comma        | false          | true   // 12, 14
+  conjunction  | false          | true   // 12 and 14
   by           | false          | false  // 12 by 14
-  to           | false          | true   // 12 to 14, or 12 - 14
-  dash         | true           | true   // 12-14
-  bare_comma   | true           | false  // 12,14
-  slash        | true           | false  // 12/14
+  to           | false          | false  // 12 to 14, or 12 - 14
+  dash         | true           | false  // 12-14
+  bare_comma   | true           | true   // 12,14
+  slash        | true           | true   // 12/14
   arithmetic   | true           | false  // 12 × 14, 12 ± 1 or 12:14
 }
 
