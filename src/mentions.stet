@@ -4,6 +4,7 @@
 import ./catalog { Catalog, Name }
 import ./citations
 import ./english
+import ./layout { Layout }
 import ./marks { Mark }
 import ./measurements { Unit }
 import ./phrases { Phrase }
@@ -21,12 +22,19 @@ pub data Findings {
 pub type Reader {
   tokens: [Token],
   catalog: read Catalog,
+  layout: Layout,
   numbers: List<Size>,  // The parts' numbers, in rising order.
   pub readonly findings: Findings,
 }
 
 pub fn Reader.new(tokens: [Token], catalog: Catalog) -> Reader {
-  Reader { tokens, catalog, numbers: catalog.numbers().sorted(), findings: Findings {} }
+  Reader {
+    tokens,
+    catalog,
+    layout: layout.survey(tokens),
+    numbers: catalog.numbers().sorted(),
+    findings: Findings {},
+  }
 }
 
 // Returns none for a number that can't be a label.
@@ -55,13 +63,49 @@ pub fn Reader.add_mark(edit self, mark: Mark) {
 
 pub fn Reader.add_run(edit self, run: Run) {
   phrase = phrases.phrase_ending_at(@tokens, citations.lead_of(@tokens, run), @catalog)
+  if @add_cell(run, phrase) { return }
+
+  // In a list of parts, the word before a number is the last entry's name, even if that's "table".
+  is_cited = citations.citation_of(@tokens, run) is some((:certain, _))
+  if not is_cited and @add_entry(run) { return }
   if @add_citation(run, phrase) or @add_measurement(run, phrase) { return }
 
   if phrase is some(name) and name.is_familiar {
     @add_mentions(run.numerals, name)
-  } else if not measurements.is_quantity(@tokens, run) and not citations.is_ordinal(@tokens, run) {
+  } else if not measurements.is_quantity(@tokens, run) and not @is_ordinal(run) {
     @add_unfamiliar(run.numerals, phrase)
   }
+}
+
+fn Reader.is_ordinal(self, run: Run) -> Bool {
+  citations.is_ordinal(@tokens, run)
+    or (citations.closes_line(@tokens, run) and @layout.formulas.has(@tokens[run.first].place.line))
+}
+
+// Returns false unless the run is a cell in a table of data. A part's number there has to be in the
+// same cell as its name.
+fn Reader.add_cell(edit self, run: Run, phrase: Phrase?) -> Bool {
+  first = @tokens[run.first]
+  if not @layout.data_rows.has(first.place.line) { return false }
+  if first.gap == :new_line or phrase?.is_familiar != true { return true }
+  if first.gap != :wide { return false }
+
+  @add_strays(run.numerals)
+  true
+}
+
+// Returns false unless the run starts an entry in a list of parts.
+fn Reader.add_entry(edit self, run: Run) -> Bool {
+  if @first_measured(run) is not none { return false }
+
+  entry = layout.entry_of(@tokens, run, @catalog) else return false
+  if entry.may_be_heading {
+    @add_strays(run.numerals)
+  } else {
+    @add_list(run.numerals, entry.name, is_several: true)
+  }
+
+  true
 }
 
 // Returns false if the run isn't the number of a figure, a claim or the like.
@@ -166,8 +210,11 @@ fn Reader.add_mentions(edit self, numerals: [Numeral], phrase: Phrase) {
     return
   }
 
-  name = joint?.shared else phrase.name
   is_several = phrase.is_plural or @tokens[phrase.start - 1].spelling() is "each" | "every"
+  @add_list(numerals, joint?.shared else phrase.name, is_several)
+}
+
+fn Reader.add_list(edit self, numerals: [Numeral], name: Name, is_several: Bool) {
   var index = 0
   while index < numerals.size {
     if index > 0 and not @continues_list(numerals[index], name, is_several) {

@@ -127,3 +127,22 @@ test "names that share a noun go with their numbers in order" {
     the stop and rear elements <16a and <16b
     """)
 }
+
+test "a list of parts has its numbers before their names" {
+  check("""
+    Reference Signs List⏎<12 front element⏎<30 rotary table⏎<18 stop⏎<18a rim
+    <12: front element, <18: stop; <14, <16 ... elements.
+    | <12 | front element |⏎- <12-16 elements⏎!12 rear element
+    ?12. Front element⏎⏎It faces the stop <18. Front element, it says.
+    It has⏎12 elements.
+    It has these: ?12 elements.
+    """)
+}
+
+test "tables of data and the numbers of formulas aren't mentions" {
+  check("""
+    12  35.2  4.1  N-BK7  front element <12⏎14*  -80.5  12⏎| 18 (stop) | Infinity | 2.0 |
+    Stop    ?18    2.5
+    f1/f = 0.5   (12)⏎where f1 is the focal length of the element (<12)⏎and of (?14)
+    """)
+}

@@ -1,0 +1,59 @@
+// Recognizes lines that aren't sentences: rows of data, formulas, and entries in a list of parts.
+import ./catalog { Catalog, Name }
+import ./citations
+import ./english { word_set }
+import ./marks { key_of, text_of }
+import ./measurements
+import ./runs { Run }
+import ./tokens { Token, spelling_of }
+
+// These hold line numbers.
+pub data Layout { data_rows: Set<Int>, formulas: Set<Int> }
+
+pub fn survey(tokens: [Token]) -> Layout {
+  var layout = Layout { data_rows: Set(), formulas: Set() }
+  for line in tokens.chunks_by(token => token.place.line) {
+    if measurements.is_data_row(line) { layout.data_rows.add(line[0].place.line) }
+    if citations.has_formula(line) { layout.formulas.add(line[0].place.line) }
+  }
+
+  layout
+}
+
+// "12. Front element" may be an entry, but may as well be the heading of section 12.
+pub data Entry { name: Name, may_be_heading: Bool }
+
+const separators = word_set(": - -- – — … . | ) =")
+const entry_ends = word_set("; , . |")
+
+// Returns the entry that the run starts in a list of parts, such as "12: front element".
+pub fn entry_of(tokens: [Token], run: Run, catalog: Catalog) -> Entry? {
+  // The entry before this one may end with a name, but any other word leads into the number.
+  lead = citations.lead_of(tokens, run)
+  starts_line = tokens[lead + 1].gap == :new_line
+  ends_entry = tokens[lead].is_capitalized() or catalog.knows_ending(key_of(tokens[lead..=lead]))
+  if tokens[lead].kind == :word and not (starts_line and ends_entry) { return none }
+
+  var start = run.after
+  while tokens[start].is_one_of(separators) and tokens[start].gap != :new_line { start += 1 }
+
+  var end = start
+  while tokens[end].kind == :word and tokens[end].gap != :new_line { end += 1 }
+
+  words = tokens[start..end]
+  name = Name { text: text_of(words), key: key_of(words) }
+  is_whole = tokens[end].gap == :new_line or tokens[end].is_one_of(entry_ends)
+  if not is_whole or not catalog.knows_ending(name.key) { return none }
+
+  // "12 elements" is a count, unless that's just what part 12 is called.
+  if run.numerals is [only] and english.looks_plural(tokens[end - 1]) {
+    part = try catalog.parts.get(try only.label)
+    if spelling_of(part.name) != spelling_of(name.text) { return none }
+  }
+
+  // A period that isn't a heading's ends a sentence, and the name belongs to the next one.
+  may_be_heading = start == run.after + 1 and tokens[run.after].text is "." | ")"
+  if may_be_heading and not citations.starts_item(tokens, lead + 1) { return none }
+
+  Entry { name, may_be_heading }
+}
