@@ -1,6 +1,8 @@
 // What the commands print.
+import unicode
 import ./draft { Draft }
 import ./problems { Problem }
+import ./runs { Label }
 
 pub fn problem_list(problems: [Problem], file: Str) -> Text {
   problems.map(problem => "{problem.message(file)}\n").join("")
@@ -10,4 +12,31 @@ pub fn check_report(draft: Draft, file: Str) -> Text {
   parts = draft.catalog.parts.size.with_noun("part", "parts")
   problems = draft.problems.size.with_noun("problem", "problems")
   "{problem_list(draft.problems, file)}{parts}, {problems}\n"
+}
+
+type Row { label: Label, name: Text, mentions: Int, first_line: Int }
+
+// Returns a row for each label that the draft uses, in rising order. One that isn't marked, such as
+// the 12a of "lens 12a", points to a relative that is.
+fn rows_of(draft: Draft) -> List<Row> {
+  var rows = Map<Label, Row>()
+  for reference in draft.references {
+    for label in reference.labels() {
+      part = draft.catalog.nearest(label) else panic("a reference is to a marked number")
+      name = if part.label == label { part.name } else { "(see {part.label})" }
+      first_line = reference.first().place.line
+      rows.get_or_insert(label, Row { label, name, mentions: 0, first_line }).mentions += 1
+    }
+  }
+
+  rows.values().sorted_by(row => row.label)
+}
+
+pub fn parts_list(draft: Draft) -> Text {
+  var cells: List<List<Text>> = [["No.", "Part", "Mentions", "First line"]]
+  for row in rows_of(draft) {
+    cells.push([row.label.text(), row.name, "{row.mentions}", "{row.first_line}"])
+  }
+
+  unicode.format_table(cells, [:left, :left, :right, :right])
 }
