@@ -10,6 +10,8 @@ pub type Trouble =
   | unmarked(label: Label, name: Text)
   | bad_range(from: Label, to: Label)
   | unclear(label: Label, marked: Part)
+  | clash(Label)  // Renumbering would give a stray's number to a part.
+  | misread       // The renumbered draft wouldn't refer to the same parts.
 
 pub data Problem { place: Place, trouble: Trouble }
 
@@ -21,6 +23,9 @@ pub fn Problem.message(self, file: Str) -> Text {
     :two_names(label, name, marked) =>
       "{label} is \"{name}\" here, but \"{marked.name}\" at {locate(file, marked.place)}"
     :bad_range(from, to) => "can't tell which parts {from} to {to} are; list each of them"
+    :clash(label) =>
+      "a part would be given this number; mark {label} if it's a part too, or write \{={label}}"
+    :misread => "this would read differently once it's renumbered; mark its parts, or reword it"
     :unclear(label, marked) => "{label} may be \"{marked.name}\" at {locate(file, marked.place)}; "
       + "write \{{marked.name} {label}} if it is, or \{={label}} if it isn't"
     :unmarked(label, name) =>
