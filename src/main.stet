@@ -1,16 +1,30 @@
 import cli
 import io
 import ./draft
+import ./numbering { Positive }
 import ./problems { Problem }
+import ./renumbering { Refusal }
 import ./reports
 
 // Keeps track of the numbered parts in a patent draft. Mark each part's first mention with braces,
 // as in {front element 12}.
 type Command =
-  | check(draft: cli.File)  // report names and numbers that disagree
-  | list(draft: cli.File)   // print the parts list
+  | check(draft: cli.File)               // report names and numbers that disagree
+  | list(draft: cli.File)                // print the parts list
+  | renumber(draft: cli.File, Renumber)  // number the parts in the order of their marks
+
+data Renumber {
+  start: Positive = 10,  // the first part's number
+  step: Positive = 2,    // how far apart the numbers are
+  out: cli.File?,        // save the new draft here, instead of printing it
+  in_place: Bool,        // replace the draft, instead of printing it
+} where out is none or not in_place, "--out and --in-place can't be used together"
 
 Command is cli.Cli
+
+Renumber is cli.Cli {
+  start as "--start N", step as "--step N", out as "-o --out FILE"
+}
 
 const exit_ok: u8 = 0
 const exit_problems: u8 = 1
@@ -30,6 +44,42 @@ fn list(file: cli.File) -> u8 {
   report_problems(found.problems, file, "the list may be wrong")
 }
 
+fn renumber(file: cli.File, options: Renumber) -> u8 {
+  if options.out is some(out) and io.is_same_file(file.path(), out.path()) {
+    return cli.report(cli.invalid("partkeeper", "--out is the draft; use --in-place to replace it"))
+  }
+
+  changes = write_renumbered(file.path(), options) catch Refusal(refusal) {
+    return match refusal {
+      :unsettled(problems) => report_problems(problems, file, "nothing was renumbered")
+      :numbers_too_large => cli.report(cli.invalid("partkeeper", "--start or --step is too large"))
+    }
+  }
+
+  io.print_error(changes.trim_end())
+  exit_ok
+}
+
+// Returns the list of changes.
+fn write_renumbered(path: Path, options: Renumber) -> Text {
+  if not options.in_place {
+    renumbered = renumbering.renumber(io.read_text(path), options.start, options.step)
+    io.save_or_print(options.out?.path(), add => add(renumbered.text))
+    return reports.change_list(renumbered)
+  }
+
+  var changes = ""
+  io.update(path, contents => {
+    bytes = contents else fail io.error(path, :missing)
+    text = bytes.utf8() else fail io.error(path, :not_utf8)
+    renumbered = renumbering.renumber(text, options.start, options.step)
+    changes = reports.change_list(renumbered)
+    copy renumbered.text.bytes
+  })
+
+  changes
+}
+
 fn report_problems(problems: [Problem], file: cli.File, outcome: Str) -> u8 {
   count = problems.size.with_noun("problem", "problems")
   io.print_error("{reports.problem_list(problems, file.text())}partkeeper: {count}, so {outcome}")
@@ -40,6 +90,7 @@ fn run(command: Command) -> u8 {
   match command {
     :check(file) => check(file)
     :list(file) => list(file)
+    :renumber(file, options) => renumber(file, options)
   }
 }
 

@@ -1,5 +1,7 @@
 // These tests run the real main on a simulated machine.
-import server/scenarios { CommandResult, run_command, write_file }
+import server/scenarios {
+  CommandResult, check_all_or_nothing, check_concurrent, read_file, run_command, write_file,
+}
 
 const sound = `A {front element 12} faces a {stop 14}.`
 const conflicting = "A \{front element 12}.\nA \{mirror 12}.\n"
@@ -74,4 +76,72 @@ test "list says if it may be wrong" with scenarios {
         """,
     }
   })
+}
+
+const renumbered_sound = `A {front element 10} faces a {stop 12}.`
+const changes = "Old  New  Part\n12   10   front element\n14   12   stop\n"
+
+test "renumber prints the new draft and the changes, and leaves the file alone" with scenarios {
+  with_drafts(() => {
+    expect run_command("renumber sound")
+      == CommandResult { stdout: renumbered_sound, stderr: changes }
+    expect run_command("renumber sound --start 100 --step 10").stdout
+      == `A {front element 100} faces a {stop 110}.`
+    expect read_file("sound") == sound
+  })
+}
+
+test "renumber saves to another file, or in place" with scenarios {
+  with_drafts(() => {
+    expect run_command("renumber sound -o new") == CommandResult { stderr: changes }
+    expect read_file("new") == renumbered_sound and read_file("sound") == sound
+    expect run_command("renumber sound --in-place") == CommandResult { stderr: changes }
+    expect read_file("sound") == renumbered_sound
+  })
+}
+
+test "renumber writes nothing while there's a problem" with scenarios {
+  with_drafts(() => {
+    for options in ["", "--in-place", "--out sound"] {
+      expect run_command("renumber conflicting {options}") == CommandResult {
+        exit_code: 1,
+        stderr: """
+          conflicting:2:11: 12 is "mirror" here, but "front element" at conflicting:1:18
+          partkeeper: 1 problem, so nothing was renumbered
+
+          """,
+      }
+    }
+
+    expect read_file("conflicting") == conflicting and read_file("sound") == sound
+  })
+}
+
+test "renumber refuses a bad command line, and changes nothing" with scenarios {
+  cases = [
+    ("sound --in-place --step 0", "must be at least 1"),
+    ("sound --in-place --start 0", "must be at least 1"),
+    ("sound --in-place --start 72057594037927936", "too large"),
+    ("sound --in-place --out new", "can't be used together"),
+    ("sound --out ./sound", "--out is the draft"),
+    ("new --in-place", "no such file"),
+  ]
+  with_drafts(() => {
+    for (arguments, message) in cases {
+      result = run_command("renumber {arguments}")
+      expect result.exit_code == 2 and result.stdout == "" and result.stderr.contains(message)
+    }
+
+    expect read_file("sound") == sound and read_file("new") is none
+  })
+}
+
+test "whatever fails, a file is either as it was or wholly renumbered" with scenarios {
+  options = each("--in-place", "--out conflicting")
+  with_drafts(() => check_all_or_nothing("renumber sound {options}"))
+}
+
+test "two commands at once act as if one ran after the other" with scenarios {
+  other = each("renumber sound --in-place --start 100", "list sound")
+  with_drafts(() => check_concurrent("renumber sound --in-place", other))
 }

@@ -1,7 +1,7 @@
 // Chooses the parts' new numbers.
 import ./runs { Label }
 
-pub type Positive = Size where it >= 1, "must be at least 1"
+pub type Positive = Int where it >= 1
 
 // The part that had the number `order[i]` gets `start + i * step`.
 pub type Numbering {

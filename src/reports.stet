@@ -2,6 +2,7 @@
 import unicode
 import ./draft { Draft }
 import ./problems { Problem }
+import ./renumbering { Renumbered, new_label }
 import ./runs { Label }
 
 pub fn problem_list(problems: [Problem], file: Str) -> Text {
@@ -39,4 +40,15 @@ pub fn parts_list(draft: Draft) -> Text {
   }
 
   unicode.format_table(cells, [:left, :left, :right, :right])
+}
+
+// The drawings have to be relabeled to match, so this lists every label, in its new order.
+pub fn change_list(renumbered: Renumbered) -> Text {
+  changes = rows_of(renumbered.before).map(row => (new_label(row.label, renumbered.numbering), row))
+  var cells: List<List<Text>> = [["Old", "New", "Part"]]
+  for (new, row) in changes.sorted_by(change => change.0) {
+    cells.push([row.label.text(), new.text(), row.name])
+  }
+
+  unicode.format_table(cells, [])
 }
