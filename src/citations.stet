@@ -16,8 +16,8 @@ const possible_words = word_set("table step section line column row sheet chart 
 
 // These may have a period after them.
 const abbreviations = word_set("""
-  fig figs eq eqs eqn eqns no nos pat para paras col cols p pp sec ex vol math jan feb mar apr jun
-  jul aug sep sept oct nov dec
+  fig figs eq eqs eqn eqns no nos fno pat para paras col cols p pp sec ex vol math jan feb mar apr
+  jun jul aug sep sept oct nov dec
   """)
 
 const months = word_set("""

@@ -13,7 +13,8 @@ const certain_units = word_set("""
   mil deg degree rad radian mrad milliradian μrad arcmin arcminute arcsec arcsecond sr percent wt
   mol vol ppm ppb diopter dioptre dpt lp cy dpi ppi px mp megapixel fps hz khz mhz ghz thz rpm ms μs
   ns ps fs sec min minute hr hour mw kw μw mj μj mv kv ev ma μa db dbm lux lx lm lumen cd nit kelvin
-  kg mg gram pa kpa mpa gpa psi mn ml
+  kg mg gram kilogram oz ounce lb pound pa kpa mpa gpa psi atm torr newton mn ml watt volt joule
+  hertz millisecond microsecond nanosecond day week month year
   """)
 
 const possible_units = word_set("""
@@ -53,6 +54,10 @@ pub fn unit_at(tokens: [Token], at: Size) -> Unit? {
     return unit_at(tokens, at + 1) else :possible  // "12-mm" or "12-element"
   }
 
+  if token.text is "(" | "[" and next.kind != :boundary and tokens[at + 2].text is ")" | "]" {
+    return if is_certain_unit(next.spelling()) { :certain } else { none }  // "12 [mm]"
+  }
+
   letter = token.text.cut('/').0
   is_letter_unit = letter_units.has(letter) or other_letter_units.has(letter)
   is_inches = token.text == "in"
@@ -76,7 +81,7 @@ const signs_after = word_set("= < > ≤ ≥ ≦ ≧ ≈ ≠ × + − ^ ·")
 // Words that only a quantity follows.
 const quantity_words = word_set("""
   approximately roughly nearly almost exactly substantially least most equal equals exceed exceeds
-  exceeding
+  exceeding preferably typically f
   """)
 
 // Quantities that have no unit.
@@ -93,8 +98,12 @@ const copulas = word_set("is are was were be")
 
 const counting_words = word_set("""
   has have having had comprise comprises comprising include includes including contain contains
-  containing use uses using with of in into all the these those are only about than to
+  containing use uses using all the these those
   """)
+
+// These can't be taken for verbs, so they make a count after other words too, as in "of 12 lenses".
+const counted_nouns =
+  word_set("elements lenses groups blades components pieces zones segments steps")
 
 fn follows_pure_number(tokens: [Token], first: Size) -> Bool {
   var at = first - 1
@@ -119,6 +128,26 @@ fn follows_sign(tokens: [Token], first: Size) -> Bool {
   is_minus or is_subscript or (before.text == "\{" and tokens[first - 2].text is "^" | "_")
 }
 
+fn is_count(tokens: [Token], run: Run) -> Bool {
+  before = tokens[run.first - 1]
+  if before.is_one_of(counting_words) { return english.reads_as_counted(tokens, run.after) }
+  if english.is_content_word(before) and not english.looks_plural(before) { return false }
+
+  next = tokens[run.after]
+  next.is_one_of(counted_nouns)
+    or (english.is_content_word(next)
+      and tokens[run.after + 1].is_one_of(counted_nouns)
+      and not english.looks_plural(next))
+}
+
+// Returns true for "12,500", but not for "112,114", which may be a list.
+fn has_thousands(tokens: [Token], run: Run) -> Bool {
+  run.numerals is [first, second, ..]
+    and second.link == :bare_comma
+    and tokens[first.at].text.size < 3
+    and tokens[second.at].text.size == 3
+}
+
 // Returns true if a run that has no unit and no part's name is a quantity all the same, as in
 // "n = 12", "an Abbe number of 20 to 40", "16:9" or "has 12 blades".
 pub fn is_quantity(tokens: [Token], run: Run) -> Bool {
@@ -127,7 +156,9 @@ pub fn is_quantity(tokens: [Token], run: Run) -> Bool {
     or tokens[run.after].is_one_of(signs_after)
     or before.is_one_of(quantity_words)
     or follows_pure_number(tokens, run.first)
-    or (before.is_one_of(counting_words) and english.reads_as_counted(tokens, run.after))
+    or is_count(tokens, run)
+    or has_thousands(tokens, run)
+    or (tokens[run.after].text == "or" and tokens[run.after + 1].is_one_of(comparatives))
     or run.numerals.any(numeral => numeral.link is :slash | :arithmetic)
 }
 

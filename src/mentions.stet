@@ -72,6 +72,8 @@ pub fn Reader.add_run(edit self, run: Run) {
 
   if phrase is some(name) and name.is_familiar {
     @add_mentions(run.numerals, name)
+  } else if @tokens[run.first - 1].text == "number" and @is_marked_noun(run.first - 2) {
+    @add_strays(run.numerals)  // "Lens number 12" isn't like "Abbe number 12".
   } else if not measurements.is_quantity(@tokens, run) and not @is_ordinal(run) {
     @add_unfamiliar(run.numerals, phrase)
   }

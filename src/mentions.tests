@@ -135,7 +135,7 @@ test "a list of parts has its numbers before their names" {
     | <12 | front element |⏎- <12-16 elements⏎!12 rear element
     ?12. Front element⏎⏎It faces the stop <18. Front element, it says.
     It has⏎12 elements.
-    It has these: ?12 elements.
+    It has these: 12 elements.
     """)
 }
 
@@ -145,4 +145,16 @@ test "tables of data and the numbers of formulas aren't mentions" {
     Stop    ?18    2.5
     f1/f = 0.5   (12)⏎where f1 is the focal length of the element (<12)⏎and of (?14)
     """)
+}
+
+test "more ways to write a quantity" {
+  check("""
+    the stop 18 [mm] away, the front element 12 (mm) and the sensor 24 oz, after 12 years
+    US 12,345,678, at F 16 or Fno. 16, is preferably 12, needs 12 or more
+    It consists of 14 thin elements in 12 groups, and holds 12 lenses.
+    """)
+}
+
+test "a verb doesn't make a count of the number before it" {
+  check("The rim of ?12 tilts. The mirror !12 steps aside. So does element number ?12.")
 }
