@@ -68,3 +68,143 @@ test "the check on the new draft notices a mention that's changed, lost or gaine
 }
 
 test "a draft without parts is unchanged" { expect renumber("", 10, 2).text == "" }
+
+// The model below writes one draft twice, with the old numbers and with the new ones. It reads no
+// text, and calls none of the program's code. Its numbers are few, so that they often coincide.
+type Small = Int where 1 <= it <= 9
+type Pick = Int where 0 <= it <= 5
+
+type Sentence =
+  | mention(Pick)
+  | suffixed(Pick)
+  | pair(Pick, Pick)
+  | range(Pick, Pick)
+  | entry(Pick)
+  | measured(Pick, Small)
+  | measurements(Small, Small)
+  | figures(Small, Small)
+
+const adjectives: List<Text> = ["front", "rear", "field", "relay", "zoom", "macro"]
+
+// `before` and `numbers` have each part's old number, and the number to write for it.
+fn written(sentence: Sentence, before: [Int], numbers: [Int]) -> Text {
+  count = numbers.size
+  match sentence {
+    :mention(a) => "The {adjectives[a % count]} lens {numbers[a % count]} tilts."
+    :suffixed(a) => "Lenses {numbers[a % count]}a-{numbers[a % count]}c are thin."
+    :pair(a, b) => "It has lenses ({numbers[a % count]}, {numbers[b % count]})."
+    :range(a, b) => "Lenses {written_range(a % count, b % count, before, numbers)} are cemented."
+    :entry(a) => "{numbers[a % count]}: {adjectives[a % count]} lens;"
+    :measured(a, size) => "Lens {numbers[a % count]}, {size} mm thick, is a lens {size}mm wide."
+    :measurements(low, high) =>
+      "It tilts {low} to {high}° at f/{low}, with a lens {low}.{high} away."
+    :figures(low, high) => "See FIG. {low}A, FIGS. {low}-{high} and claim {high}."
+  }
+}
+
+fn written_range(a: Int, b: Int, before: [Int], numbers: [Int]) -> Text {
+  if a == b { return "{numbers[a]}" }
+
+  var members = List<Int>()
+  for number in min(before[a], before[b])..=max(before[a], before[b]) {
+    if before.find(number) is some(part) { members.push(numbers[part]) }
+  }
+
+  (first, last) = (members[0], members[members.size - 1])
+  if numbers.filter(number => first <= number <= last).sorted() == members {
+    return "{first}-{last}"
+  }
+
+  members[..members.size - 1].map(number => "{number}").join(", ") + " and {last}"
+}
+
+fn written_draft(sentences: [Sentence], before: [Int], numbers: [Int]) -> Text {
+  var text = ""
+  for part, number in numbers { text += "A \{{adjectives[part]} lens {number}}. " }
+  for index, sentence in sentences {
+    text += written(sentence, before, numbers) + (if index % 2 == 0 { "\n" } else { " " })
+  }
+
+  text
+}
+
+test "renumbering matches a model" (
+  labels: [Small; 6],
+  sentences: List<Sentence>,
+  start: Small,
+  step: Small,
+) {
+  var before = List<Int>()
+  for label in labels { before.push_unique(label) }
+
+  after = List.filled_by(before.size, rank => start + rank * step)
+  expect renumber(written_draft(sentences, before, before), start, step).text
+    == written_draft(sentences, before, after)
+}
+
+const fragments: List<Text> = [
+  " lens",
+  " lenses",
+  " the",
+  " rear",
+  " and",
+  " to",
+  " by",
+  " of",
+  " is",
+  " stop",
+  " mirror",
+  " a",
+  " 12",
+  " 14",
+  " 16",
+  " 7a",
+  " 3.5",
+  "12",
+  "18",
+  "a",
+  " mm",
+  "°",
+  " times",
+  " FIG.",
+  " number",
+  "'",
+  "-",
+  ",",
+  ".",
+  "(",
+  ")",
+  "\{",
+  "}",
+  "=",
+  "/",
+  ":",
+  "|",
+  "^",
+  "\n",
+  "\n\n",
+  "\t",
+  " lenses 12-18",
+]
+
+// Whatever is written, the program doesn't crash, and a draft that it renumbers is then settled.
+test "any jumble is refused, or renumbered once and for all" (picks: List<u8>, marks_first: Bool) {
+  jumble = picks.map(pick => fragments[Int(pick) % fragments.size]).join("")
+  text = if marks_first { "{marked} {jumble}" } else { "{jumble} {marked}" }
+  once = renumber(text, 10, 2) catch :unsettled(_) { return }
+  expect renumber(once.text, 10, 2).text == once.text
+  for kept in [" 12 mm", " 14 mm", " 16°", "FIG. 12 ", "FIG. 16 ", "3.5"] {
+    expect once.text.count(kept) >= text.count(kept)
+  }
+}
+
+test "no short jumble crashes the reader, even at the very start or end of a draft" {
+  for first in fragments {
+    for second in fragments {
+      for text in ["{first}{second} 12", "12{first}{second}", "{first} 12{second}"] {
+        expect draft.read(text).references.is_empty()  // It has no marks.
+        _ = draft.read("{text}\n\n{marked}")
+      }
+    }
+  }
+}
