@@ -44,12 +44,36 @@ pub fn has_plain_suffix(label: Label) -> Bool {
       and not letter_units.has(label.suffix))
 }
 
+const fractions = word_set("½ ⅓ ⅔ ¼ ¾ ⅛ ⅜ ⅝ ⅞")
+const unit_prefixes = word_set("square sq cubic arc")
+
+// Returns true if the number at `at` may be the rest of the one before, as in "12 1/2" or "12 500".
+fn may_continue_number(tokens: [Token], at: Size) -> Bool {
+  token = tokens[at]
+  is_thousands = token.text.size == 3 and not token.text.has('.')
+  token.gap == :space and (is_thousands or tokens[at + 1].text == "/")
+}
+
+// Returns true if `token` carries on the number before it, as in "12½", "12·5" or "12 +/- 1".
+fn continues_quantity(token: Token, next: Token) -> Bool {
+  token.is_one_of(fractions)
+    or (token.text == "·" and token.gap == :joined and next.kind == :number)
+    or (token.text == "+" and next.text is "/" | "-")
+}
+
 // Returns the kind of unit that starts at `at`, just after a number.
 pub fn unit_at(tokens: [Token], at: Size) -> Unit? {
   token = tokens[at]
+  if token.kind == :number {
+    return if may_continue_number(tokens, at) { :possible } else { none }
+  }
+
   if token.kind is not :word | :symbol { return none }
 
   next = tokens[at + 1]
+  if continues_quantity(token, next) { return :certain }
+  if token.is_one_of(unit_prefixes) and is_certain_unit(next.spelling()) { return :certain }
+  if token.text == "or" and next.text is "more" | "less" | "so" { return :possible }
   if token.text == "-" and token.gap == :joined and next.kind == :word and next.gap == :joined {
     return unit_at(tokens, at + 1) else :possible  // "12-mm" or "12-element"
   }
@@ -158,7 +182,6 @@ pub fn is_quantity(tokens: [Token], run: Run) -> Bool {
     or follows_pure_number(tokens, run.first)
     or is_count(tokens, run)
     or has_thousands(tokens, run)
-    or (tokens[run.after].text == "or" and tokens[run.after + 1].is_one_of(comparatives))
     or run.numerals.any(numeral => numeral.link is :slash | :arithmetic)
 }
 

@@ -158,3 +158,11 @@ test "more ways to write a quantity" {
 test "a verb doesn't make a count of the number before it" {
   check("The rim of ?12 tilts. The mirror !12 steps aside. So does element number ?12.")
 }
+
+test "a measurement after a part's name may go on before its unit" {
+  check("""
+    a stop 18½ mm wide, a stop 18·5 mm wide, a stop 18 +/- 1 mm wide, a sensor 24 square mm in area
+    a stop ?18 1/2 inches wide, a stop ?18 500 mm away, a stop ?18 or more millimeters wide
+    It puts the stop <18 2.5 mm from the lens.
+    """)
+}
