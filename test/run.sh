@@ -1,0 +1,33 @@
+#!/bin/sh
+# Runs the built program, $PROGRAM, on real files. It starts in an empty folder.
+set -eu
+
+# Prints a draft of about 9 MB, some hundred times a long patent, with the given part numbers.
+large_draft() {
+  echo "A {front element $1}, a {middle element $2}, a {rear element $3} and a {rim $1a}."
+  yes "In FIG. 12, elements $4 are 12 to 16 mm behind the rim $1a of the front element $1." |
+    head -n 100000
+}
+
+large_draft 12 16 14 12-16 > draft.txt
+large_draft 10 12 14 '10, 14 and 12' > expected.txt
+test "$("$PROGRAM" check draft.txt)" = '4 parts, 0 problems'
+"$PROGRAM" list draft.txt | grep -qx '12   front element     200001           1'
+
+# Replacing the draft keeps its permissions, and leaves no other file behind.
+chmod 640 draft.txt
+"$PROGRAM" renumber draft.txt --in-place 2> changes.txt
+cmp expected.txt draft.txt
+grep -qx '12a  10a  rim' changes.txt
+ls -l draft.txt | grep -q '^-rw-r-----'
+test "$(ls -A | wc -l)" -eq 3
+
+# Every conflict is reported, even if they're all on one very long line.
+{
+  printf '{lens 12}'
+  yes ' the mirror 12' | head -n 100000 | tr -d '\n'
+} > conflicts.txt
+code=0
+"$PROGRAM" check conflicts.txt > report.txt || code=$?
+test "$code" -eq 1
+test "$(tail -n 1 report.txt)" = '1 part, 100,000 problems'
