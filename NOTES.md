@@ -21,3 +21,37 @@
 5. If I use a number with two different part names, I'm shown both places, and it's left for me to
    settle.
 6. My draft is never left half renumbered or half written.
+
+## Other rules
+
+**Marks**
+- A part's number is a whole number with no leading zero, and may have letters or primes after it.
+  Labels such as L1 aren't parts, and are left alone.
+- A mark can't hold a range, or a figure's or a claim's number. A formula's braces aren't marks.
+- A part may be mentioned before its mark, and may be marked again by the same or a shortened name.
+- Marks and `{=…}` stay in the renumbered draft.
+
+**Names**
+- Case, hyphens and plurals don't matter, and words may be left off the front of a name.
+- Any word may come before a whole name. A shortened one mustn't add a word: after
+  `{front element 12}`, "the cemented front element 12" agrees, and "the cemented element 12" doesn't.
+- "Part 12", "component 12" and "reference numeral 12" agree with any name.
+- An unmarked 12a may go by the name of 12 or of another suffix of 12, and the list shows it as
+  "(see 12)". With a name of its own, it needs a mark.
+
+**Numbers that aren't parts**
+- A unit wins over a name, so "the front element 12 mm from the stop" has a measurement.
+- Numbers of figures, claims, paragraphs, formulas and list items, dates, counts, and values such as
+  "f/12" or "an Abbe number of 20" are left alone.
+- So is a number in a row of a table with decimals, unless a part's name comes just before it.
+- A suffix that may be a unit (12m, 12s, 12g, 12x, 12D, 12K, 12V, 12W, 12′) needs a mark of its own,
+  unless it follows a sibling, as in "12A-12D".
+- Any other number with no name is reported if a part has it. If renumbering would give it to a part,
+  renumber reports it and stops, though check has nothing to say about it.
+
+**Ranges**
+- "To" and "through" only make a range after a plural, "each" or "every". In "lens 12 to lens 16", the
+  two mentions are renumbered separately.
+- A range is kept if its parts' new numbers rise in the same order with no other part among them.
+  Otherwise all of its parts are written out, in their old order.
+- A range that falls, or changes both number and suffix, as "12a-16b" does, is reported.

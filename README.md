@@ -1,3 +1,68 @@
 # partkeeper
 
-A command that tracks numbered parts through a lens patent draft.
+A command that tracks numbered parts through a lens patent draft, finds names and numbers that
+disagree, and renumbers the parts without touching measurements or figure numbers.
+
+`stet build` writes the program to tmp/main. Copy it onto your PATH as `partkeeper`.
+
+## Marking a draft
+
+A draft is plain text in UTF-8. Put braces around each part's first mention, and write the later ones
+as usual:
+
+    A {front element 12} faces a {stop 14}. The element 12 is 12 mm across (see FIG. 12).
+
+| Write | For |
+|-|-|
+| `{front element 12}` | a part |
+| `{convex face 12a}` | a part whose number follows its parent's |
+| `{spacers 20 and 22}` | several parts with one name |
+| `{=12}` or `{=a whole table}` | text that has no part numbers, however it looks |
+
+Later mentions may be shortened, plural or in parentheses: "the element 12", "elements 12-16", "front
+and rear elements (12, 18)", or "12: front element" in a list of parts. If the program can't tell
+whether a number is a part's, as in "moves the element 12 to 14 mm", it says so. Settle it with a mark
+or with `{=12}`.
+
+## Commands
+
+    partkeeper check examples/triplet.txt
+    partkeeper list examples/triplet.txt
+    partkeeper renumber examples/triplet.txt
+    partkeeper renumber examples/triplet.txt --start 100 --step 10 --out new.txt
+    partkeeper renumber new.txt --in-place
+
+**check** reports a number with two names, a name with two numbers, a part that's never marked, and a
+number that it can't place. A conflict comes with both places, as file, line and column:
+
+    draft.txt:2:12: 12 is "mirror" here, but "front element" at draft.txt:1:18
+
+**list** prints each part's number and name, how often it's mentioned, and the line where it first is.
+
+**renumber** numbers the parts 10, 12, 14 and so on, in the order of their marks, and prints the new
+draft unless you give `--out` or `--in-place`. A range that's no longer consecutive is written out: in
+the example, "Elements 16-18" becomes "Elements 16 and 20". The old and new numbers go to standard
+error, for relabeling the drawings. It writes nothing while the draft has a problem.
+
+The exit code is 0 if all is well, 1 if the draft has problems, and 2 for a bad command line or a file
+that can't be read or written. NOTES.md has the finer rules.
+
+## How far to trust it
+
+**Proved,** of the functions that choose the numbers and make the edits:
+- An old number always becomes the same new one, two numbers never become one, and a suffix stays
+  with its parent.
+- New numbers that pass as consecutive rise in order, and no other part's number falls among them.
+- Every byte outside the edits is kept.
+
+**Checked on every run:** a draft with a reported problem isn't renumbered, and the new draft is read
+again before it's written. It must have no problems, and must mention the same parts in the same
+order.
+
+**Only tested:** telling which numbers are parts and which are measurements or figures, finding
+conflicts, choosing the edits and writing out ranges. The tests use examples, a separate model and
+jumbled text. Saving is tested against simulated crashes, power cuts and two runs at once.
+
+Numbers are told apart by English wording and by lists of units and of words such as "FIG.". A
+measurement in an unlisted unit, straight after the name of the part that has the same number, would be
+taken for that part. So compare the old and new drafts before you file.
