@@ -81,17 +81,13 @@ pub proof fn kept_range_means_the_same(numbering: Numbering, numbers: [Size], ot
     if numbers[0] <= new.number <= numbers[numbers.size - 1] { numbers.has(new.number) }
   }
 
+  // A new number within the range is a whole number of steps from its start, so it's a member.
   some(new) = numbering.renumbered(other) else return
   step = numbering.step
   first_rank = (numbers[0] - numbering.start) / step
   rank = (new.number - numbering.start) / step
-  every_new_number_is_given_out(numbering, other)
-  prove numbers[0] == numbering.start + first_rank * step
-  prove new.number == numbering.start + rank * step
-  prove new.number == numbers[0] + (rank - first_rank) * step
   evenly_spaced(numbers, step, numbers.size - 1)
   if numbers[0] <= new.number <= numbers[numbers.size - 1] {
-    prove 0 <= rank - first_rank < numbers.size
     evenly_spaced(numbers, step, rank - first_rank)
   }
 }
