@@ -26,13 +26,23 @@ pub data Entry { name: Name, may_be_heading: Bool }
 const separators = word_set(": - -- – — … . | ) =")
 const entry_ends = word_set("; , . |")
 
+const bullets = word_set("- – * •")
+
+// The entry before may end with a name, but any other word leads into the number, and so does the
+// sign in "an f/12 lens".
+fn may_precede_entry(lead: Token, first: Token, catalog: Catalog) -> Bool {
+  if first.gap == :new_line {
+    return lead.kind != :word or lead.is_capitalized() or catalog.knows_ending(key_of([lead]))
+  }
+
+  is_bullet = lead.gap == :new_line and lead.is_one_of(bullets)
+  lead.text == "|" or (first.gap != :joined and (is_bullet or lead.text is ";" | "," | ":" | "."))
+}
+
 // Returns the entry that the run starts in a list of parts, such as "12: front element".
 pub fn entry_of(tokens: [Token], run: Run, catalog: Catalog) -> Entry? {
-  // The entry before this one may end with a name, but any other word leads into the number.
   lead = citations.lead_of(tokens, run)
-  starts_line = tokens[lead + 1].gap == :new_line
-  ends_entry = tokens[lead].is_capitalized() or catalog.knows_ending(key_of(tokens[lead..=lead]))
-  if tokens[lead].kind == :word and not (starts_line and ends_entry) { return none }
+  if not may_precede_entry(tokens[lead], tokens[lead + 1], catalog) { return none }
 
   var start = run.after
   while tokens[start].is_one_of(separators) and tokens[start].gap != :new_line { start += 1 }

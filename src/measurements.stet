@@ -148,8 +148,8 @@ fn follows_sign(tokens: [Token], first: Size) -> Bool {
 
   is_minus =
     before.is_one_of(runs.dashes) and (before.gap != :joined or tokens[first - 2].text == "(")
-  is_subscript = before.gap == :joined and before.text == "_"
-  is_minus or is_subscript or (before.text == "\{" and tokens[first - 2].text is "^" | "_")
+  is_attached = before.gap == :joined and before.text is "_" | ":"  // "A_12" or "f:12"
+  is_minus or is_attached or (before.text == "\{" and tokens[first - 2].text is "^" | "_")
 }
 
 fn is_count(tokens: [Token], run: Run) -> Bool {

@@ -122,7 +122,9 @@ fn Reader.add_citation(edit self, run: Run, phrase: Phrase?) -> Bool {
   // "Table 12" may be a marked table, and "lens No. 12" a marked lens.
   may_be_part = (citation == :possible and phrase?.is_familiar == true)
     or (word.spelling() is "no" | "nos" and @is_marked_noun(word_at - 1))
-  @add_strays(run.numerals[(if may_be_part { 0 } else { citations.cited_count(run, word) })..])
+  cited = if may_be_part { 0 } else { citations.cited_count(run, word) }
+  measured = if @first_measured(run) is some((index, :certain)) { index } else { run.numerals.size }
+  if cited < measured { @add_strays(run.numerals[cited..measured]) }
   true
 }
 
@@ -163,13 +165,16 @@ fn Reader.add_measurement(edit self, run: Run, phrase: Phrase?) -> Bool {
   var start = measured
   while numerals[start].link.is_tight { start -= 1 }
 
-  if start > 0 and @ends_mention(numerals[..start], name, numerals[start]) {
+  if start > 0 and ends_mention(numerals[..start], name, numerals[start]) {
     if name.is_familiar {
       @add_mentions(numerals[..start], name)
     } else if not measurements.is_quantity(@tokens, run) {
       @add_unfamiliar(numerals[..start], name)
     }
-  } else if name.is_familiar {
+  } else if name.is_familiar
+      or (name.is_determined
+        and not name.is_indefinite
+        and not measurements.is_quantity(@tokens, run)) {
     @add_strays(numerals[..start])  // "Moves the lens 12 to 14 mm" can be read either way.
   }
 
@@ -186,18 +191,16 @@ fn Reader.add_measurement(edit self, run: Run, phrase: Phrase?) -> Bool {
 
 // Returns true if a measurement that starts with `next` can't take in the numbers before it, as in
 // "the lens 12, 3 mm thick", "lenses 12 and 14, 3 mm apart" and "moves the lens 12 by 3 mm".
-fn Reader.ends_mention(self, before: [Numeral], name: Phrase, next: Numeral) -> Bool {
+fn ends_mention(before: [Numeral], name: Phrase, next: Numeral) -> Bool {
   is_complete = match before[before.size - 1].link {
     :start => not name.is_plural
     :conjunction | :dash | :to => true
     else => false
   }
 
-  // "A sensor 24 by 36 mm" gives a size.
-  is_indefinite = @tokens[name.start - 1].spelling() is "a" | "an"
   match next.link {
     :comma => is_complete
-    :by => name.is_familiar and not is_indefinite
+    :by => name.is_familiar and not name.is_indefinite  // "A sensor 24 by 36 mm" gives a size.
     else => false
   }
 }

@@ -166,3 +166,15 @@ test "a measurement after a part's name may go on before its unit" {
     It puts the stop <18 2.5 mm from the lens.
     """)
 }
+
+test "a quantity before a part's name isn't an entry in a list of parts" {
+  check("It is an f/12 element, a +12 element; a -12 element, an f:18 stop, or an f / 18 stop.")
+}
+
+test "a measurement doesn't hide the number before it, and a citation doesn't hide a measurement" {
+  check("""
+    It moves the mirror ?12 by 3 mm, and the mirror ?12 to 3 mm, in the range 12 to 14 mm.
+    It has a large flat sensor ?24 by 36 mm, with an active area 12 by 16 mm.
+    In FIG. 3, 12 mm separates them.
+    """)
+}

@@ -14,6 +14,7 @@ pub data Phrase {
   is_familiar: Bool,
   is_plural: Bool,
   is_determined: Bool,  // It starts with a word such as "the".
+  is_indefinite: Bool,  // That word is "a" or "an".
 }
 
 const generic_nouns = word_set("part parts component components numeral numerals")
@@ -73,6 +74,7 @@ pub fn phrase_ending_at(tokens: [Token], last: Size, catalog: Catalog) -> Phrase
     is_familiar: familiar is not none or key.is_empty(),
     is_plural,
     is_determined: determined_start is not none,
+    is_indefinite: determined_start is some(first) and tokens[first - 1].spelling() is "a" | "an",
   }
 }
 
