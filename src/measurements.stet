@@ -15,6 +15,7 @@ const certain_units = word_set("""
   ns ps fs sec min minute hr hour mw kw μw mj μj mv kv ev ma μa db dbm lux lx lm lumen cd nit kelvin
   kg mg gram kilogram oz ounce lb pound pa kpa mpa gpa psi atm torr newton mn ml watt volt joule
   hertz millisecond microsecond nanosecond day week month year
+  lbs hrs
   """)
 
 const possible_units = word_set("""
