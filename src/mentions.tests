@@ -178,3 +178,58 @@ test "a measurement doesn't hide the number before it, and a citation doesn't hi
     In FIG. 3, 12 mm separates them.
     """)
 }
+
+// Returns true if `number`, where `text` first has it, is renumbered or is shown to the author.
+fn is_seen(text: Str, number: Str) -> Bool {
+  before = annotated(text).cut_text(number).0
+  ["<", "?", "!"].any(note => before.ends_with(note))
+}
+
+// In each of these, 12 follows its own part's name, and nothing shows that it's a measurement.
+const named_endings: List<Text> = [
+  "the front element 12",
+  "element 12a",
+  "the element 12(a)",
+  "the element (12",
+  "reference numeral 12",
+  "element No. 12",
+  "element number 12",
+  "elements 12-16",
+  "elements 12 to 16",
+  "elements 12a-c",
+  "elements 14 and 12",
+  "the element 14, 12",
+  "elements 14 and 16, 12",
+]
+
+// These end with what may be the first half of a unit.
+const open_endings: List<Text> = ["the element 12 square", "the element 12 in", "the element 12-"]
+
+const line_starts: List<Text> = [
+  "D", "K", "N", "f", "x", "ft", "mm", "λ", "ω", "%", "°", "m/s", "inches", "pixels", "deep", "in",
+  "in. from", "square", "or more", "(mm)", "½", "+/- 1", "± 0.1", "/ 3.5", "-", "500", "1/2", "3.5",
+  "to 14", "blades", "May", "is", ":", "=", "",
+]
+
+test "nothing on the next line hides a number that follows its part's name" {
+  ending = each(named_endings + open_endings)
+  for first in line_starts {
+    for second in line_starts { expect is_seen("{ending}\n{first} {second}", "12") }
+  }
+
+  expect line_starts.all(start => is_seen("Table 30\n{start}", "30"))
+}
+
+test "before a line that defines a symbol, a number is read as at the end of a paragraph" {
+  others: List<Text> = [
+    "the mirror 12", "the gap is 14", "the rim of 12", "it has 12", "FIG. 3, 12", "the stop 18.5",
+  ]
+  ending = each(named_endings + others)
+  for symbol in ["D", "K", "f", "x", "ft", "fw", "mm", "λ", "ω", "m/s", "pixels", "blades", "May"] {
+    for sign in [":", " : ", "=", "\t= "] {
+      definition = "{symbol}{sign}1.5 at the stop 18"
+      expect annotated("{ending}\n{definition}")
+        == annotated("{ending}\n\n{definition}").replace("\n\n", "\n")
+    }
+  }
+}
