@@ -11,11 +11,16 @@
 - **May two parts have the same name?** Here that's reported as one part with two numbers, unless
   one mark introduces both, as in `{spacers 20 and 22}`, or they have letter suffixes.
 - **In what order are parts renumbered?** Here it's the order of their marks, as 10, 12, 14 and so on.
+- **Is "mm:" at the start of a line a symbol?** Here it is, just as "ft:" is. So "the stop 14" before
+  a line "mm: too far" is renumbered, although rule 1 would forbid it if the 14 were a measurement.
 
 ## Rules that must always hold
 
-1. My measurements and figure numbers are never renumbered, and nothing but part numbers changes.
-2. Each of my parts keeps one number throughout, and two parts never end up with the same number.
+1. My measurements and figure numbers are never renumbered, wherever my lines happen to wrap, and
+   nothing but part numbers changes.
+2. Each of my parts keeps one number throughout, and two parts never end up with the same number. A
+   number that follows its own part's name is either renumbered or shown to me, unless its own line
+   shows that it's a measurement.
 3. A letter suffix follows its parent: when 12 becomes 20, 12a becomes 20a.
 4. A range means the same parts, in the same order, after renumbering as it did before.
 5. If I use a number with two different part names, I'm shown both places, and it's left for me to
@@ -40,7 +45,13 @@
   "(see 12)". With a name of its own, it needs a mark.
 
 **Numbers that aren't parts**
-- A unit wins over a name, so "the front element 12 mm from the stop" has a measurement.
+- A unit on the same line wins over a name, so "the front element 12 mm from the stop" has a
+  measurement.
+- Before a line that starts with a letter or a word and then ":" or "=", a number or a range is read as
+  it would be at the end of a paragraph.
+- A measurement that's wrapped before its unit isn't reported unless a part's name may cover it. The
+  name doesn't cover the 14 in "moves the lens 12 by 14", or in "the front lens 12, 14" unless 14 is a
+  front lens too.
 - Numbers of figures, claims, paragraphs, formulas and list items, dates, counts, and values such as
   "f/12" or "an Abbe number of 20" are left alone.
 - So is a number in a row of a table with decimals, unless a part's name comes just before it.

@@ -24,6 +24,11 @@ and rear elements (12, 18)", or "12: front element" in a list of parts. If the p
 whether a number is a part's, as in "moves the element 12 to 14 mm", it says so. Settle it with a mark
 or with `{=12}`.
 
+A line may end with a part's number before a symbol's definition, such as "D: diameter" or "K = -1.2".
+But if the next line starts in any other way with what can be a unit, the program can't tell. "The front
+element 12" is reported before a line "D is the diameter", and also before a line "mm from the stop".
+Settle it in the same way, or keep the number and its unit on one line.
+
 ## Commands
 
     partkeeper check examples/triplet.txt

@@ -4,8 +4,9 @@ import ./runs { Label, Run }
 import ./tokens { Token, spelling_of }
 
 // A possible unit has another reading too: "12D" may be 12 diopters or a suffix, and "pixels" may
-// belong to the sensor 12.
-pub type Unit = certain | possible
+// belong to the sensor 12. A wrapped unit would be certain, but the number's own line doesn't show
+// it, and a line that starts with "D" may be about something else.
+pub type Unit = certain | wrapped | possible
 
 const certain_units = word_set("""
   % ‰ ° º ℃ ℉ å λ π ω mm cm nm pm km um μm micron micrometer micrometre millimeter millimetre
@@ -62,6 +63,11 @@ fn continues_quantity(token: Token, next: Token) -> Bool {
     or (token.text == "+" and next.text is "/" | "-")
 }
 
+// Returns the kind of a unit that has no other reading within a line, and is written as `unit`.
+fn certain_unless_wrapped(unit: [Token]) -> Unit {
+  if unit.any(token => token.gap == :new_line) { :wrapped } else { :certain }
+}
+
 // Returns the kind of unit that starts at `at`, just after a number.
 pub fn unit_at(tokens: [Token], at: Size) -> Unit? {
   token = tokens[at]
@@ -72,15 +78,19 @@ pub fn unit_at(tokens: [Token], at: Size) -> Unit? {
   if token.kind is not :word | :symbol { return none }
 
   next = tokens[at + 1]
-  if continues_quantity(token, next) { return :certain }
-  if token.is_one_of(unit_prefixes) and is_certain_unit(next.spelling()) { return :certain }
+  if continues_quantity(token, next) { return certain_unless_wrapped([token]) }
+  if token.is_one_of(unit_prefixes) and is_certain_unit(next.spelling()) {
+    return certain_unless_wrapped([token, next])
+  }
+
   if token.text == "or" and next.text is "more" | "less" | "so" { return :possible }
   if token.text == "-" and token.gap == :joined and next.kind == :word and next.gap == :joined {
     return unit_at(tokens, at + 1) else :possible  // "12-mm" or "12-element"
   }
 
   if token.text is "(" | "[" and next.kind != :boundary and tokens[at + 2].text is ")" | "]" {
-    return if is_certain_unit(next.spelling()) { :certain } else { none }  // "12 [mm]"
+    if not is_certain_unit(next.spelling()) { return none }
+    return certain_unless_wrapped([token, next])  // "12 [mm]"
   }
 
   letter = token.text.cut('/').0
@@ -90,8 +100,10 @@ pub fn unit_at(tokens: [Token], at: Size) -> Unit? {
       or (next.text == "."
         and tokens[at + 2].kind == :word
         and not tokens[at + 2].is_capitalized()))
-  if is_letter_unit or is_inches or is_certain_unit(token.spelling()) {
-    :certain
+  if is_letter_unit or is_certain_unit(token.spelling()) {
+    certain_unless_wrapped([token])
+  } else if is_inches {
+    certain_unless_wrapped([token, next])
   } else if token.is_one_of(possible_units)
       or (token.text is "\"" | "”" | "×" and token.gap == :joined) {
     :possible

@@ -15,7 +15,8 @@ test "units" {
     "12 mm",
     "12\u{a0}µm",
     "12 μm",
-    "12\nMillimeters",
+    "12 Millimeters",
+    "12 mm\nthick",
     "12°",
     "12 %",
     "12 lp/mm",
@@ -31,6 +32,10 @@ test "units" {
     "12 feet",
   )
   expect unit_in(certain) == :certain
+}
+
+test "units that the number's own line doesn't show" {
+  expect unit_in(each("12\nMillimeters", "12\nD is", "12 square\nmm", "12 in\nthick")) == :wrapped
 }
 
 test "words that may or may not be units" {

@@ -72,11 +72,16 @@ pub fn Reader.add_run(edit self, run: Run) {
 
   if phrase is some(name) and name.is_familiar {
     @add_mentions(run.numerals, name)
-  } else if @tokens[run.first - 1].text == "number" and @is_marked_noun(run.first - 2) {
-    @add_strays(run.numerals)  // "Lens number 12" isn't like "Abbe number 12".
+  } else if @follows_numbered_noun(run) {
+    @add_strays(run.numerals)
   } else if not measurements.is_quantity(@tokens, run) and not @is_ordinal(run) {
     @add_unfamiliar(run.numerals, phrase)
   }
+}
+
+// Returns true for "lens number 12", which isn't like "Abbe number 12".
+fn Reader.follows_numbered_noun(self, run: Run) -> Bool {
+  @tokens[run.first - 1].text == "number" and @is_marked_noun(run.first - 2)
 }
 
 fn Reader.is_ordinal(self, run: Run) -> Bool {
@@ -123,7 +128,12 @@ fn Reader.add_citation(edit self, run: Run, phrase: Phrase?) -> Bool {
   may_be_part = (citation == :possible and phrase?.is_familiar == true)
     or (word.spelling() is "no" | "nos" and @is_marked_noun(word_at - 1))
   cited = if may_be_part { 0 } else { citations.cited_count(run, word) }
-  measured = if @first_measured(run) is some((index, :certain)) { index } else { run.numerals.size }
+  measured = match @first_measured(run) {
+    some((index, :certain)) => index
+    some((index, :wrapped)) if not may_be_part => index
+    else => run.numerals.size
+  }
+
   if cited < measured { @add_strays(run.numerals[cited..measured]) }
   true
 }
@@ -144,7 +154,11 @@ fn Reader.unit_of(self, run: Run, index: Size) -> Unit? {
     return :possible
   }
 
-  if index == run.numerals.size - 1 { measurements.unit_at(@tokens, run.after) } else { none }
+  next = run.numerals.get(index + 1) else return measurements.unit_at(@tokens, run.after)
+
+  // The next line may start with the sign of "12 ± 1".
+  ends_line = @tokens[runs.after_number(@tokens, numeral.at)].gap == :new_line
+  if ends_line and next.link.is_tight { :wrapped } else { none }
 }
 
 fn Reader.first_measured(self, run: Run) -> (Size, Unit)? {
@@ -165,22 +179,34 @@ fn Reader.add_measurement(edit self, run: Run, phrase: Phrase?) -> Bool {
   var start = measured
   while numerals[start].link.is_tight { start -= 1 }
 
-  if start > 0 and ends_mention(numerals[..start], name, numerals[start]) {
+  is_named = name.is_familiar or @follows_numbered_noun(run)
+  follows_mention = start > 0 and ends_mention(numerals[..start], name, numerals[start])
+  if follows_mention {
     if name.is_familiar {
       @add_mentions(numerals[..start], name)
     } else if not measurements.is_quantity(@tokens, run) {
       @add_unfamiliar(numerals[..start], name)
     }
-  } else if name.is_familiar
+  } else if is_named
       or (name.is_determined
         and not name.is_indefinite
         and not measurements.is_quantity(@tokens, run)) {
     @add_strays(numerals[..start])  // "Moves the lens 12 to 14 mm" can be read either way.
   }
 
-  if name.is_familiar or (name.is_determined and unit == :possible) {
+  // A unit on a later line doesn't outweigh a part's name, unless the name is only that of the
+  // numbers before, as in "the front lens 12, 3 mm thick" or "moves the lens 12 by 3 mm".
+  is_unsettled = match unit {
+    :certain => false
+    :possible => is_named or name.is_determined
+    :wrapped => is_named
+      and numerals[start].link != :by
+      and (not follows_mention or @agrees(name.name, numerals[start]))
+  }
+
+  if is_named or is_unsettled {
     @add_strays(
-      numerals[(if unit == :possible { start } else { measured + 1 })..].filter(
+      numerals[(if is_unsettled { start } else { measured + 1 })..].filter(
         numeral => numeral.link != :arithmetic
       )
     )
@@ -244,12 +270,16 @@ fn Reader.add_list(edit self, numerals: [Numeral], name: Name, is_several: Bool)
   }
 }
 
+fn Reader.agrees(self, name: Name, numeral: Numeral) -> Bool {
+  @catalog.disagreement(name, @label_site(numeral).label) is none
+}
+
 // Returns true if the name covers this later number too. It doesn't cover the 14 in "lenses 10 and
 // 12, and 14 spacers", or in "the lens 12 and 14 blades".
 fn Reader.continues_list(self, numeral: Numeral, name: Name, is_several: Bool) -> Bool {
   if not numeral.link.is_list { return false }
 
-  agrees = @catalog.disagreement(name, @label_site(numeral).label) is none
+  agrees = @agrees(name, numeral)
   is_count = english.reads_as_counted(@tokens, numeral.at + 1)
   if is_several { agrees or not is_count } else { agrees and not is_count }
 }

@@ -179,6 +179,17 @@ test "a measurement doesn't hide the number before it, and a citation doesn't hi
     """)
 }
 
+test "a unit on the next line leaves a number unclear only after a part's name" {
+  check("""
+    the front element ?12⏎D is the diameter, the stop ?18⏎mm away, elements ?12-?16⏎mm thick
+    elements ?12 and ?14⏎N is their index, the element <12, ?14⏎K is, the stop ?18⏎± 0.1 mm wide
+    the gap is 14⏎mm, a distance 14⏎mm, the distance 14⏎mm, 12 to 14⏎mm, in FIG. 3, 12⏎mm apart
+    the front element <12, 14⏎mm thick, moves the element <12 by 14⏎mm
+    the stop 18 mm⏎D is, the stop 18mm⏎D is, the stop 18.5⏎mm, the stop 18 ± 1⏎mm, the stop 3⏎mm
+    the stop <18⏎⏎mm, the stop ?18⏎D⏎= 3, the stop ?18⏎%: 3, the stop 18 mm: wide
+    """)
+}
+
 // Returns true if `number`, where `text` first has it, is renumbered or is shown to the author.
 fn is_seen(text: Str, number: Str) -> Bool {
   before = annotated(text).cut_text(number).0

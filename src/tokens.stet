@@ -7,7 +7,7 @@ pub type Kind =
   | symbol    // any other single character
   | exempt    // a whole `{=…}`, by which the author says that it holds no part numbers
   | unclosed  // a `{=` that's never closed, and all that follows it
-  | boundary  // a blank line, or either end of the draft
+  | boundary  // a blank line, either end of the draft, or the break between a number and "D: …"
 
 // What separates a token from the one before it. A wide gap has a tab or several spaces.
 pub type Gap = joined | space | wide | new_line
@@ -148,6 +148,19 @@ fn gap_within_line(blank: Str) -> Gap {
   if spaces == 0 { :joined } else if spaces == 1 and not blank.has('\t') { :space } else { :wide }
 }
 
+// Returns true if a symbol such as "D" or "ft" starts at `start`, and has ":" or "=" after it.
+fn starts_definition(text: Str, start: Int) -> Bool {
+  if not is_letter_at(text, start) { return false }
+
+  sign_at = skip(text, word_end(text, start), c => is_blank(c) and c is not '\n' | '\r')
+  char_at(text, sign_at) is some(':' | '=')
+}
+
+// Returns true if the tokens end with a number and whatever is joined to it, as in "12" or "12(a)".
+fn ends_with_number(tokens: [Token]) -> Bool {
+  tokens.last_where(token => token.kind == :number or token.gap != :joined)?.kind == :number
+}
+
 // The first and last tokens are boundaries, so any other kind of token has one on each side.
 pub fn tokenize(text: Str) -> List<Token> {
   var tokens = List<Token>(), at = 0, place = Place { line: 1, column: 1 }
@@ -157,7 +170,11 @@ pub fn tokenize(text: Str) -> List<Token> {
     place.advance(text[at..start])
     first = char_at(text, start)
     edge = Token { kind: :boundary, text: "", start, gap: :new_line, place }
-    is_paragraph_start = tokens.is_empty() or place.line > line_before + 1
+
+    // A line that defines a symbol says nothing of the number before it.
+    is_paragraph_start = tokens.is_empty()
+      or place.line > line_before + 1
+      or (place.line > line_before and starts_definition(text, start) and ends_with_number(tokens))
     if is_paragraph_start or first is none { tokens.push(edge) }
 
     some(c) = first else return tokens
