@@ -244,3 +244,20 @@ test "before a line that defines a symbol, a number is read as at the end of a p
     }
   }
 }
+
+test "a measurement that wraps in the middle isn't taken for a mention" {
+  check("""
+    a stop ?18⏎1/2 inches wide, a stop ?18⏎500 mm away, a stop ?18⏎- 24 mm wide
+    a stop ?18-⏎mm wide, a stop ?18-⏎element lens
+    an f/⏎?12 element, at F⏎?12 element, N =⏎?12 element
+    the stop <18⏎1/f = 2, the stop <18⏎500 rays, the stop <18⏎- 3 blades, the stop <18⏎2.5 mm away
+    Parts⏎=====⏎<12 front element
+    """)
+}
+
+test "a sentence that wraps doesn't hide a mention in what looks like a row of data" {
+  check("""
+    The stop⏎?18 measures 3.5⏎mm.
+    17  35.2  4.1  stop⏎18  Infinity  2.0
+    """)
+}
