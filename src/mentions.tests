@@ -261,3 +261,61 @@ test "a sentence that wraps doesn't hide a mention in what looks like a row of d
     17  35.2  4.1  stop⏎18  Infinity  2.0
     """)
 }
+
+// Returns every way to wrap `text`: at its spaces, and after a hyphen or a slash.
+fn wrappings(text: Str) -> List<Text> {
+  var all: List<Text> = [""]
+  for at, byte in text.bytes {
+    kept = all.map(start => "{start}{Char(byte)}")
+    all = if byte == ' ' {
+      kept + all.map(start => "{start}\n")
+    } else if byte is '-' | '/' and text.get(at + 1) != ' ' {
+      kept + kept.map(start => "{start}\n")
+    } else {
+      kept
+    }
+  }
+
+  all
+}
+
+test "a measurement or a figure's number is never a mention, wherever its lines wrap" {
+  text = each(
+    "a stop 18 mm wide",
+    "a stop 18-mm wide",
+    "a stop 18 [mm] wide",
+    "a stop 18 in. from it",
+    "a stop 18 square mm in area",
+    "a stop 18 1/2 inches wide",
+    "a stop 18 500 mm away",
+    "a stop 18 +/- 1 mm wide",
+    "a stop 18 x 24 mm",
+    "a stop 18 or more mm wide",
+    "elements 12-16 mm thick",
+    "elements 12 - 16 mm thick",
+    "elements 12 to 16 mm thick",
+    "elements 12, 14 and 16 mm thick",
+    "a sensor 24-element array",
+    "an f/12 element.",
+    "an f / 12 element.",
+    "an F 12 element.",
+    "n = 12 element.",
+    "see FIG. 12 front element.",
+    "see FIGS. 12-16 elements.",
+    "see Figures 12 - 16, elements.",
+  )
+  for wrapped in wrappings(text) { expect not annotated(wrapped).contains("<") }
+}
+
+test "a number that follows its part's name is always seen, wherever its lines wrap" {
+  text = each(
+    "The front element 12 measures 3.5 mm.",
+    "Rays strike element 12 twice 3.5 mm apart.",
+    "Elements 12-16 span 3.5 mm.",
+    "The element 12, 14 mm thick.",
+    "It moves element 12 by 14 mm.",
+    "Reference numeral 12 denotes it.",
+    "It has element 12; D is 3.5 mm.",
+  )
+  for wrapped in wrappings(text) { expect is_seen(wrapped, "12") }
+}
