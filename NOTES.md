@@ -52,9 +52,12 @@
 - A measurement that's wrapped before its unit isn't reported unless a part's name may cover it. The
   name doesn't cover the 14 in "moves the lens 12 by 14", or in "the front lens 12, 14" unless 14 is a
   front lens too.
+- A number is reported if a line break may have split its measurement, as in "a stop 18" before a line
+  "1/2 inches" or "- 24 mm", or in "12 lens" after a line that ends with "f/".
 - Numbers of figures, claims, paragraphs, formulas and list items, dates, counts, and values such as
   "f/12" or "an Abbe number of 20" are left alone.
-- So is a number in a row of a table with decimals, unless a part's name comes just before it.
+- So is a number in a row of a table with decimals, unless a part's name comes just before it. If
+  that name ends the line above, the number is reported where the two read as one sentence.
 - A suffix that may be a unit (12m, 12s, 12g, 12x, 12D, 12K, 12V, 12W, 12′) needs a mark of its own,
   unless it follows a sibling, as in "12A-12D".
 - Any other number with no name is reported if a part has it. If renumbering would give it to a part,

@@ -20,8 +20,9 @@ pub fn survey(tokens: [Token]) -> Layout {
   layout
 }
 
-// "12. Front element" may be an entry, but may as well be the heading of section 12.
-pub data Entry { name: Name, may_be_heading: Bool }
+// "12. Front element" may be an entry, but may as well be the heading of section 12. And "12 lens"
+// may be the end of "an f/12 lens". Such an entry is unclear.
+pub data Entry { name: Name, is_unclear: Bool }
 
 const separators = word_set(": - -- – — … . | ) =")
 const entry_ends = word_set("; , . |")
@@ -65,5 +66,5 @@ pub fn entry_of(tokens: [Token], run: Run, catalog: Catalog) -> Entry? {
   may_be_heading = start == run.after + 1 and tokens[run.after].text is "." | ")"
   if may_be_heading and not citations.starts_item(tokens, lead + 1) { return none }
 
-  Entry { name, may_be_heading }
+  Entry { name, is_unclear: may_be_heading or measurements.awaits_quantity(tokens, lead) }
 }

@@ -49,11 +49,11 @@ pub fn has_plain_suffix(label: Label) -> Bool {
 const fractions = word_set("½ ⅓ ⅔ ¼ ¾ ⅛ ⅜ ⅝ ⅞")
 const unit_prefixes = word_set("square sq cubic arc")
 
-// Returns true if the number at `at` may be the rest of the one before, as in "12 1/2" or "12 500".
+// Returns true if the number at `at` may be the rest of one before it, as in "12 1/2" or "12 500".
 fn may_continue_number(tokens: [Token], at: Size) -> Bool {
   token = tokens[at]
   is_thousands = token.text.size == 3 and not token.text.has('.')
-  token.gap == :space and (is_thousands or tokens[at + 1].text == "/")
+  is_thousands or tokens[at + 1].text == "/"
 }
 
 // Returns true if `token` carries on the number before it, as in "12½", "12·5" or "12 +/- 1".
@@ -72,7 +72,7 @@ fn certain_unless_wrapped(unit: [Token]) -> Unit {
 pub fn unit_at(tokens: [Token], at: Size) -> Unit? {
   token = tokens[at]
   if token.kind == :number {
-    return if may_continue_number(tokens, at) { :possible } else { none }
+    return if token.gap == :space and may_continue_number(tokens, at) { :possible } else { none }
   }
 
   if token.kind is not :word | :symbol { return none }
@@ -84,7 +84,8 @@ pub fn unit_at(tokens: [Token], at: Size) -> Unit? {
   }
 
   if token.text == "or" and next.text is "more" | "less" | "so" { return :possible }
-  if token.text == "-" and token.gap == :joined and next.kind == :word and next.gap == :joined {
+  is_hyphen = token.text == "-" and token.gap == :joined and next.gap is :joined | :new_line
+  if is_hyphen and next.kind == :word {
     return unit_at(tokens, at + 1) else :possible  // "12-mm" or "12-element"
   }
 
@@ -110,6 +111,17 @@ pub fn unit_at(tokens: [Token], at: Size) -> Unit? {
   } else {
     none
   }
+}
+
+// Returns true if a line starts at `at` with what may be the rest of a measurement, as "1/2
+// inches", "500 mm" and "- 14 mm" may be after 12.
+pub fn may_resume_at(tokens: [Token], at: Size) -> Bool {
+  has_dash = tokens[at].is_one_of(runs.dashes)
+  number_at = if has_dash { at + 1 } else { at }
+  tokens[at].gap == :new_line
+    and tokens[number_at].kind == :number
+    and (has_dash or may_continue_number(tokens, at))
+    and unit_at(tokens, runs.read_run(tokens, number_at).after) is not none
 }
 
 const signs_before = word_set(`= < > ≤ ≥ ≦ ≧ ≈ ≠ ± × + − ^ / · √ ~ $ € £ ¥`)
@@ -163,6 +175,12 @@ fn follows_sign(tokens: [Token], first: Size) -> Bool {
     before.is_one_of(runs.dashes) and (before.gap != :joined or tokens[first - 2].text == "(")
   is_attached = before.gap == :joined and before.text is "_" | ":"  // "A_12" or "f:12"
   is_minus or is_attached or (before.text == "\{" and tokens[first - 2].text is "^" | "_")
+}
+
+// Returns true if the token at `at` calls for a quantity, as the last one of "at F" or "n =" does.
+pub fn awaits_quantity(tokens: [Token], at: Size) -> Bool {
+  tokens[at].is_one_of(quantity_words)
+    or (tokens[at].is_one_of(signs_before) and tokens[at - 1].kind == :word)
 }
 
 fn is_count(tokens: [Token], run: Run) -> Bool {

@@ -71,6 +71,7 @@ pub fn Reader.add_run(edit self, run: Run) {
   if @add_citation(run, phrase) or @add_measurement(run, phrase) { return }
 
   if phrase is some(name) and name.is_familiar {
+    if measurements.may_resume_at(@tokens, run.after) { return @add_strays(run.numerals) }
     @add_mentions(run.numerals, name)
   } else if @follows_numbered_noun(run) {
     @add_strays(run.numerals)
@@ -94,11 +95,21 @@ fn Reader.is_ordinal(self, run: Run) -> Bool {
 fn Reader.add_cell(edit self, run: Run, phrase: Phrase?) -> Bool {
   first = @tokens[run.first]
   if not @layout.data_rows.has(first.place.line) { return false }
-  if first.gap == :new_line or phrase?.is_familiar != true { return true }
-  if first.gap != :wide { return false }
 
-  @add_strays(run.numerals)
+  name = phrase else return true
+  if not name.is_familiar { return true }
+  if first.gap is :joined | :space { return false }
+
+  if first.gap == :wide or @may_be_wrapped_mention(run, name) { @add_strays(run.numerals) }
   true
+}
+
+// Returns true if a run that starts a row may carry on a sentence instead, as it does in a line
+// "18 measures 3.5" after "the stop".
+fn Reader.may_be_wrapped_mention(self, run: Run, name: Phrase) -> Bool {
+  next = @tokens[run.after]
+  is_sentence = name.is_determined or (next.kind == :word and not next.is_capitalized())
+  is_sentence and @agrees(name.name, run.numerals[0])
 }
 
 // Returns false unless the run starts an entry in a list of parts.
@@ -106,7 +117,7 @@ fn Reader.add_entry(edit self, run: Run) -> Bool {
   if @first_measured(run) is not none { return false }
 
   entry = layout.entry_of(@tokens, run, @catalog) else return false
-  if entry.may_be_heading {
+  if entry.is_unclear {
     @add_strays(run.numerals)
   } else {
     @add_list(run.numerals, entry.name, is_several: true)
@@ -271,7 +282,7 @@ fn Reader.add_list(edit self, numerals: [Numeral], name: Name, is_several: Bool)
 }
 
 fn Reader.agrees(self, name: Name, numeral: Numeral) -> Bool {
-  @catalog.disagreement(name, @label_site(numeral).label) is none
+  numeral.label is some(label) and @catalog.disagreement(name, label) is none
 }
 
 // Returns true if the name covers this later number too. It doesn't cover the 14 in "lenses 10 and
