@@ -240,3 +240,37 @@ test "a number between a name and a line that may start with its unit is shown" 
       }
   })
 }
+
+test "a part's number in quotation marks is renumbered, and the marks stay" with scenarios {
+  text = """
+    A \{front element 12} faces a \{stop 14}.
+    Reference numeral "12" denotes the front element, and numeral “14” the stop.
+    The stop '14' is round, and the whole is 12" long.
+
+    """
+  with_drafts(() => {
+    renumbered = run_on("renumber", text)
+    expect renumbered.exit_code == 0
+    expect renumbered.stdout == """
+      A \{front element 10} faces a \{stop 12}.
+      Reference numeral "10" denotes the front element, and numeral “12” the stop.
+      The stop '12' is round, and the whole is 12" long.
+
+      """
+  })
+}
+
+test "a number in quotation marks is reported if it has no name, or the wrong one" with scenarios {
+  text = "{sound}\nThe stop is designated \"14\".\nThe stop “12” is round.\n"
+  with_drafts(() => {
+    expect run_on("check", text) == CommandResult {
+      exit_code: 1,
+      stdout: """
+        d.txt:2:25: 14 may be "stop" at d.txt:1:36; write \{stop 14} if it is, or \{=14} if it isn't
+        d.txt:3:11: 12 is "stop" here, but "front element" at d.txt:1:18
+        2 parts, 2 problems
+
+        """,
+    }
+  })
+}
