@@ -319,3 +319,65 @@ test "a number that follows its part's name is always seen, wherever its lines w
   )
   for wrapped in wrappings(text) { expect is_seen(wrapped, "12") }
 }
+
+const quotation_marks: List<(Text, Text)> = [("\"", "\""), ("“", "”"), ("'", "'"), ("‘", "’")]
+
+// Puts a pair of quotation marks in the place of each « and ».
+fn with_quotes(text: Str, open: Str, close: Str) -> Text {
+  text.replace("«", open).replace("»", close)
+}
+
+// Returns the labels that `text` refers to after the marks above, and what's wrong with it.
+fn reading(text: Str) -> (List<Text>, List<Text>) {
+  found = draft.read(marked + text)
+  labels = found.references.flat_map(reference => reference.labels()).map(label => label.text())
+  (labels, found.problems.map(problem => "{problem.trouble}"))
+}
+
+test "after a part's name, quotation marks make no difference to a number" {
+  (open, close) = each(quotation_marks)
+  names = ["the front element ", "the stop\n", "reference numeral ", "elements ", "the element ("]
+  numbers = ["«12»", "«12a»", "«18»", "«20»", "«12′»", "«12» and «14»", "«12»-«16»", "«16» to «12»"]
+  for name in names {
+    for number in numbers {
+      for rest in ["", ".", ")", " is round", " mm away", " pixels", "\nD: diameter", "\nD is"] {
+        text = "{name}{number}{rest}"
+        expect reading(with_quotes(text, open, close)) == reading(with_quotes(text, "", ""))
+      }
+    }
+  }
+}
+
+test "anywhere else, a number in quotation marks is unclear just if a part has it" {
+  (open, close) = each(quotation_marks)
+  leads = ["", "designated ", "it is ", "the mirror ", "n = ", "FIG. 3, ", "has ", "3.5 ", "(", "["]
+  for lead in leads {
+    for rest in ["", ".", "]", " blades", " mm", " 2.5", ": stop", "\nD is"] {
+      text = with_quotes("{lead}«18»{rest}", open, close)
+      expect reading(text) == reading("designated 18")
+      expect reading(text.replace("18", "20")) == reading("")
+    }
+  }
+}
+
+test "quotation marks never hide a number that follows its part's name" {
+  (open, close) = each(quotation_marks)
+  for text in [
+    "elements «12-16»",
+    "elements «12 and 14»",
+    "elements «12/14»",
+    "elements «12,» «14,» and «16»",
+    "elements 14 and «12»",
+    "elements «12a-c»",
+    "the element «12(a)»",
+    "the element «12.»",
+    "the element « 12 »",
+    "the «element 12»",
+    "the «element» 12",
+    "element No. «12»",
+    "element\n«12»  3.5  2.0",
+  ] {
+    (labels, problems) = reading(with_quotes(text, open, close))
+    expect labels.count(label => label == "12") > 1 or problems.any(found => found.contains("12"))
+  }
+}
