@@ -63,6 +63,14 @@
 - Any other number with no name is reported if a part has it. If renumbering would give it to a part,
   renumber reports it and stops, though check has nothing to say about it.
 
+**Quotation marks**
+- A number that stands alone between a pair, straight or curly, single or double, is a mention after a
+  marked name or words such as "reference numeral". So is a list or a range of such numbers, and each
+  keeps its marks if the range is written out. A mark may have them too, as in `{stop "14"}`.
+- Anywhere else it's reported if a part has it, even after "FIG.", before a unit or in a list of parts.
+- A list or a range inside one pair, as in `elements "12-16"`, is reported and isn't renumbered.
+- With no opening mark, `12"` may be inches and `12'` has a prime.
+
 **Ranges**
 - "To" and "through" only make a range after a plural, "each" or "every". In "lens 12 to lens 16", the
   two mentions are renumbered separately.

@@ -19,10 +19,10 @@ as usual:
 | `{spacers 20 and 22}` | several parts with one name |
 | `{=12}` or `{=a whole table}` | text that has no part numbers, however it looks |
 
-Later mentions may be shortened, plural or in parentheses: "the element 12", "elements 12-16", "front
-and rear elements (12, 18)", or "12: front element" in a list of parts. If the program can't tell
-whether a number is a part's, as in "moves the element 12 to 14 mm", it says so. Settle it with a mark
-or with `{=12}`.
+Later mentions may be shortened, plural, or in parentheses or quotation marks: "the element 12",
+"elements 12-16", "front and rear elements (12, 18)", `reference numeral "12"`, or "12: front element"
+in a list of parts. If the program can't tell whether a number is a part's, as in "moves the element 12
+to 14 mm" or `is designated "14"`, it says so. Settle it with a mark or with `{=12}`.
 
 A line may end with a part's number before a symbol's definition, such as "D: diameter" or "K = -1.2".
 But if the next line starts in any other way with what can be a unit, the program can't tell. "The front
@@ -65,9 +65,10 @@ again before it's written. It must have no problems, and must mention the same p
 order.
 
 **Only tested:** telling which numbers are parts and which are measurements or figures, finding
-conflicts, choosing the edits and writing out ranges. The tests use examples, a separate model and
-jumbled text. Saving is tested against simulated crashes, power cuts and two runs at once.
+conflicts, choosing the edits and writing out ranges. The tests use examples, a separate model,
+jumbled text, and sentences wrapped in every way. Saving is tested against simulated crashes, power cuts and two runs at once.
 
 Numbers are told apart by English wording and by lists of units and of words such as "FIG.". A
 measurement in an unlisted unit, straight after the name of the part that has the same number, would be
-taken for that part. So compare the old and new drafts before you file.
+taken for that part. So would one that wraps just before a unit and then ":" or "=", since that reads as
+a symbol's definition. So compare the old and new drafts before you file.

@@ -87,7 +87,7 @@ pub fn read_mark(tokens: [Token], open: Size) -> Mark {
     if measurements.has_unit_as_suffix(label) { fail BadMark { flaw: :not_a_label, after } }
     key = key_at(words, index, run.numerals.size)
     name = if run.numerals.size > 1 { key } else { text_of(words) }
-    parts.push(Part { label, name, key, place: tokens[numeral.at].place })
+    parts.push(Part { label, name, key, place: tokens[numeral.at].unquoted_place() })
   }
 
   Mark { parts, run, after }

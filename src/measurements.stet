@@ -53,7 +53,7 @@ const unit_prefixes = word_set("square sq cubic arc")
 fn may_continue_number(tokens: [Token], at: Size) -> Bool {
   token = tokens[at]
   is_thousands = token.text.size == 3 and not token.text.has('.')
-  is_thousands or tokens[at + 1].text == "/"
+  not token.is_quoted() and (is_thousands or tokens[at + 1].text == "/")
 }
 
 // Returns true if `token` carries on the number before it, as in "12½", "12·5" or "12 +/- 1".

@@ -40,7 +40,13 @@ pub fn Reader.new(tokens: [Token], catalog: Catalog) -> Reader {
 // Returns none for a number that can't be a label.
 fn Reader.site(self, numeral: Numeral) -> Site? {
   token = @tokens[numeral.at]
-  Site { label: try numeral.label, start: token.start, end: token.end(), place: token.place }
+  Site {
+    label: try numeral.label,
+    start: token.start,
+    end: token.end(),
+    place: token.unquoted_place(),
+    quotes: token.quotes(),
+  }
 }
 
 fn Reader.label_site(self, numeral: Numeral) -> Site {
@@ -63,7 +69,7 @@ pub fn Reader.add_mark(edit self, mark: Mark) {
 
 pub fn Reader.add_run(edit self, run: Run) {
   phrase = phrases.phrase_ending_at(@tokens, citations.lead_of(@tokens, run), @catalog)
-  if @add_cell(run, phrase) { return }
+  if @add_quoted(run, phrase) or @add_cell(run, phrase) { return }
 
   // In a list of parts, the word before a number is the last entry's name, even if that's "table".
   is_cited = citations.citation_of(@tokens, run) is some((:certain, _))
@@ -90,6 +96,17 @@ fn Reader.is_ordinal(self, run: Run) -> Bool {
     or (citations.closes_line(@tokens, run) and @layout.formulas.has(@tokens[run.first].place.line))
 }
 
+// Returns false unless the run's numbers are each in quotation marks, and follow no part's name.
+fn Reader.add_quoted(edit self, run: Run, phrase: Phrase?) -> Bool {
+  if not @tokens[run.first].is_quoted() or phrase?.is_familiar == true { return false }
+
+  @add_strays(run.numerals.filter(numeral => {
+    numeral.label is some(label) and not measurements.has_unit_as_suffix(label)
+  }))
+
+  true
+}
+
 // Returns false unless the run is a cell in a table of data. A part's number there has to be in the
 // same cell as its name.
 fn Reader.add_cell(edit self, run: Run, phrase: Phrase?) -> Bool {
@@ -100,7 +117,10 @@ fn Reader.add_cell(edit self, run: Run, phrase: Phrase?) -> Bool {
   if not name.is_familiar { return true }
   if first.gap is :joined | :space { return false }
 
-  if first.gap == :wide or @may_be_wrapped_mention(run, name) { @add_strays(run.numerals) }
+  if first.gap == :wide or first.is_quoted() or @may_be_wrapped_mention(run, name) {
+    @add_strays(run.numerals)
+  }
+
   true
 }
 
@@ -183,8 +203,12 @@ fn Reader.first_measured(self, run: Run) -> (Size, Unit)? {
 // Returns false if none of the run's numbers is a measurement.
 fn Reader.add_measurement(edit self, run: Run, phrase: Phrase?) -> Bool {
   (measured, unit) = @first_measured(run) else return false
-  name = phrase else return true
   numerals = run.numerals
+  name = phrase else {
+    // The closing mark of “12-16” needn't stand for inches.
+    if unit == :possible and runs.is_in_quotes(@tokens, run) { @add_strays(numerals) }
+    return true
+  }
 
   // The measurement takes in the numbers that are tied to it, as in "12-14 mm".
   var start = measured

@@ -320,6 +320,14 @@ test "a number that follows its part's name is always seen, wherever its lines w
   for wrapped in wrappings(text) { expect is_seen(wrapped, "12") }
 }
 
+test "a mark with no opening one stands for inches or a prime" {
+  check("""
+    it is 12" long, 12"-14" wide, 12" x 14" or 10'12" high, with a "12 mm" gap and a "12mm" gap
+    the element ?12', the element ?12" long, a "12-element" lens, a "16:12" ratio
+    the stop <18 "3" times, the \{stop <"18"}, "\{stop <18}" and "\{=18}"
+    """)
+}
+
 const quotation_marks: List<(Text, Text)> = [("\"", "\""), ("“", "”"), ("'", "'"), ("‘", "’")]
 
 // Puts a pair of quotation marks in the place of each « and ».

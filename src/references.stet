@@ -1,9 +1,15 @@
 // The places where a draft refers to parts.
 import ./runs { Label }
-import ./tokens { Place }
+import ./tokens { Place, Quotes }
 
-// A label where it's written. `start` and `end` count bytes.
-pub data Site { label: Label, start: Size, end: Size, place: Place }
+// A label where it's written. `start` and `end` count bytes, and take in any quotation marks.
+pub data Site { label: Label, start: Size, end: Size, place: Place, quotes: Quotes? }
+
+// Returns `label` as it would be written at this site.
+pub fn Site.written(self, label: Label) -> Text {
+  quotes = @quotes else return label.text()
+  "{quotes.open}{label}{quotes.close}"
+}
 
 // `members` are the labels that the range takes in, ends included. A range that's written out gets
 // an "and" before its last member if `takes_and` is set.

@@ -49,7 +49,7 @@ fn replace_span(start: Size, end: Size, text: Str) -> Edit {
 }
 
 fn relabel(site: Site, numbering: Numbering) -> Edit {
-  replace_span(site.start, site.end, new_label(site.label, numbering).text())
+  replace_span(site.start, site.end, site.written(new_label(site.label, numbering)))
 }
 
 fn edits_for(reference: Reference, numbering: Numbering) -> List<Edit> {
@@ -67,10 +67,11 @@ fn edits_for_range(range: Range, numbering: Numbering) -> List<Edit> {
   }
 
   // The members keep their order, since a "respectively" may depend on it.
-  last = members.size - 1
-  leading = members[..last].map(member => member.text()).join(", ")
+  written = members.map(member => range.from.written(member))
+  last = written.size - 1
+  leading = written[..last].join(", ")
   joiner = if range.takes_and { " and " } else { ", " }
-  [replace_span(range.from.start, range.to.end, "{leading}{joiner}{members[last]}")]
+  [replace_span(range.from.start, range.to.end, "{leading}{joiner}{written[last]}")]
 }
 
 fn mentions_in(found: Draft) -> List<(Label, Place)> {

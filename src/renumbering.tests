@@ -42,6 +42,11 @@ test "a range that's no longer consecutive is written out, in its own order" {
   expect renumbered("lenses 12a-14a") == "lenses 10a and 14a"
 }
 
+test "each number of a range keeps its quotation marks" {
+  expect renumbered(`lenses "12"-"16" and lenses ‘16a’ to ‘16c’`)
+    == `lenses "10", "14" and "12" and lenses ‘12a’ to ‘12c’`
+}
+
 test "a draft with a conflict is refused" {
   expect refusal("the mirror 12") == `d:2:12: 12 is "mirror" here, but "front lens" at d:1:13`
 }
@@ -80,6 +85,8 @@ type Sentence =
   | pair(Pick, Pick)
   | range(Pick, Pick)
   | entry(Pick)
+  | quoted(Pick, Pick)
+  | symbols(Pick, Pick)
   | measured(Pick, Small)
   | measurements(Small, Small)
   | figures(Small, Small)
@@ -95,6 +102,9 @@ fn written(sentence: Sentence, before: [Int], numbers: [Int]) -> Text {
     :pair(a, b) => "It has lenses ({numbers[a % count]}, {numbers[b % count]})."
     :range(a, b) => "Lenses {written_range(a % count, b % count, before, numbers)} are cemented."
     :entry(a) => "{numbers[a % count]}: {adjectives[a % count]} lens;"
+    :quoted(a, b) => "Lenses “{numbers[a % count]}” and '{numbers[b % count]}' tilt."
+    :symbols(a, b) =>
+      "Of the lens {numbers[a % count]}\nD: its width, and of lens {numbers[b % count]}\nK = 0.5."
     :measured(a, size) => "Lens {numbers[a % count]}, {size} mm thick, is a lens {size}mm wide."
     :measurements(low, high) =>
       "It tilts {low} to {high}° at f/{low}, with a lens {low}.{high} away."
@@ -169,6 +179,10 @@ const fragments: List<Text> = [
   " FIG.",
   " number",
   "'",
+  "\"",
+  " \"12\"",
+  " ‘14’",
+  "\nD:",
   "-",
   ",",
   ".",

@@ -1,6 +1,6 @@
 // Reads numbers that are written together, such as "12, 14 and 18-22", without deciding what they
 // stand for.
-import ./tokens { Token }
+import ./tokens { Token, is_quote }
 
 // What a part is called in the drawings. "12a" has the number 12 and the suffix "a".
 pub data Label { number: Size, suffix: Text = "" }
@@ -106,16 +106,35 @@ fn read_continuation(tokens: [Token], at: Size) -> (Link, Size)? {
   if tokens[number_at].kind == :number { (link, number_at) } else { none }
 }
 
+// Either all of a run's numbers have their own quotation marks, or none has.
 pub fn read_run(tokens: [Token], first: Size) -> Run {
   require tokens[first].kind == :number
 
   var numerals = List<Numeral>(), link = Link.start, at = first
   loop {
-    numerals.push(Numeral { at, label: read_label(tokens[at].text), link })
+    numerals.push(Numeral { at, label: read_label(tokens[at].unquoted()), link })
     after = after_number(tokens, at)
     (next_link, next_at) = read_continuation(tokens, after)
       else return Run { numerals, first, after }
+    if tokens[next_at].is_quoted() != tokens[at].is_quoted() {
+      return Run { numerals, first, after }
+    }
+
     link = next_link
     at = next_at
   }
+}
+
+// Returns true if one pair of quotation marks holds the whole run, as in “12-16” or “12(a)”.
+pub fn is_in_quotes(tokens: [Token], run: Run) -> Bool {
+  before = tokens[run.first - 1]
+  is_opened =
+    before.kind == :symbol and ends_with_quote(before) and tokens[run.first].gap == :joined
+
+  // A single closing mark may have been read as the last number's prime.
+  is_opened and tokens[run.after - 1..=run.after].any(ends_with_quote)
+}
+
+fn ends_with_quote(token: Token) -> Bool {
+  token.text.char_list().last() is some(last) and is_quote(last)
 }

@@ -3,7 +3,7 @@ import unicode
 
 pub type Kind =
   | word      // "lens", "object-side", "L12" or "2nd"
-  | number    // "12", "12a", "12'", "3.5" or "12mm"
+  | number    // "12", "12a", "12'", "3.5" or "12mm", with any quotation marks that hold just it
   | symbol    // any other single character
   | exempt    // a whole `{=…}`, by which the author says that it holds no part numbers
   | unclosed  // a `{=` that's never closed, and all that follows it
@@ -20,6 +20,27 @@ pub Place is Ordered
 pub data Token { kind: Kind, text: Str, start: Size, gap: Gap, place: Place }
 
 pub fn Token.end(self) -> Int { @start + @text.size }
+
+pub data Quotes { open: Char, close: Char }
+
+// Returns the quotation marks of a number that stands alone between a pair.
+pub fn Token.quotes(self) -> Quotes? {
+  if @kind != :number or char_at(@text, 0) is not some(open) or not is_quote(open) { return none }
+  Quotes { open, close: try @text.char_list().last() }
+}
+
+pub fn Token.is_quoted(self) -> Bool { @quotes() is not none }
+
+// Returns a number's text without its quotation marks.
+pub fn Token.unquoted(self) -> Str {
+  quotes = @quotes() else return @text
+  @text[quotes.open.utf8_size()..@text.size - quotes.close.utf8_size()]
+}
+
+// Returns the place of a number's first digit.
+pub fn Token.unquoted_place(self) -> Place {
+  if @is_quoted() { Place { ..@place, column: @place.column + 1 } } else { @place }
+}
 
 // Returns the text in lower case, with spaces for hyphens, so that "Beam-splitter" and "beam
 // splitter" are spelled alike.
@@ -50,6 +71,13 @@ pub fn Token.is_capitalized(self) -> Bool {
 }
 
 fn is_hyphen(c: Char) -> Bool { c is '-' | '\u{2010}' | '\u{2011}' }
+
+// A word processor may curl a mark the wrong way, so any of these can open a pair.
+fn is_single_quote(c: Char) -> Bool { c is '\'' | '‘' | '’' }
+
+fn is_double_quote(c: Char) -> Bool { c is '"' | '“' | '”' }
+
+pub fn is_quote(c: Char) -> Bool { is_single_quote(c) or is_double_quote(c) }
 
 fn is_word_character(c: Char) -> Bool {
   if Int(c) < 128 { return c is 'a'..='z' | 'A'..='Z' | '0'..='9' }
@@ -100,6 +128,23 @@ fn read_number(text: Str, start: Int) -> (Kind, Int) {
   (:number, if is_letter_at(text, primes_end) { letters_end } else { primes_end })
 }
 
+// Returns the end of a number that stands alone in quotation marks, if `open` at `start` begins
+// one. A mark that's joined to the end of a number stands for inches.
+fn quoted_number_end(text: Str, start: Int, open: Char) -> Int? {
+  digits_start = start + open.utf8_size()
+  if not is_quote(open) or is_digit_at(text, start - 1) { return none }
+  if not is_digit_at(text, digits_start) { return none }
+
+  (:number, end) = read_number(text, digits_start) else return none
+  if is_single_quote(open) {
+    // The closing mark has been read as a prime.
+    return if is_single_quote(try text[start..end].char_list().last()) { end } else { none }
+  }
+
+  close = try char_at(text, end)
+  if is_double_quote(close) { end + close.utf8_size() } else { none }
+}
+
 fn read_exempt(text: Str, start: Int) -> (Kind, Int) {
   var depth = 0
   for at in start..text.size {
@@ -116,6 +161,8 @@ fn read_token(text: Str, start: Int, first: Char, gap: Gap) -> (Kind, Int) {
     read_number(text, start)
   } else if unicode.is_letter(first) {
     (:word, word_end(text, start))
+  } else if quoted_number_end(text, start, first) is some(end) {
+    (:number, end)
   } else if text[start..].starts_with("\{=") {
     read_exempt(text, start)
   } else if text[start..].starts_with("--") {

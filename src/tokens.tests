@@ -11,6 +11,11 @@ test "a number keeps its decimals, letters and primes" {
   expect shown("FIG.12 12's 12--14") == "w:FIG s:. n:12 n:12 s:' w:s n:12 s:-- n:14"
 }
 
+test "a number keeps the quotation marks that hold just it" {
+  expect shown(`"12" “12a” '12' ‘12′’ ’12’ "12'"`) == `n:"12" n:“12a” n:'12' n:‘12′’ n:’12’ n:"12'"`
+  expect shown(`"12 '12" "2nd" 12"14"`) == `s:" n:12 s:' n:12 s:" s:" w:2nd s:" n:12 s:" n:14 s:"`
+}
+
 test "digits inside a word aren't a number" {
   expect shown("L12 N-BK7 2nd lp/mm f/2") == "w:L12 w:N-BK7 w:2nd w:lp/mm w:f s:/ n:2"
 }
