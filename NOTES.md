@@ -40,7 +40,8 @@
 - Case, hyphens and plurals don't matter, and words may be left off the front of a name.
 - Any word may come before a whole name. A shortened one mustn't add a word: after
   `{front element 12}`, "the cemented front element 12" agrees, and "the cemented element 12" doesn't.
-- "Part 12", "component 12" and "reference numeral 12" agree with any name.
+- The words in "part 12", "component 12" and "reference numeral 12" agree with any name, as long as
+  the noun is in lower case. "Part 12" and "Numeral 12" are reported.
 - An unmarked 12a may go by the name of 12 or of another suffix of 12, and the list shows it as
   "(see 12)". With a name of its own, it needs a mark.
 

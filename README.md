@@ -66,7 +66,8 @@ order.
 
 **Only tested:** telling which numbers are parts and which are measurements or figures, finding
 conflicts, choosing the edits and writing out ranges. The tests use examples, a separate model,
-jumbled text, and sentences wrapped in every way. Saving is tested against simulated crashes, power cuts and two runs at once.
+jumbled text, and sample sentences wrapped at every gap. Saving is tested against simulated crashes,
+power cuts and two runs at once.
 
 Numbers are told apart by English wording and by lists of units and of words such as "FIG.". A
 measurement in an unlisted unit, straight after the name of the part that has the same number, would be
