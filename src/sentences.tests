@@ -1,0 +1,152 @@
+// Renumbering reads its own result back, so it can't notice what both readings get wrong. Here the
+// author says what each number is instead: @ stands before a part's number, and every other number
+// has to stay, though most are some part's number too.
+import ./draft
+import ./renumbering
+import ./tokens { Place }
+
+const marks = `A {front element @12}, a {rear element @16}, a {middle element @14}, a {stop @18}, `
+  + `a {rim @18a}, a {rotary table @30} and a {sensor @24}.`
+
+const new_numbers: List<(Text, Text)> = [
+  ("12", "100"),
+  ("16", "110"),
+  ("14", "120"),
+  ("18", "130"),
+  ("30", "140"),
+  ("24", "150"),
+]
+
+// On one line, these leave no doubt.
+const clear = """
+  The front element @12 faces the stop @18.
+  The rim @18a of the stop @18 is 18 mm wide.
+  The stop @18's rim (@18a) is on the rotary table @30.
+  The STOP @18 and sensor @24 are near.
+  The stop @18 (18 mm) faces the sensor "@24".
+  The stop @18 and a 24 mm lens are near.
+  The stop @18 in FIG. 18 has 12 blades.
+  Reference numeral @12 denotes it.
+  Elements @12, @14 and/or @16 are 14 mm apart.
+  Elements (@12) and (@14) are 12 to 14 mm thick.
+  Elements @12 and @14, 16 mm apart, are thin.
+  Elements @12a-@12c and rims @18a-c are round.
+  It moves the element @12 by 14 mm.
+  It puts the stop @18 about 24 mm from the sensor @24.
+  It puts the stop 18 mm from the sensor @24.
+  It has a stop 18 millimeters in diameter.
+  It has a stop 18° off axis.
+  It has a stop 18 % smaller.
+  It has a stop 18 × 24 mm wide.
+  It has a stop 18 ± 1 mm wide.
+  It has a stop 18,000 nm wide.
+  It has a stop 18 in. wide.
+  It has a stop 18 ½ mm wide.
+  It has a stop (18 µm) wide.
+  It is an f/12 element.
+  In FIG. 12, front element @12 is thin.
+  See FIGS. 12, 14 and 16, elements.
+  See FIGS. 12(a)-12(c) and 14, middle element.
+  See the front element @12 (FIG. 12) and the stop @18 (Figs. 16, 18).
+  As in Example 12, front element @12 is thin.
+  The lens of claim 12, front element @12 being thin.
+  The focal length is 12, front element @12 being thin.
+  Neither \{=the stop 18} nor \{=r^\{12} 14} changes.
+  """
+
+// The program may ask about these.
+const doubtful = """
+  It has a stop 18 to 24 mm wide.
+  It has a stop 18, 20 or 24 mm wide.
+  It has a stop 18 by 24 mm wide.
+  It has a stop 18 – 24 mm wide.
+  It has a stop 18 and 1/2 inches wide.
+  It has a stop 18" wide.
+  The stop No. @18 is round.
+  The stop, @18, is round.
+  The stop **@18** is round.
+  The stop @18 lines up.
+  Elements @12 as well as @14 are thin.
+  Elements @12 (front) and @16 (rear) are thin.
+  In FIG. 1, @12 and @14 are elements.
+  """
+
+const sentences: List<Text> = (clear.lines() + doubtful.lines()).map(line => "{line}")
+
+fn as_written(meant: Str) -> Text { meant.replace("@", "") }
+
+fn as_renumbered(meant: Str) -> Text {
+  var text: Text = meant
+  for (before, after) in new_numbers { text = text.replace("@{before}", after) }
+  text
+}
+
+// Returns where each @ would be once they're all taken out.
+fn part_places(meant: Str) -> List<Place> {
+  var places = List<Place>()
+  for index, line in meant.lines() {
+    var column = 1
+    for c in line.chars {
+      if c == '@' { places.push(Place { line: index + 1, column }) } else { column += 1 }
+    }
+  }
+
+  places
+}
+
+// A draft that's refused is checked too, since settling one number would let the others through.
+fn expect_no_harm(body: Str) {
+  meant = "{marks}\n\n{body}"
+  found = draft.read(as_written(meant))
+  if found.problems.is_empty() {
+    expect renumbering.renumber(as_written(meant), 100, 10).text == as_renumbered(meant)
+    return
+  }
+
+  taken = found.references.flat_map(reference => match reference {
+    :single(site) => [site.place]
+    :range(range) => [range.from.place, range.to.place]
+  })
+
+  seen = taken + found.problems.map(problem => problem.place)
+  parts = part_places(meant)
+  expect (body, taken.filter(place => not parts.has(place))) == (body, [])
+  expect (body, parts.filter(place => not seen.has(place))) == (body, [])
+}
+
+test "a clear sentence is renumbered just as its author meant" {
+  meant = "{marks}\n\n{each(clear.lines())}"
+  expect renumbering.renumber(as_written(meant), 100, 10).text == as_renumbered(meant)
+}
+
+// Breaks the line at the spaces that `breaks` picks, counting from 1.
+fn wrapped(text: Str, breaks: fn(Int) -> Bool) -> Text {
+  var lines = ""
+  for gap, word in text.split(' ').list() {
+    if gap > 0 {
+      lines.add(if breaks(gap) { "\n" } else { " " })
+    }
+
+    lines.add(word)
+  }
+
+  lines
+}
+
+test "no number is changed wrongly or silently left behind, wherever two line breaks fall" {
+  sentence = each(sentences)
+  gaps = sentence.count(" ")
+  for second in 0..=gaps {
+    for first in 0..=second {
+      expect_no_harm(wrapped(sentence, gap => gap == first or gap == second))
+    }
+  }
+}
+
+type Picks = List<u8> where it.size <= 8
+type LineLength = Int where 1 <= it <= 12
+
+test "nor when sentences share their lines" (picks: Picks, words_per_line: LineLength, indent: u8) {
+  text = picks.map(pick => sentences[Int(pick) % sentences.size]).join(" ")
+  expect_no_harm(wrapped(text, gap => (gap + indent) % words_per_line == 0))
+}
