@@ -55,6 +55,8 @@
   front lens too.
 - A number is reported if a line break may have split its measurement, as in "a stop 18" before a line
   "1/2 inches" or "- 24 mm", or in "12 lens" after a line that ends with "f/".
+- A number is also reported if it's after its part's name but may share a later unit, as in "a stop 18
+  to about 24 mm" or "18 (±1) mm", or may have an oddly written one, as in "(18) mm" or "18 sq. mm".
 - Numbers of figures, claims, paragraphs, formulas and list items, dates, counts, and values such as
   "f/12" or "an Abbe number of 20" are left alone.
 - So is a number in a row of a table with decimals, unless a part's name comes just before it. If

@@ -115,13 +115,67 @@ pub fn unit_at(tokens: [Token], at: Size) -> Unit? {
 
 // Returns true if a line starts at `at` with what may be the rest of a measurement, as "1/2
 // inches", "500 mm" and "- 14 mm" may be after 12.
-pub fn may_resume_at(tokens: [Token], at: Size) -> Bool {
+fn may_resume_at(tokens: [Token], at: Size) -> Bool {
   has_dash = tokens[at].is_one_of(runs.dashes)
   number_at = if has_dash { at + 1 } else { at }
   tokens[at].gap == :new_line
     and tokens[number_at].kind == :number
     and (has_dash or may_continue_number(tokens, at))
     and unit_at(tokens, runs.read_run(tokens, number_at).after) is not none
+}
+
+const other_joiners = word_set("— + ± plus")
+const hedges = word_set("/ ) a minus about approximately around roughly")
+const number_words = word_set("half fewer thousand million")
+
+fn is_joiner(token: Token) -> Bool {
+  token.is_one_of(other_joiners)
+    or token.is_one_of(runs.dashes)
+    or runs.is_range_word(token)
+    or runs.is_conjunction(token)
+}
+
+// Returns true if a number before `from` may share a later number's unit, as 12 may in "12 to about
+// 14 mm", "12 (±1) mm" and "12 and a half inches".
+fn may_share_unit(tokens: [Token], from: Size) -> Bool {
+  var at = if tokens[from].text == "(" { from + 1 } else { from }
+  if not is_joiner(tokens[at]) and not tokens[at].is_one_of(number_words) { return false }
+
+  var follows_number = false
+  loop {
+    token = tokens[at]
+    if follows_number and unit_at(tokens, at) is :certain | :wrapped { return true }
+
+    is_number = token.kind == :number or token.is_one_of(number_words)
+    if not is_number and not is_joiner(token) and not token.is_one_of(hedges) { return false }
+
+    // "The stop 12 and a 14 mm lens" are two things.
+    if token.text == "a" and tokens[at + 1].text != "half" { return false }
+
+    follows_number = is_number or (follows_number and token.text == ")")
+    at += 1
+  }
+}
+
+// Returns true if what starts at `at` may be a unit that's written in an unusual way, as in
+// "(12) mm", "12–mm", "12 sq. mm", "12 (in mm)" or "12 in in length".
+fn may_be_odd_unit(tokens: [Token], at: Size) -> Bool {
+  token = tokens[at]
+  if token.kind == :boundary { return false }
+
+  next = tokens[at + 1]
+  if token.text == ")" or (token.is_one_of(runs.dashes) and token.gap == :joined) {
+    is_certain_unit(next.spelling())
+  } else if (token.text == "sq" and next.text == ".") or (token.text == "(" and next.text == "in") {
+    is_certain_unit(tokens[at + 2].spelling())
+  } else {
+    token.text == "in" and next.text is "." | "in"
+  }
+}
+
+// Returns true if a number before `at` may be a measurement, although no unit starts there.
+pub fn may_go_on_at(tokens: [Token], at: Size) -> Bool {
+  may_resume_at(tokens, at) or may_share_unit(tokens, at) or may_be_odd_unit(tokens, at)
 }
 
 const signs_before = word_set(`= < > ≤ ≥ ≦ ≧ ≈ ≠ ± × + − ^ / · √ ~ $ € £ ¥`)

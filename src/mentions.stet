@@ -77,7 +77,7 @@ pub fn Reader.add_run(edit self, run: Run) {
   if @add_citation(run, phrase) or @add_measurement(run, phrase) { return }
 
   if phrase is some(name) and name.is_familiar {
-    if measurements.may_resume_at(@tokens, run.after) { return @add_strays(run.numerals) }
+    if measurements.may_go_on_at(@tokens, run.after) { return @add_strays(run.numerals) }
     @add_mentions(run.numerals, name)
   } else if @follows_numbered_noun(run) {
     @add_strays(run.numerals)

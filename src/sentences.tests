@@ -25,6 +25,9 @@ const clear = """
   The STOP @18 and sensor @24 are near.
   The stop @18 (18 mm) faces the sensor "@24".
   The stop @18 and a 24 mm lens are near.
+  Here f is that of the element @12 and D is that of the stop @18 and ω is small.
+  It has the stop @18 and a half mirror — and the sensor @24 — in it.
+  It puts the stop (@18) 24 mm from it (and the sensor @24). D is small.
   The stop @18 in FIG. 18 has 12 blades.
   Reference numeral @12 denotes it.
   Elements @12, @14 and/or @16 are 14 mm apart.
@@ -62,6 +65,24 @@ const doubtful = """
   It has a stop 18 – 24 mm wide.
   It has a stop 18 and 1/2 inches wide.
   It has a stop 18" wide.
+  It has a stop 18—24 mm wide.
+  It has a stop 18 — 24 mm wide.
+  It has a stop 18- to 24-mm wide.
+  It has a stop 18 to about 24 mm wide.
+  It has a stop 18 or approximately 24 mm wide.
+  It has a stop 18 plus or minus 1 mm wide.
+  It has a stop 18 (±1) mm wide.
+  It has a stop 18 (+/- 1) mm wide.
+  It has a stop 18 +0.1/-0.2 mm wide.
+  It has a stop 18 and a half mm wide.
+  It has a stop 18 or fewer mm wide.
+  It has a stop (18) mm wide.
+  It has a stop 18 (in mm) wide.
+  It has a stop 18\u{2011}mm wide.
+  It has a stop 18 sq. mm in area.
+  It has a stop 18 thousand nm wide.
+  It has a stop 18 in in diameter.
+  It has a stop 18 in.
   The stop No. @18 is round.
   The stop, @18, is round.
   The stop **@18** is round.
