@@ -63,6 +63,8 @@
   that name ends the line above, the number is reported where the two read as one sentence.
 - A suffix that may be a unit (12m, 12s, 12g, 12x, 12D, 12K, 12V, 12W, 12′) needs a mark of its own,
   unless it follows a sibling, as in "12A-12D".
+- "The stop [18]", "stop~18" and "stop -18-" are reported if 18 is a stop, and so is the 14 in
+  "elements 12+14".
 - Any other number with no name is reported if a part has it. If renumbering would give it to a part,
   renumber reports it and stops, though check has nothing to say about it.
 

@@ -267,7 +267,7 @@ pub fn is_quantity(tokens: [Token], run: Run) -> Bool {
     or follows_pure_number(tokens, run.first)
     or is_count(tokens, run)
     or has_thousands(tokens, run)
-    or run.numerals.any(numeral => numeral.link is :slash | :arithmetic)
+    or run.numerals.any(numeral => numeral.link is :plus | :slash | :arithmetic)
 }
 
 // Returns true if a line is a row of a table of data, such as "12  35.2  4.1  N-BK7": it has

@@ -74,6 +74,7 @@ pub fn Reader.add_run(edit self, run: Run) {
   // In a list of parts, the word before a number is the last entry's name, even if that's "table".
   is_cited = citations.citation_of(@tokens, run) is some((:certain, _))
   if not is_cited and @add_entry(run) { return }
+  if @follows_name_and_sign(run) { return @add_strays(run.numerals) }
   if @add_citation(run, phrase) or @add_measurement(run, phrase) { return }
 
   if phrase is some(name) and name.is_familiar {
@@ -89,6 +90,17 @@ pub fn Reader.add_run(edit self, run: Run) {
 // Returns true for "lens number 12", which isn't like "Abbe number 12".
 fn Reader.follows_numbered_noun(self, run: Run) -> Bool {
   @tokens[run.first - 1].text == "number" and @is_marked_noun(run.first - 2)
+}
+
+// Returns true for "lens [12]", "lens~12" and "lens -12-", if 12 is a lens. Anywhere else, such a
+// number is a note's or a quantity.
+fn Reader.follows_name_and_sign(self, run: Run) -> Bool {
+  @tokens[run.first - 1].text is "[" | "~" | "-"
+    and @tokens[run.first].gap == :joined
+    and @first_measured(run)?.1 != :certain
+    and phrases.phrase_ending_at(@tokens, run.first - 2, @catalog) is some(phrase)
+    and phrase.is_familiar
+    and @agrees(phrase.name, run.numerals[0])
 }
 
 fn Reader.is_ordinal(self, run: Run) -> Bool {

@@ -27,6 +27,7 @@ pub table Link | is_tight: Bool | is_list: Bool {
   comma        | false          | true   // 12, 14
   conjunction  | false          | true   // 12 and 14
   by           | false          | false  // 12 by 14
+  plus         | false          | false  // 12 + 14, which may be a sum or a cemented pair
   to           | false          | false  // 12 to 14, or 12 - 14
   dash         | true           | false  // 12-14
   bare_comma   | true           | true   // 12,14
@@ -70,6 +71,8 @@ fn read_link(tokens: [Token], at: Size) -> (Link, Size)? {
     :conjunction
   } else if token.text == "by" {
     :by
+  } else if token.text == "+" {
+    :plus
   } else if token.text == "/" {
     :slash
   } else if token.is_one_of(operators) or (token.text == ":" and is_joined) {

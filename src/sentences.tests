@@ -47,6 +47,8 @@ const clear = """
   It has a stop 18 ½ mm wide.
   It has a stop (18 µm) wide.
   It is an f/12 element.
+  It has a stop ~18 mm wide.
+  It is 12 + 14, as the stop [12] shows.
   In FIG. 12, front element @12 is thin.
   See FIGS. 12, 14 and 16, elements.
   See FIGS. 12(a)-12(c) and 14, middle element.
@@ -90,6 +92,11 @@ const doubtful = """
   Elements @12 as well as @14 are thin.
   Elements @12 (front) and @16 (rear) are thin.
   In FIG. 1, @12 and @14 are elements.
+  The stop [@18] is round.
+  The stop~@18 is round.
+  The stop -@18- is round.
+  Elements @12+@14 are cemented.
+  Elements @12 + @14 are cemented.
   """
 
 const sentences: List<Text> = (clear.lines() + doubtful.lines()).map(line => "{line}")
