@@ -54,7 +54,8 @@
   name doesn't cover the 14 in "moves the lens 12 by 14", or in "the front lens 12, 14" unless 14 is a
   front lens too.
 - A number is reported if a line break may have split its measurement, as in "a stop 18" before a line
-  "1/2 inches" or "- 24 mm", or in "12 lens" after a line that ends with "f/".
+  "1/2 inches" or "- 24 mm", or in "12 lens" after a line that ends with "f/". So is that 12 after a
+  line that ends with a word such as "Table", unless the word ends an entry in a list of parts.
 - A number is also reported if it's after its part's name but may share a later unit, as in "a stop 18
   to about 24 mm" or "18 (±1) mm", or may have an oddly written one, as in "(18) mm" or "18 sq. mm".
 - Numbers of figures, claims, paragraphs, formulas and list items, dates, counts, and values such as

@@ -21,7 +21,7 @@ pub fn survey(tokens: [Token]) -> Layout {
 }
 
 // "12. Front element" may be an entry, but may as well be the heading of section 12. And "12 lens"
-// may be the end of "an f/12 lens". Such an entry is unclear.
+// may be the end of "an f/12 lens" or "Table 12 lens". Such an entry is unclear.
 pub data Entry { name: Name, is_unclear: Bool }
 
 const separators = word_set(": - -- – — … . | ) =")
@@ -38,6 +38,16 @@ fn may_precede_entry(lead: Token, first: Token, catalog: Catalog) -> Bool {
 
   is_bullet = lead.gap == :new_line and lead.is_one_of(bullets)
   lead.text == "|" or (first.gap != :joined and (is_bullet or lead.text is ";" | "," | ":" | "."))
+}
+
+// Returns true if the line that ends at `last` ends with a number and a name, as an entry does.
+fn ends_entry(tokens: [Token], last: Size, catalog: Catalog) -> Bool {
+  var start = last
+  while tokens[start].gap != :new_line and tokens[start - 1].kind == :word { start -= 1 }
+
+  tokens[start].gap != :new_line
+    and (tokens[start - 1].kind == :number or tokens[start - 1].is_one_of(separators))
+    and catalog.knows_ending(key_of(tokens[start..=last]))
 }
 
 // Returns the entry that the run starts in a list of parts, such as "12: front element".
@@ -66,5 +76,10 @@ pub fn entry_of(tokens: [Token], run: Run, catalog: Catalog) -> Entry? {
   may_be_heading = start == run.after + 1 and tokens[run.after].text is "." | ")"
   if may_be_heading and not citations.starts_item(tokens, lead + 1) { return none }
 
-  Entry { name, is_unclear: may_be_heading or measurements.awaits_quantity(tokens, lead) }
+  may_be_cited =
+    citations.citation_of(tokens, run) is not none and not ends_entry(tokens, lead, catalog)
+  Entry {
+    name,
+    is_unclear: may_be_heading or may_be_cited or measurements.awaits_quantity(tokens, lead),
+  }
 }

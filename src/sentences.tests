@@ -47,6 +47,8 @@ const clear = """
   It has a stop 18 ½ mm wide.
   It has a stop (18 µm) wide.
   It is an f/12 element.
+  In Step 12 front element @12 is polished.
+  See FIG. 3, column 12: front element.
   It has a stop ~18 mm wide.
   It is 12 + 14, as the stop [12] shows.
   In FIG. 12, front element @12 is thin.
@@ -85,6 +87,7 @@ const doubtful = """
   It has a stop 18 thousand nm wide.
   It has a stop 18 in in diameter.
   It has a stop 18 in.
+  See Table 12 front element.
   The stop No. @18 is round.
   The stop, @18, is round.
   The stop **@18** is round.
