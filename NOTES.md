@@ -43,7 +43,7 @@
 - The words in "part 12", "component 12" and "reference numeral 12" agree with any name, as long as
   the noun is in lower case. "Part 12" and "Numeral 12" are reported.
 - An unmarked 12a may go by the name of 12 or of another suffix of 12, and the list shows it as
-  "(see 12)". With a name of its own, it needs a mark.
+  "(see 12)". With a name of its own, it needs a mark. Going by two relatives' names is a conflict.
 
 **Numbers that aren't parts**
 - A unit on the same line wins over a name, so "the front element 12 mm from the stop" has a

@@ -2,6 +2,7 @@
 import ./marks { Mark, Part }
 import ./problems { Problem, Trouble }
 import ./runs { Label }
+import ./tokens { Place }
 
 pub type Catalog {
   // In the order of their marks. If a label is marked twice, the first mark names it.
@@ -79,6 +80,8 @@ pub fn Catalog.nearest(self, label: Label) -> read Part? {
 // "element" and the qualifier is "rear". A mention like "reference numeral 12" has an empty key.
 pub data Name { text: Text, key: Text, qualifier: Text? = none }
 
+fn Name.is_like(self, other: Name) -> Bool { @key == other.key and @qualifier == other.qualifier }
+
 // A name fits a part if it's the part's whole name, whatever comes before it, or is a shortened
 // name that adds nothing.
 fn Name.fits(self, part: Part) -> Bool {
@@ -105,4 +108,39 @@ pub fn Catalog.disagreement(self, name: Name, label: Label) -> Trouble? {
   }
 
   :unmarked(label, name.text)
+}
+
+// A mention of a label that has no mark of its own, and so goes by a relative's name.
+pub data Borrowing { label: Label, name: Name, place: Place }
+
+// Returns true if two mentions give one label names that no one part has.
+fn Catalog.are_at_odds(self, a: Borrowing, b: Borrowing) -> Bool {
+  a.label == b.label
+    and @families.get(a.label.number) is some(family)
+    and not family.any(part => a.name.fits(part) and b.name.fits(part))
+}
+
+// Returns a problem for each mention that's at odds with an earlier one.
+pub fn Catalog.borrowing_conflicts(self, borrowings: [Borrowing]) -> List<Problem> {
+  var found = List<Problem>(), firsts = Map<Label, List<Borrowing>>()
+  for later in borrowings {
+    edit earlier = firsts.get_or_insert(later.label, [])
+    if earlier.first_where(first => @are_at_odds(first, later)) is some(first) {
+      other = Part {
+        label: first.label,
+        name: first.name.text,
+        key: first.name.key,
+        place: first.place,
+      }
+
+      found.push(Problem {
+        place: later.place,
+        trouble: :two_names(later.label, later.name.text, other),
+      })
+    }
+
+    if not earlier.any(first => first.name.is_like(later.name)) { earlier.push(later) }
+  }
+
+  found
 }

@@ -65,6 +65,7 @@ pub fn read(text: Str) -> Draft {
 
   found = reader.findings
   problems.extend(found.problems)
+  problems.append(catalog.borrowing_conflicts(found.borrowings))
   for stray in found.strays {
     if catalog.nearest(stray.label) is some(part) {
       problems.push(Problem { place: stray.place, trouble: :unclear(stray.label, part) })

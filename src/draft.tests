@@ -41,3 +41,19 @@ test "an unmarked or unclear number is reported with the ways to settle it" {
     `d:1:40: 14 may be "stop" at d:1:7; write {stop 14} if it is, or {=14} if it isn't`,
   ]
 }
+
+const family = `{lens 12} {convex face 12a} {concave face 12b}`
+
+test "a number with no mark of its own can't go by two relatives' names" {
+  expect problems_in("{family}\nThe lens 12c.\nThe convex face 12c.")
+    == [`d:3:17: 12c is "convex face" here, but "lens" at d:2:10`]
+  expect problems_in("{family}\nThe face 12c, the convex face 12c and the concave face 12c.")
+    == [`d:2:56: 12c is "concave face" here, but "convex face" at d:2:31`]
+  expect problems_in("{family}\nFaces 12b-12e, and lens 12d.")
+    == [`d:2:25: 12d is "lens" here, but "Faces" at d:2:7`]
+}
+
+test "it can go by one relative's name, however that's shortened" {
+  expect problems_in("{family}\nThe face 12c, part 12c, the convex face 12c and the lens 12d.")
+    == []
+}

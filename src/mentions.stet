@@ -1,7 +1,7 @@
 // Decides what each number outside a mark stands for. A number only counts as a part's if a name
 // that agrees with the marks says so. One that nothing explains is a stray, and is never guessed
 // at.
-import ./catalog { Catalog, Name }
+import ./catalog { Borrowing, Catalog, Name }
 import ./citations
 import ./english
 import ./layout { Layout }
@@ -10,13 +10,14 @@ import ./measurements { Unit }
 import ./phrases { Phrase }
 import ./problems { Problem, Trouble }
 import ./references { Range, Reference, Site }
-import ./runs { Numeral, Run }
-import ./tokens { Token }
+import ./runs { Label, Numeral, Run }
+import ./tokens { Place, Token }
 
 pub data Findings {
   references: List<Reference> = [],
   strays: List<Site> = [],
   problems: List<Problem> = [],
+  borrowings: List<Borrowing> = [],
 }
 
 pub type Reader {
@@ -59,8 +60,8 @@ fn Reader.add_strays(edit self, numerals: [Numeral]) {
   }
 }
 
-fn Reader.report(edit self, site: Site, trouble: Trouble) {
-  @findings.problems.push(Problem { place: site.place, trouble })
+fn Reader.report(edit self, place: Place, trouble: Trouble) {
+  @findings.problems.push(Problem { place, trouble })
 }
 
 pub fn Reader.add_mark(edit self, mark: Mark) {
@@ -335,19 +336,18 @@ fn Reader.add_range(edit self, first: Numeral, last: Numeral, name: Name, takes_
   from = @label_site(first)
   to = @label_site(last)
   members = references.members(from.label, to.label, @numbers)
-    else return @report(from, :bad_range(from.label, to.label))
+    else return @report(from.place, :bad_range(from.label, to.label))
 
   // Writing out "12(a)-16(c)" would lose its letters.
   if [first, last].any(end => runs.after_number(@tokens, end.at) != end.at + 1)
       and from.label.number != to.label.number {
-    return @report(from, :bad_range(from.label, to.label))
+    return @report(from.place, :bad_range(from.label, to.label))
   }
 
   var is_sound = true
   for member in members {
-    trouble = @catalog.disagreement(name, member) else continue
-    @report(if member == to.label { to } else { from }, trouble)
-    is_sound = false
+    place = if member == to.label { to.place } else { from.place }
+    if not @check_name(name, member, place) { is_sound = false }
   }
 
   if is_sound {
@@ -356,11 +356,18 @@ fn Reader.add_range(edit self, first: Numeral, last: Numeral, name: Name, takes_
 }
 
 fn Reader.add_mention(edit self, site: Site, name: Name) {
-  if @catalog.disagreement(name, site.label) is some(trouble) {
-    @report(site, trouble)
-  } else {
-    @findings.references.push(:single(site))
+  if @check_name(name, site.label, site.place) { @findings.references.push(:single(site)) }
+}
+
+// Returns true if the name agrees with the label's marks, and reports it if it doesn't.
+fn Reader.check_name(edit self, name: Name, label: Label, place: Place) -> Bool {
+  if @catalog.disagreement(name, label) is some(trouble) {
+    @report(place, trouble)
+    return false
   }
+
+  if not @catalog.parts.has(label) { @findings.borrowings.push(Borrowing { label, name, place }) }
+  true
 }
 
 // Adds numbers that follow no marked name. They're reported under the name that they do follow, as
