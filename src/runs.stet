@@ -1,6 +1,6 @@
 // Reads numbers that are written together, such as "12, 14 and 18-22", without deciding what they
 // stand for.
-import ./tokens { Token, is_quote }
+import ./tokens { Token, is_quote, last_char }
 
 // What a part is called in the drawings. "12a" has the number 12 and the suffix "a".
 pub data Label { number: Size, suffix: Text = "" }
@@ -138,6 +138,4 @@ pub fn is_in_quotes(tokens: [Token], run: Run) -> Bool {
   is_opened and tokens[run.after - 1..=run.after].any(ends_with_quote)
 }
 
-fn ends_with_quote(token: Token) -> Bool {
-  token.text.char_list().last() is some(last) and is_quote(last)
-}
+fn ends_with_quote(token: Token) -> Bool { last_char(token.text) is some(last) and is_quote(last) }

@@ -1,4 +1,6 @@
 // Splits a draft into words, numbers and symbols, each with its place.
+must only panic explicitly
+
 import unicode
 
 pub type Kind =
@@ -21,12 +23,41 @@ pub data Token { kind: Kind, text: Str, start: Size, gap: Gap, place: Place }
 
 pub fn Token.end(self) -> Int { @start + @text.size }
 
+// A boundary has no text, and starts a line.
+pub fn Token.is_edge(self) -> Bool {
+  @kind == :boundary and @text.is_empty() and @gap == :new_line
+}
+
+// A whole draft's tokens. Since there's a boundary at each end, any token that has some text has a
+// neighbor on each side.
+pub type Tokens = List<Token> where it.size > 0 and it[0].is_edge() and it[it.size - 1].is_edge()
+
+// The token is the stretch of `text` that it says it is.
+pub spec fn lies_in(token: Token, text: [u8]) -> Bool {
+  token.end() <= text.size
+    and text.is_boundary(token.start)
+    and text.is_boundary(token.end())
+    and text[token.start..token.end()] == token.text.bytes
+}
+
+pub spec fn are_in_order(tokens: [Token]) -> Bool {
+  every j in 0..tokens.size {
+    every i in 0..j { tokens[i].end() <= tokens[j].start }
+  }
+}
+
 pub data Quotes { open: Char, close: Char }
 
 // Returns the quotation marks of a number that stands alone between a pair.
 pub fn Token.quotes(self) -> Quotes? {
+  claim if result is some(pair) {
+    @text.starts_with("{pair.open}")
+      and @text.ends_with("{pair.close}")
+      and pair.open.utf8_size() + pair.close.utf8_size() <= @text.size
+  }
+
   if @kind != :number or char_at(@text, 0) is not some(open) or not is_quote(open) { return none }
-  Quotes { open, close: try @text.char_list().last() }
+  Quotes { open, close: try last_char(@text[open.utf8_size()..]) }
 }
 
 pub fn Token.is_quoted(self) -> Bool { @quotes() is not none }
@@ -39,7 +70,9 @@ pub fn Token.unquoted(self) -> Str {
 
 // Returns the place of a number's first digit.
 pub fn Token.unquoted_place(self) -> Place {
-  if @is_quoted() { Place { ..@place, column: @place.column + 1 } } else { @place }
+  var place = @place
+  if @is_quoted() { place.column += 1 }
+  place
 }
 
 // Returns the text in lower case, with spaces for hyphens, so that "Beam-splitter" and "beam
@@ -84,25 +117,53 @@ fn is_word_character(c: Char) -> Bool {
   unicode.is_letter(c) or unicode.category(c) is :nonspacing_mark or c == '\u{ad}'
 }
 
-fn char_at(text: Str, at: Int) -> Char? {
+fn char_at(text: Str, at: Size) -> Char? {
+  proved require text.is_boundary(at)
+  claim (result is none) == (at == text.size)
+  claim if result is some(c) { text.is_boundary(at + c.utf8_size()) }
+  claim if result is some(c) { text.bytes[at..at + c.utf8_size()] == utf8_of(Int(c)) }
+
   var rest = text[at..]
   rest.next_char()
 }
 
-fn is_letter_at(text: Str, at: Int) -> Bool {
+pub fn last_char(text: Str) -> Char? {
+  claim if result is some(c) { text.bytes.ends_with(utf8_of(Int(c))) }
+
+  var last: Char? = none, at: Size = 0
+  while char_at(text, at) is some(c) {
+    invariant text.is_boundary(at)
+    invariant if last is some(before) { text.bytes[..at].ends_with(utf8_of(Int(before))) }
+
+    last = c
+    at += c.utf8_size()
+  }
+
+  last
+}
+
+fn is_letter_at(text: Str, at: Size) -> Bool {
+  proved require text.is_boundary(at)
+
   char_at(text, at) is some(c) and unicode.is_letter(c)
 }
 
 fn is_digit_at(text: Str, at: Int) -> Bool { text.get(at) is some(byte) and byte.is_digit() }
 
 // Returns where the run of characters that pass `test` ends.
-fn skip(text: Str, from: Int, test: fn(Char) -> Bool) -> Int {
+fn skip(text: Str, from: Size, test: fn(Char) -> Bool) -> Size {
+  proved require text.is_boundary(from)
+  claim from <= result and text.is_boundary(result)
+
   var at = from
   while char_at(text, at) is some(c) and test(c) { at += c.utf8_size() }
   at
 }
 
-fn word_end(text: Str, start: Int) -> Int {
+fn word_end(text: Str, start: Size) -> Size {
+  proved require text.is_boundary(start)
+  claim start <= result and text.is_boundary(result)
+
   var at = skip(text, start, is_word_character)
   while char_at(text, at) is some(c)
       and (is_hyphen(c) or c is '/' | '\'' | '’')
@@ -114,7 +175,10 @@ fn word_end(text: Str, start: Int) -> Int {
 }
 
 // Returns the kind and the end of the token that starts with the digit or decimal point at `start`.
-fn read_number(text: Str, start: Int) -> (Kind, Int) {
+fn read_number(text: Str, start: Size) -> (Kind, Size) {
+  proved require text.is_boundary(start)
+  claim start <= result.1 and text.is_boundary(result.1)
+
   var digits_end = skip(text, start, c => c.is_digit())
   while text.get(digits_end) == '.' and is_digit_at(text, digits_end + 1) {
     digits_end = skip(text, digits_end + 1, c => c.is_digit())
@@ -130,7 +194,10 @@ fn read_number(text: Str, start: Int) -> (Kind, Int) {
 
 // Returns the end of a number that stands alone in quotation marks, if `open` at `start` begins
 // one. A mark that's joined to the end of a number stands for inches.
-fn quoted_number_end(text: Str, start: Int, open: Char) -> Int? {
+fn quoted_number_end(text: Str, start: Size, open: Char) -> Size? {
+  proved require text.is_boundary(start) and char_at(text, start) == open
+  claim if result is some(end) { start <= end and text.is_boundary(end) }
+
   digits_start = start + open.utf8_size()
   if not is_quote(open) or is_digit_at(text, start - 1) { return none }
   if not is_digit_at(text, digits_start) { return none }
@@ -138,14 +205,17 @@ fn quoted_number_end(text: Str, start: Int, open: Char) -> Int? {
   (:number, end) = read_number(text, digits_start) else return none
   if is_single_quote(open) {
     // The closing mark has been read as a prime.
-    return if is_single_quote(try text[start..end].char_list().last()) { end } else { none }
+    return if is_single_quote(try last_char(text[start..end])) { end } else { none }
   }
 
   close = try char_at(text, end)
   if is_double_quote(close) { end + close.utf8_size() } else { none }
 }
 
-fn read_exempt(text: Str, start: Int) -> (Kind, Int) {
+fn read_exempt(text: Str, start: Size) -> (Kind, Size) {
+  proved require text.get(start) == '{'
+  claim start <= result.1 and text.is_boundary(result.1)
+
   var depth = 0
   for at in start..text.size {
     if text[at] == '{' { depth += 1 }
@@ -156,7 +226,10 @@ fn read_exempt(text: Str, start: Int) -> (Kind, Int) {
   (:unclosed, text.size)
 }
 
-fn read_token(text: Str, start: Int, first: Char, gap: Gap) -> (Kind, Int) {
+fn read_token(text: Str, start: Size, first: Char, gap: Gap) -> (Kind, Size) {
+  proved require text.is_boundary(start) and char_at(text, start) == first
+  claim start <= result.1 and text.is_boundary(result.1)
+
   if first.is_digit() or (first == '.' and gap != :joined and is_digit_at(text, start + 1)) {
     read_number(text, start)
   } else if unicode.is_letter(first) {
@@ -177,7 +250,8 @@ fn Place.advance(edit self, text: Str) {
   var follows_return = false
   for c in text.chars {
     if c == '\r' or (c == '\n' and not follows_return) {
-      self = Place { line: @line + 1, column: 1 }
+      @line += 1
+      @column = 1
     } else if c is not '\n' | '\u{feff}' {
       @column += 1
     }
@@ -196,7 +270,9 @@ fn gap_within_line(blank: Str) -> Gap {
 }
 
 // Returns true if a symbol such as "D" or "ft" starts at `start`, and has ":" or "=" after it.
-fn starts_definition(text: Str, start: Int) -> Bool {
+fn starts_definition(text: Str, start: Size) -> Bool {
+  proved require text.is_boundary(start)
+
   if not is_letter_at(text, start) { return false }
 
   sign_at = skip(text, word_end(text, start), c => is_blank(c) and c is not '\n' | '\r')
@@ -208,10 +284,17 @@ fn ends_with_number(tokens: [Token]) -> Bool {
   tokens.last_where(token => token.kind == :number or token.gap != :joined)?.kind == :number
 }
 
-// The first and last tokens are boundaries, so any other kind of token has one on each side.
-pub fn tokenize(text: Str) -> List<Token> {
-  var tokens = List<Token>(), at = 0, place = Place { line: 1, column: 1 }
+pub fn tokenize(text: Str) -> Tokens {
+  claim every token in result { lies_in(token, text) }
+  claim are_in_order(result)
+
+  var tokens = List<Token>(), at: Size = 0, place = Place { line: 1, column: 1 }
   loop {
+    invariant text.is_boundary(at)
+    invariant tokens.is_empty() or tokens[0].is_edge()
+    invariant every token in tokens { lies_in(token, text) and token.end() <= at }
+    invariant are_in_order(tokens)
+
     start = skip(text, at, is_blank)
     line_before = place.line
     place.advance(text[at..start])
@@ -220,7 +303,7 @@ pub fn tokenize(text: Str) -> List<Token> {
 
     // A line that defines a symbol says nothing of the number before it.
     is_paragraph_start = tokens.is_empty()
-      or place.line > line_before + 1
+      or (place.line > line_before and place.line - 1 > line_before)
       or (place.line > line_before and starts_definition(text, start) and ends_with_number(tokens))
     if is_paragraph_start or first is none { tokens.push(edge) }
 
