@@ -1,7 +1,9 @@
 // Recognizes the numbers of figures, claims, tables and the like, and dates.
+must only panic explicitly
+
 import ./english { word_set }
 import ./runs { Run }
-import ./tokens { Token }
+import ./tokens { Token, Tokens }
 
 // A possible citation starts with a word that can name a part too, as in "Table 2" and "the rotary
 // table 30".
@@ -36,12 +38,18 @@ pub fn started_by(noun: Str) -> Citation? {
 }
 
 // Returns the position of the token that introduces a run, which may be outside a parenthesis.
-pub fn lead_of(tokens: [Token], run: Run) -> Size {
+pub fn lead_of(tokens: Tokens, run: Run) -> Size {
+  proved require run.is_in(tokens)
+  claim result < run.first
+
   if tokens[run.first - 1].text == "(" { run.first - 2 } else { run.first - 1 }
 }
 
 // Returns the kind of citation that the run is, and the position of the word that says so.
-pub fn citation_of(tokens: [Token], run: Run) -> (Citation, Size)? {
+pub fn citation_of(tokens: Tokens, run: Run) -> (Citation, Size)? {
+  proved require run.is_in(tokens)
+  claim if result is some((_, word)) { 0 < word < run.first }
+
   lead = lead_of(tokens, run)
   if tokens[lead].text == "." {
     return if tokens[lead - 1].is_one_of(abbreviations) { (:certain, lead - 1) } else { none }
@@ -66,14 +74,18 @@ pub fn cited_count(run: Run, word: Token) -> Size {
 }
 
 // Returns true if the token at `at` starts a line that doesn't just carry on a wrapped sentence.
-pub fn starts_item(tokens: [Token], at: Size) -> Bool {
+pub fn starts_item(tokens: Tokens, at: Size) -> Bool {
+  proved require 0 < at < tokens.size
+
   before = tokens[at - 1]
   tokens[at].gap == :new_line and (before.kind != :word or before.is_capitalized())
 }
 
 // Returns true for the number of a claim or a list's item ("12. A lens"), a note ("[12]") or a day
 // ("12 March").
-pub fn is_ordinal(tokens: [Token], run: Run) -> Bool {
+pub fn is_ordinal(tokens: Tokens, run: Run) -> Bool {
+  proved require run.is_in(tokens)
+
   before = tokens[run.first - 1]
   after = tokens[run.after]
   if (before.text == "[" and after.text == "]") or months.has(after.text) { return true }
@@ -87,7 +99,9 @@ const relations = word_set("= < > ≤ ≥ ≦ ≧ ≈")
 pub fn has_formula(line: [Token]) -> Bool { line.any(token => token.is_one_of(relations)) }
 
 // Returns true if the run is in parentheses at the end of its line, as a formula's number is.
-pub fn closes_line(tokens: [Token], run: Run) -> Bool {
+pub fn closes_line(tokens: Tokens, run: Run) -> Bool {
+  proved require run.is_in(tokens)
+
   tokens[run.first - 1].text == "("
     and tokens[run.after].text == ")"
     and tokens[run.after + 1].gap == :new_line

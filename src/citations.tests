@@ -1,6 +1,6 @@
 import ./tokens { tokenize }
 
-fn first_run(all: [Token]) -> Run {
+fn first_run(all: Tokens) -> Run {
   runs.read_run(all, all.find_where(token => token.kind == :number) else panic("no number"))
 }
 

@@ -1,11 +1,13 @@
 // Reads a whole draft: first its marks, and then every other number in the light of them.
+must only panic explicitly
+
 import ./catalog { Catalog }
 import ./marks { Mark }
 import ./mentions { Reader }
 import ./problems { Problem }
 import ./references { Reference, Site }
 import ./runs { Run }
-import ./tokens { Token, tokenize }
+import ./tokens { Token, Tokens, tokenize }
 
 // The lists are in the order of the text. The strays are the numbers that nothing explains.
 pub data Draft {
@@ -17,10 +19,21 @@ pub data Draft {
 
 type Passage = mark(Mark) | run(Run)
 
+spec fn Passage.is_in(self, tokens: [Token]) -> Bool {
+  match self {
+    :mark(mark) => mark.is_in(tokens)
+    :run(run) => run.is_in(tokens)
+  }
+}
+
 // Returns the marks and the runs of numbers outside them, and adds any bad marks to `problems`.
-fn find_passages(all: [Token], edit problems: List<Problem>) -> List<Passage> {
+fn find_passages(all: Tokens, edit problems: List<Problem>) -> List<Passage> {
+  claim every passage in result { passage.is_in(all) }
+
   var passages = List<Passage>(), at: Size = 0
   while at < all.size {
+    invariant every passage in passages { passage.is_in(all) }
+
     place = all[at].place
     if all[at].kind == :unclosed {
       problems.push(Problem { place, trouble: :bad_mark(:unclosed) })

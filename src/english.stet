@@ -1,5 +1,7 @@
 // The little English grammar that's needed to tell a part's name from the words around it.
-import ./tokens { Token }
+must only panic explicitly
+
+import ./tokens { Token, Tokens }
 
 pub fn word_set(words: Str) -> Set<Text> { Set.of(words.words().map(word => "{word}")) }
 
@@ -81,7 +83,9 @@ pub fn looks_plural(token: Token) -> Bool {
 
 // Returns true if the words from `at` read as things that are counted, like "blades" or "thin
 // blades", and not as a verb with its object, like "faces the stop".
-pub fn reads_as_counted(tokens: [Token], at: Size) -> Bool {
+pub fn reads_as_counted(tokens: Tokens, at: Size) -> Bool {
+  proved require at < tokens.size
+
   if not is_content_word(tokens[at]) { return false }
 
   noun_at = if looks_plural(tokens[at]) { at } else { at + 1 }
@@ -91,7 +95,10 @@ pub fn reads_as_counted(tokens: [Token], at: Size) -> Bool {
 const max_phrase_words = 4  // A longer stretch is more likely to be a clause than a name.
 
 // Returns where the noun phrase that ends at `last` starts, if a word such as "the" leads it.
-pub fn determined_phrase_start(tokens: [Token], last: Size) -> Size? {
+pub fn determined_phrase_start(tokens: Tokens, last: Size) -> Size? {
+  proved require last < tokens.size
+  claim if result is some(start) { 0 < start <= last }
+
   for at in reverse max(last - max_phrase_words, 0)..last {
     if tokens[at].is_one_of(determiners) { return at + 1 }
     if not is_content_word(tokens[at]) or looks_plural(tokens[at]) { return none }

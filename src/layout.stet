@@ -1,16 +1,18 @@
 // Recognizes lines that aren't sentences: rows of data, formulas, and entries in a list of parts.
+must only panic explicitly
+
 import ./catalog { Catalog, Name }
 import ./citations
 import ./english { word_set }
 import ./marks { key_of, text_of }
 import ./measurements
 import ./runs { Run }
-import ./tokens { Token, spelling_of }
+import ./tokens { Token, Tokens, spelling_of }
 
 // These hold line numbers.
 pub data Layout { data_rows: Set<Int>, formulas: Set<Int> }
 
-pub fn survey(tokens: [Token]) -> Layout {
+pub fn survey(tokens: Tokens) -> Layout {
   var layout = Layout { data_rows: Set(), formulas: Set() }
   for line in tokens.chunks_by(token => token.place.line) {
     if measurements.is_data_row(line) { layout.data_rows.add(line[0].place.line) }
@@ -41,7 +43,9 @@ fn may_precede_entry(lead: Token, first: Token, catalog: Catalog) -> Bool {
 }
 
 // Returns true if the line that ends at `last` ends with a number and a name, as an entry does.
-fn ends_entry(tokens: [Token], last: Size, catalog: Catalog) -> Bool {
+fn ends_entry(tokens: Tokens, last: Size, catalog: Catalog) -> Bool {
+  proved require last < tokens.size
+
   var start = last
   while tokens[start].gap != :new_line and tokens[start - 1].kind == :word { start -= 1 }
 
@@ -51,7 +55,9 @@ fn ends_entry(tokens: [Token], last: Size, catalog: Catalog) -> Bool {
 }
 
 // Returns the entry that the run starts in a list of parts, such as "12: front element".
-pub fn entry_of(tokens: [Token], run: Run, catalog: Catalog) -> Entry? {
+pub fn entry_of(tokens: Tokens, run: Run, catalog: Catalog) -> Entry? {
+  proved require run.is_in(tokens)
+
   lead = citations.lead_of(tokens, run)
   if not may_precede_entry(tokens[lead], tokens[lead + 1], catalog) { return none }
 

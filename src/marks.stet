@@ -1,9 +1,11 @@
 // Reads the marks with which an author introduces parts, such as `{front element 12}`.
+must only panic explicitly
+
 import ./citations
 import ./english
 import ./measurements
 import ./runs { Label, Run }
-import ./tokens { Place, Token }
+import ./tokens { Place, Token, Tokens }
 
 pub table Flaw | advice: Str {
   malformed    | `a mark holds a name and then a number, as in {front element 12}`
@@ -19,11 +21,22 @@ pub data Part { label: Label, name: Text, key: Text, place: Place }
 // There's one part for each of the run's numbers. `after` is the position after the closing brace.
 pub data Mark { parts: List<Part>, run: Run, after: Size }
 
+// Each of the mark's numbers is among `tokens`, and is the label of one of its parts.
+pub spec fn Mark.is_in(self, tokens: [Token]) -> Bool {
+  @run.is_in(tokens)
+    and @run.after <= @after
+    and @parts.size == @run.numerals.size
+    and every i in 0..@parts.size { @run.numerals[i].label == @parts[i].label }
+}
+
 pub data BadMark { flaw: Flaw, after: Size }
 
 // Returns true if the brace at `at` opens a mark, or an attempt at one. Other braces belong to
 // formulas, as in `r^{12}`, `\frac{cr}{2}` or `{1 + k}`.
-pub fn opens_mark(tokens: [Token], at: Size) -> Bool {
+pub fn opens_mark(tokens: Tokens, at: Size) -> Bool {
+  proved require at < tokens.size
+  claim if result { at + 1 < tokens.size }
+
   if tokens[at].text != "\{" { return false }
 
   before = tokens[at - 1]
@@ -37,7 +50,10 @@ pub fn opens_mark(tokens: [Token], at: Size) -> Bool {
   (has_number and longest >= 2) or (next.text == "}" and longest >= 4)
 }
 
-fn after_words(tokens: [Token], from: Size) -> Size {
+fn after_words(tokens: Tokens, from: Size) -> Size {
+  proved require from < tokens.size
+  claim from <= result < tokens.size
+
   var at = from
   while tokens[at].kind == :word { at += 1 }
   at
@@ -52,6 +68,8 @@ pub fn text_of(words: [Token]) -> Text { words.map(word => word.text).join(" ") 
 // Returns the key of one of a mark's `count` parts. They all have the same one, except in a pair
 // like `{front and rear elements 12 and 16}`.
 fn key_at(words: [Token], index: Size, count: Size) -> Text {
+  proved require index < count
+
   if count == 2 and words.size > 3 and words[1].text == "and" {
     "{words[2 * index].spelling()} {key_of(words[3..])}"
   } else {
@@ -60,7 +78,11 @@ fn key_at(words: [Token], index: Size, count: Size) -> Text {
 }
 
 // Reads the mark that opens at `open`.
-pub fn read_mark(tokens: [Token], open: Size) -> Mark {
+pub fn read_mark(tokens: Tokens, open: Size) -> Mark {
+  proved require open + 1 < tokens.size
+  claim if succeeds { result.is_in(tokens) and open < result.run.first }
+  claim if fails BadMark(bad) { open < bad.after }
+
   name_start = if tokens[open + 1].is_one_of(english.determiners) { open + 2 } else { open + 1 }
   name_end = after_words(tokens, name_start)
   is_enclosed = tokens[name_end].text == "("
@@ -81,6 +103,9 @@ pub fn read_mark(tokens: [Token], open: Size) -> Mark {
 
   var parts = List<Part>()
   for index, numeral in run.numerals {
+    invariant parts.size == index
+    invariant every i in 0..index { run.numerals[i].label == parts[i].label }
+
     if index > 0 and not numeral.link.is_list { fail BadMark { flaw: :range, after } }
 
     label = numeral.label else fail BadMark { flaw: :not_a_label, after }

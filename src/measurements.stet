@@ -1,7 +1,9 @@
 // Recognizes measurements and other quantities.
+must only panic explicitly
+
 import ./english { word_set }
 import ./runs { Label, Run }
-import ./tokens { Token, spelling_of }
+import ./tokens { Token, Tokens, spelling_of }
 
 // A possible unit has another reading too: "12D" may be 12 diopters or a suffix, and "pixels" may
 // belong to the sensor 12. A wrapped unit would be certain, but the number's own line doesn't show
@@ -50,7 +52,9 @@ const fractions = word_set("½ ⅓ ⅔ ¼ ¾ ⅛ ⅜ ⅝ ⅞")
 const unit_prefixes = word_set("square sq cubic arc")
 
 // Returns true if the number at `at` may be the rest of one before it, as in "12 1/2" or "12 500".
-fn may_continue_number(tokens: [Token], at: Size) -> Bool {
+fn may_continue_number(tokens: Tokens, at: Size) -> Bool {
+  proved require at < tokens.size and tokens[at].kind == :number
+
   token = tokens[at]
   is_thousands = token.text.size == 3 and not token.text.has('.')
   not token.is_quoted() and (is_thousands or tokens[at + 1].text == "/")
@@ -69,7 +73,9 @@ fn certain_unless_wrapped(unit: [Token]) -> Unit {
 }
 
 // Returns the kind of unit that starts at `at`, just after a number.
-pub fn unit_at(tokens: [Token], at: Size) -> Unit? {
+pub fn unit_at(tokens: Tokens, at: Size) -> Unit? {
+  proved require at < tokens.size
+
   token = tokens[at]
   if token.kind == :number {
     return if token.gap == :space and may_continue_number(tokens, at) { :possible } else { none }
@@ -115,7 +121,9 @@ pub fn unit_at(tokens: [Token], at: Size) -> Unit? {
 
 // Returns true if a line starts at `at` with what may be the rest of a measurement, as "1/2
 // inches", "500 mm" and "- 14 mm" may be after 12.
-fn may_resume_at(tokens: [Token], at: Size) -> Bool {
+fn may_resume_at(tokens: Tokens, at: Size) -> Bool {
+  proved require at < tokens.size
+
   has_dash = tokens[at].is_one_of(runs.dashes)
   number_at = if has_dash { at + 1 } else { at }
   tokens[at].gap == :new_line
@@ -137,7 +145,9 @@ fn is_joiner(token: Token) -> Bool {
 
 // Returns true if a number before `from` may share a later number's unit, as 12 may in "12 to about
 // 14 mm", "12 (±1) mm" and "12 and a half inches".
-fn may_share_unit(tokens: [Token], from: Size) -> Bool {
+fn may_share_unit(tokens: Tokens, from: Size) -> Bool {
+  proved require from < tokens.size
+
   var at = if tokens[from].text == "(" { from + 1 } else { from }
   if not is_joiner(tokens[at]) and not tokens[at].is_one_of(number_words) { return false }
 
@@ -159,7 +169,9 @@ fn may_share_unit(tokens: [Token], from: Size) -> Bool {
 
 // Returns true if what starts at `at` may be a unit that's written in an unusual way, as in
 // "(12) mm", "12–mm", "12 sq. mm", "12 (in mm)" or "12 in in length".
-fn may_be_odd_unit(tokens: [Token], at: Size) -> Bool {
+fn may_be_odd_unit(tokens: Tokens, at: Size) -> Bool {
+  proved require at < tokens.size
+
   token = tokens[at]
   if token.kind == :boundary { return false }
 
@@ -174,7 +186,9 @@ fn may_be_odd_unit(tokens: [Token], at: Size) -> Bool {
 }
 
 // Returns true if a number before `at` may be a measurement, although no unit starts there.
-pub fn may_go_on_at(tokens: [Token], at: Size) -> Bool {
+pub fn may_go_on_at(tokens: Tokens, at: Size) -> Bool {
+  proved require at < tokens.size
+
   may_resume_at(tokens, at) or may_share_unit(tokens, at) or may_be_odd_unit(tokens, at)
 }
 
@@ -208,7 +222,9 @@ const counting_words = word_set("""
 const counted_nouns =
   word_set("elements lenses groups blades components pieces zones segments steps")
 
-fn follows_pure_number(tokens: [Token], first: Size) -> Bool {
+fn follows_pure_number(tokens: Tokens, first: Size) -> Bool {
+  proved require 0 < first < tokens.size
+
   var at = first - 1
   while tokens[at].is_one_of(linking_words) { at -= 1 }
 
@@ -219,7 +235,9 @@ fn follows_pure_number(tokens: [Token], first: Size) -> Bool {
     or (tokens[at].is_one_of(copulas) and (at == first - 1 or tokens[first - 1].text == "about"))
 }
 
-fn follows_sign(tokens: [Token], first: Size) -> Bool {
+fn follows_sign(tokens: Tokens, first: Size) -> Bool {
+  proved require 0 < first < tokens.size
+
   before = tokens[first - 1]
   if before.kind != :symbol { return false }
   if before.is_one_of(signs_before) { return true }
@@ -232,12 +250,16 @@ fn follows_sign(tokens: [Token], first: Size) -> Bool {
 }
 
 // Returns true if the token at `at` calls for a quantity, as the last one of "at F" or "n =" does.
-pub fn awaits_quantity(tokens: [Token], at: Size) -> Bool {
+pub fn awaits_quantity(tokens: Tokens, at: Size) -> Bool {
+  proved require at < tokens.size
+
   tokens[at].is_one_of(quantity_words)
     or (tokens[at].is_one_of(signs_before) and tokens[at - 1].kind == :word)
 }
 
-fn is_count(tokens: [Token], run: Run) -> Bool {
+fn is_count(tokens: Tokens, run: Run) -> Bool {
+  proved require run.is_in(tokens)
+
   before = tokens[run.first - 1]
   if before.is_one_of(counting_words) { return english.reads_as_counted(tokens, run.after) }
   if english.is_content_word(before) and not english.looks_plural(before) { return false }
@@ -250,7 +272,9 @@ fn is_count(tokens: [Token], run: Run) -> Bool {
 }
 
 // Returns true for "12,500", but not for "112,114", which may be a list.
-fn has_thousands(tokens: [Token], run: Run) -> Bool {
+fn has_thousands(tokens: Tokens, run: Run) -> Bool {
+  proved require run.is_in(tokens)
+
   run.numerals is [first, second, ..]
     and second.link == :bare_comma
     and tokens[first.at].text.size < 3
@@ -259,7 +283,9 @@ fn has_thousands(tokens: [Token], run: Run) -> Bool {
 
 // Returns true if a run that has no unit and no part's name is a quantity all the same, as in
 // "n = 12", "an Abbe number of 20 to 40", "16:9" or "has 12 blades".
-pub fn is_quantity(tokens: [Token], run: Run) -> Bool {
+pub fn is_quantity(tokens: Tokens, run: Run) -> Bool {
+  proved require run.is_in(tokens)
+
   before = tokens[run.first - 1]
   follows_sign(tokens, run.first)
     or tokens[run.after].is_one_of(signs_after)

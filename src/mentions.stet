@@ -1,6 +1,8 @@
 // Decides what each number outside a mark stands for. A number only counts as a part's if a name
 // that agrees with the marks says so. One that nothing explains is a stray, and is never guessed
 // at.
+must only panic explicitly
+
 import ./catalog { Borrowing, Catalog, Name }
 import ./citations
 import ./english
@@ -11,7 +13,7 @@ import ./phrases { Phrase }
 import ./problems { Problem, Trouble }
 import ./references { Range, Reference, Site }
 import ./runs { Label, Numeral, Run }
-import ./tokens { Place, Token }
+import ./tokens { Place, Token, Tokens }
 
 pub data Findings {
   references: List<Reference> = [],
@@ -21,14 +23,14 @@ pub data Findings {
 }
 
 pub type Reader {
-  tokens: [Token],
+  tokens: read Tokens,
   catalog: read Catalog,
   layout: Layout,
   numbers: List<Size>,  // The parts' numbers, in rising order.
   pub readonly findings: Findings,
 }
 
-pub fn Reader.new(tokens: [Token], catalog: Catalog) -> Reader {
+pub fn Reader.new(tokens: Tokens, catalog: Catalog) -> Reader {
   Reader {
     tokens,
     catalog,
@@ -38,8 +40,14 @@ pub fn Reader.new(tokens: [Token], catalog: Catalog) -> Reader {
   }
 }
 
+spec fn are_labels(numerals: [Numeral]) -> Bool {
+  every numeral in numerals { numeral.label is not none }
+}
+
 // Returns none for a number that can't be a label.
 fn Reader.site(self, numeral: Numeral) -> Site? {
+  proved require numeral.is_in(@tokens)
+
   token = @tokens[numeral.at]
   Site {
     label: try numeral.label,
@@ -51,10 +59,14 @@ fn Reader.site(self, numeral: Numeral) -> Site? {
 }
 
 fn Reader.label_site(self, numeral: Numeral) -> Site {
+  proved require numeral.is_in(@tokens) and numeral.label is not none
+
   @site(numeral) else panic("only a measurement has a number that isn't a label")
 }
 
 fn Reader.add_strays(edit self, numerals: [Numeral]) {
+  proved require every numeral in numerals { numeral.is_in(@tokens) }
+
   for numeral in numerals {
     if @site(numeral) is some(site) { @findings.strays.push(site) }
   }
@@ -65,10 +77,14 @@ fn Reader.report(edit self, place: Place, trouble: Trouble) {
 }
 
 pub fn Reader.add_mark(edit self, mark: Mark) {
+  proved require mark.is_in(@tokens)
+
   for numeral in mark.run.numerals { @findings.references.push(:single(@label_site(numeral))) }
 }
 
 pub fn Reader.add_run(edit self, run: Run) {
+  proved require run.is_in(@tokens)
+
   phrase = phrases.phrase_ending_at(@tokens, citations.lead_of(@tokens, run), @catalog)
   if @add_quoted(run, phrase) or @add_cell(run, phrase) { return }
 
@@ -90,12 +106,16 @@ pub fn Reader.add_run(edit self, run: Run) {
 
 // Returns true for "lens number 12", which isn't like "Abbe number 12".
 fn Reader.follows_numbered_noun(self, run: Run) -> Bool {
+  proved require run.is_in(@tokens)
+
   @tokens[run.first - 1].text == "number" and @is_marked_noun(run.first - 2)
 }
 
 // Returns true for "lens [12]", "lens~12" and "lens -12-", if 12 is a lens. Anywhere else, such a
 // number is a note's or a quantity.
 fn Reader.follows_name_and_sign(self, run: Run) -> Bool {
+  proved require run.is_in(@tokens)
+
   @tokens[run.first - 1].text is "[" | "~" | "-"
     and @tokens[run.first].gap == :joined
     and @first_measured(run)?.1 != :certain
@@ -105,12 +125,16 @@ fn Reader.follows_name_and_sign(self, run: Run) -> Bool {
 }
 
 fn Reader.is_ordinal(self, run: Run) -> Bool {
+  proved require run.is_in(@tokens)
+
   citations.is_ordinal(@tokens, run)
     or (citations.closes_line(@tokens, run) and @layout.formulas.has(@tokens[run.first].place.line))
 }
 
 // Returns false unless the run's numbers are each in quotation marks, and follow no part's name.
 fn Reader.add_quoted(edit self, run: Run, phrase: Phrase?) -> Bool {
+  proved require run.is_in(@tokens)
+
   if not @tokens[run.first].is_quoted() or phrase?.is_familiar == true { return false }
 
   @add_strays(run.numerals.filter(numeral => {
@@ -123,6 +147,8 @@ fn Reader.add_quoted(edit self, run: Run, phrase: Phrase?) -> Bool {
 // Returns false unless the run is a cell in a table of data. A part's number there has to be in the
 // same cell as its name.
 fn Reader.add_cell(edit self, run: Run, phrase: Phrase?) -> Bool {
+  proved require run.is_in(@tokens)
+
   first = @tokens[run.first]
   if not @layout.data_rows.has(first.place.line) { return false }
 
@@ -140,6 +166,8 @@ fn Reader.add_cell(edit self, run: Run, phrase: Phrase?) -> Bool {
 // Returns true if a run that starts a row may carry on a sentence instead, as it does in a line
 // "18 measures 3.5" after "the stop".
 fn Reader.may_be_wrapped_mention(self, run: Run, name: Phrase) -> Bool {
+  proved require run.is_in(@tokens)
+
   next = @tokens[run.after]
   is_sentence = name.is_determined or (next.kind == :word and not next.is_capitalized())
   is_sentence and @agrees(name.name, run.numerals[0])
@@ -147,6 +175,8 @@ fn Reader.may_be_wrapped_mention(self, run: Run, name: Phrase) -> Bool {
 
 // Returns false unless the run starts an entry in a list of parts.
 fn Reader.add_entry(edit self, run: Run) -> Bool {
+  proved require run.is_in(@tokens)
+
   if @first_measured(run) is not none { return false }
 
   entry = layout.entry_of(@tokens, run, @catalog) else return false
@@ -161,6 +191,8 @@ fn Reader.add_entry(edit self, run: Run) -> Bool {
 
 // Returns false if the run isn't the number of a figure, a claim or the like.
 fn Reader.add_citation(edit self, run: Run, phrase: Phrase?) -> Bool {
+  proved require run.is_in(@tokens)
+
   (citation, word_at) = citations.citation_of(@tokens, run) else return false
   word = @tokens[word_at]
   if citation == :possible and phrase is some(name) {
@@ -183,12 +215,17 @@ fn Reader.add_citation(edit self, run: Run, phrase: Phrase?) -> Bool {
 }
 
 fn Reader.is_marked_noun(self, at: Size) -> Bool {
+  proved require at < @tokens.size
+
   @tokens[at].kind == :word and @catalog.knows_ending(marks.key_of(@tokens[at..=at]))
 }
 
 // Returns how surely the run's number at `index` is a measurement, or none if it doesn't look like
 // one.
 fn Reader.unit_of(self, run: Run, index: Size) -> Unit? {
+  proved require run.is_in(@tokens) and index < run.numerals.size
+  claim if result is none { run.numerals[index].label is not none }
+
   numeral = run.numerals[index]
   label = numeral.label else return :certain
   if measurements.has_unit_as_suffix(label) or numeral.link == :arithmetic { return :certain }
@@ -206,6 +243,10 @@ fn Reader.unit_of(self, run: Run, index: Size) -> Unit? {
 }
 
 fn Reader.first_measured(self, run: Run) -> (Size, Unit)? {
+  proved require run.is_in(@tokens)
+  claim if result is some((index, _)) { index < run.numerals.size }
+  claim are_labels(run.numerals[..(result?.0 else run.numerals.size)])
+
   for index in 0..run.numerals.size {
     if @unit_of(run, index) is some(unit) { return (index, unit) }
   }
@@ -215,6 +256,10 @@ fn Reader.first_measured(self, run: Run) -> (Size, Unit)? {
 
 // Returns false if none of the run's numbers is a measurement.
 fn Reader.add_measurement(edit self, run: Run, phrase: Phrase?) -> Bool {
+  proved require run.is_in(@tokens)
+  proved require if phrase is some(name) { name.is_in(@tokens) }
+  claim result or are_labels(run.numerals)
+
   (measured, unit) = @first_measured(run) else return false
   numerals = run.numerals
   name = phrase else {
@@ -225,7 +270,11 @@ fn Reader.add_measurement(edit self, run: Run, phrase: Phrase?) -> Bool {
 
   // The measurement takes in the numbers that are tied to it, as in "12-14 mm".
   var start = measured
-  while numerals[start].link.is_tight { start -= 1 }
+  while numerals[start].link.is_tight {
+    invariant start <= measured
+
+    start -= 1
+  }
 
   is_named = name.is_familiar or @follows_numbered_noun(run)
   follows_mention = start > 0 and ends_mention(numerals[..start], name, numerals[start])
@@ -266,6 +315,8 @@ fn Reader.add_measurement(edit self, run: Run, phrase: Phrase?) -> Bool {
 // Returns true if a measurement that starts with `next` can't take in the numbers before it, as in
 // "the lens 12, 3 mm thick", "lenses 12 and 14, 3 mm apart" and "moves the lens 12 by 3 mm".
 fn ends_mention(before: [Numeral], name: Phrase, next: Numeral) -> Bool {
+  proved require before.size > 0
+
   is_complete = match before[before.size - 1].link {
     :start => not name.is_plural
     :conjunction | :dash | :to => true
@@ -281,6 +332,9 @@ fn ends_mention(before: [Numeral], name: Phrase, next: Numeral) -> Bool {
 
 // Adds numbers that follow a familiar name: one, a range, or a list of either.
 fn Reader.add_mentions(edit self, numerals: [Numeral], phrase: Phrase) {
+  proved require runs.are_numbers(numerals, @tokens) and are_labels(numerals)
+  proved require phrase.is_in(@tokens)
+
   joint = if numerals.size > 1 { phrases.joint_name(@tokens, phrase, @catalog) } else { none }
   if joint is some(joined)
       and joined.names.size == numerals.size
@@ -294,6 +348,8 @@ fn Reader.add_mentions(edit self, numerals: [Numeral], phrase: Phrase) {
 }
 
 fn Reader.add_list(edit self, numerals: [Numeral], name: Name, is_several: Bool) {
+  proved require runs.are_numbers(numerals, @tokens) and are_labels(numerals)
+
   var index = 0
   while index < numerals.size {
     if index > 0 and not @continues_list(numerals[index], name, is_several) {
@@ -325,6 +381,8 @@ fn Reader.agrees(self, name: Name, numeral: Numeral) -> Bool {
 // Returns true if the name covers this later number too. It doesn't cover the 14 in "lenses 10 and
 // 12, and 14 spacers", or in "the lens 12 and 14 blades".
 fn Reader.continues_list(self, numeral: Numeral, name: Name, is_several: Bool) -> Bool {
+  proved require numeral.is_in(@tokens)
+
   if not numeral.link.is_list { return false }
 
   agrees = @agrees(name, numeral)
@@ -333,6 +391,9 @@ fn Reader.continues_list(self, numeral: Numeral, name: Name, is_several: Bool) -
 }
 
 fn Reader.add_range(edit self, first: Numeral, last: Numeral, name: Name, takes_and: Bool) {
+  proved require first.is_in(@tokens) and last.is_in(@tokens)
+  proved require first.label is not none and last.label is not none
+
   from = @label_site(first)
   to = @label_site(last)
   members = references.members(from.label, to.label, @numbers)
@@ -373,6 +434,9 @@ fn Reader.check_name(edit self, name: Name, label: Label, place: Place) -> Bool 
 // Adds numbers that follow no marked name. They're reported under the name that they do follow, as
 // long as that's likely to be one.
 fn Reader.add_unfamiliar(edit self, numerals: [Numeral], phrase: Phrase?) {
+  proved require runs.are_numbers(numerals, @tokens) and are_labels(numerals) and numerals.size > 0
+  proved require if phrase is some(name) { name.is_in(@tokens) }
+
   name = phrase else return @add_strays(numerals)
   site = @label_site(numerals[0])
   word = @tokens[name.last].text

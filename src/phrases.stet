@@ -1,9 +1,11 @@
 // Finds the name that stands before a number.
+must only panic explicitly
+
 import ./catalog { Catalog, Name }
 import ./english { determiners, distinguishing_words, is_content_word, looks_plural, word_set }
 import ./marks { key_of, text_of }
 import ./runs
-import ./tokens { Token }
+import ./tokens { Token, Tokens }
 
 // `start` and `last` are the positions of the words that the name's key and qualifier come from. A
 // phrase is familiar if its noun is one that a mark uses, or one that suits any part.
@@ -17,17 +19,24 @@ pub data Phrase {
   is_indefinite: Bool,  // That word is "a" or "an".
 }
 
+pub spec fn Phrase.is_in(self, tokens: [Token]) -> Bool { 0 < @start <= @last < tokens.size }
+
 const generic_nouns = word_set("part parts component components numeral numerals")
 const generic_modifiers = word_set("reference part")
 const words_for_label = word_set("number numbers sign signs character characters")
 
-fn is_generic(tokens: [Token], last: Size) -> Bool {
+fn is_generic(tokens: Tokens, last: Size) -> Bool {
+  proved require last < tokens.size
+
   generic_nouns.has(tokens[last].text)
     or (tokens[last].is_one_of(words_for_label) and tokens[last - 1].is_one_of(generic_modifiers))
 }
 
 // Returns where the longest marked name, or ending of one, that ends at `last` starts.
-fn familiar_start(tokens: [Token], last: Size, catalog: Catalog) -> Size? {
+fn familiar_start(tokens: Tokens, last: Size, catalog: Catalog) -> Size? {
+  proved require last < tokens.size
+  claim if result is some(start) { 0 < start <= last and tokens[start].kind == :word }
+
   var start = last + 1
   while tokens[start - 1].kind == :word and catalog.knows_ending(key_of(tokens[start - 1..=last])) {
     start -= 1
@@ -39,7 +48,10 @@ fn familiar_start(tokens: [Token], last: Size, catalog: Catalog) -> Size? {
 // Returns true if the word at `at` is part of the name after it, as in "the movable element 12",
 // and not a verb, as in "rays strike element 12". Several parts may be described in any way, as in
 // "the cemented elements 12 and 16".
-fn is_qualifier(tokens: [Token], at: Size, is_plural: Bool) -> Bool {
+fn is_qualifier(tokens: Tokens, at: Size, is_plural: Bool) -> Bool {
+  proved require at < tokens.size
+  claim if result { at > 0 }
+
   tokens[at].is_one_of(distinguishing_words)
     or (not is_plural
       and is_content_word(tokens[at])
@@ -48,7 +60,10 @@ fn is_qualifier(tokens: [Token], at: Size, is_plural: Bool) -> Bool {
 }
 
 // Returns the name that ends with the token at `last`, if that can be a noun.
-pub fn phrase_ending_at(tokens: [Token], last: Size, catalog: Catalog) -> Phrase? {
+pub fn phrase_ending_at(tokens: Tokens, last: Size, catalog: Catalog) -> Phrase? {
+  proved require last < tokens.size
+  claim if result is some(phrase) { phrase.is_in(tokens) and phrase.last == last }
+
   if tokens[last].kind != :word { return none }
 
   is_plural = looks_plural(tokens[last])
@@ -83,7 +98,9 @@ pub fn phrase_ending_at(tokens: [Token], last: Size, catalog: Catalog) -> Phrase
 pub data JointName { shared: Name, names: List<Name> }
 
 // Returns none unless the phrase is the end of a joint name.
-pub fn joint_name(tokens: [Token], phrase: Phrase, catalog: Catalog) -> JointName? {
+pub fn joint_name(tokens: Tokens, phrase: Phrase, catalog: Catalog) -> JointName? {
+  proved require phrase.is_in(tokens)
+
   if phrase.start == phrase.last { return none }
 
   words = tokens[phrase.start + 1..=phrase.last]

@@ -1,6 +1,8 @@
 // Reads numbers that are written together, such as "12, 14 and 18-22", without deciding what they
 // stand for.
-import ./tokens { Token, is_quote, last_char }
+must only panic explicitly
+
+import ./tokens { Token, Tokens, is_quote, last_char }
 
 // What a part is called in the drawings. "12a" has the number 12 and the suffix "a".
 pub data Label { number: Size, suffix: Text = "" }
@@ -41,6 +43,26 @@ pub data Numeral { at: Size, label: Label?, link: Link }
 // `first` is the position of the run's first token, and `after` that of the token that follows it.
 pub data Run { numerals: List<Numeral>, first: Size, after: Size }
 
+// The run's numbers are among `tokens`, in order, and some token follows the run.
+pub spec fn Run.is_in(self, tokens: [Token]) -> Bool {
+  @numerals.size > 0
+    and @numerals[0].at == @first
+    and @numerals[0].link == :start
+    and 0 < @first < @after < tokens.size
+    and are_numbers(@numerals, tokens)
+    and every numeral in @numerals { @first <= numeral.at < @after }
+}
+
+pub spec fn Numeral.is_in(self, tokens: [Token]) -> Bool {
+  0 < @at < tokens.size - 1 and tokens[@at].kind == :number
+}
+
+pub spec fn are_numbers(numerals: [Numeral], tokens: [Token]) -> Bool {
+  (every numeral in numerals { numeral.is_in(tokens) }) and every j in 0..numerals.size {
+    every i in 0..j { numerals[i].at < numerals[j].at }
+  }
+}
+
 pub const dashes =
   Set.of<Text>(["-", "--", "\u{2010}", "\u{2011}", "\u{2012}", "–", "−", "~", "〜"])
 
@@ -53,7 +75,10 @@ pub fn is_conjunction(token: Token) -> Bool { token.is_one_of(conjunctions) }
 pub fn is_range_word(token: Token) -> Bool { token.is_one_of(range_words) }
 
 // Returns the link that starts at `at`, and the position after it.
-fn read_link(tokens: [Token], at: Size) -> (Link, Size)? {
+fn read_link(tokens: Tokens, at: Size) -> (Link, Size)? {
+  proved require at < tokens.size
+  claim if result is some((_, after)) { at < after < tokens.size }
+
   token = tokens[at]
   if token.kind == :boundary { return none }
 
@@ -89,7 +114,10 @@ fn is_joined_letter(token: Token) -> Bool {
 }
 
 // Returns the position after the number at `at`, and after the letters of "12(a)" or "12a-c".
-pub fn after_number(tokens: [Token], at: Size) -> Size {
+pub fn after_number(tokens: Tokens, at: Size) -> Size {
+  proved require at < tokens.size and tokens[at].kind == :number
+  claim at < result < tokens.size
+
   next = tokens[at + 1]
   if next.gap != :joined or not is_joined_letter(tokens[at + 2]) { return at + 1 }
   if next.text == "(" and tokens[at + 3].text == ")" { return at + 4 }
@@ -100,7 +128,10 @@ pub fn after_number(tokens: [Token], at: Size) -> Size {
 
 // Returns the link that starts at `at` and the position of the number that it leads to, if there is
 // one. Each number may have its own parentheses, as in "(12) and (14)".
-fn read_continuation(tokens: [Token], at: Size) -> (Link, Size)? {
+fn read_continuation(tokens: Tokens, at: Size) -> (Link, Size)? {
+  proved require at < tokens.size
+  claim if result is some((_, next)) { at < next < tokens.size and tokens[next].kind == :number }
+
   is_enclosed = tokens[at].text == ")"
   (link, after_link) = try read_link(tokens, if is_enclosed { at + 1 } else { at })
   if is_enclosed and tokens[after_link].text != "(" { return none }
@@ -110,11 +141,22 @@ fn read_continuation(tokens: [Token], at: Size) -> (Link, Size)? {
 }
 
 // Either all of a run's numbers have their own quotation marks, or none has.
-pub fn read_run(tokens: [Token], first: Size) -> Run {
-  require tokens[first].kind == :number
+pub fn read_run(tokens: Tokens, first: Size) -> Run {
+  proved require first < tokens.size and tokens[first].kind == :number
+  claim result.is_in(tokens) and result.first == first
 
   var numerals = List<Numeral>(), link = Link.start, at = first
   loop {
+    invariant first <= at < tokens.size and tokens[at].kind == :number
+    invariant if numerals.is_empty() {
+      at == first and link == :start
+    } else {
+      numerals[0].at == first and numerals[0].link == :start
+    }
+
+    invariant are_numbers(numerals, tokens)
+    invariant every numeral in numerals { first <= numeral.at < at }
+
     numerals.push(Numeral { at, label: read_label(tokens[at].unquoted()), link })
     after = after_number(tokens, at)
     (next_link, next_at) = read_continuation(tokens, after)
@@ -129,7 +171,9 @@ pub fn read_run(tokens: [Token], first: Size) -> Run {
 }
 
 // Returns true if one pair of quotation marks holds the whole run, as in “12-16” or “12(a)”.
-pub fn is_in_quotes(tokens: [Token], run: Run) -> Bool {
+pub fn is_in_quotes(tokens: Tokens, run: Run) -> Bool {
+  proved require run.is_in(tokens)
+
   before = tokens[run.first - 1]
   is_opened =
     before.kind == :symbol and ends_with_quote(before) and tokens[run.first].gap == :joined

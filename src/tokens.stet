@@ -20,8 +20,9 @@ pub data Place { line: Int, column: Int }
 pub Place is Ordered
 
 pub data Token { kind: Kind, text: Str, start: Size, gap: Gap, place: Place }
+  where start + text.size <= Size.largest()
 
-pub fn Token.end(self) -> Int { @start + @text.size }
+pub fn Token.end(self) -> Size { @start + @text.size }
 
 // A boundary has no text, and starts a line.
 pub fn Token.is_edge(self) -> Bool {
