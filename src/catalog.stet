@@ -1,4 +1,6 @@
 // The parts that a draft's marks introduce.
+must only panic explicitly
+
 import ./marks { Mark, Part }
 import ./problems { Problem, Trouble }
 import ./runs { Label }
@@ -18,21 +20,75 @@ pub type Catalog {
   // Every name, and every way to shorten one by leaving out its first words.
   endings: Set<Text> = Set(),
 }
+  // The families hold just the marked parts.
+  claim every label, part in @parts { part.label == label and @families.has(label.number) }
+  claim every number, family in @families {
+    family.size > 0
+      and every part in family { part.label.number == number and @parts.has(part.label) }
+  }
 
-pub fn Catalog.new() -> Catalog { Catalog {} }
+// Some marked part has this number, with or without a suffix.
+pub spec fn Catalog.has_number(self, number: Size) -> Bool { @families.has(number) }
+
+// `short` is the name `full`, or that name without some of its first words.
+pub spec fn is_short_for(short: [u8], full: [u8]) -> Bool {
+  short == full or full.ends_with(" " + short)
+}
+
+// The name isn't the part's, even allowing for a shortened one.
+pub spec fn Name.differs_from(self, part: Part) -> Bool {
+  adds_word =
+    @qualifier is some(word) and not (" " + part.key.bytes + " ").contains(" " + word.bytes + " ")
+  @key != "" and @key != part.key and (adds_word or not is_short_for(@key.bytes, part.key.bytes))
+}
+
+// One of the problems shows a label's use at `place`, together with the `other` use.
+pub spec fn shows_both(problems: [Problem], label: Label, place: Place, other: Part) -> Bool {
+  any problem in problems {
+    problem.place == place
+      and problem.trouble is :two_names(shown, _, marked)
+      and shown == label
+      and marked == other
+  }
+}
+
+// The part's label is known, and if it was first marked with another name, both places are shown.
+pub spec fn Catalog.accounts_for(self, part: Part, problems: [Problem]) -> Bool {
+  @parts.get(part.label) is some(first)
+    and (is_short_for(part.key.bytes, first.key.bytes)
+      or shows_both(problems, part.label, part.place, first))
+}
+
+pub fn Catalog.new() -> Catalog {
+  claim result.parts.is_empty()
+
+  Catalog {}
+}
 
 // Returns true if the words of `ending` are the last ones of `phrase`, or all of them.
 fn is_ending(ending: Str, phrase: Str) -> Bool {
+  claim result == is_short_for(ending.bytes, phrase.bytes)
+
   phrase.strip_suffix(ending) is some(start) and (start.is_empty() or start.ends_with(" "))
 }
 
 // Adds a mark's parts, and returns the ways in which it disagrees with earlier marks.
 pub fn Catalog.learn(edit self, mark: Mark) -> List<Problem> {
+  claim every part in mark.parts { @accounts_for(part, result) }
+
+  // A label's first mark names it for good.
+  claim every label, first in (old self).parts { @parts.get(label) == first }
+  claim every label, first in @parts { (old self).parts.has(label) or mark.parts.has(first) }
+
   var found = List<Problem>()
 
   // These are looked up first, because parts that share a mark may share its name.
   namesakes = mark.parts.map(part => copy @by_key.get(part.key))
   for index, part in mark.parts {
+    invariant every label, first in (old self).parts { @parts.get(label) == first }
+    invariant every label, first in @parts { (old self).parts.has(label) or mark.parts.has(first) }
+    invariant every done in mark.parts[..index] { @accounts_for(done, found) }
+
     @add_endings(part.key)
     if @parts.get(part.label) is some(marked) {
       if not is_ending(part.key, marked.key) {
@@ -67,12 +123,22 @@ fn Catalog.add_endings(edit self, key: Str) {
 }
 
 // Returns each number once, in the order of the marks.
-pub fn Catalog.numbers(self) -> List<Size> { @families.keys() }
+pub fn Catalog.numbers(self) -> List<Size> {
+  claim every number: Size { result.has(number) == @has_number(number) }
+  claim every j in 0..result.size {
+    every i in 0..j { result[i] != result[j] }
+  }
+
+  @families.keys()
+}
 
 pub fn Catalog.knows_ending(self, key: Str) -> Bool { @endings.has(key) }
 
 // Returns the part with this label, or else the first one that has its number.
 pub fn Catalog.nearest(self, label: Label) -> read Part? {
+  claim (result is not none) == @has_number(label.number)
+  claim if @parts.get(label) is some(marked) { result == marked }
+
   @parts.get(label) else @families.get(label.number)?.first()
 }
 
@@ -85,6 +151,8 @@ fn Name.is_like(self, other: Name) -> Bool { @key == other.key and @qualifier ==
 // A name fits a part if it's the part's whole name, whatever comes before it, or is a shortened
 // name that adds nothing.
 fn Name.fits(self, part: Part) -> Bool {
+  claim result == not @differs_from(part)
+
   if @key.is_empty() or @key == part.key { return true }
   if not is_ending(@key, part.key) { return false }
 
@@ -95,6 +163,15 @@ fn Name.fits(self, part: Part) -> Bool {
 // Returns what's wrong with using this name and this label together. A label that isn't marked may
 // go by a relative's name, as in "lenses 12a and 12b" after `{lens 12}`.
 pub fn Catalog.disagreement(self, name: Name, label: Label) -> Trouble? {
+  claim if result is none { @has_number(label.number) }
+  claim if @parts.get(label) is some(marked) {
+    if name.differs_from(marked) {
+      result == :two_names(label, name.text, marked)
+    } else {
+      result is none
+    }
+  }
+
   if @parts.get(label) is some(marked) {
     return if name.fits(marked) { none } else { :two_names(label, name.text, marked) }
   }
@@ -113,8 +190,30 @@ pub fn Catalog.disagreement(self, name: Name, label: Label) -> Trouble? {
 // A mention of a label that has no mark of its own, and so goes by a relative's name.
 pub data Borrowing { label: Label, name: Name, place: Place }
 
-// Returns true if two mentions give one label names that no one part has.
+// Two mentions give one label names that no one part has.
+pub spec fn Catalog.at_odds(self, a: Borrowing, b: Borrowing) -> Bool {
+  a.label == b.label
+    and @families.get(a.label.number) is some(family)
+    and every part in family { a.name.differs_from(part) or b.name.differs_from(part) }
+}
+
+// One of the problems shows `later`, together with one of the `others` that it's at odds with.
+pub spec fn Catalog.shows_odds(
+  self,
+  problems: [Problem],
+  later: Borrowing,
+  others: [Borrowing],
+) -> Bool {
+  any problem in problems {
+    problem.place == later.place
+      and problem.trouble is :two_names(_, _, shown)
+      and any other in others { other.place == shown.place and @at_odds(other, later) }
+  }
+}
+
 fn Catalog.are_at_odds(self, a: Borrowing, b: Borrowing) -> Bool {
+  claim result == @at_odds(a, b)
+
   a.label == b.label
     and @families.get(a.label.number) is some(family)
     and not family.any(part => a.name.fits(part) and b.name.fits(part))
@@ -122,8 +221,28 @@ fn Catalog.are_at_odds(self, a: Borrowing, b: Borrowing) -> Bool {
 
 // Returns a problem for each mention that's at odds with an earlier one.
 pub fn Catalog.borrowing_conflicts(self, borrowings: [Borrowing]) -> List<Problem> {
+  claim every j in 0..borrowings.size {
+    every i in 0..j {
+      if @at_odds(borrowings[i], borrowings[j]) { @shows_odds(result, borrowings[j], borrowings) }
+    }
+  }
+
   var found = List<Problem>(), firsts = Map<Label, List<Borrowing>>()
-  for later in borrowings {
+  for index, later in borrowings {
+    invariant every label, kept in firsts {
+      every first in kept { first.label == label and borrowings.has(first) }
+    }
+
+    invariant every done in borrowings[..index] {
+      firsts.get(done.label) is some(kept) and any first in kept { first.name.is_like(done.name) }
+    }
+
+    invariant every j in 0..index {
+      every i in 0..j {
+        if @at_odds(borrowings[i], borrowings[j]) { @shows_odds(found, borrowings[j], borrowings) }
+      }
+    }
+
     edit earlier = firsts.get_or_insert(later.label, [])
     if earlier.first_where(first => @are_at_odds(first, later)) is some(first) {
       other = Part {

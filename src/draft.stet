@@ -2,7 +2,7 @@
 must only panic explicitly
 
 import ./catalog { Catalog }
-import ./marks { Mark }
+import ./marks { Mark, Part }
 import ./mentions { Reader }
 import ./problems { Problem }
 import ./references { Reference, Site }
@@ -26,11 +26,17 @@ spec fn Passage.is_in(self, tokens: [Token]) -> Bool {
   }
 }
 
-// Returns the marks and the runs of numbers outside them, and adds any bad marks to `problems`.
-fn find_passages(all: Tokens, edit problems: List<Problem>) -> List<Passage> {
-  claim every passage in result { passage.is_in(all) }
+spec fn Passage.parts(self) -> [Part] {
+  if self is :mark(mark) { mark.parts } else { [] }
+}
 
-  var passages = List<Passage>(), at: Size = 0
+// The marks and the runs of numbers outside them, and the marks that can't be read.
+type Outline { passages: List<Passage>, problems: List<Problem> }
+
+fn outline_of(all: Tokens) -> Outline {
+  claim every passage in result.passages { passage.is_in(all) }
+
+  var passages = List<Passage>(), problems = List<Problem>(), at: Size = 0
   while at < all.size {
     invariant every passage in passages { passage.is_in(all) }
 
@@ -57,16 +63,52 @@ fn find_passages(all: Tokens, edit problems: List<Problem>) -> List<Passage> {
     }
   }
 
-  passages
+  Outline { passages, problems }
+}
+
+fn learn_marks(passages: [Passage], edit problems: List<Problem>) -> Catalog {
+  claim every passage in passages {
+    every part in passage.parts() { result.accounts_for(part, problems) }
+  }
+
+  claim every _, part in result.parts {
+    any passage in passages { passage.parts().has(part) }
+  }
+
+  claim problems.size >= old problems.size
+
+  var catalog = Catalog.new()
+  for index, passage in passages {
+    invariant every done in passages[..index] {
+      every part in done.parts() { catalog.accounts_for(part, problems) }
+    }
+
+    invariant every _, part in catalog.parts {
+      any done in passages { done.parts().has(part) }
+    }
+
+    if passage is :mark(mark) { problems.append(catalog.learn(mark)) }
+  }
+
+  catalog
 }
 
 pub fn read(text: Str) -> Draft {
-  all = tokenize(text)
-  var catalog = Catalog.new(), problems = List<Problem>()
-  passages = find_passages(all, edit problems)
-  for passage in passages {
-    if passage is :mark(mark) { problems.append(catalog.learn(mark)) }
+  // A number that's marked with two names is reported, with both places.
+  claim every passage in outline_of(tokenize(text)).passages {
+    every part in passage.parts() { result.catalog.accounts_for(part, result.problems) }
   }
+
+  // Every part comes from one of the marks.
+  claim every _, part in result.catalog.parts {
+    any passage in outline_of(tokenize(text)).passages { passage.parts().has(part) }
+  }
+
+  all = tokenize(text)
+  outline = outline_of(all)
+  passages = outline.passages
+  var problems = copy outline.problems
+  catalog = learn_marks(passages, edit problems)
 
   var reader = Reader.new(all, catalog)
   for passage in passages {
