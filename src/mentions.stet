@@ -29,6 +29,10 @@ pub type Reader {
   numbers: List<Size>,  // The parts' numbers, in rising order.
   pub readonly findings: Findings,
 }
+  claim every j in 0..@numbers.size {
+    every i in 0..j { @numbers[i] < @numbers[j] }
+  }
+  claim every number: Size { @numbers.has(number) == @catalog.has_number(number) }
 
 pub fn Reader.new(tokens: Tokens, catalog: Catalog) -> Reader {
   Reader {

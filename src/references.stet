@@ -1,4 +1,6 @@
 // The places where a draft refers to parts.
+must only panic explicitly
+
 import ./runs { Label }
 import ./tokens { Place, Quotes }
 
@@ -31,10 +33,57 @@ pub fn Reference.labels(self) -> List<Label> {
   }
 }
 
+// `labels` are just what a range from `from` to `to` means, in order, if the parts have `numbers`.
+pub spec fn is_range(labels: [Label], from: Label, to: Label, numbers: [Size]) -> Bool {
+  labels.size >= 2
+    and labels[0] == from
+    and labels[labels.size - 1] == to
+    and if from.number == to.number { are_siblings(labels) } else { are_neighbors(labels, numbers) }
+}
+
+// The labels have one suffix, and their numbers rise, and are all the parts' between the two ends.
+pub spec fn are_neighbors(labels: [Label], numbers: [Size]) -> Bool {
+  first = labels.first() else return true
+  last = labels[labels.size - 1]
+  (every label in labels { label.suffix == first.suffix })
+    and (every i in 1..labels.size { labels[i - 1].number < labels[i].number })
+    and (every i in 1..labels.size - 1 { numbers.has(labels[i].number) })
+    and every number in numbers {
+      if first.number < number < last.number {
+        any label in labels { label.number == number }
+      }
+    }
+}
+
+// The labels have one number. If both ends have a letter, they go through the alphabet, and
+// otherwise there's nothing between the ends.
+pub spec fn are_siblings(labels: [Label]) -> Bool {
+  first = labels.first() else return true
+  (every label in labels { label.number == first.number })
+    and if is_lettered(first) and is_lettered(labels[labels.size - 1]) {
+      every i, label in labels {
+        label.suffix.size == 1 and label.suffix[0] == first.suffix[0] + i
+      }
+    } else {
+      labels.size == 2
+    }
+}
+
+pub spec fn is_lettered(label: Label) -> Bool {
+  label.suffix.size == 1 and label.suffix[0].is_letter()
+}
+
 // Returns the labels from `from` to `to`, or none if they don't make a range. `numbers` are all the
 // parts' numbers, in rising order. "12-16" takes in the parts between its ends, however far apart
 // their numbers are, and "12a-12c" the letters between.
 pub fn members(from: Label, to: Label, numbers: [Size]) -> List<Label>? {
+  proved require every j in 0..numbers.size {
+    every i in 0..j { numbers[i] < numbers[j] }
+  }
+
+  claim if result is some(labels) { is_range(labels, from, to, numbers) }
+  claim if from.number < to.number and from.suffix == to.suffix { result is not none }
+
   if not (from < to) { return none }
 
   var labels: List<Label> = [from]
@@ -44,11 +93,27 @@ pub fn members(from: Label, to: Label, numbers: [Size]) -> List<Label>? {
     if not (first.is_letter() and last.is_letter()) { return [from, to] }
     if (first < 'a') != (last < 'a') { return none }
 
-    for letter in first + 1..last { labels.push(Label { ..from, suffix: "{Char(letter)}" }) }
+    for letter in first + 1..last {
+      invariant labels.size == letter - first and labels[0] == from
+      invariant every i, label in labels {
+        label.number == from.number and label.suffix.size == 1 and label.suffix[0] == first + i
+      }
+
+      labels.push(Label { ..from, suffix: "{Char(letter)}" })
+    }
   } else if from.suffix == to.suffix {
     start = numbers.partition_point(number => number <= from.number)
     end = numbers.partition_point(number => number < to.number)
-    for number in numbers[start..end] { labels.push(Label { ..from, number }) }
+    for at in start..end {
+      invariant labels.size == 1 + at - start and labels[0] == from
+      invariant every i in 1..labels.size {
+        labels[i].number == numbers[start + i - 1] and labels[i].suffix == from.suffix
+      }
+
+      labels.push(Label { ..from, number: numbers[at] })
+    }
+
+    prove every at in start..end { labels[1 + at - start].number == numbers[at] }
   } else {
     return none
   }
