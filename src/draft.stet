@@ -26,6 +26,19 @@ spec fn Passage.is_in(self, tokens: [Token]) -> Bool {
   }
 }
 
+spec fn Passage.numbers(self) -> Run {
+  match self {
+    :mark(mark) => mark.run
+    :run(run) => run
+  }
+}
+
+spec fn are_in_order(passages: [Passage]) -> Bool {
+  every i in 1..passages.size {
+    passages[i - 1].numbers().after <= passages[i].numbers().first
+  }
+}
+
 spec fn Passage.parts(self) -> [Part] {
   if self is :mark(mark) { mark.parts } else { [] }
 }
@@ -35,10 +48,12 @@ type Outline { passages: List<Passage>, problems: List<Problem> }
 
 fn outline_of(all: Tokens) -> Outline {
   claim every passage in result.passages { passage.is_in(all) }
+  claim are_in_order(result.passages)
 
   var passages = List<Passage>(), problems = List<Problem>(), at: Size = 0
   while at < all.size {
-    invariant every passage in passages { passage.is_in(all) }
+    invariant every passage in passages { passage.is_in(all) and passage.numbers().after <= at }
+    invariant are_in_order(passages)
 
     place = all[at].place
     if all[at].kind == :unclosed {
@@ -94,6 +109,13 @@ fn learn_marks(passages: [Passage], edit problems: List<Problem>) -> Catalog {
 }
 
 pub fn read(text: Str) -> Draft {
+  // Each reference is a marked part's number or a range of them, and none overlaps the next.
+  claim every reference in result.references {
+    reference.is_in(tokenize(text)) and reference.is_to_parts(result.catalog.numbers())
+  }
+
+  claim references.are_in_order(result.references)
+
   // A number that's marked with two names is reported, with both places.
   claim every passage in outline_of(tokenize(text)).passages {
     every part in passage.parts() { result.catalog.accounts_for(part, result.problems) }
@@ -111,7 +133,9 @@ pub fn read(text: Str) -> Draft {
   catalog = learn_marks(passages, edit problems)
 
   var reader = Reader.new(all, catalog)
-  for passage in passages {
+  for index, passage in passages {
+    invariant reader.is_before(if index == 0 { 0 } else { passages[index - 1].numbers().after })
+
     match passage {
       :mark(mark) => reader.add_mark(mark)
       :run(run) => reader.add_run(run)

@@ -33,6 +33,15 @@ pub type Reader {
     every i in 0..j { @numbers[i] < @numbers[j] }
   }
   claim every number: Size { @numbers.has(number) == @catalog.has_number(number) }
+  claim every reference in @findings.references {
+    reference.is_in(@tokens) and reference.is_to_parts(@numbers)
+  }
+  claim references.are_in_order(@findings.references)
+
+// Every reference so far ends before the token at `at`.
+pub spec fn Reader.is_before(self, at: Int) -> Bool {
+  if @findings.references.last() is some(reference) { reference.last().at < at } else { true }
+}
 
 pub fn Reader.new(tokens: Tokens, catalog: Catalog) -> Reader {
   Reader {
@@ -55,6 +64,7 @@ fn Reader.site(self, numeral: Numeral) -> Site? {
   token = @tokens[numeral.at]
   Site {
     label: try numeral.label,
+    at: numeral.at,
     start: token.start,
     end: token.end(),
     place: token.unquoted_place(),
@@ -70,6 +80,7 @@ fn Reader.label_site(self, numeral: Numeral) -> Site {
 
 fn Reader.add_strays(edit self, numerals: [Numeral]) {
   proved require every numeral in numerals { numeral.is_in(@tokens) }
+  claim @findings.references == (old self).findings.references
 
   for numeral in numerals {
     if @site(numeral) is some(site) { @findings.strays.push(site) }
@@ -82,12 +93,23 @@ fn Reader.report(edit self, place: Place, trouble: Trouble) {
 
 pub fn Reader.add_mark(edit self, mark: Mark) {
   proved require mark.is_in(@tokens)
+  proved require every part in mark.parts { @catalog.parts.has(part.label) }
+  proved require @is_before(mark.run.first)
+  claim @is_before(mark.run.after)
 
-  for numeral in mark.run.numerals { @findings.references.push(:single(@label_site(numeral))) }
+  for index, numeral in mark.run.numerals {
+    invariant @is_before(
+      if index == 0 { mark.run.first } else { mark.run.numerals[index - 1].at + 1 }
+    )
+
+    @findings.references.push(:single(@label_site(numeral)))
+  }
 }
 
 pub fn Reader.add_run(edit self, run: Run) {
   proved require run.is_in(@tokens)
+  proved require @is_before(run.first)
+  claim @is_before(run.after)
 
   phrase = phrases.phrase_ending_at(@tokens, citations.lead_of(@tokens, run), @catalog)
   if @add_quoted(run, phrase) or @add_cell(run, phrase) { return }
@@ -180,6 +202,9 @@ fn Reader.may_be_wrapped_mention(self, run: Run, name: Phrase) -> Bool {
 // Returns false unless the run starts an entry in a list of parts.
 fn Reader.add_entry(edit self, run: Run) -> Bool {
   proved require run.is_in(@tokens)
+  proved require @is_before(run.first)
+  claim @is_before(run.after)
+  claim result or identical(self, old self)
 
   if @first_measured(run) is not none { return false }
 
@@ -242,7 +267,7 @@ fn Reader.unit_of(self, run: Run, index: Size) -> Unit? {
   next = run.numerals.get(index + 1) else return measurements.unit_at(@tokens, run.after)
 
   // The next line may start with the sign of "12 ± 1".
-  ends_line = @tokens[runs.after_number(@tokens, numeral.at)].gap == :new_line
+  ends_line = @tokens[numeral.after].gap == :new_line
   if ends_line and next.link.is_tight { :wrapped } else { none }
 }
 
@@ -262,6 +287,9 @@ fn Reader.first_measured(self, run: Run) -> (Size, Unit)? {
 fn Reader.add_measurement(edit self, run: Run, phrase: Phrase?) -> Bool {
   proved require run.is_in(@tokens)
   proved require if phrase is some(name) { name.is_in(@tokens) }
+  proved require @is_before(run.first)
+  claim @is_before(run.after)
+  claim result or identical(self, old self)
   claim result or are_labels(run.numerals)
 
   (measured, unit) = @first_measured(run) else return false
@@ -338,12 +366,19 @@ fn ends_mention(before: [Numeral], name: Phrase, next: Numeral) -> Bool {
 fn Reader.add_mentions(edit self, numerals: [Numeral], phrase: Phrase) {
   proved require runs.are_numbers(numerals, @tokens) and are_labels(numerals)
   proved require phrase.is_in(@tokens)
+  proved require numerals.size > 0 and @is_before(numerals[0].at)
+  claim @is_before(numerals[numerals.size - 1].at + 1)
 
   joint = if numerals.size > 1 { phrases.joint_name(@tokens, phrase, @catalog) } else { none }
   if joint is some(joined)
       and joined.names.size == numerals.size
       and numerals[1..].all(numeral => numeral.link.is_list) {
-    for index, numeral in numerals { @add_mention(@label_site(numeral), joined.names[index]) }
+    for index, numeral in numerals {
+      invariant @is_before(if index == 0 { numerals[0].at } else { numerals[index - 1].at + 1 })
+
+      @add_mention(@label_site(numeral), joined.names[index])
+    }
+
     return
   }
 
@@ -353,9 +388,14 @@ fn Reader.add_mentions(edit self, numerals: [Numeral], phrase: Phrase) {
 
 fn Reader.add_list(edit self, numerals: [Numeral], name: Name, is_several: Bool) {
   proved require runs.are_numbers(numerals, @tokens) and are_labels(numerals)
+  proved require numerals.size > 0 and @is_before(numerals[0].at)
+  claim @is_before(numerals[numerals.size - 1].at + 1)
 
   var index = 0
   while index < numerals.size {
+    invariant 0 <= index <= numerals.size
+    invariant @is_before(if index == 0 { numerals[0].at } else { numerals[index - 1].at + 1 })
+
     if index > 0 and not @continues_list(numerals[index], name, is_several) {
       return @add_strays(numerals[index..])
     }
@@ -397,6 +437,9 @@ fn Reader.continues_list(self, numeral: Numeral, name: Name, is_several: Bool) -
 fn Reader.add_range(edit self, first: Numeral, last: Numeral, name: Name, takes_and: Bool) {
   proved require first.is_in(@tokens) and last.is_in(@tokens)
   proved require first.label is not none and last.label is not none
+  proved require first.at < last.at and runs.links_range(@tokens, first.after, last.at)
+  proved require @is_before(first.at)
+  claim @is_before(last.at + 1)
 
   from = @label_site(first)
   to = @label_site(last)
@@ -404,13 +447,18 @@ fn Reader.add_range(edit self, first: Numeral, last: Numeral, name: Name, takes_
     else return @report(from.place, :bad_range(from.label, to.label))
 
   // Writing out "12(a)-16(c)" would lose its letters.
-  if [first, last].any(end => runs.after_number(@tokens, end.at) != end.at + 1)
-      and from.label.number != to.label.number {
+  if [first, last].any(end => end.after != end.at + 1) and from.label.number != to.label.number {
     return @report(from.place, :bad_range(from.label, to.label))
   }
 
   var is_sound = true
-  for member in members {
+  for index, member in members {
+    invariant if is_sound {
+      every done in members[..index] { @catalog.has_number(done.number) }
+    }
+
+    invariant @findings.references == (old self).findings.references
+
     place = if member == to.label { to.place } else { from.place }
     if not @check_name(name, member, place) { is_sound = false }
   }
@@ -421,6 +469,9 @@ fn Reader.add_range(edit self, first: Numeral, last: Numeral, name: Name, takes_
 }
 
 fn Reader.add_mention(edit self, site: Site, name: Name) {
+  proved require site.is_in(@tokens) and @is_before(site.at)
+  claim @is_before(site.at + 1)
+
   if @check_name(name, site.label, site.place) { @findings.references.push(:single(site)) }
 }
 
@@ -440,6 +491,8 @@ fn Reader.check_name(edit self, name: Name, label: Label, place: Place) -> Bool 
 fn Reader.add_unfamiliar(edit self, numerals: [Numeral], phrase: Phrase?) {
   proved require runs.are_numbers(numerals, @tokens) and are_labels(numerals) and numerals.size > 0
   proved require if phrase is some(name) { name.is_in(@tokens) }
+  proved require @is_before(numerals[0].at)
+  claim @is_before(numerals[0].at + 1)
 
   name = phrase else return @add_strays(numerals)
   site = @label_site(numerals[0])

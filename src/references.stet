@@ -1,11 +1,21 @@
 // The places where a draft refers to parts.
 must only panic explicitly
 
-import ./runs { Label }
-import ./tokens { Place, Quotes }
+import ./runs { Label, spelled }
+import ./tokens { Place, Quotes, Token, quoted }
 
-// A label where it's written. `start` and `end` count bytes, and take in any quotation marks.
-pub data Site { label: Label, start: Size, end: Size, place: Place, quotes: Quotes? }
+// A label where it's written. `at` is the position of its token. `start` and `end` count bytes, and
+// take in any quotation marks.
+pub data Site { label: Label, at: Size, start: Size, end: Size, place: Place, quotes: Quotes? }
+
+// The site is one whole number of the draft, which spells its label.
+pub spec fn Site.is_in(self, tokens: [Token]) -> Bool {
+  tokens.get(@at) is some(token)
+    and token.kind == :number
+    and token.start == @start
+    and token.end() == @end
+    and token.text.bytes == quoted(spelled(@label.number, @label.suffix.bytes), @quotes)
+}
 
 // Returns `label` as it would be written at this site.
 pub fn Site.written(self, label: Label) -> Text {
@@ -24,6 +34,39 @@ pub fn Reference.first(self) -> read Site {
     :single(site) => site
     :range(range) => range.from
   }
+}
+
+pub fn Reference.last(self) -> read Site {
+  match self {
+    :single(site) => site
+    :range(range) => range.to
+  }
+}
+
+// The reference is one number, or two with a range's link between them. Only a range of suffixes,
+// such as "12(a)-12b", may have more there.
+pub spec fn Reference.is_in(self, tokens: [Token]) -> Bool {
+  match self {
+    :single(site) => site.is_in(tokens)
+    :range(Range { from, to, .. }) => from.is_in(tokens)
+      and to.is_in(tokens)
+      and from.at < to.at
+      and (from.label.number == to.label.number or runs.links_range(tokens, from.at + 1, to.at))
+  }
+}
+
+// It refers to marked parts only, and a range has just the members that it means.
+pub spec fn Reference.is_to_parts(self, numbers: [Size]) -> Bool {
+  match self {
+    :single(site) => numbers.has(site.label.number)
+    :range(Range { from, to, members, .. }) => is_range(members, from.label, to.label, numbers)
+      and every member in members { numbers.has(member.number) }
+  }
+}
+
+// No two of the references share a token.
+pub spec fn are_in_order(references: [Reference]) -> Bool {
+  every i in 1..references.size { references[i - 1].last().at < references[i].first().at }
 }
 
 pub fn Reference.labels(self) -> List<Label> {

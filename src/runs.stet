@@ -2,7 +2,7 @@
 // stand for.
 must only panic explicitly
 
-import ./tokens { Token, Tokens, is_quote, last_char }
+import ./tokens { Token, Tokens, is_quote, last_char, quoted }
 
 // What a part is called in the drawings. "12a" has the number 12 and the suffix "a".
 pub data Label { number: Size, suffix: Text = "" }
@@ -13,12 +13,18 @@ pub Label is Shown {
   fn text(self) -> Text { "{@number}{@suffix}" }
 }
 
+// How a label is written.
+pub spec fn spelled(number: Int, suffix: [u8]) -> [u8] { signed_decimal(number) + suffix }
+
 // Returns none for a number that can't be a label, such as 3.5 or the paragraph number 0012.
 fn read_label(text: Str) -> Label? {
+  claim if result is some(label) { text.bytes == spelled(label.number, label.suffix.bytes) }
+
   digits_end = text.skip(0, ascii_set("0123456789."))
   if text.starts_with("0") { return none }
 
   number = try text[..digits_end].parse_digits(10)
+  proof one_decimal(text.bytes[..digits_end])
   Label { number: try Size.of(number), suffix: text[digits_end..] }
 }
 
@@ -37,8 +43,8 @@ pub table Link | is_tight: Bool | is_list: Bool {
   arithmetic   | true           | false  // 12 × 14, 12 ± 1 or 12:14
 }
 
-// `at` is the position of the number's token.
-pub data Numeral { at: Size, label: Label?, link: Link }
+// `at` is the position of the number's token, and `after` is past any letters that go with it.
+pub data Numeral { at: Size, after: Size, label: Label?, link: Link }
 
 // `first` is the position of the run's first token, and `after` that of the token that follows it.
 pub data Run { numerals: List<Numeral>, first: Size, after: Size }
@@ -54,13 +60,41 @@ pub spec fn Run.is_in(self, tokens: [Token]) -> Bool {
 }
 
 pub spec fn Numeral.is_in(self, tokens: [Token]) -> Bool {
-  0 < @at < tokens.size - 1 and tokens[@at].kind == :number
+  0 < @at < @after < tokens.size
+    and tokens[@at].kind == :number
+    and if @label is some(label) {
+      tokens[@at].text.bytes
+        == quoted(spelled(label.number, label.suffix.bytes), tokens[@at].quotes())
+    }
 }
 
-pub spec fn are_numbers(numerals: [Numeral], tokens: [Token]) -> Bool {
-  (every numeral in numerals { numeral.is_in(tokens) }) and every j in 0..numerals.size {
-    every i in 0..j { numerals[i].at < numerals[j].at }
+// The tokens from `start` up to `end` are a dash or a word such as "to", either alone or as it is
+// in "(12) to (16)".
+pub spec fn links_range(tokens: [Token], start: Int, end: Int) -> Bool {
+  if not (0 <= start < end <= tokens.size) { return false }
+
+  match tokens[start..end] {
+    [link] => is_range_link(link)
+    [close, link, open] => close.text == ")" and is_range_link(link) and open.text == "("
+    else => false
   }
+}
+
+spec fn is_range_link(token: Token) -> Bool {
+  token.is_one_of(dashes) or token.is_one_of(range_words)
+}
+
+// The numerals are among `tokens`, in order, and their ranges' links are too.
+pub spec fn are_numbers(numerals: [Numeral], tokens: [Token]) -> Bool {
+  (every numeral in numerals { numeral.is_in(tokens) })
+    and (every i in 1..numerals.size {
+      if numerals[i].link is :dash | :to {
+        links_range(tokens, numerals[i - 1].after, numerals[i].at)
+      }
+    })
+    and every j in 0..numerals.size {
+      every i in 0..j { numerals[i].at < numerals[j].at }
+    }
 }
 
 pub const dashes =
@@ -77,6 +111,7 @@ pub fn is_range_word(token: Token) -> Bool { token.is_one_of(range_words) }
 // Returns the link that starts at `at`, and the position after it.
 fn read_link(tokens: Tokens, at: Size) -> (Link, Size)? {
   proved require at < tokens.size
+  claim if result is some((:dash | :to, after)) { after == at + 1 and is_range_link(tokens[at]) }
   claim if result is some((_, after)) { at < after < tokens.size }
 
   token = tokens[at]
@@ -130,6 +165,7 @@ pub fn after_number(tokens: Tokens, at: Size) -> Size {
 // one. Each number may have its own parentheses, as in "(12) and (14)".
 fn read_continuation(tokens: Tokens, at: Size) -> (Link, Size)? {
   proved require at < tokens.size
+  claim if result is some((:dash | :to, next)) { links_range(tokens, at, next) }
   claim if result is some((_, next)) { at < next < tokens.size and tokens[next].kind == :number }
 
   is_enclosed = tokens[at].text == ")"
@@ -155,10 +191,14 @@ pub fn read_run(tokens: Tokens, first: Size) -> Run {
     }
 
     invariant are_numbers(numerals, tokens)
+    invariant if numerals.last() is some(before) and link is :dash | :to {
+      links_range(tokens, before.after, at)
+    }
+
     invariant every numeral in numerals { first <= numeral.at < at }
 
-    numerals.push(Numeral { at, label: read_label(tokens[at].unquoted()), link })
     after = after_number(tokens, at)
+    numerals.push(Numeral { at, after, label: read_label(tokens[at].unquoted()), link })
     (next_link, next_at) = read_continuation(tokens, after)
       else return Run { numerals, first, after }
     if tokens[next_at].is_quoted() != tokens[at].is_quoted() {

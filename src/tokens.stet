@@ -49,6 +49,11 @@ pub spec fn are_in_order(tokens: [Token]) -> Bool {
 
 pub data Quotes { open: Char, close: Char }
 
+pub spec fn quoted(text: [u8], quotes: Quotes?) -> [u8] {
+  pair = quotes else return text
+  utf8_of(Int(pair.open)) + text + utf8_of(Int(pair.close))
+}
+
 // Returns the quotation marks of a number that stands alone between a pair.
 pub fn Token.quotes(self) -> Quotes? {
   claim if result is some(pair) {
@@ -65,6 +70,8 @@ pub fn Token.is_quoted(self) -> Bool { @quotes() is not none }
 
 // Returns a number's text without its quotation marks.
 pub fn Token.unquoted(self) -> Str {
+  claim @text.bytes == quoted(result.bytes, @quotes())
+
   quotes = @quotes() else return @text
   @text[quotes.open.utf8_size()..@text.size - quotes.close.utf8_size()]
 }
