@@ -1,4 +1,6 @@
 // Chooses the parts' new numbers.
+must only panic explicitly
+
 import ./runs { Label }
 
 pub type Positive = Int where it >= 1
@@ -11,11 +13,15 @@ pub type Numbering {
   ranks: Map<Size, Size>,
 }
   claim every number, rank in @ranks { rank < @order.size and @order[rank] == number }
-  claim every number in @order { @ranks.has(number) }
+  claim every rank, number in @order { @ranks.get(number) == rank }
   claim @start + (@order.size - 1) * @step <= Size.largest()
 
 // `order` has the present numbers. Returns none if the new ones would be too large to hold.
 pub fn Numbering.new(order: [Size], start: Positive, step: Positive) -> Numbering? {
+  proved require every j in 0..order.size {
+    every i in 0..j { order[i] != order[j] }
+  }
+
   claim (result is none) == (start + (order.size - 1) * step > Size.largest())
   claim if result is some(made) {
     made.order == order and made.start == start and made.step == step
@@ -29,10 +35,18 @@ pub fn Numbering.new(order: [Size], start: Positive, step: Positive) -> Numberin
   Numbering { start, step, order: copy order, ranks }
 }
 
+// What a part's number becomes.
+pub spec fn Numbering.new_number(self, number: Size) -> Int {
+  @start + (@ranks.get(number) else 0) * @step
+}
+
 // Returns none if no part has the label's number.
 pub fn Numbering.renumbered(self, label: Label) -> Label? {
   claim (result is not none) == @order.has(label.number)
-  claim if result is some(new) { new.suffix == label.suffix }
+  claim if result is some(new) {
+    new.suffix == label.suffix and new.number == @new_number(label.number)
+  }
+
   claim if result is some(new) {
     any rank in 0..@order.size {
       @order[rank] == label.number and new.number == @start + rank * @step
@@ -66,7 +80,7 @@ pub fn Numbering.is_consecutive(self, numbers: [Size]) -> Bool {
   claim result == every i in 1..numbers.size { numbers[i] == numbers[i - 1] + @step }
 
   for i in 1..numbers.size {
-    if numbers[i] != numbers[i - 1] + @step { return false }
+    if numbers[i] - numbers[i - 1] != @step { return false }
   }
 
   true
@@ -90,6 +104,60 @@ pub proof fn kept_range_means_the_same(numbering: Numbering, numbers: [Size], ot
   if numbers[0] <= new.number <= numbers[numbers.size - 1] {
     evenly_spaced(numbers, step, rank - first_rank)
   }
+}
+
+// The new numbers rise, and no other part's falls among them.
+pub spec fn Numbering.is_unbroken(self, numbers: [Int]) -> Bool {
+  (every i in 1..numbers.size { numbers[i - 1] < numbers[i] }) and every number in @order {
+    new = @new_number(number)
+    if numbers.size > 0 and numbers[0] <= new <= numbers[numbers.size - 1] { numbers.has(new) }
+  }
+}
+
+// So a range is written out only if it has to be.
+pub proof fn consecutive_means_unbroken(numbering: Numbering, numbers: [Size]) {
+  require numbers.size > 0
+  require every new in numbers {
+    any number in numbering.order { new == numbering.new_number(number) }
+  }
+
+  claim numbering.is_consecutive(numbers) == numbering.is_unbroken(numbers)
+
+  if numbering.is_consecutive(numbers) {
+    prove every number in numbering.order {
+      new = numbering.new_number(number)
+      if numbers[0] <= new <= numbers[numbers.size - 1] { numbers.has(new) }
+    } by {
+      kept_range_means_the_same(numbering, numbers, Label { number })
+    }
+  } else if numbering.is_unbroken(numbers) {
+    prove every i in 1..numbers.size { numbers[i] == numbers[i - 1] + numbering.step } by {
+      no_number_is_skipped(numbering, numbers, i)
+    }
+  }
+}
+
+// The part that's next after one member has to be a member too, and can only be the next one.
+proof fn no_number_is_skipped(numbering: Numbering, numbers: [Size], i: Int) {
+  require 0 < i < numbers.size and numbering.is_unbroken(numbers)
+  require every new in numbers {
+    any number in numbering.order { new == numbering.new_number(number) }
+  }
+
+  claim numbers[i] == numbers[i - 1] + numbering.step
+
+  some(rank) =
+    numbering.order.find_where(number => numbering.new_number(number) == numbers[i - 1]) else return
+  some(next_rank) =
+    numbering.order.find_where(number => numbering.new_number(number) == numbers[i]) else return
+  prove every k in 0..numbers.size {
+    every j in 0..k { numbers[j] < numbers[k] }
+  }
+
+  prove rank < next_rank
+  prove numbering.new_number(numbering.order[rank + 1]) == numbers[i - 1] + numbering.step
+  prove numbers[i - 1] + numbering.step <= numbers[i]
+  prove numbers.has(numbers[i - 1] + numbering.step)
 }
 
 proof fn evenly_spaced(numbers: [Size], step: Int, index: Int) {

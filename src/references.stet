@@ -19,6 +19,8 @@ pub spec fn Site.is_in(self, tokens: [Token]) -> Bool {
 
 // Returns `label` as it would be written at this site.
 pub fn Site.written(self, label: Label) -> Text {
+  claim result.bytes == quoted(spelled(label.number, label.suffix.bytes), @quotes)
+
   quotes = @quotes else return label.text()
   "{quotes.open}{label}{quotes.close}"
 }
@@ -53,6 +55,13 @@ pub spec fn Reference.is_in(self, tokens: [Token]) -> Bool {
       and from.at < to.at
       and (from.label.number == to.label.number or runs.links_range(tokens, from.at + 1, to.at))
   }
+}
+
+// The reference's numbers start and end between characters of `text`, and are in order.
+pub spec fn Reference.spans(self, text: [u8]) -> Bool {
+  (every site in [@first(), @last()] {
+    site.start <= site.end and text.is_boundary(site.start) and text.is_boundary(site.end)
+  }) and if self is :range(range) { range.from.end <= range.to.start }
 }
 
 // It refers to marked parts only, and a range has just the members that it means.

@@ -1,21 +1,44 @@
 // Rewrites a draft with new numbers, or refuses to.
+must only panic explicitly
+
 import ./draft { Draft }
 import ./edits { Edit }
-import ./numbering { Numbering, Positive }
+import ./numbering { Numbering, Positive, consecutive_means_unbroken }
 import ./problems { Problem }
 import ./references { Range, Reference, Site }
-import ./runs { Label }
-import ./tokens { Place }
+import ./runs { Label, spelled }
+import ./tokens { Place, quoted, tokenize }
 
 pub type Refusal = unsettled(List<Problem>) | numbers_too_large
 
-pub data Renumbered { text: Text, before: Draft, numbering: Numbering }
+pub data Renumbered {
+  text: Text,
+  before: Draft,
+  numbering: Numbering,
+  changes: ProofOnly<List<Edit>>,
+}
 
 // Numbers the parts in the order of their marks.
 pub fn renumber(text: Str, start: Positive, step: Positive) -> Renumbered {
   // A draft with a problem is left for its author, and no draft is given one.
   claim if succeeds { draft.read(text).problems.is_empty() }
   claim if succeeds { draft.read(result.text).problems.is_empty() }
+
+  // The parts are numbered in the order of their marks, as asked.
+  claim if succeeds {
+    result.numbering.order == draft.read(text).catalog.numbers()
+      and result.numbering.start == start
+      and result.numbering.step == step
+  }
+
+  // Each reference is renumbered, and no other byte changes.
+  claim if succeeds {
+    result.text.bytes == edits.edited(text, result.changes, text.size)
+  }
+
+  claim if succeeds {
+    renumber_all(result.changes, draft.read(text).references, text, result.numbering)
+  }
 
   before = draft.read(text)
   if not before.problems.is_empty() { fail Refusal.unsettled(before.problems) }
@@ -27,15 +50,15 @@ pub fn renumber(text: Str, start: Positive, step: Positive) -> Renumbered {
     .map(stray => Problem { place: stray.place, trouble: :clash(stray.label) })
   if not clashes.is_empty() { fail Refusal.unsettled(clashes) }
 
-  changes = before.references.flat_map(reference => edits_for(reference, numbering))
-  rewritten = edits.apply(text.bytes, changes).into_text() else panic("edits replace whole tokens")
+  changes = edits_for(before.references, text, numbering)
+  rewritten = edits.apply(text, changes)
 
   // Reading a draft is a matter of English, so make sure that the new one reads as the old one did.
   after = draft.read(rewritten)
   if after.problems.first() is some(problem) { fail misread_at(problem.place) }
   if first_misread(before, after, numbering) is some(place) { fail misread_at(place) }
 
-  Renumbered { text: rewritten, before, numbering }
+  Renumbered { text: rewritten, before, numbering, changes: proof_only(changes) }
 }
 
 fn misread_at(place: Place) -> Refusal { :unsettled([Problem { place, trouble: :misread }]) }
@@ -44,34 +67,113 @@ pub fn new_label(label: Label, numbering: Numbering) -> Label {
   numbering.renumbered(label) else panic("a reference is to a marked number")
 }
 
-fn replace_span(start: Size, end: Size, text: Str) -> Edit {
-  Edit { start, end, replacement: copy text.bytes }
+// How `label` is written at `site` once it's renumbered.
+spec fn relabeled(site: Site, label: Label, numbering: Numbering) -> [u8] {
+  quoted(spelled(numbering.new_number(label.number), label.suffix.bytes), site.quotes)
 }
 
-fn relabel(site: Site, numbering: Numbering) -> Edit {
-  replace_span(site.start, site.end, site.written(new_label(site.label, numbering)))
+// The range's first `count` members, renumbered and in their old order, as in "10, 14 and 12".
+spec fn listed(range: Range, count: Int, numbering: Numbering) -> [u8] {
+  if not (0 < count <= range.members.size) { return [] }
+
+  last = relabeled(range.from, range.members[count - 1], numbering)
+  if count == 1 { return last }
+
+  joiner = if count == range.members.size and range.takes_and { " and " } else { ", " }
+  listed(range, count - 1, numbering) + joiner + last
 }
 
-fn edits_for(reference: Reference, numbering: Numbering) -> List<Edit> {
-  match reference {
-    :single(site) => [relabel(site, numbering)]
-    :range(range) => edits_for_range(range, numbering)
+// Between its ends' new numbers are just its own parts, in their old order.
+spec fn can_be_kept(range: Range, numbering: Numbering) -> Bool {
+  range.from.label.number == range.to.label.number
+    or numbering.is_unbroken(range.members.map(member => numbering.new_number(member.number)))
+}
+
+// The edit covers just the reference. It gives each part its new number, and either keeps what's
+// between a range's ends or writes the range out.
+spec fn renumbers(change: Edit, reference: Reference, text: [u8], numbering: Numbering) -> Bool {
+  change.start == reference.first().start
+    and change.end == reference.last().end
+    and match reference {
+      :single(site) => change.replacement.bytes == relabeled(site, site.label, numbering)
+      :range(range) => change.replacement.bytes
+        == if can_be_kept(range, numbering) {
+          relabeled(range.from, range.from.label, numbering)
+            + (text.slice(range.from.end, range.to.start) else [])
+            + relabeled(range.to, range.to.label, numbering)
+        } else {
+          listed(range, range.members.size, numbering)
+        }
+    }
+}
+
+spec fn renumber_all(changes: [Edit], all: [Reference], text: [u8], numbering: Numbering) -> Bool {
+  changes.size == all.size
+    and every i in 0..all.size { renumbers(changes[i], all[i], text, numbering) }
+}
+
+fn edits_for(all: [Reference], text: Str, numbering: Numbering) -> List<Edit> {
+  proved require every reference in all {
+    reference.spans(text) and reference.is_to_parts(numbering.order)
   }
+
+  claim renumber_all(result, all, text, numbering)
+
+  all.map(reference => edit_for(reference, text, numbering))
 }
 
-fn edits_for_range(range: Range, numbering: Numbering) -> List<Edit> {
-  members = range.members.map(member => new_label(member, numbering))
-  is_one_family = range.from.label.number == range.to.label.number
-  if is_one_family or numbering.is_consecutive(members.map(member => member.number)) {
-    return [relabel(range.from, numbering), relabel(range.to, numbering)]
+fn relabel(site: Site, label: Label, numbering: Numbering) -> Text {
+  proved require numbering.order.has(label.number)
+  claim result.bytes == relabeled(site, label, numbering)
+
+  site.written(new_label(label, numbering))
+}
+
+fn edit_for(reference: Reference, text: Str, numbering: Numbering) -> Edit {
+  proved require reference.spans(text) and reference.is_to_parts(numbering.order)
+  claim renumbers(result, reference, text, numbering)
+
+  replacement = match reference {
+    :single(site) => relabel(site, site.label, numbering)
+    :range(range) if not stays_a_range(range, numbering) => written_out(range, numbering)
+    :range(Range { from, to, .. }) => relabel(from, from.label, numbering)
+      + text[from.end..to.start]
+      + relabel(to, to.label, numbering)
   }
 
-  // The members keep their order, since a "respectively" may depend on it.
-  written = members.map(member => range.from.written(member))
-  last = written.size - 1
-  leading = written[..last].join(", ")
-  joiner = if range.takes_and { " and " } else { ", " }
-  [replace_span(range.from.start, range.to.end, "{leading}{joiner}{written[last]}")]
+  Edit { start: reference.first().start, end: reference.last().end, replacement }
+}
+
+fn stays_a_range(range: Range, numbering: Numbering) -> Bool {
+  proved require Reference.range(range).is_to_parts(numbering.order)
+  claim result == can_be_kept(range, numbering)
+
+  if range.from.label.number == range.to.label.number { return true }
+
+  numbers = range.members.map(member => new_label(member, numbering).number)
+  prove numbers == range.members.map(member => numbering.new_number(member.number))
+  proof consecutive_means_unbroken(numbering, numbers)
+  numbering.is_consecutive(numbers)
+}
+
+// The members keep their order, since a "respectively" may depend on it.
+fn written_out(range: Range, numbering: Numbering) -> Text {
+  proved require every member in range.members { numbering.order.has(member.number) }
+  claim result.bytes == listed(range, range.members.size, numbering)
+
+  var text = ""
+  for index, member in range.members {
+    invariant text.bytes == listed(range, index, numbering)
+
+    is_last = index == range.members.size - 1
+    if index > 0 {
+      text.add(if is_last and range.takes_and { " and " } else { ", " })
+    }
+
+    text.add(relabel(range.from, member, numbering))
+  }
+
+  text
 }
 
 fn mentions_in(found: Draft) -> List<(Label, Place)> {
