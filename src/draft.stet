@@ -115,6 +115,7 @@ pub fn read(text: Str) -> Draft {
   }
 
   claim references.are_in_order(result.references)
+  claim every reference in result.references { reference.avoids_exempt(text) }
 
   // A number that's marked with two names is reported, with both places.
   claim every passage in outline_of(tokenize(text)).passages {
@@ -143,6 +144,10 @@ pub fn read(text: Str) -> Draft {
   }
 
   found = reader.findings
+  prove every reference in found.references { reference.avoids_exempt(text) } by {
+    references.avoids_exempt_text(reference, all, text)
+  }
+
   problems.extend(found.problems)
   problems.append(catalog.borrowing_conflicts(found.borrowings))
   for stray in found.strays {

@@ -2,7 +2,7 @@
 must only panic explicitly
 
 import ./runs { Label, spelled }
-import ./tokens { Place, Quotes, Token, quoted }
+import ./tokens { Place, Quotes, Token, is_outside_exempt, quoted }
 
 // A label where it's written. `at` is the position of its token. `start` and `end` count bytes, and
 // take in any quotation marks.
@@ -62,6 +62,26 @@ pub spec fn Reference.spans(self, text: [u8]) -> Bool {
   (every site in [@first(), @last()] {
     site.start <= site.end and text.is_boundary(site.start) and text.is_boundary(site.end)
   }) and if self is :range(range) { range.from.end <= range.to.start }
+}
+
+// No byte of a `{=…}` is in the reference's numbers, or in a range that may have to be written out.
+pub spec fn Reference.avoids_exempt(self, text: [u8]) -> Bool {
+  (first, last) = (@first(), @last())
+  is_outside_exempt(text, first.start, first.end)
+    and is_outside_exempt(text, last.start, last.end)
+    and (first.label.number == last.label.number or is_outside_exempt(text, first.end, last.start))
+}
+
+pub proof fn avoids_exempt_text(reference: Reference, all: [Token], text: [u8]) {
+  require reference.is_in(all) and tokens.keeps_exempt_apart(all, text)
+  claim reference.avoids_exempt(text)
+
+  :range(Range { from, to, .. }) = reference else return
+  if from.label.number == to.label.number { return }
+
+  prove every at in from.at..=to.at { all[at].kind is not :exempt | :unclosed }
+  prove is_outside_exempt(text, from.end, all[from.at + 1].end())
+  prove is_outside_exempt(text, all[to.at - 1].start, to.start)
 }
 
 // It refers to marked parts only, and a range has just the members that it means.

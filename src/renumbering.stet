@@ -40,6 +40,11 @@ pub fn renumber(text: Str, start: Positive, step: Positive) -> Renumbered {
     renumber_all(result.changes, draft.read(text).references, text, result.numbering)
   }
 
+  // No number in a `{=…}` changes, and nor does a range that's written out take one in.
+  claim if succeeds {
+    every reference in draft.read(text).references { reference.avoids_exempt(text) }
+  }
+
   before = draft.read(text)
   if not before.problems.is_empty() { fail Refusal.unsettled(before.problems) }
 

@@ -41,6 +41,55 @@ pub spec fn lies_in(token: Token, text: [u8]) -> Bool {
     and text[token.start..token.end()] == token.text.bytes
 }
 
+// How many braces of a `{=…}` are open after the first `count` bytes. This doesn't use the tokens.
+pub spec fn exempt_depth(text: [u8], count: Int) -> Int {
+  claim result >= 0
+
+  if not (0 < count <= text.size) { return 0 }
+
+  depth = exempt_depth(text, count - 1)
+  match text[count - 1] {
+    '{' if depth > 0 or text.get(count) == '=' => depth + 1
+    '}' if depth > 0 => depth - 1
+    else => depth
+  }
+}
+
+// No byte from `start` up to `end` belongs to a `{=…}`.
+pub spec fn is_outside_exempt(text: [u8], start: Int, end: Int) -> Bool {
+  every count in start..=end { exempt_depth(text, count) == 0 }
+}
+
+spec fn has_no_brace(text: [u8], start: Int, end: Int) -> Bool {
+  every at in start..end { text.get(at) != '{' }
+}
+
+proof fn stays_outside_exempt(text: [u8], start: Int, end: Int) {
+  require 0 <= start <= end <= text.size
+  claim if exempt_depth(text, start) == 0 and has_no_brace(text, start, end) {
+    is_outside_exempt(text, start, end)
+  }
+
+  if start < end { stays_outside_exempt(text, start, end - 1) }
+}
+
+// Whatever belongs to a `{=…}` is in a token of its own, and is neither in another one nor between
+// two.
+pub spec fn keeps_exempt_apart(tokens: [Token], text: [u8]) -> Bool {
+  (every token in tokens {
+    match token.kind {
+      :exempt | :unclosed => token.text.starts_with("\{=")
+      :boundary => token.text.is_empty()
+      else => is_outside_exempt(text, token.start, token.end())
+    }
+  })
+    and every i in 1..tokens.size {
+      tokens[i - 1].kind == :unclosed
+        or tokens[i].kind == :boundary
+        or is_outside_exempt(text, tokens[i - 1].end(), tokens[i].start)
+    }
+}
+
 pub spec fn are_in_order(tokens: [Token]) -> Bool {
   every j in 0..tokens.size {
     every i in 0..j { tokens[i].end() <= tokens[j].start }
@@ -162,15 +211,22 @@ fn is_digit_at(text: Str, at: Int) -> Bool { text.get(at) is some(byte) and byte
 fn skip(text: Str, from: Size, test: fn(Char) -> Bool) -> Size {
   proved require text.is_boundary(from)
   claim from <= result and text.is_boundary(result)
+  claim test('{') or has_no_brace(text, from, result)
 
   var at = from
-  while char_at(text, at) is some(c) and test(c) { at += c.utf8_size() }
+  while char_at(text, at) is some(c) and test(c) {
+    invariant test('{') or has_no_brace(text, from, at)
+
+    at += c.utf8_size()
+  }
+
   at
 }
 
 fn word_end(text: Str, start: Size) -> Size {
   proved require text.is_boundary(start)
   claim start <= result and text.is_boundary(result)
+  claim has_no_brace(text, start, result)
 
   var at = skip(text, start, is_word_character)
   while char_at(text, at) is some(c)
@@ -186,6 +242,7 @@ fn word_end(text: Str, start: Size) -> Size {
 fn read_number(text: Str, start: Size) -> (Kind, Size) {
   proved require text.is_boundary(start)
   claim start <= result.1 and text.is_boundary(result.1)
+  claim result.0 is :number | :word and has_no_brace(text, start, result.1)
 
   var digits_end = skip(text, start, c => c.is_digit())
   while text.get(digits_end) == '.' and is_digit_at(text, digits_end + 1) {
@@ -205,6 +262,7 @@ fn read_number(text: Str, start: Size) -> (Kind, Size) {
 fn quoted_number_end(text: Str, start: Size, open: Char) -> Size? {
   proved require text.is_boundary(start) and char_at(text, start) == open
   claim if result is some(end) { start <= end and text.is_boundary(end) }
+  claim if result is some(end) { has_no_brace(text, start, end) }
 
   digits_start = start + open.utf8_size()
   if not is_quote(open) or is_digit_at(text, start - 1) { return none }
@@ -222,10 +280,21 @@ fn quoted_number_end(text: Str, start: Size, open: Char) -> Size? {
 
 fn read_exempt(text: Str, start: Size) -> (Kind, Size) {
   proved require text.get(start) == '{'
+    and text.get(start + 1) == '='
+    and exempt_depth(text, start) == 0
+  claim result.1 >= start + 2
+  claim if result.0 == :exempt {
+    exempt_depth(text, result.1) == 0
+  } else {
+    result == (:unclosed, text.size)
+  }
+
   claim start <= result.1 and text.is_boundary(result.1)
 
   var depth = 0
   for at in start..text.size {
+    invariant depth == exempt_depth(text, at) and (at == start or depth > 0)
+
     if text[at] == '{' { depth += 1 }
     if text[at] == '}' { depth -= 1 }
     if depth == 0 { return (:exempt, at + 1) }
@@ -236,7 +305,15 @@ fn read_exempt(text: Str, start: Size) -> (Kind, Size) {
 
 fn read_token(text: Str, start: Size, first: Char, gap: Gap) -> (Kind, Size) {
   proved require text.is_boundary(start) and char_at(text, start) == first
+  proved require exempt_depth(text, start) == 0
   claim start <= result.1 and text.is_boundary(result.1)
+  claim match result.0 {
+    :exempt => text.bytes[start..result.1].starts_with("\{=") and exempt_depth(text, result.1) == 0
+    :unclosed => text.bytes[start..result.1].starts_with("\{=") and result.1 == text.size
+    :boundary => false
+    else =>
+      has_no_brace(text, start, result.1) or (result.1 == start + 1 and text.get(result.1) != '=')
+  }
 
   if first.is_digit() or (first == '.' and gap != :joined and is_digit_at(text, start + 1)) {
     read_number(text, start)
@@ -295,6 +372,7 @@ fn ends_with_number(tokens: [Token]) -> Bool {
 pub fn tokenize(text: Str) -> Tokens {
   claim every token in result { lies_in(token, text) }
   claim are_in_order(result)
+  claim keeps_exempt_apart(result, text)
 
   var tokens = List<Token>(), at: Size = 0, place = Place { line: 1, column: 1 }
   loop {
@@ -302,8 +380,12 @@ pub fn tokenize(text: Str) -> Tokens {
     invariant tokens.is_empty() or tokens[0].is_edge()
     invariant every token in tokens { lies_in(token, text) and token.end() <= at }
     invariant are_in_order(tokens)
+    invariant keeps_exempt_apart(tokens, text)
+    invariant at == (tokens.last()?.end() else 0)
+    invariant at == text.size or exempt_depth(text, at) == 0
 
     start = skip(text, at, is_blank)
+    proof stays_outside_exempt(text, at, start)
     line_before = place.line
     place.advance(text[at..start])
     first = char_at(text, start)
@@ -323,6 +405,7 @@ pub fn tokenize(text: Str) -> Tokens {
     }
 
     (kind, end) = read_token(text, start, c, gap)
+    proof stays_outside_exempt(text, start, end)
     tokens.push(Token { kind, text: text[start..end], start, gap, place })
     place.advance(text[start..end])
     at = end
