@@ -45,9 +45,22 @@ pub fn lead_of(tokens: Tokens, run: Run) -> Size {
   if tokens[run.first - 1].text == "(" { run.first - 2 } else { run.first - 1 }
 }
 
+// The run comes after a word such as "Figure" or "claims", or an abbreviation such as "FIG.".
+pub spec fn follows_citing_word(tokens: [Token], run: Run) -> Bool {
+  before = tokens.get(run.first - 1) else return false
+  if before.text == "." {
+    return tokens.get(run.first - 2) is some(word) and word.is_one_of(abbreviations)
+  }
+
+  before.kind == :word
+    and before.text != "("
+    and certain_words.has(english.singular(before.spelling()))
+}
+
 // Returns the kind of citation that the run is, and the position of the word that says so.
 pub fn citation_of(tokens: Tokens, run: Run) -> (Citation, Size)? {
   proved require run.is_in(tokens)
+  claim if follows_citing_word(tokens, run) { result is some((:certain, _)) }
   claim if result is some((_, word)) { 0 < word < run.first }
 
   lead = lead_of(tokens, run)

@@ -2,6 +2,7 @@
 must only panic explicitly
 
 import ./catalog { Catalog }
+import ./evidence
 import ./marks { Mark, Part }
 import ./mentions { Reader }
 import ./problems { Problem }
@@ -36,6 +37,18 @@ spec fn Passage.numbers(self) -> Run {
 spec fn are_in_order(passages: [Passage]) -> Bool {
   every i in 1..passages.size {
     passages[i - 1].numbers().after <= passages[i].numbers().first
+  }
+}
+
+// No reference takes in a number of the passage that's plainly a measurement or a figure's.
+spec fn Passage.is_spared(self, all: [Token], found: [Reference]) -> Bool {
+  :run(run) = self else return true
+  every numeral in run.numerals {
+    if evidence.is_not_a_part(numeral, run, all) {
+      every reference in found {
+        reference.last().at < numeral.at or numeral.at < reference.first().at
+      }
+    }
   }
 }
 
@@ -117,6 +130,11 @@ pub fn read(text: Str) -> Draft {
   claim references.are_in_order(result.references)
   claim every reference in result.references { reference.avoids_exempt(text) }
 
+  // Outside the marks, a number that's plainly a measurement or a figure's is never a reference.
+  claim every passage in outline_of(tokenize(text)).passages {
+    passage.is_spared(tokenize(text), result.references)
+  }
+
   // A number that's marked with two names is reported, with both places.
   claim every passage in outline_of(tokenize(text)).passages {
     every part in passage.parts() { result.catalog.accounts_for(part, result.problems) }
@@ -136,6 +154,7 @@ pub fn read(text: Str) -> Draft {
   var reader = Reader.new(all, catalog)
   for index, passage in passages {
     invariant reader.is_before(if index == 0 { 0 } else { passages[index - 1].numbers().after })
+    invariant every done in passages[..index] { done.is_spared(all, reader.findings.references) }
 
     match passage {
       :mark(mark) => reader.add_mark(mark)

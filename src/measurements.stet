@@ -38,6 +38,13 @@ fn is_certain_unit(spelled: Str) -> Bool {
   certain_units.has(unit) or (unit.size > 3 and certain_units.has(english.singular(unit)))
 }
 
+// The token is one of the units that have no other reading.
+pub spec fn is_unit(token: Token) -> Bool {
+  token.kind is :word | :symbol
+    and token.text is not "(" | "["
+    and is_certain_unit(token.spelling())
+}
+
 pub fn has_unit_as_suffix(label: Label) -> Bool { is_certain_unit(spelling_of(label.suffix)) }
 
 // Returns true for a suffix that has no other reading, as in "12a".
@@ -75,6 +82,7 @@ fn certain_unless_wrapped(unit: [Token]) -> Unit {
 // Returns the kind of unit that starts at `at`, just after a number.
 pub fn unit_at(tokens: Tokens, at: Size) -> Unit? {
   proved require at < tokens.size
+  claim if is_unit(tokens[at]) { result is not none }
 
   token = tokens[at]
   if token.kind == :number {

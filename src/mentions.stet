@@ -6,6 +6,7 @@ must only panic explicitly
 import ./catalog { Borrowing, Catalog, Name }
 import ./citations
 import ./english
+import ./evidence
 import ./layout { Layout }
 import ./marks { Mark }
 import ./measurements { Unit }
@@ -20,6 +21,14 @@ pub data Findings {
   strays: List<Site> = [],
   problems: List<Problem> = [],
   borrowings: List<Borrowing> = [],
+}
+
+// Nothing that had been found is lost, and each new reference starts at the token `from` or later.
+pub spec fn Findings.adds_to(self, before: Findings, from: Int) -> Bool {
+  before.references.is_prefix_of(@references)
+    and before.strays.is_prefix_of(@strays)
+    and before.problems.is_prefix_of(@problems)
+    and every i in before.references.size..@references.size { @references[i].first().at >= from }
 }
 
 pub type Reader {
@@ -40,7 +49,7 @@ pub type Reader {
 
 // Every reference so far ends before the token at `at`.
 pub spec fn Reader.is_before(self, at: Int) -> Bool {
-  if @findings.references.last() is some(reference) { reference.last().at < at } else { true }
+  every reference in @findings.references { reference.last().at < at }
 }
 
 pub fn Reader.new(tokens: Tokens, catalog: Catalog) -> Reader {
@@ -80,6 +89,7 @@ fn Reader.label_site(self, numeral: Numeral) -> Site {
 
 fn Reader.add_strays(edit self, numerals: [Numeral]) {
   proved require every numeral in numerals { numeral.is_in(@tokens) }
+  claim @findings.adds_to(old @findings, 0)
   claim @findings.references == (old self).findings.references
 
   for numeral in numerals {
@@ -95,9 +105,11 @@ pub fn Reader.add_mark(edit self, mark: Mark) {
   proved require mark.is_in(@tokens)
   proved require every part in mark.parts { @catalog.parts.has(part.label) }
   proved require @is_before(mark.run.first)
+  claim @findings.adds_to(old @findings, mark.run.first)
   claim @is_before(mark.run.after)
 
   for index, numeral in mark.run.numerals {
+    invariant @findings.adds_to(old @findings, mark.run.first)
     invariant @is_before(
       if index == 0 { mark.run.first } else { mark.run.numerals[index - 1].at + 1 }
     )
@@ -109,6 +121,11 @@ pub fn Reader.add_mark(edit self, mark: Mark) {
 pub fn Reader.add_run(edit self, run: Run) {
   proved require run.is_in(@tokens)
   proved require @is_before(run.first)
+  claim @findings.adds_to(old @findings, run.first)
+  claim every numeral in run.numerals {
+    if evidence.is_not_a_part(numeral, run, @tokens) { @is_before(numeral.at) }
+  }
+
   claim @is_before(run.after)
 
   phrase = phrases.phrase_ending_at(@tokens, citations.lead_of(@tokens, run), @catalog)
@@ -203,6 +220,8 @@ fn Reader.may_be_wrapped_mention(self, run: Run, name: Phrase) -> Bool {
 fn Reader.add_entry(edit self, run: Run) -> Bool {
   proved require run.is_in(@tokens)
   proved require @is_before(run.first)
+  claim @findings.adds_to(old @findings, run.first)
+  claim if result { (old self).first_measured(run) is none }
   claim @is_before(run.after)
   claim result or identical(self, old self)
 
@@ -253,6 +272,14 @@ fn Reader.is_marked_noun(self, at: Size) -> Bool {
 // one.
 fn Reader.unit_of(self, run: Run, index: Size) -> Unit? {
   proved require run.is_in(@tokens) and index < run.numerals.size
+  claim if run.numerals[index].label is some(label) and measurements.has_unit_as_suffix(label) {
+    result == :certain
+  }
+
+  claim if index == run.numerals.size - 1 and measurements.is_unit(@tokens[run.after]) {
+    result is not none
+  }
+
   claim if result is none { run.numerals[index].label is not none }
 
   numeral = run.numerals[index]
@@ -273,10 +300,19 @@ fn Reader.unit_of(self, run: Run, index: Size) -> Unit? {
 
 fn Reader.first_measured(self, run: Run) -> (Size, Unit)? {
   proved require run.is_in(@tokens)
+  claim every i, numeral in run.numerals {
+    if numeral.label is some(label) and measurements.has_unit_as_suffix(label) {
+      result is some((index, _)) and index <= i
+    }
+  }
+
+  claim if measurements.is_unit(@tokens[run.after]) { result is not none }
   claim if result is some((index, _)) { index < run.numerals.size }
   claim are_labels(run.numerals[..(result?.0 else run.numerals.size)])
 
   for index in 0..run.numerals.size {
+    invariant index < run.numerals.size or not measurements.is_unit(@tokens[run.after])
+
     if @unit_of(run, index) is some(unit) { return (index, unit) }
   }
 
@@ -288,6 +324,12 @@ fn Reader.add_measurement(edit self, run: Run, phrase: Phrase?) -> Bool {
   proved require run.is_in(@tokens)
   proved require if phrase is some(name) { name.is_in(@tokens) }
   proved require @is_before(run.first)
+  claim @findings.adds_to(old @findings, run.first)
+  claim result == ((old self).first_measured(run) is not none)
+  claim every numeral in run.numerals {
+    if evidence.is_measured(numeral, run, @tokens) { @is_before(numeral.at) }
+  }
+
   claim @is_before(run.after)
   claim result or identical(self, old self)
   claim result or are_labels(run.numerals)
@@ -321,6 +363,12 @@ fn Reader.add_measurement(edit self, run: Run, phrase: Phrase?) -> Bool {
         and not name.is_indefinite
         and not measurements.is_quantity(@tokens, run)) {
     @add_strays(numerals[..start])  // "Moves the lens 12 to 14 mm" can be read either way.
+  }
+
+  spec cut = if follows_mention { numerals[start].at } else { run.first }
+  prove @is_before(cut)
+  prove every numeral in numerals {
+    if evidence.is_measured(numeral, run, @tokens) { cut <= numeral.at }
   }
 
   // A unit on a later line doesn't outweigh a part's name, unless the name is only that of the
@@ -367,6 +415,7 @@ fn Reader.add_mentions(edit self, numerals: [Numeral], phrase: Phrase) {
   proved require runs.are_numbers(numerals, @tokens) and are_labels(numerals)
   proved require phrase.is_in(@tokens)
   proved require numerals.size > 0 and @is_before(numerals[0].at)
+  claim @findings.adds_to(old @findings, numerals[0].at)
   claim @is_before(numerals[numerals.size - 1].at + 1)
 
   joint = if numerals.size > 1 { phrases.joint_name(@tokens, phrase, @catalog) } else { none }
@@ -374,6 +423,7 @@ fn Reader.add_mentions(edit self, numerals: [Numeral], phrase: Phrase) {
       and joined.names.size == numerals.size
       and numerals[1..].all(numeral => numeral.link.is_list) {
     for index, numeral in numerals {
+      invariant @findings.adds_to(old @findings, numerals[0].at)
       invariant @is_before(if index == 0 { numerals[0].at } else { numerals[index - 1].at + 1 })
 
       @add_mention(@label_site(numeral), joined.names[index])
@@ -389,11 +439,13 @@ fn Reader.add_mentions(edit self, numerals: [Numeral], phrase: Phrase) {
 fn Reader.add_list(edit self, numerals: [Numeral], name: Name, is_several: Bool) {
   proved require runs.are_numbers(numerals, @tokens) and are_labels(numerals)
   proved require numerals.size > 0 and @is_before(numerals[0].at)
+  claim @findings.adds_to(old @findings, numerals[0].at)
   claim @is_before(numerals[numerals.size - 1].at + 1)
 
   var index = 0
   while index < numerals.size {
     invariant 0 <= index <= numerals.size
+    invariant @findings.adds_to(old @findings, numerals[0].at)
     invariant @is_before(if index == 0 { numerals[0].at } else { numerals[index - 1].at + 1 })
 
     if index > 0 and not @continues_list(numerals[index], name, is_several) {
@@ -439,6 +491,7 @@ fn Reader.add_range(edit self, first: Numeral, last: Numeral, name: Name, takes_
   proved require first.label is not none and last.label is not none
   proved require first.at < last.at and runs.links_range(@tokens, first.after, last.at)
   proved require @is_before(first.at)
+  claim @findings.adds_to(old @findings, first.at)
   claim @is_before(last.at + 1)
 
   from = @label_site(first)
@@ -458,6 +511,7 @@ fn Reader.add_range(edit self, first: Numeral, last: Numeral, name: Name, takes_
     }
 
     invariant @findings.references == (old self).findings.references
+    invariant @findings.adds_to(old @findings, first.at)
 
     place = if member == to.label { to.place } else { from.place }
     if not @check_name(name, member, place) { is_sound = false }
@@ -470,6 +524,7 @@ fn Reader.add_range(edit self, first: Numeral, last: Numeral, name: Name, takes_
 
 fn Reader.add_mention(edit self, site: Site, name: Name) {
   proved require site.is_in(@tokens) and @is_before(site.at)
+  claim @findings.adds_to(old @findings, site.at)
   claim @is_before(site.at + 1)
 
   if @check_name(name, site.label, site.place) { @findings.references.push(:single(site)) }
@@ -492,6 +547,7 @@ fn Reader.add_unfamiliar(edit self, numerals: [Numeral], phrase: Phrase?) {
   proved require runs.are_numbers(numerals, @tokens) and are_labels(numerals) and numerals.size > 0
   proved require if phrase is some(name) { name.is_in(@tokens) }
   proved require @is_before(numerals[0].at)
+  claim @findings.adds_to(old @findings, numerals[0].at)
   claim @is_before(numerals[0].at + 1)
 
   name = phrase else return @add_strays(numerals)

@@ -95,7 +95,9 @@ pub spec fn Reference.is_to_parts(self, numbers: [Size]) -> Bool {
 
 // No two of the references share a token.
 pub spec fn are_in_order(references: [Reference]) -> Bool {
-  every i in 1..references.size { references[i - 1].last().at < references[i].first().at }
+  every j in 0..references.size {
+    every i in 0..j { references[i].last().at < references[j].first().at }
+  }
 }
 
 pub fn Reference.labels(self) -> List<Label> {
