@@ -3,11 +3,12 @@ must only panic explicitly
 
 import ./catalog { Catalog }
 import ./evidence
+import ./layout { Layout }
 import ./marks { Mark, Part }
 import ./mentions { Reader }
 import ./problems { Problem }
 import ./references { Reference, Site }
-import ./runs { Run }
+import ./runs { Numeral, Run }
 import ./tokens { Token, Tokens, tokenize }
 
 // The lists are in the order of the text. The strays are the numbers that nothing explains.
@@ -52,6 +53,28 @@ spec fn Passage.is_spared(self, all: [Token], found: [Reference]) -> Bool {
   }
 }
 
+spec fn Passage.holds(self, at: Int) -> Bool {
+  match self {
+    :mark(mark) => mark.open <= at < mark.after
+    :run(run) => run.first <= at < run.after
+  }
+}
+
+// The numbers that have to be renumbered if they're parts': a mark's, or one that follows a name.
+spec fn Passage.is_due(
+  self,
+  numeral: Numeral,
+  all: Tokens,
+  catalog: Catalog,
+  lines: Layout,
+) -> Bool {
+  match self {
+    :mark(_) => true
+    :run(run) =>
+      run.is_in(all) and numeral == run.numerals[0] and evidence.is_named(run, all, catalog, lines)
+  }
+}
+
 spec fn Passage.parts(self) -> [Part] {
   if self is :mark(mark) { mark.parts } else { [] }
 }
@@ -63,10 +86,22 @@ fn outline_of(all: Tokens) -> Outline {
   claim every passage in result.passages { passage.is_in(all) }
   claim are_in_order(result.passages)
 
+  // No number is skipped.
+  claim every at, token in all {
+    if token.kind == :number and result.problems.is_empty() {
+      any passage in result.passages { passage.holds(at) }
+    }
+  }
+
   var passages = List<Passage>(), problems = List<Problem>(), at: Size = 0
   while at < all.size {
     invariant every passage in passages { passage.is_in(all) and passage.numbers().after <= at }
     invariant are_in_order(passages)
+    invariant every i in 0..min(at, all.size) {
+      if all[i].kind == :number and problems.is_empty() {
+        any passage in passages { passage.holds(i) }
+      }
+    }
 
     place = all[at].place
     if all[at].kind == :unclosed {
@@ -135,6 +170,20 @@ pub fn read(text: Str) -> Draft {
     passage.is_spared(tokenize(text), result.references)
   }
 
+  // Unless there's a problem, a part's number in a mark or after a name is always a reference.
+  claim if result.problems.is_empty() {
+    outline_of(tokenize(text)).problems.is_empty()
+      and every passage in outline_of(tokenize(text)).passages {
+        every numeral in passage.numbers().numerals {
+          if passage.is_due(numeral, tokenize(text), result.catalog, layout.survey(tokenize(text)))
+              and numeral.label is some(label)
+              and result.catalog.has_number(label.number) {
+            any reference in result.references { reference.first().at == numeral.at }
+          }
+        }
+      }
+  }
+
   // A number that's marked with two names is reported, with both places.
   claim every passage in outline_of(tokenize(text)).passages {
     every part in passage.parts() { result.catalog.accounts_for(part, result.problems) }
@@ -155,6 +204,11 @@ pub fn read(text: Str) -> Draft {
   for index, passage in passages {
     invariant reader.is_before(if index == 0 { 0 } else { passages[index - 1].numbers().after })
     invariant every done in passages[..index] { done.is_spared(all, reader.findings.references) }
+    invariant every done in passages[..index] {
+      every numeral in done.numbers().numerals {
+        if done.is_due(numeral, all, catalog, reader.layout) { reader.findings.has_seen(numeral) }
+      }
+    }
 
     match passage {
       :mark(mark) => reader.add_mark(mark)
@@ -169,7 +223,13 @@ pub fn read(text: Str) -> Draft {
 
   problems.extend(found.problems)
   problems.append(catalog.borrowing_conflicts(found.borrowings))
-  for stray in found.strays {
+  spec before_strays = problems
+  for index, stray in found.strays {
+    invariant before_strays.is_prefix_of(problems)
+    invariant every done in found.strays[..index] {
+      problems.size > 0 or not catalog.has_number(done.label.number)
+    }
+
     if catalog.nearest(stray.label) is some(part) {
       problems.push(Problem { place: stray.place, trouble: :unclear(stray.label, part) })
     }

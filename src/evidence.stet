@@ -1,9 +1,12 @@
 // What a draft's own words show about a run of numbers. The claims on the reader are stated in
 // these terms, and the reader doesn't use them.
+import ./catalog { Catalog }
 import ./citations
+import ./layout { Layout }
+import ./marks
 import ./measurements
 import ./runs { Numeral, Run }
-import ./tokens { Token }
+import ./tokens { Token, Tokens }
 
 // The numeral has a unit, or shares the one at the end of its run, as 12 does in "12 to 14 mm". It
 // makes no difference where the lines break.
@@ -16,4 +19,45 @@ pub spec fn is_measured(numeral: Numeral, run: Run, tokens: [Token]) -> Bool {
 
 pub spec fn is_not_a_part(numeral: Numeral, run: Run, tokens: [Token]) -> Bool {
   citations.follows_citing_word(tokens, run) or is_measured(numeral, run, tokens)
+}
+
+// The run comes straight after the last word of a marked name, or in parentheses after it.
+pub spec fn follows_marked_noun(run: Run, tokens: Tokens, catalog: Catalog) -> Bool {
+  require run.is_in(tokens)
+
+  lead = citations.lead_of(tokens, run)
+  tokens[lead].kind == :word and catalog.knows_ending(marks.key_of(tokens[lead..=lead]))
+}
+
+// The run has a certain sign of a measurement, which starts on its first number's own line.
+pub spec fn line_shows_measurement(run: Run, tokens: Tokens) -> Bool {
+  require run.is_in(tokens)
+
+  first = run.numerals[0]
+  label = first.label else return true
+  goes_on = tokens[first.after].gap != :new_line
+    and (run.numerals.size == 1 or run.numerals[1].link.is_tight)
+  measurements.has_unit_as_suffix(label) or (goes_on and has_certain_sign(run, tokens))
+}
+
+// The run has a unit that leaves no doubt, a decimal, or a sign such as "×" or "±".
+pub spec fn has_certain_sign(run: Run, tokens: Tokens) -> Bool {
+  require run.is_in(tokens)
+
+  measurements.unit_at(tokens, run.after) == :certain or any numeral in run.numerals {
+    numeral.link == :arithmetic
+      or (if numeral.label is some(label) { measurements.has_unit_as_suffix(label) } else { true })
+  }
+}
+
+// The run's first number follows a part's name, and isn't a measurement by its own line, a figure's
+// number or the start of a row of data. So it mustn't be passed over.
+pub spec fn is_named(run: Run, tokens: Tokens, catalog: Catalog, lines: Layout) -> Bool {
+  require run.is_in(tokens)
+
+  first = tokens[run.first]
+  follows_marked_noun(run, tokens, catalog)
+    and not line_shows_measurement(run, tokens)
+    and citations.citation_of(tokens, run) is not some((:certain, _))
+    and not (first.gap == :new_line and lines.data_rows.has(first.place.line))
 }

@@ -18,8 +18,9 @@ pub table Flaw | advice: Str {
 // `key` is the name's spelling, with its last word made singular.
 pub data Part { label: Label, name: Text, key: Text, place: Place }
 
-// There's one part for each of the run's numbers. `after` is the position after the closing brace.
-pub data Mark { parts: List<Part>, run: Run, after: Size }
+// There's one part for each of the run's numbers. `open` is the position of the opening brace, and
+// `after` the position after the closing one.
+pub data Mark { parts: List<Part>, run: Run, open: Size, after: Size }
 
 // Each of the mark's numbers is among `tokens`, and is the label of one of its parts.
 pub spec fn Mark.is_in(self, tokens: [Token]) -> Bool {
@@ -80,7 +81,10 @@ fn key_at(words: [Token], index: Size, count: Size) -> Text {
 // Reads the mark that opens at `open`.
 pub fn read_mark(tokens: Tokens, open: Size) -> Mark {
   proved require open + 1 < tokens.size
-  claim if succeeds { result.is_in(tokens) and open < result.run.first }
+  claim if succeeds {
+    result.is_in(tokens) and result.open == open and open < result.run.first
+  }
+
   claim if fails BadMark(bad) { open < bad.after }
 
   name_start = if tokens[open + 1].is_one_of(english.determiners) { open + 2 } else { open + 1 }
@@ -115,5 +119,5 @@ pub fn read_mark(tokens: Tokens, open: Size) -> Mark {
     parts.push(Part { label, name, key, place: tokens[numeral.at].unquoted_place() })
   }
 
-  Mark { parts, run, after }
+  Mark { parts, run, open, after }
 }

@@ -82,6 +82,7 @@ fn certain_unless_wrapped(unit: [Token]) -> Unit {
 // Returns the kind of unit that starts at `at`, just after a number.
 pub fn unit_at(tokens: Tokens, at: Size) -> Unit? {
   proved require at < tokens.size
+  claim if result == :certain { tokens[at].gap != :new_line }
   claim if is_unit(tokens[at]) { result is not none }
 
   token = tokens[at]

@@ -31,10 +31,17 @@ pub spec fn Findings.adds_to(self, before: Findings, from: Int) -> Bool {
     and every i in before.references.size..@references.size { @references[i].first().at >= from }
 }
 
+// The numeral is a reference or a stray, or else the draft has a problem to settle first.
+pub spec fn Findings.has_seen(self, numeral: Numeral) -> Bool {
+  (any reference in @references { reference.first().at == numeral.at })
+    or (any stray in @strays { stray.at == numeral.at and stray.label == numeral.label })
+    or @problems.size > 0
+}
+
 pub type Reader {
   tokens: read Tokens,
   catalog: read Catalog,
-  layout: Layout,
+  pub readonly layout: Layout,
   numbers: List<Size>,  // The parts' numbers, in rising order.
   pub readonly findings: Findings,
 }
@@ -89,10 +96,15 @@ fn Reader.label_site(self, numeral: Numeral) -> Site {
 
 fn Reader.add_strays(edit self, numerals: [Numeral]) {
   proved require every numeral in numerals { numeral.is_in(@tokens) }
+  claim every numeral in numerals { numeral.label is none or @findings.has_seen(numeral) }
   claim @findings.adds_to(old @findings, 0)
   claim @findings.references == (old self).findings.references
 
-  for numeral in numerals {
+  for index, numeral in numerals {
+    invariant @findings.adds_to(old @findings, 0)
+      and @findings.references == old @findings.references
+    invariant every done in numerals[..index] { done.label is none or @findings.has_seen(done) }
+
     if @site(numeral) is some(site) { @findings.strays.push(site) }
   }
 }
@@ -105,11 +117,13 @@ pub fn Reader.add_mark(edit self, mark: Mark) {
   proved require mark.is_in(@tokens)
   proved require every part in mark.parts { @catalog.parts.has(part.label) }
   proved require @is_before(mark.run.first)
+  claim every numeral in mark.run.numerals { @findings.has_seen(numeral) }
   claim @findings.adds_to(old @findings, mark.run.first)
   claim @is_before(mark.run.after)
 
   for index, numeral in mark.run.numerals {
     invariant @findings.adds_to(old @findings, mark.run.first)
+    invariant every done in mark.run.numerals[..index] { @findings.has_seen(done) }
     invariant @is_before(
       if index == 0 { mark.run.first } else { mark.run.numerals[index - 1].at + 1 }
     )
@@ -121,6 +135,10 @@ pub fn Reader.add_mark(edit self, mark: Mark) {
 pub fn Reader.add_run(edit self, run: Run) {
   proved require run.is_in(@tokens)
   proved require @is_before(run.first)
+  claim if evidence.is_named(run, @tokens, @catalog, @layout) {
+    @findings.has_seen(run.numerals[0])
+  }
+
   claim @findings.adds_to(old @findings, run.first)
   claim every numeral in run.numerals {
     if evidence.is_not_a_part(numeral, run, @tokens) { @is_before(numeral.at) }
@@ -220,6 +238,7 @@ fn Reader.may_be_wrapped_mention(self, run: Run, name: Phrase) -> Bool {
 fn Reader.add_entry(edit self, run: Run) -> Bool {
   proved require run.is_in(@tokens)
   proved require @is_before(run.first)
+  claim if result { @findings.has_seen(run.numerals[0]) }
   claim @findings.adds_to(old @findings, run.first)
   claim if result { (old self).first_measured(run) is none }
   claim @is_before(run.after)
@@ -240,6 +259,16 @@ fn Reader.add_entry(edit self, run: Run) -> Bool {
 // Returns false if the run isn't the number of a figure, a claim or the like.
 fn Reader.add_citation(edit self, run: Run, phrase: Phrase?) -> Bool {
   proved require run.is_in(@tokens)
+  claim @findings.adds_to(old @findings, run.first)
+    and @findings.references == old @findings.references
+  claim result or identical(self, old self)
+  claim result or citations.citation_of(@tokens, run) is not some((:certain, _))
+  claim if result
+      and phrase?.is_familiar == true
+      and not evidence.line_shows_measurement(run, @tokens) {
+    @findings.has_seen(run.numerals[0])
+      or citations.citation_of(@tokens, run) is some((:certain, _))
+  }
 
   (citation, word_at) = citations.citation_of(@tokens, run) else return false
   word = @tokens[word_at]
@@ -272,6 +301,15 @@ fn Reader.is_marked_noun(self, at: Size) -> Bool {
 // one.
 fn Reader.unit_of(self, run: Run, index: Size) -> Unit? {
   proved require run.is_in(@tokens) and index < run.numerals.size
+  claim if result == :certain { evidence.has_certain_sign(run, @tokens) }
+  claim if index == 0 and result == :certain { evidence.line_shows_measurement(run, @tokens) }
+  claim if index == 0
+      and result is none
+      and run.numerals.size > 1
+      and run.numerals[1].link.is_tight {
+    @tokens[run.numerals[0].after].gap != :new_line
+  }
+
   claim if run.numerals[index].label is some(label) and measurements.has_unit_as_suffix(label) {
     result == :certain
   }
@@ -300,6 +338,10 @@ fn Reader.unit_of(self, run: Run, index: Size) -> Unit? {
 
 fn Reader.first_measured(self, run: Run) -> (Size, Unit)? {
   proved require run.is_in(@tokens)
+  claim if result is some((index, :certain)) and (index == 0 or run.numerals[1].link.is_tight) {
+    evidence.line_shows_measurement(run, @tokens)
+  }
+
   claim every i, numeral in run.numerals {
     if numeral.label is some(label) and measurements.has_unit_as_suffix(label) {
       result is some((index, _)) and index <= i
@@ -311,6 +353,10 @@ fn Reader.first_measured(self, run: Run) -> (Size, Unit)? {
   claim are_labels(run.numerals[..(result?.0 else run.numerals.size)])
 
   for index in 0..run.numerals.size {
+    invariant if index > 0 and run.numerals.size > 1 and run.numerals[1].link.is_tight {
+      @tokens[run.numerals[0].after].gap != :new_line
+    }
+
     invariant index < run.numerals.size or not measurements.is_unit(@tokens[run.after])
 
     if @unit_of(run, index) is some(unit) { return (index, unit) }
@@ -324,6 +370,12 @@ fn Reader.add_measurement(edit self, run: Run, phrase: Phrase?) -> Bool {
   proved require run.is_in(@tokens)
   proved require if phrase is some(name) { name.is_in(@tokens) }
   proved require @is_before(run.first)
+  claim if result
+      and phrase?.is_familiar == true
+      and not evidence.line_shows_measurement(run, @tokens) {
+    @findings.has_seen(run.numerals[0])
+  }
+
   claim @findings.adds_to(old @findings, run.first)
   claim result == ((old self).first_measured(run) is not none)
   claim every numeral in run.numerals {
@@ -346,6 +398,7 @@ fn Reader.add_measurement(edit self, run: Run, phrase: Phrase?) -> Bool {
   var start = measured
   while numerals[start].link.is_tight {
     invariant start <= measured
+    invariant start > 0 or measured == 0 or numerals[1].link.is_tight
 
     start -= 1
   }
@@ -415,6 +468,7 @@ fn Reader.add_mentions(edit self, numerals: [Numeral], phrase: Phrase) {
   proved require runs.are_numbers(numerals, @tokens) and are_labels(numerals)
   proved require phrase.is_in(@tokens)
   proved require numerals.size > 0 and @is_before(numerals[0].at)
+  claim @findings.has_seen(numerals[0])
   claim @findings.adds_to(old @findings, numerals[0].at)
   claim @is_before(numerals[numerals.size - 1].at + 1)
 
@@ -424,6 +478,7 @@ fn Reader.add_mentions(edit self, numerals: [Numeral], phrase: Phrase) {
       and numerals[1..].all(numeral => numeral.link.is_list) {
     for index, numeral in numerals {
       invariant @findings.adds_to(old @findings, numerals[0].at)
+      invariant index == 0 or @findings.has_seen(numerals[0])
       invariant @is_before(if index == 0 { numerals[0].at } else { numerals[index - 1].at + 1 })
 
       @add_mention(@label_site(numeral), joined.names[index])
@@ -439,12 +494,14 @@ fn Reader.add_mentions(edit self, numerals: [Numeral], phrase: Phrase) {
 fn Reader.add_list(edit self, numerals: [Numeral], name: Name, is_several: Bool) {
   proved require runs.are_numbers(numerals, @tokens) and are_labels(numerals)
   proved require numerals.size > 0 and @is_before(numerals[0].at)
+  claim @findings.has_seen(numerals[0])
   claim @findings.adds_to(old @findings, numerals[0].at)
   claim @is_before(numerals[numerals.size - 1].at + 1)
 
   var index = 0
   while index < numerals.size {
     invariant 0 <= index <= numerals.size
+    invariant index == 0 or @findings.has_seen(numerals[0])
     invariant @findings.adds_to(old @findings, numerals[0].at)
     invariant @is_before(if index == 0 { numerals[0].at } else { numerals[index - 1].at + 1 })
 
@@ -491,6 +548,7 @@ fn Reader.add_range(edit self, first: Numeral, last: Numeral, name: Name, takes_
   proved require first.label is not none and last.label is not none
   proved require first.at < last.at and runs.links_range(@tokens, first.after, last.at)
   proved require @is_before(first.at)
+  claim @findings.has_seen(first)
   claim @findings.adds_to(old @findings, first.at)
   claim @is_before(last.at + 1)
 
@@ -512,6 +570,7 @@ fn Reader.add_range(edit self, first: Numeral, last: Numeral, name: Name, takes_
 
     invariant @findings.references == (old self).findings.references
     invariant @findings.adds_to(old @findings, first.at)
+    invariant is_sound or @findings.problems.size > 0
 
     place = if member == to.label { to.place } else { from.place }
     if not @check_name(name, member, place) { is_sound = false }
@@ -524,6 +583,7 @@ fn Reader.add_range(edit self, first: Numeral, last: Numeral, name: Name, takes_
 
 fn Reader.add_mention(edit self, site: Site, name: Name) {
   proved require site.is_in(@tokens) and @is_before(site.at)
+  claim @findings.problems.size > 0 or @findings.references.last() == :single(site)
   claim @findings.adds_to(old @findings, site.at)
   claim @is_before(site.at + 1)
 

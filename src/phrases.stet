@@ -35,6 +35,10 @@ fn is_generic(tokens: Tokens, last: Size) -> Bool {
 // Returns where the longest marked name, or ending of one, that ends at `last` starts.
 fn familiar_start(tokens: Tokens, last: Size, catalog: Catalog) -> Size? {
   proved require last < tokens.size
+  claim if tokens[last].kind == :word and catalog.knows_ending(key_of(tokens[last..=last])) {
+    result is not none
+  }
+
   claim if result is some(start) { 0 < start <= last and tokens[start].kind == :word }
 
   var start = last + 1
@@ -62,6 +66,10 @@ fn is_qualifier(tokens: Tokens, at: Size, is_plural: Bool) -> Bool {
 // Returns the name that ends with the token at `last`, if that can be a noun.
 pub fn phrase_ending_at(tokens: Tokens, last: Size, catalog: Catalog) -> Phrase? {
   proved require last < tokens.size
+  claim if tokens[last].kind == :word and catalog.knows_ending(key_of(tokens[last..=last])) {
+    result?.is_familiar == true
+  }
+
   claim if result is some(phrase) { phrase.is_in(tokens) and phrase.last == last }
 
   if tokens[last].kind != :word { return none }

@@ -54,6 +54,7 @@ pub spec fn Run.is_in(self, tokens: [Token]) -> Bool {
   @numerals.size > 0
     and @numerals[0].at == @first
     and @numerals[0].link == :start
+    and @numerals[@numerals.size - 1].after == @after
     and 0 < @first < @after < tokens.size
     and are_numbers(@numerals, tokens)
     and every numeral in @numerals { @first <= numeral.at < @after }
