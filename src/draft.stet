@@ -1,15 +1,17 @@
 // Reads a whole draft: first its marks, and then every other number in the light of them.
 must only panic explicitly
 
-import ./catalog { Catalog }
+import ./catalog { Catalog, Name }
 import ./evidence
+import ./findings { Findings }
 import ./layout { Layout }
-import ./marks { Mark, Part }
-import ./mentions { Reader }
+import ./marks { Part }
+import ./mentions
+import ./passages { Passage, outline_of }
 import ./problems { Problem }
 import ./references { Reference, Site }
-import ./runs { Numeral, Run }
-import ./tokens { Token, Tokens, tokenize }
+import ./runs { Numeral }
+import ./tokens { Place, Tokens, tokenize }
 
 // The lists are in the order of the text. The strays are the numbers that nothing explains.
 pub data Draft {
@@ -19,135 +21,154 @@ pub data Draft {
   problems: List<Problem>,
 }
 
-type Passage = mark(Mark) | run(Run)
-
-spec fn Passage.is_in(self, tokens: [Token]) -> Bool {
-  match self {
-    :mark(mark) => mark.is_in(tokens)
-    :run(run) => run.is_in(tokens)
-  }
+// Outside a mark, a number that's plainly a measurement or a figure's is never a reference.
+spec fn Draft.spares_measurements(self, passage: Passage, all: Tokens) -> Bool {
+  if passage is :run(run) { evidence.spares(@references, run, all) } else { true }
 }
 
-spec fn Passage.numbers(self) -> Run {
-  match self {
-    :mark(mark) => mark.run
-    :run(run) => run
-  }
-}
+// Unless there's a problem, a part's number in a mark or after a name is always a reference.
+spec fn Draft.misses_no_mention(self, passage: Passage, all: Tokens, lines: Layout) -> Bool {
+  require passage.is_in(all)
 
-spec fn are_in_order(passages: [Passage]) -> Bool {
-  every i in 1..passages.size {
-    passages[i - 1].numbers().after <= passages[i].numbers().first
-  }
-}
-
-// No reference takes in a number of the passage that's plainly a measurement or a figure's.
-spec fn Passage.is_spared(self, all: [Token], found: [Reference]) -> Bool {
-  :run(run) = self else return true
-  every numeral in run.numerals {
-    if evidence.is_not_a_part(numeral, run, all) {
-      every reference in found {
-        reference.last().at < numeral.at or numeral.at < reference.first().at
-      }
-    }
-  }
-}
-
-spec fn Passage.holds(self, at: Int) -> Bool {
-  match self {
-    :mark(mark) => mark.open <= at < mark.after
-    :run(run) => run.first <= at < run.after
-  }
-}
-
-// The numbers that have to be renumbered if they're parts': a mark's, or one that follows a name.
-spec fn Passage.is_due(
-  self,
-  numeral: Numeral,
-  all: Tokens,
-  catalog: Catalog,
-  lines: Layout,
-) -> Bool {
-  match self {
-    :mark(_) => true
+  @problems.size > 0 or match passage {
+    :mark(mark) => every numeral in mark.run.numerals { @refers_if_part(numeral) }
     :run(run) =>
-      run.is_in(all) and numeral == run.numerals[0] and evidence.is_named(run, all, catalog, lines)
+      not evidence.is_named(run, all, @catalog, lines) or @refers_if_part(run.numerals[0])
   }
 }
 
-spec fn Passage.parts(self) -> [Part] {
-  if self is :mark(mark) { mark.parts } else { [] }
+spec fn Draft.refers_if_part(self, numeral: Numeral) -> Bool {
+  label = numeral.label else return true
+  not @catalog.has_number(label.number)
+    or any reference in @references { reference.first().at == numeral.at }
 }
 
-// The marks and the runs of numbers outside them, and the marks that can't be read.
-type Outline { passages: List<Passage>, problems: List<Problem> }
+// If `name` isn't that of the numeral's mark, the numeral is shown together with that mark. But an
+// end of a range that makes no sense is only reported as that.
+spec fn Draft.shows_conflict(self, numeral: Numeral, name: Name, all: Tokens) -> Bool {
+  token = all.get(numeral.at) else return true
+  label = numeral.label else return true
+  marked = @catalog.parts.get(label) else return true
+  not name.differs_from(marked) or any problem in @problems {
+    points_to(problem, token.unquoted_place(), marked) or problem.is_bad_range_at(label)
+  }
+}
 
-fn outline_of(all: Tokens) -> Outline {
-  claim every passage in result.passages { passage.is_in(all) }
-  claim are_in_order(result.passages)
+spec fn Draft.shows_conflicts(self, numerals: [Numeral], name: Name, all: Tokens) -> Bool {
+  opaque
 
-  // No number is skipped.
-  claim every at, token in all {
-    if token.kind == :number and result.problems.is_empty() {
-      any passage in result.passages { passage.holds(at) }
-    }
+  every numeral in numerals { @shows_conflict(numeral, name, all) }
+}
+
+spec fn points_to(problem: Problem, place: Place, marked: Part) -> Bool {
+  problem.place == place
+    and problem.trouble is :two_names(_, _, other) | :unclear(_, other)
+    and other == marked
+}
+
+// Each of the passage's numbers is dealt with in both of those ways.
+spec fn Draft.is_true_to(self, passage: Passage, all: Tokens, lines: Layout) -> Bool {
+  opaque
+
+  passage.is_in(all)
+    and @spares_measurements(passage, all)
+    and @misses_no_mention(passage, all, lines)
+}
+
+pub fn read(text: Str) -> Draft {
+  spec all_tokens = tokenize(text)
+  spec whole = outline_of(all_tokens)
+
+  // Each reference is a marked part's number or a range of them, and none overlaps the next.
+  claim every reference in result.references {
+    reference.is_in(all_tokens) and reference.is_to_parts(result.catalog.numbers())
   }
 
-  var passages = List<Passage>(), problems = List<Problem>(), at: Size = 0
-  while at < all.size {
-    invariant every passage in passages { passage.is_in(all) and passage.numbers().after <= at }
-    invariant are_in_order(passages)
-    invariant every i in 0..min(at, all.size) {
-      if all[i].kind == :number and problems.is_empty() {
-        any passage in passages { passage.holds(i) }
+  claim references.are_in_order(result.references)
+  claim every reference in result.references { reference.avoids_exempt(text) }
+
+  claim every passage in whole.passages {
+    result.is_true_to(passage, all_tokens, layout.survey(all_tokens))
+  }
+
+  claim every problem in whole.problems { result.problems.has(problem) }
+
+  // A number that's marked with two names is reported, with both places.
+  claim every passage in whole.passages {
+    every part in passage.parts() { result.catalog.accounts_for(part, result.problems) }
+  }
+
+  // So is one that a sentence calls by another name than its mark's.
+  claim every passage in whole.passages {
+    every name: Name {
+      if passage is :run(run)
+          and evidence.is_called(run, name, all_tokens, result.catalog, layout.survey(all_tokens)) {
+        result.shows_conflicts(run.numerals, name, all_tokens)
       }
     }
-
-    place = all[at].place
-    if all[at].kind == :unclosed {
-      problems.push(Problem { place, trouble: :bad_mark(:unclosed) })
-    }
-
-    if marks.opens_mark(all, at) {
-      mark = marks.read_mark(all, at) catch bad {
-        problems.push(Problem { place, trouble: :bad_mark(bad.flaw) })
-        at = bad.after
-        continue
-      }
-
-      at = mark.after
-      passages.push(:mark(mark))
-    } else if all[at].kind == :number {
-      run = runs.read_run(all, at)
-      at = run.after
-      passages.push(:run(run))
-    } else {
-      at += 1
-    }
   }
 
-  Outline { passages, problems }
+  // Every part comes from one of the marks.
+  claim every _, part in result.catalog.parts {
+    any passage in whole.passages { passage.parts().has(part) }
+  }
+
+  all = tokenize(text)
+  outline = outline_of(all)
+  var problems = copy outline.problems
+  catalog = learn_marks(outline.passages, edit problems)
+
+  found = mentions.find(outline.passages, all, catalog)
+  prove every reference in found.references { reference.avoids_exempt(text) } by {
+    references.avoids_exempt_text(reference, all, text)
+  }
+
+  spec findings = found
+  spec lines = layout.survey(all)
+  spec mark_problems = problems
+  draft = assemble(found, catalog, problems)
+  prove every passage in outline.passages {
+    every part in passage.parts() { draft.catalog.accounts_for(part, draft.problems) }
+  } by {
+    marks_carry_over(draft, mark_problems, part)
+  }
+
+  prove every passage in outline.passages { draft.is_true_to(passage, all, lines) } by {
+    findings_carry_over(draft, findings, passage, all, lines)
+  }
+
+  prove every passage in outline.passages {
+    every name: Name {
+      if passage is :run(run) and evidence.is_called(run, name, all, draft.catalog, lines) {
+        draft.shows_conflicts(run.numerals, name, all)
+      }
+    }
+  } by {
+    conflicts_carry_over(draft, findings, passage.numbers().numerals, name, all)
+  }
+
+  draft
 }
 
-fn learn_marks(passages: [Passage], edit problems: List<Problem>) -> Catalog {
-  claim every passage in passages {
+fn learn_marks(all: [Passage], edit problems: List<Problem>) -> Catalog {
+  claim every passage in all {
     every part in passage.parts() { result.accounts_for(part, problems) }
   }
 
   claim every _, part in result.parts {
-    any passage in passages { passage.parts().has(part) }
+    any passage in all { passage.parts().has(part) }
   }
 
-  claim problems.size >= old problems.size
+  claim (old problems).is_prefix_of(problems)
 
   var catalog = Catalog.new()
-  for index, passage in passages {
-    invariant every done in passages[..index] {
+  for index, passage in all {
+    invariant every done in all[..index] {
       every part in done.parts() { catalog.accounts_for(part, problems) }
     }
 
     invariant every _, part in catalog.parts {
-      any done in passages { done.parts().has(part) }
+      any done in all { done.parts().has(part) }
     }
 
     if passage is :mark(mark) { problems.append(catalog.learn(mark)) }
@@ -156,85 +177,70 @@ fn learn_marks(passages: [Passage], edit problems: List<Problem>) -> Catalog {
   catalog
 }
 
-pub fn read(text: Str) -> Draft {
-  // Each reference is a marked part's number or a range of them, and none overlaps the next.
-  claim every reference in result.references {
-    reference.is_in(tokenize(text)) and reference.is_to_parts(result.catalog.numbers())
+// The draft has each problem that was found, and one for each stray that may be a part.
+spec fn Draft.reports_all_of(self, found: Findings) -> Bool {
+  opaque
+
+  (every problem in found.problems { @problems.has(problem) })
+    and every stray in found.strays { reports_stray(@problems, stray, @catalog) }
+}
+
+spec fn reports_stray(problems: [Problem], stray: Site, catalog: Catalog) -> Bool {
+  if catalog.parts.get(stray.label) is some(marked) {
+    any problem in problems { points_to(problem, stray.place, marked) }
+  } else {
+    problems.size > 0 or not catalog.has_number(stray.label.number)
   }
+}
 
-  claim references.are_in_order(result.references)
-  claim every reference in result.references { reference.avoids_exempt(text) }
+// `problems` are those with the marks.
+fn assemble(take found: Findings, take catalog: Catalog, take problems: List<Problem>) -> Draft {
+  claim result.references == found.references and identical(result.catalog, catalog)
+  claim result.reports_all_of(found)
+  claim every problem in problems { result.problems.has(problem) }
 
-  // Outside the marks, a number that's plainly a measurement or a figure's is never a reference.
-  claim every passage in outline_of(tokenize(text)).passages {
-    passage.is_spared(tokenize(text), result.references)
-  }
-
-  // Unless there's a problem, a part's number in a mark or after a name is always a reference.
-  claim if result.problems.is_empty() {
-    outline_of(tokenize(text)).problems.is_empty()
-      and every passage in outline_of(tokenize(text)).passages {
-        every numeral in passage.numbers().numerals {
-          if passage.is_due(numeral, tokenize(text), result.catalog, layout.survey(tokenize(text)))
-              and numeral.label is some(label)
-              and result.catalog.has_number(label.number) {
-            any reference in result.references { reference.first().at == numeral.at }
-          }
-        }
-      }
-  }
-
-  // A number that's marked with two names is reported, with both places.
-  claim every passage in outline_of(tokenize(text)).passages {
-    every part in passage.parts() { result.catalog.accounts_for(part, result.problems) }
-  }
-
-  // Every part comes from one of the marks.
-  claim every _, part in result.catalog.parts {
-    any passage in outline_of(tokenize(text)).passages { passage.parts().has(part) }
-  }
-
-  all = tokenize(text)
-  outline = outline_of(all)
-  passages = outline.passages
-  var problems = copy outline.problems
-  catalog = learn_marks(passages, edit problems)
-
-  var reader = Reader.new(all, catalog)
-  for index, passage in passages {
-    invariant reader.is_before(if index == 0 { 0 } else { passages[index - 1].numbers().after })
-    invariant every done in passages[..index] { done.is_spared(all, reader.findings.references) }
-    invariant every done in passages[..index] {
-      every numeral in done.numbers().numerals {
-        if done.is_due(numeral, all, catalog, reader.layout) { reader.findings.has_seen(numeral) }
-      }
-    }
-
-    match passage {
-      :mark(mark) => reader.add_mark(mark)
-      :run(run) => reader.add_run(run)
-    }
-  }
-
-  found = reader.findings
-  prove every reference in found.references { reference.avoids_exempt(text) } by {
-    references.avoids_exempt_text(reference, all, text)
-  }
-
-  problems.extend(found.problems)
-  problems.append(catalog.borrowing_conflicts(found.borrowings))
-  spec before_strays = problems
+  var all = problems
+  all.extend(found.problems)
+  all.append(catalog.borrowing_conflicts(found.borrowings))
+  spec before_strays = all
   for index, stray in found.strays {
-    invariant before_strays.is_prefix_of(problems)
-    invariant every done in found.strays[..index] {
-      problems.size > 0 or not catalog.has_number(done.label.number)
-    }
+    invariant before_strays.is_prefix_of(all)
+    invariant every done in found.strays[..index] { reports_stray(all, done, catalog) }
 
     if catalog.nearest(stray.label) is some(part) {
-      problems.push(Problem { place: stray.place, trouble: :unclear(stray.label, part) })
+      all.push(Problem { place: stray.place, trouble: :unclear(stray.label, part) })
     }
   }
 
-  problems.sort_by(problem => problem.place)
-  Draft { references: found.references, strays: found.strays, catalog, problems }
+  all.sort_by(problem => problem.place)
+  Draft { references: found.references, strays: found.strays, catalog, problems: all }
+}
+
+proof fn findings_carry_over(
+  draft: Draft,
+  found: Findings,
+  passage: Passage,
+  all: Tokens,
+  lines: Layout,
+) {
+  require passage.is_in(all) and found.covers(passage, all, draft.catalog, lines)
+  require draft.references == found.references and draft.reports_all_of(found)
+  claim draft.is_true_to(passage, all, lines)
+}
+
+proof fn conflicts_carry_over(
+  draft: Draft,
+  found: Findings,
+  numerals: [Numeral],
+  name: Name,
+  all: Tokens,
+) {
+  require draft.reports_all_of(found) and found.has_compared_all(numerals, name, all, draft.catalog)
+  claim draft.shows_conflicts(numerals, name, all)
+}
+
+proof fn marks_carry_over(draft: Draft, problems: [Problem], part: Part) {
+  require draft.catalog.accounts_for(part, problems)
+  require every problem in problems { draft.problems.has(problem) }
+  claim draft.catalog.accounts_for(part, draft.problems)
 }

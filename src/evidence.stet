@@ -1,10 +1,12 @@
 // What a draft's own words show about a run of numbers. The claims on the reader are stated in
 // these terms, and the reader doesn't use them.
-import ./catalog { Catalog }
+import ./catalog { Catalog, Name }
 import ./citations
 import ./layout { Layout }
 import ./marks
 import ./measurements
+import ./phrases
+import ./references { Reference }
 import ./runs { Numeral, Run }
 import ./tokens { Token, Tokens }
 
@@ -18,7 +20,19 @@ pub spec fn is_measured(numeral: Numeral, run: Run, tokens: [Token]) -> Bool {
 }
 
 pub spec fn is_not_a_part(numeral: Numeral, run: Run, tokens: [Token]) -> Bool {
+  opaque
   citations.follows_citing_word(tokens, run) or is_measured(numeral, run, tokens)
+}
+
+// None of the references takes in a number of the run that's plainly not a part's.
+pub spec fn spares(references: [Reference], run: Run, tokens: [Token]) -> Bool {
+  every numeral in run.numerals {
+    if is_not_a_part(numeral, run, tokens) {
+      every reference in references {
+        reference.last().at < numeral.at or numeral.at < reference.first().at
+      }
+    }
+  }
 }
 
 // The run comes straight after the last word of a marked name, or in parentheses after it.
@@ -31,6 +45,8 @@ pub spec fn follows_marked_noun(run: Run, tokens: Tokens, catalog: Catalog) -> B
 
 // The run has a certain sign of a measurement, which starts on its first number's own line.
 pub spec fn line_shows_measurement(run: Run, tokens: Tokens) -> Bool {
+  opaque
+
   require run.is_in(tokens)
 
   first = run.numerals[0]
@@ -53,6 +69,8 @@ pub spec fn has_certain_sign(run: Run, tokens: Tokens) -> Bool {
 // The run's first number follows a part's name, and isn't a measurement by its own line, a figure's
 // number or the start of a row of data. So it mustn't be passed over.
 pub spec fn is_named(run: Run, tokens: Tokens, catalog: Catalog, lines: Layout) -> Bool {
+  opaque
+
   require run.is_in(tokens)
 
   first = tokens[run.first]
@@ -60,4 +78,52 @@ pub spec fn is_named(run: Run, tokens: Tokens, catalog: Catalog, lines: Layout) 
     and not line_shows_measurement(run, tokens)
     and citations.citation_of(tokens, run) is not some((:certain, _))
     and not (first.gap == :new_line and lines.data_rows.has(first.place.line))
+}
+
+// The run is a list or a range of marked labels in a sentence, with no sign that it's anything
+// else.
+pub spec fn is_in_prose(run: Run, tokens: Tokens, catalog: Catalog, lines: Layout) -> Bool {
+  opaque
+
+  require run.is_in(tokens)
+
+  line = tokens[run.first].place.line
+  are_marked_labels(run, tokens, catalog)
+    and measurements.unit_at(tokens, run.after) is none
+    and not measurements.is_quantity(tokens, run)
+    and citations.citation_of(tokens, run) is none
+    and not citations.is_ordinal(tokens, run)
+    and layout.entry_of(tokens, run, catalog) is none
+    and not lines.data_rows.has(line)
+    and not lines.formulas.has(line)
+}
+
+spec fn are_marked_labels(run: Run, tokens: Tokens, catalog: Catalog) -> Bool {
+  require run.is_in(tokens)
+
+  every numeral in run.numerals {
+    numeral.label is some(label)
+      and catalog.parts.has(label)
+      and not measurements.has_unit_as_suffix(label)
+      and numeral.link != :arithmetic
+      and (numeral.after == run.after or tokens[numeral.after].gap != :new_line)
+  }
+}
+
+// The words before such a run give one name to all of its numbers.
+pub spec fn is_called(
+  run: Run,
+  name: Name,
+  tokens: Tokens,
+  catalog: Catalog,
+  lines: Layout,
+) -> Bool {
+  opaque
+
+  require run.is_in(tokens)
+
+  is_in_prose(run, tokens, catalog, lines)
+    and phrases.phrase_ending_at(tokens, citations.lead_of(tokens, run), catalog) is some(phrase)
+    and phrase.name == name
+    and (run.numerals.size == 1 or phrases.joint_name(tokens, phrase, catalog) is none)
 }

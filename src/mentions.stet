@@ -3,47 +3,96 @@
 // at.
 must only panic explicitly
 
-import ./catalog { Borrowing, Catalog, Name }
+import ./catalog { Borrowing, Catalog, Name, shows_both }
 import ./citations
 import ./english
 import ./evidence
+import ./findings { Findings, stays_covered }
 import ./layout { Layout }
 import ./marks { Mark }
 import ./measurements { Unit }
+import ./passages { Passage }
 import ./phrases { Phrase }
 import ./problems { Problem, Trouble }
-import ./references { Range, Reference, Site }
+import ./references { Range, Site }
 import ./runs { Label, Numeral, Run }
 import ./tokens { Place, Token, Tokens }
 
-pub data Findings {
-  references: List<Reference> = [],
-  strays: List<Site> = [],
-  problems: List<Problem> = [],
-  borrowings: List<Borrowing> = [],
+pub fn find(all: [Passage], tokens: Tokens, catalog: Catalog) -> Findings {
+  proved require passages.are_in_order(all)
+  proved require every passage in all {
+    passage.is_in(tokens) and every part in passage.parts() { catalog.parts.has(part.label) }
+  }
+
+  claim every reference in result.references {
+    reference.is_in(tokens) and reference.is_to_parts(catalog.numbers())
+  }
+
+  claim references.are_in_order(result.references)
+  claim every passage in all {
+    result.covers(passage, tokens, catalog, layout.survey(tokens))
+  }
+
+  claim every passage in all {
+    every name: Name {
+      if passage is :run(run)
+          and evidence.is_called(run, name, tokens, catalog, layout.survey(tokens)) {
+        result.has_compared_all(run.numerals, name, tokens, catalog)
+      }
+    }
+  }
+
+  var reader = Reader.new(tokens, catalog)
+  spec lines = reader.layout
+  for index, passage in all {
+    invariant reader.is_before(if index == 0 { 0 } else { all[index - 1].numbers().after })
+    invariant every i in 0..index { reader.findings.covers(all[i], tokens, catalog, lines) }
+    invariant every passage in all[..index] {
+      every name: Name {
+        if passage is :run(run) and evidence.is_called(run, name, tokens, catalog, lines) {
+          reader.findings.has_compared_all(run.numerals, name, tokens, catalog)
+        }
+      }
+    }
+
+    spec before = reader.findings
+    reader.add_passage(passage)
+    prove every done in all {
+      every name: Name {
+        if before.has_compared_all(done.numbers().numerals, name, tokens, catalog) {
+          reader.findings.has_compared_all(done.numbers().numerals, name, tokens, catalog)
+        }
+      }
+    }
+
+    prove every i in 0..index { reader.findings.covers(all[i], tokens, catalog, lines) } by {
+      stays_covered(
+        before,
+        reader.findings,
+        passage.numbers().first,
+        all[i],
+        tokens,
+        catalog,
+        lines,
+      )
+    }
+  }
+
+  prove every reference in reader.findings.references {
+    reference.is_to_parts(catalog.numbers())
+  } by {
+    references.order_of_numbers_is_ignored(reference, reader.numbers, catalog.numbers())
+  }
+
+  reader.findings
 }
 
-// Nothing that had been found is lost, and each new reference starts at the token `from` or later.
-pub spec fn Findings.adds_to(self, before: Findings, from: Int) -> Bool {
-  before.references.is_prefix_of(@references)
-    and before.strays.is_prefix_of(@strays)
-    and before.problems.is_prefix_of(@problems)
-    and every i in before.references.size..@references.size { @references[i].first().at >= from }
-}
-
-// The numeral is a reference or a stray, or else the draft has a problem to settle first.
-pub spec fn Findings.has_seen(self, numeral: Numeral) -> Bool {
-  (any reference in @references { reference.first().at == numeral.at })
-    or (any stray in @strays { stray.at == numeral.at and stray.label == numeral.label })
-    or @problems.size > 0
-}
-
-pub type Reader {
+type Reader {
   tokens: read Tokens,
   catalog: read Catalog,
-  pub readonly layout: Layout,
+  layout: Layout,
   numbers: List<Size>,  // The parts' numbers, in rising order.
-  pub readonly findings: Findings,
+  findings: Findings,
 }
   claim every j in 0..@numbers.size {
     every i in 0..j { @numbers[i] < @numbers[j] }
@@ -55,11 +104,11 @@ pub type Reader {
   claim references.are_in_order(@findings.references)
 
 // Every reference so far ends before the token at `at`.
-pub spec fn Reader.is_before(self, at: Int) -> Bool {
+spec fn Reader.is_before(self, at: Int) -> Bool {
   every reference in @findings.references { reference.last().at < at }
 }
 
-pub fn Reader.new(tokens: Tokens, catalog: Catalog) -> Reader {
+fn Reader.new(tokens: Tokens, catalog: Catalog) -> Reader {
   Reader {
     tokens,
     catalog,
@@ -67,6 +116,17 @@ pub fn Reader.new(tokens: Tokens, catalog: Catalog) -> Reader {
     numbers: catalog.numbers().sorted(),
     findings: Findings {},
   }
+}
+
+spec fn Reader.has_as_stray(self, numeral: Numeral) -> Bool {
+  label = numeral.label else return true
+  @tokens.get(numeral.at) is some(token) and any stray in @findings.strays {
+    stray.at == numeral.at and stray.label == label and stray.place == token.unquoted_place()
+  }
+}
+
+spec fn Reader.has_compared(self, numerals: [Numeral], name: Name) -> Bool {
+  @findings.has_compared_all(numerals, name, @tokens, @catalog)
 }
 
 spec fn are_labels(numerals: [Numeral]) -> Bool {
@@ -96,14 +156,14 @@ fn Reader.label_site(self, numeral: Numeral) -> Site {
 
 fn Reader.add_strays(edit self, numerals: [Numeral]) {
   proved require every numeral in numerals { numeral.is_in(@tokens) }
-  claim every numeral in numerals { numeral.label is none or @findings.has_seen(numeral) }
+  claim every numeral in numerals { @has_as_stray(numeral) }
   claim @findings.adds_to(old @findings, 0)
   claim @findings.references == (old self).findings.references
 
   for index, numeral in numerals {
     invariant @findings.adds_to(old @findings, 0)
       and @findings.references == old @findings.references
-    invariant every done in numerals[..index] { done.label is none or @findings.has_seen(done) }
+    invariant every done in numerals[..index] { @has_as_stray(done) }
 
     if @site(numeral) is some(site) { @findings.strays.push(site) }
   }
@@ -113,7 +173,26 @@ fn Reader.report(edit self, place: Place, trouble: Trouble) {
   @findings.problems.push(Problem { place, trouble })
 }
 
-pub fn Reader.add_mark(edit self, mark: Mark) {
+fn Reader.add_passage(edit self, passage: Passage) {
+  proved require passage.is_in(@tokens) and @is_before(passage.numbers().first)
+  proved require every part in passage.parts() { @catalog.parts.has(part.label) }
+  claim @findings.covers(passage, @tokens, @catalog, @layout)
+  claim every name: Name {
+    if passage is :run(run) and evidence.is_called(run, name, @tokens, @catalog, @layout) {
+      @has_compared(run.numerals, name)
+    }
+  }
+
+  claim @findings.adds_to(old @findings, passage.numbers().first)
+    and @is_before(passage.numbers().after)
+
+  match passage {
+    :mark(mark) => @add_mark(mark)
+    :run(run) => @add_run(run)
+  }
+}
+
+fn Reader.add_mark(edit self, mark: Mark) {
   proved require mark.is_in(@tokens)
   proved require every part in mark.parts { @catalog.parts.has(part.label) }
   proved require @is_before(mark.run.first)
@@ -132,9 +211,15 @@ pub fn Reader.add_mark(edit self, mark: Mark) {
   }
 }
 
-pub fn Reader.add_run(edit self, run: Run) {
+fn Reader.add_run(edit self, run: Run) {
   proved require run.is_in(@tokens)
   proved require @is_before(run.first)
+  claim every name: Name {
+    if evidence.is_called(run, name, @tokens, @catalog, @layout) {
+      @has_compared(run.numerals, name)
+    }
+  }
+
   claim if evidence.is_named(run, @tokens, @catalog, @layout) {
     @findings.has_seen(run.numerals[0])
   }
@@ -155,6 +240,7 @@ pub fn Reader.add_run(edit self, run: Run) {
   if @follows_name_and_sign(run) { return @add_strays(run.numerals) }
   if @add_citation(run, phrase) or @add_measurement(run, phrase) { return }
 
+  prove every numeral in run.numerals { not evidence.is_not_a_part(numeral, run, @tokens) }
   if phrase is some(name) and name.is_familiar {
     if measurements.may_go_on_at(@tokens, run.after) { return @add_strays(run.numerals) }
     @add_mentions(run.numerals, name)
@@ -195,6 +281,13 @@ fn Reader.is_ordinal(self, run: Run) -> Bool {
 // Returns false unless the run's numbers are each in quotation marks, and follow no part's name.
 fn Reader.add_quoted(edit self, run: Run, phrase: Phrase?) -> Bool {
   proved require run.is_in(@tokens)
+  claim @findings.adds_to(old @findings, run.first)
+    and @findings.references == old @findings.references
+  claim result or identical(self, old self)
+  claim if result { phrase?.is_familiar != true }
+  claim if result and evidence.is_in_prose(run, @tokens, @catalog, @layout) {
+    every numeral in run.numerals { @has_as_stray(numeral) }
+  }
 
   if not @tokens[run.first].is_quoted() or phrase?.is_familiar == true { return false }
 
@@ -209,6 +302,13 @@ fn Reader.add_quoted(edit self, run: Run, phrase: Phrase?) -> Bool {
 // same cell as its name.
 fn Reader.add_cell(edit self, run: Run, phrase: Phrase?) -> Bool {
   proved require run.is_in(@tokens)
+  claim @findings.adds_to(old @findings, run.first)
+    and @findings.references == old @findings.references
+  claim result or identical(self, old self)
+  claim if result { @layout.data_rows.has(@tokens[run.first].place.line) }
+  claim if result and phrase?.is_familiar == true and @tokens[run.first].gap != :new_line {
+    @has_as_stray(run.numerals[0])
+  }
 
   first = @tokens[run.first]
   if not @layout.data_rows.has(first.place.line) { return false }
@@ -238,9 +338,13 @@ fn Reader.may_be_wrapped_mention(self, run: Run, name: Phrase) -> Bool {
 fn Reader.add_entry(edit self, run: Run) -> Bool {
   proved require run.is_in(@tokens)
   proved require @is_before(run.first)
+  claim if result { layout.entry_of(@tokens, run, @catalog) is not none }
   claim if result { @findings.has_seen(run.numerals[0]) }
   claim @findings.adds_to(old @findings, run.first)
-  claim if result { (old self).first_measured(run) is none }
+  claim if result {
+    every numeral in run.numerals { not evidence.is_measured(numeral, run, @tokens) }
+  }
+
   claim @is_before(run.after)
   claim result or identical(self, old self)
 
@@ -259,6 +363,7 @@ fn Reader.add_entry(edit self, run: Run) -> Bool {
 // Returns false if the run isn't the number of a figure, a claim or the like.
 fn Reader.add_citation(edit self, run: Run, phrase: Phrase?) -> Bool {
   proved require run.is_in(@tokens)
+  claim if result { citations.citation_of(@tokens, run) is not none }
   claim @findings.adds_to(old @findings, run.first)
     and @findings.references == old @findings.references
   claim result or identical(self, old self)
@@ -301,6 +406,7 @@ fn Reader.is_marked_noun(self, at: Size) -> Bool {
 // one.
 fn Reader.unit_of(self, run: Run, index: Size) -> Unit? {
   proved require run.is_in(@tokens) and index < run.numerals.size
+  claim if evidence.is_in_prose(run, @tokens, @catalog, @layout) { result is none }
   claim if result == :certain { evidence.has_certain_sign(run, @tokens) }
   claim if index == 0 and result == :certain { evidence.line_shows_measurement(run, @tokens) }
   claim if index == 0
@@ -338,6 +444,7 @@ fn Reader.unit_of(self, run: Run, index: Size) -> Unit? {
 
 fn Reader.first_measured(self, run: Run) -> (Size, Unit)? {
   proved require run.is_in(@tokens)
+  claim if evidence.is_in_prose(run, @tokens, @catalog, @layout) { result is none }
   claim if result is some((index, :certain)) and (index == 0 or run.numerals[1].link.is_tight) {
     evidence.line_shows_measurement(run, @tokens)
   }
@@ -370,6 +477,7 @@ fn Reader.add_measurement(edit self, run: Run, phrase: Phrase?) -> Bool {
   proved require run.is_in(@tokens)
   proved require if phrase is some(name) { name.is_in(@tokens) }
   proved require @is_before(run.first)
+  claim if evidence.is_in_prose(run, @tokens, @catalog, @layout) { not result }
   claim if result
       and phrase?.is_familiar == true
       and not evidence.line_shows_measurement(run, @tokens) {
@@ -379,7 +487,7 @@ fn Reader.add_measurement(edit self, run: Run, phrase: Phrase?) -> Bool {
   claim @findings.adds_to(old @findings, run.first)
   claim result == ((old self).first_measured(run) is not none)
   claim every numeral in run.numerals {
-    if evidence.is_measured(numeral, run, @tokens) { @is_before(numeral.at) }
+    if evidence.is_measured(numeral, run, @tokens) { result and @is_before(numeral.at) }
   }
 
   claim @is_before(run.after)
@@ -468,6 +576,10 @@ fn Reader.add_mentions(edit self, numerals: [Numeral], phrase: Phrase) {
   proved require runs.are_numbers(numerals, @tokens) and are_labels(numerals)
   proved require phrase.is_in(@tokens)
   proved require numerals.size > 0 and @is_before(numerals[0].at)
+  claim if numerals.size == 1 or phrases.joint_name(@tokens, phrase, @catalog) is none {
+    @has_compared(numerals, phrase.name)
+  }
+
   claim @findings.has_seen(numerals[0])
   claim @findings.adds_to(old @findings, numerals[0].at)
   claim @is_before(numerals[numerals.size - 1].at + 1)
@@ -494,6 +606,7 @@ fn Reader.add_mentions(edit self, numerals: [Numeral], phrase: Phrase) {
 fn Reader.add_list(edit self, numerals: [Numeral], name: Name, is_several: Bool) {
   proved require runs.are_numbers(numerals, @tokens) and are_labels(numerals)
   proved require numerals.size > 0 and @is_before(numerals[0].at)
+  claim @has_compared(numerals, name)
   claim @findings.has_seen(numerals[0])
   claim @findings.adds_to(old @findings, numerals[0].at)
   claim @is_before(numerals[numerals.size - 1].at + 1)
@@ -501,6 +614,7 @@ fn Reader.add_list(edit self, numerals: [Numeral], name: Name, is_several: Bool)
   var index = 0
   while index < numerals.size {
     invariant 0 <= index <= numerals.size
+    invariant @has_compared(numerals[..index], name)
     invariant index == 0 or @findings.has_seen(numerals[0])
     invariant @findings.adds_to(old @findings, numerals[0].at)
     invariant @is_before(if index == 0 { numerals[0].at } else { numerals[index - 1].at + 1 })
@@ -548,6 +662,8 @@ fn Reader.add_range(edit self, first: Numeral, last: Numeral, name: Name, takes_
   proved require first.label is not none and last.label is not none
   proved require first.at < last.at and runs.links_range(@tokens, first.after, last.at)
   proved require @is_before(first.at)
+  claim @findings.has_compared(first, name, @tokens, @catalog)
+  claim @findings.has_compared(last, name, @tokens, @catalog)
   claim @findings.has_seen(first)
   claim @findings.adds_to(old @findings, first.at)
   claim @is_before(last.at + 1)
@@ -570,6 +686,8 @@ fn Reader.add_range(edit self, first: Numeral, last: Numeral, name: Name, takes_
 
     invariant @findings.references == (old self).findings.references
     invariant @findings.adds_to(old @findings, first.at)
+    invariant index == 0 or @findings.has_compared(first, name, @tokens, @catalog)
+    invariant index < members.size or @findings.has_compared(last, name, @tokens, @catalog)
     invariant is_sound or @findings.problems.size > 0
 
     place = if member == to.label { to.place } else { from.place }
@@ -583,6 +701,10 @@ fn Reader.add_range(edit self, first: Numeral, last: Numeral, name: Name, takes_
 
 fn Reader.add_mention(edit self, site: Site, name: Name) {
   proved require site.is_in(@tokens) and @is_before(site.at)
+  claim if @catalog.parts.get(site.label) is some(marked) and name.differs_from(marked) {
+    shows_both(@findings.problems, site.label, site.place, marked)
+  }
+
   claim @findings.problems.size > 0 or @findings.references.last() == :single(site)
   claim @findings.adds_to(old @findings, site.at)
   claim @is_before(site.at + 1)
@@ -592,6 +714,17 @@ fn Reader.add_mention(edit self, site: Site, name: Name) {
 
 // Returns true if the name agrees with the label's marks, and reports it if it doesn't.
 fn Reader.check_name(edit self, name: Name, label: Label, place: Place) -> Bool {
+  claim if @catalog.parts.get(label) is some(marked) and name.differs_from(marked) {
+    not result and shows_both(@findings.problems, label, place, marked)
+  }
+
+  claim if result { @catalog.has_number(label.number) } else { @findings.problems.size > 0 }
+  claim if result and not @catalog.parts.has(label) {
+    @findings.borrowings.last() == Borrowing { label, name, place }
+  }
+
+  claim @findings.adds_to(old @findings, 0) and @findings.references == old @findings.references
+
   if @catalog.disagreement(name, label) is some(trouble) {
     @report(place, trouble)
     return false
@@ -607,6 +740,7 @@ fn Reader.add_unfamiliar(edit self, numerals: [Numeral], phrase: Phrase?) {
   proved require runs.are_numbers(numerals, @tokens) and are_labels(numerals) and numerals.size > 0
   proved require if phrase is some(name) { name.is_in(@tokens) }
   proved require @is_before(numerals[0].at)
+  claim if phrase is some(name) { @has_compared(numerals, name.name) }
   claim @findings.adds_to(old @findings, numerals[0].at)
   claim @is_before(numerals[0].at + 1)
 

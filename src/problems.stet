@@ -15,6 +15,10 @@ pub type Trouble =
 
 pub data Problem { place: Place, trouble: Trouble }
 
+pub spec fn Problem.is_bad_range_at(self, end: Label) -> Bool {
+  @trouble is :bad_range(from, to) and (end == from or end == to)
+}
+
 fn locate(file: Str, place: Place) -> Text { "{file}:{place.line}:{place.column}" }
 
 pub fn Problem.message(self, file: Str) -> Text {

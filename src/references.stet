@@ -93,6 +93,12 @@ pub spec fn Reference.is_to_parts(self, numbers: [Size]) -> Bool {
   }
 }
 
+pub proof fn order_of_numbers_is_ignored(reference: Reference, numbers: [Size], others: [Size]) {
+  require reference.is_to_parts(numbers)
+  require every number: Size { numbers.has(number) == others.has(number) }
+  claim reference.is_to_parts(others)
+}
+
 // No two of the references share a token.
 pub spec fn are_in_order(references: [Reference]) -> Bool {
   every j in 0..references.size {
@@ -156,6 +162,7 @@ pub fn members(from: Label, to: Label, numbers: [Size]) -> List<Label>? {
   }
 
   claim if result is some(labels) { is_range(labels, from, to, numbers) }
+  claim result is none or from != to
   claim if from.number < to.number and from.suffix == to.suffix { result is not none }
 
   if not (from < to) { return none }

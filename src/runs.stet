@@ -72,6 +72,8 @@ pub spec fn Numeral.is_in(self, tokens: [Token]) -> Bool {
 // The tokens from `start` up to `end` are a dash or a word such as "to", either alone or as it is
 // in "(12) to (16)".
 pub spec fn links_range(tokens: [Token], start: Int, end: Int) -> Bool {
+  opaque
+
   if not (0 <= start < end <= tokens.size) { return false }
 
   match tokens[start..end] {
@@ -88,6 +90,7 @@ spec fn is_range_link(token: Token) -> Bool {
 // The numerals are among `tokens`, in order, and their ranges' links are too.
 pub spec fn are_numbers(numerals: [Numeral], tokens: [Token]) -> Bool {
   (every numeral in numerals { numeral.is_in(tokens) })
+    and (every i in 1..numerals.size { numerals[i - 1].after <= numerals[i].at })
     and (every i in 1..numerals.size {
       if numerals[i].link is :dash | :to {
         links_range(tokens, numerals[i - 1].after, numerals[i].at)
@@ -192,6 +195,7 @@ pub fn read_run(tokens: Tokens, first: Size) -> Run {
     }
 
     invariant are_numbers(numerals, tokens)
+    invariant if numerals.last() is some(before) { before.after <= at }
     invariant if numerals.last() is some(before) and link is :dash | :to {
       links_range(tokens, before.after, at)
     }

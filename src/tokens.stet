@@ -20,7 +20,7 @@ pub data Place { line: Int, column: Int }
 pub Place is Ordered
 
 pub data Token { kind: Kind, text: Str, start: Size, gap: Gap, place: Place }
-  where start + text.size <= Size.largest()
+  where start + text.size <= Size.largest() and place.column <= start + 1
 
 pub fn Token.end(self) -> Size { @start + @text.size }
 
@@ -127,9 +127,7 @@ pub fn Token.unquoted(self) -> Str {
 
 // Returns the place of a number's first digit.
 pub fn Token.unquoted_place(self) -> Place {
-  var place = @place
-  if @is_quoted() { place.column += 1 }
-  place
+  if @is_quoted() { Place { ..@place, column: @place.column + 1 } } else { @place }
 }
 
 // Returns the text in lower case, with spaces for hyphens, so that "Beam-splitter" and "beam
@@ -332,8 +330,12 @@ fn read_token(text: Str, start: Size, first: Char, gap: Gap) -> (Kind, Size) {
 
 // Moves past `text`, in which a line may end with LF, CR LF or CR.
 fn Place.advance(edit self, text: Str) {
+  claim @column <= max(old @column, 1) + text.size
+
   var follows_return = false
   for c in text.chars {
+    invariant @column <= max(old @column, 1) + text.size - _rest.size
+
     if c == '\r' or (c == '\n' and not follows_return) {
       @line += 1
       @column = 1
@@ -380,6 +382,7 @@ pub fn tokenize(text: Str) -> Tokens {
     invariant tokens.is_empty() or tokens[0].is_edge()
     invariant every token in tokens { lies_in(token, text) and token.end() <= at }
     invariant are_in_order(tokens)
+    invariant place.column <= at + 1
     invariant keeps_exempt_apart(tokens, text)
     invariant at == (tokens.last()?.end() else 0)
     invariant at == text.size or exempt_depth(text, at) == 0
