@@ -1,6 +1,4 @@
 // The parts that a draft's marks introduce.
-must only panic explicitly
-
 import ./marks { Mark, Part }
 import ./problems { Problem, Trouble }
 import ./runs { Label }

@@ -1,6 +1,4 @@
 // Recognizes the numbers of figures, claims, tables and the like, and dates.
-must only panic explicitly
-
 import ./english { word_set }
 import ./runs { Run }
 import ./tokens { Token, Tokens }

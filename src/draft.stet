@@ -1,6 +1,4 @@
 // Reads a whole draft: first its marks, and then every other number in the light of them.
-must only panic explicitly
-
 import ./catalog { Catalog, Name }
 import ./evidence
 import ./findings { Findings }
@@ -19,6 +17,11 @@ pub data Draft {
   references: List<Reference>,
   strays: List<Site>,
   problems: List<Problem>,
+}
+
+// Each label that the draft refers to has one of these numbers.
+pub spec fn Draft.refers_to(self, numbers: [Size]) -> Bool {
+  every reference in @references { reference.is_to_parts(numbers) }
 }
 
 // Outside a mark, a number that's plainly a measurement or a figure's is never a reference.

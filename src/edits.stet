@@ -1,5 +1,4 @@
 // Replaces stretches of a text, and keeps everything else.
-must only panic explicitly
 
 pub data Edit { start: Size, end: Size, replacement: Text } where start <= end
 

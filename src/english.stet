@@ -1,6 +1,4 @@
 // The little English grammar that's needed to tell a part's name from the words around it.
-must only panic explicitly
-
 import ./tokens { Token, Tokens }
 
 pub fn word_set(words: Str) -> Set<Text> { Set.of(words.words().map(word => "{word}")) }

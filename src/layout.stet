@@ -1,6 +1,4 @@
 // Recognizes lines that aren't sentences: rows of data, formulas, and entries in a list of parts.
-must only panic explicitly
-
 import ./catalog { Catalog, Name }
 import ./citations
 import ./english { word_set }

@@ -1,3 +1,5 @@
+must only panic explicitly
+
 import cli
 import io
 import ./draft
@@ -31,12 +33,16 @@ const exit_problems: u8 = 1
 const exit_trouble: u8 = 2
 
 fn check(file: cli.File) -> u8 {
+  claim never uses files except [files.read]
+
   found = draft.read(io.read_text(file.path()))
   io.write_stdout(reports.check_report(found, file.text()))
   if found.problems.is_empty() { exit_ok } else { exit_problems }
 }
 
 fn list(file: cli.File) -> u8 {
+  claim never uses files except [files.read]
+
   found = draft.read(io.read_text(file.path()))
   io.write_stdout(reports.parts_list(found))
   if found.problems.is_empty() { return exit_ok }
@@ -45,6 +51,9 @@ fn list(file: cli.File) -> u8 {
 }
 
 fn renumber(file: cli.File, options: Renumber) -> u8 {
+  // Each of these replaces a file in one step.
+  claim never uses files except [files.read, io.is_same_file, io.save_or_print, io.update]
+
   if options.out is some(out) and io.is_same_file(file.path(), out.path()) {
     return cli.report(cli.invalid("partkeeper", "--out is the draft; use --in-place to replace it"))
   }

@@ -1,6 +1,7 @@
 // These tests run the real main on a simulated machine.
 import server/scenarios {
-  CommandResult, check_all_or_nothing, check_concurrent, read_file, run_command, write_file,
+  CommandResult, check_all_or_nothing, check_concurrent, read_file, read_file_bytes, run_command,
+  write_file,
 }
 
 const sound = `A {front element 12} faces a {stop 14}.`
@@ -37,6 +38,8 @@ test "a draft that can't be read exits with 2" with scenarios {
     write_file("latin1", [0x31, 0xb5])
     expect run_command("check latin1")
       == CommandResult { exit_code: 2, stderr: "partkeeper: \"latin1\": it isn't UTF-8 text\n" }
+    expect run_command("renumber latin1 --in-place") == run_command("check latin1")
+    expect read_file_bytes("latin1") == [0x31, 0xb5]
   })
 }
 

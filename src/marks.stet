@@ -1,6 +1,4 @@
 // Reads the marks with which an author introduces parts, such as `{front element 12}`.
-must only panic explicitly
-
 import ./citations
 import ./english
 import ./measurements

@@ -1,6 +1,4 @@
 // Recognizes measurements and other quantities.
-must only panic explicitly
-
 import ./english { word_set }
 import ./runs { Label, Run }
 import ./tokens { Token, Tokens, spelling_of }

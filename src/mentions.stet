@@ -1,8 +1,6 @@
 // Decides what each number outside a mark stands for. A number only counts as a part's if a name
 // that agrees with the marks says so. One that nothing explains is a stray, and is never guessed
 // at.
-must only panic explicitly
-
 import ./catalog { Borrowing, Catalog, Name, shows_both }
 import ./citations
 import ./english

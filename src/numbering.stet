@@ -1,6 +1,4 @@
 // Chooses the parts' new numbers.
-must only panic explicitly
-
 import ./runs { Label }
 
 pub type Positive = Int where it >= 1

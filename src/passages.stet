@@ -1,6 +1,4 @@
 // Divides a draft's numbers into marks, and runs of numbers outside them.
-must only panic explicitly
-
 import ./marks { Mark, Part }
 import ./problems { Problem }
 import ./runs { Run }

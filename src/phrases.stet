@@ -1,6 +1,4 @@
 // Finds the name that stands before a number.
-must only panic explicitly
-
 import ./catalog { Catalog, Name }
 import ./english { determiners, distinguishing_words, is_content_word, looks_plural, word_set }
 import ./marks { key_of, text_of }

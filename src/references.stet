@@ -1,6 +1,4 @@
 // The places where a draft refers to parts.
-must only panic explicitly
-
 import ./runs { Label, spelled }
 import ./tokens { Place, Quotes, Token, is_outside_exempt, quoted }
 

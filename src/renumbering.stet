@@ -1,6 +1,4 @@
 // Rewrites a draft with new numbers, or refuses to.
-must only panic explicitly
-
 import ./draft { Draft }
 import ./edits { Edit }
 import ./numbering { Numbering, Positive, consecutive_means_unbroken }
@@ -23,6 +21,13 @@ pub fn renumber(text: Str, start: Positive, step: Positive) -> Renumbered {
   // A draft with a problem is left for its author, and no draft is given one.
   claim if succeeds { draft.read(text).problems.is_empty() }
   claim if succeeds { draft.read(result.text).problems.is_empty() }
+
+  // This one holds only because it's checked on every call.
+  claim if succeeds {
+    first_misread(draft.read(text), draft.read(result.text), result.numbering) is none
+  }
+
+  claim if succeeds { identical(result.before, draft.read(text)) }
 
   // The parts are numbered in the order of their marks, as asked.
   claim if succeeds {
@@ -69,6 +74,8 @@ pub fn renumber(text: Str, start: Positive, step: Positive) -> Renumbered {
 fn misread_at(place: Place) -> Refusal { :unsettled([Problem { place, trouble: :misread }]) }
 
 pub fn new_label(label: Label, numbering: Numbering) -> Label {
+  proved require numbering.order.has(label.number)
+
   numbering.renumbered(label) else panic("a reference is to a marked number")
 }
 
@@ -182,6 +189,10 @@ fn written_out(range: Range, numbering: Numbering) -> Text {
 }
 
 fn mentions_in(found: Draft) -> List<(Label, Place)> {
+  claim every (label, _) in result {
+    any reference in found.references { reference.labels().has(label) }
+  }
+
   found.references.flat_map(reference => {
     reference.labels().map(label => (label, reference.first().place))
   })
@@ -189,6 +200,8 @@ fn mentions_in(found: Draft) -> List<(Label, Place)> {
 
 // Returns the first place at which the new draft doesn't refer to the part that the old one did.
 fn first_misread(before: Draft, after: Draft, numbering: Numbering) -> Place? {
+  proved require before.refers_to(numbering.order)
+
   expected = mentions_in(before)
   actual = mentions_in(after)
   for index, (label, place) in expected {

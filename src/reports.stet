@@ -20,9 +20,16 @@ type Row { label: Label, name: Text, mentions: Int, first_line: Int }
 // Returns a row for each label that the draft uses, in rising order. One that isn't marked, such as
 // the 12a of "lens 12a", points to a relative that is.
 fn rows_of(draft: Draft) -> List<Row> {
+  proved require draft.refers_to(draft.catalog.numbers())
+  claim every row in result { draft.catalog.has_number(row.label.number) }
+
   var rows = Map<Label, Row>()
   for reference in draft.references {
+    invariant every _, row in rows { draft.catalog.has_number(row.label.number) }
+
     for label in reference.labels() {
+      invariant every _, row in rows { draft.catalog.has_number(row.label.number) }
+
       part = draft.catalog.nearest(label) else panic("a reference is to a marked number")
       name = if part.label == label { part.name } else { "(see {part.label})" }
       first_line = reference.first().place.line
@@ -34,6 +41,8 @@ fn rows_of(draft: Draft) -> List<Row> {
 }
 
 pub fn parts_list(draft: Draft) -> Text {
+  proved require draft.refers_to(draft.catalog.numbers())
+
   var cells: List<List<Text>> = [["No.", "Part", "Mentions", "First line"]]
   for row in rows_of(draft) {
     cells.push([row.label.text(), row.name, "{row.mentions}", "{row.first_line}"])
@@ -44,6 +53,9 @@ pub fn parts_list(draft: Draft) -> Text {
 
 // The drawings have to be relabeled to match, so this lists every label, in its new order.
 pub fn change_list(renumbered: Renumbered) -> Text {
+  proved require renumbered.before.refers_to(renumbered.before.catalog.numbers())
+  proved require renumbered.numbering.order == renumbered.before.catalog.numbers()
+
   changes = rows_of(renumbered.before).map(row => (new_label(row.label, renumbered.numbering), row))
   var cells: List<List<Text>> = [["Old", "New", "Part"]]
   for (new, row) in changes.sorted_by(change => change.0) {

@@ -1,7 +1,5 @@
 // Reads numbers that are written together, such as "12, 14 and 18-22", without deciding what they
 // stand for.
-must only panic explicitly
-
 import ./tokens { Token, Tokens, is_quote, last_char, quoted }
 
 // What a part is called in the drawings. "12a" has the number 12 and the suffix "a".

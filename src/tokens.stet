@@ -1,6 +1,4 @@
 // Splits a draft into words, numbers and symbols, each with its place.
-must only panic explicitly
-
 import unicode
 
 pub type Kind =
