@@ -1,4 +1,4 @@
-must only panic explicitly
+must not panic
 
 import cli
 import io

@@ -80,6 +80,7 @@ fn certain_unless_wrapped(unit: [Token]) -> Unit {
 // Returns the kind of unit that starts at `at`, just after a number.
 pub fn unit_at(tokens: Tokens, at: Size) -> Unit? {
   proved require at < tokens.size
+  decreases if tokens.get(at)?.kind == :symbol { 1 } else { 0 }
   claim if result == :certain { tokens[at].gap != :new_line }
   claim if is_unit(tokens[at]) { result is not none }
 
@@ -97,7 +98,10 @@ pub fn unit_at(tokens: Tokens, at: Size) -> Unit? {
   }
 
   if token.text == "or" and next.text is "more" | "less" | "so" { return :possible }
-  is_hyphen = token.text == "-" and token.gap == :joined and next.gap is :joined | :new_line
+  is_hyphen = token.kind == :symbol
+    and token.text == "-"
+    and token.gap == :joined
+    and next.gap is :joined | :new_line
   if is_hyphen and next.kind == :word {
     return unit_at(tokens, at + 1) else :possible  // "12-mm" or "12-element"
   }

@@ -97,6 +97,22 @@ pub proof fn order_of_numbers_is_ignored(reference: Reference, numbers: [Size], 
   claim reference.is_to_parts(others)
 }
 
+pub proof fn has_no_label_twice(reference: Reference, numbers: [Size]) {
+  require reference.is_to_parts(numbers)
+  claim if reference is :range(Range { members, .. }) {
+    every j in 0..members.size {
+      every i in 0..j { members[i] != members[j] }
+    }
+  }
+
+  :range(Range { from, to, members, .. }) = reference else return
+  if from.label.number != to.label.number {
+    prove every j in 0..members.size {
+      every i in 0..j { members[i].number < members[j].number }
+    }
+  }
+}
+
 // No two of the references share a token.
 pub spec fn are_in_order(references: [Reference]) -> Bool {
   every j in 0..references.size {
@@ -143,7 +159,7 @@ pub spec fn are_siblings(labels: [Label]) -> Bool {
         label.suffix.size == 1 and label.suffix[0] == first.suffix[0] + i
       }
     } else {
-      labels.size == 2
+      labels.size == 2 and labels[0] != labels[1]
     }
 }
 
@@ -160,7 +176,6 @@ pub fn members(from: Label, to: Label, numbers: [Size]) -> List<Label>? {
   }
 
   claim if result is some(labels) { is_range(labels, from, to, numbers) }
-  claim result is none or from != to
   claim if from.number < to.number and from.suffix == to.suffix { result is not none }
 
   if not (from < to) { return none }

@@ -2,6 +2,7 @@
 import unicode
 import ./draft { Draft }
 import ./problems { Problem }
+import ./references
 import ./renumbering { Renumbered, new_label }
 import ./runs { Label }
 
@@ -24,11 +25,18 @@ fn rows_of(draft: Draft) -> List<Row> {
   claim every row in result { draft.catalog.has_number(row.label.number) }
 
   var rows = Map<Label, Row>()
-  for reference in draft.references {
-    invariant every _, row in rows { draft.catalog.has_number(row.label.number) }
+  for index, reference in draft.references {
+    invariant every _, row in rows {
+      draft.catalog.has_number(row.label.number) and row.mentions <= index
+    }
 
-    for label in reference.labels() {
-      invariant every _, row in rows { draft.catalog.has_number(row.label.number) }
+    proof references.has_no_label_twice(reference, draft.catalog.numbers())
+    labels = reference.labels()
+    for at, label in labels {
+      invariant every key, row in rows {
+        draft.catalog.has_number(row.label.number)
+          and (row.mentions <= index or (row.mentions == index + 1 and labels[..at].has(key)))
+      }
 
       part = draft.catalog.nearest(label) else panic("a reference is to a marked number")
       name = if part.label == label { part.name } else { "(see {part.label})" }

@@ -328,11 +328,13 @@ fn read_token(text: Str, start: Size, first: Char, gap: Gap) -> (Kind, Size) {
 
 // Moves past `text`, in which a line may end with LF, CR LF or CR.
 fn Place.advance(edit self, text: Str) {
-  claim @column <= max(old @column, 1) + text.size
+  proved require max(@line, @column) + text.size <= Size.largest()
+  claim @column <= max(old @column, 1) + text.size and @line <= old @line + text.size
 
   var follows_return = false
   for c in text.chars {
     invariant @column <= max(old @column, 1) + text.size - _rest.size
+    invariant @line <= old @line + text.size - _rest.size
 
     if c == '\r' or (c == '\n' and not follows_return) {
       @line += 1
@@ -380,7 +382,7 @@ pub fn tokenize(text: Str) -> Tokens {
     invariant tokens.is_empty() or tokens[0].is_edge()
     invariant every token in tokens { lies_in(token, text) and token.end() <= at }
     invariant are_in_order(tokens)
-    invariant place.column <= at + 1
+    invariant max(place.line, place.column) <= at + 1
     invariant keeps_exempt_apart(tokens, text)
     invariant at == (tokens.last()?.end() else 0)
     invariant at == text.size or exempt_depth(text, at) == 0
