@@ -57,3 +57,8 @@ test "it can go by one relative's name, however that's shortened" {
   expect problems_in("{family}\nThe face 12c, part 12c, the convex face 12c and the lens 12d.")
     == []
 }
+
+test "a range that makes no sense is reported" {
+  expect problems_in(`{spacers 12 and 14} The spacers 14-12.`)
+    == ["d:1:33: can't tell which parts 14 to 12 are; list each of them"]
+}

@@ -1,0 +1,65 @@
+// The reader's claims only apply where these terms hold, so make sure that they hold of everyday
+// sentences.
+import ./draft
+import ./tokens { tokenize }
+
+const marked = "\{front element 12} \{rear element 16} \{stop 18}\n\n"
+
+// Returns the run that starts at the first number after the marks.
+fn first_run(all: Tokens) -> Run {
+  at = all.find_where(token => token.kind == :number and token.start >= marked.size)
+  runs.read_run(all, at else panic("no number"))
+}
+
+test "measurements and figures' numbers are plainly not parts'" {
+  all = tokenize(
+    marked + each(
+      "the stop 18 mm wide",
+      "the stop 18\nmm wide",
+      "the stop 18mm wide",
+      "the stop 18°",
+      "the stop 18 to 24 µm",
+      "elements 12-16 inches",
+      "FIG. 12",
+      "FIGS.\n12, 14 and 16",
+      "Figure 12",
+      "claims 12-16",
+    )
+  )
+  run = first_run(all)
+  claim every numeral in run.numerals { is_not_a_part(numeral, run, all) }
+}
+
+test "a number after a part's name is named, whatever the next line holds" {
+  text = marked + each(
+    "the front element 12 faces",
+    "the stop (18)",
+    "the stop\n18",
+    "elements 12-16",
+    "the stop “18”",
+    "the stop 18\nD: diameter",
+    "the stop 18\nmm",
+    "the stop 18, 3 mm wide",
+    "the stop 18 pixels",
+  )
+  all = tokenize(text)
+  claim is_named(first_run(all), all, draft.read(text).catalog, layout.survey(all))
+}
+
+test "a sentence calls its numbers by the name before them" {
+  text = marked + each(
+    "the mirror 12 tilts",
+    "The stop 12.",
+    "the rear element (12)",
+    "stops 12, 16 and 18",
+    "stops 12-16",
+    "the stop “12”",
+  )
+  all = tokenize(text)
+  known = draft.read(text).catalog
+  run = first_run(all)
+  name =
+    phrases.phrase_ending_at(all, citations.lead_of(all, run), known)?.name else panic("no name")
+  front = known.parts.get(runs.Label { number: 12 }) else panic("12 is marked")
+  claim is_called(run, name, all, known, layout.survey(all)) and name.differs_from(front)
+}
