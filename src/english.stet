@@ -57,9 +57,10 @@ pub fn singular(word: Str) -> Text {
   if irregular_singular(word) is some(irregular) { return irregular }
   if word.size > 4 and word.strip_suffix("ies") is some(stem) { return "{stem}y" }
 
+  without_es = word.strip_suffix("es")
   for ending in sibilant_endings {
     if word.ends_with(ending) { return word }
-    if word.ends_with("{ending}es") { return word.trim_suffix("es") }
+    if without_es is some(stem) and stem.ends_with(ending) { return stem }
   }
 
   if word.ends_with("us") or word.ends_with("is") { word } else { word.trim_suffix("s") }

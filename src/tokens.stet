@@ -131,7 +131,9 @@ pub fn Token.unquoted_place(self) -> Place {
 // Returns the text in lower case, with spaces for hyphens, so that "Beam-splitter" and "beam
 // splitter" are spelled alike.
 pub fn spelling_of(text: Str) -> Text {
-  if text.bytes.is_ascii() { return text.lower_ascii().replace("-", " ") }
+  if text.bytes.is_ascii() {
+    return if text.has('-') { text.lower_ascii().replace("-", " ") } else { text.lower_ascii() }
+  }
 
   var spelled = ""
   for c in unicode.name_key(text).chars {
