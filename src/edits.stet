@@ -24,7 +24,10 @@ pub fn apply(source: Str, edits: [Edit]) -> Text {
 
   var output = "", copied: Size = 0
   for index, change in edits {
+    // The output has the edits so far, and the source up to the end of the last one.
     invariant copied == if index == 0 { 0 } else { edits[index - 1].end }
+
+    // So it only needs the source that follows.
     invariant every end in copied..=source.size {
       edited(source, edits[..index], end) == output.bytes + source.bytes[copied..end]
     }

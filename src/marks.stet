@@ -106,7 +106,6 @@ pub fn read_mark(tokens: Tokens, open: Size) -> Mark {
   var parts = List<Part>()
   for index, numeral in run.numerals {
     invariant parts.size == index
-    invariant every i in 0..index { run.numerals[i].label == parts[i].label }
 
     if index > 0 and not numeral.link.is_list { fail BadMark { flaw: :range, after } }
 

@@ -458,10 +458,6 @@ fn Reader.first_measured(self, run: Run) -> (Size, Unit)? {
   claim are_labels(run.numerals[..(result?.0 else run.numerals.size)])
 
   for index in 0..run.numerals.size {
-    invariant if index > 0 and run.numerals.size > 1 and run.numerals[1].link.is_tight {
-      @tokens[run.numerals[0].after].gap != :new_line
-    }
-
     invariant index < run.numerals.size or not measurements.is_unit(@tokens[run.after])
 
     if @unit_of(run, index) is some(unit) { return (index, unit) }
@@ -526,9 +522,6 @@ fn Reader.add_measurement(edit self, run: Run, phrase: Phrase?) -> Bool {
 
   spec cut = if follows_mention { numerals[start].at } else { run.first }
   prove @is_before(cut)
-  prove every numeral in numerals {
-    if evidence.is_measured(numeral, run, @tokens) { cut <= numeral.at }
-  }
 
   // A unit on a later line doesn't outweigh a part's name, unless the name is only that of the
   // numbers before, as in "the front lens 12, 3 mm thick" or "moves the lens 12 by 3 mm".

@@ -154,8 +154,6 @@ proof fn no_number_is_skipped(numbering: Numbering, numbers: [Size], i: Int) {
 
   prove rank < next_rank
   prove numbering.new_number(numbering.order[rank + 1]) == numbers[i - 1] + numbering.step
-  prove numbers[i - 1] + numbering.step <= numbers[i]
-  prove numbers.has(numbers[i - 1] + numbering.step)
 }
 
 proof fn evenly_spaced(numbers: [Size], step: Int, index: Int) {

@@ -76,10 +76,6 @@ pub proof fn avoids_exempt_text(reference: Reference, all: [Token], text: [u8]) 
 
   :range(Range { from, to, .. }) = reference else return
   if from.label.number == to.label.number { return }
-
-  prove every at in from.at..=to.at { all[at].kind is not :exempt | :unclosed }
-  prove is_outside_exempt(text, from.end, all[from.at + 1].end())
-  prove is_outside_exempt(text, all[to.at - 1].start, to.start)
 }
 
 // It refers to marked parts only, and a range has just the members that it means.
@@ -102,13 +98,6 @@ pub proof fn has_no_label_twice(reference: Reference, numbers: [Size]) {
   claim if reference is :range(Range { members, .. }) {
     every j in 0..members.size {
       every i in 0..j { members[i] != members[j] }
-    }
-  }
-
-  :range(Range { from, to, members, .. }) = reference else return
-  if from.label.number != to.label.number {
-    prove every j in 0..members.size {
-      every i in 0..j { members[i].number < members[j].number }
     }
   }
 }
@@ -188,7 +177,6 @@ pub fn members(from: Label, to: Label, numbers: [Size]) -> List<Label>? {
     if (first < 'a') != (last < 'a') { return none }
 
     for letter in first + 1..last {
-      invariant labels.size == letter - first and labels[0] == from
       invariant every i, label in labels {
         label.number == from.number and label.suffix.size == 1 and label.suffix[0] == first + i
       }
@@ -199,15 +187,12 @@ pub fn members(from: Label, to: Label, numbers: [Size]) -> List<Label>? {
     start = numbers.partition_point(number => number <= from.number)
     end = numbers.partition_point(number => number < to.number)
     for at in start..end {
-      invariant labels.size == 1 + at - start and labels[0] == from
       invariant every i in 1..labels.size {
         labels[i].number == numbers[start + i - 1] and labels[i].suffix == from.suffix
       }
 
       labels.push(Label { ..from, number: numbers[at] })
     }
-
-    prove every at in start..end { labels[1 + at - start].number == numbers[at] }
   } else {
     return none
   }

@@ -175,6 +175,7 @@ fn written_out(range: Range, numbering: Numbering) -> Text {
 
   var text = ""
   for index, member in range.members {
+    // The members so far are written, each after its comma or "and".
     invariant text.bytes == listed(range, index, numbering)
 
     is_last = index == range.members.size - 1

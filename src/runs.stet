@@ -185,7 +185,6 @@ pub fn read_run(tokens: Tokens, first: Size) -> Run {
 
   var numerals = List<Numeral>(), link = Link.start, at = first
   loop {
-    invariant first <= at < tokens.size and tokens[at].kind == :number
     invariant if numerals.is_empty() {
       at == first and link == :start
     } else {
@@ -197,8 +196,6 @@ pub fn read_run(tokens: Tokens, first: Size) -> Run {
     invariant if numerals.last() is some(before) and link is :dash | :to {
       links_range(tokens, before.after, at)
     }
-
-    invariant every numeral in numerals { first <= numeral.at < at }
 
     after = after_number(tokens, at)
     numerals.push(Numeral { at, after, label: read_label(tokens[at].unquoted()), link })

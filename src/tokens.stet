@@ -187,7 +187,6 @@ pub fn last_char(text: Str) -> Char? {
 
   var last: Char? = none, at: Size = 0
   while char_at(text, at) is some(c) {
-    invariant text.is_boundary(at)
     invariant if last is some(before) { text.bytes[..at].ends_with(utf8_of(Int(before))) }
 
     last = c
@@ -336,7 +335,6 @@ fn Place.advance(edit self, text: Str) {
   var follows_return = false
   for c in text.chars {
     invariant @column <= max(old @column, 1) + text.size - _rest.size
-    invariant @line <= old @line + text.size - _rest.size
 
     if c == '\r' or (c == '\n' and not follows_return) {
       @line += 1
