@@ -16,6 +16,7 @@ import ./references { Range, Site }
 import ./runs { Label, Numeral, Run }
 import ./tokens { Place, Token, Tokens }
 
+// Reads each passage in turn, given the parts that the marks introduce.
 pub fn find(all: [Passage], tokens: Tokens, catalog: Catalog) -> Findings {
   proved require passages.are_in_order(all)
   proved require every passage in all {

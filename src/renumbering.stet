@@ -5,7 +5,7 @@ import ./numbering { Numbering, Positive, consecutive_means_unbroken }
 import ./problems { Problem }
 import ./references { Range, Reference, Site }
 import ./runs { Label, spelled }
-import ./tokens { Place, quoted, tokenize }
+import ./tokens { Place, quoted }
 
 pub type Refusal = unsettled(List<Problem>) | numbers_too_large
 
@@ -29,7 +29,7 @@ pub fn renumber(text: Str, start: Positive, step: Positive) -> Renumbered {
 
   claim if succeeds { identical(result.before, draft.read(text)) }
 
-  // The parts are numbered in the order of their marks, as asked.
+  // The marked parts are numbered as asked.
   claim if succeeds {
     result.numbering.order == draft.read(text).catalog.numbers()
       and result.numbering.start == start

@@ -42,6 +42,13 @@ test "a range that's no longer consecutive is written out, in its own order" {
   expect renumbered("lenses 12a-14a") == "lenses 10a and 14a"
 }
 
+test "a range's link is kept exactly, or else replaced along with its numbers" {
+  expect renumbered("lenses (12a) to\n(12c), lenses 12(a)-12b")
+    == "lenses (10a) to\n(10c), lenses 10(a)-10b"
+  expect renumbered("lenses (12) to (16) tilt") == "lenses (10, 14, 12) tilt"
+  expect renumbered("lenses 12 to\n16 tilt") == "lenses 10, 14 and 12 tilt"
+}
+
 test "each number of a range keeps its quotation marks" {
   expect renumbered(`lenses "12"-"16" and lenses ‘16a’ to ‘16c’`)
     == `lenses "10", "14" and "12" and lenses ‘12a’ to ‘12c’`
