@@ -13,6 +13,8 @@
 - **In what order are parts renumbered?** Here it's the order of their marks, as 10, 12, 14 and so on.
 - **Is "mm:" at the start of a line a symbol?** Here it is, just as "ft:" is. So "the stop 14" before
   a line "mm: too far" is renumbered, although rule 1 would forbid it if the 14 were a measurement.
+- **Does rule 5 cover a number that has no mark?** Here "the prism 12c" is reported as never marked,
+  without the place of an earlier "lens 12c". Both places are shown once 12c is marked.
 
 ## Rules that must always hold
 
@@ -81,5 +83,6 @@
 - "To" and "through" only make a range after a plural, "each" or "every". In "lens 12 to lens 16", the
   two mentions are renumbered separately.
 - A range is kept if its parts' new numbers rise in the same order with no other part among them.
-  Otherwise all of its parts are written out, in their old order.
+  Otherwise all of its parts are written out, in their old order, and any line break within the range
+  is dropped.
 - A range that falls, or changes both number and suffix, as "12a-16b" does, is reported.

@@ -54,22 +54,49 @@ that can't be read or written. NOTES.md has the finer rules.
 
 ## How far to trust it
 
-**Proved,** of the functions that choose the numbers and make the edits:
-- An old number always becomes the same new one, two numbers never become one, and a suffix stays
-  with its parent.
-- New numbers that pass as consecutive rise in order, and no other part's number falls among them.
-- Every byte outside the edits is kept.
+**Proved** for every draft, of the functions that read it and renumber it:
+- **Only part numbers change.** The new draft is the old one byte for byte, except at its mentions. A
+  mention is a whole number that a marked part has, or a range of them, and each gets its part's new
+  number. Nothing else is replaced but the dash or "to" of a range that's written out, with the spaces
+  and parentheses between its ends. Nothing in a `{=…}` changes.
+- **Plain measurements and figure numbers stay.** Outside a mark, a number isn't renumbered if it has a
+  listed unit such as "mm", shares one as in "12 to 14 mm", or is in a list straight after "FIG.",
+  "claim" or another listed word. That holds wherever the lines wrap within a paragraph, unless the
+  next line starts like "mm:". A unit that's shared across a comma or "by", one-letter units,
+  fractions and other forms are only tested.
+- **A named part isn't left behind.** A draft is only renumbered if each number in a mark is, and so is
+  each part's number that comes straight after a marked noun. The exceptions are a number whose own
+  line starts a measurement, a figure's or a claim's, and one that starts a row of data. Later numbers
+  in a list are only tested.
+- **Each part keeps one number.** An old number always becomes the same new one, two numbers never
+  become one, and a suffix stays with its parent.
+- **A range means the same parts.** "12-16" is every marked number from 12 to 16, and "12a-12c" every
+  letter. It stays a range just when its parts' new numbers rise in their old order with no other
+  part's among them. Otherwise they're all written out, in their old order.
+- **Two names are reported with both places.** That's proved of two marks, and of a marked number that
+  a plain sentence calls by another name, alone or in a list or a range of marked numbers on one line.
+  If the range makes no sense, that's reported instead. Names in tables, formulas or lists of parts,
+  beside a quantity or a citation, or joined as in "front and rear elements" are only tested. So is
+  collecting the names of an unmarked suffix, though comparing them is proved.
+- **No draft can crash it,** short of running out of memory. Every position is in range, and the edits
+  are in order and don't overlap. `check` and `list` can't change a file.
+
+The proofs about measurements, named parts and names rest on helpers that are only tested: the ones that
+split the text into words and numbers, look up units and words such as "FIG.", find the name before a
+number, recognize marks, rows and quantities, and count lines and columns. src/evidence.stet has those
+proofs' exact conditions.
 
 **Checked on every run:** a draft with a reported problem isn't renumbered, and the new draft is read
 again before it's written. It must have no problems, and must mention the same parts in the same
-order.
+order. The same code reads both, so this can't catch a number that's misread both times.
 
-**Only tested:** telling which numbers are parts and which are measurements or figures, finding
-conflicts, choosing the edits and writing out ranges. The tests use examples, a separate model,
-jumbled text, and sample sentences wrapped at every gap. Saving is tested against simulated crashes,
-power cuts and two runs at once.
+**Only tested:** all other reading of English, that a sound draft is accepted, that parts are numbered
+in the order of their marks, a name with two numbers, and what's printed. The tests use examples, a
+separate model, jumbled text, and sentences that say what each of their numbers is, which are wrapped and
+run together in many ways. Saving is tested against simulated crashes, power cuts and two runs at once.
 
 Numbers are told apart by English wording and by lists of units and of words such as "FIG.". A
 measurement in an unlisted unit, straight after the name of the part that has the same number, would be
 taken for that part. So would one that wraps just before a unit and then ":" or "=", since that reads as
-a symbol's definition. So compare the old and new drafts before you file.
+a symbol's definition. A part's number that's worded like a value, as in "the stop is 18", is left
+as it is. So compare the old and new drafts before you file.
