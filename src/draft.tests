@@ -25,6 +25,11 @@ test "a mark that's wrong is reported" {
   ]
 }
 
+test "a mark whose name isn't all words is reported" {
+  expect problems_in(`A {lens 20} and a {λ/4 plate 12}.`)
+    == [`d:1:19: a mark holds just words and then a number, as in 45° {mirror 12}`]
+}
+
 test "a later mention with another name is reported with both places" {
   name = each("rear element", "fold mirror")
   expect problems_in("\{front element 12} \{rear element 16}\nThe {name}\n12 tilts.")
