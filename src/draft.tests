@@ -30,6 +30,23 @@ test "a mark whose name isn't all words is reported" {
     == [`d:1:19: a mark holds just words and then a number, as in 45° {mirror 12}`]
 }
 
+test "braces around a name and its number are never passed over, however those are written" {
+  starts = [
+    "", "thin ", "45° ", "λ/4 ", "1/2 wave ", "3D ", "2-element ", "f/1.4 ", "50 mm ", "R&D ",
+    "thin, flat ", "half-wave (λ/2) ", "“flat” ", "users' ", "I.R. ", "No. 2 ", "ø5\n",
+  ]
+  numbers = ["12", "12a", "“12”", "12(a)", "12, 14 and 16", "12-16"]
+  for start in starts {
+    for number in numbers {
+      for end in [" #", " (#)", "(#)", ", #", ": #", " No. #", "\n#", " # "] {
+        text = "A \{{start}rim{end.replace("#", number)}} tilts."
+        found = read(text)
+        expect (text, found.catalog.numbers().has(12) or found.problems.size > 0) == (text, true)
+      }
+    }
+  }
+}
+
 test "a later mention with another name is reported with both places" {
   name = each("rear element", "fold mirror")
   expect problems_in("\{front element 12} \{rear element 16}\nThe {name}\n12 tilts.")
