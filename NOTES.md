@@ -34,7 +34,10 @@
 **Marks**
 - A part's number is a whole number with no leading zero, and may have letters or primes after it.
   Labels such as L1 aren't parts, and are left alone.
-- A mark can't hold a range, or a figure's or a claim's number. A formula's braces aren't marks.
+- A mark can't hold a range, or a figure's or a claim's number. A formula's braces aren't marks,
+  and nor is a brace that's joined to the word or the brace before it.
+- A name is made of words alone. `{λ/4 plate 12}` and `{45° mirror 12}` are reported, and can be
+  written as `{quarter-wave plate 12}` and `45° {mirror 12}`.
 - A part may be mentioned before its mark, and may be marked again by the same or a shortened name.
 - Marks and `{=…}` stay in the renumbered draft.
 

@@ -7,6 +7,7 @@ import ./tokens { Place, Token, Tokens }
 
 pub table Flaw | advice: Str {
   malformed    | `a mark holds a name and then a number, as in {front element 12}`
+  not_words    | `a mark holds just words and then a number, as in 45° {mirror 12}`
   not_a_label  | "a part's number is a whole number with no unit or leading zero, such as 12 or 12a"
   citation     | "figures, claims and the like can't be marked as parts"
   range        | `a mark lists each of its numbers, as in {spacers 20, 22 and 24}`
@@ -46,7 +47,36 @@ pub fn opens_mark(tokens: Tokens, at: Size) -> Bool {
   next = tokens[at + 1 + name.size]
   has_number = next.kind == :number or (next.text == "(" and next.gap != :joined)
   longest = name.map(word => word.text.char_count()).max() else 0
-  (has_number and longest >= 2) or (next.text == "}" and longest >= 4)
+  (has_number and longest >= 2) or (next.text == "}" and longest >= 4) or ends_as_mark(tokens, at)
+}
+
+const operators = english.word_set("+ = ^")
+const functions = english.word_set("sqrt sin cos tan log ln exp math")
+const signs_before_label = english.word_set("( # , : .")
+
+// Returns true if the braces that open at `open` end with a noun and its numbers, whatever comes
+// before, as in `{λ/4 plate 12}` and `{mirror #12}`.
+fn ends_as_mark(tokens: Tokens, open: Size) -> Bool {
+  proved require open + 1 < tokens.size
+
+  var at = open + 1
+  while tokens[at].kind != :boundary
+      and tokens[at].text is not "\{" | "}"
+      and not tokens[at].is_one_of(operators) {
+    if tokens[at].kind != :number {
+      at += 1
+      continue
+    }
+
+    lead = tokens[if tokens[at - 1].is_one_of(signs_before_label) { at - 2 } else { at - 1 }]
+    at = runs.read_run(tokens, at).after
+    if tokens[if tokens[at].text == ")" { at + 1 } else { at }].text == "}" {
+      is_noun = english.is_content_word(lead) and not lead.is_one_of(functions)
+      return (is_noun and lead.text.char_count() >= 2) or lead.spelling() == "no"
+    }
+  }
+
+  false
 }
 
 fn after_words(tokens: Tokens, from: Size) -> Size {
@@ -76,6 +106,12 @@ fn key_at(words: [Token], index: Size, count: Size) -> Text {
   }
 }
 
+fn flaw_of_shape(tokens: Tokens, open: Size) -> Flaw {
+  proved require open + 1 < tokens.size
+
+  if ends_as_mark(tokens, open) { :not_words } else { :malformed }
+}
+
 // Reads the mark that opens at `open`.
 pub fn read_mark(tokens: Tokens, open: Size) -> Mark {
   proved require open + 1 < tokens.size
@@ -87,15 +123,17 @@ pub fn read_mark(tokens: Tokens, open: Size) -> Mark {
 
   name_start = if tokens[open + 1].is_one_of(english.determiners) { open + 2 } else { open + 1 }
   name_end = after_words(tokens, name_start)
-  is_enclosed = tokens[name_end].text == "("
+  is_enclosed = tokens[name_end].text == "(" and tokens[name_end].gap != :joined
   first = if is_enclosed { name_end + 1 } else { name_end }
   if name_start == name_end or tokens[first].kind != :number {
-    fail BadMark { flaw: :malformed, after: first }
+    fail BadMark { flaw: flaw_of_shape(tokens, open), after: first }
   }
 
   run = runs.read_run(tokens, first)
   close = if is_enclosed and tokens[run.after].text == ")" { run.after + 1 } else { run.after }
-  if tokens[close].text != "}" { fail BadMark { flaw: :malformed, after: close } }
+  if tokens[close].text != "}" {
+    fail BadMark { flaw: flaw_of_shape(tokens, open), after: close }
+  }
 
   after = close + 1
   words = tokens[name_start..name_end]

@@ -28,7 +28,18 @@ test "a mark that's wrong says why" {
 
 test "the braces of a formula aren't marks" {
   all = tokenize(
-    each(`r^{12}`, `\frac{cr 2}{sqrt}`, `{1 + k}`, `{sqrt(1 - k)}`, `{x 2}`, `{Math. 1}`)
+    each(
+      `r^{12}`,
+      `\frac{cr 2}{sqrt}`,
+      `{1 + k}`,
+      `{sqrt(1 - k)}`,
+      `{x 2}`,
+      `{Math. 1}`,
+      `{sqrt(2)}`,
+      `{f tan(ω/2)}`,
+      `{1 - (1 + k) ch 2}`,
+      `{1, 2 and 3}`,
+    )
   )
   for at in 0..all.size { expect not opens_mark(all, at) }
 }
