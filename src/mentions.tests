@@ -76,6 +76,15 @@ test "a number that reads either way is unclear" {
     """)
 }
 
+test "a part's own number is unclear before what only looks like a unit" {
+  check("""
+    the stop ?18 in wide angle mode, elements ?12-?16 in high magnification
+    the stop ?18 F number, the stop ?18 F/2.8, the sensor ?24 X axis, the sensor ?24 D/A converter
+    The stop ?18 meters the light, and has the sensor ?24 day/night filter.
+    Diameter of the stop ?18 (mm): 3.2⏎Diameter of the stop ?18\tmm\t3.2
+    """)
+}
+
 test "a number that no part has needs no explanation" {
   check("the gap between 3 and 5, the stop 3 times, the iris uses 9 blades, the first 3 lenses")
 }
