@@ -240,6 +240,35 @@ test "nothing on the next line hides a number that follows its part's name" {
   expect line_starts.all(start => is_seen("Table 30\n{start}", "30"))
 }
 
+test "no letter, preposition or heading's unit hides a number that follows its part's name" {
+  letters = "abcdefghijklmnopqrstuvwxyzABCDEFGHIJKLMNOPQRSTUVWXYZαβγδθλμνπφωΔΩÅ".char_list()
+  others: List<Text> = [
+    " in long",
+    " in wide",
+    " in deep",
+    " in high",
+    " in thick",
+    " foot",
+    " meter",
+    " minute",
+    " (mm)",
+    " [mm]",
+    " (°)",
+    " (%)",
+    "\tmm",
+    "   deg",
+    "\u{b}ft",
+    "\u{2028}ft",
+  ]
+  ending = each("the front element 12", "elements 12-16", "elements 14 and 12")
+  for word in letters.map(letter => " {letter}") + others {
+    for rest in ["", ".", " axis", " is 3", " and", " = 3", ": 3", "/2", "\t3", "\nfocus"] {
+      text = "{ending}{word}{rest}"
+      expect is_seen(text, "12")
+    }
+  }
+}
+
 test "before a line that defines a symbol, a number is read as at the end of a paragraph" {
   others: List<Text> = [
     "the mirror 12", "the gap is 14", "the rim of 12", "it has 12", "FIG. 3, 12", "the stop 18.5",
