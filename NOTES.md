@@ -52,7 +52,9 @@
 
 **Numbers that aren't parts**
 - A unit on the same line wins over a name, so "the front element 12 mm from the stop" has a
-  measurement.
+  measurement. But a part's own number is reported before a unit that may be something else: a single
+  letter ("F number"), "in" ("in wide angle"), an everyday word ("meters the light"), a unit in
+  brackets, or one after a tab or several spaces. "From" or a word such as "away" after it settles that.
 - Before a line that starts with a letter or a word and then ":" or "=", a number or a range is read as
   it would be at the end of a paragraph.
 - A measurement that's wrapped before its unit isn't reported unless a part's name may cover it. The

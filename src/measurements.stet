@@ -130,6 +130,30 @@ pub fn unit_at(tokens: Tokens, at: Size) -> Unit? {
   }
 }
 
+const everyday_nouns = word_set("foot meter metre minute day newton")
+
+// Returns true if the unit at `at` may be something else after a part's number: the start of "F
+// number" or "in wide angle", a verb, a heading's "(mm)", or the next cell of a table. What follows
+// settles it in "12 m away".
+pub fn has_other_reading(tokens: Tokens, at: Size) -> Bool {
+  proved require at < tokens.size
+
+  token = tokens[at]
+  if token.kind is not :word | :symbol { return false }
+
+  is_enclosed = token.text is "(" | "["
+  length = if is_enclosed { 3 } else if token.text == "in" { 2 } else { 1 }
+  next = tokens.get(at + length) else return false
+  if next.gap != :new_line and (next.is_one_of(dimensions) or next.text == "from") { return false }
+
+  start = spelling_of(token.text.cut('/').0)
+  length > 1
+    or token.gap == :wide
+    or (token.kind == :word and start.char_count() == 1)
+    or everyday_nouns.has(start)
+    or (english.looks_plural(token) and next.is_one_of(english.determiners))
+}
+
 // Returns true if a line starts at `at` with what may be the rest of a measurement, as "1/2
 // inches", "500 mm" and "- 14 mm" may be after 12.
 fn may_resume_at(tokens: Tokens, at: Size) -> Bool {

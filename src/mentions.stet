@@ -525,9 +525,13 @@ fn Reader.add_measurement(edit self, run: Run, phrase: Phrase?) -> Bool {
   prove @is_before(cut)
 
   // A unit on a later line doesn't outweigh a part's name, unless the name is only that of the
-  // numbers before, as in "the front lens 12, 3 mm thick" or "moves the lens 12 by 3 mm".
+  // numbers before, as in "the front lens 12, 3 mm thick" or "moves the lens 12 by 3 mm". Nor does
+  // one that has another reading, if the number is that very part's.
   is_unsettled = match unit {
-    :certain => false
+    :certain => name.is_familiar
+      and numerals[start].link != :by
+      and @agrees(name.name, numerals[start])
+      and @rests_on_doubtful_unit(run, measured)
     :possible => is_named or name.is_determined
     :wrapped => is_named
       and numerals[start].link != :by
@@ -543,6 +547,18 @@ fn Reader.add_measurement(edit self, run: Run, phrase: Phrase?) -> Bool {
   }
 
   true
+}
+
+// Returns true if all that makes a measurement of the number at `index` is a unit after it that has
+// another reading.
+fn Reader.rests_on_doubtful_unit(self, run: Run, index: Size) -> Bool {
+  proved require run.is_in(@tokens) and index < run.numerals.size
+
+  numeral = run.numerals[index]
+  numeral.label is some(label)
+    and not measurements.has_unit_as_suffix(label)
+    and numeral.link != :arithmetic
+    and measurements.has_other_reading(@tokens, run.after)
 }
 
 // Returns true if a measurement that starts with `next` can't take in the numbers before it, as in

@@ -158,7 +158,7 @@ test "tables of data and the numbers of formulas aren't mentions" {
 
 test "more ways to write a quantity" {
   check("""
-    the stop 18 [mm] away, the front element 12 (mm) and the sensor 24 oz or 12 lbs, after 12 years
+    the stop 18 [mm] away, the front element ?12 (mm) and the sensor 24 oz or 12 lbs, after 12 years
     US 12,345,678, at F 16 or Fno. 16, is preferably 12, needs 12 or more
     It consists of 14 thin elements in 12 groups, and holds 12 lenses.
     """)

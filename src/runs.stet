@@ -123,6 +123,9 @@ fn read_link(tokens: Tokens, at: Size) -> (Link, Size)? {
   is_joined = token.gap == :joined and next.gap == :joined
   if token.text == "," and is_conjunction(next) { return (:conjunction, at + 2) }
 
+  // The letter ends a table's cell, and isn't a times sign.
+  if token.text is "x" | "X" and next.gap == :wide { return none }
+
   link: Link = if token.text == "," {
     if is_joined { :bare_comma } else { :comma }
   } else if token.is_one_of(dashes) and token.gap != :new_line {  // There it would be a bullet.

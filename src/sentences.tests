@@ -38,6 +38,7 @@ const clear = """
   It puts the stop @18 about 24 mm from the sensor @24.
   It puts the stop 18 mm from the sensor @24.
   It has a stop 18 millimeters in diameter.
+  It puts the stop 18 m from the sensor @24, and the stop 24 m off axis.
   It has a stop 18° off axis.
   It has a stop 18 % smaller.
   It has a stop 18 × 24 mm wide.

@@ -9,7 +9,8 @@ pub type Kind =
   | unclosed  // a `{=` that's never closed, and all that follows it
   | boundary  // a blank line, either end of the draft, or the break between a number and "D: …"
 
-// What separates a token from the one before it. A wide gap has a tab or several spaces.
+// What separates a token from the one before it. A wide gap has several spaces, a tab, or a word
+// processor's own break.
 pub type Gap = joined | space | wide | new_line
 
 // Both count from 1, and a column counts characters.
@@ -352,8 +353,15 @@ fn is_blank(c: Char) -> Bool {
 }
 
 fn gap_within_line(blank: Str) -> Gap {
-  spaces = blank.char_list().count(c => c.is_space())
-  if spaces == 0 { :joined } else if spaces == 1 and not blank.has('\t') { :space } else { :wide }
+  var gap = Gap.joined
+  for c in blank.chars {
+    if c is '\t' | '\u{b}' | '\u{c}' | '\u{85}' | '\u{2028}' | '\u{2029}' { return :wide }
+    if c.is_space() {
+      gap = if gap == :joined { :space } else { :wide }
+    }
+  }
+
+  gap
 }
 
 // Returns true if a symbol such as "D" or "ft" starts at `start`, and has ":" or "=" after it.
