@@ -156,6 +156,10 @@ test "tables of data and the numbers of formulas aren't mentions" {
     """)
 }
 
+test "a line that starts with a part's number and its name is unclear if it has more on it" {
+  check("?12  front element  35.2  4.1⏎?18 = stop (round)⏎(?24) sensor with a cover glass")
+}
+
 test "more ways to write a quantity" {
   check("""
     the stop 18 [mm] away, the front element ?12 (mm) and the sensor 24 oz or 12 lbs, after 12 years

@@ -101,6 +101,12 @@ const doubtful = """
   The stop -@18- is round.
   Elements @12+@14 are cemented.
   Elements @12 + @14 are cemented.
+  The stop is @18.
+  The stop/@18 is round.
+  The stop <b>@18</b> is round.
+  The stop@18 is round.
+  The stop is designated by the number @18.
+  Reference No. @18 denotes the stop.
   """
 
 const sentences: List<Text> = (clear.lines() + doubtful.lines()).map(line => "{line}")
