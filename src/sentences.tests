@@ -157,6 +157,24 @@ test "a clear sentence is renumbered just as its author meant" {
   expect renumbering.renumber(as_written(meant), 100, 10).text == as_renumbered(meant)
 }
 
+test "no sign or markup between a part's name and its number hides the number" {
+  signs = `!#$%&()*+,-./:;<=>?[\]^_|~–—−×·≈§†…`.char_list()
+  others: List<Text> = [
+    "", " is ", " was ", " No. ", " (No. ", " number ", " <b>", "</i> <sup>", " **", "\n\n", " | ",
+  ]
+  betweens = others + signs.flat_map(sign => ["{sign}", " {sign}", " {sign} "])
+  rest = each("", ". It is round.", "]", "</b>", " = 3", " | 2.5")
+  for between in betweens { expect_no_harm("The stop{between}@18{rest}") }
+}
+
+test "nor does anything on a line that starts with a part's number and its name" {
+  (before, after) =
+    each(("", ""), ("", "."), ("", ":"), ("", " ="), ("(", ")"), ("[", "]"), ("| ", " |"))
+  for rest in ["", " (glass)", " of glass", "  35.2  4.1", " | 35.2", " = 3", ", 3.5 mm thick"] {
+    expect_no_harm("{before}@12{after} front element{rest}")
+  }
+}
+
 // Breaks the line at the spaces that `breaks` picks, counting from 1.
 fn wrapped(text: Str, breaks: fn(Int) -> Bool) -> Text {
   var lines = ""
