@@ -67,12 +67,14 @@
   to about 24 mm" or "18 (±1) mm", or may have an oddly written one, as in "(18) mm" or "18 sq. mm".
 - Numbers of figures, claims, paragraphs, formulas and list items, dates, counts, and values such as
   "f/12" or "an Abbe number of 20" are left alone.
-- So is a number in a row of a table with decimals, unless a part's name comes just before it. If
+- So is a number in a row of a table with decimals, unless a part's name is beside it. If
   that name ends the line above, the number is reported where the two read as one sentence.
 - A suffix that may be a unit (12m, 12s, 12g, 12x, 12D, 12K, 12V, 12W, 12′) needs a mark of its own,
   unless it follows a sibling, as in "12A-12D".
-- "The stop [18]", "stop~18" and "stop -18-" are reported if 18 is a stop, and so is the 14 in
-  "elements 12+14".
+- A part's own number is reported if signs, markup, a blank line, "is" or "No." come between it and
+  its name, as in "stop [18]" and "the stop is 18", or if nothing does, as in "stop18". So is one that
+  starts a line, before its own name and then something else, and so is the 14 in "elements 12+14".
+- "The number 18" and "Reference No. 18" count as numbers with no name.
 - Any other number with no name is reported if a part has it. If renumbering would give it to a part,
   renumber reports it and stops, though check has nothing to say about it.
 

@@ -8,6 +8,7 @@ import ./mentions
 import ./passages { Passage, outline_of }
 import ./problems { Problem }
 import ./references { Reference, Site }
+import ./run_ons
 import ./runs { Numeral }
 import ./tokens { Place, Tokens, tokenize }
 
@@ -120,6 +121,7 @@ pub fn read(text: Str) -> Draft {
   outline = outline_of(all)
   var problems = copy outline.problems
   catalog = learn_marks(outline.passages, edit problems)
+  problems.append(run_ons.find(all, catalog))
 
   found = mentions.find(outline.passages, all, catalog)
   prove every reference in found.references { reference.avoids_exempt(text) } by {
@@ -196,7 +198,7 @@ spec fn reports_stray(problems: [Problem], stray: Site, catalog: Catalog) -> Boo
   }
 }
 
-// `problems` are those with the marks.
+// `problems` are those that were found before the passages were read.
 fn assemble(take found: Findings, take catalog: Catalog, take problems: List<Problem>) -> Draft {
   claim result.references == found.references and identical(result.catalog, catalog)
   claim result.reports_all_of(found)

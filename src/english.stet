@@ -5,6 +5,8 @@ pub fn word_set(words: Str) -> Set<Text> { Set.of(words.words().map(word => "{wo
 
 pub const determiners = word_set("the a an said each every its their another")
 
+pub const copulas = word_set("is are was were be")
+
 // Words that a part's name is never taken to end with, unless a mark says so.
 const function_words = word_set("""
   the a an said each every its their another this that these those all both any some no either

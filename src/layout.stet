@@ -4,6 +4,7 @@ import ./citations
 import ./english { word_set }
 import ./marks { key_of, text_of }
 import ./measurements
+import ./phrases
 import ./runs { Run }
 import ./tokens { Token, Tokens, spelling_of }
 
@@ -52,6 +53,29 @@ fn ends_entry(tokens: Tokens, last: Size, catalog: Catalog) -> Bool {
     and catalog.knows_ending(key_of(tokens[start..=last]))
 }
 
+// Skips the signs that part a number from its name, as in "12: lens".
+fn after_separators(tokens: Tokens, from: Size) -> Size {
+  proved require from < tokens.size
+  claim from <= result < tokens.size
+
+  var at = from
+  while tokens[at].is_one_of(separators) and tokens[at].gap != :new_line { at += 1 }
+  at
+}
+
+// Returns the name that follows a run at the start of a line, whatever comes after that name, as in
+// "12  front element  35.2". A plural may be what's counted.
+pub fn name_of_line(tokens: Tokens, run: Run, catalog: Catalog) -> Name? {
+  proved require run.is_in(tokens)
+
+  first = if tokens[run.first - 1].text is "(" | "[" | "|" { run.first - 1 } else { run.first }
+  if tokens[first].gap != :new_line and tokens[run.first].gap != :new_line { return none }
+
+  after = if tokens[run.after].text == "]" { run.after + 1 } else { run.after }
+  phrase = try phrases.phrase_starting_at(tokens, after_separators(tokens, after), catalog)
+  if phrase.is_plural and run.numerals.size == 1 { none } else { phrase.name }
+}
+
 // Returns the entry that the run starts in a list of parts, such as "12: front element".
 pub fn entry_of(tokens: Tokens, run: Run, catalog: Catalog) -> Entry? {
   proved require run.is_in(tokens)
@@ -59,9 +83,7 @@ pub fn entry_of(tokens: Tokens, run: Run, catalog: Catalog) -> Entry? {
   lead = citations.lead_of(tokens, run)
   if not may_precede_entry(tokens[lead], tokens[lead + 1], catalog) { return none }
 
-  var start = run.after
-  while tokens[start].is_one_of(separators) and tokens[start].gap != :new_line { start += 1 }
-
+  start = after_separators(tokens, run.after)
   var end = start
   while tokens[end].kind == :word and tokens[end].gap != :new_line { end += 1 }
 

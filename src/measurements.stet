@@ -1,5 +1,5 @@
 // Recognizes measurements and other quantities.
-import ./english { word_set }
+import ./english { copulas, word_set }
 import ./runs { Label, Run }
 import ./tokens { Token, Tokens, spelling_of }
 
@@ -246,7 +246,6 @@ const pure_numbers = word_set("""
 const linking_words = word_set("of about around from between above below over under than up to")
 
 const comparatives = word_set("more less fewer greater")
-const copulas = word_set("is are was were be")
 
 const counting_words = word_set("""
   has have having had comprise comprises comprising include includes including contain contains

@@ -236,14 +236,14 @@ fn Reader.add_run(edit self, run: Run) {
   // In a list of parts, the word before a number is the last entry's name, even if that's "table".
   is_cited = citations.citation_of(@tokens, run) is some((:certain, _))
   if not is_cited and @add_entry(run) { return }
-  if @follows_name_and_sign(run) { return @add_strays(run.numerals) }
+  if @is_set_apart_label(run) { return @add_strays(run.numerals) }
   if @add_citation(run, phrase) or @add_measurement(run, phrase) { return }
 
   prove every numeral in run.numerals { not evidence.is_not_a_part(numeral, run, @tokens) }
   if phrase is some(name) and name.is_familiar {
     if measurements.may_go_on_at(@tokens, run.after) { return @add_strays(run.numerals) }
     @add_mentions(run.numerals, name)
-  } else if @follows_numbered_noun(run) {
+  } else if @follows_numbered_noun(run) or @heads_own_line(run) {
     @add_strays(run.numerals)
   } else if not measurements.is_quantity(@tokens, run) and not @is_ordinal(run) {
     @add_unfamiliar(run.numerals, phrase)
@@ -257,17 +257,26 @@ fn Reader.follows_numbered_noun(self, run: Run) -> Bool {
   @tokens[run.first - 1].text == "number" and @is_marked_noun(run.first - 2)
 }
 
-// Returns true for "lens [12]", "lens~12" and "lens -12-", if 12 is a lens. Anywhere else, such a
-// number is a note's or a quantity.
-fn Reader.follows_name_and_sign(self, run: Run) -> Bool {
+// Returns true for "lens [12]", "lens <b>12</b>" and "the lens is 12", if 12 is a lens, and for
+// "Reference No. 12". Anywhere else, such a number is a note's, a document's or a quantity.
+fn Reader.is_set_apart_label(self, run: Run) -> Bool {
   proved require run.is_in(@tokens)
 
-  @tokens[run.first - 1].text is "[" | "~" | "-"
-    and @tokens[run.first].gap == :joined
-    and @first_measured(run)?.1 != :certain
-    and phrases.phrase_ending_at(@tokens, run.first - 2, @catalog) is some(phrase)
+  if @first_measured(run)?.1 == :certain { return false }
+  if phrases.announces_label(@tokens, run.first) { return true }
+
+  name_at = phrases.before_padding(@tokens, run.first)
+  name_at < citations.lead_of(@tokens, run)
+    and phrases.phrase_ending_at(@tokens, name_at, @catalog) is some(phrase)
     and phrase.is_familiar
     and @agrees(phrase.name, run.numerals[0])
+}
+
+// Returns true if a line starts with a part's number and then its name.
+fn Reader.heads_own_line(self, run: Run) -> Bool {
+  proved require run.is_in(@tokens)
+
+  layout.name_of_line(@tokens, run, @catalog) is some(name) and @agrees(name, run.numerals[0])
 }
 
 fn Reader.is_ordinal(self, run: Run) -> Bool {
@@ -312,14 +321,15 @@ fn Reader.add_cell(edit self, run: Run, phrase: Phrase?) -> Bool {
   first = @tokens[run.first]
   if not @layout.data_rows.has(first.place.line) { return false }
 
-  name = phrase else return true
-  if not name.is_familiar { return true }
-  if first.gap is :joined | :space { return false }
-
-  if first.gap == :wide or first.is_quoted() or @may_be_wrapped_mention(run, name) {
-    @add_strays(run.numerals)
+  var is_unclear = @heads_own_line(run) or @is_set_apart_label(run)
+  if phrase is some(name) and name.is_familiar {
+    if first.gap is :joined | :space { return false }
+    if first.gap == :wide or first.is_quoted() or @may_be_wrapped_mention(run, name) {
+      is_unclear = true
+    }
   }
 
+  if is_unclear { @add_strays(run.numerals) }
   true
 }
 

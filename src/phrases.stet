@@ -99,6 +99,65 @@ pub fn phrase_ending_at(tokens: Tokens, last: Size, catalog: Catalog) -> Phrase?
   }
 }
 
+const label_abbreviations = word_set("no nos ref")
+
+// Returns the position of the last token before `first` that isn't a sign, markup, "is" or "No.".
+// That's the name in "stop [18]", "stop <b>18</b>" and "the stop is 18".
+pub fn before_padding(tokens: Tokens, first: Size) -> Size {
+  proved require 0 < first < tokens.size
+  claim result < first
+
+  var at = first - 1
+  while at > 0 {
+    token = tokens[at]
+    is_tag = token.kind == :word and tokens[at - 1].text is "<" | "/" and tokens[at + 1].text == ">"
+    ends_passage = token.text == "."
+      and tokens[at + 1].gap == :new_line
+      and not tokens[at - 1].is_one_of(label_abbreviations)
+    is_padding = (token.kind is :symbol | :boundary and token.text != "}" and not ends_passage)
+      or is_tag
+      or token.is_one_of(english.copulas)
+      or token.spelling() is "no" | "nos"
+    if not is_padding { break }
+
+    at -= 1
+  }
+
+  at
+}
+
+const words_before_label = word_set("reference ref part parts item items")
+
+// Returns true if the words before `first` say that it's a label without saying whose, as in
+// "Reference No. 18" and "the number 18", but not "Abbe number 18" or "Patent No. 18".
+pub fn announces_label(tokens: Tokens, first: Size) -> Bool {
+  proved require 0 < first < tokens.size
+
+  if tokens[first - 1].kind == :word and tokens[first - 1].spelling() is "number" | "numbers" {
+    return not is_content_word(tokens[first - 2])
+  }
+
+  tokens[first - 1].text == "."
+    and tokens[first - 2].is_one_of(label_abbreviations)
+    and tokens[before_padding(tokens, first)].is_one_of(words_before_label)
+}
+
+// Returns the shortest marked name, or ending of one, that starts at `start` and is on one line.
+pub fn phrase_starting_at(tokens: Tokens, start: Size, catalog: Catalog) -> Phrase? {
+  proved require start < tokens.size
+
+  var last = start
+  while tokens[last].kind == :word and tokens[last].gap != :new_line {
+    if familiar_start(tokens, last, catalog) is some(from) and from <= start {
+      return phrase_ending_at(tokens, last, catalog)
+    }
+
+    last += 1
+  }
+
+  none
+}
+
 // Names that share their last words, as in "the first, second and third lenses". `names` is empty
 // if the phrase doesn't spell them all out, as in "the first to third lenses".
 pub data JointName { shared: Name, names: List<Name> }

@@ -15,7 +15,7 @@ pub Label is Shown {
 pub spec fn spelled(number: Int, suffix: [u8]) -> [u8] { signed_decimal(number) + suffix }
 
 // Returns none for a number that can't be a label, such as 3.5 or the paragraph number 0012.
-fn read_label(text: Str) -> Label? {
+pub fn read_label(text: Str) -> Label? {
   claim if result is some(label) { text.bytes == spelled(label.number, label.suffix.bytes) }
 
   digits_end = text.skip(0, ascii_set("0123456789."))

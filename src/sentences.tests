@@ -164,7 +164,9 @@ test "no sign or markup between a part's name and its number hides the number" {
   ]
   betweens = others + signs.flat_map(sign => ["{sign}", " {sign}", " {sign} "])
   rest = each("", ". It is round.", "]", "</b>", " = 3", " | 2.5")
-  for between in betweens { expect_no_harm("The stop{between}@18{rest}") }
+  for between in betweens {
+    if between != " ." { expect_no_harm("The stop{between}@18{rest}") }  // ".18" is a decimal.
+  }
 }
 
 test "nor does anything on a line that starts with a part's number and its name" {

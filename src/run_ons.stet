@@ -1,0 +1,30 @@
+// Finds a part's number that has run into its name, as in "the stop18". That's one word, so the
+// rest of the reader sees no number there.
+import ./catalog { Catalog, Name }
+import ./english
+import ./problems { Problem }
+import ./runs
+import ./tokens { Place, Token, spelling_of }
+
+const digits = ascii_set("0123456789")
+
+pub fn find(all: [Token], catalog: Catalog) -> List<Problem> {
+  all.filter_map(token => problem_in(token, catalog))
+}
+
+fn problem_in(token: Token, catalog: Catalog) -> Problem? {
+  if token.kind != :word { return none }
+
+  at = try token.text.find_in(digits)
+  text = token.text[..at]
+  name = Name { text, key: english.singular_phrase(spelling_of(text)) }
+  if not catalog.knows_ending(name.key) { return none }
+
+  label = try runs.read_label(token.text[at..])
+  if catalog.disagreement(name, label) is not none { return none }
+
+  Problem {
+    place: Place { ..token.place, column: token.place.column + text.char_count() },
+    trouble: :unclear(label, try catalog.nearest(label)),
+  }
+}
