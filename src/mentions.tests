@@ -98,6 +98,15 @@ test "figures and claims aren't mentions" {
     """)
 }
 
+test "a list of figures may run into the part that the sentence is about" {
+  check("""
+    In FIGS. 1 to 3, ?12 denotes the front element. In FIGS. 1A-1C, ?18 is the stop.
+    It's shown in FIG. 1 and ?12 denotes the front element.
+    In FIGS. 12, 14 and 16, it's thin. FIGS. 1-3, 12 and 14 represent it, as in FIGS. 1, 12 and 14.
+    The lens in FIGS. 12, 14 and 16 is thin. In FIGS. 12-16 light enters.
+    """)
+}
+
 test "the author's own word settles a number" {
   check(`between {=12 and 14}, moves the {element <12} to 14 mm, {element <12D} and element <12D`)
 }
