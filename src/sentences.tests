@@ -177,6 +177,34 @@ test "nor does anything on a line that starts with a part's number and its name"
   }
 }
 
+test "no way of citing figures hides the number that a sentence goes on with" {
+  cited = each(
+    "FIG. 1",
+    "FIGS. 1 and 2",
+    "FIGS. 1-3",
+    "FIGS. 1 to 3",
+    "FIGS. 1, 2",
+    "FIGS. 1A-1C",
+    "Figures 1(a)-1(c)",
+    "FIGS. 1-3, 5-7",
+    "FIGS. 1, 2, and 5 through 7",
+    "Figs. 1/2",
+    "Examples 1-3",
+    "Tables 1-3",
+  )
+  for rest in [
+    "@12 denotes it",
+    "@12 is it",
+    "@12 faces it",
+    "@12 and @14 are thin",
+    "@12-@16 tilt",
+  ] {
+    expect_no_harm("In {cited}, {rest}.")
+  }
+
+  for joiner in [",", " and", ", and"] { expect_no_harm("See {cited}{joiner} @12 designates it.") }
+}
+
 // Breaks the line at the spaces that `breaks` picks, counting from 1.
 fn wrapped(text: Str, breaks: fn(Int) -> Bool) -> Text {
   var lines = ""
