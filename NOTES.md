@@ -67,7 +67,9 @@
   to about 24 mm" or "18 (±1) mm", or may have an oddly written one, as in "(18) mm" or "18 sq. mm".
 - Numbers of figures, claims, paragraphs, formulas and list items, dates, counts, and values such as
   "f/12" or "an Abbe number of 20" are left alone.
-- So is a number in a row of a table with decimals, unless a part's name is beside it. If
+- A list of figures may run into a part's number. So its last numbers count as having no name if
+  "denotes" or "designates" follows, or any verb does after "In", as in "In FIGS. 1-3, 12 is the lens".
+- A number is also left alone in a row of a table with decimals, unless a part's name is beside it. If
   that name ends the line above, the number is reported where the two read as one sentence.
 - A suffix that may be a unit (12m, 12s, 12g, 12x, 12D, 12K, 12V, 12W, 12′) needs a mark of its own,
   unless it follows a sibling, as in "12A-12D".

@@ -72,16 +72,33 @@ pub fn citation_of(tokens: Tokens, run: Run) -> (Citation, Size)? {
   (try started_by(english.singular(tokens[lead].spelling())), lead)
 }
 
-// Returns how many of the run's numbers the citation's word surely covers. The 12 is left out of
-// "In FIG. 3, 12 denotes" and "In FIGS. 3 and 4, 12 denotes".
-pub fn cited_count(run: Run, word: Token) -> Size {
-  var is_complete = not word.spelling().ends_with("s")
+const naming_verbs = word_set("denote denotes designate designates")
+
+// Returns true if the run ends with the subject of the verb after it, so can't be all figures.
+fn ends_with_subject(tokens: Tokens, run: Run, word_at: Size) -> Bool {
+  proved require run.is_in(tokens) and 0 < word_at < run.first
+
+  next = tokens[run.after]
+  may_be_verb = english.is_content_word(next) or next.is_one_of(english.copulas)
+  next.is_one_of(naming_verbs) or (may_be_verb and tokens[word_at - 1].text == "In")
+}
+
+// Returns how many of the run's numbers the word at `word_at` surely covers. The 12 is left out of
+// "In FIG. 3, 12 denotes", "In FIGS. 3 and 4, 12 denotes" and "In FIGS. 3-5, 12 denotes".
+pub fn cited_count(tokens: Tokens, run: Run, word_at: Size) -> Size {
+  proved require run.is_in(tokens) and 0 < word_at < run.first
+
+  var is_complete = not tokens[word_at].spelling().ends_with("s")
   for index, numeral in run.numerals {
     if is_complete and numeral.link == :comma { return index }
     if numeral.link == :conjunction { is_complete = true }
   }
 
-  run.numerals.size
+  if not ends_with_subject(tokens, run, word_at) { return run.numerals.size }
+
+  run.numerals.find_where(numeral => numeral.link == :comma)
+    else run.numerals.find_where(numeral => numeral.link == :conjunction)
+    else run.numerals.size
 }
 
 // Returns true if the token at `at` starts a line that doesn't just carry on a wrapped sentence.

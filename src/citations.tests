@@ -9,7 +9,7 @@ fn cited(text: Str) -> (Citation, Int)? {
   all = tokenize(text)
   run = first_run(all)
   (citation, word) = try citation_of(all, run)
-  (citation, cited_count(run, all[word]))
+  (citation, cited_count(all, run, word))
 }
 
 test "figures, claims and formulas are cited" {

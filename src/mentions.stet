@@ -394,7 +394,7 @@ fn Reader.add_citation(edit self, run: Run, phrase: Phrase?) -> Bool {
   // "Table 12" may be a marked table, and "lens No. 12" a marked lens.
   may_be_part = (citation == :possible and phrase?.is_familiar == true)
     or (word.spelling() is "no" | "nos" and @is_marked_noun(word_at - 1))
-  cited = if may_be_part { 0 } else { citations.cited_count(run, word) }
+  cited = if may_be_part { 0 } else { citations.cited_count(@tokens, run, word_at) }
   measured = match @first_measured(run) {
     some((index, :certain)) => index
     some((index, :wrapped)) if not may_be_part => index

@@ -197,6 +197,7 @@ test "no way of citing figures hides the number that a sentence goes on with" {
     "@12 is it",
     "@12 faces it",
     "@12 and @14 are thin",
+    "@12, @14 and @16 are thin",
     "@12-@16 tilt",
   ] {
     expect_no_harm("In {cited}, {rest}.")
