@@ -80,6 +80,11 @@ test "it can go by one relative's name, however that's shortened" {
     == []
 }
 
+test "each letter of a short range goes by its name" {
+  expect problems_in(`{face 12a} {rim 12b} {rear face 12c} Faces 12a-c.`)
+    == [`d:1:44: 12b is "Faces" here, but "rim" at d:1:17`]
+}
+
 test "a range that makes no sense is reported" {
   expect problems_in(`{spacers 12 and 14} The spacers 14-12.`)
     == ["d:1:33: can't tell which parts 14 to 12 are; list each of them"]

@@ -49,6 +49,14 @@ test "names and numbers that disagree are problems" {
     """)
 }
 
+test "a word in the middle of a name doesn't hide the one that tells parts apart" {
+  check("the rear lens element !12, the rear cemented glass element !12, the front element <12")
+}
+
+test "a range's ends go with the ends of its name" {
+  check("the front to middle elements 12-!16, the middle and rear elements !12-16")
+}
+
 test "measurements aren't mentions, even after a part's name" {
   check("""
     the front element 12 mm from the stop 18.5 mm wide, at 12°, 12% or 12 to 14 mm
