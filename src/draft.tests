@@ -89,3 +89,41 @@ test "a range that makes no sense is reported" {
   expect problems_in(`{spacers 12 and 14} The spacers 14-12.`)
     == ["d:1:33: can't tell which parts 14 to 12 are; list each of them"]
 }
+
+const lenses = `{first positive meniscus lens 12} {second positive meniscus lens 14} `
+  + `{third negative meniscus lens 16} `
+
+const ordinals: List<Text> = ["first", "second", "third"]
+
+test "a lens's number is accepted with its own ordinal and no other, however it's described" {
+  (called, meant) = (each(0..3), each(0..3))
+  for article in ["The ", "Of ", "A thin "] {
+    for words in ["", "meniscus ", "cemented ", "thin glass ", "focusing ", "cemented meniscus "] {
+      text = "{article}{ordinals[called]} {words}lens {12 + 2 * meant} tilts."
+      if called != meant {
+        expect (text, problems_in(lenses + text).size) == (text, 1)
+      } else if words is "" | "meniscus " {
+        expect problems_in(lenses + text) == []
+      }
+    }
+  }
+}
+
+test "two lenses' numbers are accepted with their own ordinals and no others" {
+  (first, last) = (each(0..3), each(0..3))
+  for (low, high) in [(0, 1), (1, 2), (0, 2)] {
+    for (joiner, link) in [("and", " and "), ("and", "-"), ("to", "-"), ("through", " to ")] {
+      text = "The {ordinals[first]} {joiner} {ordinals[last]} lenses {12 + 2 * low}{link}{12 + 2 * high}."
+      expect (text, problems_in(lenses + text).is_empty()) == (text, (first, last) == (low, high))
+    }
+  }
+}
+
+test "a range of letters has the same problems, whether or not its number is repeated" {
+  name = each("faces", "rims", "lenses", "convex faces")
+  for (from, to) in [("a", "b"), ("a", "d"), ("b", "c"), ("c", "e")] {
+    start = "{family} \{rim 12c} The {name} 12{from}-"
+    expect read("{start}{to}").problems.map(problem => problem.trouble)
+      == read("{start}12{to}").problems.map(problem => problem.trouble)
+  }
+}
