@@ -45,6 +45,10 @@
 - Case, hyphens and plurals don't matter, and words may be left off the front of a name.
 - Any word may come before a whole name. A shortened one mustn't add a word: after
   `{front element 12}`, "the cemented front element 12" agrees, and "the cemented element 12" doesn't.
+  Further from the noun, as in "the rear glass element 12", only words such as "rear" and "second"
+  count, and those that make another part's name.
+- In "the first to third lenses 12-16", the range's ends must be the first lens and the third.
+- "Faces 12a-c" has to agree with each of its letters, but the list counts it as a mention of 12a alone.
 - The words in "part 12", "component 12" and "reference numeral 12" agree with any name, as long as
   the noun is in lower case. "Part 12" and "Numeral 12" are reported.
 - An unmarked 12a may go by the name of 12 or of another suffix of 12, and the list shows it as

@@ -35,8 +35,10 @@ pub spec fn is_short_for(short: [u8], full: [u8]) -> Bool {
 
 // The name isn't the part's, even allowing for a shortened one.
 pub spec fn Name.differs_from(self, part: Part) -> Bool {
-  adds_word =
-    @qualifier is some(word) and not (" " + part.key.bytes + " ").contains(" " + word.bytes + " ")
+  adds_word = any word in @qualifiers {
+    not (" " + part.key.bytes + " ").contains(" " + word.bytes + " ")
+  }
+
   @key != "" and @key != part.key and (adds_word or not is_short_for(@key.bytes, part.key.bytes))
 }
 
@@ -141,10 +143,10 @@ pub fn Catalog.nearest(self, label: Label) -> read Part? {
 }
 
 // What a mention calls a part. In "the rear element", if no mark says "rear element", the key is
-// "element" and the qualifier is "rear". A mention like "reference numeral 12" has an empty key.
-pub data Name { text: Text, key: Text, qualifier: Text? = none }
+// "element" and "rear" is a qualifier. A mention like "reference numeral 12" has an empty key.
+pub data Name { text: Text, key: Text, qualifiers: List<Text> = [] }
 
-fn Name.is_like(self, other: Name) -> Bool { @key == other.key and @qualifier == other.qualifier }
+fn Name.is_like(self, other: Name) -> Bool { @key == other.key and @qualifiers == other.qualifiers }
 
 // A name fits a part if it's the part's whole name, whatever comes before it, or is a shortened
 // name that adds nothing.
@@ -154,8 +156,7 @@ fn Name.fits(self, part: Part) -> Bool {
   if @key.is_empty() or @key == part.key { return true }
   if not is_ending(@key, part.key) { return false }
 
-  some(qualifier) = @qualifier else return true
-  " {part.key} ".contains(" {qualifier} ")
+  @qualifiers.all(word => " {part.key} ".contains(" {word} "))
 }
 
 // Returns what's wrong with using this name and this label together. A label that isn't marked may
@@ -178,7 +179,7 @@ pub fn Catalog.disagreement(self, name: Name, label: Label) -> Trouble? {
     return none
   }
 
-  if name.qualifier is none and @by_key.get(name.key) is some(marked) {
+  if name.qualifiers.is_empty() and @by_key.get(name.key) is some(marked) {
     return :two_numbers(label, marked)
   }
 

@@ -604,6 +604,7 @@ fn Reader.add_mentions(edit self, numerals: [Numeral], phrase: Phrase) {
 
   joint = if numerals.size > 1 { phrases.joint_name(@tokens, phrase, @catalog) } else { none }
   if joint is some(joined)
+      and not joined.is_range
       and joined.names.size == numerals.size
       and numerals[1..].all(numeral => numeral.link.is_list) {
     for index, numeral in numerals {
@@ -615,6 +616,17 @@ fn Reader.add_mentions(edit self, numerals: [Numeral], phrase: Phrase) {
     }
 
     return
+  }
+
+  // In "the first to third lenses 12-16", 12 is the first and 16 is the third.
+  if joint is some(joined)
+      and joined.names is [first_name, .., last_name]
+      and numerals is [first, last]
+      and last.link is :dash | :to {
+    (from, to) = (@label_site(first), @label_site(last))
+    starts_well = @check_name(first_name, from.label, from.place)
+    ends_well = @check_name(last_name, to.label, to.place)
+    if not starts_well or not ends_well { return }
   }
 
   is_several = phrase.is_plural or @tokens[phrase.start - 1].spelling() is "each" | "every"
@@ -653,9 +665,25 @@ fn Reader.add_list(edit self, numerals: [Numeral], name: Name, is_several: Bool)
       )
       index += 2
     } else {
-      @add_mention(@label_site(numerals[index]), name)
+      site = @label_site(numerals[index])
+      @add_mention(site, name)
+      @check_later_letters(site, runs.last_letter(@tokens, numerals[index]), name)
       index += 1
     }
+  }
+}
+
+// Checks the name of the 12b and 12c in "12a-c". They follow the 12 when it's renumbered.
+fn Reader.check_later_letters(edit self, site: Site, last_letter: Str?, name: Name) {
+  claim @findings.adds_to(old @findings, 0) and @findings.references == old @findings.references
+
+  suffix = last_letter else return
+  members = references.members(site.label, Label { ..site.label, suffix }, @numbers) else return
+  for member in members[1..] {
+    invariant @findings.adds_to(old @findings, 0)
+      and @findings.references == old @findings.references
+
+    _ = @check_name(name, member, site.place)
   }
 }
 

@@ -1,11 +1,12 @@
 // Finds the name that stands before a number.
 import ./catalog { Catalog, Name }
+import ./citations
 import ./english { determiners, distinguishing_words, is_content_word, looks_plural, word_set }
 import ./marks { key_of, text_of }
 import ./runs
 import ./tokens { Token, Tokens }
 
-// `start` and `last` are the positions of the words that the name's key and qualifier come from. A
+// From `start` to `last` are the words of the name's key, and any qualifier just before them. A
 // phrase is familiar if its noun is one that a mark uses, or one that suits any part.
 pub data Phrase {
   name: Name,
@@ -61,6 +62,44 @@ fn is_qualifier(tokens: Tokens, at: Size, is_plural: Bool) -> Bool {
       and tokens[at - 1].is_one_of(determiners))
 }
 
+// Returns true if the word at `at` is the last of several that each go with one part, as in "the
+// first and second lenses".
+fn ends_series(tokens: Tokens, at: Size) -> Bool {
+  proved require at < tokens.size
+
+  var before = at
+  while before > 0
+      and (tokens[before - 1].text is "the" | "," or is_series_link(tokens[before - 1])) {
+    before -= 1
+  }
+
+  0 < before < at and tokens[before - 1].is_one_of(distinguishing_words)
+}
+
+fn is_series_link(token: Token) -> Bool { runs.is_conjunction(token) or runs.is_range_word(token) }
+
+const max_describing_words = 4  // A longer stretch is more likely to be a clause than a name.
+
+// Returns the positions of the words before `start` that tell parts apart, although other words
+// stand between them and the key, as "second" does in "the second cemented lens".
+fn distant_qualifiers(tokens: Tokens, start: Size, key: Str, catalog: Catalog) -> List<Size> {
+  proved require start < tokens.size
+  claim every at in result { at < start }
+
+  var found = List<Size>()
+  for at in reverse max(start - max_describing_words, 0)..start {
+    word = tokens[at]
+    if not is_content_word(word) or looks_plural(word) or ends_series(tokens, at) { break }
+    if citations.started_by(word.spelling()) == :certain { break }  // "The first embodiment lens"
+
+    if word.is_one_of(distinguishing_words) or catalog.knows_ending("{word.spelling()} {key}") {
+      found.push(at)
+    }
+  }
+
+  found
+}
+
 // Returns the name that ends with the token at `last`, if that can be a noun.
 pub fn phrase_ending_at(tokens: Tokens, last: Size, catalog: Catalog) -> Phrase? {
   proved require last < tokens.size
@@ -75,12 +114,14 @@ pub fn phrase_ending_at(tokens: Tokens, last: Size, catalog: Catalog) -> Phrase?
   is_plural = looks_plural(tokens[last])
   familiar = familiar_start(tokens, last, catalog)
   var start = familiar else last
-  var key = key_of(tokens[start..=last]), qualifier: Text? = none
+  var key = key_of(tokens[start..=last]), qualifiers = List<Size>()
   if familiar is not none {
     if is_qualifier(tokens, start - 1, is_plural) {
       start -= 1
-      qualifier = tokens[start].spelling()
+      qualifiers.push(start)
     }
+
+    qualifiers.append(distant_qualifiers(tokens, start, key, catalog))
   } else if is_generic(tokens, last) {
     key = ""
   } else if not is_content_word(tokens[last]) or tokens[last].is_one_of(distinguishing_words) {
@@ -89,7 +130,11 @@ pub fn phrase_ending_at(tokens: Tokens, last: Size, catalog: Catalog) -> Phrase?
 
   determined_start = english.determined_phrase_start(tokens, start)
   Phrase {
-    name: Name { text: text_of(tokens[(determined_start else start)..=last]), key, qualifier },
+    name: Name {
+      text: text_of(tokens[(determined_start else qualifiers.last() else start)..=last]),
+      key,
+      qualifiers: qualifiers.map(at => tokens[at].spelling()),
+    },
     start,
     last,
     is_familiar: familiar is not none or key.is_empty(),
@@ -158,9 +203,9 @@ pub fn phrase_starting_at(tokens: Tokens, start: Size, catalog: Catalog) -> Phra
   none
 }
 
-// Names that share their last words, as in "the first, second and third lenses". `names` is empty
-// if the phrase doesn't spell them all out, as in "the first to third lenses".
-pub data JointName { shared: Name, names: List<Name> }
+// Names that share their last words, as in "the first, second and third lenses". In a range, such
+// as "the first to third lenses", the names are just those that are spelled out.
+pub data JointName { shared: Name, names: List<Name>, is_range: Bool }
 
 // Returns none unless the phrase is the end of a joint name.
 pub fn joint_name(tokens: Tokens, phrase: Phrase, catalog: Catalog) -> JointName? {
@@ -185,9 +230,12 @@ pub fn joint_name(tokens: Tokens, phrase: Phrase, catalog: Catalog) -> JointName
   }
 
   if modifiers.size == 1 { return none }
-  if is_range { return JointName { shared, names: [] } }
 
-  names = modifiers.reversed()
-    .map(modifier => Name { text: "{modifier} {shared.key}", key: shared.key, qualifier: modifier })
-  JointName { shared, names }
+  names = modifiers.reversed().map(modifier => Name {
+    text: "{modifier} {shared.key}",
+    key: shared.key,
+    qualifiers: [modifier],
+  })
+
+  JointName { shared, names, is_range }
 }

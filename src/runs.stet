@@ -166,6 +166,13 @@ pub fn after_number(tokens: Tokens, at: Size) -> Size {
   if next.is_one_of(dashes) and ends_with_letter { at + 3 } else { at + 1 }
 }
 
+// Returns the "c" of "12a-c".
+pub fn last_letter(tokens: Tokens, numeral: Numeral) -> Str? {
+  proved require numeral.is_in(tokens)
+
+  if numeral.after - numeral.at == 3 { tokens[numeral.after - 1].text } else { none }
+}
+
 // Returns the link that starts at `at` and the position of the number that it leads to, if there is
 // one. Each number may have its own parentheses, as in "(12) and (14)".
 fn read_continuation(tokens: Tokens, at: Size) -> (Link, Size)? {
