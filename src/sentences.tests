@@ -88,6 +88,12 @@ const doubtful = """
   It has a stop 18 thousand nm wide.
   It has a stop 18 in in diameter.
   It has a stop 18 in.
+  It turns the stop 18 arc seconds.
+  It moves the stop 18 ㎜.
+  It gives the sensor 24 million pixels.
+  It gives the sensor 24 milliwatts.
+  It moves the stop 18 thousandths of an inch.
+  It moves the stop 18 more millimeters.
   See Table 12 front element.
   The stop No. @18 is round.
   The stop, @18, is round.
