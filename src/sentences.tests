@@ -212,6 +212,42 @@ test "no way of citing figures hides the number that a sentence goes on with" {
   for joiner in [",", " and", ", and"] { expect_no_harm("See {cited}{joiner} @12 designates it.") }
 }
 
+test "no metric unit is renumbered, whatever its prefix and however it's split" {
+  prefix =
+    each("", "femto", "pico", "nano", "micro", "milli", "centi", "kilo", "mega", "giga", "arc")
+  for unit in [
+    "meters", "metres", "seconds", "grams", "watts", "joules", "volts", "amperes", "ohms", "hertz",
+    "newtons", "pascals", "kelvins", "radians", "steradians", "degrees", "lumens", "lux",
+    "candelas", "liters", "diopters", "pixels", "bars",
+  ] {
+    for split in if prefix == "" { [""][..] } else { ["", "-", " ", "-\n"][..] } {
+      expect_no_harm("It gives the stop 18 {prefix}{split}{unit} of it.")
+    }
+  }
+}
+
+test "nor is a unit, however it's typed or set apart from its number" {
+  unit = each(
+    "mm",
+    "ｍｍ",
+    "㎜",
+    "㎛",
+    "㎚",
+    "㎡",
+    "㎭",
+    "㎽",
+    "％",
+    "˚",
+    "Celsius",
+    "nW",
+    "Mpx",
+    "yards",
+  )
+  for between in [" ", "\u{a0}", "\u{202f}", "\u{2009}", `\,`, `\ `, " *", " _", "$ ", "\n\n"] {
+    expect_no_harm("It gives the stop 18{between}{unit} of it.")
+  }
+}
+
 // Breaks the line at the spaces that `breaks` picks, counting from 1.
 fn wrapped(text: Str, breaks: fn(Int) -> Bool) -> Text {
   var lines = ""
