@@ -68,7 +68,8 @@
   "1/2 inches" or "- 24 mm", or in "12 lens" after a line that ends with "f/". So is that 12 after a
   line that ends with a word such as "Table", unless the word ends an entry in a list of parts.
 - A number is also reported if it's after its part's name but may share a later unit, as in "a stop 18
-  to about 24 mm" or "18 (±1) mm", or may have an oddly written one, as in "(18) mm" or "18 sq. mm".
+  to about 24 mm" or "18 (±1) mm", or may have an oddly written one, as in "(18) mm", "18 sq. mm"
+  or "18 arc seconds", or has one after markup or a blank line.
 - Numbers of figures, claims, paragraphs, formulas and list items, dates, counts, and values such as
   "f/12" or "an Abbe number of 20" are left alone.
 - A list of figures may run into a part's number. So its last numbers count as having no name if

@@ -1,4 +1,5 @@
 // Recognizes measurements and other quantities.
+import unicode
 import ./english { copulas, word_set }
 import ./runs { Label, Run }
 import ./tokens { Token, Tokens, spelling_of }
@@ -16,13 +17,20 @@ const certain_units = word_set("""
   ns ps fs sec min minute hr hour mw kw μw mj μj mv kv ev ma μa db dbm lux lx lm lumen cd nit kelvin
   kg mg gram kilogram oz ounce lb pound pa kpa mpa gpa psi atm torr newton mn ml watt volt joule
   hertz millisecond microsecond nanosecond day week month year
-  lbs hrs
+  lbs hrs ˚ celsius fahrenheit steradian candela pascal ampere ohm liter litre decibel yard mile
+  nw pw nj pj mpx mpixel
   """)
 
 const possible_units = word_set("""
   times pixels seconds cycles waves wavelengths fringes lines pairs bits frames stops layers fold
-  units points per
+  units points per amps bars thou cc revolutions tenths hundredths thousandths millionths billion
+  million
   """)
+
+const metric_prefixes = word_set("femto pico nano micro milli centi deci kilo mega giga tera arc")
+
+// These are only sure to be units after a prefix.
+const prefixed_units = word_set("second pixel bar amp bit byte")
 
 // These are units after a space, but may be a suffix when they're joined to the number.
 const letter_units = word_set("m s g x X D K V W")
@@ -33,7 +41,21 @@ const dimensions = word_set("thick long wide deep high tall away apart")
 fn is_certain_unit(spelled: Str) -> Bool {
   // Only the start of "lp/mm", "mm-thick" or "mm2" matters.
   unit = spelled.cut_in(ascii_set(" /23")).0
-  certain_units.has(unit) or (unit.size > 3 and certain_units.has(english.singular(unit)))
+  if certain_units.has(unit) { return true }
+  if not unit.bytes.is_ascii() and is_wide_unit(unit) { return true }
+  if unit.size <= 3 { return false }
+
+  singular = english.singular(unit)
+  certain_units.has(singular) or metric_prefixes.any(prefix => {
+    singular.strip_prefix(prefix) is some(base)
+      and base.size >= 3  // A prefix goes with a unit's name, and not with its symbol.
+      and (certain_units.has(base) or prefixed_units.has(base))
+  })
+}
+
+// Returns true for a unit as it's typed in East Asian text, such as "㎜" or "ｍｍ".
+fn is_wide_unit(unit: Str) -> Bool {
+  unit.char_list() is ['\u{3380}'..='\u{33df}'] or certain_units.has(unicode.nfkc(unit))
 }
 
 // The token is one of the units that have no other reading.
@@ -220,11 +242,48 @@ fn may_be_odd_unit(tokens: Tokens, at: Size) -> Bool {
   }
 }
 
-// Returns true if a number before `at` may be a measurement, although no unit starts there.
-pub fn may_go_on_at(tokens: Tokens, at: Size) -> Bool {
+// Returns true if a unit's name starts at `at` and is in two pieces, as in "arc seconds",
+// "milli-watts", or "mi-" before a line "crons".
+fn may_be_split_unit(tokens: Tokens, at: Size) -> Bool {
   proved require at < tokens.size
 
-  may_resume_at(tokens, at) or may_share_unit(tokens, at) or may_be_odd_unit(tokens, at)
+  if tokens[at].kind != :word { return false }
+
+  start = tokens[at].spelling()
+  rest = tokens[if tokens[at + 1].text == "-" { at + 2 } else { at + 1 }]
+  is_certain_unit(start.replace(" ", ""))
+    or (rest.kind == :word and is_certain_unit(start + rest.spelling()))
+}
+
+const fillers = word_set(`\ * _ $ more additional extra further`)
+
+// Returns true if a unit comes after markup, a blank line or a word such as "more" at `from`. A
+// symbol's definition isn't a unit.
+fn may_be_distant_unit(tokens: Tokens, from: Size) -> Bool {
+  proved require 0 < from < tokens.size
+
+  var at = from
+  while at + 1 < tokens.size
+      and (tokens[at].kind == :boundary
+        or tokens[at].is_one_of(fillers)
+        or (tokens[at].text == "," and tokens[at - 1].text == "\\")) {
+    at += 1
+  }
+
+  tokens[at].kind is :word | :symbol
+    and is_certain_unit(tokens[at].spelling())
+    and tokens[at + 1].text is not ":" | "="
+}
+
+// Returns true if a number before `at` may be a measurement, although no unit starts there.
+pub fn may_go_on_at(tokens: Tokens, at: Size) -> Bool {
+  proved require 0 < at < tokens.size
+
+  may_resume_at(tokens, at)
+    or may_share_unit(tokens, at)
+    or may_be_odd_unit(tokens, at)
+    or may_be_split_unit(tokens, at)
+    or may_be_distant_unit(tokens, at)
 }
 
 const signs_before = word_set(`= < > ≤ ≥ ≦ ≧ ≈ ≠ ± × + − ^ / · √ ~ $ € £ ¥`)
