@@ -165,6 +165,17 @@ test "a list of parts has its numbers before their names" {
     """)
 }
 
+test "the next item's number doesn't belong to the name that ends the line above" {
+  check("""
+    11. Polish the front element⏎?12. Clean it
+    (17) Fit the stop⏎(?18) Close it
+    """)
+}
+
+test "a type's number that wraps isn't an entry in a list of parts" {
+  check("See Type⏎?12 element.")
+}
+
 test "tables of data and the numbers of formulas aren't mentions" {
   check("""
     12  35.2  4.1  N-BK7  front element <12⏎14*  -80.5  12⏎| 18 (stop) | Infinity | 2.0 |
