@@ -248,6 +248,29 @@ test "nor is a unit, however it's typed or set apart from its number" {
   }
 }
 
+test "no item of a numbered list is renumbered, whatever the lines before it end with" {
+  form = each("#.", "#)", "(#)")
+  for ending in ["front element", "the element", "the stop", "elements", "part", "it."] {
+    for first in 10..=12 {
+      for gap in ["\n", "\n\n"] {
+        var list = "How to fit {ending}"
+        for number in first..first + 2 {
+          list += "{gap}{form.replace("#", "{number}")} Clean\nand fit {ending}"
+        }
+
+        expect_no_harm(list)
+      }
+    }
+  }
+}
+
+test "nor is a number that a capitalized word leads into, wherever the line breaks" {
+  word = each("Type", "Model", "Class", "Grade", "Series", "Mark", "Schott", "Sample")
+  for rest in ["", ".", ", which is thin.", ".\nIt is thin.", "; the stop @18."] {
+    expect_no_harm("It has a {word}\n12 front element{rest}")
+  }
+}
+
 // Breaks the line at the spaces that `breaks` picks, counting from 1.
 fn wrapped(text: Str, breaks: fn(Int) -> Bool) -> Text {
   var lines = ""
