@@ -67,6 +67,9 @@
 - A number is reported if a line break may have split its measurement, as in "a stop 18" before a line
   "1/2 inches" or "- 24 mm", or in "12 lens" after a line that ends with "f/". So is that 12 after a
   line that ends with a word such as "Table", unless the word ends an entry in a list of parts.
+  After any other capitalized word, such as "Type", it's reported unless another number comes next.
+- A number that starts an item of a numbered list is reported if the line above ends with a part's
+  name. It takes two items in a row, such as "11." and "12.", to make a list.
 - A number is also reported if it's after its part's name but may share a later unit, as in "a stop 18
   to about 24 mm" or "18 (±1) mm", or may have an oddly written one, as in "(18) mm", "18 sq. mm"
   or "18 arc seconds", or has one after markup or a blank line.

@@ -1,4 +1,5 @@
-// Recognizes lines that aren't sentences: rows of data, formulas, and entries in a list of parts.
+// Recognizes lines that aren't sentences: rows of data, formulas, numbered items, and entries in a
+// list of parts.
 import ./catalog { Catalog, Name }
 import ./citations
 import ./english { word_set }
@@ -9,16 +10,39 @@ import ./runs { Run }
 import ./tokens { Token, Tokens, spelling_of }
 
 // These hold line numbers.
-pub data Layout { data_rows: Set<Int>, formulas: Set<Int> }
+pub data Layout { data_rows: Set<Int>, formulas: Set<Int>, items: Set<Int> }
 
 pub fn survey(tokens: Tokens) -> Layout {
-  var layout = Layout { data_rows: Set(), formulas: Set() }
+  var layout = Layout { data_rows: Set(), formulas: Set(), items: Set() }
+  var last_item: (Int, Int)? = none  // Its number and its line.
   for line in tokens.chunks_by(token => token.place.line) {
     if measurements.is_data_row(line) { layout.data_rows.add(line[0].place.line) }
     if citations.has_formula(line) { layout.formulas.add(line[0].place.line) }
+
+    // One such line may just end a wrapped sentence, so it takes two that count up to make a list.
+    number = item_number(line) else continue
+    if last_item is some((last, last_line)) and last < number and number - 1 == last {
+      layout.items.extend([last_line, line[0].place.line])
+    }
+
+    last_item = (number, line[0].place.line)
   }
 
   layout
+}
+
+// Returns the 12 of a line that starts with "12.", "12)" or "(12)".
+fn item_number(line: [Token]) -> Int? {
+  at = try line.find_where(token => token.kind != :boundary and token.text != "(")
+  if line.get(at + 1)?.text is "." | ")" { line[at].text.to_int() } else { none }
+}
+
+// Returns true if the run is the number of an item in a list.
+pub fn Layout.starts_item(self, tokens: Tokens, run: Run) -> Bool {
+  proved require run.is_in(tokens)
+
+  first = tokens[if tokens[run.first - 1].text == "(" { run.first - 1 } else { run.first }]
+  first.gap == :new_line and @items.has(first.place.line)
 }
 
 // "12. Front element" may be an entry, but may as well be the heading of section 12. And "12 lens"
@@ -51,6 +75,13 @@ fn ends_entry(tokens: Tokens, last: Size, catalog: Catalog) -> Bool {
   tokens[start].gap != :new_line
     and (tokens[start - 1].kind == :number or tokens[start - 1].is_one_of(separators))
     and catalog.knows_ending(key_of(tokens[start..=last]))
+}
+
+// Returns true if a number comes next after the name that ends at `end`, as it does in a list.
+fn has_next_entry(tokens: Tokens, end: Size) -> Bool {
+  proved require end < tokens.size
+
+  tokens[end..].first_where(token => token.kind is not :symbol | :boundary)?.kind == :number
 }
 
 // Skips the signs that part a number from its name, as in "12: lens".
@@ -102,8 +133,10 @@ pub fn entry_of(tokens: Tokens, run: Run, catalog: Catalog) -> Entry? {
   may_be_heading = start == run.after + 1 and tokens[run.after].text is "." | ")"
   if may_be_heading and not citations.starts_item(tokens, lead + 1) { return none }
 
-  may_be_cited =
-    citations.citation_of(tokens, run) is not none and not ends_entry(tokens, lead, catalog)
+  // A capitalized word may end a heading, or may end a sentence's line, as in "It has a Type".
+  leads_in = citations.citation_of(tokens, run) is not none
+    or (tokens[lead].kind == :word and not has_next_entry(tokens, end))
+  may_be_cited = leads_in and not ends_entry(tokens, lead, catalog)
   Entry {
     name,
     is_unclear: may_be_heading or may_be_cited or measurements.awaits_quantity(tokens, lead),
