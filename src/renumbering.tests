@@ -64,6 +64,13 @@ test "a number that nothing explains is never given to a part" {
   expect renumbered("light strikes mirror 11") == "light strikes mirror 11"
 }
 
+test "a document that the lens images is a part like any other" {
+  expect refusal("It images the document 10.")
+    == `d:2:24: 10 is never marked; write {document 10} if it's a part, or {=10} if it isn't`
+  expect renumbered(`It images a {document 10}. The document 10 is as in Patent Document 1.`)
+    == `It images a {document 20}. The document 20 is as in Patent Document 1.`
+}
+
 test "a draft that would read differently is refused" {
   // As "lens 10 and 14 surfaces", the 14 could be a count.
   expect refusal("the lens 12-14 surfaces")
