@@ -71,6 +71,13 @@ test "a document that the lens images is a part like any other" {
     == `It images a {document 20}. The document 20 is as in Patent Document 1.`
 }
 
+test "nothing that a lens can image has its number given away, and each can be marked" {
+  noun = each("document", "page", "sheet", "chart", "table", "line", "graph", "original", "label")
+  expect refusal("It images the {noun} 10.") != "not refused"
+  expect renumbered("It images a \{{noun} 10}. The {noun} 10 is flat, as on {noun} 3.")
+    == "It images a \{{noun} 20}. The {noun} 20 is flat, as on {noun} 3."
+}
+
 test "a draft that would read differently is refused" {
   // As "lens 10 and 14 surfaces", the 14 could be a count.
   expect refusal("the lens 12-14 surfaces")
