@@ -34,6 +34,7 @@
 **Marks**
 - A part's number is a whole number with no leading zero, and may have letters or primes after it.
   Labels such as L1 aren't parts, and are left alone.
+- A table, a document or a page may be a part. "Table 2" and "page 2" still cite, unless "the" leads them.
 - A mark can't hold a range, or a figure's or a claim's number. A formula's braces aren't marks,
   and nor is a brace that's joined to the word or the brace before it.
 - A name is made of words alone. `{λ/4 plate 12}` and `{45° mirror 12}` are reported, and can be

@@ -8,11 +8,12 @@ import ./tokens { Token, Tokens }
 pub type Citation = certain | possible
 
 const certain_words = word_set("""
-  figure fig drawing claim example embodiment aspect clause paragraph page equation eq expression
-  formula inequality condition chapter appendix document literature patent ptl npl iso
+  figure fig drawing claim example embodiment aspect clause paragraph equation eq expression
+  formula inequality condition chapter appendix literature patent ptl npl iso
   """)
 
-const possible_words = word_set("table step section line column row sheet chart graph")
+const possible_words =
+  word_set("table step section line column row sheet chart graph document page")
 
 // These may have a period after them.
 const abbreviations = word_set("""

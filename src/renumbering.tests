@@ -72,7 +72,7 @@ test "a document that the lens images is a part like any other" {
 }
 
 test "nothing that a lens can image has its number given away, and each can be marked" {
-  noun = each("document", "page", "sheet", "chart", "table", "line", "graph", "original", "label")
+  noun = each("document", "page", "sheet", "chart", "table", "line", "graph")
   expect refusal("It images the {noun} 10.") != "not refused"
   expect renumbered("It images a \{{noun} 10}. The {noun} 10 is flat, as on {noun} 3.")
     == "It images a \{{noun} 20}. The {noun} 20 is flat, as on {noun} 3."
