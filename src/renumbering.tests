@@ -84,6 +84,10 @@ test "a draft that would read differently is refused" {
     == "d:2:17: this would read differently once it's renumbered; mark its parts, or reword it"
 }
 
+test "what would read differently is shown where it is in the old draft" {
+  expect refusal("lenses 12 to\n16 tilt\nthe lens 12-14 surfaces").starts_with("d:4:10:")
+}
+
 test "the check on the new draft notices a mention that's changed, lost or gained" {
   before = draft.read(`{lens 3} {stop 5} lens 3`)
   plan = Numbering.new([3, 5], 10, 2) else panic("the numbers are small")
