@@ -88,6 +88,22 @@ test "what would read differently is shown where it is in the old draft" {
   expect refusal("lenses 12 to\n16 tilt\nthe lens 12-14 surfaces").starts_with("d:4:10:")
 }
 
+test "a refusal points at the number that's at fault, however the text before it would move" {
+  before =
+    each("", "lenses 12-18 ", "lenses 12 to\n16 ", "the stop 7, the rim 7a\nand ", "µ rim 7a ")
+  for (start, rest) in [("the lens ", "12-14 surfaces"), ("the stop is ", "1004")] {
+    text = "{marked}\n{before}and {start}"
+    lines = text.lines()
+    place = Place { line: lines.size, column: lines[lines.size - 1].char_count() + 1 }
+    _ = renumber(text + rest, 1000, 1) catch :unsettled(found) {
+      expect found.map(problem => problem.place) == [place]
+      continue
+    }
+
+    panic("it's refused")
+  }
+}
+
 test "the check on the new draft notices a mention that's changed, lost or gained" {
   before = draft.read(`{lens 3} {stop 5} lens 3`)
   plan = Numbering.new([3, 5], 10, 2) else panic("the numbers are small")
