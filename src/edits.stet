@@ -41,10 +41,31 @@ pub fn apply(source: Str, edits: [Edit]) -> Text {
   output
 }
 
+// Returns where the edited text's byte at `at` was before the edits. A byte of a replacement comes
+// from the start of what it replaced.
+pub fn origin(edits: [Edit], at: Size) -> Int {
+  proved require every i in 1..edits.size { edits[i - 1].end <= edits[i].start }
+
+  var copied: Size = 0, remaining: Size = at
+  for index, change in edits {
+    invariant copied == if index == 0 { 0 } else { edits[index - 1].end }
+
+    kept = change.start - copied
+    if remaining < kept { break }
+    if remaining - kept < change.replacement.size { return change.start }
+
+    remaining -= kept + change.replacement.size
+    copied = change.end
+  }
+
+  copied + remaining
+}
+
 test "edits may grow or shrink the text, and may touch its ends" {
   changes = [
     Edit { start: 0, end: 1, replacement: "100" },
     Edit { start: 4, end: 6, replacement: "2" },
   ]
   expect apply("8 a 12", changes) == "100 a 2"
+  expect List.filled_by(7, at => origin(changes, at)) == [0, 0, 0, 1, 2, 3, 4]
 }

@@ -29,7 +29,8 @@ pub fn Problem.message(self, file: Str) -> Text {
     :bad_range(from, to) => "can't tell which parts {from} to {to} are; list each of them"
     :clash(label) =>
       "a part would be given this number; mark {label} if it's a part too, or write \{={label}}"
-    :misread => "this would read differently once it's renumbered; mark its parts, or reword it"
+    :misread => "this would read differently once it's renumbered; "
+      + `mark its parts, put other numbers in {=…}, or reword it`
     :unclear(label, marked) => "{label} may be \"{marked.name}\" at {locate(file, marked.place)}; "
       + "write \{{marked.name} {label}} if it is, or \{={label}} if it isn't"
     :unmarked(label, name) =>

@@ -5,7 +5,7 @@ import ./numbering { Numbering, Positive, consecutive_means_unbroken }
 import ./problems { Problem }
 import ./references { Range, Reference, Site }
 import ./runs { Label, spelled }
-import ./tokens { Place, quoted }
+import ./tokens { Place, quoted, tokenize }
 
 pub type Refusal = unsettled(List<Problem>) | numbers_too_large
 
@@ -65,13 +65,40 @@ pub fn renumber(text: Str, start: Positive, step: Positive) -> Renumbered {
 
   // Reading a draft is a matter of English, so make sure that the new one reads as the old one did.
   after = draft.read(rewritten)
-  if after.problems.first() is some(problem) { fail misread_at(problem.place) }
-  if first_misread(before, after, numbering) is some(place) { fail misread_at(place) }
+  if after.problems.first() is some(problem) {
+    fail misread_at(old_place(problem.place, text, rewritten, changes))
+  }
+
+  if first_misread(before, after, numbering) is some(misreading) {
+    fail misread_at(match misreading {
+      :lost(place) => place
+      :gained(place) => old_place(place, text, rewritten, changes)
+      :either(lost, gained) => min(lost, old_place(gained, text, rewritten, changes))
+    })
+  }
 
   Renumbered { text: rewritten, before, numbering, changes: proof_only(changes) }
 }
 
 fn misread_at(place: Place) -> Refusal { :unsettled([Problem { place, trouble: :misread }]) }
+
+// Returns the place in `text` of the word or number that's at `place` once it's rewritten.
+fn old_place(place: Place, text: Str, rewritten: Str, changes: [Edit]) -> Place {
+  proved require edits.fit(changes, text)
+
+  var at: Size = 0
+  for token in tokenize(rewritten) {
+    if token.place <= place { at = token.start }
+  }
+
+  old_at = edits.origin(changes, at)
+  var found = Place { line: 1, column: 1 }
+  for token in tokenize(text) {
+    if token.start <= old_at { found = token.place }
+  }
+
+  found
+}
 
 pub fn new_label(label: Label, numbering: Numbering) -> Label {
   proved require numbering.order.has(label.number)
@@ -199,15 +226,19 @@ fn mentions_in(found: Draft) -> List<(Label, Place)> {
   })
 }
 
-// Returns the first place at which the new draft doesn't refer to the part that the old one did.
-fn first_misread(before: Draft, after: Draft, numbering: Numbering) -> Place? {
+// A lost mention's place is in the old draft, and a gained one's is in the new.
+type Misreading = lost(Place) | gained(Place) | either(lost: Place, gained: Place)
+
+// Returns where the new draft first doesn't refer to the part that the old one did.
+fn first_misread(before: Draft, after: Draft, numbering: Numbering) -> Misreading? {
   proved require before.refers_to(numbering.order)
 
   expected = mentions_in(before)
   actual = mentions_in(after)
   for index, (label, place) in expected {
-    if actual.get(index)?.0 != new_label(label, numbering) { return place }
+    (found, found_place) = actual.get(index) else return :lost(place)
+    if found != new_label(label, numbering) { return :either(place, found_place) }
   }
 
-  actual.get(expected.size)?.1
+  :gained(try actual.get(expected.size)?.1)
 }

@@ -81,11 +81,16 @@ test "nothing that a lens can image has its number given away, and each can be m
 test "a draft that would read differently is refused" {
   // As "lens 10 and 14 surfaces", the 14 could be a count.
   expect refusal("the lens 12-14 surfaces")
-    == "d:2:17: this would read differently once it's renumbered; mark its parts, or reword it"
+    == "d:2:10: this would read differently once it's renumbered; "
+      + `mark its parts, put other numbers in {=…}, or reword it`
 }
 
 test "what would read differently is shown where it is in the old draft" {
   expect refusal("lenses 12 to\n16 tilt\nthe lens 12-14 surfaces").starts_with("d:4:10:")
+
+  // This count would become an entry for the spacers.
+  expect refusal("\{spacers 30}, lenses 12 to\n16 and these:\n20 spacers.\nThe stop 7.")
+    .starts_with("d:4:1:")
 }
 
 test "a refusal points at the number that's at fault, however the text before it would move" {
