@@ -1,8 +1,7 @@
 // Recognizes measurements and other quantities.
-import unicode
 import ./english { copulas, word_set }
 import ./runs { Label, Run }
-import ./tokens { Token, Tokens, spelling_of }
+import ./tokens { Token, Tokens, last_char, spelling_of }
 
 // A possible unit has another reading too: "12D" may be 12 diopters or a suffix, and "pixels" may
 // belong to the sensor 12. A wrapped unit would be certain, but the number's own line doesn't show
@@ -18,7 +17,7 @@ const certain_units = word_set("""
   kg mg gram kilogram oz ounce lb pound pa kpa mpa gpa psi atm torr newton mn ml watt volt joule
   hertz millisecond microsecond nanosecond day week month year
   lbs hrs ˚ celsius fahrenheit steradian candela pascal ampere ohm liter litre decibel yard mile
-  nw pw nj pj mpx mpixel
+  nw pw nj pj mpx mpixel ％ ｍｍ ｃｍ ｎｍ μｍ
   """)
 
 const possible_units = word_set("""
@@ -42,7 +41,7 @@ fn is_certain_unit(spelled: Str) -> Bool {
   // Only the start of "lp/mm", "mm-thick" or "mm2" matters.
   unit = spelled.cut_in(ascii_set(" /23")).0
   if certain_units.has(unit) { return true }
-  if not unit.bytes.is_ascii() and is_wide_unit(unit) { return true }
+  if unit.size == 3 and last_char(unit) is some('\u{3380}'..='\u{33df}') { return true }  // "㎜"
   if unit.size <= 3 { return false }
 
   singular = english.singular(unit)
@@ -51,11 +50,6 @@ fn is_certain_unit(spelled: Str) -> Bool {
       and base.size >= 3  // A prefix goes with a unit's name, and not with its symbol.
       and (certain_units.has(base) or prefixed_units.has(base))
   })
-}
-
-// Returns true for a unit as it's typed in East Asian text, such as "㎜" or "ｍｍ".
-fn is_wide_unit(unit: Str) -> Bool {
-  unit.char_list() is ['\u{3380}'..='\u{33df}'] or certain_units.has(unicode.nfkc(unit))
 }
 
 // The token is one of the units that have no other reading.
