@@ -38,7 +38,7 @@ fn item_number(line: [Token]) -> Int? {
 }
 
 // Returns true if the run is the number of an item in a list.
-pub fn Layout.starts_item(self, tokens: Tokens, run: Run) -> Bool {
+pub fn Layout.is_item_number(self, tokens: Tokens, run: Run) -> Bool {
   proved require run.is_in(tokens)
 
   first = tokens[if tokens[run.first - 1].text == "(" { run.first - 1 } else { run.first }]

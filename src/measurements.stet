@@ -41,8 +41,9 @@ fn is_certain_unit(spelled: Str) -> Bool {
   // Only the start of "lp/mm", "mm-thick" or "mm2" matters.
   unit = spelled.cut_in(ascii_set(" /23")).0
   if certain_units.has(unit) { return true }
-  if unit.size == 3 and last_char(unit) is some('\u{3380}'..='\u{33df}') { return true }  // "㎜"
-  if unit.size <= 3 { return false }
+
+  // Unicode has a block of units that are each one character, such as "㎜".
+  if unit.size <= 3 { return last_char(unit) is some('\u{3380}'..='\u{33df}') }
 
   singular = english.singular(unit)
   certain_units.has(singular) or metric_prefixes.any(prefix => {

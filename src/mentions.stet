@@ -241,7 +241,7 @@ fn Reader.add_run(edit self, run: Run) {
 
   prove every numeral in run.numerals { not evidence.is_not_a_part(numeral, run, @tokens) }
   if phrase is some(name) and name.is_familiar {
-    if measurements.may_go_on_at(@tokens, run.after) or @layout.starts_item(@tokens, run) {
+    if measurements.may_go_on_at(@tokens, run.after) or @layout.is_item_number(@tokens, run) {
       return @add_strays(run.numerals)
     }
 
