@@ -15,6 +15,20 @@
   a line "mm: too far" is renumbered, although rule 1 would forbid it if the 14 were a measurement.
 - **Does rule 5 cover a number that has no mark?** Here "the prism 12c" is reported as never marked,
   without the place of an earlier "lens 12c". Both places are shown once 12c is marked.
+- **Should a name be able to hold digits and signs?** Here `{λ/4 plate 12}` is reported, and has to be
+  reworded. Allowing it would also mean telling "λ/4 plate" from "λ/2 plate" in each mention.
+- **Is "the mirror part 12" another name for a lens 12?** Here it isn't, since "part" and "component"
+  suit any part. The alternative is to compare the word before them, which would also report "the
+  optical component 12".
+- **Should every number that a part has be reported unless it's plainly something else?** That would
+  ask about many cells, counts and values. Here these keep their old numbers with no report:
+  - one by another name in a row, a heading or an item, as in "3.2 Mirror 12" and "(12) mirror";
+  - one after a word for a value or a citation, as in "the power 14" and "the embodiment 10";
+  - one that's written as part of a quantity, as in "elements 12:14", "stop 18.1" and "element 12,35.2";
+  - one in full-width digits, as in "stop １８".
+- **Should a part's own number be reported if it could be a count or a formula's?** Here it's
+  renumbered in "rotates the stop 18 turns" and "18 focal lengths", and in a formula that ends with
+  "for the stop (18)". Reporting those would also report "the stop 18 turns about its axis".
 
 ## Rules that must always hold
 
@@ -34,7 +48,7 @@
 **Marks**
 - A part's number is a whole number with no leading zero, and may have letters or primes after it.
   Labels such as L1 aren't parts, and are left alone.
-- A table, a document or a page may be a part. "Table 2" and "page 2" still cite, unless "the" leads them.
+- A table, a document or a page may be a part. "Table 2" and "page 2" cite, but "the page 2" doesn't.
 - A mark can't hold a range, or a figure's or a claim's number. A formula's braces aren't marks,
   and nor is a brace that's joined to the word or the brace before it.
 - A name is made of words alone. `{λ/4 plate 12}` and `{45° mirror 12}` are reported, and can be
@@ -49,7 +63,9 @@
   Further from the noun, as in "the rear glass element 12", only words such as "rear" and "second"
   count, and those that make another part's name.
 - In "the first to third lenses 12-16", the range's ends must be the first lens and the third.
-- "Faces 12a-c" has to agree with each of its letters, but the list counts it as a mention of 12a alone.
+  Joined names aren't compared one by one if a word that no mark has comes before their noun, as in
+  "the first and second cemented lenses", or if a range of names has a list of numbers.
+- "Faces 12a-c" has to agree with each of its letters, but the list counts it as a mention of 12a.
 - The words in "part 12", "component 12" and "reference numeral 12" agree with any name, as long as
   the noun is in lower case. "Part 12" and "Numeral 12" are reported.
 - An unmarked 12a may go by the name of 12 or of another suffix of 12, and the list shows it as
@@ -88,6 +104,7 @@
 - "The number 18" and "Reference No. 18" count as numbers with no name.
 - Any other number with no name is reported if a part has it. If renumbering would give it to a part,
   renumber reports it and stops, though check has nothing to say about it.
+- It also stops if the new draft would have a problem, as "the stop is 10" would if the stop became 10.
 
 **Quotation marks**
 - A number that stands alone between a pair, straight or curly, single or double, is a mention after a

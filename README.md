@@ -19,6 +19,8 @@ as usual:
 | `{spacers 20 and 22}` | several parts with one name |
 | `{=12}` or `{=a whole table}` | text that has no part numbers, however it looks |
 
+A name is made of words, so write `{quarter-wave plate 12}` and not `{λ/4 plate 12}`, which is reported.
+
 Later mentions may be shortened, plural, or in parentheses or quotation marks: "the element 12",
 "elements 12-16", "front and rear elements (12, 18)", `reference numeral "12"`, or "12: front element"
 in a list of parts. If the program can't tell whether a number is a part's, as in "moves the element 12
@@ -66,8 +68,9 @@ that can't be read or written. NOTES.md has the finer rules.
   fractions and other forms are only tested.
 - **A named part isn't left behind.** A draft is only renumbered if each number in a mark is, and so is
   each part's number that comes straight after a marked noun. The exceptions are a number whose own
-  line starts a measurement, a figure's or a claim's, and one that starts a row of data. Later numbers
-  in a list are only tested.
+  line seems to start a measurement, a figure's or a claim's, and one that starts a row of data. Later
+  numbers in a list are only tested. So is reporting a number before what only looks like a unit, as
+  in "the stop 18 F number", or one that's set apart from its name, as in "the stop is 18".
 - **Each part keeps one number.** An old number always becomes the same new one, two numbers never
   become one, and a suffix stays with its parent.
 - **A range means the same parts.** "12-16" is every marked number from 12 to 16, and "12a-12c" every
@@ -76,7 +79,8 @@ that can't be read or written. NOTES.md has the finer rules.
 - **Two names are reported with both places.** That's proved of two marks, and of a marked number that
   a plain sentence calls by another name, alone or in a list or a range of marked numbers on one line.
   If the range makes no sense, that's reported instead. Names in tables, formulas or lists of parts,
-  beside a quantity or a citation, or joined as in "front and rear elements" are only tested. So is
+  beside a quantity or a citation, or joined as in "front and rear elements" are only tested, and a
+  wrong one there isn't always noticed. The later letters of "12a-c" are only tested too. So is
   collecting the names of an unmarked suffix, though comparing them is proved.
 - **No draft can crash it,** short of running out of memory. Every position is in range, and the edits
   are in order and don't overlap. `check` and `list` can't change a file.
@@ -98,5 +102,6 @@ run together in many ways. Saving is tested against simulated crashes, power cut
 Numbers are told apart by English wording and by lists of units and of words such as "FIG.". A
 measurement in an unlisted unit, straight after the name of the part that has the same number, would be
 taken for that part. So would one that wraps just before a unit and then ":" or "=", since that reads as
-a symbol's definition. A part's number that's worded like a value, as in "the stop is 18", is left
-as it is. So compare the old and new drafts before you file.
+a symbol's definition. A part's number that's away from its name and worded like a value, as in "the
+contrast of 18", is left as it is. NOTES.md lists more such cases, among its open questions. So compare
+the old and new drafts before you file.
