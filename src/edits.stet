@@ -47,9 +47,7 @@ pub fn origin(edits: [Edit], at: Size) -> Int {
   proved require every i in 1..edits.size { edits[i - 1].end <= edits[i].start }
 
   var copied: Size = 0, remaining: Size = at
-  for index, change in edits {
-    invariant copied == if index == 0 { 0 } else { edits[index - 1].end }
-
+  for change in edits {
     kept = change.start - copied
     if remaining < kept { break }
     if remaining - kept < change.replacement.size { return change.start }

@@ -472,8 +472,6 @@ fn Reader.first_measured(self, run: Run) -> (Size, Unit)? {
   claim are_labels(run.numerals[..(result?.0 else run.numerals.size)])
 
   for index in 0..run.numerals.size {
-    invariant index < run.numerals.size or not measurements.is_unit(@tokens[run.after])
-
     if @unit_of(run, index) is some(unit) { return (index, unit) }
   }
 
@@ -513,7 +511,6 @@ fn Reader.add_measurement(edit self, run: Run, phrase: Phrase?) -> Bool {
   // The measurement takes in the numbers that are tied to it, as in "12-14 mm".
   var start = measured
   while numerals[start].link.is_tight {
-    invariant start <= measured
     invariant start > 0 or measured == 0 or numerals[1].link.is_tight
 
     start -= 1
@@ -682,12 +679,7 @@ fn Reader.check_later_letters(edit self, site: Site, last_letter: Str?, name: Na
 
   suffix = last_letter else return
   members = references.members(site.label, Label { ..site.label, suffix }, @numbers) else return
-  for member in members[1..] {
-    invariant @findings.adds_to(old @findings, 0)
-      and @findings.references == old @findings.references
-
-    _ = @check_name(name, member, site.place)
-  }
+  for member in members[1..] { _ = @check_name(name, member, site.place) }
 }
 
 fn Reader.agrees(self, name: Name, numeral: Numeral) -> Bool {
