@@ -176,6 +176,8 @@ test "a type's number that wraps isn't an entry in a list of parts" {
   check("See Type⏎?12 element.")
 }
 
+test "nor is a figure's number after a blank line" { check("See FIG.⏎⏎?18 stop.") }
+
 test "tables of data and the numbers of formulas aren't mentions" {
   check("""
     12  35.2  4.1  N-BK7  front element <12⏎14*  -80.5  12⏎| 18 (stop) | Infinity | 2.0 |
