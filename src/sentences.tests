@@ -295,6 +295,17 @@ test "no number is changed wrongly or silently left behind, wherever two line br
   }
 }
 
+test "nor is any number changed wrongly if a line break is double-spaced" {
+  sentence = each(sentences)
+  for at in 1..=sentence.count(" ") {
+    meant = "{marks}\n\n{wrapped(sentence, gap => gap == at).replace("\n", "\n\n")}"
+    parts = part_places(meant)
+    for reference in draft.read(as_written(meant)).references {
+      expect (meant, parts.has(reference.first().place)) == (meant, true)
+    }
+  }
+}
+
 type Picks = List<u8> where it.size <= 8
 type LineLength = Int where 1 <= it <= 12
 
