@@ -89,7 +89,9 @@
   name. It takes two items in a row, such as "11." and "12.", to make a list.
 - A number is also reported if it's after its part's name but may share a later unit, as in "a stop 18
   to about 24 mm" or "18 (±1) mm", or may have an oddly written one, as in "(18) mm", "18 sq. mm"
-  or "18 arc seconds", or has one after markup or a blank line.
+  or "18 arc seconds", or has one after markup.
+- A blank line ends a paragraph, but a draft may be double-spaced. So a part's number is reported if its
+  unit may be past a blank line, and so is a lone entry such as "18 stop." after "FIG." and one.
 - Numbers of figures, claims, paragraphs, formulas and list items, dates, counts, and values such as
   "f/12" or "an Abbe number of 20" are left alone.
 - A list of figures may run into a part's number. So its last numbers count as having no name if

@@ -16,7 +16,7 @@ const possible_words =
   word_set("table step section line column row sheet chart graph document page")
 
 // These may have a period after them.
-const abbreviations = word_set("""
+pub const abbreviations = word_set("""
   fig figs eq eqs eqn eqns no nos fno pat para paras col cols p pp sec ex vol math jan feb mar apr
   jun jul aug sep sept oct nov dec
   """)

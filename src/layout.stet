@@ -77,6 +77,15 @@ fn ends_entry(tokens: Tokens, last: Size, catalog: Catalog) -> Bool {
     and catalog.knows_ending(key_of(tokens[start..=last]))
 }
 
+// Returns true if the sign at `at` calls for a number, as those of "FIG." and "f/" do.
+fn leaves_sentence_open(tokens: Tokens, at: Size) -> Bool {
+  proved require at < tokens.size
+
+  tokens[at].text == ","
+    or (tokens[at].text == "." and tokens[at - 1].is_one_of(citations.abbreviations))
+    or measurements.awaits_quantity(tokens, at)
+}
+
 // Returns true if a number comes next after the name that ends at `end`, as it does in a list.
 fn has_next_entry(tokens: Tokens, end: Size) -> Bool {
   proved require end < tokens.size
@@ -133,10 +142,13 @@ pub fn entry_of(tokens: Tokens, run: Run, catalog: Catalog) -> Entry? {
   may_be_heading = start == run.after + 1 and tokens[run.after].text is "." | ")"
   if may_be_heading and not citations.starts_item(tokens, lead + 1) { return none }
 
-  // A capitalized word may end a heading, or may end a sentence's line, as in "It has a Type".
-  leads_in = citations.citation_of(tokens, run) is not none
-    or (tokens[lead].kind == :word and not has_next_entry(tokens, end))
-  may_be_cited = leads_in and not ends_entry(tokens, lead, catalog)
+  // What's before may end a heading, or may be part of a sentence, as "It has a Type" is. In a
+  // double-spaced draft, that may be beyond a blank line.
+  before = if lead > 0 and tokens[lead].kind == :boundary { lead - 1 } else { lead }
+  is_open = tokens[before].kind == :word or (before < lead and leaves_sentence_open(tokens, before))
+  leads_in =
+    citations.citation_of(tokens, run) is not none or (is_open and not has_next_entry(tokens, end))
+  may_be_cited = leads_in and not ends_entry(tokens, before, catalog)
   Entry {
     name,
     is_unclear: may_be_heading or may_be_cited or measurements.awaits_quantity(tokens, lead),

@@ -252,22 +252,48 @@ fn may_be_split_unit(tokens: Tokens, at: Size) -> Bool {
 
 const fillers = word_set(`\ * _ $ more additional extra further`)
 
-// Returns true if a unit comes after markup, a blank line or a word such as "more" at `from`. A
-// symbol's definition isn't a unit.
+// Returns true if a unit comes after markup or a word such as "more" at `from`.
 fn may_be_distant_unit(tokens: Tokens, from: Size) -> Bool {
   proved require 0 < from < tokens.size
 
   var at = from
-  while at + 1 < tokens.size
-      and (tokens[at].kind == :boundary
-        or tokens[at].is_one_of(fillers)
-        or (tokens[at].text == "," and tokens[at - 1].text == "\\")) {
+  while tokens[at].is_one_of(fillers) or (tokens[at].text == "," and tokens[at - 1].text == "\\") {
     at += 1
   }
 
-  tokens[at].kind is :word | :symbol
-    and is_certain_unit(tokens[at].spelling())
-    and tokens[at + 1].text is not ":" | "="
+  tokens[at].kind is :word | :symbol and is_certain_unit(tokens[at].spelling())
+}
+
+const words_in_quantity = word_set("by x in sq square cubic arc")
+
+fn may_be_in_quantity(token: Token) -> Bool {
+  token.kind is :number | :boundary
+    or (token.kind == :symbol and token.text is not ";" | ":")
+    or is_joiner(token)
+    or [words_in_quantity, hedges, number_words, fillers].any(words => token.is_one_of(words))
+}
+
+// Returns true if a measurement may go on from `from` to a unit that's past a blank line, as it can
+// in a double-spaced draft. A capital starts a new paragraph, and so does a symbol's definition.
+fn may_cross_blank_line(tokens: Tokens, from: Size) -> Bool {
+  proved require 0 < from < tokens.size
+
+  var has_crossed = false
+  for at in from..tokens.size - 1 {
+    (token, next) = (tokens[at], tokens[at + 1])
+    if has_crossed
+        and token.kind != :number
+        and (token.text == "in" or unit_at(tokens, at) is not none) {
+      is_defined = next.text is ":" | "=" or next.is_one_of(copulas)
+      return not is_defined and (token.text.size > 1 or not token.is_capitalized())
+    }
+
+    ends_sentence = token.text == "." and tokens[at - 1].text != "sq"
+    if ends_sentence or not may_be_in_quantity(token) { return false }
+    if token.kind == :boundary { has_crossed = true }
+  }
+
+  false
 }
 
 // Returns true if a number before `at` may be a measurement, although no unit starts there.
@@ -279,6 +305,7 @@ pub fn may_go_on_at(tokens: Tokens, at: Size) -> Bool {
     or may_be_odd_unit(tokens, at)
     or may_be_split_unit(tokens, at)
     or may_be_distant_unit(tokens, at)
+    or may_cross_blank_line(tokens, at)
 }
 
 const signs_before = word_set(`= < > ≤ ≥ ≦ ≧ ≈ ≠ ± × + − ^ / · √ ~ $ € £ ¥`)

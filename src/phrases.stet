@@ -100,6 +100,14 @@ fn distant_qualifiers(tokens: Tokens, start: Size, key: Str, catalog: Catalog) -
   found
 }
 
+// In a double-spaced draft, the "a" or "an" may be beyond a blank line.
+fn follows_a(tokens: Tokens, start: Size) -> Bool {
+  proved require 0 < start < tokens.size
+
+  at = if start > 1 and tokens[start - 1].kind == :boundary { start - 2 } else { start - 1 }
+  tokens[at].spelling() is "a" | "an"
+}
+
 // Returns the name that ends with the token at `last`, if that can be a noun.
 pub fn phrase_ending_at(tokens: Tokens, last: Size, catalog: Catalog) -> Phrase? {
   proved require last < tokens.size
@@ -140,7 +148,7 @@ pub fn phrase_ending_at(tokens: Tokens, last: Size, catalog: Catalog) -> Phrase?
     is_familiar: familiar is not none or key.is_empty(),
     is_plural,
     is_determined: determined_start is not none,
-    is_indefinite: determined_start is some(first) and tokens[first - 1].spelling() is "a" | "an",
+    is_indefinite: follows_a(tokens, determined_start else start),
   }
 }
 
