@@ -277,3 +277,23 @@ test "a number in quotation marks is reported if it has no name, or the wrong on
     }
   })
 }
+
+test "joined names are compared one by one past a describing word" with scenarios {
+  text = """
+    A \{first lens 12} and a \{second lens 14} are glass.
+    The first and second cemented lenses 14 and 12 form a doublet.
+    The first and second cemented lenses 12 and 14 move together.
+
+    """
+  with_drafts(() => {
+    expect run_on("check", text) == CommandResult {
+      exit_code: 1,
+      stdout: """
+        d.txt:2:38: 14 is "first cemented lens" here, but "second lens" at d.txt:1:38
+        d.txt:2:45: 12 is "second cemented lens" here, but "first lens" at d.txt:1:15
+        2 parts, 2 problems
+
+        """,
+    }
+  })
+}
