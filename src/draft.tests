@@ -127,3 +127,37 @@ test "a range of letters has the same problems, whether or not its number is rep
       == read("{start}12{to}").problems.map(problem => problem.trouble)
   }
 }
+
+// Returns the numbers that `text` is said to use with two names.
+fn misnamed(text: Str) -> List<Text> {
+  read(text).problems.map(problem => match problem.trouble {
+    :two_names(label, _, _) => label.text()
+    else => problem.message("d")
+  })
+}
+
+test "each of the joined names keeps its own number, whatever describes them all" {
+  (a, b, c) = each(("first", "second", "third"), ("relay", "field", "zoom"))
+  marked = "\{{a} lens 12} \{{b} lens 14} \{{c} lens 16} "
+  for words in ["", "cemented ", "thin glass ", "plano-convex\n", "thin low cost coated glass "] {
+    for (names, link, meant) in [
+      ("{a} and {b}", " and ", [12, 14]),
+      ("{c} or the {a}", ", ", [16, 12]),
+      ("{a} to {c}", "-", [12, 16]),
+    ] {
+      for (first, last) in [(12, 14), (14, 12), (12, 16), (16, 12), (14, 16)] {
+        text = "The {names} {words}lenses {first}{link}{last}."
+        wrong = [0, 1].filter(at => [first, last][at] != meant[at])
+        expect (text, misnamed(marked + text)) == (text, wrong.map(at => "{[first, last][at]}"))
+      }
+    }
+
+    expect misnamed("{marked}The {a}, {b} and {c} {words}lenses 12, 16 and 14.") == ["16", "14"]
+  }
+}
+
+test "a word that joined names share counts for each of them" {
+  expect misnamed("{lenses}The first and second positive lenses 14 and 12.") == ["14", "12"]
+  expect misnamed("{lenses}The first and third positive glass lenses 12 and 16.") == ["16"]
+  expect misnamed("{lenses}The first to third positive lenses 12, 14 and 16.") == ["16"]
+}
