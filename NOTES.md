@@ -63,8 +63,8 @@
   Further from the noun, as in "the rear glass element 12", only words such as "rear" and "second"
   count, and those that make another part's name.
 - In "the first to third lenses 12-16", the range's ends must be the first lens and the third.
-  Joined names aren't compared one by one if a word that no mark has comes before their noun, as in
-  "the first and second cemented lenses", or if a range of names has a list of numbers.
+  Joined names are compared one by one, whatever describes them all, as in "the first and second
+  cemented lenses 12 and 14". They aren't if a range of names has a list of numbers.
 - "Faces 12a-c" has to agree with each of its letters, but the list counts it as a mention of 12a.
 - The words in "part 12", "component 12" and "reference numeral 12" agree with any name, as long as
   the noun is in lower case. "Part 12" and "Numeral 12" are reported.

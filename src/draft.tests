@@ -161,3 +161,8 @@ test "a word that joined names share counts for each of them" {
   expect misnamed("{lenses}The first and third positive glass lenses 12 and 16.") == ["16"]
   expect misnamed("{lenses}The first to third positive lenses 12, 14 and 16.") == ["16"]
 }
+
+test "a joined name covers each letter of its short range" {
+  faces = `{front face 12a} {rim 12b} {rear face 14a} `
+  expect misnamed("{faces}The front and rear polished faces 12a-b and 14a.") == ["12b"]
+}

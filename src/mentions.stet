@@ -612,7 +612,9 @@ fn Reader.add_mentions(edit self, numerals: [Numeral], phrase: Phrase) {
       invariant index == 0 or @findings.has_seen(numerals[0])
       invariant @is_before(if index == 0 { numerals[0].at } else { numerals[index - 1].at + 1 })
 
-      @add_mention(@label_site(numeral), joined.names[index])
+      site = @label_site(numeral)
+      @add_mention(site, joined.names[index])
+      @check_later_letters(site, runs.last_letter(@tokens, numeral), joined.names[index])
     }
 
     return

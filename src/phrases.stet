@@ -78,6 +78,20 @@ fn ends_series(tokens: Tokens, at: Size) -> Bool {
 
 fn is_series_link(token: Token) -> Bool { runs.is_conjunction(token) or runs.is_range_word(token) }
 
+// Returns true if the word may describe a noun after it. In "the first embodiment lens", "first"
+// isn't said of the lens.
+fn may_describe(word: Token) -> Bool {
+  is_content_word(word)
+    and not looks_plural(word)
+    and citations.started_by(word.spelling()) != :certain
+}
+
+// Returns true if the word tells one part from another, when it comes before the name `key`.
+fn tells_apart(word: Token, key: Str, catalog: Catalog) -> Bool {
+  word.kind == :word
+    and (word.is_one_of(distinguishing_words) or catalog.knows_ending("{word.spelling()} {key}"))
+}
+
 const max_describing_words = 4  // A longer stretch is more likely to be a clause than a name.
 
 // Returns the positions of the words before `start` that tell parts apart, although other words
@@ -88,13 +102,8 @@ fn distant_qualifiers(tokens: Tokens, start: Size, key: Str, catalog: Catalog) -
 
   var found = List<Size>()
   for at in reverse max(start - max_describing_words, 0)..start {
-    word = tokens[at]
-    if not is_content_word(word) or looks_plural(word) or ends_series(tokens, at) { break }
-    if citations.started_by(word.spelling()) == :certain { break }  // "The first embodiment lens"
-
-    if word.is_one_of(distinguishing_words) or catalog.knows_ending("{word.spelling()} {key}") {
-      found.push(at)
-    }
+    if not may_describe(tokens[at]) or ends_series(tokens, at) { break }
+    if tells_apart(tokens[at], key, catalog) { found.push(at) }
   }
 
   found
@@ -215,23 +224,46 @@ pub fn phrase_starting_at(tokens: Tokens, start: Size, catalog: Catalog) -> Phra
 // as "the first to third lenses", the names are just those that are spelled out.
 pub data JointName { shared: Name, names: List<Name>, is_range: Bool }
 
+// Returns the position of the "and" or "to" before the word at `at`, if there is one.
+fn joiner_before(tokens: Tokens, at: Size) -> Size? {
+  proved require 0 < at < tokens.size
+  claim if result is some(joiner) { 0 < joiner < at }
+
+  joiner = at - (if tokens[at - 1].text == "the" { 2 } else { 1 })
+  if is_series_link(tokens[joiner]) { joiner } else { none }
+}
+
+// Returns the position of the word that may end a series before the phrase's noun, as "second" does
+// in "the first and second cemented lenses".
+fn last_modifier(tokens: Tokens, phrase: Phrase, catalog: Catalog) -> Size? {
+  proved require phrase.is_in(tokens)
+  claim if result is some(at) { 0 < at < phrase.last }
+
+  if phrase.name.key.is_empty() { return none }
+
+  var at = phrase.start
+  while may_describe(tokens[at - 1]) { at -= 1 }
+
+  if at == phrase.last { return none }
+  if at == phrase.start or tells_apart(tokens[at], phrase.name.key, catalog) { at } else { none }
+}
+
 // Returns none unless the phrase is the end of a joint name.
 pub fn joint_name(tokens: Tokens, phrase: Phrase, catalog: Catalog) -> JointName? {
   proved require phrase.is_in(tokens)
 
-  if phrase.start == phrase.last { return none }
+  last = try last_modifier(tokens, phrase, catalog)
+  joiner = try joiner_before(tokens, last)
+  words = tokens[last + 1..=phrase.last]
+  shared = Name {
+    text: text_of(words),
+    key: if last == phrase.start { key_of(words) } else { phrase.name.key },
+    qualifiers: phrase.name.qualifiers.filter(word => word != tokens[last].spelling()),
+  }
 
-  words = tokens[phrase.start + 1..=phrase.last]
-  shared = Name { text: text_of(words), key: key_of(words) }
-  joiner = phrase.start - (if tokens[phrase.start - 1].text == "the" { 2 } else { 1 })
-  is_range = runs.is_range_word(tokens[joiner])
-  if not is_range and not runs.is_conjunction(tokens[joiner]) { return none }
-
-  var modifiers: List<Text> = [tokens[phrase.start].spelling()]
+  var modifiers: List<Text> = [tokens[last].spelling()]
   var at = joiner - (if tokens[joiner - 1].text == "," { 2 } else { 1 })
-  while tokens[at].is_one_of(distinguishing_words)
-      or (tokens[at].kind == :word
-        and catalog.knows_ending("{tokens[at].spelling()} {shared.key}")) {
+  while tells_apart(tokens[at], shared.key, catalog) {
     modifiers.push(tokens[at].spelling())
     if tokens[at - 1].text != "," { break }
     at -= 2
@@ -240,10 +272,10 @@ pub fn joint_name(tokens: Tokens, phrase: Phrase, catalog: Catalog) -> JointName
   if modifiers.size == 1 { return none }
 
   names = modifiers.reversed().map(modifier => Name {
-    text: "{modifier} {shared.key}",
+    text: "{modifier} {key_of(words)}",
     key: shared.key,
-    qualifiers: [modifier],
+    qualifiers: shared.qualifiers + [modifier],
   })
 
-  JointName { shared, names, is_range }
+  JointName { shared, names, is_range: runs.is_range_word(tokens[joiner]) }
 }
