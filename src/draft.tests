@@ -166,3 +166,71 @@ test "a joined name covers each letter of its short range" {
   faces = `{front face 12a} {rim 12b} {rear face 14a} `
   expect misnamed("{faces}The front and rear polished faces 12a-b and 14a.") == ["12b"]
 }
+
+const lens_and_stop = "\{front lens 12} \{rear lens 16} \{stop 14}\n\n"
+
+// Each of these starts with the whole number 12, and is more than a part's number.
+const twelves: List<Text> = [
+  "12.1", "12.1.3", "12.10a", "12_1", "12a.1", "12:14", "12a:14", "12,35.2", "12-3.5", "12/3.5",
+  "12·1", "12½", "12 × 3", "12 ± 1", "12 +/- 1", "12th", "１２", "１２ａ", "1２", "１２．５",
+  "12．5", "𝟏𝟐",
+]
+
+// Returns true if the draft's only problem is that the number after `start` may be part 12's.
+fn asks_about(start: Str, rest: Str) -> Bool {
+  lines = "{lens_and_stop}{start}.".lines()
+  place = Place { line: lines.size, column: lines[lines.size - 1].char_count() }
+  read("{lens_and_stop}{start}{rest}").problems is [problem]
+    and problem.place == place
+    and problem.trouble is :unclear(label, part)
+    and label.number == 12
+    and part.name == "front lens"
+}
+
+test "however a part's number goes on after its name, it's shown unless a unit settles it" {
+  start = each("The lens ", "Front lenses ", "the lens\n", "the lens (", "Lens\t", "numeral ")
+  for number in twelves {
+    for rest in ["", ".", ") tilts", " is thin", ", 3 mm thick", " 2.5 mm away", "\n\nIt is"] {
+      text = number + rest
+      expect (text, asks_about(start, text)) == (text, true)
+    }
+  }
+}
+
+test "nor does a unit settle it from the next line, or if it may be something else" {
+  rest = each("\nmm away", "\nD is its width", " F number", " in wide angle", " lines up")
+  for number in ["12.1", "12:14", "12,35.2", "１２"] {
+    expect (number, asks_about("The lens ", number + rest)) == (number, true)
+  }
+}
+
+test "the name may be a joined one or a suffix's, and the number may be quoted" {
+  expect asks_about("The front and rear lenses ", "12:16")
+  expect asks_about("\{rim 12a} The rim ", "12.1")
+  expect asks_about("The lens “", "12.1”") and asks_about("The lens “", "１２”")
+}
+
+test "a measurement after a part's name needs no settling" {
+  unit = each(" mm away", "°", "-mm wide", "-15 mm", " m from it", "ｍｍ")
+  for number in [
+    "12.5", "12,5", "12·5", "12½", "12-13.5", "12 × 3", "12 +/- 1", "１２", "１２．５",
+  ] {
+    text = "Put the lens {number}{unit}."
+    expect (text, problems_in(lens_and_stop + text)) == (text, [])
+  }
+}
+
+test "nor does exempt text, a shared unit, another whole number, or one after another word" {
+  expect twelves.all(number => problems_in("{lens_and_stop}The lens \{={number}} tilts.") == [])
+
+  text = each(
+    "lens 120.5",
+    "lens 12.5 to 15 mm",
+    "lens １２０",
+    "lens 012.1",
+    "stop 12.1",
+    "FIG. 12.1",
+    "a gap of 12.1",
+  )
+  expect problems_in(lens_and_stop + text) == []
+}
