@@ -23,9 +23,7 @@
 - **Should every number that a part has be reported unless it's plainly something else?** That would
   ask about many cells, counts and values. Here these keep their old numbers with no report:
   - one by another name in a row, a heading or an item, as in "3.2 Mirror 12" and "(12) mirror";
-  - one after a word for a value or a citation, as in "the power 14" and "the embodiment 10";
-  - one that's written as part of a quantity, as in "elements 12:14", "stop 18.1" and "element 12,35.2";
-  - one in full-width digits, as in "stop １８".
+  - one after a word for a value or a citation, as in "the power 14" and "the embodiment 10".
 - **Should a part's own number be reported if it could be a count or a formula's?** Here it's
   renumbered in "rotates the stop 18 turns" and "18 focal lengths", and in a formula that ends with
   "for the stop (18)". Reporting those would also report "the stop 18 turns about its axis".
@@ -76,6 +74,10 @@
   measurement. But a part's own number is reported before a unit that may be something else: a single
   letter ("F number"), "in" ("in wide angle"), an everyday word ("meters the light"), a unit in
   brackets, or one after a tab or several spaces. "From" or a word such as "away" after it settles that.
+- Straight after a part's own name, what starts with its whole number and has no unit is reported, as in
+  "lens 12.1", "lens 12_1", "lenses 12:14", "lens 12,35.2", "lens 12th" and "lens １２". So is one whose
+  unit is on the next line or may be something else, unless it has "±" or "×". "Part" and "numeral"
+  count as its name, and so does the name of one of its suffixes.
 - Before a line that starts with a letter or a word and then ":" or "=", a number or a range is read as
   it would be at the end of a paragraph.
 - A measurement that's wrapped before its unit isn't reported unless a part's name may cover it. The

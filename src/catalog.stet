@@ -159,6 +159,11 @@ fn Name.fits(self, part: Part) -> Bool {
   @qualifiers.all(word => " {part.key} ".contains(" {word} "))
 }
 
+// Returns true if the name fits a part that has this number, with or without a suffix.
+pub fn Catalog.has_part_called(self, name: Name, number: Size) -> Bool {
+  @families.get(number) is some(family) and family.any(part => name.fits(part))
+}
+
 // Returns what's wrong with using this name and this label together. A label that isn't marked may
 // go by a relative's name, as in "lenses 12a and 12b" after `{lens 12}`.
 pub fn Catalog.disagreement(self, name: Name, label: Label) -> Trouble? {
@@ -175,9 +180,7 @@ pub fn Catalog.disagreement(self, name: Name, label: Label) -> Trouble? {
     return if name.fits(marked) { none } else { :two_names(label, name.text, marked) }
   }
 
-  if @families.get(label.number) is some(family) and family.any(part => name.fits(part)) {
-    return none
-  }
+  if @has_part_called(name, label.number) { return none }
 
   if name.qualifiers.is_empty() and @by_key.get(name.key) is some(marked) {
     return :two_numbers(label, marked)

@@ -3,6 +3,7 @@ import ./catalog { Catalog, Name }
 import ./evidence
 import ./findings { Findings }
 import ./layout { Layout }
+import ./leftovers
 import ./marks { Part }
 import ./mentions
 import ./passages { Passage, outline_of }
@@ -124,6 +125,7 @@ pub fn read(text: Str) -> Draft {
   problems.append(run_ons.find(all, catalog))
 
   found = mentions.find(outline.passages, all, catalog)
+  problems.append(leftovers.find(outline.passages, all, catalog, found.strays))
   prove every reference in found.references { reference.avoids_exempt(text) } by {
     references.avoids_exempt_text(reference, all, text)
   }

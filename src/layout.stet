@@ -5,7 +5,7 @@ import ./citations
 import ./english { word_set }
 import ./marks { key_of, text_of }
 import ./measurements
-import ./phrases
+import ./phrases { Phrase }
 import ./runs { Run }
 import ./tokens { Token, Tokens, spelling_of }
 
@@ -43,6 +43,12 @@ pub fn Layout.is_item_number(self, tokens: Tokens, run: Run) -> Bool {
 
   first = tokens[if tokens[run.first - 1].text == "(" { run.first - 1 } else { run.first }]
   first.gap == :new_line and @items.has(first.place.line)
+}
+
+// Returns true if a number that starts a row of data may carry on a sentence instead, as it does in
+// a line "18 measures 3.5" after "the stop". `next` is what follows the number.
+pub fn may_carry_on_sentence(name: Phrase, next: Token) -> Bool {
+  name.is_determined or (next.kind == :word and not next.is_capitalized())
 }
 
 // "12. Front element" may be an entry, but may as well be the heading of section 12. And "12 lens"

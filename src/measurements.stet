@@ -82,11 +82,30 @@ fn may_continue_number(tokens: Tokens, at: Size) -> Bool {
   not token.is_quoted() and (is_thousands or tokens[at + 1].text == "/")
 }
 
-// Returns true if `token` carries on the number before it, as in "12½", "12·5" or "12 +/- 1".
-fn continues_quantity(token: Token, next: Token) -> Bool {
+// Returns true if the token at `at` carries on the number before it, as in "12½", "12·5", "12 +/-
+// 1" or "1２".
+pub fn continues_quantity_at(tokens: Tokens, at: Size) -> Bool {
+  proved require at < tokens.size
+
+  token = tokens[at]
+  if token.kind != :symbol { return false }
+
+  next = tokens[at + 1]
+  is_point = token.text is "·" | "．" and (next.kind == :number or next.starts_with_digit())
   token.is_one_of(fractions)
-    or (token.text == "·" and token.gap == :joined and next.kind == :number)
+    or (token.gap == :joined and (is_point or token.starts_with_digit()))
     or (token.text == "+" and next.text is "/" | "-")
+}
+
+// Returns true if what starts at `at` gives the label before it a further number, as in "12_1" and
+// "12a.1".
+pub fn starts_subscript(tokens: Tokens, at: Size) -> Bool {
+  proved require at < tokens.size
+
+  tokens[at].text is "_" | "."
+    and tokens[at].gap == :joined
+    and tokens[at + 1].gap == :joined
+    and tokens[at + 1].starts_with_digit()
 }
 
 // Returns the kind of a unit that has no other reading within a line, and is written as `unit`.
@@ -109,7 +128,7 @@ pub fn unit_at(tokens: Tokens, at: Size) -> Unit? {
   if token.kind is not :word | :symbol { return none }
 
   next = tokens[at + 1]
-  if continues_quantity(token, next) { return certain_unless_wrapped([token]) }
+  if continues_quantity_at(tokens, at) { return certain_unless_wrapped([token]) }
   if token.is_one_of(unit_prefixes) and is_certain_unit(next.spelling()) {
     return certain_unless_wrapped([token, next])
   }
@@ -306,6 +325,50 @@ pub fn may_go_on_at(tokens: Tokens, at: Size) -> Bool {
     or may_be_split_unit(tokens, at)
     or may_be_distant_unit(tokens, at)
     or may_cross_blank_line(tokens, at)
+}
+
+const inner_signs = word_set(". , : · ． ， ：")
+const measuring_signs = word_set("± × x")
+
+// Returns true if the token at `at` can stand between two numbers that share a unit.
+fn links_quantity(tokens: Tokens, at: Size) -> Bool {
+  proved require at < tokens.size
+  claim if result { at + 1 < tokens.size }
+
+  token = tokens[at]
+  (is_joiner(token) and token.text != "—")
+    or token.text == "/"
+    or token.is_one_of(measuring_signs)
+    or (token.is_one_of(inner_signs) and token.gap == :joined and tokens[at + 1].gap == :joined)
+}
+
+// Returns true if the number at `number_at` has a unit or shares one, and its own line leaves no
+// doubt of that. Any unit will do after "12 ± 1" or "12 × 14", which can't be a part's number.
+pub fn has_unit_on_line(tokens: Tokens, number_at: Size) -> Bool {
+  proved require number_at + 1 < tokens.size
+
+  var at = number_at + 1, has_sign = false
+  loop {
+    invariant 0 < at < tokens.size
+
+    suffix = tokens[at - 1].unquoted().trim_chars(ascii_set("0123456789."))
+    if is_certain_unit(spelling_of(suffix)) { return true }
+    if tokens[number_at + 1].gap == :new_line { return false }
+
+    var next = at
+    while links_quantity(tokens, next) { next += 1 }
+
+    token = tokens[next]
+    is_linked = next > at or token.gap == :joined
+    is_number = token.kind == :number or token.starts_with_digit()
+    if not (token.is_one_of(fractions) or (is_number and is_linked)) { break }
+
+    if tokens[at..next].any(sign => sign.is_one_of(measuring_signs)) { has_sign = true }
+    at = next + 1
+  }
+
+  unit = unit_at(tokens, at) else return false
+  has_sign or (unit == :certain and not has_other_reading(tokens, at))
 }
 
 const signs_before = word_set(`= < > ≤ ≥ ≦ ≧ ≈ ≠ ± × + − ^ / · √ ~ $ € £ ¥`)

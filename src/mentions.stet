@@ -241,7 +241,9 @@ fn Reader.add_run(edit self, run: Run) {
 
   prove every numeral in run.numerals { not evidence.is_not_a_part(numeral, run, @tokens) }
   if phrase is some(name) and name.is_familiar {
-    if measurements.may_go_on_at(@tokens, run.after) or @layout.is_item_number(@tokens, run) {
+    if measurements.may_go_on_at(@tokens, run.after)
+        or @layout.is_item_number(@tokens, run)
+        or @has_subscript(run, name) {
       return @add_strays(run.numerals)
     }
 
@@ -251,6 +253,15 @@ fn Reader.add_run(edit self, run: Run) {
   } else if not measurements.is_quantity(@tokens, run) and not @is_ordinal(run) {
     @add_unfamiliar(run.numerals, phrase)
   }
+}
+
+// Returns true for "lens 12_1", if 12 is a lens.
+fn Reader.has_subscript(self, run: Run, name: Phrase) -> Bool {
+  proved require run.is_in(@tokens)
+
+  run.numerals is [only]
+    and measurements.starts_subscript(@tokens, run.after)
+    and @agrees(name.name, only)
 }
 
 // Returns true for "lens number 12", which isn't like "Abbe number 12".
@@ -336,14 +347,10 @@ fn Reader.add_cell(edit self, run: Run, phrase: Phrase?) -> Bool {
   true
 }
 
-// Returns true if a run that starts a row may carry on a sentence instead, as it does in a line
-// "18 measures 3.5" after "the stop".
 fn Reader.may_be_wrapped_mention(self, run: Run, name: Phrase) -> Bool {
   proved require run.is_in(@tokens)
 
-  next = @tokens[run.after]
-  is_sentence = name.is_determined or (next.kind == :word and not next.is_capitalized())
-  is_sentence and @agrees(name.name, run.numerals[0])
+  layout.may_carry_on_sentence(name, @tokens[run.after]) and @agrees(name.name, run.numerals[0])
 }
 
 // Returns false unless the run starts an entry in a list of parts.

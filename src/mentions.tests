@@ -228,7 +228,7 @@ test "a unit on the next line leaves a number unclear only after a part's name" 
     elements ?12 and ?14⏎N is their index, the element <12, ?14⏎K is, the stop ?18⏎± 0.1 mm wide
     the gap is 14⏎mm, a distance 14⏎mm, the distance 14⏎mm, 12 to 14⏎mm, in FIG. 3, 12⏎mm apart
     the front element <12, 14⏎mm thick, moves the element <12 by 14⏎mm
-    the stop 18 mm⏎D is, the stop 18mm⏎D is, the stop 18.5⏎mm, the stop 18 ± 1⏎mm, the stop 3⏎mm
+    the stop 18 mm⏎D is, the stop 18mm⏎D is, the stop ?18.5⏎mm, the stop 18 ± 1⏎mm, the stop 3⏎mm
     the stop ?18⏎⏎mm, the stop ?18⏎D⏎= 3, the stop ?18⏎%: 3, the stop 18 mm: wide
     """)
 }

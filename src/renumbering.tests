@@ -153,7 +153,7 @@ fn written(sentence: Sentence, before: [Int], numbers: [Int]) -> Text {
       "Of the lens {numbers[a % count]}\nD: its width, and of lens {numbers[b % count]}\nK = 0.5."
     :measured(a, size) => "Lens {numbers[a % count]}, {size} mm thick, is a lens {size}mm wide."
     :measurements(low, high) =>
-      "It tilts {low} to {high}° at f/{low}, with a lens {low}.{high} away."
+      "It tilts {low} to {high}° at f/{low}, with a lens {low}.{high} mm and {high}.{low} away."
     :figures(low, high) => "See FIG. {low}A, FIGS. {low}-{high} and claim {high}."
   }
 }

@@ -159,6 +159,13 @@ pub fn Token.is_capitalized(self) -> Bool {
   rest.next_char() is some(first) and unicode.is_upper(first)
 }
 
+// The digit may be in any script, as a full-width one is.
+pub fn Token.starts_with_digit(self) -> Bool {
+  claim if result { not @text.is_empty() }
+
+  char_at(@text, 0) is some(first) and unicode.is_digit(first)
+}
+
 fn is_hyphen(c: Char) -> Bool { c is '-' | '\u{2010}' | '\u{2011}' }
 
 // A word processor may curl a mark the wrong way, so any of these can open a pair.

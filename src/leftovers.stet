@@ -1,0 +1,113 @@
+// Finds what starts with a part's whole number after that part's name, but isn't read as a label,
+// as in "lens 12.1", "lenses 12:14" and "lens １２". Renumbering would leave it as it is, so it's
+// reported unless it has a unit.
+import unicode
+import ./catalog { Catalog }
+import ./english
+import ./layout
+import ./measurements
+import ./passages { Passage }
+import ./phrases { Phrase }
+import ./problems { Problem }
+import ./references { Site }
+import ./runs { Label, Run }
+import ./tokens { Tokens }
+
+// The strays are reported already.
+pub fn find(all: [Passage], tokens: Tokens, catalog: Catalog, strays: [Site]) -> List<Problem> {
+  proved require every passage in all { passage.is_in(tokens) }
+
+  reported = Set.of(strays.map(stray => stray.at))
+  var found = List<Problem>()
+  for passage in all {
+    if passage is :run(run)
+        and is_more_than_label(tokens, run)
+        and not reported.has(run.first)
+        and problem_at(tokens, run.first, catalog) is some(problem) {
+      found.push(problem)
+    }
+  }
+
+  // An ordinal is a word, and a digit that isn't ASCII is a symbol.
+  for at, token in tokens {
+    if token.kind is :word | :symbol
+        and token.starts_with_digit()
+        and problem_at(tokens, at, catalog) is some(problem) {
+      found.push(problem)
+    }
+  }
+
+  found
+}
+
+// Returns true if the run starts with a decimal, a ratio or the like.
+fn is_more_than_label(tokens: Tokens, run: Run) -> Bool {
+  proved require run.is_in(tokens)
+
+  for numeral in run.numerals {
+    if numeral.link != :start and not numeral.link.is_tight { return false }
+    if numeral.label is none or numeral.link == :arithmetic { return true }
+  }
+
+  measurements.continues_quantity_at(tokens, run.after)
+}
+
+fn problem_at(tokens: Tokens, first: Size, catalog: Catalog) -> Problem? {
+  proved require first < tokens.size and not tokens[first].text.is_empty()
+
+  lead = lead_of(tokens, first)
+  if tokens[lead].kind != :word { return none }
+
+  (number, after) = try whole_number(tokens, first)
+  label = Label { number }
+  part = try catalog.nearest(label)
+  if measurements.has_unit_on_line(tokens, after - 1) { return none }
+
+  phrase = try phrases.phrase_ending_at(tokens, lead, catalog)
+  name = phrases.joint_name(tokens, phrase, catalog)?.names.first() else phrase.name
+  if not catalog.has_part_called(name, number) or starts_row(tokens, first, phrase) { return none }
+
+  Problem { place: tokens[first].unquoted_place(), trouble: :unclear(label, part) }
+}
+
+const openers = english.word_set(`( （ " “ ' ‘`)
+
+fn lead_of(tokens: Tokens, first: Size) -> Size {
+  proved require 0 < first < tokens.size
+  claim result < first
+
+  if tokens[first - 1].is_one_of(openers) { first - 2 } else { first - 1 }
+}
+
+// Returns the number that the digits from `first` spell, in any script, and the position after the
+// last token that has one of them.
+fn whole_number(tokens: Tokens, first: Size) -> (Size, Size)? {
+  proved require first < tokens.size and not tokens[first].text.is_empty()
+  claim if result is some((_, after)) { first < after < tokens.size }
+
+  var digits = "", at = first
+  loop {
+    invariant first <= at < tokens.size and not tokens[at].text.is_empty()
+
+    text = tokens[at].unquoted()
+    values = text.char_list().map(unicode.digit_value)
+    for value in values { digits.add_int(value else break) }
+
+    at += 1
+    if values.has(none) or tokens[at].gap != :joined or not tokens[at].starts_with_digit() {
+      return (try runs.read_label(digits)?.number, at)
+    }
+  }
+}
+
+// Returns true if a row of data starts at `first`, and the name only ends the line above.
+fn starts_row(tokens: Tokens, first: Size, name: Phrase) -> Bool {
+  proved require first + 1 < tokens.size
+
+  if tokens[first].gap != :new_line { return false }
+
+  rest = tokens[first + 1..]
+  length = rest.find_where(token => token.gap == :new_line) else rest.size
+  measurements.is_data_row(tokens[first..=first + length])
+    and not layout.may_carry_on_sentence(name, tokens[first + 1])
+}
