@@ -234,3 +234,8 @@ test "nor does exempt text, a shared unit, another whole number, or one after an
   )
   expect problems_in(lens_and_stop + text) == []
 }
+
+test "a heading with a section number can't give a part another name" {
+  expect problems_in("A \{lens 12}.\n\n3.2 Mirror 12\n\n3.3 Example 12\n")
+    == [`d:3:12: 12 is "Mirror" here, but "lens" at d:1:9`]
+}
