@@ -22,7 +22,7 @@
   optical component 12".
 - **Should every number that a part has be reported unless it's plainly something else?** That would
   ask about many cells, counts and values. Here these keep their old numbers with no report:
-  - one by another name in a row, a heading or an item, as in "3.2 Mirror 12" and "(12) mirror";
+  - one by another name in a row or an item, as in "(12) mirror";
   - one after a word for a value or a citation, as in "the power 14" and "the embodiment 10".
 - **Should a part's own number be reported if it could be a count or a formula's?** Here it's
   renumbered in "rotates the stop 18 turns" and "18 focal lengths", and in a formula that ends with
@@ -100,6 +100,8 @@
   "denotes" or "designates" follows, or any verb does after "In", as in "In FIGS. 1-3, 12 is the lens".
 - A number is also left alone in a row of a table with decimals, unless a part's name is beside it. If
   that name ends the line above, the number is reported where the two read as one sentence.
+- A line that's just a section number, words and a part's number, such as "3.2 Mirror 12", has its name
+  checked as in a sentence. So has a row of just that shape, or a line in a table of contents.
 - A suffix that may be a unit (12m, 12s, 12g, 12x, 12D, 12K, 12V, 12W, 12′) needs a mark of its own,
   unless it follows a sibling, as in "12A-12D".
 - A part's own number is reported if signs, markup, a blank line, "is" or "No." come between it and

@@ -1,5 +1,5 @@
-// Recognizes lines that aren't sentences: rows of data, formulas, numbered items, and entries in a
-// list of parts.
+// Recognizes lines that aren't sentences: rows of data, headings, formulas, numbered items, and
+// entries in a list of parts.
 import ./catalog { Catalog, Name }
 import ./citations
 import ./english { word_set }
@@ -9,14 +9,18 @@ import ./phrases { Phrase }
 import ./runs { Run }
 import ./tokens { Token, Tokens, spelling_of }
 
-// These hold line numbers.
-pub data Layout { data_rows: Set<Int>, formulas: Set<Int>, items: Set<Int> }
+// These hold line numbers. The headings are those of the rows that may be a section's.
+pub data Layout { data_rows: Set<Int>, headings: Set<Int>, formulas: Set<Int>, items: Set<Int> }
 
 pub fn survey(tokens: Tokens) -> Layout {
-  var layout = Layout { data_rows: Set(), formulas: Set(), items: Set() }
+  var layout = Layout { data_rows: Set(), headings: Set(), formulas: Set(), items: Set() }
   var last_item: (Int, Int)? = none  // Its number and its line.
   for line in tokens.chunks_by(token => token.place.line) {
-    if measurements.is_data_row(line) { layout.data_rows.add(line[0].place.line) }
+    if measurements.is_data_row(line) {
+      layout.data_rows.add(line[0].place.line)
+      if is_heading(line) { layout.headings.add(line[0].place.line) }
+    }
+
     if citations.has_formula(line) { layout.formulas.add(line[0].place.line) }
 
     // One such line may just end a wrapped sentence, so it takes two that count up to make a list.
@@ -29,6 +33,20 @@ pub fn survey(tokens: Tokens) -> Layout {
   }
 
   layout
+}
+
+const heading_markup = word_set("# * § ( )")
+const signs_after_section = word_set(": - – —")
+
+// Returns true if a line is just a section number, words and a number, as "3.2 Mirror 12" is.
+fn is_heading(line: [Token]) -> Bool {
+  kept = line.filter(token => token.kind != :boundary and not token.is_one_of(heading_markup))
+  [section, second, .., last] = kept else return false
+
+  words = kept[(if second.is_one_of(signs_after_section) { 2 } else { 1 })..kept.size - 1]
+  section.text.bytes.all(byte => byte.is_digit() or byte == '.')
+    and words.all(word => word.kind == :word)
+    and last.kind == :number
 }
 
 // Returns the 12 of a line that starts with "12.", "12)" or "(12)".

@@ -333,7 +333,9 @@ fn Reader.add_cell(edit self, run: Run, phrase: Phrase?) -> Bool {
   }
 
   first = @tokens[run.first]
-  if not @layout.data_rows.has(first.place.line) { return false }
+  if not @layout.data_rows.has(first.place.line) or @is_misnamed_in_heading(run, phrase) {
+    return false
+  }
 
   var is_unclear = @heads_own_line(run) or @is_set_apart_label(run)
   if phrase is some(name) and name.is_familiar {
@@ -345,6 +347,17 @@ fn Reader.add_cell(edit self, run: Run, phrase: Phrase?) -> Bool {
 
   if is_unclear { @add_strays(run.numerals) }
   true
+}
+
+// Returns true for the 12 of "3.2 Mirror 12", if a part that isn't a mirror has it.
+fn Reader.is_misnamed_in_heading(self, run: Run, phrase: Phrase?) -> Bool {
+  proved require run.is_in(@tokens)
+
+  @layout.headings.has(@tokens[run.first].place.line)
+    and run.numerals[0].label is some(label)
+    and @catalog.nearest(label) is not none
+    and phrase is some(name)
+    and not @agrees(name.name, run.numerals[0])
 }
 
 fn Reader.may_be_wrapped_mention(self, run: Run, name: Phrase) -> Bool {
