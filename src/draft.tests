@@ -274,3 +274,10 @@ test "a line with more on it is still a row of data, and a number that no part h
   found = read(lens_and_stop + row)
   expect found.problems == [] and found.strays == []
 }
+
+test "the word before \"part\" can't be another part's noun" {
+  marked = `{lens 12} {mirror 14} `
+  expect problems_in("{marked}the mirror part 12")
+    == [`d:1:39: 12 is "mirror part" here, but "lens" at d:1:7`]
+  expect problems_in("{marked}The optical component 12") == []
+}
