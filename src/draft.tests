@@ -281,3 +281,35 @@ test "the word before \"part\" can't be another part's noun" {
     == [`d:1:39: 12 is "mirror part" here, but "lens" at d:1:7`]
   expect problems_in("{marked}The optical component 12") == []
 }
+
+// Each has a part's name, the word to call it by, and the numbers of the parts with that word.
+const called_parts: List<(Text, Text, List<Int>)> = [
+  ("front lens 12", "lens", [12]),
+  ("fold mirror 14", "Mirror", [14, 16]),
+  ("mirror holder 16", "holder", [16, 22]),
+  ("beam splitter 18", "beam-splitter", [18]),
+  ("relay optics 20", "optics", [20, 22]),
+  ("optics holder 22", "optical", [12, 14, 16, 18, 20, 22]),
+]
+
+test "a noun before \"part\" or \"component\" suits just the parts that have it in their names" {
+  marked = called_parts.map(part => "\{{part.0}} ").join("")
+  generic = each("part", "component", "parts", "components", "part number")
+  for (_, word, suited) in called_parts {
+    for start in ["The #", "the thin #", "It holds a #\n"] {
+      for number in 12..=22 by 2 {
+        text = "{start.replace("#", word)} {generic} {number}."
+        expected: List<Text> = if suited.has(number) { [] } else { ["{number}"] }
+        expect (text, misnamed(marked + text)) == (text, expected)
+      }
+    }
+  }
+}
+
+test "that holds with no article, and if \"component\" is a marked noun, but not of a verb" {
+  expect problems_in(`{lens 12} {mirror 14} Mirror part 12`)
+    == [`d:1:35: 12 is "Mirror part" here, but "lens" at d:1:7`]
+  expect misnamed(`{optical component 12} {mirror 14} Mirror component 12`) == ["12"]
+  expect misnamed(`{lens 12} {stop 14} {face 14a} The stop 14 faces part 12.`) == []
+  expect misnamed(`{lens part 12} {stop part 14} {stop 16} Lens and stop parts 12 and 14`) == []
+}
