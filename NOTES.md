@@ -17,9 +17,6 @@
   without the place of an earlier "lens 12c". Both places are shown once 12c is marked.
 - **Should a name be able to hold digits and signs?** Here `{λ/4 plate 12}` is reported, and has to be
   reworded. Allowing it would also mean telling "λ/4 plate" from "λ/2 plate" in each mention.
-- **Is "the mirror part 12" another name for a lens 12?** Here it isn't, since "part" and "component"
-  suit any part. The alternative is to compare the word before them, which would also report "the
-  optical component 12".
 - **Should every number that a part has be reported unless it's plainly something else?** That would
   ask about many cells, counts and values. Here these keep their old numbers with no report:
   - one by another name in a row or an item, as in "(12) mirror";
@@ -66,6 +63,10 @@
 - "Faces 12a-c" has to agree with each of its letters, but the list counts it as a mention of 12a.
 - The words in "part 12", "component 12" and "reference numeral 12" agree with any name, as long as
   the noun is in lower case. "Part 12" and "Numeral 12" are reported.
+- But a marked noun straight before "part" or "component" has to be in the part's own name. With
+  `{mirror 14}`, "the mirror part 12" isn't a lens 12, though "the optical component 12" is. A plural
+  with no word such as "the" before it is taken for a verb, as in "it faces part 12", unless a mark
+  has that plural.
 - An unmarked 12a may go by the name of 12 or of another suffix of 12, and the list shows it as
   "(see 12)". With a name of its own, it needs a mark. Going by two relatives' names is a conflict.
 

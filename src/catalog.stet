@@ -1,4 +1,5 @@
 // The parts that a draft's marks introduce.
+import ./english
 import ./marks { Mark, Part }
 import ./problems { Problem, Trouble }
 import ./runs { Label }
@@ -39,7 +40,10 @@ pub spec fn Name.differs_from(self, part: Part) -> Bool {
     not (" " + part.key.bytes + " ").contains(" " + word.bytes + " ")
   }
 
-  @key != "" and @key != part.key and (adds_word or not is_short_for(@key.bytes, part.key.bytes))
+  @is_other_kind(part)
+    or (@key != ""
+      and @key != part.key
+      and (adds_word or not is_short_for(@key.bytes, part.key.bytes)))
 }
 
 // One of the problems shows a label's use at `place`, together with the `other` use.
@@ -144,15 +148,24 @@ pub fn Catalog.nearest(self, label: Label) -> read Part? {
 
 // What a mention calls a part. In "the rear element", if no mark says "rear element", the key is
 // "element" and "rear" is a qualifier. A mention like "reference numeral 12" has an empty key.
-pub data Name { text: Text, key: Text, qualifiers: List<Text> = [] }
+// So has "the mirror part", whose `kind` is "mirror" if that's a marked noun.
+pub data Name { text: Text, key: Text, qualifiers: List<Text> = [], kind: Text? = none }
 
-fn Name.is_like(self, other: Name) -> Bool { @key == other.key and @qualifiers == other.qualifiers }
+fn Name.is_like(self, other: Name) -> Bool {
+  @key == other.key and @qualifiers == other.qualifiers and @kind == other.kind
+}
+
+// Returns true if the name's kind is a noun that isn't in the part's name.
+fn Name.is_other_kind(self, part: Part) -> Bool {
+  @kind is some(noun) and not part.key.split(' ').any(word => english.singular(word) == noun)
+}
 
 // A name fits a part if it's the part's whole name, whatever comes before it, or is a shortened
 // name that adds nothing.
 fn Name.fits(self, part: Part) -> Bool {
   claim result == not @differs_from(part)
 
+  if @is_other_kind(part) { return false }
   if @key.is_empty() or @key == part.key { return true }
   if not is_ending(@key, part.key) { return false }
 

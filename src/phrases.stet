@@ -4,7 +4,7 @@ import ./citations
 import ./english { determiners, distinguishing_words, is_content_word, looks_plural, word_set }
 import ./marks { key_of, text_of }
 import ./runs
-import ./tokens { Token, Tokens }
+import ./tokens { Token, Tokens, spelling_of }
 
 // From `start` to `last` are the words of the name's key, and any qualifier just before them. A
 // phrase is familiar if its noun is one that a mark uses, or one that suits any part.
@@ -29,6 +29,31 @@ fn is_generic(tokens: Tokens, last: Size) -> Bool {
 
   generic_nouns.has(tokens[last].text)
     or (tokens[last].is_one_of(words_for_label) and tokens[last - 1].is_one_of(generic_modifiers))
+}
+
+const words_for_part = word_set("part parts component components")
+
+// Returns the marked noun that says what kind of part ends at `last`, and its position, as in "the
+// mirror part" or "mirror part number". The "faces" of "it faces part 12" is a verb, but a plural
+// that's marked as one, such as "optics", isn't.
+fn kind_of_part(tokens: Tokens, last: Size, catalog: Catalog) -> (Text, Size)? {
+  proved require 0 < last < tokens.size
+  claim if result is some((_, at)) { 0 < at < last }
+
+  part_at = if tokens[last].is_one_of(words_for_label) { last - 1 } else { last }
+  if not words_for_part.has(tokens[part_at].text) { return none }
+
+  at = part_at - 1
+  if tokens[at].kind != :word { return none }
+
+  key = key_of(tokens[at..=at])
+  noun: Text = key.cut_last(' ').1 else key  // The end of "beam-splitter"
+  if not catalog.knows_ending(noun) { return none }
+
+  is_verb = looks_plural(tokens[at])
+    and not tokens[at - 1].is_one_of(determiners)
+    and not catalog.parts.any((_, part) => spelling_of(part.name).ends_with(tokens[at].spelling()))
+  if is_verb { none } else { (noun, at) }
 }
 
 // Returns where the longest marked name, or ending of one, that ends at `last` starts.
@@ -145,12 +170,15 @@ pub fn phrase_ending_at(tokens: Tokens, last: Size, catalog: Catalog) -> Phrase?
     return none
   }
 
+  kind = kind_of_part(tokens, last, catalog)
+  first_named = qualifiers.last() else min(start, kind?.1 else start)
   determined_start = english.determined_phrase_start(tokens, start)
   Phrase {
     name: Name {
-      text: text_of(tokens[(determined_start else qualifiers.last() else start)..=last]),
+      text: text_of(tokens[(determined_start else first_named)..=last]),
       key,
       qualifiers: qualifiers.map(at => tokens[at].spelling()),
+      kind: kind?.0,
     },
     start,
     last,
@@ -259,6 +287,7 @@ pub fn joint_name(tokens: Tokens, phrase: Phrase, catalog: Catalog) -> JointName
     text: text_of(words),
     key: if last == phrase.start { key_of(words) } else { phrase.name.key },
     qualifiers: phrase.name.qualifiers.filter(word => word != tokens[last].spelling()),
+    kind: if words.size > 1 { phrase.name.kind } else { none },
   }
 
   var modifiers: List<Text> = [tokens[last].spelling()]
@@ -272,8 +301,8 @@ pub fn joint_name(tokens: Tokens, phrase: Phrase, catalog: Catalog) -> JointName
   if modifiers.size == 1 { return none }
 
   names = modifiers.reversed().map(modifier => Name {
+    ..shared,
     text: "{modifier} {key_of(words)}",
-    key: shared.key,
     qualifiers: shared.qualifiers + [modifier],
   })
 
