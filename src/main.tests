@@ -318,3 +318,17 @@ test "what starts with a part's number after its name is reported if it has no u
     }
   })
 }
+
+test "an unmarked suffix with two names is shown with both places" with scenarios {
+  text = "A \{lens 12} faces a \{stop 14}.\nThe lens 12c is glass.\nThe prism 12c is glass.\n"
+  with_drafts(() => {
+    expect run_on("check", text) == CommandResult {
+      exit_code: 1,
+      stdout: """
+        d.txt:3:11: 12c is "prism" here, but "lens" at d.txt:2:10
+        2 parts, 1 problem
+
+        """,
+    }
+  })
+}
