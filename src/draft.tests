@@ -313,3 +313,35 @@ test "that holds with no article, and if \"component\" is a marked noun, but not
   expect misnamed(`{lens 12} {stop 14} {face 14a} The stop 14 faces part 12.`) == []
   expect misnamed(`{lens part 12} {stop part 14} {stop 16} Lens and stop parts 12 and 14`) == []
 }
+
+// Returns the line of each conflict, and that of the place that it's shown with.
+fn conflict_lines(text: Str) -> List<(Int, Int?)> {
+  read(text).problems.map(problem => match problem.trouble {
+    :two_names(_, _, other) => (problem.place.line, some(other.place.line))
+    else => (problem.place.line, none)
+  })
+}
+
+test "a suffix's other names are each shown with the first place that it has a relative's" {
+  as_lens = ["The lens 12c tilts.", "Lenses 12b-12d tilt."]
+  as_any = ["Here part 12c tilts."]
+  as_other = [
+    "The prism 12c is glass.",
+    "Prism 12c transmits light.",
+    "The stop 12c is round.",
+    "The rear lens 12c tilts.",
+    "The stop part 12c tilts.",
+    "3.2 Prism 12c",
+  ]
+  all = as_lens[..] + as_any[..] + as_other[..]
+  first = each(all)
+  for second in all {
+    for third in all {
+      lines = ["\{front lens 12} \{stop 14}", first, second, third]
+      text = lines.join("\n")
+      lens_line = lines.find_where(line => as_lens.has(line)).map(index => index + 1)
+      expected = [1, 2, 3].filter(at => as_other.has(lines[at])).map(at => (at + 1, lens_line))
+      expect (text, conflict_lines(text)) == (text, expected)
+    }
+  }
+}
