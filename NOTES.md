@@ -13,8 +13,6 @@
 - **In what order are parts renumbered?** Here it's the order of their marks, as 10, 12, 14 and so on.
 - **Is "mm:" at the start of a line a symbol?** Here it is, just as "ft:" is. So "the stop 14" before
   a line "mm: too far" is renumbered, although rule 1 would forbid it if the 14 were a measurement.
-- **Does rule 5 cover a number that has no mark?** Here "the prism 12c" is reported as never marked,
-  without the place of an earlier "lens 12c". Both places are shown once 12c is marked.
 - **Should a name be able to hold digits and signs?** Here `{λ/4 plate 12}` is reported, and has to be
   reworded. Allowing it would also mean telling "λ/4 plate" from "λ/2 plate" in each mention.
 - **Should every number that a part has be reported unless it's plainly something else?** That would
@@ -69,6 +67,8 @@
   has that plural.
 - An unmarked 12a may go by the name of 12 or of another suffix of 12, and the list shows it as
   "(see 12)". With a name of its own, it needs a mark. Going by two relatives' names is a conflict.
+  If it goes by a relative's name anywhere, each name that no relative has is a conflict with the
+  first such place. "Part 12c" isn't such a place.
 
 **Numbers that aren't parts**
 - A unit on the same line wins over a name, so "the front element 12 mm from the stop" has a

@@ -205,6 +205,13 @@ pub fn Catalog.disagreement(self, name: Name, label: Label) -> Trouble? {
 // A mention of a label that has no mark of its own, and so goes by a relative's name.
 pub data Borrowing { label: Label, name: Name, place: Place }
 
+// Returns the mention as the other half of a conflict.
+pub fn Borrowing.as_part(self) -> Part {
+  claim result.place == @place
+
+  Part { label: @label, name: @name.text, key: @name.key, place: @place }
+}
+
 // Two mentions give one label names that no one part has.
 pub spec fn Catalog.at_odds(self, a: Borrowing, b: Borrowing) -> Bool {
   a.label == b.label
@@ -260,16 +267,9 @@ pub fn Catalog.borrowing_conflicts(self, borrowings: [Borrowing]) -> List<Proble
 
     edit earlier = firsts.get_or_insert(later.label, [])
     if earlier.first_where(first => @are_at_odds(first, later)) is some(first) {
-      other = Part {
-        label: first.label,
-        name: first.name.text,
-        key: first.name.key,
-        place: first.place,
-      }
-
       found.push(Problem {
         place: later.place,
-        trouble: :two_names(later.label, later.name.text, other),
+        trouble: :two_names(later.label, later.name.text, first.as_part()),
       })
     }
 

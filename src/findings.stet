@@ -2,10 +2,11 @@
 import ./catalog { Borrowing, Catalog, Name, shows_both }
 import ./evidence
 import ./layout { Layout }
+import ./marks { Part }
 import ./passages { Passage }
 import ./problems { Problem }
 import ./references { Reference, Site }
-import ./runs { Numeral }
+import ./runs { Label, Numeral }
 import ./tokens { Token, Tokens }
 
 pub data Findings {
@@ -13,6 +14,19 @@ pub data Findings {
   strays: List<Site> = [],
   problems: List<Problem> = [],
   borrowings: List<Borrowing> = [],
+}
+
+// Returns the first place where each unmarked label goes by a relative's name. "Part 12c" names no
+// relative.
+pub fn Findings.first_borrowings(self) -> Map<Label, Part> {
+  var firsts = Map<Label, Part>()
+  for borrowing in @borrowings {
+    if not borrowing.name.key.is_empty() or borrowing.name.kind is not none {
+      _ = firsts.get_or_insert(borrowing.label, borrowing.as_part())
+    }
+  }
+
+  firsts
 }
 
 // Nothing that had been found is lost, and each new reference starts at the token `from` or later.

@@ -7,7 +7,7 @@ import ./english
 import ./evidence
 import ./findings { Findings, stays_covered }
 import ./layout { Layout }
-import ./marks { Mark }
+import ./marks { Mark, Part }
 import ./measurements { Unit }
 import ./passages { Passage }
 import ./phrases { Phrase }
@@ -16,8 +16,14 @@ import ./references { Range, Site }
 import ./runs { Label, Numeral, Run }
 import ./tokens { Place, Token, Tokens }
 
-// Reads each passage in turn, given the parts that the marks introduce.
-pub fn find(all: [Passage], tokens: Tokens, catalog: Catalog) -> Findings {
+// Reads each passage in turn, given the parts that the marks introduce, and the unmarked labels
+// that are known to go by a relative's name.
+pub fn find(
+  all: [Passage],
+  tokens: Tokens,
+  catalog: Catalog,
+  borrowed: Map<Label, Part>,
+) -> Findings {
   proved require passages.are_in_order(all)
   proved require every passage in all {
     passage.is_in(tokens) and every part in passage.parts() { catalog.parts.has(part.label) }
@@ -41,7 +47,7 @@ pub fn find(all: [Passage], tokens: Tokens, catalog: Catalog) -> Findings {
     }
   }
 
-  var reader = Reader.new(tokens, catalog)
+  var reader = Reader.new(tokens, catalog, borrowed)
   spec lines = reader.layout
   for index, passage in all {
     invariant reader.is_before(if index == 0 { 0 } else { all[index - 1].numbers().after })
@@ -89,6 +95,7 @@ pub fn find(all: [Passage], tokens: Tokens, catalog: Catalog) -> Findings {
 type Reader {
   tokens: read Tokens,
   catalog: read Catalog,
+  borrowed: read Map<Label, Part>,
   layout: Layout,
   numbers: List<Size>,  // The parts' numbers, in rising order.
   findings: Findings,
@@ -107,10 +114,11 @@ spec fn Reader.is_before(self, at: Int) -> Bool {
   every reference in @findings.references { reference.last().at < at }
 }
 
-fn Reader.new(tokens: Tokens, catalog: Catalog) -> Reader {
+fn Reader.new(tokens: Tokens, catalog: Catalog, borrowed: Map<Label, Part>) -> Reader {
   Reader {
     tokens,
     catalog,
+    borrowed,
     layout: layout.survey(tokens),
     numbers: catalog.numbers().sorted(),
     findings: Findings {},
@@ -789,7 +797,8 @@ fn Reader.check_name(edit self, name: Name, label: Label, place: Place) -> Bool 
   claim @findings.adds_to(old @findings, 0) and @findings.references == old @findings.references
 
   if @catalog.disagreement(name, label) is some(trouble) {
-    @report(place, trouble)
+    first = if @catalog.parts.has(label) { none } else { @borrowed.get(label) }
+    @report(place, if first is some(other) { :two_names(label, name.text, other) } else { trouble })
     return false
   }
 
@@ -812,6 +821,7 @@ fn Reader.add_unfamiliar(edit self, numerals: [Numeral], phrase: Phrase?) {
   word = @tokens[name.last].text
   is_verb = (name.is_plural and numerals.size == 1) or word.ends_with("ed") or word.ends_with("ly")
   is_part = @catalog.parts.has(site.label)
+    or @borrowed.has(site.label)
     or (name.is_determined and not english.reads_as_counted(@tokens, numerals[0].at + 1))
   if is_verb or not is_part { return @add_strays(numerals) }
 
