@@ -332,3 +332,29 @@ test "an unmarked suffix with two names is shown with both places" with scenario
     }
   })
 }
+
+test "a heading and a kind of part are checked, and \"Numeral\" suits any part" with scenarios {
+  text = """
+    A \{lens 12} faces a \{prism 14}.
+
+    3.2 Mirror 12
+
+    The prism part 12 is coated.
+    The optical component 12 is glass.
+    Numeral 12 denotes the lens.
+
+    3.3 Example 12
+
+    """
+  with_drafts(() => {
+    expect run_on("check", text) == CommandResult {
+      exit_code: 1,
+      stdout: """
+        d.txt:3:12: 12 is "Mirror" here, but "lens" at d.txt:1:9
+        d.txt:5:16: 12 is "prism part" here, but "lens" at d.txt:1:9
+        2 parts, 2 problems
+
+        """,
+    }
+  })
+}
