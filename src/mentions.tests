@@ -461,3 +461,15 @@ test "quotation marks never hide a number that follows its part's name" {
     expect labels.count(label => label == "12") > 1 or problems.any(found => found.contains("12"))
   }
 }
+
+test "the words for a label suit any part in any case, but a capitalized \"Part\" may cite" {
+  words = each("numeral", "numerals", "reference numeral", "reference sign", "reference numbers")
+  for written in [words, words.upper_ascii(), words[..1].upper_ascii() + words[1..]] {
+    check("""
+      {written} <12 denotes it, and the {written} <18a too.
+      {written} <12, <18 and <24 denote them.
+      """)
+  }
+
+  check("Part !12 applies, as does 47 CFR PART !18, to part <12.")
+}
