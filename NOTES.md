@@ -59,8 +59,8 @@
   Joined names are compared one by one, whatever describes them all, as in "the first and second
   cemented lenses 12 and 14". They aren't if a range of names has a list of numbers.
 - "Faces 12a-c" has to agree with each of its letters, but the list counts it as a mention of 12a.
-- The words in "part 12", "component 12" and "reference numeral 12" agree with any name, as long as
-  the noun is in lower case. "Part 12" and "Numeral 12" are reported.
+- "Numeral 12" and "reference number 12" agree with any name, in any case. So do "part 12" and
+  "component 12" in lower case. "Part 12" is reported, since it may cite a regulation.
 - But a marked noun straight before "part" or "component" has to be in the part's own name. With
   `{mirror 14}`, "the mirror part 12" isn't a lens 12, though "the optical component 12" is. A plural
   with no word such as "the" before it is taken for a verb, as in "it faces part 12", unless a mark

@@ -20,18 +20,20 @@ pub data Phrase {
 
 pub spec fn Phrase.is_in(self, tokens: [Token]) -> Bool { 0 < @start <= @last < tokens.size }
 
-const generic_nouns = word_set("part parts component components numeral numerals")
+// These only count in lower case, since "Part 12" may cite a regulation.
+const words_for_part = word_set("part parts component components")
+
+const words_for_numeral = word_set("numeral numerals")
 const generic_modifiers = word_set("reference part")
 const words_for_label = word_set("number numbers sign signs character characters")
 
 fn is_generic(tokens: Tokens, last: Size) -> Bool {
   proved require last < tokens.size
 
-  generic_nouns.has(tokens[last].text)
+  words_for_part.has(tokens[last].text)
+    or tokens[last].is_one_of(words_for_numeral)
     or (tokens[last].is_one_of(words_for_label) and tokens[last - 1].is_one_of(generic_modifiers))
 }
-
-const words_for_part = word_set("part parts component components")
 
 // Returns the marked noun that says what kind of part ends at `last`, and its position, as in "the
 // mirror part" or "mirror part number". The "faces" of "it faces part 12" is a verb, but a plural
