@@ -358,3 +358,13 @@ test "a heading and a kind of part are checked, and \"Numeral\" suits any part" 
     }
   })
 }
+
+const not_text = CommandResult {
+  exit_code: 2,
+  stderr: "partkeeper: \"d.txt\": it isn't UTF-8 text\n",
+}
+
+test "a UTF-16 draft with no byte-order mark is refused" with scenarios {
+  text = "A \{lens 12}.\n".char_list().map(c => "{c}\u{0}").join("")
+  with_drafts(() => { expect run_on("check", text) == not_text })
+}
