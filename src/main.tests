@@ -368,3 +368,22 @@ test "a UTF-16 draft with no byte-order mark is refused" with scenarios {
   text = "A \{lens 12}.\n".char_list().map(c => "{c}\u{0}").join("")
   with_drafts(() => { expect run_on("check", text) == not_text })
 }
+
+test "no command takes a file with a zero byte, wherever it is, or writes anything" with scenarios {
+  command = each("check", "list", "renumber", "renumber --in-place", "renumber --out new")
+  texts: List<Text> = [
+    "\u{0}",
+    "\u{0}{sound}",
+    "{sound}\u{0}",
+    "{sound} \{=\u{0}}",
+    "{conflicting}\u{0}{sound}",
+    sound.char_list().map(c => "\u{0}{c}").join(""),
+    sound.char_list().map(c => "{c}\u{0}\u{0}\u{0}").join(""),
+  ]
+  with_drafts(() => {
+    for text in texts {
+      expect run_on(command, text) == not_text
+      expect read_file("d.txt") == text and read_file("new") is none
+    }
+  })
+}
