@@ -7,8 +7,8 @@ disagree, and renumbers the parts without touching measurements or figure number
 
 ## Marking a draft
 
-A draft is plain text in UTF-8. Put braces around each part's first mention, and write the later ones
-as usual:
+A draft is plain text in UTF-8. Any other file is refused, and so is one with a zero byte, as UTF-16 has.
+Put braces around each part's first mention, and write the later ones as usual:
 
     A {front element 12} faces a {stop 14}. The element 12 is 12 mm across (see FIG. 12).
 

@@ -32,10 +32,18 @@ const exit_ok: u8 = 0
 const exit_problems: u8 = 1
 const exit_trouble: u8 = 2
 
+// A file in UTF-16 can be valid UTF-8 too, but its zero bytes give it away.
+fn text_of(bytes: [u8], path: Path) -> Str {
+  if bytes.has(0) { fail io.error(path, :not_utf8) }
+  bytes.utf8() else fail io.error(path, :not_utf8)
+}
+
+fn read_draft(path: Path) -> Text { text_of(io.read(path), path) }
+
 fn check(file: cli.File) -> u8 {
   claim never uses files except [files.read]
 
-  found = draft.read(io.read_text(file.path()))
+  found = draft.read(read_draft(file.path()))
   io.write_stdout(reports.check_report(found, file.text()))
   if found.problems.is_empty() { exit_ok } else { exit_problems }
 }
@@ -43,7 +51,7 @@ fn check(file: cli.File) -> u8 {
 fn list(file: cli.File) -> u8 {
   claim never uses files except [files.read]
 
-  found = draft.read(io.read_text(file.path()))
+  found = draft.read(read_draft(file.path()))
   io.write_stdout(reports.parts_list(found))
   if found.problems.is_empty() { return exit_ok }
 
@@ -72,7 +80,7 @@ fn renumber(file: cli.File, options: Renumber) -> u8 {
 // Returns the list of changes.
 fn write_renumbered(path: Path, options: Renumber) -> Text {
   if not options.in_place {
-    renumbered = renumbering.renumber(io.read_text(path), options.start, options.step)
+    renumbered = renumbering.renumber(read_draft(path), options.start, options.step)
     io.save_or_print(options.out?.path(), add => add(renumbered.text))
     return reports.change_list(renumbered)
   }
@@ -80,8 +88,7 @@ fn write_renumbered(path: Path, options: Renumber) -> Text {
   var changes = ""
   io.update(path, contents => {
     bytes = contents else fail io.error(path, :missing)
-    text = bytes.utf8() else fail io.error(path, :not_utf8)
-    renumbered = renumbering.renumber(text, options.start, options.step)
+    renumbered = renumbering.renumber(text_of(bytes, path), options.start, options.step)
     changes = reports.change_list(renumbered)
     copy renumbered.text.bytes
   })
