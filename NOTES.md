@@ -2,26 +2,11 @@
 
 ## Open questions about the spec
 
-- **How is a first mention marked?** SPEC.md doesn't say. Here it's `{front element 12}`, because
-  square brackets already mean paragraph numbers and deleted text in a patent.
-- **Which parts does "elements 12-16" mean?** Here it's every marked part from 12 to 16. If one of
-  them isn't an element, that's reported. A number that's only in the drawings isn't in the range.
-- **May a draft with a conflict be renumbered?** Here it may not, and nor may one with a number that
-  could be either a part or something else. The author settles those first.
-- **May two parts have the same name?** Here that's reported as one part with two numbers, unless
-  one mark introduces both, as in `{spacers 20 and 22}`, or they have letter suffixes.
-- **In what order are parts renumbered?** Here it's the order of their marks, as 10, 12, 14 and so on.
-- **Is "mm:" at the start of a line a symbol?** Here it is, just as "ft:" is. So "the stop 14" before
-  a line "mm: too far" is renumbered, although rule 1 would forbid it if the 14 were a measurement.
-- **Should a name be able to hold digits and signs?** Here `{λ/4 plate 12}` is reported, and has to be
-  reworded. Allowing it would also mean telling "λ/4 plate" from "λ/2 plate" in each mention.
-- **Should every number that a part has be reported unless it's plainly something else?** That would
-  ask about many cells, counts and values. Here these keep their old numbers with no report:
-  - one by another name in a row or an item, as in "(12) mirror";
-  - one after a word for a value or a citation, as in "the power 14" and "the embodiment 10".
-- **Should a part's own number be reported if it could be a count or a formula's?** Here it's
-  renumbered in "rotates the stop 18 turns" and "18 focal lengths", and in a formula that ends with
-  "for the stop (18)". Reporting those would also report "the stop 18 turns about its axis".
+- **Should the later numbers of "lenses 12.1 and 14.1" be reported too?** Here just the first is, since
+  it alone is straight after the name. The 14 of "lenses 12 and １４" keeps its old number with no report.
+- **Should "λ/8 plate 12" with no "the" be a conflict with `{λ/4 plate 12}`?** Here it isn't, unless a
+  λ/8 plate is marked, just as "thin plate 12" isn't. Reporting it would also report "at 30° mirror 14
+  reflects".
 
 ## Rules that must always hold
 
@@ -35,6 +20,7 @@
 5. If I use a number with two different part names, I'm shown both places, and it's left for me to
    settle.
 6. My draft is never left half renumbered or half written.
+7. Renumbering never changes a part's name.
 
 ## Other rules
 
@@ -44,9 +30,14 @@
 - A table, a document or a page may be a part. "Table 2" and "page 2" cite, but "the page 2" doesn't.
 - A mark can't hold a range, or a figure's or a claim's number. A formula's braces aren't marks,
   and nor is a brace that's joined to the word or the brace before it.
-- A name is made of words alone. `{λ/4 plate 12}` and `{45° mirror 12}` are reported, and can be
-  written as `{quarter-wave plate 12}` and `45° {mirror 12}`.
+- Any word of a name but the last may hold digits and signs. A mark is reported if it has a bare number,
+  a sign alone, a word in brackets or quotation marks, or a comma or a period after a word, though
+  "I.R." and "1,064-nm" are words.
+- Braces whose words have "+", "=" or "^" are a formula's unless they end with a noun of three letters
+  or more and its number. "Times", "mod" and the like aren't nouns after a word with digits or signs.
 - A part may be mentioned before its mark, and may be marked again by the same or a shortened name.
+- Two parts with the same name are reported as one part with two numbers, unless one mark introduces
+  both, as in `{spacers 20 and 22}`, or they have letter suffixes.
 - Marks and `{=…}` stay in the renumbered draft.
 
 **Names**
@@ -55,6 +46,10 @@
   `{front element 12}`, "the cemented front element 12" agrees, and "the cemented element 12" doesn't.
   Further from the noun, as in "the rear glass element 12", only words such as "rear" and "second"
   count, and those that make another part's name.
+- A word with digits or signs is compared as any other, and its digits aren't a part's number. It's
+  only read as a word before the noun of a mark that has one. There it has to be a word of such a mark,
+  or to follow a word such as "the" or "second". So the 14a of "the rim 14a facing plate 12" is a part's.
+- If such a word may as well be a part's number, as in "the lens 3D facing sensor 16", it's reported.
 - In "the first to third lenses 12-16", the range's ends must be the first lens and the third.
   Joined names are compared one by one, whatever describes them all, as in "the first and second
   cemented lenses 12 and 14". They aren't if a range of names has a list of numbers.
@@ -80,7 +75,7 @@
   unit is on the next line or may be something else, unless it has "±" or "×". "Part" and "numeral"
   count as its name, and so does the name of one of its suffixes.
 - Before a line that starts with a letter or a word and then ":" or "=", a number or a range is read as
-  it would be at the end of a paragraph.
+  it would be at the end of a paragraph. That includes a line that starts with "mm:".
 - A measurement that's wrapped before its unit isn't reported unless a part's name may cover it. The
   name doesn't cover the 14 in "moves the lens 12 by 14", or in "the front lens 12, 14" unless 14 is a
   front lens too.
@@ -103,6 +98,10 @@
   that name ends the line above, the number is reported where the two read as one sentence.
 - A line that's just a section number, words and a part's number, such as "3.2 Mirror 12", has its name
   checked as in a sentence. So has a row of just that shape, or a line in a table of contents.
+- A part's number is left alone by another name in a row or an item, as in "(12) mirror", and after a
+  word for a value or a citation, as in "the power 14" and "the embodiment 10".
+- After its own name, a part's number is renumbered even if it could be a count or a formula's, as in
+  "rotates the stop 18 turns", "18 focal lengths", and a formula that ends with "for the stop (18)".
 - A suffix that may be a unit (12m, 12s, 12g, 12x, 12D, 12K, 12V, 12W, 12′) needs a mark of its own,
   unless it follows a sibling, as in "12A-12D".
 - A part's own number is reported if signs, markup, a blank line, "is" or "No." come between it and
@@ -122,6 +121,8 @@
 - With no opening mark, `12"` may be inches and `12'` has a prime.
 
 **Ranges**
+- "Elements 12-16" is every marked part from 12 to 16, and one of them that isn't an element is
+  reported. A number that's only in the drawings isn't in the range.
 - "To" and "through" only make a range after a plural, "each" or "every". In "lens 12 to lens 16", the
   two mentions are renumbered separately.
 - A range is kept if its parts' new numbers rise in the same order with no other part among them.
