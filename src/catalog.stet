@@ -18,6 +18,9 @@ pub type Catalog {
 
   // Every name, and every way to shorten one by leaving out its first words.
   endings: Set<Text> = Set(),
+
+  // No name has more words than this.
+  pub readonly most_words: Size = 0,
 }
   // The families hold just the marked parts.
   claim every label, part in @parts { part.label == label and @families.has(label.number) }
@@ -93,7 +96,9 @@ pub fn Catalog.learn(edit self, mark: Mark) -> List<Problem> {
     invariant every label, first in @parts { (old self).parts.has(label) or mark.parts.has(first) }
     invariant every done in mark.parts[..index] { @accounts_for(done, found) }
 
-    @add_endings(part.key)
+    endings = endings_of(part.key)
+    @most_words = max(@most_words, endings.size)
+    @endings.extend(endings)
     if @parts.get(part.label) is some(marked) {
       if not is_ending(part.key, marked.key) {
         found.push(Problem {
@@ -119,11 +124,14 @@ pub fn Catalog.learn(edit self, mark: Mark) -> List<Problem> {
   found
 }
 
-fn Catalog.add_endings(edit self, key: Str) {
-  @endings.add(key)
+// Returns a name, and every way to shorten it by leaving out its first words.
+pub fn endings_of(key: Str) -> List<Text> {
+  var endings: List<Text> = [key]
   for at, byte in key.bytes {
-    if byte == ' ' { @endings.add(key[at + 1..]) }
+    if byte == ' ' { endings.push(key[at + 1..]) }
   }
+
+  endings
 }
 
 // Returns each number once, in the order of the marks.

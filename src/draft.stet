@@ -1,5 +1,6 @@
 // Reads a whole draft: first its marks, and then every other number in the light of them.
 import ./catalog { Catalog, Name }
+import ./compounds
 import ./evidence
 import ./findings { Findings }
 import ./layout { Layout }
@@ -11,7 +12,7 @@ import ./problems { Problem }
 import ./references { Reference, Site }
 import ./run_ons
 import ./runs { Numeral }
-import ./tokens { Place, Tokens, tokenize }
+import ./tokens { Place, Tokens }
 
 // The lists are in the order of the text. The strays are the numbers that nothing explains.
 pub data Draft {
@@ -81,7 +82,7 @@ spec fn Draft.is_true_to(self, passage: Passage, all: Tokens, lines: Layout) -> 
 }
 
 pub fn read(text: Str) -> Draft {
-  spec all_tokens = tokenize(text)
+  spec all_tokens = compounds.tokens_of(text)
   spec whole = outline_of(all_tokens)
 
   // Each reference is a marked part's number or a range of them, and none overlaps the next.
@@ -118,7 +119,7 @@ pub fn read(text: Str) -> Draft {
     any passage in whole.passages { passage.parts().has(part) }
   }
 
-  all = tokenize(text)
+  all = compounds.tokens_of(text)
   outline = outline_of(all)
   var problems = copy outline.problems
   catalog = learn_marks(outline.passages, edit problems)

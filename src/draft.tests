@@ -26,7 +26,7 @@ test "a mark that's wrong is reported" {
 }
 
 test "a mark whose name isn't all words is reported" {
-  expect problems_in(`A {lens 20} and a {λ/4 plate 12}.`)
+  expect problems_in(`A {lens 20} and a {50 mm plate 12}.`)
     == [`d:1:19: a mark holds just words and then a number, as in 45° {mirror 12}`]
 }
 

@@ -28,11 +28,12 @@ pub fn find(all: [Passage], tokens: Tokens, catalog: Catalog, strays: [Site]) ->
     }
   }
 
-  // An ordinal is a word, and a digit that isn't ASCII is a symbol.
+  // An ordinal or a compound is a word, and a digit that isn't ASCII is a symbol.
   for at, token in tokens {
     if token.kind is :word | :symbol
         and token.starts_with_digit()
-        and problem_at(tokens, at, catalog) is some(problem) {
+        and problem_at(tokens, at, catalog) is some(problem)
+        and not phrases.is_in_name(tokens, at, catalog) {
       found.push(problem)
     }
   }

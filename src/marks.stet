@@ -31,9 +31,8 @@ pub spec fn Mark.is_in(self, tokens: [Token]) -> Bool {
 
 pub data BadMark { flaw: Flaw, after: Size }
 
-// Returns true if the brace at `at` opens a mark, or an attempt at one. Other braces belong to
-// formulas, as in `r^{12}`, `\frac{cr}{2}` or `{1 + k}`.
-pub fn opens_mark(tokens: Tokens, at: Size) -> Bool {
+// Returns true for an opening brace that isn't joined to a formula, as that of `r^{12}` is.
+pub fn is_free_brace(tokens: Tokens, at: Size) -> Bool {
   proved require at < tokens.size
   claim if result { at + 1 < tokens.size }
 
@@ -41,7 +40,16 @@ pub fn opens_mark(tokens: Tokens, at: Size) -> Bool {
 
   before = tokens[at - 1]
   is_attached = before.kind is :word | :number or before.text is "^" | "_" | "}" | "\\"
-  if is_attached and tokens[at].gap == :joined { return false }
+  not is_attached or tokens[at].gap != :joined
+}
+
+// Returns true if the brace at `at` opens a mark, or an attempt at one. Other braces belong to
+// formulas, as in `r^{12}`, `\frac{cr}{2}` or `{1 + k}`.
+pub fn opens_mark(tokens: Tokens, at: Size) -> Bool {
+  proved require at < tokens.size
+  claim if result { at + 1 < tokens.size }
+
+  if not is_free_brace(tokens, at) { return false }
 
   name = tokens[at + 1..after_words(tokens, at + 1)]
   next = tokens[at + 1 + name.size]
@@ -50,12 +58,24 @@ pub fn opens_mark(tokens: Tokens, at: Size) -> Bool {
   (has_number and longest >= 2) or (next.text == "}" and longest >= 4) or ends_as_mark(tokens, at)
 }
 
-const operators = english.word_set("+ = ^")
+pub const operators = english.word_set("+ = ^")
 const functions = english.word_set("sqrt sin cos tan log ln exp math")
 const signs_before_label = english.word_set("( # , : .")
 
+// Returns true if the word can end a mark's name, and isn't a formula's variable or function.
+pub fn is_noun(word: Token) -> Bool {
+  english.is_content_word(word) and not word.is_one_of(functions) and word.text.char_count() >= 2
+}
+
+// Returns true if a closing brace is at `at`, or just past a parenthesis there.
+pub fn closes_at(tokens: Tokens, at: Size) -> Bool {
+  proved require at < tokens.size
+
+  tokens[if tokens[at].text == ")" { at + 1 } else { at }].text == "}"
+}
+
 // Returns true if the braces that open at `open` end with a noun and its numbers, whatever comes
-// before, as in `{λ/4 plate 12}` and `{mirror #12}`.
+// before, as in `{50 mm lens 12}` and `{mirror #12}`.
 fn ends_as_mark(tokens: Tokens, open: Size) -> Bool {
   proved require open + 1 < tokens.size
 
@@ -70,10 +90,7 @@ fn ends_as_mark(tokens: Tokens, open: Size) -> Bool {
 
     lead = tokens[if tokens[at - 1].is_one_of(signs_before_label) { at - 2 } else { at - 1 }]
     at = runs.read_run(tokens, at).after
-    if tokens[if tokens[at].text == ")" { at + 1 } else { at }].text == "}" {
-      is_noun = english.is_content_word(lead) and not lead.is_one_of(functions)
-      return (is_noun and lead.text.char_count() >= 2) or lead.spelling() == "no"
-    }
+    if closes_at(tokens, at) { return is_noun(lead) or lead.spelling() == "no" }
   }
 
   false
@@ -90,6 +107,12 @@ fn after_words(tokens: Tokens, from: Size) -> Size {
 
 pub fn key_of(words: [Token]) -> Text {
   english.singular_phrase(words.map(word => word.spelling()).join(" "))
+}
+
+// Returns "splitter" for "Splitters" and for "beam-splitter".
+pub fn noun_of(word: Token) -> Text {
+  spelled = word.spelling()
+  english.singular(spelled.cut_last(' ').1 else spelled)
 }
 
 pub fn text_of(words: [Token]) -> Text { words.map(word => word.text).join(" ") }

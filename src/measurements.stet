@@ -53,11 +53,12 @@ fn is_certain_unit(spelled: Str) -> Bool {
   })
 }
 
+// The "λ/4" of a part's name isn't a unit, although "λ/mm" is.
+fn spells_unit(token: Token) -> Bool { not token.is_compound and is_certain_unit(token.spelling()) }
+
 // The token is one of the units that have no other reading.
 pub spec fn is_unit(token: Token) -> Bool {
-  token.kind is :word | :symbol
-    and token.text is not "(" | "["
-    and is_certain_unit(token.spelling())
+  token.kind is :word | :symbol and token.text is not "(" | "[" and spells_unit(token)
 }
 
 pub fn has_unit_as_suffix(label: Label) -> Bool { is_certain_unit(spelling_of(label.suffix)) }
@@ -125,11 +126,11 @@ pub fn unit_at(tokens: Tokens, at: Size) -> Unit? {
     return if token.gap == :space and may_continue_number(tokens, at) { :possible } else { none }
   }
 
-  if token.kind is not :word | :symbol { return none }
+  if token.kind is not :word | :symbol or token.is_compound { return none }
 
   next = tokens[at + 1]
   if continues_quantity_at(tokens, at) { return certain_unless_wrapped([token]) }
-  if token.is_one_of(unit_prefixes) and is_certain_unit(next.spelling()) {
+  if token.is_one_of(unit_prefixes) and spells_unit(next) {
     return certain_unless_wrapped([token, next])
   }
 
@@ -143,7 +144,7 @@ pub fn unit_at(tokens: Tokens, at: Size) -> Unit? {
   }
 
   if token.text is "(" | "[" and next.kind != :boundary and tokens[at + 2].text is ")" | "]" {
-    if not is_certain_unit(next.spelling()) { return none }
+    if not spells_unit(next) { return none }
     return certain_unless_wrapped([token, next])  // "12 [mm]"
   }
 
@@ -154,7 +155,7 @@ pub fn unit_at(tokens: Tokens, at: Size) -> Unit? {
       or (next.text == "."
         and tokens[at + 2].kind == :word
         and not tokens[at + 2].is_capitalized()))
-  if is_letter_unit or is_certain_unit(token.spelling()) {
+  if is_letter_unit or spells_unit(token) {
     certain_unless_wrapped([token])
   } else if is_inches {
     certain_unless_wrapped([token, next])
@@ -248,9 +249,9 @@ fn may_be_odd_unit(tokens: Tokens, at: Size) -> Bool {
 
   next = tokens[at + 1]
   if token.text == ")" or (token.is_one_of(runs.dashes) and token.gap == :joined) {
-    is_certain_unit(next.spelling())
+    spells_unit(next)
   } else if (token.text == "sq" and next.text == ".") or (token.text == "(" and next.text == "in") {
-    is_certain_unit(tokens[at + 2].spelling())
+    spells_unit(tokens[at + 2])
   } else {
     token.text == "in" and next.text is "." | "in"
   }
@@ -261,7 +262,7 @@ fn may_be_odd_unit(tokens: Tokens, at: Size) -> Bool {
 fn may_be_split_unit(tokens: Tokens, at: Size) -> Bool {
   proved require at < tokens.size
 
-  if tokens[at].kind != :word { return false }
+  if tokens[at].kind != :word or tokens[at].is_compound { return false }
 
   start = tokens[at].spelling()
   rest = tokens[if tokens[at + 1].text == "-" { at + 2 } else { at + 1 }]
@@ -280,7 +281,7 @@ fn may_be_distant_unit(tokens: Tokens, from: Size) -> Bool {
     at += 1
   }
 
-  tokens[at].kind is :word | :symbol and is_certain_unit(tokens[at].spelling())
+  tokens[at].kind is :word | :symbol and spells_unit(tokens[at])
 }
 
 const words_in_quantity = word_set("by x in sq square cubic arc")
@@ -480,7 +481,7 @@ pub fn is_data_row(line: [Token]) -> Bool {
   line.count(token => token.kind == :number) >= 2
     and line.any(token => token.kind == :number and token.text.has('.'))
     and line.all(token => match token.kind {
-      :word => english.is_content_word(token) and not is_certain_unit(token.spelling())
+      :word => english.is_content_word(token) and not spells_unit(token)
       :symbol => token.text is not "." | "," | ";" | "="
       else => true
     })

@@ -2,7 +2,7 @@
 import ./catalog { Catalog, Name }
 import ./citations
 import ./english { determiners, distinguishing_words, is_content_word, looks_plural, word_set }
-import ./marks { key_of, text_of }
+import ./marks { key_of, noun_of, text_of }
 import ./runs
 import ./tokens { Token, Tokens, spelling_of }
 
@@ -48,8 +48,7 @@ fn kind_of_part(tokens: Tokens, last: Size, catalog: Catalog) -> (Text, Size)? {
   at = part_at - 1
   if tokens[at].kind != :word { return none }
 
-  key = key_of(tokens[at..=at])
-  noun: Text = key.cut_last(' ').1 else key  // The end of "beam-splitter"
+  noun = noun_of(tokens[at])
   if not catalog.knows_ending(noun) { return none }
 
   is_verb = looks_plural(tokens[at])
@@ -248,6 +247,19 @@ pub fn phrase_starting_at(tokens: Tokens, start: Size, catalog: Catalog) -> Phra
   }
 
   none
+}
+
+// Returns true if the word at `at` is in a marked name, and the rest of that name follows it.
+pub fn is_in_name(tokens: Tokens, at: Size, catalog: Catalog) -> Bool {
+  proved require at < tokens.size
+
+  words = tokens[at..].first_items(catalog.most_words)
+  count = words.find_where(token => token.kind != :word) else words.size
+  for last in 1..count {
+    if catalog.knows_ending(key_of(words[..=last])) { return true }
+  }
+
+  false
 }
 
 // Names that share their last words, as in "the first, second and third lenses". In a range, such

@@ -2,14 +2,22 @@
 // rest of the reader sees no number there.
 import ./catalog { Catalog, Name }
 import ./english
+import ./phrases
 import ./problems { Problem }
 import ./runs
-import ./tokens { Place, Token, spelling_of }
+import ./tokens { Place, Token, Tokens, spelling_of }
 
 const digits = ascii_set("0123456789")
 
-pub fn find(all: [Token], catalog: Catalog) -> List<Problem> {
-  all.filter_map(token => problem_in(token, catalog))
+pub fn find(all: Tokens, catalog: Catalog) -> List<Problem> {
+  var found = List<Problem>()
+  for at, token in all {
+    if problem_in(token, catalog) is some(problem) and not phrases.is_in_name(all, at, catalog) {
+      found.push(problem)
+    }
+  }
+
+  found
 }
 
 fn problem_in(token: Token, catalog: Catalog) -> Problem? {

@@ -18,8 +18,15 @@ pub data Place { line: Int, column: Int }
 
 pub Place is Ordered
 
-pub data Token { kind: Kind, text: Str, start: Size, gap: Gap, place: Place }
-  where start + text.size <= Size.largest() and place.column <= start + 1
+// A compound is a word of a part's name that holds digits or signs, such as "λ/4" or "3D".
+pub data Token {
+  kind: Kind,
+  text: Str,
+  start: Size,
+  gap: Gap,
+  place: Place,
+  is_compound: Bool = false,
+} where start + text.size <= Size.largest() and place.column <= start + 1
 
 pub fn Token.end(self) -> Size { @start + @text.size }
 
@@ -335,6 +342,16 @@ fn read_token(text: Str, start: Size, first: Char, gap: Gap) -> (Kind, Size) {
   }
 }
 
+// Returns the end of the compound that starts at `start`, if one does. It can't hold a `{=…}`.
+fn compound_end(text: Str, start: Size, compounds: Map<Size, Size>) -> Size? {
+  claim if result is some(end) { start < end and text.is_boundary(end) }
+  claim if result is some(end) { has_no_brace(text, start, end) }
+
+  end = try compounds.get(start)
+  word = try text.slice(start, end)
+  if word.is_empty() or word.has('{') { none } else { end }
+}
+
 // Moves past `text`, in which a line may end with LF, CR LF or CR.
 fn Place.advance(edit self, text: Str) {
   proved require max(@line, @column) + text.size <= Size.largest()
@@ -386,7 +403,8 @@ fn ends_with_number(tokens: [Token]) -> Bool {
   tokens.last_where(token => token.kind == :number or token.gap != :joined)?.kind == :number
 }
 
-pub fn tokenize(text: Str) -> Tokens {
+// `compounds` has the byte at which each compound starts, and the one after its last.
+pub fn tokenize(text: Str, compounds: Map<Size, Size> = Map()) -> Tokens {
   claim every token in result { lies_in(token, text) }
   claim are_in_order(result)
   claim keeps_exempt_apart(result, text)
@@ -422,9 +440,23 @@ pub fn tokenize(text: Str) -> Tokens {
       gap_within_line(text[at..start])
     }
 
-    (kind, end) = read_token(text, start, c, gap)
+    compound = compound_end(text, start, compounds)
+    (kind, end) = if compound is some(after) {
+      (Kind.word, after)
+    } else {
+      read_token(text, start, c, gap)
+    }
+
     proof stays_outside_exempt(text, start, end)
-    tokens.push(Token { kind, text: text[start..end], start, gap, place })
+    tokens.push(Token {
+      kind,
+      text: text[start..end],
+      start,
+      gap,
+      place,
+      is_compound: compound is not none,
+    })
+
     place.advance(text[start..end])
     at = end
   }

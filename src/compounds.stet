@@ -1,0 +1,205 @@
+// Finds the words of parts' names that hold digits or signs, such as "λ/4" and "3D". Anywhere else
+// these would be several tokens or a number, so it takes the marks to tell which they are.
+import unicode
+import ./catalog
+import ./citations
+import ./english { word_set }
+import ./marks
+import ./runs
+import ./tokens { Token, Tokens, spelling_of, tokenize }
+
+// Returns a draft's tokens, in which each such word is one.
+pub fn tokens_of(text: Str) -> Tokens {
+  claim every token in result { tokens.lies_in(token, text) }
+  claim tokens.are_in_order(result)
+  claim tokens.keeps_exempt_apart(result, text)
+
+  plain = tokenize(text)
+  var names = Names {}, found = List<Span>()
+  for open in 0..plain.size {
+    words = marked_words(plain, open) else continue
+    names.learn(plain, words)
+    found.extend(words.filter(word => not word.is_plain(plain)))
+  }
+
+  if found.is_empty() { return plain }
+
+  for at, token in plain {
+    if names.has_noun(token) { found.append(names.words_before(plain, at)) }
+  }
+
+  tokenize(text, Map.of(found, word => (plain[word.first].start, plain[word.last].end())))
+}
+
+// The positions of a word's first and last tokens.
+data Span { first: Size, last: Size }
+
+spec fn Span.is_in(self, all: [Token]) -> Bool { 0 < @first <= @last < all.size - 1 }
+
+fn Span.is_plain(self, all: Tokens) -> Bool {
+  proved require @is_in(all)
+
+  @first == @last and all[@first].kind == :word
+}
+
+fn Span.spelling(self, all: Tokens) -> Text {
+  proved require @is_in(all)
+
+  spelling_of(all[@first..=@last].map(token => token.text).join(""))
+}
+
+const breaks = word_set(`( ) [ ] { } < > （ ） | \ $ , ; ! ? — -- “ ‘`)
+const signs_after_word = word_set(". : * _")
+const signs_before_word = word_set(`. : * _ / " ' ” ’`)
+
+fn may_be_in_word(all: Tokens, at: Size) -> Bool {
+  proved require at < all.size
+  claim if result { 0 < at < all.size - 1 }
+
+  match all[at].kind {
+    :word => true
+    :number => not all[at].is_quoted()
+    :symbol => not all[at].is_one_of(breaks)
+      or (all[at].text == ","  // "1,064-nm"
+        and all[at - 1].kind == :number
+        and all[at + 1].kind == :number
+        and all[at + 1].gap == :joined
+        and all[at + 1].text.size >= 3)
+    else => false
+  }
+}
+
+fn is_bare_number(word: [Token]) -> Bool {
+  word.all(token => token.text.char_list().all(c => unicode.is_digit(c) or c is '.' | ',' | '．'))
+}
+
+// Returns the word that ends with the token at `last`. A bare number or a sign alone isn't one.
+fn word_ending_at(all: Tokens, last: Size) -> Span? {
+  proved require last < all.size
+  claim if result is some(word) { word.is_in(all) and word.last == last }
+
+  if not may_be_in_word(all, last) { return none }
+
+  var first = last
+  while all[first].gap == :joined and may_be_in_word(all, first - 1) { first -= 1 }
+  while first < last and all[first].is_one_of(signs_before_word) { first += 1 }
+
+  word = all[first..=last]
+  is_abbreviation = all[last].text == "."
+    and word.size > 2
+    and word.all(token => token.text == "." or (token.kind == :word and token.text.size == 1))
+  if all[last].is_one_of(signs_after_word) and not is_abbreviation { return none }
+  if (first == last and all[last].kind == :symbol) or is_bare_number(word) { return none }
+
+  Span { first, last }
+}
+
+// Returns true for the break that "Nd:YAG" gets at the start of a line, where it looks like a
+// symbol's definition.
+fn is_definition_break(all: Tokens, at: Size) -> Bool {
+  proved require at < all.size
+  claim if result { 0 < at < all.size - 1 }
+
+  all[at].kind == :boundary
+    and 0 < at < all.size - 1
+    and all[at].place.line > all[at - 1].place.line
+    and all[at].place.line - 1 == all[at - 1].place.line
+}
+
+// Returns the word before the one that starts at `next`, if there's just space between them.
+fn word_before(all: Tokens, next: Size) -> Span? {
+  proved require 0 < next < all.size
+  claim if result is some(word) { word.is_in(all) and word.last < next }
+
+  if all[next].gap == :joined { return none }
+  word_ending_at(all, if is_definition_break(all, next - 1) { next - 2 } else { next - 1 })
+}
+
+// Returns the position of what comes before the numbers with which the braces at `open` end.
+fn before_marked_numbers(all: Tokens, open: Size) -> Size? {
+  proved require open + 1 < all.size
+  claim if result is some(at) { at < all.size }
+
+  var at = open + 1
+  while all[at].text is not "\{" | "}"
+      and (all[at].kind != :boundary or is_definition_break(all, at)) {
+    if all[at].kind != :number {
+      at += 1
+      continue
+    }
+
+    run = runs.read_run(all, at)
+    at = run.after
+    if marks.closes_at(all, at) { return citations.lead_of(all, run) }
+  }
+
+  none
+}
+
+const operations = word_set("times plus minus mod modulo choose max min")
+
+// Returns the words of the name in a mark that opens at `open`, from the last to the first, if one
+// of them has digits or signs.
+fn marked_words(all: Tokens, open: Size) -> List<Span>? {
+  proved require open < all.size
+  claim if result is some(words) {
+    every word in words { word.is_in(all) }
+  }
+
+  if not marks.is_free_brace(all, open) { return none }
+
+  noun_at = try before_marked_numbers(all, open)
+  var word = try word_ending_at(all, noun_at)
+  if not word.is_plain(all) { return none }
+
+  var words: List<Span> = [word]
+  while word.first > open + 1 {
+    invariant word.is_in(all) and every done in words { done.is_in(all) }
+
+    word = try word_before(all, word.first)
+    words.push(word)
+  }
+
+  if words.all(each => each.is_plain(all)) { return none }
+
+  noun = all[noun_at]
+  has_operator =
+    all[open..].first_items(noun_at - open).any(token => token.is_one_of(marks.operators))
+  is_formula = noun.is_one_of(operations) or (has_operator and noun.text.char_count() < 3)
+  if marks.is_noun(noun) and not is_formula { words } else { none }
+}
+
+// What the marks that have such words say, all in lower case.
+type Names {
+  endings: Set<Text> = Set(),  // Each name, with any number of its first words left out.
+}
+
+fn Names.learn(edit self, all: Tokens, words: [Span]) {
+  proved require every word in words { word.is_in(all) }
+
+  key = english.singular_phrase(words.reversed().map(word => word.spelling(all)).join(" "))
+  @endings.extend(catalog.endings_of(key))
+}
+
+fn Names.has_noun(self, token: Token) -> Bool {
+  token.kind == :word and @endings.has(marks.noun_of(token))
+}
+
+// Returns the words with digits or signs in the name that ends with the noun at `noun_at`.
+fn Names.words_before(self, all: Tokens, noun_at: Size) -> List<Span> {
+  proved require noun_at < all.size
+  claim every word in result { word.is_in(all) }
+
+  var found = List<Span>()
+  var word = word_ending_at(all, noun_at) else return found
+  var key = english.singular_phrase(word.spelling(all))
+  while @endings.has(key) {
+    invariant word.is_in(all) and every done in found { done.is_in(all) }
+
+    if not word.is_plain(all) { found.push(word) }
+    word = word_before(all, word.first) else break
+    key = "{word.spelling(all)} {key}"
+  }
+
+  found
+}
