@@ -5,6 +5,8 @@ import ./catalog
 import ./citations
 import ./english { word_set }
 import ./marks
+import ./measurements
+import ./phrases
 import ./runs
 import ./tokens { Token, Tokens, spelling_of, tokenize }
 
@@ -172,6 +174,7 @@ fn marked_words(all: Tokens, open: Size) -> List<Span>? {
 // What the marks that have such words say, all in lower case.
 type Names {
   endings: Set<Text> = Set(),  // Each name, with any number of its first words left out.
+  words: Set<Text> = Set(),    // The words that have digits or signs.
 }
 
 fn Names.learn(edit self, all: Tokens, words: [Span]) {
@@ -179,13 +182,17 @@ fn Names.learn(edit self, all: Tokens, words: [Span]) {
 
   key = english.singular_phrase(words.reversed().map(word => word.spelling(all)).join(" "))
   @endings.extend(catalog.endings_of(key))
+  for word in words {
+    if not word.is_plain(all) { @words.add(word.spelling(all)) }
+  }
 }
 
 fn Names.has_noun(self, token: Token) -> Bool {
   token.kind == :word and @endings.has(marks.noun_of(token))
 }
 
-// Returns the words with digits or signs in the name that ends with the noun at `noun_at`.
+// Returns the words with digits or signs that may be in the name that ends with the noun at
+// `noun_at`.
 fn Names.words_before(self, all: Tokens, noun_at: Size) -> List<Span> {
   proved require noun_at < all.size
   claim every word in result { word.is_in(all) }
@@ -193,13 +200,63 @@ fn Names.words_before(self, all: Tokens, noun_at: Size) -> List<Span> {
   var found = List<Span>()
   var word = word_ending_at(all, noun_at) else return found
   var key = english.singular_phrase(word.spelling(all))
-  while @endings.has(key) {
-    invariant word.is_in(all) and every done in found { done.is_in(all) }
-
-    if not word.is_plain(all) { found.push(word) }
-    word = word_before(all, word.first) else break
-    key = "{word.spelling(all)} {key}"
+  if not word.is_plain(all) {
+    // A hyphen may join the noun to the word before it, as in "the λ/8-plate 12".
+    is_mention = key.has(' ') and all[noun_at + 1].kind == :number
+    if not (@endings.has(key) or (is_mention and describes_noun(all, word))) { return found }
+    found.push(word)
   }
 
-  found
+  var is_marked = @endings.has(key)
+  loop {
+    invariant word.is_in(all) and every done in found { done.is_in(all) }
+    decreases word.first
+
+    // Each word of "the λ/4, λ/2 and λ/8 plates" goes with the noun.
+    may_end_series =
+      not word.is_plain(all) or (word.last < noun_at and english.looks_plural(all[noun_at]))
+    link = phrases.series_link_start(all, word.first)
+    has_link = link < word.first and all[link].text != "the"
+    is_in_series = may_end_series and has_link
+    before = if is_in_series { word_ending_at(all, link - 1) } else { word_before(all, word.first) }
+    word = before else return found
+
+    spelled = word.spelling(all)
+    if is_marked {
+      key = "{spelled} {key}"
+      is_marked = not is_in_series and @endings.has(key)
+    }
+
+    if word.is_plain(all) {
+      token = all[word.last]
+      if not is_marked and (@has_noun(token) or not phrases.may_describe(token)) { return found }
+    } else if is_marked or @words.has(spelled) or (not is_in_series and describes_noun(all, word)) {
+      found.push(word)
+    } else {
+      return found
+    }
+  }
+}
+
+// Returns true if a word that no mark has starts or carries on a phrase such as "the thin λ/8
+// plate". It mustn't take in a part's number, as it would in "the rim 14a facing plate 12" or "the
+// stop/18 facing plate 12".
+fn describes_noun(all: Tokens, word: Span) -> Bool {
+  proved require word.is_in(all)
+
+  pieces = all[word.first..=word.last]
+  before = all[word.first - 1]
+  tells_apart = before.is_one_of(english.distinguishing_words)
+  is_in_phrase = tells_apart or english.determined_phrase_start(all, word.first) is not none
+  number_at = pieces.find_where(token => token.kind == :number)
+    else return is_in_phrase and all[word.last].kind == :word  // Not "the lenses' plate"
+  if number_at > 0 {
+    return is_in_phrase and pieces[..number_at].all(token => token.text.char_count() == 1)
+  }
+
+  if measurements.unit_at(all, word.first + 1) == :certain { return is_in_phrase }
+
+  is_like_label =
+    runs.read_label(all[word.first].text) is some(label) and measurements.has_plain_suffix(label)
+  before.is_one_of(english.determiners) or (tells_apart and not is_like_label)
 }

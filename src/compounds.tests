@@ -116,3 +116,109 @@ test "case, hyphens and line breaks don't matter in such a name" {
       is [:two_names(_, _, _)]
   }
 }
+
+// Returns what's made of `text`, with <A>, <B> and <C> in it replaced by `words`.
+fn reading(text: Str, words: [Str]) -> (List<Text>, List<Text>) {
+  marks = `{<A> plate 12} {<B> plate 14} {first <A> lens 16} {second <B> lens 18} {stop 2} {rim 4} `
+  var whole = marks + text
+  for index, letter in ["<A>", "<B>", "<C>"] { whole = whole.replace(letter, words[index]) }
+
+  found = draft.read(whole)
+  problems = found.problems.map(problem => match problem.trouble {
+    :two_names(label, name, _) => {
+      var shown = "{label} {name}"
+      for index, word in words { shown = shown.replace(word, "{index}") }
+      shown
+    }
+    else => "{problem.trouble}".cut(',').0
+  })
+
+  (found.references.flat_map(reference => reference.labels()).map(label => label.text()), problems)
+}
+
+test "such a word is compared just as a plain one is" {
+  words = each(["λ/4", "λ/2", "λ/8"], ["4°", "2°", "8°"], ["4x", "2x", "8x"], ["a:b", "a:c", "a:d"])
+  for text in [
+    "the plate 12 and the plate 14",
+    "the <A> plate 12, the <B> plate 12, the <C> plate 12 and the <C> plate 20",
+    "<A> plate 12 and <B> plate 12; <C> plate 12",
+    "the thin <A> plate 12, the thin <B> plate 12, the <A> plate 20",
+    "the <A> glass plate 12, the <B> glass plate 12 and <B> glass plate 12",
+    "the <A> and <B> plates 12 and 14, the <A> and <B> plates 14 and 12",
+    "<B> or <A> glass plates 12 and 14, the <B> and the <A> plate 14, 12",
+    "the <A>, <B> and <A> plates 12, 14 and 14",
+    "the first <A> lens 16, the second <A> lens 16, the first <B> lens 16",
+    "the first and second <A> lenses 16 and 18",
+    "the <A>-plate 12, the <B>-plate 12 and the <C>-plate 12",
+    "Parts\n12 <A> plate\n12 <B> plate\n14: <B> plate",
+    "the <A> plate 12a and the <C> plate 12a",
+  ] {
+    expect (text, reading(text, words)) == (text, reading(text, ["aleph", "beth", "gimel"]))
+  }
+}
+
+test "a word that no mark has is part of the name that's shown" {
+  marked = `{λ/4 plate 12} {second 3D sensor 2} `
+  for (name, number) in [("2D sensor", 2), ("first 2D sensor", 2), ("thin λ/8 plate", 2)] {
+    expect draft.read("{marked}The {name} {number}.").problems.map(problem => problem.trouble)
+        is [:two_names(_, shown, _)]
+      and shown == name
+  }
+}
+
+const others = `{face 3} {stop 14} {rim 14a} {rim 14b} `
+
+// Returns the places of the references and the problems on the lines after the marks.
+fn seen_after(marks: Str, text: Str) -> List<Text> {
+  found = draft.read("{marks}\n\n{text}")
+  references = found.references.filter(reference => reference.first().place.line > 1)
+  references.map(reference => "{reference.first().place}")
+    + found.problems.map(problem => "{problem.place} {"{problem.trouble}".cut(',').0}")
+}
+
+test "a part's number before such a noun is read as it is before any other" {
+  before = each(
+    "The rim 14a",
+    "The mirror 14a",
+    "The stop 14",
+    "The stop 14,",
+    "The stop 14.",
+    "The stop 14:",
+    "The stop (14)",
+    "The stop 14's",
+    "The stop/14",
+    "The stop-14",
+    "The stop 14.1",
+    "The stop 14:3",
+    "The stop 14 mm²",
+    "The stop 14 °C",
+    "The rims 14a-14b",
+    "The rims 14a and 14b",
+    "The rim of 14a",
+    "The first 14a",
+    "In FIG. 14A",
+    "The rims'",
+    "The stop 14 to 45° and the",
+  )
+  for between in [" ", "\n", " facing ", " and "] {
+    text = "{before}{between}plate 12 tilts."
+    expect (text, seen_after(others + `{45° plate 12}`, text))
+      == (text, seen_after(others + `{flat plate 12}`, text))
+  }
+}
+
+test "a name's word that may as well be a part's number is reported" {
+  marked = others + `{3D sensor 16} `
+  for text in ["The face 3D facing sensor 16.", "The faces 3C and 3D facing sensor 16."] {
+    expect draft.read(marked + text).problems.map(problem => problem.trouble) is [:unclear(_, _)]
+  }
+
+  expect problems_in(marked + "The stop 14 and 3D image sensor 16.") == []
+}
+
+test "before any other noun, such words are read as if no mark had them" {
+  text =
+    each("the 45° stop 14", "the λ/3 rim 14a", "the 3D stop 14", "a 14-plate stop 14", "face 3D")
+  expect seen_after(others + `{45° λ/3 3D plate 12}`, text)
+    == seen_after(others + `{plate 12}`, text)
+}

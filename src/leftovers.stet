@@ -54,7 +54,7 @@ fn is_more_than_label(tokens: Tokens, run: Run) -> Bool {
 }
 
 fn problem_at(tokens: Tokens, first: Size, catalog: Catalog) -> Problem? {
-  proved require first < tokens.size and not tokens[first].text.is_empty()
+  proved require 0 < first and first + 1 < tokens.size
 
   lead = lead_of(tokens, first)
   if tokens[lead].kind != :word { return none }
@@ -73,22 +73,33 @@ fn problem_at(tokens: Tokens, first: Size, catalog: Catalog) -> Problem? {
 
 const openers = english.word_set(`( （ " “ ' ‘`)
 
+// Returns the position of the word that may name the number at `first`.
 fn lead_of(tokens: Tokens, first: Size) -> Size {
   proved require 0 < first < tokens.size
   claim result < first
 
-  if tokens[first - 1].is_one_of(openers) { first - 2 } else { first - 1 }
+  var at = first - 1
+
+  // A name's word may be the last of a list instead, as in "faces 3C and 3D facing sensor 16".
+  while tokens[first].is_compound
+      and (tokens[at].kind == :number
+        or tokens[at].text == ","
+        or runs.is_conjunction(tokens[at])) {
+    at -= 1
+  }
+
+  if tokens[at].is_one_of(openers) { at - 1 } else { at }
 }
 
 // Returns the number that the digits from `first` spell, in any script, and the position after the
 // last token that has one of them.
 fn whole_number(tokens: Tokens, first: Size) -> (Size, Size)? {
-  proved require first < tokens.size and not tokens[first].text.is_empty()
+  proved require first + 1 < tokens.size
   claim if result is some((_, after)) { first < after < tokens.size }
 
   var digits = "", at = first
   loop {
-    invariant first <= at < tokens.size and not tokens[at].text.is_empty()
+    invariant first <= at and at + 1 < tokens.size
 
     text = tokens[at].unquoted()
     values = text.char_list().map(unicode.digit_value)

@@ -88,25 +88,32 @@ fn is_qualifier(tokens: Tokens, at: Size, is_plural: Bool) -> Bool {
       and tokens[at - 1].is_one_of(determiners))
 }
 
+// Returns where a link such as "and", "," or "or the" starts, if one ends just before `at`.
+// Otherwise returns `at`.
+pub fn series_link_start(tokens: Tokens, at: Size) -> Size {
+  proved require 0 < at < tokens.size
+  claim 0 < result <= at
+
+  var start = at
+  while tokens[start - 1].text is "the" | "," or is_series_link(tokens[start - 1]) { start -= 1 }
+
+  start
+}
+
 // Returns true if the word at `at` is the last of several that each go with one part, as in "the
 // first and second lenses".
 fn ends_series(tokens: Tokens, at: Size) -> Bool {
-  proved require at < tokens.size
+  proved require 0 < at < tokens.size
 
-  var before = at
-  while before > 0
-      and (tokens[before - 1].text is "the" | "," or is_series_link(tokens[before - 1])) {
-    before -= 1
-  }
-
-  0 < before < at and tokens[before - 1].is_one_of(distinguishing_words)
+  before = series_link_start(tokens, at)
+  before < at and tokens[before - 1].is_one_of(distinguishing_words)
 }
 
 fn is_series_link(token: Token) -> Bool { runs.is_conjunction(token) or runs.is_range_word(token) }
 
 // Returns true if the word may describe a noun after it. In "the first embodiment lens", "first"
 // isn't said of the lens.
-fn may_describe(word: Token) -> Bool {
+pub fn may_describe(word: Token) -> Bool {
   is_content_word(word)
     and not looks_plural(word)
     and citations.started_by(word.spelling()) != :certain
