@@ -17,20 +17,30 @@ pub fn tokens_of(text: Str) -> Tokens {
   claim tokens.keeps_exempt_apart(result, text)
 
   plain = tokenize(text)
+  found = find(plain)
+  if found.is_empty() { plain } else { tokenize(text, found) }
+}
+
+// Returns the byte at which each such word starts, and the one after its last.
+fn find(all: Tokens) -> Map<Size, Size> {
   var names = Names {}, found = List<Span>()
-  for open in 0..plain.size {
-    words = marked_words(plain, open) else continue
-    names.learn(plain, words)
-    found.extend(words.filter(word => not word.is_plain(plain)))
+  for open in 0..all.size {
+    invariant every word in found { word.is_in(all) }
+
+    words = marked_words(all, open) else continue
+    names.learn(all, words)
+    found.extend(words.filter(word => not word.is_plain(all)))
   }
 
-  if found.is_empty() { return plain }
+  if found.is_empty() { return Map() }
 
-  for at, token in plain {
-    if names.has_noun(token) { found.append(names.words_before(plain, at)) }
+  for at, token in all {
+    invariant every word in found { word.is_in(all) }
+
+    if names.has_noun(token) { found.append(names.words_before(all, at)) }
   }
 
-  tokenize(text, Map.of(found, word => (plain[word.first].start, plain[word.last].end())))
+  Map.of(found, word => (all[word.first].start, all[word.last].end()))
 }
 
 // The positions of a word's first and last tokens.

@@ -125,23 +125,14 @@ pub fn read(text: Str) -> Draft {
   catalog = learn_marks(outline.passages, edit problems)
   problems.append(run_ons.find(all, catalog))
 
-  var found = mentions.find(outline.passages, all, catalog, Map())
-
-  // A suffix's other names may come before the place where it goes by a relative's.
-  borrowed = found.first_borrowings()
-  has_more_to_show = found.strays.any(stray => borrowed.has(stray.label))
-    or (found.problems.size > 0 and borrowed.size > 0)
-  if has_more_to_show {
-    found = mentions.find(outline.passages, all, catalog, borrowed)
-  }
-
-  problems.append(leftovers.find(outline.passages, all, catalog, found.strays))
+  lines = layout.survey(all)
+  found = mentions.find(outline.passages, all, catalog, lines)
+  problems.append(leftovers.find(outline.passages, all, catalog, lines, found.strays))
   prove every reference in found.references { reference.avoids_exempt(text) } by {
     references.avoids_exempt_text(reference, all, text)
   }
 
   spec findings = found
-  spec lines = layout.survey(all)
   spec mark_problems = problems
   draft = assemble(found, catalog, problems)
   prove every passage in outline.passages {

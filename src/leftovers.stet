@@ -4,17 +4,23 @@
 import unicode
 import ./catalog { Catalog }
 import ./english
-import ./layout
+import ./layout { Layout }
 import ./measurements
 import ./passages { Passage }
-import ./phrases { Phrase }
+import ./phrases
 import ./problems { Problem }
 import ./references { Site }
 import ./runs { Label, Run }
 import ./tokens { Tokens }
 
 // The strays are reported already.
-pub fn find(all: [Passage], tokens: Tokens, catalog: Catalog, strays: [Site]) -> List<Problem> {
+pub fn find(
+  all: [Passage],
+  tokens: Tokens,
+  catalog: Catalog,
+  lines: Layout,
+  strays: [Site],
+) -> List<Problem> {
   proved require every passage in all { passage.is_in(tokens) }
 
   reported = Set.of(strays.map(stray => stray.at))
@@ -23,7 +29,7 @@ pub fn find(all: [Passage], tokens: Tokens, catalog: Catalog, strays: [Site]) ->
     if passage is :run(run)
         and is_more_than_label(tokens, run)
         and not reported.has(run.first)
-        and problem_at(tokens, run.first, catalog) is some(problem) {
+        and problem_at(tokens, run.first, catalog, lines) is some(problem) {
       found.push(problem)
     }
   }
@@ -32,7 +38,7 @@ pub fn find(all: [Passage], tokens: Tokens, catalog: Catalog, strays: [Site]) ->
   for at, token in tokens {
     if token.kind is :word | :symbol
         and token.starts_with_digit()
-        and problem_at(tokens, at, catalog) is some(problem)
+        and problem_at(tokens, at, catalog, lines) is some(problem)
         and not phrases.is_in_name(tokens, at, catalog) {
       found.push(problem)
     }
@@ -53,7 +59,7 @@ fn is_more_than_label(tokens: Tokens, run: Run) -> Bool {
   measurements.continues_quantity_at(tokens, run.after)
 }
 
-fn problem_at(tokens: Tokens, first: Size, catalog: Catalog) -> Problem? {
+fn problem_at(tokens: Tokens, first: Size, catalog: Catalog, lines: Layout) -> Problem? {
   proved require 0 < first and first + 1 < tokens.size
 
   lead = lead_of(tokens, first)
@@ -66,7 +72,11 @@ fn problem_at(tokens: Tokens, first: Size, catalog: Catalog) -> Problem? {
 
   phrase = try phrases.phrase_ending_at(tokens, lead, catalog)
   name = phrases.joint_name(tokens, phrase, catalog)?.names.first() else phrase.name
-  if not catalog.has_part_called(name, number) or starts_row(tokens, first, phrase) { return none }
+  if not catalog.has_part_called(name, number) { return none }
+
+  // A row of data has nothing to do with the name that ends the line above.
+  starts_row = tokens[first].gap == :new_line and lines.data_rows.has(tokens[first].place.line)
+  if starts_row and not layout.may_carry_on_sentence(phrase, tokens[after]) { return none }
 
   Problem { place: tokens[first].unquoted_place(), trouble: :unclear(label, part) }
 }
@@ -110,16 +120,4 @@ fn whole_number(tokens: Tokens, first: Size) -> (Size, Size)? {
       return (try runs.read_label(digits)?.number, at)
     }
   }
-}
-
-// Returns true if a row of data starts at `first`, and the name only ends the line above.
-fn starts_row(tokens: Tokens, first: Size, name: Phrase) -> Bool {
-  proved require first + 1 < tokens.size
-
-  if tokens[first].gap != :new_line { return false }
-
-  rest = tokens[first + 1..]
-  length = rest.find_where(token => token.gap == :new_line) else rest.size
-  measurements.is_data_row(tokens[first..=first + length])
-    and not layout.may_carry_on_sentence(name, tokens[first + 1])
 }

@@ -16,12 +16,54 @@ import ./references { Range, Site }
 import ./runs { Label, Numeral, Run }
 import ./tokens { Place, Token, Tokens }
 
-// Reads each passage in turn, given the parts that the marks introduce, and the unmarked labels
-// that are known to go by a relative's name.
-pub fn find(
+// Each reference is to marked parts, and each passage has had all that it's owed.
+pub spec fn is_reading_of(
+  found: Findings,
   all: [Passage],
   tokens: Tokens,
   catalog: Catalog,
+  lines: Layout,
+) -> Bool {
+  require every passage in all { passage.is_in(tokens) }
+
+  (every reference in found.references {
+    reference.is_in(tokens) and reference.is_to_parts(catalog.numbers())
+  })
+    and references.are_in_order(found.references)
+    and (every passage in all { found.covers(passage, tokens, catalog, lines) })
+    and every passage in all {
+      every name: Name {
+        if passage is :run(run) and evidence.is_called(run, name, tokens, catalog, lines) {
+          found.has_compared_all(run.numerals, name, tokens, catalog)
+        }
+      }
+    }
+}
+
+// Reads the passages, given the parts that the marks introduce.
+pub fn find(all: [Passage], tokens: Tokens, catalog: Catalog, lines: Layout) -> Findings {
+  proved require passages.are_in_order(all)
+  proved require every passage in all {
+    passage.is_in(tokens) and every part in passage.parts() { catalog.parts.has(part.label) }
+  }
+
+  claim is_reading_of(result, all, tokens, catalog, lines)
+
+  found = read_in_turn(all, tokens, catalog, lines, Map())
+
+  // A suffix's other names may come before the place where it goes by a relative's.
+  borrowed = found.first_borrowings()
+  has_more_to_show = found.strays.any(stray => borrowed.has(stray.label))
+    or (found.problems.size > 0 and borrowed.size > 0)
+  if has_more_to_show { read_in_turn(all, tokens, catalog, lines, borrowed) } else { found }
+}
+
+// `borrowed` has the unmarked labels that are known to go by a relative's name.
+fn read_in_turn(
+  all: [Passage],
+  tokens: Tokens,
+  catalog: Catalog,
+  lines: Layout,
   borrowed: Map<Label, Part>,
 ) -> Findings {
   proved require passages.are_in_order(all)
@@ -29,26 +71,9 @@ pub fn find(
     passage.is_in(tokens) and every part in passage.parts() { catalog.parts.has(part.label) }
   }
 
-  claim every reference in result.references {
-    reference.is_in(tokens) and reference.is_to_parts(catalog.numbers())
-  }
+  claim is_reading_of(result, all, tokens, catalog, lines)
 
-  claim references.are_in_order(result.references)
-  claim every passage in all {
-    result.covers(passage, tokens, catalog, layout.survey(tokens))
-  }
-
-  claim every passage in all {
-    every name: Name {
-      if passage is :run(run)
-          and evidence.is_called(run, name, tokens, catalog, layout.survey(tokens)) {
-        result.has_compared_all(run.numerals, name, tokens, catalog)
-      }
-    }
-  }
-
-  var reader = Reader.new(tokens, catalog, borrowed)
-  spec lines = reader.layout
+  var reader = Reader.new(tokens, catalog, lines, borrowed)
   for index, passage in all {
     invariant reader.is_before(if index == 0 { 0 } else { all[index - 1].numbers().after })
     invariant every i in 0..index { reader.findings.covers(all[i], tokens, catalog, lines) }
@@ -96,7 +121,7 @@ type Reader {
   tokens: read Tokens,
   catalog: read Catalog,
   borrowed: read Map<Label, Part>,
-  layout: Layout,
+  layout: read Layout,
   numbers: List<Size>,  // The parts' numbers, in rising order.
   findings: Findings,
 }
@@ -114,12 +139,17 @@ spec fn Reader.is_before(self, at: Int) -> Bool {
   every reference in @findings.references { reference.last().at < at }
 }
 
-fn Reader.new(tokens: Tokens, catalog: Catalog, borrowed: Map<Label, Part>) -> Reader {
+fn Reader.new(
+  tokens: Tokens,
+  catalog: Catalog,
+  lines: Layout,
+  borrowed: Map<Label, Part>,
+) -> Reader {
   Reader {
     tokens,
     catalog,
     borrowed,
-    layout: layout.survey(tokens),
+    layout: lines,
     numbers: catalog.numbers().sorted(),
     findings: Findings {},
   }

@@ -331,6 +331,8 @@ test "a sentence that wraps doesn't hide a mention in what looks like a row of d
   check("""
     The stop⏎?18 measures 3.5⏎mm.
     17  35.2  4.1  stop⏎18  Infinity  2.0
+    The stop⏎?18.1 faces sensor <24
+    17  35.2  4.1  stop⏎18.5  Infinity  2.0
     """)
 }
 
