@@ -345,3 +345,10 @@ test "a suffix's other names are each shown with the first place that it has a r
     }
   }
 }
+
+test "joined kinds of part go with their numbers in order" {
+  marked = `{front lens 12} {fold mirror 14} {rear lens 16} `
+  expect misnamed("{marked}The lens and mirror parts 12 and 14.") == []
+  expect misnamed("{marked}The lens and mirror parts 14 and 12.") == ["14", "12"]
+  expect misnamed("{marked}The front and rear lens components 12 and 14.") == ["14"]
+}

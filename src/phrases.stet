@@ -119,10 +119,13 @@ pub fn may_describe(word: Token) -> Bool {
     and citations.started_by(word.spelling()) != :certain
 }
 
-// Returns true if the word tells one part from another, when it comes before the name `key`.
+// Returns true if the word tells one part from another, when it comes before the name `key`. That's
+// empty for "part", before which any marked noun does.
 fn tells_apart(word: Token, key: Str, catalog: Catalog) -> Bool {
-  word.kind == :word
-    and (word.is_one_of(distinguishing_words) or catalog.knows_ending("{word.spelling()} {key}"))
+  if word.kind != :word { return false }
+
+  word.is_one_of(distinguishing_words)
+    or catalog.knows_ending(if key.is_empty() { noun_of(word) } else { "{word.spelling()} {key}" })
 }
 
 const max_describing_words = 4  // A longer stretch is more likely to be a clause than a name.
@@ -288,7 +291,7 @@ fn last_modifier(tokens: Tokens, phrase: Phrase, catalog: Catalog) -> Size? {
   proved require phrase.is_in(tokens)
   claim if result is some(at) { 0 < at < phrase.last }
 
-  if phrase.name.key.is_empty() { return none }
+  if phrase.name.key.is_empty() and phrase.name.kind is none { return none }
 
   var at = phrase.start
   while may_describe(tokens[at - 1]) { at -= 1 }
@@ -311,20 +314,22 @@ pub fn joint_name(tokens: Tokens, phrase: Phrase, catalog: Catalog) -> JointName
     kind: if words.size > 1 { phrase.name.kind } else { none },
   }
 
-  var modifiers: List<Text> = [tokens[last].spelling()]
+  var modifiers: List<Token> = [tokens[last]]
   var at = joiner - (if tokens[joiner - 1].text == "," { 2 } else { 1 })
   while tells_apart(tokens[at], shared.key, catalog) {
-    modifiers.push(tokens[at].spelling())
+    modifiers.push(tokens[at])
     if tokens[at - 1].text != "," { break }
     at -= 2
   }
 
   if modifiers.size == 1 { return none }
 
+  are_kinds = shared.key.is_empty() and words.size == 1  // "The lens and mirror parts"
   names = modifiers.reversed().map(modifier => Name {
-    ..shared,
-    text: "{modifier} {key_of(words)}",
-    qualifiers: shared.qualifiers + [modifier],
+    text: "{modifier.spelling()} {key_of(words)}",
+    key: shared.key,
+    qualifiers: shared.qualifiers + [modifier.spelling()],
+    kind: if are_kinds { noun_of(modifier) } else { shared.kind },
   })
 
   JointName { shared, names, is_range: runs.is_range_word(tokens[joiner]) }
