@@ -31,3 +31,13 @@ code=0
 "$PROGRAM" check conflicts.txt > report.txt || code=$?
 test "$code" -eq 1
 test "$(tail -n 1 report.txt)" = '1 part, 100,000 problems'
+
+# The digits in a name stay, on however many lines.
+signed_draft() {
+  echo "A {λ/4 plate $1} and a {3D sensor $2}."
+  yes "The λ/4 plate $1 faces the 3D sensor $2, with the plate 4.5 mm from it." | head -n 100000
+}
+
+signed_draft 4 3 > signed.txt
+signed_draft 10 12 > expected.txt
+"$PROGRAM" renumber signed.txt 2> changes.txt | cmp expected.txt -
