@@ -19,12 +19,15 @@ Put braces around each part's first mention, and write the later ones as usual:
 | `{spacers 20 and 22}` | several parts with one name |
 | `{=12}` or `{=a whole table}` | text that has no part numbers, however it looks |
 
-A name is made of words, so write `{quarter-wave plate 12}` and not `{λ/4 plate 12}`, which is reported.
+Any word of a name but the last may hold digits and signs, as in `{λ/4 plate 12}`, `{45° mirror 14}` or
+`{Nd:YAG laser 18}`. A bare number, as in `{50 mm lens 12}`, is reported, and so is a word in parentheses.
+Write `{50-mm lens 12}` or `50 mm {lens 12}`.
 
 Later mentions may be shortened, plural, or in parentheses or quotation marks: "the element 12",
 "elements 12-16", "front and rear elements (12, 18)", `reference numeral "12"`, or "12: front element"
 in a list of parts. If the program can't tell whether a number is a part's, as in "moves the element 12
-to 14 mm" or `is designated "14"`, it says so. Settle it with a mark or with `{=12}`.
+to 14 mm" or `is designated "14"`, it says so. So it does for "element 12.1" or "elements 12:14", which
+start with the part's number and have no unit. Settle it with a mark or with `{=12}`.
 
 A line may end with a part's number before a symbol's definition, such as "D: diameter" or "K = -1.2".
 But if the next line starts in any other way with what can be a unit, the program can't tell. "The front
@@ -70,7 +73,8 @@ that can't be read or written. NOTES.md has the finer rules.
   each part's number that comes straight after a marked noun. The exceptions are a number whose own
   line seems to start a measurement, a figure's or a claim's, and one that starts a row of data. Later
   numbers in a list are only tested. So is reporting a number before what only looks like a unit, as
-  in "the stop 18 F number", or one that's set apart from its name, as in "the stop is 18".
+  in "the stop 18 F number", one that's set apart from its name, as in "the stop is 18", and a decimal,
+  a ratio or full-width digits with no unit, as in "the stop 18.1".
 - **Each part keeps one number.** An old number always becomes the same new one, two numbers never
   become one, and a suffix stays with its parent.
 - **A range means the same parts.** "12-16" is every marked number from 12 to 16, and "12a-12c" every
@@ -78,30 +82,47 @@ that can't be read or written. NOTES.md has the finer rules.
   part's among them. Otherwise they're all written out, in their old order.
 - **Two names are reported with both places.** That's proved of two marks, and of a marked number that
   a plain sentence calls by another name, alone or in a list or a range of marked numbers on one line.
-  If the range makes no sense, that's reported instead. Names in tables, formulas or lists of parts,
-  beside a quantity or a citation, or joined as in "front and rear elements" are only tested, and a
-  wrong one there isn't always noticed. The later letters of "12a-c" are only tested too. So is
-  collecting the names of an unmarked suffix, though comparing them is proved.
+  If the range makes no sense, that's reported instead. Names in tables, formulas, lists of parts or
+  headings such as "3.2 Mirror 12", beside a quantity or a citation, or joined as in "front and rear
+  elements" are only tested, and a wrong one there isn't always noticed. The later letters of "12a-c"
+  are only tested too, and so is the "mirror" of "the mirror part 12". For an unmarked suffix, comparing
+  two relatives' names is proved. Collecting them, and showing any other name, are only tested.
 - **No draft can crash it,** short of running out of memory. Every position is in range, and the edits
   are in order and don't overlap. `check` and `list` can't change a file.
 
 The proofs about measurements, named parts and names rest on helpers that are only tested: the ones that
-split the text into words and numbers, look up units and words such as "FIG.", find the name before a
-number, recognize marks, rows and quantities, and count lines and columns. src/evidence.stet has those
-proofs' exact conditions.
+split the text into words and numbers, tell a name's "λ/4" or "3D" from a number or a unit, look up units
+and words such as "FIG.", find the name before a number, recognize marks, rows and quantities, and count
+lines and columns. src/evidence.stet has those proofs' exact conditions.
 
 **Checked on every run:** a draft with a reported problem isn't renumbered, and the new draft is read
 again before it's written. It must have no problems, and must mention the same parts in the same
 order. The same code reads both, so this can't catch a number that's misread both times.
 
 **Only tested:** all other reading of English, that a sound draft is accepted, that parts are numbered
-in the order of their marks, a name with two numbers, and what's printed. The tests use examples, a
-separate model, jumbled text, and sentences that say what each of their numbers is, which are wrapped and
-run together in many ways. Saving is tested against simulated crashes, power cuts and two runs at once.
+in the order of their marks, a name with two numbers, that the digits in a name never change, refusing a
+file that isn't text, and what's printed. The tests use examples, a separate model, jumbled text, and
+sentences that say what each of their numbers is, which are wrapped and run together in many ways.
+Saving is tested against simulated crashes, power cuts and two runs at once.
 
-Numbers are told apart by English wording and by lists of units and of words such as "FIG.". A
-measurement in an unlisted unit, straight after the name of the part that has the same number, would be
-taken for that part. So would one that wraps just before a unit and then ":" or "=", since that reads as
-a symbol's definition. A part's number that's away from its name and worded like a value, as in "the
-contrast of 18", is left as it is. NOTES.md lists more such cases, among its open questions. So compare
+## Limits
+
+Numbers are told apart by English wording and by lists of units and of words such as "FIG.". So compare
 the old and new drafts before you file.
+
+These are taken for the part and renumbered, if they come straight after its name and have its number:
+- a measurement in an unlisted unit, or a count, as in "rotates the stop 18 turns" or "18 focal lengths";
+- a formula's number, as in a line that ends with "for the stop (18)";
+- a measurement that wraps just before a unit and then ":" or "=", as in "the stop 18" before a line
+  "mm: too far", since that reads as a symbol's definition.
+
+These keep their old numbers with no report:
+- a number by another name in a row of data or an item, as in "(12) mirror";
+- one after a word for a value or a citation, as in "the power 14", "the contrast of 18" and "the
+  embodiment 10";
+- a decimal, a ratio or full-width digits anywhere but straight after the part's own name, such as the 14
+  of "lenses 12 and １４".
+
+A number by a shortened name isn't checked against a word that no mark has, unless a word such as "the"
+comes first. So "λ/8 plate 12" passes for a `{λ/4 plate 12}`, though "the λ/8 plate 12" doesn't. NOTES.md
+has the finer cases.
