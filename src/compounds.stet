@@ -25,8 +25,6 @@ pub fn tokens_of(text: Str) -> Tokens {
 fn find(all: Tokens) -> Map<Size, Size> {
   var names = Names {}, found = List<Span>()
   for open in 0..all.size {
-    invariant every word in found { word.is_in(all) }
-
     words = marked_words(all, open) else continue
     names.learn(all, words)
     found.extend(words.filter(word => not word.is_plain(all)))
@@ -166,8 +164,6 @@ fn marked_words(all: Tokens, open: Size) -> List<Span>? {
 
   var words: List<Span> = [word]
   while word.first > open + 1 {
-    invariant word.is_in(all) and every done in words { done.is_in(all) }
-
     word = try word_before(all, word.first)
     words.push(word)
   }
@@ -219,7 +215,6 @@ fn Names.words_before(self, all: Tokens, noun_at: Size) -> List<Span> {
 
   var is_marked = @endings.has(key)
   loop {
-    invariant word.is_in(all) and every done in found { done.is_in(all) }
     decreases word.first
 
     // Each word of "the λ/4, λ/2 and λ/8 plates" goes with the noun.

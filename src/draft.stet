@@ -171,6 +171,7 @@ fn learn_marks(all: [Passage], edit problems: List<Problem>) -> Catalog {
 
   var catalog = Catalog.new()
   for index, passage in all {
+    // Each mark so far is accounted for, and no part has come from anywhere else.
     invariant every done in all[..index] {
       every part in done.parts() { catalog.accounts_for(part, problems) }
     }

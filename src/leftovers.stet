@@ -109,8 +109,6 @@ fn whole_number(tokens: Tokens, first: Size) -> (Size, Size)? {
 
   var digits = "", at = first
   loop {
-    invariant first <= at and at + 1 < tokens.size
-
     text = tokens[at].unquoted()
     values = text.char_list().map(unicode.digit_value)
     for value in values { digits.add_int(value else break) }

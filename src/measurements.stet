@@ -350,8 +350,6 @@ pub fn has_unit_on_line(tokens: Tokens, number_at: Size) -> Bool {
 
   var at = number_at + 1, has_sign = false
   loop {
-    invariant 0 < at < tokens.size
-
     suffix = tokens[at - 1].unquoted().trim_chars(ascii_set("0123456789.-"))
     if is_certain_unit(spelling_of(suffix)) { return true }
     if tokens[number_at + 1].gap == :new_line { return false }

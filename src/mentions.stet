@@ -85,6 +85,7 @@ fn read_in_turn(
       }
     }
 
+    // Reading a passage only adds to the findings, so the earlier ones keep what they were owed.
     spec before = reader.findings
     reader.add_passage(passage)
     prove every done in all {
