@@ -3,7 +3,7 @@
 ## Open questions about the spec
 
 - **Should the later numbers of "lenses 12.1 and 14.1" be reported too?** Here just the first is, since
-  it alone is straight after the name. The 14 of "lenses 12 and １４" keeps its old number with no report.
+  it alone is straight after the name. Once that's settled, "14.1" stays as it is with no report.
 - **Should "λ/8 plate 12" with no "the" be a conflict with `{λ/4 plate 12}`?** Here it isn't, unless a
   λ/8 plate is marked, just as "thin plate 12" isn't. Reporting it would also report "at 30° mirror 14
   reflects".
@@ -73,7 +73,8 @@
 - Straight after a part's own name, what starts with its whole number and has no unit is reported, as in
   "lens 12.1", "lens 12_1", "lenses 12:14", "lens 12,35.2", "lens 12th" and "lens １２". So is one whose
   unit is on the next line or may be something else, unless it has "±" or "×". "Part" and "numeral"
-  count as its name, and so does the name of one of its suffixes.
+  count as its name, and so does the name of one of its suffixes. Full-width digits are reported later
+  in a list too, as in "lenses 12 and １４".
 - Before a line that starts with a letter or a word and then ":" or "=", a number or a range is read as
   it would be at the end of a paragraph. That includes a line that starts with "mm:".
 - A measurement that's wrapped before its unit isn't reported unless a part's name may cover it. The

@@ -352,3 +352,8 @@ test "joined kinds of part go with their numbers in order" {
   expect misnamed("{marked}The lens and mirror parts 14 and 12.") == ["14", "12"]
   expect misnamed("{marked}The front and rear lens components 12 and 14.") == ["14"]
 }
+
+test "a full-width number is shown at the end of a list too" {
+  expect asks_about("The lenses 16{each(" and ", ", ", ", or ", "-", " to ")}", "１２")
+  expect problems_in("{lens_and_stop}The lens 16 and １２ mm, and the stop 14 and １２ rays.") == []
+}

@@ -11,7 +11,7 @@ import ./phrases
 import ./problems { Problem }
 import ./references { Site }
 import ./runs { Label, Run }
-import ./tokens { Tokens }
+import ./tokens { Token, Tokens }
 
 // The strays are reported already.
 pub fn find(
@@ -83,6 +83,13 @@ fn problem_at(tokens: Tokens, first: Size, catalog: Catalog, lines: Layout) -> P
 
 const openers = english.word_set(`( （ " “ ' ‘`)
 
+fn is_link(token: Token) -> Bool {
+  token.text == ","
+    or token.is_one_of(runs.dashes)
+    or runs.is_conjunction(token)
+    or runs.is_range_word(token)
+}
+
 // Returns the position of the word that may name the number at `first`.
 fn lead_of(tokens: Tokens, first: Size) -> Size {
   proved require 0 < first < tokens.size
@@ -90,12 +97,10 @@ fn lead_of(tokens: Tokens, first: Size) -> Size {
 
   var at = first - 1
 
-  // A name's word may be the last of a list instead, as in "faces 3C and 3D facing sensor 16".
-  while tokens[first].is_compound
-      and (tokens[at].kind == :number
-        or tokens[at].text == ","
-        or runs.is_conjunction(tokens[at])) {
-    at -= 1
+  // The reader's lists stop short of these, as in "lenses 12 and １４" and "faces 3C and 3D facing
+  // sensor 16".
+  if (tokens[first].kind == :symbol or tokens[first].is_compound) and is_link(tokens[at]) {
+    while tokens[at].kind == :number or is_link(tokens[at]) { at -= 1 }
   }
 
   if tokens[at].is_one_of(openers) { at - 1 } else { at }
