@@ -158,7 +158,12 @@ pub fn spelling_of(text: Str) -> Text {
 pub fn Token.spelling(self) -> Text { spelling_of(@text) }
 
 pub fn Token.is_one_of(self, words: Set<Text>) -> Bool {
-  @kind is :word | :symbol and (words.has(@text) or words.has(@spelling()))
+  if @kind is not :word | :symbol { return false }
+  if words.has(@text) { return true }
+
+  // Most words are spelled just as they're written, and needn't be looked up twice.
+  may_differ = @text.bytes.any(byte => byte >= 128 or byte is 'A'..='Z' | '-')
+  may_differ and words.has(@spelling())
 }
 
 pub fn Token.is_capitalized(self) -> Bool {
