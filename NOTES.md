@@ -2,11 +2,7 @@
 
 ## Open questions about the spec
 
-- **Should the later numbers of "lenses 12.1 and 14.1" be reported too?** Here just the first is, since
-  it alone is straight after the name. Once that's settled, "14.1" stays as it is with no report.
-- **Should "λ/8 plate 12" with no "the" be a conflict with `{λ/4 plate 12}`?** Here it isn't, unless a
-  λ/8 plate is marked, just as "thin plate 12" isn't. Reporting it would also report "at 30° mirror 14
-  reflects".
+None.
 
 ## Rules that must always hold
 
