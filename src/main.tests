@@ -489,3 +489,18 @@ test "a heading or a wrapped sentence is still reported after a lens table" with
       == CommandResult { exit_code: 1, stdout: "{unclear}\n3 parts, 1 problem\n" }
   })
 }
+
+const readme: Str = embed "../README.md"
+const example: Str = embed "../examples/triplet.txt"
+
+test "the commands in README.md succeed on the example draft, in their order" with scenarios {
+  commands = readme.lines().filter_map(line => line.strip_prefix("    partkeeper "))
+  expect commands.size > 0
+  scenarios.run(main, autostart: false, files: [("examples/triplet.txt", example)], () => {
+    for command in commands {
+      expect (command, run_command(command).exit_code) == (command, 0)
+    }
+
+    expect run_command("check examples/triplet.txt").stdout == "9 parts, 0 problems\n"
+  })
+}
