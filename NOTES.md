@@ -17,6 +17,9 @@ None.
    settle.
 6. My draft is never left half renumbered or half written.
 7. Renumbering never changes a part's name.
+8. A surface's number in a row of a lens table with decimals is never renumbered, and a glass is never
+   taken for its name.
+9. The commands that README.md shows succeed on the example draft.
 
 ## Other rules
 
@@ -94,7 +97,8 @@ None.
 - A number is also left alone in a row of a table with decimals, unless a part's name is beside it. If
   that name ends the line above, the number is reported where the two read as one sentence.
 - A line that's just a section number, words and a part's number, such as "3.2 Mirror 12", has its name
-  checked as in a sentence. So has a row of just that shape, or a line in a table of contents.
+  checked as in a sentence. So has a row of just that shape, or a line in a table of contents. A
+  row that starts with a whole number, such as "14 Infinity 2.0", hasn't that shape.
 - A part's number is left alone by another name in a row or an item, as in "(12) mirror", and after a
   word for a value or a citation, as in "the power 14" and "the embodiment 10".
 - After its own name, a part's number is renumbered even if it could be a count or a formula's, as in

@@ -38,13 +38,15 @@ pub fn survey(tokens: Tokens) -> Layout {
 const heading_markup = word_set("# * § ( )")
 const signs_after_section = word_set(": - – —")
 
-// Returns true if a line is just a section number, words and a number, as "3.2 Mirror 12" is.
+// Returns true if a line is just a section number, words and a number, as "3.2 Mirror 12" is. A row
+// that starts with a whole number, such as "14 Infinity 2.0", is a surface's.
 fn is_heading(line: [Token]) -> Bool {
   kept = line.filter(token => token.kind != :boundary and not token.is_one_of(heading_markup))
   [section, second, .., last] = kept else return false
 
   words = kept[(if second.is_one_of(signs_after_section) { 2 } else { 1 })..kept.size - 1]
-  section.text.bytes.all(byte => byte.is_digit() or byte == '.')
+  section.text.has('.')
+    and section.text.bytes.all(byte => byte.is_digit() or byte == '.')
     and words.all(word => word.kind == :word)
     and last.kind == :number
 }
