@@ -53,3 +53,9 @@ test "so is each form of row, whatever ends the line above" {
     }
   }
 }
+
+test "a surface's number stays if its row has no decimal, or its glass is spelled like a unit" {
+  for ending in ["stop", "N-BK7", "(stop)"] {
+    expect_left_alone("13 35.2 4.1 {ending}\n{each("14 Infinity D14", "14 -61.5 4.1 FS")}")
+  }
+}
