@@ -15,13 +15,25 @@ fn expect_left_alone(table_text: Str) {
 }
 
 const column_gaps: List<Text> = [" ", "    ", "\t"]
-const titles: List<Text> = ["Glass", "Medium", "vd", "Abbe number", "Stop", "part"]
+
+const titles: List<Text> = [
+  "Glass", "Medium", "vd", "Abbe number", "Stop", "part", "Ref.", "Part No.", "(mm) Number",
+]
 
 // Each of these is one or more cells.
-const surfaces: List<Text> = ["#", "#*", "# (stop)"]
-const radii: List<Text> = ["Infinity", "Plano", "INF", "Flat", "∞", "35.2", "-61.5"]
-const thicknesses: List<Text> = ["2.0", "0.35", "14.5"]
-const media: List<Text> = ["", "N-BK7", "Silica", "air", "D13", "1.5168 64.2", "stop", "Filter"]
+const surfaces: List<Text> = ["#", "#*", "*#", "(#)", "# (stop)", "#(Aperture Stop)", "| # |"]
+
+const radii: List<Text> = [
+  "Infinity", "Plano", "INF", "Inf.", "infinity", "Flat", "∞", "35.2", "-61.5", "−61.5*", "100",
+  "35.2 mm",
+]
+
+const thicknesses: List<Text> = ["2.0", "0.35", "14.5", "2", "2.0 mm", "D14", "Variable", "BF"]
+
+const media: List<Text> = [
+  "", "N-BK7", "Silica", "air", "D13", "1.5168 64.2", "stop", "Filter", "(stop)", "FS", "PS",
+  "MP-LAC130", "No", "in air",
+]
 
 data Row { surface: u8, radius: u8, thickness: u8, medium: u8 }
 
@@ -39,6 +51,7 @@ type FirstSurface = Int where 10 <= it <= 16
 test "a lens table is left alone" (rows: Rows, first: FirstSurface, title: u8, gap: u8) {
   var text = "Surface Radius Thickness {pick(titles, title)}\n"
   for index, row in rows { text.add("{row.text(first + index)}\n") }
+  text.add("{first + rows.size} 35.2 4.1\n")  // So the table has decimals, whatever was drawn.
   expect_left_alone(text.replace(" ", pick(column_gaps, gap)))
 }
 
@@ -46,9 +59,9 @@ test "so is each form of row, whatever ends the line above" {
   ending = each(titles + media)
   for surface in surfaces {
     for radius in radii {
-      for gap in column_gaps {
-        text = "13 35.2 4.1 {ending}\n{surface.replace("#", "14")} {radius} 2.0"
-        expect_left_alone(text.replace(" ", gap))
+      for rest in ["2.0", "D14", "2 FS"] {
+        text = "13 35.2 4.1 {ending}\n{surface.replace("#", "14")} {radius} {rest}"
+        for gap in column_gaps { expect_left_alone(text.replace(" ", gap)) }
       }
     }
   }
@@ -58,4 +71,38 @@ test "a surface's number stays if its row has no decimal, or its glass is spelle
   for ending in ["stop", "N-BK7", "(stop)"] {
     expect_left_alone("13 35.2 4.1 {ending}\n{each("14 Infinity D14", "14 -61.5 4.1 FS")}")
   }
+}
+
+test "so is a flat surface that has no thickness, or no numbered row next to it" {
+  row = "14 {each("Infinity", "Plano", "∞")}{each("", " -", " D14", " 2.0 FS")}"
+  for ending in media {
+    expect_left_alone("STO Infinity 2.0 {ending}\n{row}\nIMA Infinity")
+  }
+}
+
+// Returns true if the 14 in `text` is a mention, or is shown to the author.
+fn is_seen(text: Str) -> Bool {
+  found = draft.read("{marked}\n\n{text}")
+  found.references.count(reference => reference.first().label.number == 14) > 1
+    or found.problems.any(problem => problem.message("d").contains(": 14 "))
+}
+
+test "a part's number isn't passed over in what only starts like a surface's row" {
+  text = each(
+    "Move stop\n14 2.5 mm 3 times.",
+    "Move stop\n14 2.5 +0.1 mm from it.",
+    "Hold stop\n14 flat 2.0 mm from it.",
+    "It holds stop\n14. Infinity\nis in focus.",
+    "It has parts\n14, 12, 16,\n12, 16, 12 at 3.5 mm.",
+    "12 22 32\n14 24 34",
+    "12: 3.5 mm element\n14: 4.5 mm stop",
+    "12 3.5 mm\n14 4.5 mm",
+    "12 Plano convex element 3.5 mm\n14 Flat stop",
+    "13 35.2 4.1\n14 stop Infinity 2.0",
+    "13 35.2 4.1\n15 Infinity D15 stop 14",
+    "13 35.2 4.1\n15 Infinity D15 mirror 14",
+    "The stop\n14 Infinity D14",
+    "The stop:\n\n14 Infinity 2.0",
+  )
+  expect (text, is_seen(text)) == (text, true)
 }
