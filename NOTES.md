@@ -2,7 +2,8 @@
 
 ## Open questions about the spec
 
-None.
+- **Is the 14 of a row "Stop 14 Infinity 2.0" a surface's number?** Here it's the part's, and is
+  renumbered, since it follows the part's name after one space. With a tab or several, it's reported.
 
 ## Rules that must always hold
 
@@ -10,7 +11,7 @@ None.
    nothing but part numbers changes.
 2. Each of my parts keeps one number throughout, and two parts never end up with the same number. A
    number that follows its own part's name is either renumbered or shown to me, unless its own line
-   shows that it's a measurement.
+   shows that it's a measurement or a surface's.
 3. A letter suffix follows its parent: when 12 becomes 20, 12a becomes 20a.
 4. A range means the same parts, in the same order, after renumbering as it did before.
 5. If I use a number with two different part names, I'm shown both places, and it's left for me to
@@ -96,6 +97,11 @@ None.
   "denotes" or "designates" follows, or any verb does after "In", as in "In FIGS. 1-3, 12 is the lens".
 - A number is also left alone in a row of a table with decimals, unless a part's name is beside it. If
   that name ends the line above, the number is reported where the two read as one sentence.
+- A lens table's row starts with a surface's number, a radius and a thickness. These are left alone
+  whatever ends the line above, unless that's the part's own name after a word such as "the". The row
+  may have units, asterisks, "|" and remarks such as "(stop)", and a thickness may be "D14", "Variable",
+  "BF" or a dash. With "Infinity", "Inf", "∞" or "Plano", one such row will do, and needs no thickness.
+  Otherwise it takes two together, with a decimal in one of them.
 - A line that's just a section number, words and a part's number, such as "3.2 Mirror 12", has its name
   checked as in a sentence. So has a row of just that shape, or a line in a table of contents. A
   row that starts with a whole number, such as "14 Infinity 2.0", hasn't that shape.

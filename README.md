@@ -34,6 +34,8 @@ But if the next line starts in any other way with what can be a unit, the progra
 element 12" is reported before a line "D is the diameter", and also before a line "mm from the stop".
 Settle it in the same way, or keep the number and its unit on one line.
 
+A lens table needs no marks. The 14 of a row "14  Infinity  2.0" is a surface's, and is left alone.
+
 ## Commands
 
     partkeeper check examples/triplet.txt
@@ -70,11 +72,12 @@ that can't be read or written. NOTES.md has the finer rules.
   next line starts like "mm:". A unit that's shared across a comma or "by", one-letter units,
   fractions and other forms are only tested.
 - **A named part isn't left behind.** A draft is only renumbered if each number in a mark is, and so is
-  each part's number that comes straight after a marked noun. The exceptions are a number whose own
-  line seems to start a measurement, a figure's or a claim's, and one that starts a row of data. Later
-  numbers in a list are only tested. So is reporting a number before what only looks like a unit, as
-  in "the stop 18 F number", one that's set apart from its name, as in "the stop is 18", and a decimal,
-  a ratio or full-width digits with no unit, as in "the stop 18.1".
+  each part's number that comes straight after a marked noun. The exceptions are a number whose own line
+  seems to start a measurement, a figure's or a claim's, one that starts a row of data, and a surface's
+  number, radius or thickness in a lens table. Later numbers in a list are only tested. So is reporting
+  a number before what only looks like a unit, as in "the stop 18 F number", one that's set apart from
+  its name, as in "the stop is 18", and a decimal, a ratio or full-width digits with no unit, as in "the
+  stop 18.1".
 - **Each part keeps one number.** An old number always becomes the same new one, two numbers never
   become one, and a suffix stays with its parent.
 - **A range means the same parts.** "12-16" is every marked number from 12 to 16, and "12a-12c" every
@@ -100,9 +103,10 @@ again before it's written. It must have no problems, and must mention the same p
 order. The same code reads both, so this can't catch a number that's misread both times.
 
 **Only tested:** all other reading of English, that a sound draft is accepted, that parts are numbered
-in the order of their marks, a name with two numbers, that the digits in a name never change, refusing a
-file that isn't text, and what's printed. The tests use examples, a separate model, jumbled text, and
-sentences that say what each of their numbers is, which are wrapped and run together in many ways.
+in the order of their marks, a name with two numbers, that the digits in a name never change, that a
+lens table is left alone, refusing a file that isn't text, and what's printed. The tests use examples, a
+separate model, jumbled text, drawn lens tables, and sentences that say what each of their numbers is,
+which are wrapped and run together in many ways. They also run the commands above on the example draft.
 Saving is tested against simulated crashes, power cuts and two runs at once.
 
 ## Limits
@@ -114,7 +118,9 @@ These are taken for the part and renumbered, if they come straight after its nam
 - a measurement in an unlisted unit, or a count, as in "rotates the stop 18 turns" or "18 focal lengths";
 - a formula's number, as in a line that ends with "for the stop (18)";
 - a measurement that wraps just before a unit and then ":" or "=", as in "the stop 18" before a line
-  "mm: too far", since that reads as a symbol's definition.
+  "mm: too far", since that reads as a symbol's definition;
+- a surface's number in a row that doesn't start with it, a radius and a thickness, as in "Stop 14
+  Infinity 2.0", or "14 r = 35.2" after a line that ends with "stop".
 
 These keep their old numbers with no report:
 - a number by another name in a row of data or an item, as in "(12) mirror";

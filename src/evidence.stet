@@ -67,7 +67,7 @@ pub spec fn has_certain_sign(run: Run, tokens: Tokens) -> Bool {
 }
 
 // The run's first number follows a part's name, and isn't a measurement by its own line, a figure's
-// number or the start of a row of data. So it mustn't be passed over.
+// or a surface's number, or the start of a row of data. So it mustn't be passed over.
 pub spec fn is_named(run: Run, tokens: Tokens, catalog: Catalog, lines: Layout) -> Bool {
   opaque
 
@@ -78,6 +78,7 @@ pub spec fn is_named(run: Run, tokens: Tokens, catalog: Catalog, lines: Layout) 
     and not line_shows_measurement(run, tokens)
     and citations.citation_of(tokens, run) is not some((:certain, _))
     and not (first.gap == :new_line and lines.data_rows.has(first.place.line))
+    and not lines.surface_numbers.has(first.place)
 }
 
 // The run is a list or a range of marked labels in a sentence, with no sign that it's anything
@@ -96,6 +97,7 @@ pub spec fn is_in_prose(run: Run, tokens: Tokens, catalog: Catalog, lines: Layou
     and layout.entry_of(tokens, run, catalog) is none
     and not lines.data_rows.has(line)
     and not lines.formulas.has(line)
+    and not lines.surface_numbers.has(tokens[run.first].place)
 }
 
 spec fn are_marked_labels(run: Run, tokens: Tokens, catalog: Catalog) -> Bool {

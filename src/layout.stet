@@ -7,13 +7,20 @@ import ./marks { key_of, text_of }
 import ./measurements
 import ./phrases { Phrase }
 import ./runs { Run }
-import ./tokens { Token, Tokens, spelling_of }
+import ./surfaces
+import ./tokens { Place, Token, Tokens, spelling_of }
 
-// These hold line numbers. The headings are those of the rows that may be a section's.
-pub data Layout { data_rows: Set<Int>, headings: Set<Int>, formulas: Set<Int>, items: Set<Int> }
+// The Ints are line numbers. The headings are those of the rows that may be a section's.
+pub data Layout {
+  data_rows: Set<Int> = Set(),
+  headings: Set<Int> = Set(),
+  formulas: Set<Int> = Set(),
+  items: Set<Int> = Set(),
+  surface_numbers: Set<Place>,
+}
 
 pub fn survey(tokens: Tokens) -> Layout {
-  var layout = Layout { data_rows: Set(), headings: Set(), formulas: Set(), items: Set() }
+  var layout = Layout { surface_numbers: surfaces.find(tokens) }
   var last_item: (Int, Int)? = none  // Its number and its line.
   for line in tokens.chunks_by(token => token.place.line) {
     if measurements.is_data_row(line) {

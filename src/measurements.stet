@@ -37,7 +37,7 @@ const other_letter_units = word_set("h C F N J")
 
 const dimensions = word_set("thick long wide deep high tall away apart")
 
-fn is_certain_unit(spelled: Str) -> Bool {
+pub fn is_certain_unit(spelled: Str) -> Bool {
   // Only the start of "lp/mm", "mm-thick" or "mm2" matters.
   unit = spelled.cut_in(ascii_set(" /23")).0
   if certain_units.has(unit) { return true }
@@ -473,11 +473,13 @@ pub fn is_quantity(tokens: Tokens, run: Run) -> Bool {
     or run.numerals.any(numeral => numeral.link is :plus | :slash | :arithmetic)
 }
 
+pub fn is_decimal(token: Token) -> Bool { token.kind == :number and token.text.has('.') }
+
 // Returns true if a line is a row of a table of data, such as "12  35.2  4.1  N-BK7": it has
 // several numbers, a decimal among them, and nothing that belongs in a sentence.
 pub fn is_data_row(line: [Token]) -> Bool {
   line.count(token => token.kind == :number) >= 2
-    and line.any(token => token.kind == :number and token.text.has('.'))
+    and line.any(is_decimal)
     and line.all(token => match token.kind {
       :word => english.is_content_word(token) and not spells_unit(token)
       :symbol => token.text is not "." | "," | ";" | "="

@@ -270,7 +270,7 @@ fn Reader.add_run(edit self, run: Run) {
   claim @is_before(run.after)
 
   phrase = phrases.phrase_ending_at(@tokens, citations.lead_of(@tokens, run), @catalog)
-  if @add_quoted(run, phrase) or @add_cell(run, phrase) { return }
+  if @add_quoted(run, phrase) or @add_surface(run) or @add_cell(run, phrase) { return }
 
   // In a list of parts, the word before a number is the last entry's name, even if that's "table".
   is_cited = citations.citation_of(@tokens, run) is some((:certain, _))
@@ -356,6 +356,27 @@ fn Reader.add_quoted(edit self, run: Run, phrase: Phrase?) -> Bool {
     numeral.label is some(label) and not measurements.has_unit_as_suffix(label)
   }))
 
+  true
+}
+
+// Returns false unless the run is a surface's number, radius or thickness in a lens table. What
+// ends the line above is another cell or a column's title, unless it's a name such as "the stop".
+fn Reader.add_surface(edit self, run: Run) -> Bool {
+  proved require run.is_in(@tokens)
+  claim @findings.adds_to(old @findings, run.first)
+    and @findings.references == old @findings.references
+  claim result or identical(self, old self)
+  claim result == @layout.surface_numbers.has(@tokens[run.first].place)
+
+  first = @tokens[run.first]
+  if not @layout.surface_numbers.has(first.place) { return false }
+
+  before = phrases.phrase_ending_at(@tokens, phrases.before_padding(@tokens, run.first), @catalog)
+  may_be_mention = before is some(phrase)
+    and phrase.is_familiar
+    and (phrase.is_determined or (phrase.last + 1 == run.first and first.gap != :new_line))
+    and @agrees(phrase.name, run.numerals[0])
+  if may_be_mention or @heads_own_line(run) { @add_strays(run.numerals) }
   true
 }
 

@@ -41,3 +41,14 @@ signed_draft() {
 signed_draft 4 3 > signed.txt
 signed_draft 10 12 > expected.txt
 "$PROGRAM" renumber signed.txt 2> changes.txt | cmp expected.txt -
+
+# A lens table's surfaces keep their numbers, however many rows it has.
+table_draft() {
+  echo "A {front element $1} and a {stop $2}."
+  yes "$(printf '12\t35.2\t4.1\tN-BK7\n14\tInfinity\t2.0\n13\t-61.5\t4.1\tstop\n14\tPlano\tD14')" |
+    head -n 200000
+}
+
+table_draft 12 14 > table.txt
+table_draft 10 12 > expected.txt
+"$PROGRAM" renumber table.txt 2> changes.txt | cmp expected.txt -

@@ -25,27 +25,29 @@ const surfaces: List<Text> = ["#", "#*", "*#", "(#)", "# (stop)", "#(Aperture St
 
 const radii: List<Text> = [
   "Infinity", "Plano", "INF", "Inf.", "infinity", "Flat", "∞", "35.2", "-61.5", "−61.5*", "100",
-  "35.2 mm",
+  "35.2(ASP)", "35.2 mm",
 ]
 
-const thicknesses: List<Text> = ["2.0", "0.35", "14.5", "2", "2.0 mm", "D14", "Variable", "BF"]
+const thicknesses: List<Text> = [
+  "2.0", "0.35", "14.5", "2", "12", "13", "2.0 mm", "D14", "d(14)", "DD[14]", "Variable", "BF",
+]
 
 const media: List<Text> = [
   "", "N-BK7", "Silica", "air", "D13", "1.5168 64.2", "stop", "Filter", "(stop)", "FS", "PS",
   "MP-LAC130", "No", "in air",
 ]
 
-data Row { surface: u8, radius: u8, thickness: u8, medium: u8 }
+data DrawnRow { surface: u8, radius: u8, thickness: u8, medium: u8 }
 
 fn pick(choices: [Text], index: u8) -> Str { choices[Int(index) % choices.size] }
 
-fn Row.text(self, number: Int) -> Text {
+fn DrawnRow.text(self, number: Int) -> Text {
   surface = pick(surfaces, @surface).replace("#", "{number}")
   cells = "{surface} {pick(radii, @radius)} {pick(thicknesses, @thickness)} {pick(media, @medium)}"
   cells.trim_end()
 }
 
-type Rows = List<Row> where 1 <= it.size <= 8
+type Rows = List<DrawnRow> where 1 <= it.size <= 8
 type FirstSurface = Int where 10 <= it <= 16
 
 test "a lens table is left alone" (rows: Rows, first: FirstSurface, title: u8, gap: u8) {
@@ -59,7 +61,7 @@ test "so is each form of row, whatever ends the line above" {
   ending = each(titles + media)
   for surface in surfaces {
     for radius in radii {
-      for rest in ["2.0", "D14", "2 FS"] {
+      for rest in ["2.0", "D14", "d(14)", "2 FS", "12"] {
         text = "13 35.2 4.1 {ending}\n{surface.replace("#", "14")} {radius} {rest}"
         for gap in column_gaps { expect_left_alone(text.replace(" ", gap)) }
       }
@@ -105,4 +107,10 @@ test "a part's number isn't passed over in what only starts like a surface's row
     "The stop:\n\n14 Infinity 2.0",
   )
   expect (text, is_seen(text)) == (text, true)
+}
+
+test "a thickness may be a part's number, and is only shown if the radius is that part's name" {
+  expect_left_alone("13 35.2 4.1\n15 (stop) ∞ 14")
+  expect draft.read("A \{flat 14}.\n\n13 35.2 4.1\n15 Flat 14").problems is [problem]
+    and problem.trouble is :unclear(_, _)
 }
