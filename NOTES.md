@@ -2,8 +2,10 @@
 
 ## Open questions about the spec
 
-- **Is the 14 of a row "Stop 14 Infinity 2.0" a surface's number?** Here it's the part's, and is
-  renumbered, since it follows the part's name after one space. With a tab or several, it's reported.
+- **Does a suffix count as its parent in the check for the wrong owner?** Here it doesn't, since a member
+  and its owner have none. So "the edge 121a of the first lens 110" isn't checked, and nor is "the
+  surface 121 of the lens 110a" unless 110a has a mark. With `{crown lens 120a}`, "the surface 121 of the
+  crown lens 120a" is reported, though 121 belongs to the lens 120.
 
 ## Rules that must always hold
 
@@ -21,6 +23,9 @@
 8. A surface's number in a row of a lens table with decimals is never renumbered, and a glass is never
    taken for its name.
 9. The commands that README.md shows succeed on the example draft.
+10. A member always stays the same distance above its owner, and no other family's number lands among
+    its family's.
+11. If I mark a member with two owners, I'm shown both places, and nothing is renumbered.
 
 ## Other rules
 
@@ -37,8 +42,29 @@
   or more and its number. "Times", "mod" and the like aren't nouns after a word with digits or signs.
 - A part may be mentioned before its mark, and may be marked again by the same or a shortened name.
 - Two parts with the same name are reported as one part with two numbers, unless one mark introduces
-  both, as in `{spacers 20 and 22}`, or they have letter suffixes.
+  both, as in `{spacers 20 and 22}`, or they have letter suffixes, or they're members of different
+  owners. The later part is shown with the first that it can't share the name with.
 - Marks and `{=…}` stay in the renumbered draft.
+
+**Members**
+- `{front surface 111 of 110}` makes 111 a member of 110, its owner, and is a mention of both. Either
+  number may be in parentheses or quotation marks. The member's other marks, earlier or later, need no
+  "of", and the owner may be marked anywhere.
+- The mark is reported if either number has a suffix, the owner is never marked, or the member's number
+  isn't greater than the owner's. It still names its part.
+- Two marks that give a member different owners are reported even if one is wrong in those ways too, or
+  one owner belongs to the other.
+- A member, or a list or a range of numbers, is checked against the one named part after its "of". Each
+  member is reported if that part's marked name ends in the same word as its owner's, unless the part is
+  its owner at some depth. Either side may be a mark. A member inside a range is shown at the range's
+  first number.
+- Only words such as "the" and ones that describe the part may come between "of" and its name. So "the
+  surface 121 of the doublet facing lens 110" isn't checked.
+- In "the front surface 121 and the rear surface 122 of the lens 110", only 122 is checked. "The surfaces
+  111 and 121 of the lens 110 and the lens 120" names two owners, and isn't checked.
+- A family is a part with no owner, its head, with its members at every depth. Families are numbered in
+  the order of their heads' marks, where a mark of 110a counts as one of 110. Each later head gets the
+  lowest of start + step, start + 2 × step and so on that's above every number so far.
 
 **Names**
 - Case, hyphens and plurals don't matter, and words may be left off the front of a name.
@@ -102,6 +128,8 @@
   may have units, asterisks, "|" and remarks such as "(stop)", and a thickness may be "D14", "Variable",
   "BF" or a dash. With "Infinity", "Inf", "∞" or "Plano", one such row will do, and needs no thickness.
   Otherwise it takes two together, with a decimal in one of them.
+- The 14 of a row "Stop 14 Infinity 2.0" is the part's, and is renumbered. With a tab or several spaces
+  after the name, it's reported.
 - A line that's just a section number, words and a part's number, such as "3.2 Mirror 12", has its name
   checked as in a sentence. So has a row of just that shape, or a line in a table of contents. A
   row that starts with a whole number, such as "14 Infinity 2.0", hasn't that shape.
@@ -129,10 +157,12 @@
 
 **Ranges**
 - "Elements 12-16" is every marked part from 12 to 16, and one of them that isn't an element is
-  reported. A number that's only in the drawings isn't in the range.
+  reported. A number that's only in the drawings isn't in the range, and nor is a part whose owner lies
+  within it, ends included. "Rims 110a-130a" leaves out the same numbers as "lenses 110-130".
 - "To" and "through" only make a range after a plural, "each" or "every". In "lens 12 to lens 16", the
   two mentions are renumbered separately.
-- A range is kept if its parts' new numbers rise in the same order with no other part among them.
+- A range is kept if, with its ends' new numbers, it means the same parts in the same order.
   Otherwise all of its parts are written out, in their old order, and any line break within the range
   is dropped.
-- A range that falls, or changes both number and suffix, as "12a-16b" does, is reported.
+- A range is reported if it falls, would leave out its own end, or changes both number and suffix, as
+  "12a-16b" does.
