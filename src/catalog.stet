@@ -14,7 +14,7 @@ pub type Catalog {
   by_key: Map<Text, Part> = Map(),
 
   // The parts that have each number, such as 12, 12a and 12b.
-  families: Map<Size, List<Part>> = Map(),
+  by_number: Map<Size, List<Part>> = Map(),
 
   // Every name, and every way to shorten one by leaving out its first words.
   endings: Set<Text> = Set(),
@@ -22,15 +22,15 @@ pub type Catalog {
   // No name has more words than this.
   pub readonly most_words: Size = 0,
 }
-  // The families hold just the marked parts.
-  claim every label, part in @parts { part.label == label and @families.has(label.number) }
-  claim every number, family in @families {
-    family.size > 0
-      and every part in family { part.label.number == number and @parts.has(part.label) }
+  // The relatives are just the marked parts.
+  claim every label, part in @parts { part.label == label and @by_number.has(label.number) }
+  claim every number, relatives in @by_number {
+    relatives.size > 0
+      and every part in relatives { part.label.number == number and @parts.has(part.label) }
   }
 
 // Some marked part has this number, with or without a suffix.
-pub spec fn Catalog.has_number(self, number: Size) -> Bool { @families.has(number) }
+pub spec fn Catalog.has_number(self, number: Size) -> Bool { @by_number.has(number) }
 
 // `short` is the name `full`, or that name without some of its first words.
 pub spec fn is_short_for(short: [u8], full: [u8]) -> Bool {
@@ -111,7 +111,7 @@ pub fn Catalog.learn(edit self, mark: Mark) -> List<Problem> {
     }
 
     @parts[part.label] = part
-    @families.get_or_insert(part.label.number, []).push(part)
+    @by_number.get_or_insert(part.label.number, []).push(part)
     if not part.label.suffix.is_empty() { continue }
 
     if namesakes[index] is some(marked) {
@@ -141,7 +141,7 @@ pub fn Catalog.numbers(self) -> List<Size> {
     every i in 0..j { result[i] != result[j] }
   }
 
-  @families.keys()
+  @by_number.keys()
 }
 
 pub fn Catalog.knows_ending(self, key: Str) -> Bool { @endings.has(key) }
@@ -151,7 +151,7 @@ pub fn Catalog.nearest(self, label: Label) -> read Part? {
   claim (result is not none) == @has_number(label.number)
   claim if @parts.get(label) is some(marked) { result == marked }
 
-  @parts.get(label) else @families.get(label.number)?.first()
+  @parts.get(label) else @by_number.get(label.number)?.first()
 }
 
 // What a mention calls a part. In "the rear element", if no mark says "rear element", the key is
@@ -182,7 +182,7 @@ fn Name.fits(self, part: Part) -> Bool {
 
 // Returns true if the name fits a part that has this number, with or without a suffix.
 pub fn Catalog.has_part_called(self, name: Name, number: Size) -> Bool {
-  @families.get(number) is some(family) and family.any(part => name.fits(part))
+  @by_number.get(number) is some(relatives) and relatives.any(part => name.fits(part))
 }
 
 // Returns what's wrong with using this name and this label together. A label that isn't marked may
@@ -223,8 +223,8 @@ pub fn Borrowing.as_part(self) -> Part {
 // Two mentions give one label names that no one part has.
 pub spec fn Catalog.at_odds(self, a: Borrowing, b: Borrowing) -> Bool {
   a.label == b.label
-    and @families.get(a.label.number) is some(family)
-    and every part in family { a.name.differs_from(part) or b.name.differs_from(part) }
+    and @by_number.get(a.label.number) is some(relatives)
+    and every part in relatives { a.name.differs_from(part) or b.name.differs_from(part) }
 }
 
 // One of the problems shows `later`, together with one of the `others` that it's at odds with.
@@ -245,8 +245,8 @@ fn Catalog.are_at_odds(self, a: Borrowing, b: Borrowing) -> Bool {
   claim result == @at_odds(a, b)
 
   a.label == b.label
-    and @families.get(a.label.number) is some(family)
-    and not family.any(part => a.name.fits(part) and b.name.fits(part))
+    and @by_number.get(a.label.number) is some(relatives)
+    and not relatives.any(part => a.name.fits(part) and b.name.fits(part))
 }
 
 // Returns a problem for each mention that's at odds with an earlier one.
