@@ -1,13 +1,19 @@
 // The parts that a draft's marks introduce.
 import ./english
-import ./marks { Mark, Part }
-import ./problems { Problem, Trouble }
+import ./marks { Flaw, Mark, Part }
+import ./problems { Problem, Tie, Trouble }
 import ./runs { Label }
 import ./tokens { Place }
 
 pub type Catalog {
   // In the order of their marks. If a label is marked twice, the first mark names it.
   pub readonly parts: Map<Label, Part> = Map(),
+
+  // Each label's first mark with "of", even if something is wrong with it.
+  pub readonly ties: Map<Label, Tie> = Map(),
+
+  // The number of each member's owner.
+  pub readonly owners: Map<Size, Size> = Map(),
 
   // The first part that has each name, leaving out parts with suffixes, since many a lens may have
   // a "front surface".
@@ -122,6 +128,40 @@ pub fn Catalog.learn(edit self, mark: Mark) -> List<Problem> {
   }
 
   found
+}
+
+// Returns what keeps the mark's parts from being members of `owner`.
+fn Catalog.flaw_of_tie(self, mark: Mark, owner: Label) -> Flaw? {
+  if mark.has_suffix() { return :suffixed }
+  if not @parts.has(owner) { return :no_owner }
+  if mark.parts.any(part => part.label.number <= owner.number) { :below_owner } else { none }
+}
+
+// Adds the owner that a mark gives its parts, and returns what's wrong with that. The owner may be
+// marked later, so every mark has to be learned first.
+pub fn Catalog.learn_owner(edit self, mark: Mark) -> List<Problem> {
+  var found = List<Problem>()
+  owner = mark.owner else return found
+  flaw = @flaw_of_tie(mark, owner)
+  if flaw is some(reason) {
+    found.push(Problem { place: mark.place, trouble: :bad_mark(reason) })
+  }
+
+  for part in mark.parts {
+    first = copy @ties.get_or_insert(part.label, Tie { owner, place: part.place })
+    if first.owner != owner {
+      found.push(Problem { place: part.place, trouble: :two_owners(part.label, owner, first) })
+    } else if flaw is none {
+      @owners[part.label.number] = owner.number
+    }
+  }
+
+  found
+}
+
+// Returns none unless the label is a member's. A suffix such as 111a isn't a member.
+pub fn Catalog.owner_of(self, label: Label) -> Size? {
+  if label.suffix.is_empty() { @owners.get(label.number) } else { none }
 }
 
 // Returns a name, and every way to shorten it by leaving out its first words.

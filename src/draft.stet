@@ -183,6 +183,10 @@ fn learn_marks(all: [Passage], edit problems: List<Problem>) -> Catalog {
     if passage is :mark(mark) { problems.append(catalog.learn(mark)) }
   }
 
+  for passage in all {
+    if passage is :mark(mark) { problems.append(catalog.learn_owner(mark)) }
+  }
+
   catalog
 }
 

@@ -35,7 +35,7 @@ test "braces around a name and its number are never passed over, however those a
     "", "thin ", "45° ", "λ/4 ", "1/2 wave ", "3D ", "2-element ", "f/1.4 ", "50 mm ", "R&D ",
     "thin, flat ", "half-wave (λ/2) ", "“flat” ", "users' ", "I.R. ", "No. 2 ", "ø5\n",
   ]
-  numbers = ["12", "12a", "“12”", "12(a)", "12, 14 and 16", "12-16"]
+  numbers = ["12", "12a", "“12”", "12(a)", "12, 14 and 16", "12-16", "12 of 10"]
   for start in starts {
     for number in numbers {
       for end in [" #", " (#)", "(#)", ", #", ": #", " No. #", "\n#", " # "] {
@@ -356,4 +356,37 @@ test "joined kinds of part go with their numbers in order" {
 test "a full-width number is shown at the end of a list too" {
   expect asks_about("The lenses 16{each(" and ", ", ", ", or ", "-", " to ")}", "１２")
   expect problems_in("{lens_and_stop}The lens 16 and １２ mm, and the stop 14 and １２ rays.") == []
+}
+
+test "an owner may be marked anywhere, and a member again with or without it" {
+  text = each(
+    `{lens 110} {face 111 of 110} {face 111} {face 111 of 110}`,
+    `{face 111} {face 111 of 110} {lens 110}`,
+    `{λ/4 face 111 of 110} {45° lens 110} The λ/4 face 111.`,
+  )
+  expect problems_in(text) == [] and read(text).catalog.owners == Map.of_pairs([(111, 110)])
+}
+
+test "a mark is reported if its parts can't be members of that owner" {
+  (mark, flaw) = each(
+    (`{face 111a of 110}`, marks.Flaw.suffixed),
+    (`{face 111(a) of 110}`, marks.Flaw.suffixed),
+    (`{face 111 of 110a}`, marks.Flaw.suffixed),
+    (`{face 111 of 100}`, marks.Flaw.no_owner),
+    (`{face 121 of 120}`, marks.Flaw.no_owner),
+    (`{faces 111 and 105 of 110}`, marks.Flaw.below_owner),
+    (`{lens 110 of 110}`, marks.Flaw.below_owner),
+  )
+  text = "\{lens 110} \{rim 110a} \{edge 120a}\nA {mark}."
+  expect problems_in(text) == ["d:2:3: {flaw.advice}"] and read(text).catalog.owners.is_empty()
+}
+
+test "two owners are shown with both places, whatever else is wrong with the marks" {
+  owners = ["100", "110", "120", "105", "110a", "111"]
+  (first, second) = (each(owners), each(owners))
+  name = each("face", "edge")
+  text = "\{camera 100} \{lens 110 of 100} \{stop 120} \{face 111}\n"
+    + "\{face 111 of {first}}\n\{{name} 111 of {second}}"
+  expect problems_in(text).has("d:3:7: 111 belongs to {second} here, but to {first} at d:2:7")
+    == (first != second)
 }

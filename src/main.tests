@@ -504,3 +504,46 @@ test "the commands in README.md succeed on the example draft, in their order" wi
     expect run_command("check examples/triplet.txt").stdout == "9 parts, 0 problems\n"
   })
 }
+
+test "the list shows a member's owner, and the table of changes doesn't" with scenarios {
+  text = `A {lens 10} has a {front surface 12 of 10}, with an {edge 12a}.`
+  with_drafts(() => {
+    expect run_on("list", text) == CommandResult {
+      stdout: """
+        No.  Part                   Mentions  First line
+        10   lens                          2           1
+        12   front surface (of 10)         1           1
+        12a  edge                          1           1
+
+        """,
+    }
+
+    expect run_on("renumber --start 20", text) == CommandResult {
+      stdout: `A {lens 20} has a {front surface 22 of 20}, with an {edge 22a}.`,
+      stderr: "Old  New  Part\n10   20   lens\n12   22   front surface\n12a  22a  edge\n",
+    }
+  })
+}
+
+test "a member with a wrong mark or two owners isn't renumbered" with scenarios {
+  start = "A \{lens 110} has a \{face 111 of 110}.\n"
+  with_drafts(() => {
+    for (rest, problem) in [
+      (`It has a {rim 105 of 110}.`, "d.txt:2:10: a member's number is greater than its owner's"),
+      (
+        `A {stop 100} has the {face 111 of 100}.`,
+        "d.txt:2:28: 111 belongs to 100 here, but to 110 at d.txt:1:26",
+      ),
+    ] {
+      result = run_on("renumber", start + rest)
+      expect result.exit_code == 1 and result.stdout == "" and result.stderr.starts_with(problem)
+    }
+  })
+}
+
+test "the number in a row that starts with a part's name is that part's" with scenarios {
+  with_drafts(() => {
+    expect run_on("renumber", "A \{stop 14}.\n\n13 35.2 4.1\nStop 14 Infinity 2.0\n").stdout
+      == "A \{stop 10}.\n\n13 35.2 4.1\nStop 10 Infinity 2.0\n"
+  })
+}

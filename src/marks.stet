@@ -2,7 +2,7 @@
 import ./citations
 import ./english
 import ./measurements
-import ./runs { Label, Run }
+import ./runs { Label, Numeral, Run }
 import ./tokens { Place, Token, Tokens }
 
 pub table Flaw | advice: Str {
@@ -12,21 +12,28 @@ pub table Flaw | advice: Str {
   citation     | "figures, claims and the like can't be marked as parts"
   range        | `a mark lists each of its numbers, as in {spacers 20, 22 and 24}`
   unclosed     | `this {= has no closing }`
+  two_after_of | `a mark gives just one number after "of", as in {front surface 111 of 110}`
+  suffixed     | `a member and its owner have no suffix, as in {front surface 111 of 110}`
+  no_owner     | `the number after "of" is never marked; give that part a mark, as in {lens 110}`
+  below_owner  | `a member's number is greater than its owner's, as in {front surface 111 of 110}`
 }
 
 // `key` is the name's spelling, with its last word made singular.
 pub data Part { label: Label, name: Text, key: Text, place: Place }
 
-// There's one part for each of the run's numbers. `open` is the position of the opening brace, and
-// `after` the position after the closing one.
-pub data Mark { parts: List<Part>, run: Run, open: Size, after: Size }
+// There's one part for each of the run's numbers, except that the last is the owner's if there is
+// one. `open` and `place` are the opening brace's, and `after` is the position after the closing
+// one.
+pub data Mark { parts: List<Part>, owner: Label?, run: Run, open: Size, place: Place, after: Size }
 
-// Each of the mark's numbers is among `tokens`, and is the label of one of its parts.
+// Each of the mark's numbers is among `tokens`, and is the label of one of its parts or their
+// owner.
 pub spec fn Mark.is_in(self, tokens: [Token]) -> Bool {
   @run.is_in(tokens)
     and @run.after <= @after
-    and @parts.size == @run.numerals.size
-    and every i in 0..@parts.size { @run.numerals[i].label == @parts[i].label }
+    and @run.numerals.size == @parts.size + (if @owner is none { 0 } else { 1 })
+    and (every i in 0..@parts.size { @run.numerals[i].label == @parts[i].label })
+    and (@owner is none or @run.numerals[@parts.size].label == @owner)
 }
 
 pub data BadMark { flaw: Flaw, after: Size }
@@ -67,11 +74,31 @@ pub fn is_noun(word: Token) -> Bool {
   english.is_content_word(word) and not word.is_one_of(functions) and word.text.char_count() >= 2
 }
 
-// Returns true if a closing brace is at `at`, or just past a parenthesis there.
+// Returns the position of an "of" that's at `at`, or just past a parenthesis there.
+pub fn of_at(tokens: Tokens, at: Size) -> Size? {
+  proved require at < tokens.size
+  claim if result is some(word_at) { at <= word_at < tokens.size - 1 }
+
+  word_at = if tokens[at].text == ")" { at + 1 } else { at }
+  if tokens[word_at].text is "of" | "Of" | "OF" { word_at } else { none }
+}
+
+// Returns the numbers of an "of 110" or "of (110)" that starts at `at`.
+fn owners_at(tokens: Tokens, at: Size) -> Run? {
+  proved require at < tokens.size
+  claim if result is some(run) { run.is_in(tokens) and at < run.first }
+
+  next = try of_at(tokens, at) + 1
+  first = if tokens[next].text == "(" { next + 1 } else { next }
+  if tokens[first].kind == :number { runs.read_run(tokens, first) } else { none }
+}
+
+// Returns true if a closing brace is at `at`, or just past an owner or a parenthesis there.
 pub fn closes_at(tokens: Tokens, at: Size) -> Bool {
   proved require at < tokens.size
 
-  tokens[if tokens[at].text == ")" { at + 1 } else { at }].text == "}"
+  end = owners_at(tokens, at)?.after else at
+  tokens[if tokens[end].text == ")" { end + 1 } else { end }].text == "}"
 }
 
 // Returns true if the braces that open at `open` end with a noun and its numbers, whatever comes
@@ -135,6 +162,11 @@ fn flaw_of_shape(tokens: Tokens, open: Size) -> Flaw {
   if ends_as_mark(tokens, open) { :not_words } else { :malformed }
 }
 
+fn label_of(numeral: Numeral) -> Label? {
+  label = try numeral.label
+  if measurements.has_unit_as_suffix(label) { none } else { label }
+}
+
 // Reads the mark that opens at `open`.
 pub fn read_mark(tokens: Tokens, open: Size) -> Mark {
   proved require open + 1 < tokens.size
@@ -153,7 +185,10 @@ pub fn read_mark(tokens: Tokens, open: Size) -> Mark {
   }
 
   run = runs.read_run(tokens, first)
-  close = if is_enclosed and tokens[run.after].text == ")" { run.after + 1 } else { run.after }
+  owners = if closes_at(tokens, run.after) { owners_at(tokens, run.after) } else { none }
+  end = owners?.after else run.after
+  may_enclose = is_enclosed or owners is not none
+  close = if may_enclose and tokens[end].text == ")" { end + 1 } else { end }
   if tokens[close].text != "}" {
     fail BadMark { flaw: flaw_of_shape(tokens, open), after: close }
   }
@@ -170,12 +205,21 @@ pub fn read_mark(tokens: Tokens, open: Size) -> Mark {
 
     if index > 0 and not numeral.link.is_list { fail BadMark { flaw: :range, after } }
 
-    label = numeral.label else fail BadMark { flaw: :not_a_label, after }
-    if measurements.has_unit_as_suffix(label) { fail BadMark { flaw: :not_a_label, after } }
+    label = label_of(numeral) else fail BadMark { flaw: :not_a_label, after }
     key = key_at(words, index, run.numerals.size)
     name = if run.numerals.size > 1 { key } else { text_of(words) }
     parts.push(Part { label, name, key, place: tokens[numeral.at].unquoted_place() })
   }
 
-  Mark { parts, run, open, after }
+  place = tokens[open].place
+  owner_run = owners else return Mark { parts, owner: none, run, open, place, after }
+  [numeral] = owner_run.numerals else fail BadMark { flaw: :two_after_of, after }
+  owner = label_of(numeral) else fail BadMark { flaw: :not_a_label, after }
+  numerals = run.numerals + [Numeral { ..numeral, link: :of }]
+  Mark { parts, owner, run: Run { numerals, first, after: end }, open, place, after }
+}
+
+// Returns true if one of the mark's numbers has a suffix, even one that's written as in "12(a)".
+pub fn Mark.has_suffix(self) -> Bool {
+  @run.numerals.any(numeral => numeral.label?.suffix != "" or numeral.after != numeral.at + 1)
 }

@@ -15,6 +15,42 @@ test "a mark gives a name and one or more labels" {
     == "20 left lens [left lens], 22 right lens [right lens]"
 }
 
+test "a mark may give its parts an owner" {
+  text = each(
+    `{front and rear surfaces 111 and 112 of 110}`,
+    `{front and rear surfaces (111, 112) of (110)}`,
+    `{front and rear surfaces (111 and 112 of 110)}`,
+    `{front and rear surfaces “111” and “112” OF “110”}`,
+    "\{front and rear surfaces 111 and 112\nof\n110}",
+  )
+  expect marked(text) == "111 front surface [front surface], 112 rear surface [rear surface]"
+  expect read_mark(tokenize(text), 1).owner == Label { number: 110 }
+}
+
+test "an \"of\" within a name gives no owner" {
+  expect marked(`{field of view 12}`) == "12 field of view [field of view]"
+  expect read_mark(tokenize(`{field of view 12}`), 1).owner is none
+  expect marked(`{field of view 12 of 10}`) == "12 field of view [field of view]"
+}
+
+test "an owner is one part's number" {
+  expect marked(each(`{face 111 of 110 and 100}`, `{face 111 of 100-110}`)) fails BadMark {
+    flaw: :two_after_of,
+    ..,
+  }
+
+  expect marked(
+    each(`{face 111 of 1.5}`, `{face 111 of 110mm}`, `{face 111 of 0110}`)
+  ) fails BadMark { flaw: :not_a_label, .. }
+  expect marked(
+    each(`{face 111 of}`, `{face 111 of 110 mm}`, `{face 111 of 110 of 100}`)
+  ) fails BadMark { .. }
+  expect marked(each(`{face 111 of lens 110}`, `{50 mm face 111 of 110}`)) fails BadMark {
+    flaw: :not_words,
+    ..,
+  }
+}
+
 test "a mark that's wrong says why" {
   expect marked(
     each(`{front element} 12`, `{lens 12 faces`, `{the 12}`, `{gap 12 mm}`)
@@ -39,6 +75,7 @@ test "the braces of a formula aren't marks" {
       `{f tan(ω/2)}`,
       `{1 - (1 + k) ch 2}`,
       `{1, 2 and 3}`,
+      `{2 of 3}`,
     )
   )
   for at in 0..all.size { expect not opens_mark(all, at) }

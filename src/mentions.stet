@@ -245,7 +245,13 @@ fn Reader.add_mark(edit self, mark: Mark) {
       if index == 0 { mark.run.first } else { mark.run.numerals[index - 1].at + 1 }
     )
 
-    @findings.references.push(:single(@label_site(numeral)))
+    // An owner that's never marked is reported with the mark.
+    site = @label_site(numeral)
+    if @catalog.nearest(site.label) is none {
+      @findings.strays.push(site)
+    } else {
+      @findings.references.push(:single(site))
+    }
   }
 }
 

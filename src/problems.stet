@@ -3,10 +3,14 @@ import ./marks { Flaw, Part }
 import ./runs { Label }
 import ./tokens { Place }
 
+// A mark's word that a part belongs to `owner`. `place` is that of the member's number.
+pub data Tie { owner: Label, place: Place }
+
 pub type Trouble =
   | bad_mark(Flaw)
   | two_names(label: Label, name: Text, marked: Part)
   | two_numbers(label: Label, marked: Part)
+  | two_owners(label: Label, owner: Label, marked: Tie)
   | unmarked(label: Label, name: Text)
   | bad_range(from: Label, to: Label)
   | unclear(label: Label, marked: Part)
@@ -37,6 +41,8 @@ pub fn Problem.message(self, file: Str) -> Text {
       "{label} is never marked; write \{{name} {label}} if it's a part, or \{={label}} if it isn't"
     :two_numbers(label, marked) =>
       "\"{marked.name}\" is {label} here, but {marked.label} at {locate(file, marked.place)}"
+    :two_owners(label, owner, marked) =>
+      "{label} belongs to {owner} here, but to {marked.owner} at {locate(file, marked.place)}"
   }
 
   "{locate(file, @place)}: {explanation}"

@@ -53,7 +53,13 @@ pub fn parts_list(draft: Draft) -> Text {
 
   var cells: List<List<Text>> = [["No.", "Part", "Mentions", "First line"]]
   for row in rows_of(draft) {
-    cells.push([row.label.text(), row.name, "{row.mentions}", "{row.first_line}"])
+    name = if draft.catalog.owner_of(row.label) is some(owner) {
+      "{row.name} (of {owner})"
+    } else {
+      row.name
+    }
+
+    cells.push([row.label.text(), name, "{row.mentions}", "{row.first_line}"])
   }
 
   unicode.format_table(cells, [:left, :left, :right, :right])

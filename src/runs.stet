@@ -39,6 +39,7 @@ pub table Link | is_tight: Bool | is_list: Bool {
   bare_comma   | true           | true   // 12,14
   slash        | true           | true   // 12/14
   arithmetic   | true           | false  // 12 × 14, 12 ± 1 or 12:14
+  of           | false          | false  // 111 of 110, which is only read in a mark
 }
 
 // `at` is the position of the number's token, and `after` is past any letters that go with it.
