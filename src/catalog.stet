@@ -1,6 +1,7 @@
 // The parts that a draft's marks introduce.
 import ./english
 import ./marks { Flaw, Mark, Part }
+import ./passages { Passage }
 import ./problems { Problem, Tie, Trouble }
 import ./runs { Label }
 import ./tokens { Place }
@@ -85,7 +86,7 @@ fn is_ending(ending: Str, phrase: Str) -> Bool {
   phrase.strip_suffix(ending) is some(start) and (start.is_empty() or start.ends_with(" "))
 }
 
-// Adds a mark's parts, and returns the ways in which it disagrees with earlier marks.
+// Adds a mark's parts, and returns a problem for each that an earlier mark gave another name.
 pub fn Catalog.learn(edit self, mark: Mark) -> List<Problem> {
   claim every part in mark.parts { @accounts_for(part, result) }
 
@@ -94,9 +95,6 @@ pub fn Catalog.learn(edit self, mark: Mark) -> List<Problem> {
   claim every label, first in @parts { (old self).parts.has(label) or mark.parts.has(first) }
 
   var found = List<Problem>()
-
-  // These are looked up first, because parts that share a mark may share its name.
-  namesakes = mark.parts.map(part => copy @by_key.get(part.key))
   for index, part in mark.parts {
     invariant every label, first in (old self).parts { @parts.get(label) == first }
     invariant every label, first in @parts { (old self).parts.has(label) or mark.parts.has(first) }
@@ -118,13 +116,7 @@ pub fn Catalog.learn(edit self, mark: Mark) -> List<Problem> {
 
     @parts[part.label] = part
     @by_number.get_or_insert(part.label.number, []).push(part)
-    if not part.label.suffix.is_empty() { continue }
-
-    if namesakes[index] is some(marked) {
-      found.push(Problem { place: part.place, trouble: :two_numbers(part.label, marked) })
-    }
-
-    _ = @by_key.get_or_insert(part.key, part)
+    if part.label.suffix.is_empty() { _ = @by_key.get_or_insert(part.key, part) }
   }
 
   found
@@ -162,6 +154,36 @@ pub fn Catalog.learn_owner(edit self, mark: Mark) -> List<Problem> {
 // Returns none unless the label is a member's. A suffix such as 111a isn't a member.
 pub fn Catalog.owner_of(self, label: Label) -> Size? {
   if label.suffix.is_empty() { @owners.get(label.number) } else { none }
+}
+
+// Returns a problem for each part that has the name of one from an earlier mark, unless they're
+// members of different owners. Every mark's owner has to be learned first.
+pub fn Catalog.namesake_conflicts(self, all: [Passage]) -> List<Problem> {
+  // The first part that has each name, for each owner and for none.
+  var found = List<Problem>(), firsts = Map<(Text, Label?), Part>()
+  for passage in all {
+    :mark(mark) = passage else continue
+    for part in mark.parts {
+      if not part.label.suffix.is_empty() or @parts.get(part.label) != part { continue }
+
+      owner = @ties.get(part.label)?.owner
+      sibling = copy firsts.get_or_insert((part.key, owner), part)
+      first: Part = if owner is none {
+        @by_key.get(part.key) else sibling
+      } else if firsts.get((part.key, none)) is some(unowned) and unowned.place < sibling.place {
+        unowned
+      } else {
+        sibling
+      }
+
+      // Parts that share a mark may share its name.
+      if first.place < mark.place {
+        found.push(Problem { place: part.place, trouble: :two_numbers(part.label, first) })
+      }
+    }
+  }
+
+  found
 }
 
 // Returns a name, and every way to shorten it by leaving out its first words.

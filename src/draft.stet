@@ -123,6 +123,7 @@ pub fn read(text: Str) -> Draft {
   outline = outline_of(all)
   var problems = copy outline.problems
   catalog = learn_marks(outline.passages, edit problems)
+  problems.append(catalog.namesake_conflicts(outline.passages))
   problems.append(run_ons.find(all, catalog))
 
   lines = layout.survey(all)

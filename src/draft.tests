@@ -390,3 +390,28 @@ test "two owners are shown with both places, whatever else is wrong with the mar
   expect problems_in(text).has("d:3:7: 111 belongs to {second} here, but to {first} at d:2:7")
     == (first != second)
 }
+
+test "parts may have one name just if they're members of different owners" {
+  owners = ["", " of 10", " of 20"]
+  chosen = [each(owners), each(owners), each(owners)]
+
+  // An owner counts even if it's only given by a later mark.
+  is_late = each(false, true)
+  var text = "", late = "\{lens 10} \{stop 20}", expected = List<Text>()
+  for at, owner in chosen {
+    text += "\{face {31 + at}{if is_late { "" } else { owner }}}\n"
+    late += " \{face {31 + at}{owner}}"
+    if chosen[..at].find_where(other => owner == "" or other == "" or other == owner)
+        is some(first) {
+      expected.push("d:{at + 1}:7: \"face\" is {31 + at} here, but {31 + first} at d:{first + 1}:7")
+    }
+  }
+
+  expect problems_in(text + late) == expected
+}
+
+test "members that share a mark may share its name, and no later one of that owner may" {
+  text = `{lens 10} {stop 20} {faces 11 and 12 of 10} {faces 21 and 22 of 20}`
+  expect problems_in(text) == []
+  expect problems_in("{text}\n\{face 23 of 20}") == [`d:2:7: "face" is 23 here, but 21 at d:1:52`]
+}
