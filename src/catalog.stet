@@ -3,6 +3,7 @@ import ./english
 import ./marks { Flaw, Mark, Part }
 import ./passages { Passage }
 import ./problems { Problem, Tie, Trouble }
+import ./references { Owners }
 import ./runs { Label }
 import ./tokens { Place }
 
@@ -13,8 +14,8 @@ pub type Catalog {
   // Each label's first mark with "of", even if something is wrong with it.
   pub readonly ties: Map<Label, Tie> = Map(),
 
-  // The number of each member's owner.
-  pub readonly owners: Map<Size, Size> = Map(),
+  // Just the ties that nothing is wrong with.
+  pub readonly owners: Owners = Map(),
 
   // The first part that has each name, leaving out parts with suffixes, since many a lens may have
   // a "front surface".

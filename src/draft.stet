@@ -24,7 +24,7 @@ pub data Draft {
 
 // Each label that the draft refers to has one of these numbers.
 pub spec fn Draft.refers_to(self, numbers: [Size]) -> Bool {
-  every reference in @references { reference.is_to_parts(numbers) }
+  every reference in @references { reference.is_to_parts(numbers, @catalog.owners) }
 }
 
 // Outside a mark, a number that's plainly a measurement or a figure's is never a reference.
@@ -87,7 +87,8 @@ pub fn read(text: Str) -> Draft {
 
   // Each reference is a marked part's number or a range of them, and none overlaps the next.
   claim every reference in result.references {
-    reference.is_in(all_tokens) and reference.is_to_parts(result.catalog.numbers())
+    reference.is_in(all_tokens)
+      and reference.is_to_parts(result.catalog.numbers(), result.catalog.owners)
   }
 
   claim references.are_in_order(result.references)

@@ -547,3 +547,52 @@ test "the number in a row that starts with a part's name is that part's" with sc
       == "A \{stop 10}.\n\n13 35.2 4.1\nStop 10 Infinity 2.0\n"
   })
 }
+
+const two_lenses = """
+  A \{first lens 110} has a \{front surface 111 of 110} and a \{rear surface 112 of 110}.
+  A \{second lens 120} has a \{front surface 121 of 120} and a \{rear surface 122 of 120}.
+  Lenses 110-120 sit in a \{barrel 200}.
+  The surfaces 121-122 of the second lens 120 are 112 mm across (see FIG. 111).
+
+  """
+
+test "a range of lenses doesn't mention their surfaces" with scenarios {
+  with_drafts(() => {
+    expect run_on("list", two_lenses) == CommandResult {
+      stdout: """
+        No.  Part                    Mentions  First line
+        110  first lens                     4           1
+        111  front surface (of 110)         1           1
+        112  rear surface (of 110)          1           1
+        120  second lens                    5           2
+        121  front surface (of 120)         2           2
+        122  rear surface (of 120)          2           2
+        200  barrel                         1           3
+
+        """,
+    }
+  })
+}
+
+test "a name that can't be shared is reported, and so is a range that leaves out its end"
+    with scenarios {
+  text = """
+    A \{first lens 110} has a \{front surface 111 of 110} and a \{front surface 112 of 110}.
+    A \{second lens 120} has a \{front surface 121 of 120} and a \{rear surface 122 of 120}.
+    A \{rear surface 130} follows.
+    The surfaces 111-122 are coated.
+
+    """
+  with_drafts(() => {
+    expect run_on("check", text) == CommandResult {
+      exit_code: 1,
+      stdout: """
+        d.txt:1:74: "front surface" is 112 here, but 111 at d.txt:1:41
+        d.txt:3:17: "rear surface" is 130 here, but 122 at d.txt:2:74
+        d.txt:4:14: can't tell which parts 111 to 122 are; list each of them
+        7 parts, 3 problems
+
+        """,
+    }
+  })
+}

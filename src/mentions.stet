@@ -27,7 +27,7 @@ pub spec fn is_reading_of(
   require every passage in all { passage.is_in(tokens) }
 
   (every reference in found.references {
-    reference.is_in(tokens) and reference.is_to_parts(catalog.numbers())
+    reference.is_in(tokens) and reference.is_to_parts(catalog.numbers(), catalog.owners)
   })
     and references.are_in_order(found.references)
     and (every passage in all { found.covers(passage, tokens, catalog, lines) })
@@ -110,9 +110,14 @@ fn read_in_turn(
   }
 
   prove every reference in reader.findings.references {
-    reference.is_to_parts(catalog.numbers())
+    reference.is_to_parts(catalog.numbers(), catalog.owners)
   } by {
-    references.order_of_numbers_is_ignored(reference, reader.numbers, catalog.numbers())
+    references.order_of_numbers_is_ignored(
+      reference,
+      reader.numbers,
+      catalog.numbers(),
+      catalog.owners,
+    )
   }
 
   reader.findings
@@ -131,7 +136,7 @@ type Reader {
   }
   claim every number: Size { @numbers.has(number) == @catalog.has_number(number) }
   claim every reference in @findings.references {
-    reference.is_in(@tokens) and reference.is_to_parts(@numbers)
+    reference.is_in(@tokens) and reference.is_to_parts(@numbers, @catalog.owners)
   }
   claim references.are_in_order(@findings.references)
 
@@ -766,7 +771,12 @@ fn Reader.check_later_letters(edit self, site: Site, last_letter: Str?, name: Na
   claim @findings.adds_to(old @findings, 0) and @findings.references == old @findings.references
 
   suffix = last_letter else return
-  members = references.members(site.label, Label { ..site.label, suffix }, @numbers) else return
+  members = references.members(
+    site.label,
+    Label { ..site.label, suffix },
+    @numbers,
+    @catalog.owners,
+  ) else return
   for member in members[1..] { _ = @check_name(name, member, site.place) }
 }
 
@@ -799,7 +809,7 @@ fn Reader.add_range(edit self, first: Numeral, last: Numeral, name: Name, takes_
 
   from = @label_site(first)
   to = @label_site(last)
-  members = references.members(from.label, to.label, @numbers)
+  members = references.members(from.label, to.label, @numbers, @catalog.owners)
     else return @report(from.place, :bad_range(from.label, to.label))
 
   // Writing out "12(a)-16(c)" would lose its letters.

@@ -1,4 +1,5 @@
 // Chooses the parts' new numbers.
+import ./references { Owners }
 import ./runs { Label }
 
 pub type Positive = Int where it >= 1
@@ -8,6 +9,7 @@ pub type Numbering {
   pub readonly start: Positive,
   pub readonly step: Positive,
   pub readonly order: List<Size>,
+  pub readonly owners: Owners,
   ranks: Map<Size, Size>,
 }
   claim every number, rank in @ranks { rank < @order.size and @order[rank] == number }
@@ -15,14 +17,17 @@ pub type Numbering {
   claim @start + (@order.size - 1) * @step <= Size.largest()
 
 // `order` has the present numbers. Returns none if the new ones would be too large to hold.
-pub fn Numbering.new(order: [Size], start: Positive, step: Positive) -> Numbering? {
+pub fn Numbering.new(order: [Size], owners: Owners, start: Positive, step: Positive) -> Numbering? {
   proved require every j in 0..order.size {
     every i in 0..j { order[i] != order[j] }
   }
 
   claim (result is none) == (start + (order.size - 1) * step > Size.largest())
   claim if result is some(made) {
-    made.order == order and made.start == start and made.step == step
+    made.order == order
+      and identical(made.owners, owners)
+      and made.start == start
+      and made.step == step
   }
 
   if i128(start) + i128(order.size - 1) * step > Size.largest() { return none }
@@ -30,7 +35,7 @@ pub fn Numbering.new(order: [Size], start: Positive, step: Positive) -> Numberin
   var ranks = Map<Size, Size>()
   for rank, number in order { ranks[number] = rank }
 
-  Numbering { start, step, order: copy order, ranks }
+  Numbering { start, step, order: copy order, owners, ranks }
 }
 
 // What a part's number becomes.

@@ -1,5 +1,5 @@
 fn sample() -> Numbering {
-  Numbering.new([30, 12, 14], 10, 2) else panic("the numbers are small")
+  Numbering.new([30, 12, 14], Map(), 10, 2) else panic("the numbers are small")
 }
 
 test "parts are numbered in order, and suffixes follow" {
@@ -19,6 +19,6 @@ test "numbers are consecutive if they rise and skip no part" {
 }
 
 test "numbers that would overflow are refused" {
-  expect Numbering.new([1], Size.largest(), 1) is not none
-  expect Numbering.new([1, 2], Size.largest(), 1) is none
+  expect Numbering.new([1], Map(), Size.largest(), 1) is not none
+  expect Numbering.new([1, 2], Map(), Size.largest(), 1) is none
 }

@@ -78,23 +78,32 @@ pub proof fn avoids_exempt_text(reference: Reference, all: [Token], text: [u8]) 
   if from.label.number == to.label.number { return }
 }
 
+// The number of each member's owner.
+pub type Owners = Map<Size, Size>
+
 // It refers to marked parts only, and a range has just the members that it means.
-pub spec fn Reference.is_to_parts(self, numbers: [Size]) -> Bool {
+pub spec fn Reference.is_to_parts(self, numbers: [Size], owners: Owners) -> Bool {
   match self {
     :single(site) => numbers.has(site.label.number)
-    :range(Range { from, to, members, .. }) => is_range(members, from.label, to.label, numbers)
-      and every member in members { numbers.has(member.number) }
+    :range(Range { from, to, members, .. }) => is_range(
+      members, from.label, to.label, numbers, owners,
+    ) and every member in members { numbers.has(member.number) }
   }
 }
 
-pub proof fn order_of_numbers_is_ignored(reference: Reference, numbers: [Size], others: [Size]) {
-  require reference.is_to_parts(numbers)
+pub proof fn order_of_numbers_is_ignored(
+  reference: Reference,
+  numbers: [Size],
+  others: [Size],
+  owners: Owners,
+) {
+  require reference.is_to_parts(numbers, owners)
   require every number: Size { numbers.has(number) == others.has(number) }
-  claim reference.is_to_parts(others)
+  claim reference.is_to_parts(others, owners)
 }
 
-pub proof fn has_no_label_twice(reference: Reference, numbers: [Size]) {
-  require reference.is_to_parts(numbers)
+pub proof fn has_no_label_twice(reference: Reference, numbers: [Size], owners: Owners) {
+  require reference.is_to_parts(numbers, owners)
   claim if reference is :range(Range { members, .. }) {
     every j in 0..members.size {
       every i in 0..j { members[i] != members[j] }
@@ -117,23 +126,38 @@ pub fn Reference.labels(self) -> List<Label> {
 }
 
 // `labels` are just what a range from `from` to `to` means, in order, if the parts have `numbers`.
-pub spec fn is_range(labels: [Label], from: Label, to: Label, numbers: [Size]) -> Bool {
+pub spec fn is_range(
+  labels: [Label],
+  from: Label,
+  to: Label,
+  numbers: [Size],
+  owners: Owners,
+) -> Bool {
   labels.size >= 2
     and labels[0] == from
     and labels[labels.size - 1] == to
-    and if from.number == to.number { are_siblings(labels) } else { are_neighbors(labels, numbers) }
+    and if from.number == to.number {
+      are_siblings(labels)
+    } else {
+      are_neighbors(labels, numbers, owners)
+    }
 }
 
-// The labels have one suffix, and their numbers rise, and are all the parts' between the two ends.
-pub spec fn are_neighbors(labels: [Label], numbers: [Size]) -> Bool {
+// The labels have one suffix, and their numbers rise, and are all the parts' between the two ends
+// but for those whose owner is within the range.
+pub spec fn are_neighbors(labels: [Label], numbers: [Size], owners: Owners) -> Bool {
   first = labels.first() else return true
   last = labels[labels.size - 1]
   (every label in labels { label.suffix == first.suffix })
     and (every i in 1..labels.size { labels[i - 1].number < labels[i].number })
     and (every i in 1..labels.size - 1 { numbers.has(labels[i].number) })
+    and (every label in labels {
+      if owners.get(label.number) is some(owner) { owner < first.number or last.number < owner }
+    })
     and every number in numbers {
       if first.number < number < last.number {
-        any label in labels { label.number == number }
+        (any label in labels { label.number == number })
+          or (owners.get(number) is some(owner) and first.number <= owner <= last.number)
       }
     }
 }
@@ -156,16 +180,23 @@ pub spec fn is_lettered(label: Label) -> Bool {
   label.suffix.size == 1 and label.suffix[0].is_letter()
 }
 
+// Returns true if a range from `from` to `to` leaves the part out, since it has that part's owner.
+fn is_left_out(number: Size, from: Label, to: Label, owners: Owners) -> Bool {
+  owners.get(number) is some(owner) and from.number <= owner <= to.number
+}
+
 // Returns the labels from `from` to `to`, or none if they don't make a range. `numbers` are all the
 // parts' numbers, in rising order. "12-16" takes in the parts between its ends, however far apart
 // their numbers are, and "12a-12c" the letters between.
-pub fn members(from: Label, to: Label, numbers: [Size]) -> List<Label>? {
+pub fn members(from: Label, to: Label, numbers: [Size], owners: Owners) -> List<Label>? {
   proved require every j in 0..numbers.size {
     every i in 0..j { numbers[i] < numbers[j] }
   }
 
-  claim if result is some(labels) { is_range(labels, from, to, numbers) }
-  claim if from.number < to.number and from.suffix == to.suffix { result is not none }
+  claim if result is some(labels) { is_range(labels, from, to, numbers, owners) }
+  claim if from.number < to.number and from.suffix == to.suffix {
+    (result is none) == [from, to].any(end => is_left_out(end.number, from, to, owners))
+  }
 
   if not (from < to) { return none }
 
@@ -184,13 +215,12 @@ pub fn members(from: Label, to: Label, numbers: [Size]) -> List<Label>? {
       labels.push(Label { ..from, suffix: "{Char(letter)}" })
     }
   } else if from.suffix == to.suffix {
+    if [from, to].any(end => is_left_out(end.number, from, to, owners)) { return none }
+
     start = numbers.partition_point(number => number <= from.number)
     end = numbers.partition_point(number => number < to.number)
     for at in start..end {
-      invariant every i in 1..labels.size {
-        labels[i].number == numbers[start + i - 1] and labels[i].suffix == from.suffix
-      }
-
+      if is_left_out(numbers[at], from, to, owners) { continue }
       labels.push(Label { ..from, number: numbers[at] })
     }
   } else {

@@ -53,8 +53,8 @@ pub fn renumber(text: Str, start: Positive, step: Positive) -> Renumbered {
   before = draft.read(text)
   if not before.problems.is_empty() { fail Refusal.unsettled(before.problems) }
 
-  numbering =
-    Numbering.new(before.catalog.numbers(), start, step) else fail Refusal.numbers_too_large
+  numbering = Numbering.new(before.catalog.numbers(), before.catalog.owners, start, step)
+    else fail Refusal.numbers_too_large
   clashes = before.strays
     .filter(stray => numbering.gives_out(stray.label.number))
     .map(stray => Problem { place: stray.place, trouble: :clash(stray.label) })
@@ -153,7 +153,7 @@ spec fn renumber_all(changes: [Edit], all: [Reference], text: [u8], numbering: N
 
 fn edits_for(all: [Reference], text: Str, numbering: Numbering) -> List<Edit> {
   proved require every reference in all {
-    reference.spans(text) and reference.is_to_parts(numbering.order)
+    reference.spans(text) and reference.is_to_parts(numbering.order, numbering.owners)
   }
 
   claim renumber_all(result, all, text, numbering)
@@ -169,7 +169,7 @@ fn relabel(site: Site, label: Label, numbering: Numbering) -> Text {
 }
 
 fn edit_for(reference: Reference, text: Str, numbering: Numbering) -> Edit {
-  proved require reference.spans(text) and reference.is_to_parts(numbering.order)
+  proved require reference.spans(text) and reference.is_to_parts(numbering.order, numbering.owners)
   claim renumbers(result, reference, text, numbering)
 
   replacement = match reference {
@@ -184,7 +184,7 @@ fn edit_for(reference: Reference, text: Str, numbering: Numbering) -> Edit {
 }
 
 fn stays_a_range(range: Range, numbering: Numbering) -> Bool {
-  proved require Reference.range(range).is_to_parts(numbering.order)
+  proved require Reference.range(range).is_to_parts(numbering.order, numbering.owners)
   claim result == can_be_kept(range, numbering)
 
   if range.from.label.number == range.to.label.number { return true }

@@ -30,7 +30,7 @@ fn rows_of(draft: Draft) -> List<Row> {
       draft.catalog.has_number(row.label.number) and row.mentions <= index
     }
 
-    proof references.has_no_label_twice(reference, draft.catalog.numbers())
+    proof references.has_no_label_twice(reference, draft.catalog.numbers(), draft.catalog.owners)
     labels = reference.labels()
     for at, label in labels {
       invariant every key, row in rows {
