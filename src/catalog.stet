@@ -37,6 +37,10 @@ pub type Catalog {
       and every part in relatives { part.label.number == number and @parts.has(part.label) }
   }
 
+  claim every member, owner in @owners {
+    owner < member and @by_number.has(member) and @by_number.has(owner)
+  }
+
 // Some marked part has this number, with or without a suffix.
 pub spec fn Catalog.has_number(self, number: Size) -> Bool { @by_number.has(number) }
 
@@ -133,6 +137,8 @@ fn Catalog.flaw_of_tie(self, mark: Mark, owner: Label) -> Flaw? {
 // Adds the owner that a mark gives its parts, and returns what's wrong with that. The owner may be
 // marked later, so every mark has to be learned first.
 pub fn Catalog.learn_owner(edit self, mark: Mark) -> List<Problem> {
+  proved require every part in mark.parts { @parts.has(part.label) }
+
   var found = List<Problem>()
   owner = mark.owner else return found
   flaw = @flaw_of_tie(mark, owner)

@@ -3,7 +3,7 @@ must not panic
 import cli
 import io
 import ./draft
-import ./numbering { Positive }
+import ./families { Positive }
 import ./problems { Problem }
 import ./renumbering { Refusal }
 import ./reports

@@ -596,3 +596,68 @@ test "a name that can't be shared is reported, and so is a range that leaves out
     }
   })
 }
+
+test "members keep their distances, and a range of their owners stays one" with scenarios {
+  with_drafts(() => {
+    result = run_on("renumber", two_lenses)
+    expect result.exit_code == 0
+    expect result.stdout == """
+      A \{first lens 10} has a \{front surface 11 of 10} and a \{rear surface 12 of 10}.
+      A \{second lens 14} has a \{front surface 15 of 14} and a \{rear surface 16 of 14}.
+      Lenses 10-14 sit in a \{barrel 18}.
+      The surfaces 15-16 of the second lens 14 are 112 mm across (see FIG. 111).
+
+      """
+  })
+}
+
+test "a range is written out once another family comes between its parts" with scenarios {
+  text = """
+    A \{first lens 110} has a \{front surface 111 of 110}.
+    A \{corrector lens 150} has a \{rear surface 152 of 150}, with an \{edge 152a}.
+    A \{second lens 120} has \{surfaces 121 and 122 of 120}, and a \{third lens 130} follows.
+    Lenses 110-130 are plastic, and lenses 120-130 are cemented.
+
+    """
+  with_drafts(() => {
+    result = run_on("renumber --start 110 --step 10", text)
+    expect result.exit_code == 0
+    expect result.stdout == """
+      A \{first lens 110} has a \{front surface 111 of 110}.
+      A \{corrector lens 120} has a \{rear surface 122 of 120}, with an \{edge 122a}.
+      A \{second lens 130} has \{surfaces 131 and 132 of 130}, and a \{third lens 140} follows.
+      Lenses 110, 130 and 140 are plastic, and lenses 130-140 are cemented.
+
+      """
+  })
+}
+
+test "families of any depth are numbered in the order of their heads' own marks" with scenarios {
+  text = """
+    A \{stop 205 of 200} is fixed.
+    A \{wide camera 100} has a \{first lens 110 of 100} with a \{front surface 111 of 110}.
+    A \{zoom camera 200} has a \{first lens 210 of 200} with a \{front surface 211 of 210}.
+    The surface 211 of the zoom camera 200 faces a \{sensor 50}.
+
+    """
+  with_drafts(() => {
+    result = run_on("renumber", text)
+    expect result.exit_code == 0
+    expect result.stdout == """
+      A \{stop 27 of 22} is fixed.
+      A \{wide camera 10} has a \{first lens 20 of 10} with a \{front surface 21 of 20}.
+      A \{zoom camera 22} has a \{first lens 32 of 22} with a \{front surface 33 of 32}.
+      The surface 33 of the zoom camera 22 faces a \{sensor 34}.
+
+      """
+  })
+}
+
+test "a number that nothing explains is never given to a member" with scenarios {
+  with_drafts(() => {
+    result =
+      run_on("renumber", "A \{lens 110} has a \{face 111 of 110}.\nThe flaw is shown at 11.\n")
+    expect result.exit_code == 1 and result.stdout == ""
+    expect result.stderr.starts_with("d.txt:2:22: a part would be given this number")
+  })
+}

@@ -1,28 +1,33 @@
-// Chooses the parts' new numbers.
+// Holds the parts' new numbers.
+import ./families { NewNumbers, Positive, are_among, are_distinct, head_of, new_of }
 import ./references { Owners }
 import ./runs { Label }
 
-pub type Positive = Int where it >= 1
-
-// The part that had the number `order[i]` gets `start + i * step`.
+// `order` has the present numbers, in the order of their marks.
 pub type Numbering {
   pub readonly start: Positive,
   pub readonly step: Positive,
   pub readonly order: List<Size>,
   pub readonly owners: Owners,
-  ranks: Map<Size, Size>,
+  news: NewNumbers,
+  olds: Map<Size, Size>,  // The present number of the part that gets each new one.
+  given: List<Size>,      // The new numbers, in rising order.
 }
-  claim every number, rank in @ranks { rank < @order.size and @order[rank] == number }
-  claim every rank, number in @order { @ranks.get(number) == rank }
-  claim @start + (@order.size - 1) * @step <= Size.largest()
-
-// `order` has the present numbers. Returns none if the new ones would be too large to hold.
-pub fn Numbering.new(order: [Size], owners: Owners, start: Positive, step: Positive) -> Numbering? {
-  proved require every j in 0..order.size {
-    every i in 0..j { order[i] != order[j] }
+  claim are_distinct(@order) and are_among(@owners, @order)
+  claim every number: Size { @news.has(number) == @order.has(number) }
+  claim families.keeps_distances(@news, @order, @owners)
+  claim families.has_heads_in_turn(@news, @order, @owners, @start, @step)
+  claim every number, new in @news {
+    0 <= new <= Size.largest() and @olds.get(Size(new)) == number
   }
+  claim every new, number in @olds { @news.get(number) == i128(new) }
+  claim @given.is_sorted() and every new: Size { @given.has(new) == @olds.has(new) }
 
-  claim (result is none) == (start + (order.size - 1) * step > Size.largest())
+// Returns none if the new numbers would be too large to hold.
+pub fn Numbering.new(order: [Size], owners: Owners, start: Positive, step: Positive) -> Numbering? {
+  proved require are_distinct(order) and are_among(owners, order)
+  claim (result is none)
+    == any _, new in families.new_numbers(order, owners, start, step) { new > Size.largest() }
   claim if result is some(made) {
     made.order == order
       and identical(made.owners, owners)
@@ -30,18 +35,16 @@ pub fn Numbering.new(order: [Size], owners: Owners, start: Positive, step: Posit
       and made.step == step
   }
 
-  if i128(start) + i128(order.size - 1) * step > Size.largest() { return none }
+  news = families.new_numbers(order, owners, start, step)
+  var olds = Map<Size, Size>()
+  for number, new in news { olds[try Size.of(new)] = number }
 
-  var ranks = Map<Size, Size>()
-  for rank, number in order { ranks[number] = rank }
-
-  Numbering { start, step, order: copy order, owners, ranks }
+  given = olds.keys().sorted()
+  Numbering { start, step, order: copy order, owners, news, olds, given }
 }
 
 // What a part's number becomes.
-pub spec fn Numbering.new_number(self, number: Size) -> Int {
-  @start + (@ranks.get(number) else 0) * @step
-}
+pub spec fn Numbering.new_number(self, number: Size) -> Int { new_of(number, @news) }
 
 // Returns none if no part has the label's number.
 pub fn Numbering.renumbered(self, label: Label) -> Label? {
@@ -50,14 +53,7 @@ pub fn Numbering.renumbered(self, label: Label) -> Label? {
     new.suffix == label.suffix and new.number == @new_number(label.number)
   }
 
-  claim if result is some(new) {
-    any rank in 0..@order.size {
-      @order[rank] == label.number and new.number == @start + rank * @step
-    }
-  }
-
-  rank = try @ranks.get(label.number)
-  Label { number: @start + rank * @step, suffix: label.suffix }
+  Label { number: Size(try @news.get(label.number)), suffix: label.suffix }
 }
 
 // A part's number is the same at each mention, a suffix follows its parent, and no two parts get
@@ -68,103 +64,74 @@ pub proof fn parts_stay_distinct(numbering: Numbering, a: Label, b: Label) {
   }
 }
 
-// Returns true if some part will have this number.
-pub fn Numbering.gives_out(self, number: Size) -> Bool {
-  number >= @start and (number - @start) % @step == 0 and (number - @start) / @step < @order.size
+pub proof fn members_keep_their_distance(numbering: Numbering, member: Size) {
+  claim if numbering.owners.get(member) is some(owner) {
+    numbering.new_number(member) - numbering.new_number(owner) == member - owner
+  }
 }
+
+// A part whose new number is between those of two parts of one family is of that family too.
+pub proof fn families_stay_apart(numbering: Numbering, low: Size, other: Size, high: Size) {
+  require numbering.order.has(low) and numbering.order.has(other) and numbering.order.has(high)
+  require head_of(low, numbering.owners) == head_of(high, numbering.owners)
+  claim if numbering.new_number(low) <= numbering.new_number(other) <= numbering.new_number(high) {
+    head_of(other, numbering.owners) == head_of(low, numbering.owners)
+  }
+}
+
+// Returns true if some part will have this number.
+pub fn Numbering.gives_out(self, number: Size) -> Bool { @olds.has(number) }
 
 pub proof fn every_new_number_is_given_out(numbering: Numbering, label: Label) {
   claim if numbering.renumbered(label) is some(new) { numbering.gives_out(new.number) }
 }
 
-// Returns true if the new numbers rise without leaving out any part, so that they can be written
-// as a range.
-pub fn Numbering.is_consecutive(self, numbers: [Size]) -> Bool {
-  claim result == every i in 1..numbers.size { numbers[i] == numbers[i - 1] + @step }
+// Once the draft is renumbered, a range from `low` to `high` takes in the part that had `number`.
+pub spec fn Numbering.takes_in(self, low: Int, high: Int, number: Size) -> Bool {
+  low <= @new_number(number) <= high
+    and not (@owners.get(number) is some(owner) and low <= @new_number(owner) <= high)
+}
 
+// The parts' new numbers rise, and a range from the first to the last takes in just those parts.
+pub spec fn Numbering.is_unbroken(self, numbers: [Size]) -> Bool {
+  first = numbers.first() else return true
+  (low, high) = (@new_number(first), @new_number(numbers[numbers.size - 1]))
+  (every i in 1..numbers.size { @new_number(numbers[i - 1]) < @new_number(numbers[i]) })
+    and every number in @order { numbers.has(number) == @takes_in(low, high, number) }
+}
+
+fn Numbering.new_size(self, number: Size) -> Size {
+  proved require @order.has(number)
+  claim result == @new_number(number)
+
+  Size(@news.get(number) else panic("each part has a new number"))
+}
+
+fn Numbering.is_taken_in(self, low: Size, high: Size, number: Size) -> Bool {
+  proved require @order.has(number)
+  claim result == @takes_in(low, high, number)
+
+  low <= @new_size(number) <= high
+    and not (@owners.get(number) is some(owner) and low <= @new_size(owner) <= high)
+}
+
+// Returns true if the parts that have these numbers now can be written as a range afterward.
+pub fn Numbering.keeps_range(self, numbers: [Size]) -> Bool {
+  proved require numbers.size > 0 and every number in numbers { @order.has(number) }
+  claim result == @is_unbroken(numbers)
+
+  (low, high) = (@new_size(numbers[0]), @new_size(numbers[numbers.size - 1]))
   for i in 1..numbers.size {
-    if numbers[i] - numbers[i - 1] != @step { return false }
+    if @new_size(numbers[i - 1]) >= @new_size(numbers[i]) { return false }
+  }
+
+  if not numbers.all(number => @is_taken_in(low, high, number)) { return false }
+
+  meant = Set.of(numbers)
+  for at in @given.partition_point(new => new < low)..@given.partition_point(new => new <= high) {
+    number = @olds.get(@given[at]) else panic("each new number is a part's")
+    if not meant.has(number) and @is_taken_in(low, high, number) { return false }
   }
 
   true
-}
-
-// A range that's kept takes in its own parts, in their order, and no other part.
-pub proof fn kept_range_means_the_same(numbering: Numbering, numbers: [Size], other: Label) {
-  require numbers.size > 0 and numbering.gives_out(numbers[0]) and numbering.is_consecutive(numbers)
-  claim every i in 1..numbers.size { numbers[i - 1] < numbers[i] }
-  claim every number in numbers { numbers[0] <= number <= numbers[numbers.size - 1] }
-  claim if numbering.renumbered(other) is some(new) {
-    if numbers[0] <= new.number <= numbers[numbers.size - 1] { numbers.has(new.number) }
-  }
-
-  // A new number within the range is a whole number of steps from its start, so it's a member.
-  some(new) = numbering.renumbered(other) else return
-  step = numbering.step
-  first_rank = (numbers[0] - numbering.start) / step
-  rank = (new.number - numbering.start) / step
-  evenly_spaced(numbers, step, numbers.size - 1)
-  if numbers[0] <= new.number <= numbers[numbers.size - 1] {
-    evenly_spaced(numbers, step, rank - first_rank)
-  }
-}
-
-// The new numbers rise, and no other part's falls among them.
-pub spec fn Numbering.is_unbroken(self, numbers: [Int]) -> Bool {
-  (every i in 1..numbers.size { numbers[i - 1] < numbers[i] }) and every number in @order {
-    new = @new_number(number)
-    if numbers.size > 0 and numbers[0] <= new <= numbers[numbers.size - 1] { numbers.has(new) }
-  }
-}
-
-// So a range is written out only if it has to be.
-pub proof fn consecutive_means_unbroken(numbering: Numbering, numbers: [Size]) {
-  require numbers.size > 0
-  require every new in numbers {
-    any number in numbering.order { new == numbering.new_number(number) }
-  }
-
-  claim numbering.is_consecutive(numbers) == numbering.is_unbroken(numbers)
-
-  if numbering.is_consecutive(numbers) {
-    prove every number in numbering.order {
-      new = numbering.new_number(number)
-      if numbers[0] <= new <= numbers[numbers.size - 1] { numbers.has(new) }
-    } by {
-      kept_range_means_the_same(numbering, numbers, Label { number })
-    }
-  } else if numbering.is_unbroken(numbers) {
-    prove every i in 1..numbers.size { numbers[i] == numbers[i - 1] + numbering.step } by {
-      no_number_is_skipped(numbering, numbers, i)
-    }
-  }
-}
-
-// The part that's next after one member has to be a member too, and can only be the next one.
-proof fn no_number_is_skipped(numbering: Numbering, numbers: [Size], i: Int) {
-  require 0 < i < numbers.size and numbering.is_unbroken(numbers)
-  require every new in numbers {
-    any number in numbering.order { new == numbering.new_number(number) }
-  }
-
-  claim numbers[i] == numbers[i - 1] + numbering.step
-
-  some(rank) =
-    numbering.order.find_where(number => numbering.new_number(number) == numbers[i - 1]) else return
-  some(next_rank) =
-    numbering.order.find_where(number => numbering.new_number(number) == numbers[i]) else return
-  prove every k in 0..numbers.size {
-    every j in 0..k { numbers[j] < numbers[k] }
-  }
-
-  prove rank < next_rank
-  prove numbering.new_number(numbering.order[rank + 1]) == numbers[i - 1] + numbering.step
-}
-
-proof fn evenly_spaced(numbers: [Size], step: Int, index: Int) {
-  require 0 <= index < numbers.size
-  require every i in 1..numbers.size { numbers[i] == numbers[i - 1] + step }
-  claim numbers[index] == numbers[0] + index * step
-
-  if index > 0 { evenly_spaced(numbers, step, index - 1) }
 }

@@ -1,7 +1,8 @@
 // Rewrites a draft with new numbers, or refuses to.
 import ./draft { Draft }
 import ./edits { Edit }
-import ./numbering { Numbering, Positive, consecutive_means_unbroken }
+import ./families { Positive }
+import ./numbering { Numbering }
 import ./problems { Problem }
 import ./references { Range, Reference, Site }
 import ./runs { Label, spelled }
@@ -16,7 +17,7 @@ pub data Renumbered {
   changes: ProofOnly<List<Edit>>,
 }
 
-// Numbers the parts in the order of their marks.
+// Numbers the families in the order of their heads' marks.
 pub fn renumber(text: Str, start: Positive, step: Positive) -> Renumbered {
   // A draft with a problem is left for its author, and no draft is given one.
   claim if succeeds { draft.read(text).problems.is_empty() }
@@ -32,6 +33,7 @@ pub fn renumber(text: Str, start: Positive, step: Positive) -> Renumbered {
   // The marked parts are numbered as asked.
   claim if succeeds {
     result.numbering.order == draft.read(text).catalog.numbers()
+      and identical(result.numbering.owners, draft.read(text).catalog.owners)
       and result.numbering.start == start
       and result.numbering.step == step
   }
@@ -122,10 +124,10 @@ spec fn listed(range: Range, count: Int, numbering: Numbering) -> [u8] {
   listed(range, count - 1, numbering) + joiner + last
 }
 
-// Between its ends' new numbers are just its own parts, in their old order.
+// With its ends' new numbers, it means just its own parts, in their old order.
 spec fn can_be_kept(range: Range, numbering: Numbering) -> Bool {
   range.from.label.number == range.to.label.number
-    or numbering.is_unbroken(range.members.map(member => numbering.new_number(member.number)))
+    or numbering.is_unbroken(range.members.map(member => member.number))
 }
 
 // The edit covers just the reference. It gives each part its new number, and either keeps what's
@@ -187,12 +189,8 @@ fn stays_a_range(range: Range, numbering: Numbering) -> Bool {
   proved require Reference.range(range).is_to_parts(numbering.order, numbering.owners)
   claim result == can_be_kept(range, numbering)
 
-  if range.from.label.number == range.to.label.number { return true }
-
-  numbers = range.members.map(member => new_label(member, numbering).number)
-  prove numbers == range.members.map(member => numbering.new_number(member.number))
-  proof consecutive_means_unbroken(numbering, numbers)
-  numbering.is_consecutive(numbers)
+  range.from.label.number == range.to.label.number
+    or numbering.keeps_range(range.members.map(member => member.number))
 }
 
 // The members keep their order, since a "respectively" may depend on it.
