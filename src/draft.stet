@@ -13,6 +13,7 @@ import ./references { Reference, Site }
 import ./run_ons
 import ./runs { Numeral }
 import ./tokens { Place, Tokens }
+import ./wrong_owners
 
 // The lists are in the order of the text. The strays are the numbers that nothing explains.
 pub data Draft {
@@ -130,6 +131,7 @@ pub fn read(text: Str) -> Draft {
   lines = layout.survey(all)
   found = mentions.find(outline.passages, all, catalog, lines)
   problems.append(leftovers.find(outline.passages, all, catalog, lines, found.strays))
+  problems.append(wrong_owners.find(outline.passages, found.references, all, catalog))
   prove every reference in found.references { reference.avoids_exempt(text) } by {
     references.avoids_exempt_text(reference, all, text)
   }

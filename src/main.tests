@@ -661,3 +661,28 @@ test "a number that nothing explains is never given to a member" with scenarios 
     expect result.stderr.starts_with("d.txt:2:22: a part would be given this number")
   })
 }
+
+test "the wrong owner is reported with both places, in a sentence, a claim or a mark"
+    with scenarios {
+  text = """
+    A \{first lens 110} in a \{barrel 200} has a \{front surface 111 of 110}.
+    A \{second lens 120} has a \{front surface 121 of 120} and a \{rear surface 122 of 120}.
+    The surface 121 of the first lens 110 is convex.
+    The surface 121 of the barrel 200 is black.
+    The \{rear surface 122 of 110} is flat.
+    It coats the front surface (111) of the second lens (120).
+
+    """
+  with_drafts(() => {
+    expect run_on("check", text) == CommandResult {
+      exit_code: 1,
+      stdout: """
+        d.txt:3:13: 121 belongs to 110 here, but to 120 at d.txt:2:42
+        d.txt:5:19: 122 belongs to 110 here, but to 120 at d.txt:2:74
+        d.txt:6:29: 111 belongs to 120 here, but to 110 at d.txt:1:59
+        6 parts, 3 problems
+
+        """,
+    }
+  })
+}

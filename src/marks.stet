@@ -30,7 +30,7 @@ pub data Mark { parts: List<Part>, owner: Label?, run: Run, open: Size, place: P
 // owner.
 pub spec fn Mark.is_in(self, tokens: [Token]) -> Bool {
   @run.is_in(tokens)
-    and @run.after <= @after
+    and @run.after <= @after < tokens.size
     and @run.numerals.size == @parts.size + (if @owner is none { 0 } else { 1 })
     and (every i in 0..@parts.size { @run.numerals[i].label == @parts[i].label })
     and (@owner is none or @run.numerals[@parts.size].label == @owner)

@@ -20,6 +20,14 @@ pub spec fn Passage.numbers(self) -> Run {
   }
 }
 
+// Returns the position of the token that follows the passage.
+pub fn Passage.after(self) -> Size {
+  match self {
+    :mark(mark) => mark.after
+    :run(run) => run.after
+  }
+}
+
 pub spec fn are_in_order(passages: [Passage]) -> Bool {
   every j in 0..passages.size {
     every i in 0..j { passages[i].numbers().after <= passages[j].numbers().first }

@@ -1,0 +1,90 @@
+import ./draft
+
+const marked = `{wide camera 100} {first lens 110 of 100} {front surface 111 of 110} `
+  + `{zoom camera 200} {second lens 220 of 200} {surfaces 221, 222 and 223 of 220} {rim 221a} `
+  + `{barrel 300} {λ/4 lens 310} {doublet-lens 320} {stop 330}`
+
+// Returns `text`, read after the marks above, with ! before each number that has the wrong owner.
+// There mustn't be any other problem.
+fn annotated(text: Str) -> Text {
+  var lines = text.lines().map(line => "{line}")
+  for problem in draft.read("{marked}\n{text}").problems.reversed() {
+    expect problem.trouble is :two_owners(_, _, _)
+    lines[problem.place.line - 2].insert(problem.place.column - 1, "!")
+  }
+
+  lines.join("\n")
+}
+
+// Each line of `cases` is a text as `annotated` should show it, however it's wrapped.
+fn check(cases: Str) {
+  for line in cases.lines() {
+    for expected in [line, line.replace(" ", "\n")] {
+      expect annotated(expected.replace("!", "")) == expected
+    }
+  }
+}
+
+test "a member is reported with another part of its owner's kind, however that's named" {
+  check("""
+    The surface !221 of the first lens 110 is convex.
+    The surface !221 of lens 110, 3 mm thick, is convex.
+    said surface (!221) of said first lens (110)
+    THE SURFACE "!221" OF THE LENS "110"
+    The surface !221 of this thin cemented first lens 110.
+    The surface !221 of the adjacent first lens 110.
+    The surface !221 of part 110, and the surface !222 of the lens part 110.
+    The surface !221 of the λ/4 lens 310.
+    The surface !221 of the doublet lens 320.
+    The surface !221 of the first lens 110 and the surface !111 of the second lens 220.
+    The surface !221 of the first lens !110 of the zoom camera 200.
+    """)
+}
+
+test "each member of a list or a range is checked" {
+  check("""
+    The surfaces !221, 111 and !222 of the first lens 110.
+    The surfaces (!221) and (!223) of the first lens (110).
+    The surfaces !!221-!223 of the first lens 110.
+    The surfaces !221 and !222 of the first lens 110 and the stop 330.
+    The parts 330 and !221 of the first lens 110.
+    """)
+}
+
+test "either side may be a mark" {
+  check("""
+    The \{surface !221} of the first lens 110.
+    A \{rear face !224 of 220} of the first lens 110.
+    The surface !221 of a thin \{third lens 230 of 200}.
+    """)
+}
+
+test "its owners at any depth pass, and so does a part of another kind" {
+  check("""
+    The surfaces 221-223 of the second lens 220 of the zoom camera 200.
+    The surface 221 of the barrel 300, and the surface 221 of the wide camera 100.
+    A \{crown lens 225 of 220} has a \{face 226 of 225}, the face 226 of the second lens 220.
+    """)
+}
+
+test "other wordings aren't checked" {
+  check("""
+    The surface 221 faces the first lens 110.
+    The surface 221 of the cell facing lens 110.
+    The surface 221 of the cell opposite lens 110.
+    The surface 221 of the cell touches lens 110.
+    The surfaces 221 and 222 of the lens touch lens 110.
+    The surface 221 of glass on the first lens 110.
+    The surfaces 111 and 221 of the lenses 110 and 220.
+    The surfaces 111 and 221 of the first lens 110 and the second lens 220.
+    The surfaces (111, 221) of the first lens (110) and of the second lens (220).
+    The rim 221a of the first lens 110, and the surface 221 of the lens 110a.
+    """)
+}
+
+test "the other place is the member's first mark with an owner" {
+  text =
+    "\{lens 10} \{rear lens 20} \{face 21}\n\{face 21 of 20}\n\{face 21 of 20}\nface 21 of lens 10"
+  expect draft.read(text).problems.map(problem => problem.message("d"))
+    == ["d:4:6: 21 belongs to 10 here, but to 20 at d:2:7"]
+}
