@@ -258,6 +258,31 @@ test "any jumble is refused, or renumbered once and for all" (picks: List<u8>, m
   }
 }
 
+const member_fragments: List<Text> = [
+  " \{face 19 of 18}",
+  " \{face 13 of 12}",
+  " \{edge 15 of 13}",
+  " \{face 19 of",
+  " face 19",
+  " faces 13-19",
+  " of",
+  " of the lens 18",
+  " of lens 12",
+  " lenses 12-18",
+  " lenses 14-18",
+  " 18",
+  "}",
+  ")",
+  ".",
+  "\n",
+]
+
+test "so is any jumble of members" (picks: List<u8>) {
+  jumble = picks.map(pick => member_fragments[Int(pick) % member_fragments.size]).join("")
+  once = renumber("{marked} {jumble}", 10, 2) catch :unsettled(_) { return }
+  expect renumber(once.text, 10, 2).text == once.text
+}
+
 test "no short jumble crashes the reader, even at the very start or end of a draft" {
   for first in fragments {
     for second in fragments {

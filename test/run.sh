@@ -52,3 +52,24 @@ table_draft() {
 table_draft 12 14 > table.txt
 table_draft 10 12 > expected.txt
 "$PROGRAM" renumber table.txt 2> changes.txt | cmp expected.txt -
+
+# There are 20,000 lenses, $2 apart from $1, each with two surfaces that have the others' names.
+family_draft() {
+  awk -v start="$1" -v step="$2" 'BEGIN {
+    for (i = 0; i < 20000; i++) {
+      n = start + i * step
+      printf "A {type%dx lens %d} has a {front surface %d of %d} and a {rear surface %d of %d}.\n",
+        i, n, n + 1, n, n + 2, n
+      printf "The surfaces %d-%d of the lens %d are 12 mm wide.\n", n + 1, n + 2, n
+      if (i > 1) printf "Lenses %d-%d are cemented.\n", n - 2 * step, n
+    }
+  }'
+}
+
+family_draft 110 10 > families.txt
+family_draft 10 4 > expected.txt
+"$PROGRAM" renumber families.txt 2> changes.txt | cmp expected.txt -
+"$PROGRAM" list families.txt | grep -q '^200101  *front surface (of 200100)  *2 '
+
+echo 'The surface 200101 of the lens 110 is flat.' >> families.txt
+"$PROGRAM" check families.txt | grep -q ': 200101 belongs to 110 here, but to 200100 at '
