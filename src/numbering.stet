@@ -36,8 +36,11 @@ pub fn Numbering.new(order: [Size], owners: Owners, start: Positive, step: Posit
   }
 
   news = families.new_numbers(order, owners, start, step)
+  if news.any((_, new) => new > Size.largest()) { return none }
+
+  proof families.are_given_once(news, order, owners, start, step)
   var olds = Map<Size, Size>()
-  for number, new in news { olds[try Size.of(new)] = number }
+  for number, new in news { olds[Size(new)] = number }
 
   given = olds.keys().sorted()
   Numbering { start, step, order: copy order, owners, news, olds, given }
@@ -77,6 +80,10 @@ pub proof fn families_stay_apart(numbering: Numbering, low: Size, other: Size, h
   claim if numbering.new_number(low) <= numbering.new_number(other) <= numbering.new_number(high) {
     head_of(other, numbering.owners) == head_of(low, numbering.owners)
   }
+
+  Numbering { news, order, owners, start, step, .. } = numbering
+  families.are_apart(news, order, owners, start, step, low, other)
+  families.are_apart(news, order, owners, start, step, high, other)
 }
 
 // Returns true if some part will have this number.
@@ -128,9 +135,23 @@ pub fn Numbering.keeps_range(self, numbers: [Size]) -> Bool {
   if not numbers.all(number => @is_taken_in(low, high, number)) { return false }
 
   meant = Set.of(numbers)
-  for at in @given.partition_point(new => new < low)..@given.partition_point(new => new <= high) {
+  start = @given.partition_point(new => new < low)
+  end = @given.partition_point(new => new <= high)
+  for at in start..end {
+    invariant every new in @given[..at] {
+      if @olds.get(new) is some(done) and @takes_in(low, high, done) { numbers.has(done) }
+    }
+
     number = @olds.get(@given[at]) else panic("each new number is a part's")
     if not meant.has(number) and @is_taken_in(low, high, number) { return false }
+  }
+
+  prove every number in @order {
+    if @takes_in(low, high, number) { numbers.has(number) }
+  } by {
+    new = @new_size(number)
+    prove @given.has(new) and @olds.get(new) == number
+    prove if new <= high { @given[..end].has(new) }
   }
 
   true
