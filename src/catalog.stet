@@ -38,7 +38,10 @@ pub type Catalog {
   }
 
   claim every member, owner in @owners {
-    owner < member and @by_number.has(member) and @by_number.has(owner)
+    owner < member
+      and @by_number.has(member)
+      and @by_number.has(owner)
+      and @ties.get(Label { number: member })?.owner == Label { number: owner }
   }
 
 // Some marked part has this number, with or without a suffix.
@@ -78,8 +81,29 @@ pub spec fn Catalog.accounts_for(self, part: Part, problems: [Problem]) -> Bool 
       or shows_both(problems, part.label, part.place, first))
 }
 
+// The part is a member of `owner`, unless there's a problem. If it was first given another owner,
+// both places are shown.
+spec fn Catalog.accounts_for_tie(self, part: Part, owner: Label, problems: [Problem]) -> Bool {
+  @ties.get(part.label) is some(first)
+    and (problems.size > 0 or @owners.get(part.label.number) == owner.number)
+    and (first.owner == owner or any problem in problems {
+      problem.place == part.place and problem.trouble == :two_owners(part.label, owner, first)
+    })
+}
+
+pub spec fn Catalog.accounts_for_owner(self, mark: Mark, problems: [Problem]) -> Bool {
+  owner = mark.owner else return true
+  every part in mark.parts { @accounts_for_tie(part, owner, problems) }
+}
+
+// The mark gives the label that owner, at that place.
+pub spec fn makes_tie(mark: Mark, label: Label, tie: Tie) -> Bool {
+  mark.owner == tie.owner
+    and any part in mark.parts { part.label == label and part.place == tie.place }
+}
+
 pub fn Catalog.new() -> Catalog {
-  claim result.parts.is_empty()
+  claim result.parts.is_empty() and result.ties.is_empty()
 
   Catalog {}
 }
@@ -138,6 +162,15 @@ fn Catalog.flaw_of_tie(self, mark: Mark, owner: Label) -> Flaw? {
 // marked later, so every mark has to be learned first.
 pub fn Catalog.learn_owner(edit self, mark: Mark) -> List<Problem> {
   proved require every part in mark.parts { @parts.has(part.label) }
+  claim @accounts_for_owner(mark, result)
+
+  // A label's first mark with an owner gives it for good.
+  claim every label, first in (old self).ties { @ties.get(label) == first }
+  claim every label, first in @ties {
+    (old self).ties.get(label) == first or makes_tie(mark, label, first)
+  }
+
+  claim every member, owner in (old self).owners { @owners.get(member) == owner }
 
   var found = List<Problem>()
   owner = mark.owner else return found
@@ -146,7 +179,16 @@ pub fn Catalog.learn_owner(edit self, mark: Mark) -> List<Problem> {
     found.push(Problem { place: mark.place, trouble: :bad_mark(reason) })
   }
 
-  for part in mark.parts {
+  for index, part in mark.parts {
+    invariant every label, first in (old self).ties { @ties.get(label) == first }
+    invariant every label, first in @ties {
+      (old self).ties.get(label) == first or makes_tie(mark, label, first)
+    }
+
+    invariant every member, number in (old self).owners { @owners.get(member) == number }
+    invariant flaw is none or found.size > 0
+    invariant every done in mark.parts[..index] { @accounts_for_tie(done, owner, found) }
+
     first = copy @ties.get_or_insert(part.label, Tie { owner, place: part.place })
     if first.owner != owner {
       found.push(Problem { place: part.place, trouble: :two_owners(part.label, owner, first) })

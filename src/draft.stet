@@ -1,5 +1,5 @@
 // Reads a whole draft: first its marks, and then every other number in the light of them.
-import ./catalog { Catalog, Name }
+import ./catalog { Catalog, Name, makes_tie }
 import ./compounds
 import ./evidence
 import ./findings { Findings }
@@ -82,6 +82,18 @@ spec fn Draft.is_true_to(self, passage: Passage, all: Tokens, lines: Layout) -> 
     and @misses_no_mention(passage, all, lines)
 }
 
+// Each mark's owner is accounted for, and no owner has come from anywhere else.
+spec fn has_owners_of(catalog: Catalog, all: [Passage], problems: [Problem]) -> Bool {
+  opaque
+
+  (every passage in all {
+    if passage is :mark(mark) { catalog.accounts_for_owner(mark, problems) }
+  })
+    and every label, tie in catalog.ties {
+      any passage in all { passage is :mark(mark) and makes_tie(mark, label, tie) }
+    }
+}
+
 pub fn read(text: Str) -> Draft {
   spec all_tokens = compounds.tokens_of(text)
   spec whole = outline_of(all_tokens)
@@ -116,6 +128,9 @@ pub fn read(text: Str) -> Draft {
     }
   }
 
+  // A member belongs to the owner that it's marked with, and two are reported with both places.
+  claim has_owners_of(result.catalog, whole.passages, result.problems)
+
   // Every part comes from one of the marks.
   claim every _, part in result.catalog.parts {
     any passage in whole.passages { passage.parts().has(part) }
@@ -124,7 +139,9 @@ pub fn read(text: Str) -> Draft {
   all = compounds.tokens_of(text)
   outline = outline_of(all)
   var problems = copy outline.problems
-  catalog = learn_marks(outline.passages, edit problems)
+  var catalog = learn_marks(outline.passages, edit problems)
+  owner_problems = learn_owners(outline.passages, edit catalog)
+  problems.extend(owner_problems)
   problems.append(catalog.namesake_conflicts(outline.passages))
   problems.append(run_ons.find(all, catalog))
 
@@ -145,6 +162,7 @@ pub fn read(text: Str) -> Draft {
     marks_carry_over(draft, mark_problems, part)
   }
 
+  proof owners_carry_over(draft, outline.passages, owner_problems)
   prove every passage in outline.passages { draft.is_true_to(passage, all, lines) } by {
     findings_carry_over(draft, findings, passage, all, lines)
   }
@@ -171,7 +189,7 @@ fn learn_marks(all: [Passage], edit problems: List<Problem>) -> Catalog {
     any passage in all { passage.parts().has(part) }
   }
 
-  claim (old problems).is_prefix_of(problems)
+  claim (old problems).is_prefix_of(problems) and result.ties.is_empty()
 
   var catalog = Catalog.new()
   for index, passage in all {
@@ -187,11 +205,31 @@ fn learn_marks(all: [Passage], edit problems: List<Problem>) -> Catalog {
     if passage is :mark(mark) { problems.append(catalog.learn(mark)) }
   }
 
-  for passage in all {
-    if passage is :mark(mark) { problems.append(catalog.learn_owner(mark)) }
+  catalog
+}
+
+fn learn_owners(all: [Passage], edit catalog: Catalog) -> List<Problem> {
+  proved require catalog.ties.is_empty()
+  proved require every passage in all {
+    every part in passage.parts() { catalog.parts.has(part.label) }
   }
 
-  catalog
+  claim has_owners_of(catalog, all, result)
+
+  var found = List<Problem>()
+  for index, passage in all {
+    invariant every done in all[..index] {
+      if done is :mark(mark) { catalog.accounts_for_owner(mark, found) }
+    }
+
+    invariant every label, tie in catalog.ties {
+      any done in all { done is :mark(mark) and makes_tie(mark, label, tie) }
+    }
+
+    if passage is :mark(mark) { found.append(catalog.learn_owner(mark)) }
+  }
+
+  found
 }
 
 // The draft has each problem that was found, and one for each stray that may be a part.
@@ -260,4 +298,10 @@ proof fn marks_carry_over(draft: Draft, problems: [Problem], part: Part) {
   require draft.catalog.accounts_for(part, problems)
   require every problem in problems { draft.problems.has(problem) }
   claim draft.catalog.accounts_for(part, draft.problems)
+}
+
+proof fn owners_carry_over(draft: Draft, all: [Passage], problems: [Problem]) {
+  require has_owners_of(draft.catalog, all, problems)
+  require every problem in problems { draft.problems.has(problem) }
+  claim has_owners_of(draft.catalog, all, draft.problems)
 }

@@ -221,5 +221,7 @@ pub fn read_mark(tokens: Tokens, open: Size) -> Mark {
 
 // Returns true if one of the mark's numbers has a suffix, even one that's written as in "12(a)".
 pub fn Mark.has_suffix(self) -> Bool {
-  @run.numerals.any(numeral => numeral.label?.suffix != "" or numeral.after != numeral.at + 1)
+  @parts.any(part => part.label.suffix != "")
+    or (@owner is some(owner) and owner.suffix != "")
+    or @run.numerals.any(numeral => numeral.after != numeral.at + 1)
 }
