@@ -57,7 +57,7 @@
 - A member, or a list or a range of numbers, is checked against the one named part after its "of". Each
   member is reported if that part's marked name ends in the same word as its owner's, unless the part is
   its owner at some depth. Either side may be a mark. A member inside a range is shown at the range's
-  first number.
+  first number. A number that's called by the wrong name is only reported as that.
 - Only words such as "the" and ones that describe the part may come between "of" and its name. So "the
   surface 121 of the doublet facing lens 110" isn't checked.
 - In "the front surface 121 and the rear surface 122 of the lens 110", only 122 is checked. "The surfaces

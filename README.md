@@ -17,6 +17,8 @@ Put braces around each part's first mention, and write the later ones as usual:
 | `{front element 12}` | a part |
 | `{convex face 12a}` | a part whose number follows its parent's |
 | `{spacers 20 and 22}` | several parts with one name |
+| `{front surface 111 of 110}` | a member of the part 110, which is its owner |
+| `{surfaces 111 and 112 of 110}` | several members with one name |
 | `{=12}` or `{=a whole table}` | text that has no part numbers, however it looks |
 
 Any word of a name but the last may hold digits and signs, as in `{λ/4 plate 12}`, `{45° mirror 14}` or
@@ -35,6 +37,28 @@ element 12" is reported before a line "D is the diameter", and also before a lin
 Settle it in the same way, or keep the number and its unit on one line.
 
 A lens table needs no marks. The 14 of a row "14  Infinity  2.0" is a surface's, and is left alone.
+The 14 of "Stop 14 Infinity 2.0" is the part's, and is renumbered.
+
+## Parts that belong to another part
+
+    A {first lens 110} has a {front surface 111 of 110}. A {second lens 120} has a
+    {front surface 121 of 120}. Lenses 110-120 are glass, and the surface 121 is coated.
+
+A member's number is greater than its owner's, and neither has a suffix. The owner needs a mark of its
+own, anywhere in the draft, and may be a member too. Members of different owners may have the same name.
+
+A range leaves out each part whose owner lies within it. So "lenses 110-120" is just the two lenses, and
+"surfaces 111-121" is reported, since it would leave out its own end.
+
+Two marks that give a member different owners are reported. So is "the surface 121 of the first lens
+110", since 121 belongs to another lens:
+
+    draft.txt:3:13: 121 belongs to 110 here, but to 120 at draft.txt:2:16
+
+That's checked where a member, or a list or a range of them, is followed by "of" and one named part, with
+or without a claim's parentheses. It's a conflict if that part's marked name ends in the same word as the
+owner's, unless it's the owner, the owner's owner and so on. So "the surface 121 of the barrel 200"
+passes. Other wordings, such as "the first lens 110 has a surface 121", aren't checked.
 
 ## Commands
 
@@ -44,17 +68,23 @@ A lens table needs no marks. The 14 of a row "14  Infinity  2.0" is a surface's,
     partkeeper renumber examples/triplet.txt --start 100 --step 10 --out new.txt
     partkeeper renumber new.txt --in-place
 
-**check** reports a number with two names, a name with two numbers, a part that's never marked, and a
-number that it can't place. A conflict comes with both places, as file, line and column:
+**check** reports a number with two names, a name with two numbers, a member with the wrong owner, a part
+that's never marked, and a number that it can't place. A conflict comes with both places, as file, line
+and column:
 
     draft.txt:2:12: 12 is "mirror" here, but "front element" at draft.txt:1:18
 
 **list** prints each part's number and name, how often it's mentioned, and the line where it first is.
+A member is shown as "front surface (of 110)".
 
 **renumber** numbers the parts 10, 12, 14 and so on, in the order of their marks, and prints the new
 draft unless you give `--out` or `--in-place`. A range that's no longer consecutive is written out: in
 the example, "Elements 16-18" becomes "Elements 16 and 20". The old and new numbers go to standard
 error, for relabeling the drawings. It writes nothing while the draft has a problem.
+
+A part with no owner and all of its members, at any depth, are a family, and move together. Families are
+numbered in the order of those parts' marks, each from the first step that's above every number so far.
+So 110-112 and 120-122 become 10-12 and 14-16, or with `--start 100 --step 10`, 100-102 and 110-112.
 
 The exit code is 0 if all is well, 1 if the draft has problems, and 2 for a bad command line or a file
 that can't be read or written. NOTES.md has the finer rules.
@@ -80,9 +110,14 @@ that can't be read or written. NOTES.md has the finer rules.
   stop 18.1".
 - **Each part keeps one number.** An old number always becomes the same new one, two numbers never
   become one, and a suffix stays with its parent.
-- **A range means the same parts.** "12-16" is every marked number from 12 to 16, and "12a-12c" every
-  letter. It stays a range just when its parts' new numbers rise in their old order with no other
-  part's among them. Otherwise they're all written out, in their old order.
+- **A family stays together.** A member stays as far above its marked owner as it was, and no other
+  family's number lands among its family's. Each family starts at the lowest step that's above those
+  before it.
+- **A range means the same parts.** "12-16" is every marked number from 12 to 16 whose owner isn't within
+  it, and "12a-12c" every letter. It stays a range just when, with its ends' new numbers, it means those
+  parts in their old order. Otherwise they're all written out, in their old order.
+- **Two owners are reported with both places,** if two marks give them, and nothing is renumbered. Finding
+  the wrong owner in a sentence is only tested.
 - **Two names are reported with both places.** That's proved of two marks, and of a marked number that
   a plain sentence calls by another name, alone or in a list or a range of marked numbers on one line.
   If the range makes no sense, that's reported instead. Names in tables, formulas, lists of parts or
@@ -102,12 +137,13 @@ lines and columns. src/evidence.stet has those proofs' exact conditions.
 again before it's written. It must have no problems, and must mention the same parts in the same
 order. The same code reads both, so this can't catch a number that's misread both times.
 
-**Only tested:** all other reading of English, that a sound draft is accepted, that parts are numbered
-in the order of their marks, a name with two numbers, that the digits in a name never change, that a
-lens table is left alone, refusing a file that isn't text, and what's printed. The tests use examples, a
-separate model, jumbled text, drawn lens tables, and sentences that say what each of their numbers is,
-which are wrapped and run together in many ways. They also run the commands above on the example draft.
-Saving is tested against simulated crashes, power cuts and two runs at once.
+**Only tested:** all other reading of English, that a sound draft is accepted, that parts and families are
+numbered in the order of their marks, a name with two numbers, which members may share a name, that the
+digits in a name never change, that a lens table is left alone, refusing a file that isn't text, and what's
+printed. The tests use examples, separate models, jumbled text, drawn lens tables and families, and
+sentences that say what each of their numbers is, which are wrapped and run together in many ways. They
+also run the commands above on the example draft. Saving is tested against simulated crashes, power cuts
+and two runs at once.
 
 ## Limits
 
@@ -119,8 +155,8 @@ These are taken for the part and renumbered, if they come straight after its nam
 - a formula's number, as in a line that ends with "for the stop (18)";
 - a measurement that wraps just before a unit and then ":" or "=", as in "the stop 18" before a line
   "mm: too far", since that reads as a symbol's definition;
-- a surface's number in a row that doesn't start with it, a radius and a thickness, as in "Stop 14
-  Infinity 2.0", or "14 r = 35.2" after a line that ends with "stop".
+- a surface's number in a row that doesn't start with it, a radius and a thickness, as in "14 r = 35.2"
+  after a line that ends with "stop".
 
 These keep their old numbers with no report:
 - a number by another name in a row of data or an item, as in "(12) mirror";
