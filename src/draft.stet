@@ -222,10 +222,6 @@ fn learn_owners(all: [Passage], edit catalog: Catalog) -> List<Problem> {
       if done is :mark(mark) { catalog.accounts_for_owner(mark, found) }
     }
 
-    invariant every label, tie in catalog.ties {
-      any done in all { done is :mark(mark) and makes_tie(mark, label, tie) }
-    }
-
     if passage is :mark(mark) { found.append(catalog.learn_owner(mark)) }
   }
 

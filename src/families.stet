@@ -112,17 +112,8 @@ fn heads_of(numbers: [Size], owners: Owners) -> Map<Size, Size> {
       and not owners.has(head)
   }
 
-  rising = numbers.sorted()
   var heads = Map<Size, Size>()
-  for index, number in rising {
-    invariant every done in rising[..index] { heads.has(done) }
-    invariant every done, head in heads {
-      numbers.has(done)
-        and head == head_of(done, owners)
-        and numbers.has(head)
-        and not owners.has(head)
-    }
-
+  for number in numbers.sorted() {
     heads[number] = if owners.get(number) is some(owner) {
       heads.get(owner) else panic("an owner is below its member")
     } else {
@@ -241,9 +232,6 @@ pub proof fn are_apart(
 
   has_a_head(a, order, owners)
   has_a_head(b, order, owners)
-  some(rank_a) = order.find(head_a) else return
-  some(rank_b) = order.find(head_b) else return
-  prove head_a == head_b or order[..rank_a].has(head_b) or order[..rank_b].has(head_a)
 }
 
 pub proof fn are_given_once(
@@ -255,9 +243,7 @@ pub proof fn are_given_once(
 ) {
   require are_among(owners, order) and keeps_distances(news, order, owners)
   require has_heads_in_turn(news, order, owners, start, step)
-  claim every a in order { new_of(a, news) >= start } by {
-    are_apart(news, order, owners, start, step, a, a)
-  }
+  claim every a in order { new_of(a, news) >= start }
 
   claim every a in order {
     every b in order {

@@ -81,6 +81,7 @@ pub proof fn families_stay_apart(numbering: Numbering, low: Size, other: Size, h
     head_of(other, numbering.owners) == head_of(low, numbering.owners)
   }
 
+  // Another family is wholly below `low`, or wholly above `high`.
   Numbering { news, order, owners, start, step, .. } = numbering
   families.are_apart(news, order, owners, start, step, low, other)
   families.are_apart(news, order, owners, start, step, high, other)
