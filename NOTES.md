@@ -61,7 +61,7 @@
 - Only words such as "the" and ones that describe the part may come between "of" and its name. So "the
   surface 121 of the doublet facing lens 110" isn't checked.
 - In "the front surface 121 and the rear surface 122 of the lens 110", only 122 is checked. "The surfaces
-  111 and 121 of the lens 110 and the lens 120" names two owners, and isn't checked.
+  111 and 121 of the lens 110 and the lens 120" isn't checked, since each lens owns one of them.
 - A family is a part with no owner, its head, with its members at every depth. Families are numbered in
   the order of their heads' marks, where a mark of 110a counts as one of 110. Each later head gets the
   lowest of start + step, start + 2 × step and so on that's above every number so far.

@@ -30,10 +30,11 @@ pub fn find(
     members = reader.labels_in(all[index - 1])
 
     // "The surfaces 111 and 121 of the lens 110 and the lens 120" has more than one named part.
-    has_more_owners = members.size > 1
-      and all.get(index + 1) is some(next)
+    has_more_owners = all.get(index + 1) is some(next)
       and reader.joined_part(all[index], next) is some(other)
-      and members.any(((label, _)) => belongs_to(label, other.label, catalog))
+      and [whole, other].all(
+        part => members.any(((label, _)) => belongs_to(label, part.label, catalog))
+      )
     if has_more_owners { continue }
 
     for (label, place) in members {

@@ -47,6 +47,7 @@ test "each member of a list or a range is checked" {
     The surfaces (!221) and (!223) of the first lens (110).
     The surfaces !!221-!223 of the first lens 110.
     The surfaces !221 and !222 of the first lens 110 and the stop 330.
+    The surfaces !221 and !222 of the first lens 110, and the second lens 220, are thin.
     The parts 330 and !221 of the first lens 110.
     """)
 }
