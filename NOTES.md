@@ -2,10 +2,10 @@
 
 ## Open questions about the spec
 
-- **Does a suffix count as its parent in the check for the wrong owner?** Here it doesn't, since a member
-  and its owner have none. So "the edge 121a of the first lens 110" isn't checked, and nor is "the
-  surface 121 of the lens 110a" unless 110a has a mark. With `{crown lens 120a}`, "the surface 121 of the
-  crown lens 120a" is reported, though 121 belongs to the lens 120.
+- **May two families both be kept if one lies among the other's numbers?** Say 150 belongs to 110, and 120
+  belongs to nothing. `--keep 110 --keep 120` would leave 120 among 110's family, against rule 10, and
+  moving either would break rule 12. Here it's refused as a bad command line, which names both heads.
+  Either may be kept alone.
 
 ## Rules that must always hold
 
@@ -26,6 +26,7 @@
 10. A member always stays the same distance above its owner, and no other family's number lands among
     its family's.
 11. If I mark a member with two owners, I'm shown both places, and nothing is renumbered.
+12. A part that I ask to keep has its old number at every mention in the new draft.
 
 ## Other rules
 
@@ -56,15 +57,29 @@
   one owner belongs to the other.
 - A member, or a list or a range of numbers, is checked against the one named part after its "of". Each
   member is reported if that part's marked name ends in the same word as its owner's, unless the part is
-  its owner at some depth. Either side may be a mark. A member inside a range is shown at the range's
-  first number. A number that's called by the wrong name is only reported as that.
+  its owner at some depth, or a suffix of one, as 120a is of 120. Either side may be a mark. A member
+  inside a range is shown at the range's first number. A number that's called by the wrong name is only
+  reported as that.
+- "The surface 121 of the lens 110a" isn't checked unless 110a has a mark.
 - Only words such as "the" and ones that describe the part may come between "of" and its name. So "the
   surface 121 of the doublet facing lens 110" isn't checked.
 - In "the front surface 121 and the rear surface 122 of the lens 110", only 122 is checked. "The surfaces
-  111 and 121 of the lens 110 and the lens 120" isn't checked, since each lens owns one of them.
+  111 and 121 of the lens 110 and the lens 120" isn't checked, since each lens owns one of them. Nor is it
+  with 120a for 120, marked or not. With "the lens 120a and the lens 120b", 111 is checked.
 - A family is a part with no owner, its head, with its members at every depth. Families are numbered in
-  the order of their heads' marks, where a mark of 110a counts as one of 110. Each later head gets the
-  lowest of start + step, start + 2 × step and so on that's above every number so far.
+  the order of their heads' marks, where a mark of 110a counts as one of 110. Each head that moves gets the
+  lowest of start, start + step and so on that's above every number that has moved so far, and that leaves
+  its family clear of the kept ones.
+
+**Kept numbers**
+- Keeping a part keeps its whole family, with every suffix: its owners, its members and theirs.
+- A kept family takes up every number from its head to its highest member. A family that moves goes wholly
+  below or wholly above that, and a step that it passes over isn't given to a later, smaller family.
+- `--keep 12` keeps 12a and 12b even if 12 itself has no mark.
+- N is read as `--start`'s is, so 012 is 12. A negative one, or one too large for 64 bits, is refused before
+  the draft is read. Of several numbers that no part has, the first is shown.
+- What's wrong with `--keep` is shown after the problems that `check` would report, and before those that
+  only renumbering finds.
 
 **Names**
 - Case, hyphens and plurals don't matter, and words may be left off the front of a name.
