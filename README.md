@@ -57,8 +57,10 @@ Two marks that give a member different owners are reported. So is "the surface 1
 
 That's checked where a member, or a list or a range of them, is followed by "of" and one named part, with
 or without a claim's parentheses. It's a conflict if that part's marked name ends in the same word as the
-owner's, unless it's the owner, the owner's owner and so on. So "the surface 121 of the barrel 200"
-passes. Other wordings, such as "the first lens 110 has a surface 121", aren't checked.
+owner's, unless it's the owner, the owner's owner and so on, or a suffix of one of them. So "the surface 121
+of the barrel 200" passes, and so does "the surface 121 of the crown lens 120a". A member with a suffix, as
+in "the edge 121a of the first lens 110", isn't checked. Nor are other wordings, such as "the first lens 110
+has a surface 121".
 
 ## Commands
 

@@ -686,3 +686,19 @@ test "the wrong owner is reported with both places, in a sentence, a claim or a 
     }
   })
 }
+
+test "a member may be said to be of its owner's suffix" with scenarios {
+  text =
+    "A \{first lens 110} faces a \{cemented lens 120}, which has a \{crown lens 120a} and a " + """
+      \{front surface 121 of 120}.
+      The surface 121 of the crown lens 120a is convex.
+      The surface 121 of the first lens 110 is coated.
+
+      """
+  with_drafts(() => {
+    expect run_on("check", text) == CommandResult {
+      exit_code: 1,
+      stdout: "d.txt:3:13: 121 belongs to 110 here, but to 120 at d.txt:1:100\n4 parts, 1 problem\n",
+    }
+  })
+}

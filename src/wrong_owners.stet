@@ -26,14 +26,17 @@ pub fn find(
   reader = Reader { tokens, catalog, mentions }
   for index in 1..all.size {
     of_at = marks.of_at(tokens, all[index - 1].after()) else continue
-    whole = reader.named_part(of_at + 1, all[index]) else continue
+    named = reader.named_label(of_at + 1, all[index]) else continue
+    whole = catalog.parts.get(named) else continue
     members = reader.labels_in(all[index - 1])
 
     // "The surfaces 111 and 121 of the lens 110 and the lens 120" has more than one named part.
+    // But 120a and 120b are only one owner.
     has_more_owners = all.get(index + 1) is some(next)
-      and reader.joined_part(all[index], next) is some(other)
-      and [whole, other].all(
-        part => members.any(((label, _)) => belongs_to(label, part.label, catalog))
+      and reader.joined_label(all[index], next) is some(other)
+      and (other.number != named.number or other == named)
+      and [named, other].all(
+        owner => members.any(((label, _)) => belongs_to(label, owner, catalog))
       )
     if has_more_owners { continue }
 
@@ -47,12 +50,13 @@ pub fn find(
   found
 }
 
-// Returns true if `whole` is the member's owner, or that one's owner, and so on.
+// Returns true if `whole` is the member's owner, or that one's owner, and so on, or is a suffix of
+// one of them.
 fn belongs_to(member: Label, whole: Label, catalog: Catalog) -> Bool {
   var label = member
   while catalog.owner_of(label) is some(owner) {
+    if owner == whole.number { return true }
     label = Label { number: owner }
-    if label == whole { return true }
   }
 
   false
@@ -87,8 +91,8 @@ fn Reader.labels_in(self, passage: Passage) -> List<(Label, Place)> {
   }
 }
 
-// Returns the one marked part that the passage names, if the words from `from` are all about it.
-fn Reader.named_part(self, from: Size, passage: Passage) -> Part? {
+// Returns the one label that the passage names, if the words from `from` are all about it.
+fn Reader.named_label(self, from: Size, passage: Passage) -> Label? {
   proved require passage.is_in(@tokens)
 
   [(label, _)] = @labels_in(passage) else return none
@@ -101,16 +105,16 @@ fn Reader.named_part(self, from: Size, passage: Passage) -> Part? {
     }
   }
 
-  if @lead_to_name(try @tokens.slice(from, name_start)) { @catalog.parts.get(label) } else { none }
+  if @lead_to_name(try @tokens.slice(from, name_start)) { label } else { none }
 }
 
-// Returns the part that `next` names, if a word such as "and" joins it to the passage before.
-fn Reader.joined_part(self, before: Passage, next: Passage) -> Part? {
+// Returns the label that `next` names, if a word such as "and" joins it to the passage before.
+fn Reader.joined_label(self, before: Passage, next: Passage) -> Label? {
   proved require before.is_in(@tokens) and next.is_in(@tokens)
 
   start = before.after()
   count = try @tokens[start..].find_where(token => not token.is_one_of(links))
-  @named_part(start + count, next)
+  @named_label(start + count, next)
 }
 
 const links = word_set(") , and or and/or to through of")

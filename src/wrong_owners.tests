@@ -68,6 +68,19 @@ test "its owners at any depth pass, and so does a part of another kind" {
     """)
 }
 
+test "a suffix of an owner at any depth counts as that owner, and another part's doesn't" {
+  check("""
+    The surfaces 221-223 of a \{crown lens 220a}, and the surface 221 of the crown lens 220a.
+    A \{crown lens 225 of 220} has a \{face 226 of 225}, the face 226 of a \{flint lens 220b}.
+    The surface !221 of a \{crown lens 110a}, and the surface 111 of the crown lens 110a.
+    A \{crown lens 225 of 220} faces the surface !221 of a \{flint lens 225a}.
+    The surfaces 111 and 221 of the first lens 110 and a \{crown lens 220a}.
+    The surfaces 111 and 221 of the first lens 110 and the lens 220a.
+    The surfaces 111 and 221 of a \{crown lens 110a} and the second lens 220.
+    The surfaces !111 and 221 of a \{crown lens 220a} and a \{flint lens 220b}.
+    """)
+}
+
 test "other wordings aren't checked" {
   check("""
     The surface 221 faces the first lens 110.
