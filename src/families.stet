@@ -37,68 +37,125 @@ pub spec fn keeps_distances(news: NewNumbers, order: [Size], owners: Owners) -> 
   }
 }
 
-// Each head has the lowest of start, start + step and so on that's above all the numbers of the
-// families whose heads come before it in `order`.
+// One of the `kept` parts is of this part's family, so none of the family moves.
+pub spec fn stays(number: Size, owners: Owners, kept: [Size]) -> Bool {
+  any other in kept { head_of(other, owners) == head_of(number, owners) }
+}
+
+// No family that stays has its head among the numbers of another.
+pub spec fn can_keep(order: [Size], owners: Owners, kept: [Size]) -> Bool {
+  every a in kept {
+    every number in order {
+      not (stays(number, owners, kept) and head_of(number, owners) < head_of(a, owners) <= number)
+    }
+  }
+}
+
+// If `head` became `first`, its family would be above those that move and whose heads come before
+// `rank` in `order`, and would be wholly below or wholly above each one that stays.
+spec fn has_room(
+  first: Int,
+  rank: Int,
+  news: NewNumbers,
+  order: [Size],
+  owners: Owners,
+  kept: [Size],
+) -> Bool {
+  require 0 <= rank < order.size
+
+  head = order[rank]
+  every other in order {
+    if stays(other, owners, kept) {
+      other < first or every number in order {
+        if head_of(number, owners) == head { first + number - head < head_of(other, owners) }
+      }
+    } else {
+      not order[..rank].has(head_of(other, owners)) or new_of(other, news) < first
+    }
+  }
+}
+
+// `number` is one of start, start + step and so on.
+spec fn is_step(number: Int, start: Positive, step: Positive) -> Bool {
+  number >= start and (number - start) % step == 0
+}
+
+// A head that stays has its old number. Each other has the lowest step at which there's room.
 pub spec fn has_heads_in_turn(
   news: NewNumbers,
   order: [Size],
   owners: Owners,
+  kept: [Size],
   start: Positive,
   step: Positive,
 ) -> Bool {
   every rank, head in order {
     new = new_of(head, news)
     owners.has(head)
-      or (new >= start
-        and (new - start) % step == 0
-        and (every number in order {
-          if order[..rank].has(head_of(number, owners)) { new_of(number, news) < new }
-        })
-        and (new == start or any number in order {
-          order[..rank].has(head_of(number, owners)) and new_of(number, news) >= new - step
-        }))
+      or if stays(head, owners, kept) {
+        new == head
+      } else {
+        is_step(new, start, step)
+          and has_room(new, rank, news, order, owners, kept)
+          and every lower in start..new {
+            not (is_step(lower, start, step) and has_room(lower, rank, news, order, owners, kept))
+          }
+      }
   }
 }
 
 // `order` has the present numbers, in the order of their marks.
-pub fn new_numbers(order: [Size], owners: Owners, start: Positive, step: Positive) -> NewNumbers {
+pub fn new_numbers(
+  order: [Size],
+  owners: Owners,
+  kept: [Size],
+  start: Positive,
+  step: Positive,
+) -> NewNumbers {
   proved require are_distinct(order) and are_among(owners, order)
+  proved require kept.all(number => order.has(number)) and can_keep(order, owners, kept)
   claim every number: Size { result.has(number) == order.has(number) }
   claim keeps_distances(result, order, owners)
-  claim has_heads_in_turn(result, order, owners, start, step)
-  claim if owners.is_empty() {
+  claim has_heads_in_turn(result, order, owners, kept, start, step)
+  claim if owners.is_empty() and kept.is_empty() {
     every rank, number in order { new_of(number, result) == start + rank * step }
   }
 
   heads = heads_of(order, owners)
-  tops = tops_of(heads)
-  firsts = number_heads(order, tops, start, step)
+  var tops = tops_of(heads)
+  fixed = spans_of(kept, heads, tops)
+  for span in fixed { _ = tops.swap_remove(span.head) }
+
+  firsts = number_heads(order, tops, fixed, start, step)
   var news = NewNumbers()
   for index, number in order {
     invariant every key: Size { news.has(key) == order[..index].has(key) }
-    invariant every key, new in news {
-      new == new_of(head_of(key, owners), firsts) + key - head_of(key, owners)
-    }
 
     head = heads.get(number) else panic("each part has a head")
-    news[number] = (firsts.get(head) else panic("each head is numbered")) + (number - head)
+    news[number] = if tops.has(head) {
+      (firsts.get(head) else panic("each head that moves is numbered")) + (number - head)
+    } else {
+      number
+    }
   }
 
-  prove every head, top in tops {
-    order.has(top)
-      and head_of(top, owners) == head
-      and order.has(head)
-      and not owners.has(head)
-      and new_of(head, news) == new_of(head, firsts)
-      and new_of(top, news) == new_of(head, firsts) + top - head
-  }
-
-  prove every head in order {
-    if not owners.has(head) { heads.get(head) == head and tops.has(head) }
-  }
-
-  prove if owners.is_empty() { order.all(head => tops.get(head) == head) }
   news
+}
+
+// Returns the heads of two families that would stay, if the second is among the first's numbers.
+pub fn first_overlap(order: [Size], owners: Owners, kept: [Size]) -> (Size, Size)? {
+  proved require are_among(owners, order) and kept.all(number => order.has(number))
+  claim (result is none) == can_keep(order, owners, kept)
+
+  if kept.is_empty() { return none }
+
+  heads = heads_of(order, owners)
+  fixed = spans_of(kept, heads, tops_of(heads))
+  for i in 1..fixed.size {
+    if fixed[i].head <= fixed[i - 1].top { return (fixed[i - 1].head, fixed[i].head) }
+  }
+
+  none
 }
 
 // Returns the head of each number's family.
@@ -135,68 +192,54 @@ fn tops_of(heads: Map<Size, Size>) -> Map<Size, Size> {
   tops
 }
 
-// `new` is the lowest of start, start + step and so on that's above the families of the heads among
-// the first `count` numbers.
-spec fn is_next(
-  new: Int,
-  count: Int,
-  order: [Size],
-  tops: Map<Size, Size>,
-  firsts: NewNumbers,
-  start: Positive,
-  step: Positive,
-) -> Bool {
-  require 0 <= count <= order.size
+// A family's lowest and highest numbers.
+data Span { head: Size, top: Size }
 
-  new >= start
-    and (new - start) % step == 0
-    and (every head in order[..count] {
-      if tops.get(head) is some(top) { new_of(head, firsts) + top - head < new }
-    })
-    and (new == start or any head in order[..count] {
-      tops.get(head) is some(top) and new_of(head, firsts) + top - head >= new - step
-    })
+// Returns a span for each family that has a kept part, with the lowest head first.
+fn spans_of(kept: [Size], heads: Map<Size, Size>, tops: Map<Size, Size>) -> List<Span> {
+  proved require every number in kept { heads.get(number) is some(head) and tops.has(head) }
+
+  kept_heads = Set.of(kept.map(number => heads.get(number) else panic("each part has a head")))
+  kept_heads.keys()
+    .sorted()
+    .map(head => Span { head, top: tops.get(head) else panic("each head has a top") })
 }
 
-// Returns the new number of each head, which is each number that has a top.
+// Returns the lowest of from + step, from + 2 × step and so on that's above `top`.
+fn step_above(top: i128, from: i128, step: Positive) -> i128 {
+  proved require 0 <= from <= top <= 1 << 122
+
+  top - (top - from) % step + step
+}
+
+// Returns the lowest of from, from + step and so on at which a family can start and be clear of the
+// `fixed` ones, if its top is `width` above its head.
+fn first_clear(from: i128, width: Size, fixed: [Span], step: Positive) -> i128 {
+  var first = from
+  for span in fixed[fixed.partition_point(span => span.top < from)..] {
+    if first + width < span.head { break }
+    if first <= span.top { first = step_above(span.top, first, step) }
+  }
+
+  first
+}
+
+// Returns the new number of each head that moves, which is each number that has a top.
 fn number_heads(
   order: [Size],
   tops: Map<Size, Size>,
+  fixed: [Span],
   start: Positive,
   step: Positive,
 ) -> NewNumbers {
   proved require are_distinct(order) and every head, top in tops { head <= top }
-  claim every rank, head in order {
-    if tops.has(head) {
-      result.has(head) and is_next(new_of(head, result), rank, order, tops, result, start, step)
-    }
-  }
-
-  claim every _, first in result { first <= 1 << 120 }
-  claim if order.all(head => tops.get(head) == head) {
-    every rank, head in order { new_of(head, result) == start + rank * step }
-  }
 
   var firsts = NewNumbers(), next = i128(start)
-  for index, head in order {
-    invariant next <= start + index * (Size.largest() + Int.max_value())
-    invariant every _, first in firsts { first <= next }
-    invariant is_next(next, index, order, tops, firsts, start, step)
-    invariant every rank in 0..index {
-      if tops.has(order[rank]) {
-        firsts.has(order[rank])
-          and is_next(new_of(order[rank], firsts), rank, order, tops, firsts, start, step)
-      }
-    }
-
-    invariant if order.all(each => tops.get(each) == each) {
-      next == start + index * step
-        and every rank in 0..index { new_of(order[rank], firsts) == start + rank * step }
-    }
-
-    span = (tops.get(head) else continue) - head
-    firsts[head] = next
-    next += i128(span - span % step) + step
+  for head in order {
+    width = (tops.get(head) else continue) - head
+    first = first_clear(next, width, fixed, step)
+    firsts[head] = first
+    next = step_above(first + width, first, step)
   }
 
   firsts
@@ -215,17 +258,19 @@ pub proof fn are_apart(
   news: NewNumbers,
   order: [Size],
   owners: Owners,
+  kept: [Size],
   start: Positive,
   step: Positive,
   a: Size,
   b: Size,
 ) {
   require are_among(owners, order) and order.has(a) and order.has(b)
-  require has_heads_in_turn(news, order, owners, start, step)
+  require keeps_distances(news, order, owners) and can_keep(order, owners, kept)
+  require has_heads_in_turn(news, order, owners, kept, start, step)
 
   spec head_a = head_of(a, owners)
   spec head_b = head_of(b, owners)
-  claim new_of(head_a, news) >= start
+  claim new_of(head_a, news) >= 0
   claim head_a == head_b
     or new_of(a, news) < new_of(head_b, news)
     or new_of(b, news) < new_of(head_a, news)
@@ -238,18 +283,20 @@ pub proof fn are_given_once(
   news: NewNumbers,
   order: [Size],
   owners: Owners,
+  kept: [Size],
   start: Positive,
   step: Positive,
 ) {
   require are_among(owners, order) and keeps_distances(news, order, owners)
-  require has_heads_in_turn(news, order, owners, start, step)
-  claim every a in order { new_of(a, news) >= start }
+  require can_keep(order, owners, kept)
+    and has_heads_in_turn(news, order, owners, kept, start, step)
+  claim every a in order { new_of(a, news) >= 0 }
 
   claim every a in order {
     every b in order {
       if a != b { new_of(a, news) != new_of(b, news) }
     }
   } by {
-    are_apart(news, order, owners, start, step, a, b)
+    are_apart(news, order, owners, kept, start, step, a, b)
   }
 }

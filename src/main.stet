@@ -15,9 +15,12 @@ type Command =
   | list(draft: cli.File)                // print the parts list
   | renumber(draft: cli.File, Renumber)  // number the parts in the order of their marks
 
+type Whole = Int where it >= 0
+
 data Renumber {
   start: Positive = 10,  // the first part's number
   step: Positive = 2,    // how far apart the numbers are
+  keep: List<Whole>,     // let part N and its family keep their numbers
   out: cli.File?,        // save the new draft here, instead of printing it
   in_place: Bool,        // replace the draft, instead of printing it
 } where out is none or not in_place, "--out and --in-place can't be used together"
@@ -25,7 +28,7 @@ data Renumber {
 Command is cli.Cli
 
 Renumber is cli.Cli {
-  start as "--start N", step as "--step N", out as "-o --out FILE"
+  start as "--start N", step as "--step N", keep as "--keep N", out as "-o --out FILE"
 }
 
 const exit_ok: u8 = 0
@@ -63,13 +66,17 @@ fn renumber(file: cli.File, options: Renumber) -> u8 {
   claim never uses files except [files.read, io.is_same_file, io.save_or_print, io.update]
 
   if options.out is some(out) and io.is_same_file(file.path(), out.path()) {
-    return cli.report(cli.invalid("partkeeper", "--out is the draft; use --in-place to replace it"))
+    return report_usage("--out is the draft; use --in-place to replace it")
   }
 
   changes = write_renumbered(file.path(), options) catch Refusal(refusal) {
     return match refusal {
       :unsettled(problems) => report_problems(problems, file, "nothing was renumbered")
-      :numbers_too_large => cli.report(cli.invalid("partkeeper", "--start or --step is too large"))
+      :numbers_too_large => report_usage("--start or --step is too large")
+      :no_such_part(number) => report_usage("--keep {number}: no marked part has that number")
+      :kept_among(head, other) => report_usage(
+        "--keep can't hold both {head} and {other}, since {other} is among {head}'s family"
+      )
     }
   }
 
@@ -80,7 +87,7 @@ fn renumber(file: cli.File, options: Renumber) -> u8 {
 // Returns the list of changes.
 fn write_renumbered(path: Path, options: Renumber) -> Text {
   if not options.in_place {
-    renumbered = renumbering.renumber(read_draft(path), options.start, options.step)
+    renumbered = renumbering.renumber(read_draft(path), options.start, options.step, options.keep)
     io.save_or_print(options.out?.path(), add => add(renumbered.text))
     return reports.change_list(renumbered)
   }
@@ -88,7 +95,8 @@ fn write_renumbered(path: Path, options: Renumber) -> Text {
   var changes = ""
   io.update(path, contents => {
     bytes = contents else fail io.error(path, :missing)
-    renumbered = renumbering.renumber(text_of(bytes, path), options.start, options.step)
+    renumbered =
+      renumbering.renumber(text_of(bytes, path), options.start, options.step, options.keep)
     changes = reports.change_list(renumbered)
     copy renumbered.text.bytes
   })
@@ -101,6 +109,8 @@ fn report_problems(problems: [Problem], file: cli.File, outcome: Str) -> u8 {
   io.print_error("{reports.problem_list(problems, file.text())}partkeeper: {count}, so {outcome}")
   exit_problems
 }
+
+fn report_usage(message: LogLine) -> u8 { cli.report(cli.invalid("partkeeper", message)) }
 
 fn run(command: Command) -> u8 {
   match command {

@@ -1,14 +1,15 @@
 // Holds the parts' new numbers.
-import ./families { NewNumbers, Positive, are_among, are_distinct, head_of, new_of }
+import ./families { NewNumbers, Positive, are_among, are_distinct, can_keep, head_of, new_of }
 import ./references { Owners }
 import ./runs { Label }
 
-// `order` has the present numbers, in the order of their marks.
+// `order` has the present numbers, in the order of their marks, and `kept` those that mustn't move.
 pub type Numbering {
   pub readonly start: Positive,
   pub readonly step: Positive,
   pub readonly order: List<Size>,
   pub readonly owners: Owners,
+  pub readonly kept: List<Size>,
   news: NewNumbers,
   olds: Map<Size, Size>,  // The present number of the part that gets each new one.
   given: List<Size>,      // The new numbers, in rising order.
@@ -16,7 +17,8 @@ pub type Numbering {
   claim are_distinct(@order) and are_among(@owners, @order)
   claim every number: Size { @news.has(number) == @order.has(number) }
   claim families.keeps_distances(@news, @order, @owners)
-  claim families.has_heads_in_turn(@news, @order, @owners, @start, @step)
+  claim can_keep(@order, @owners, @kept)
+  claim families.has_heads_in_turn(@news, @order, @owners, @kept, @start, @step)
   claim every number, new in @news {
     0 <= new <= Size.largest() and @olds.get(Size(new)) == number
   }
@@ -24,26 +26,34 @@ pub type Numbering {
   claim @given.is_sorted() and every new: Size { @given.has(new) == @olds.has(new) }
 
 // Returns none if the new numbers would be too large to hold.
-pub fn Numbering.new(order: [Size], owners: Owners, start: Positive, step: Positive) -> Numbering? {
+pub fn Numbering.new(
+  order: [Size],
+  owners: Owners,
+  start: Positive,
+  step: Positive,
+  kept: [Size] = [],
+) -> Numbering? {
   proved require are_distinct(order) and are_among(owners, order)
+  proved require kept.all(number => order.has(number)) and can_keep(order, owners, kept)
   claim (result is none)
-    == any _, new in families.new_numbers(order, owners, start, step) { new > Size.largest() }
+    == any _, new in families.new_numbers(order, owners, kept, start, step) { new > Size.largest() }
   claim if result is some(made) {
     made.order == order
       and identical(made.owners, owners)
+      and made.kept == kept
       and made.start == start
       and made.step == step
   }
 
-  news = families.new_numbers(order, owners, start, step)
+  news = families.new_numbers(order, owners, kept, start, step)
   if news.any((_, new) => new > Size.largest()) { return none }
 
-  proof families.are_given_once(news, order, owners, start, step)
+  proof families.are_given_once(news, order, owners, kept, start, step)
   var olds = Map<Size, Size>()
   for number, new in news { olds[Size(new)] = number }
 
   given = olds.keys().sorted()
-  Numbering { start, step, order: copy order, owners, news, olds, given }
+  Numbering { start, step, order: copy order, owners, kept: copy kept, news, olds, given }
 }
 
 // What a part's number becomes.
@@ -82,9 +92,9 @@ pub proof fn families_stay_apart(numbering: Numbering, low: Size, other: Size, h
   }
 
   // Another family is wholly below `low`, or wholly above `high`.
-  Numbering { news, order, owners, start, step, .. } = numbering
-  families.are_apart(news, order, owners, start, step, low, other)
-  families.are_apart(news, order, owners, start, step, high, other)
+  Numbering { news, order, owners, kept, start, step, .. } = numbering
+  families.are_apart(news, order, owners, kept, start, step, low, other)
+  families.are_apart(news, order, owners, kept, start, step, high, other)
 }
 
 // Returns true if some part will have this number.

@@ -1,4 +1,5 @@
 // Rewrites a draft with new numbers, or refuses to.
+import ./catalog { Catalog }
 import ./draft { Draft }
 import ./edits { Edit }
 import ./families { Positive }
@@ -8,7 +9,11 @@ import ./references { Range, Reference, Site }
 import ./runs { Label, spelled }
 import ./tokens { Place, quoted, tokenize }
 
-pub type Refusal = unsettled(List<Problem>) | numbers_too_large
+pub type Refusal =
+  | unsettled(List<Problem>)
+  | numbers_too_large
+  | no_such_part(Int)
+  | kept_among(head: Size, other: Size)  // Two kept families overlap.
 
 pub data Renumbered {
   text: Text,
@@ -17,8 +22,8 @@ pub data Renumbered {
   changes: ProofOnly<List<Edit>>,
 }
 
-// Numbers the families in the order of their heads' marks.
-pub fn renumber(text: Str, start: Positive, step: Positive) -> Renumbered {
+// Numbers the families in the order of their heads' marks, but for those with a number to `keep`.
+pub fn renumber(text: Str, start: Positive, step: Positive, keep: [Int] = []) -> Renumbered {
   // A draft with a problem is left for its author, and no draft is given one.
   claim if succeeds { draft.read(text).problems.is_empty() }
   claim if succeeds { draft.read(result.text).problems.is_empty() }
@@ -55,7 +60,14 @@ pub fn renumber(text: Str, start: Positive, step: Positive) -> Renumbered {
   before = draft.read(text)
   if not before.problems.is_empty() { fail Refusal.unsettled(before.problems) }
 
-  numbering = Numbering.new(before.catalog.numbers(), before.catalog.owners, start, step)
+  order = before.catalog.numbers()
+  kept =
+    keep.map(number => part_number(number, before.catalog) else fail Refusal.no_such_part(number))
+  if families.first_overlap(order, before.catalog.owners, kept) is some((head, other)) {
+    fail Refusal.kept_among(head, other)
+  }
+
+  numbering = Numbering.new(order, before.catalog.owners, start, step, kept)
     else fail Refusal.numbers_too_large
   clashes = before.strays
     .filter(stray => numbering.gives_out(stray.label.number))
@@ -80,6 +92,12 @@ pub fn renumber(text: Str, start: Positive, step: Positive) -> Renumbered {
   }
 
   Renumbered { text: rewritten, before, numbering, changes: proof_only(changes) }
+}
+
+// Returns none unless a marked part has the number.
+fn part_number(number: Int, catalog: Catalog) -> Size? {
+  size = try Size.of(number)
+  if catalog.nearest(Label { number: size }) is none { none } else { size }
 }
 
 fn misread_at(place: Place) -> Refusal { :unsettled([Problem { place, trouble: :misread }]) }
