@@ -32,12 +32,39 @@ fn Model.number_family(self, number: Int, new: Int, edit news: Map<Int, Int>) {
   }
 }
 
-fn Model.renumbered(self, start: Int, step: Int) -> Map<Int, Int> {
+// Returns the numbers of the head's family, if the head becomes `new`.
+fn Model.family(self, head: Int, new: Int) -> Map<Int, Int> {
   var news = Map<Int, Int>()
-  for head in @numbers.filter(number => not @owners.has(number)) {
+  @number_family(head, new, edit news)
+  news
+}
+
+fn Model.heads(self) -> List<Int> { @numbers.filter(number => not @owners.has(number)) }
+
+fn Model.kept_families(self, keep: [Int]) -> List<Map<Int, Int>> {
+  @heads().map(head => @family(head, head)).filter(family => keep.any(number => family.has(number)))
+}
+
+fn lands_among(family: Map<Int, Int>, other: Map<Int, Int>) -> Bool {
+  family.any((_, new) => other.any((_, low) => low <= new) and other.any((_, high) => new <= high))
+}
+
+fn Model.renumbered(self, start: Int, step: Int, keep: [Int] = []) -> Map<Int, Int> {
+  kept = @kept_families(keep)
+  var news = Map<Int, Int>()
+  for head in @heads().filter(head => not kept.any(family => family.has(head))) {
     var new = start
-    while news.any((_, given) => given >= new) { new += step }
+    while news.any((_, given) => given >= new) or kept.any(family => {
+      lands_among(family, @family(head, new)) or lands_among(@family(head, new), family)
+    }) {
+      new += step
+    }
+
     @number_family(head, new, edit news)
+  }
+
+  for family in kept {
+    for number, _ in family { news[number] = number }
   }
 
   news
@@ -90,6 +117,28 @@ test "renumbering families matches a model" (drawn: [Drawn; 9], start: Small, st
   model = model_of(drawn)
   after = model.written(model.renumbered(start, step))
   expect renumbering.renumber(model.written(model.unchanged()), start, step).text == after
+}
+
+test "so does keeping some of them, unless one is among another's numbers" (
+  drawn: [Drawn; 9],
+  picks: [Small; 4],
+  start: Small,
+) {
+  model = model_of(drawn)
+  before = model.written(model.unchanged())
+  for count in 1..=picks.size {
+    keep = picks[..count].map(pick => model.numbers[pick % model.numbers.size])
+    kept = model.kept_families(keep)
+    if kept.any(family => kept.any(other => other != family and lands_among(other, family))) {
+      expect renumbering.renumber(before, start, 1, keep) fails :kept_among(_, _)
+      continue
+    }
+
+    for step in [1, 2, 5] {
+      expect renumbering.renumber(before, start, step, keep).text
+        == model.written(model.renumbered(start, step, keep))
+    }
+  }
 }
 
 test "a range is reported just if it would leave out its own end" (

@@ -54,3 +54,11 @@ test "numbers that would overflow are refused" {
   expect Numbering.new([1, 3], owners, Size.largest() - 2, Int.max_value()) is not none
   expect Numbering.new([1, 3], owners, Size.largest() - 1, 1) is none
 }
+
+test "so are those that a kept number pushes too far, but not the kept one" {
+  top = Size.largest()
+  expect Numbering.new([top, 1], Map(), top, 1, [top]) is none
+  expect Numbering.new([5, 1], Map(), 5, Int.max_value(), [5]) is none
+  expect Numbering.new([top, 1], Map(), top - 1, 1, [top]) is not none
+  expect Numbering.new([top], Map(), Int.max_value(), Int.max_value(), [top]) is not none
+}

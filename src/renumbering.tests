@@ -118,6 +118,37 @@ test "the check on the new draft notices a mention that's changed, lost or gaine
   expect first_misread(before, draft.read("\{lens 10} \{stop 12} {ending}"), plan) is not none
 }
 
+test "a part that moves passes over the kept numbers" {
+  expect renumber(marked, 10, 2, [14, 12]).text
+    == `{front lens 12} {rear lens 10} {middle lens 14} {field lens 16} {stop 18} {rim 18a}.`
+  expect renumber(marked, 5, 2, [7, 12]).text
+    == `{front lens 12} {rear lens 5} {middle lens 9} {field lens 11} {stop 7} {rim 7a}.`
+}
+
+test "a step that a family passes over isn't given to a later part" {
+  expect renumber(`{lens 30} {face 33 of 30} {stop 12} {sensor 40}`, 10, 2, [12]).text
+    == `{lens 14} {face 17 of 14} {stop 12} {sensor 18}`
+}
+
+test "a range is written out once a kept part and one that moves come between each other" {
+  marks = `{front lens 11} {rear lens 15} {stop 20}`
+  expect renumber("{marks} lenses 11-15", 10, 2, [11, 15]).text.ends_with(" lenses 11-15")
+  expect renumber("{marks} lenses 11-15", 12, 2, [11, 15]).text.ends_with(" lenses 11 and 15")
+  expect renumber("{marks} lenses 11-15", 18, 4, [20]).text.ends_with(" lenses 18 and 22")
+}
+
+test "a number that's only marked with a suffix may be kept, and one that's only written may not" {
+  text = `{rim 30a} {lens 5} in FIG. 6, at {=7}`
+  expect renumber(text, 10, 2, [30]).text == `{rim 30a} {lens 10} in FIG. 6, at {=7}`
+  expect renumber(text, 10, 2, [30, 7, 6]) fails :no_such_part(7)
+}
+
+test "a number that nothing explains isn't given to a part that passes over a kept one" {
+  text = `{lens 10} {stop 5}. The flaw is shown at 12.`
+  expect renumber(text, 10, 2, [10]) fails :unsettled([Problem { trouble: :clash(_), .. }])
+  expect renumber(text, 10, 2, [10, 12]) fails :no_such_part(12)
+}
+
 test "a draft without parts is unchanged" { expect renumber("", 10, 2).text == "" }
 
 // The model below writes one draft twice, with the old numbers and with the new ones. It reads no
@@ -195,6 +226,28 @@ test "renumbering matches a model" (
 
   after = List.filled_by(before.size, rank => start + rank * step)
   expect renumber(written_draft(sentences, before, before), start, step).text
+    == written_draft(sentences, before, after)
+}
+
+test "so does keeping some parts" (
+  labels: [Small; 6],
+  sentences: List<Sentence>,
+  picks: [Pick; 3],
+  start: Small,
+  step: Small,
+) {
+  var before = List<Int>()
+  for label in labels { before.push_unique(label) }
+
+  keep = picks.map(pick => before[pick % before.size])
+  var after = List<Int>(), next: Int = start
+  for number in before {
+    while keep.has(next) { next += step }
+    after.push(if keep.has(number) { number } else { next })
+    if not keep.has(number) { next += step }
+  }
+
+  expect renumber(written_draft(sentences, before, before), start, step, keep).text
     == written_draft(sentences, before, after)
 }
 

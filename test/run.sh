@@ -71,5 +71,13 @@ family_draft 10 4 > expected.txt
 "$PROGRAM" renumber families.txt 2> changes.txt | cmp expected.txt -
 "$PROGRAM" list families.txt | grep -q '^200101  *front surface (of 200100)  *2 '
 
+# The first 10,000 lenses are kept by their rear surfaces, and the next passes over them all.
+"$PROGRAM" renumber families.txt --start 110 --step 10 $(seq -f '--keep %.0f' 112 10 100102) \
+  2> changes.txt | cmp families.txt -
+
+# A family is passed over at once, however wide it is.
+echo 'A {lens 10} has a {rim 9000000000000 of 10}, and faces a {stop 5}.' > wide.txt
+"$PROGRAM" renumber wide.txt --keep 10 2> changes.txt | grep -q '{stop 9000000000002}'
+
 echo 'The surface 200101 of the lens 110 is flat.' >> families.txt
 "$PROGRAM" check families.txt | grep -q ': 200101 belongs to 110 here, but to 200100 at '
