@@ -83,6 +83,13 @@ pub proof fn members_keep_their_distance(numbering: Numbering, member: Size) {
   }
 }
 
+pub proof fn kept_parts_stay(numbering: Numbering, number: Size) {
+  require numbering.order.has(number) and numbering.kept.has(number)
+  claim numbering.new_number(number) == number
+
+  families.has_a_head(number, numbering.order, numbering.owners)
+}
+
 // A part whose new number is between those of two parts of one family is of that family too.
 pub proof fn families_stay_apart(numbering: Numbering, low: Size, other: Size, high: Size) {
   require numbering.order.has(low) and numbering.order.has(other) and numbering.order.has(high)

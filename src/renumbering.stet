@@ -3,7 +3,7 @@ import ./catalog { Catalog }
 import ./draft { Draft }
 import ./edits { Edit }
 import ./families { Positive }
-import ./numbering { Numbering }
+import ./numbering { Numbering, kept_parts_stay }
 import ./problems { Problem }
 import ./references { Range, Reference, Site }
 import ./runs { Label, spelled }
@@ -41,6 +41,16 @@ pub fn renumber(text: Str, start: Positive, step: Positive, keep: [Int] = []) ->
       and identical(result.numbering.owners, draft.read(text).catalog.owners)
       and result.numbering.start == start
       and result.numbering.step == step
+      and every number: Size { result.numbering.kept.has(number) == keep.has(number) }
+  }
+
+  // Each number to keep is a part's, and is written as it was wherever that part is referred to.
+  claim if succeeds {
+    every number in keep {
+      Size.of(number) is some(own)
+        and draft.read(text).catalog.has_number(own)
+        and result.numbering.new_number(own) == number
+    }
   }
 
   // Each reference is renumbered, and no other byte changes.
@@ -69,6 +79,10 @@ pub fn renumber(text: Str, start: Positive, step: Positive, keep: [Int] = []) ->
 
   numbering = Numbering.new(order, before.catalog.owners, start, step, kept)
     else fail Refusal.numbers_too_large
+  prove every number in kept { numbering.new_number(number) == number } by {
+    kept_parts_stay(numbering, number)
+  }
+
   clashes = before.strays
     .filter(stray => numbering.gives_out(stray.label.number))
     .map(stray => Problem { place: stray.place, trouble: :clash(stray.label) })
