@@ -139,8 +139,6 @@ pub fn new_numbers(
   heads = heads_of(order, owners)
   tops = tops_of(heads)
   fixed = spans_of(kept, heads, tops)
-  prove are_tops(tops, order, owners)
-  prove are_spans(fixed, tops, owners, kept)
   proof spans_show_overlaps(order, owners, kept, tops, fixed)
   moving = without(tops, fixed)
   firsts = number_heads(order, moving, fixed, start, step)
@@ -185,12 +183,8 @@ pub fn first_overlap(order: [Size], owners: Owners, kept: [Size]) -> (Size, Size
   heads = heads_of(order, owners)
   tops = tops_of(heads)
   fixed = spans_of(kept, heads, tops)
-  prove are_tops(tops, order, owners)
-  prove are_spans(fixed, tops, owners, kept)
   proof spans_show_overlaps(order, owners, kept, tops, fixed)
   for i in 1..fixed.size {
-    invariant are_in_order(fixed[..i])
-
     if fixed[i].head <= fixed[i - 1].top { return (fixed[i - 1].head, fixed[i].head) }
   }
 
@@ -301,6 +295,8 @@ fn first_clear(from: i128, width: Size, fixed: [Span], start: Positive, step: Po
   var first = from
   for at in fixed.partition_point(span => span.top < from)..fixed.size {
     invariant from <= first <= max(from, Size.largest() + step) and is_step(first, start, step)
+
+    // It's past the spans so far, and each step that it has passed over was in the way of one.
     invariant every span in fixed[..at] { span.top < first }
     invariant every lower in from..first {
       not (is_step(lower, start, step) and is_clear(lower, width, fixed))
@@ -507,10 +503,7 @@ proof fn placed_is_in_turn(
   require follows_heads(news, order, owners, kept, tops, moving, firsts)
   claim is_in_turn(rank, news, order, owners, kept, start, step)
 
-  spec new = new_of(order[rank], news)
-  prove new == new_of(order[rank], firsts)
-  fits_just_with_room(new, rank, order, owners, kept, tops, moving, fixed, firsts, news)
-  prove every lower in start..new {
+  prove every lower in start..new_of(order[rank], news) {
     not (is_step(lower, start, step) and has_room(lower, rank, news, order, owners, kept))
   } by {
     fits_just_with_room(lower, rank, order, owners, kept, tops, moving, fixed, firsts, news)
