@@ -67,9 +67,9 @@
   111 and 121 of the lens 110 and the lens 120" isn't checked, since each lens owns one of them. Nor is it
   with 120a for 120, marked or not. With "the lens 120a and the lens 120b", 111 is checked.
 - A family is a part with no owner, its head, with its members at every depth. Families are numbered in
-  the order of their heads' marks, where a mark of 110a counts as one of 110. Each head that moves gets the
-  lowest of start, start + step and so on that's above every number that has moved so far, and that leaves
-  its family clear of the kept ones.
+  the order of their heads' marks, where a mark of 110a counts as one of 110. Each head that moves gets
+  the lowest of start, start + step and so on that's above every number that has moved so far, and that
+  leaves its family clear of the kept ones.
 
 **Kept numbers**
 - Keeping a part keeps its whole family, with every suffix: its owners, its members and theirs.

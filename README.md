@@ -67,6 +67,7 @@ has a surface 121".
     partkeeper check examples/triplet.txt
     partkeeper list examples/triplet.txt
     partkeeper renumber examples/triplet.txt
+    partkeeper renumber examples/triplet.txt --keep 20 --keep 14
     partkeeper renumber examples/triplet.txt --start 100 --step 10 --out new.txt
     partkeeper renumber new.txt --in-place
 
@@ -87,6 +88,15 @@ error, for relabeling the drawings. It writes nothing while the draft has a prob
 A part with no owner and all of its members, at any depth, are a family, and move together. Families are
 numbered in the order of those parts' marks, each from the first step that's above every number so far.
 So 110-112 and 120-122 become 10-12 and 14-16, or with `--start 100 --step 10`, 100-102 and 110-112.
+
+`--keep N` lets the part that's now N keep its number, as when its drawing is finished. Give it once for
+each such part. A kept part doesn't use up a turn, so if a front element, a barrel 200 and a stop are marked
+in that order, `--keep 200` gives 10, 200 and 12. The table shows the barrel with 200 in both columns.
+- The part's suffixes and its whole family stay with it. So keeping the surface 111 keeps its lens 110.
+- The parts that move pass over each kept number, and over a kept family from its lowest number to its
+  highest. With a kept 12, they become 10, 14, 16 and so on.
+- N is a whole number that a marked part has. Anything else, such as `12a`, is a bad command line. So is
+  keeping two families if one lies among the other's numbers, as a stop 120 does if 150 belongs to 110.
 
 The exit code is 0 if all is well, 1 if the draft has problems, and 2 for a bad command line or a file
 that can't be read or written. NOTES.md has the finer rules.
@@ -113,8 +123,10 @@ that can't be read or written. NOTES.md has the finer rules.
 - **Each part keeps one number.** An old number always becomes the same new one, two numbers never
   become one, and a suffix stays with its parent.
 - **A family stays together.** A member stays as far above its marked owner as it was, and no other
-  family's number lands among its family's. Each family starts at the lowest step that's above those
-  before it.
+  family's number lands among its family's. Each family that moves starts at the lowest step that's above
+  those that moved before it, and that leaves it clear of the kept ones.
+- **A kept part keeps its number** at each of its mentions, and so does the rest of its family. Only those
+  families are held still. Reading `--keep` from the command line is only tested.
 - **A range means the same parts.** "12-16" is every marked number from 12 to 16 whose owner isn't within
   it, and "12a-12c" every letter. It stays a range just when, with its ends' new numbers, it means those
   parts in their old order. Otherwise they're all written out, in their old order.
@@ -139,13 +151,13 @@ lines and columns. src/evidence.stet has those proofs' exact conditions.
 again before it's written. It must have no problems, and must mention the same parts in the same
 order. The same code reads both, so this can't catch a number that's misread both times.
 
-**Only tested:** all other reading of English, that a sound draft is accepted, that parts and families are
-numbered in the order of their marks, a name with two numbers, which members may share a name, that the
-digits in a name never change, that a lens table is left alone, refusing a file that isn't text, and what's
-printed. The tests use examples, separate models, jumbled text, drawn lens tables and families, and
-sentences that say what each of their numbers is, which are wrapped and run together in many ways. They
-also run the commands above on the example draft. Saving is tested against simulated crashes, power cuts
-and two runs at once.
+**Only tested:** all other reading of English, that a sound draft and a sound `--keep` are accepted, that
+parts and families are numbered in the order of their marks, a name with two numbers, which members may
+share a name, that the digits in a name never change, that a lens table is left alone, refusing a file
+that isn't text, and what's printed. The tests use examples, separate models, jumbled text, drawn lens
+tables and families, and sentences that say what each of their numbers is, which are wrapped and run
+together in many ways. They also run the commands above on the example draft. Saving is tested against
+simulated crashes, power cuts and two runs at once.
 
 ## Limits
 
