@@ -103,49 +103,50 @@ that can't be read or written. NOTES.md has the finer rules.
 
 ## How far to trust it
 
-**Proved** for every draft, of the functions that read it and renumber it:
-- **Only part numbers change.** The new draft is the old one byte for byte, except at its mentions. A
-  mention is a whole number that a marked part has, or a range of them, and each gets its part's new
-  number. Nothing else is replaced but the dash or "to" of a range that's written out, with the spaces
-  and parentheses between its ends. Nothing in a `{=…}` changes.
+**Proved** for every draft, of the functions that read it and renumber it. A *mention* here is a number
+or a range that the program takes for a part's. Outside the cases below, it may miss one, or take a
+measurement for one.
+- **Only mentions change.** Each gets its part's new number, and the rest of the draft stays byte for
+  byte. A range that's written out also loses what was between its ends. Nothing in a `{=…}` changes.
 - **Plain measurements and figure numbers stay.** Outside a mark, a number isn't renumbered if it has a
   listed unit such as "mm", shares one as in "12 to 14 mm", or is in a list straight after "FIG.",
-  "claim" or another listed word. That holds wherever the lines wrap within a paragraph, unless the
-  next line starts like "mm:". A unit that's shared across a comma or "by", one-letter units,
-  fractions and other forms are only tested.
-- **A named part isn't left behind.** A draft is only renumbered if each number in a mark is, and so is
-  each part's number that comes straight after a marked noun. The exceptions are a number whose own line
-  seems to start a measurement, a figure's or a claim's, one that starts a row of data, and a surface's
-  number, radius or thickness in a lens table. Later numbers in a list are only tested. So is reporting
-  a number before what only looks like a unit, as in "the stop 18 F number", one that's set apart from
-  its name, as in "the stop is 18", and a decimal, a ratio or full-width digits with no unit, as in "the
-  stop 18.1".
-- **Each part keeps one number.** An old number always becomes the same new one, two numbers never
-  become one, and a suffix stays with its parent.
+  "claim" or another listed word. That holds across a line break, unless the next line starts with a
+  dash or like "mm:". It isn't proved of a unit that's shared across a comma or "by", as in "24 by 36
+  mm", or of one-letter units, fractions and other forms.
+- **A part's number isn't left behind in a mark, or straight after its name.** It's renumbered, or else
+  the draft is refused. That isn't proved of a number that:
+  - seems by its own line to be a measurement, a figure's or a claim's, even in "the stop 18 F number",
+    "the stop 18.1" or "Stop 18 ±0.1 mm";
+  - starts a row of data, or is a surface's number, radius or thickness in a lens table;
+  - comes later in a list or a range;
+  - is set apart from its name, as in "the stop is 18", or comes before it, as in a list of parts.
+- **Each part keeps one number** at all of its mentions. Two numbers never become one, and a suffix stays
+  with its parent.
 - **A family stays together.** A member stays as far above its marked owner as it was, and no other
   family's number lands among its family's. Each family that moves starts at the lowest step that's above
   those that moved before it, and that leaves it clear of the kept ones.
-- **A kept part keeps its number** at each of its mentions, and so does the rest of its family. Only those
-  families are held still. Reading `--keep` from the command line is only tested.
+- **A kept part keeps its number** at each of its mentions, and so does the rest of its family.
 - **A range means the same parts.** "12-16" is every marked number from 12 to 16 whose owner isn't within
-  it, and "12a-12c" every letter. It stays a range just when, with its ends' new numbers, it means those
-  parts in their old order. Otherwise they're all written out, in their old order.
+  it, and "12a-12c" every letter. It stays a range if its ends' new numbers still mean those parts in
+  their old order. Otherwise they're all written out, in that order. Telling a range from two separate
+  numbers is only tested.
 - **Two owners are reported with both places,** if two marks give them, and nothing is renumbered. Finding
   the wrong owner in a sentence is only tested.
-- **Two names are reported with both places.** That's proved of two marks, and of a marked number that
-  a plain sentence calls by another name, alone or in a list or a range of marked numbers on one line.
-  If the range makes no sense, that's reported instead. Names in tables, formulas, lists of parts or
-  headings such as "3.2 Mirror 12", beside a quantity or a citation, or joined as in "front and rear
-  elements" are only tested, and a wrong one there isn't always noticed. The later letters of "12a-c"
-  are only tested too, and so is the "mirror" of "the mirror part 12". For an unmarked suffix, comparing
-  two relatives' names is proved. Collecting them, and showing any other name, are only tested.
-- **No draft can crash it,** short of running out of memory. Every position is in range, and the edits
-  are in order and don't overlap. `check` and `list` can't change a file.
+- **Two names are reported with both places,** if two marks give them, or a mark and a plain sentence do.
+  The sentence may have one marked number, or a list or a range of them on one line. A range that makes
+  no sense is reported as that instead. These are only tested, and a wrong name isn't always noticed:
+  - names in tables, formulas, lists of parts and headings such as "3.2 Mirror 12";
+  - names beside a quantity, a citation or what may be a unit, as in "the mirror 12 in high vacuum";
+  - joined names such as "front and rear elements", in a sentence or a mark;
+  - the later letters of "12a-c", the "mirror" of "the mirror part 12", and finding the names that an
+    unmarked suffix goes by.
+- **No draft can crash it,** short of running out of memory. `check` and `list` can't change a file.
 
-The proofs about measurements, named parts and names rest on helpers that are only tested: the ones that
-split the text into words and numbers, tell a name's "λ/4" or "3D" from a number or a unit, look up units
-and words such as "FIG.", find the name before a number, recognize marks, rows and quantities, and count
-lines and columns. src/evidence.stet has those proofs' exact conditions.
+These proofs rest on helpers that are only tested. They split the text into words and numbers, group
+numbers into lists and ranges, tell a name's "λ/4" or "3D" from a number or a unit, look up units and words
+such as "FIG.", find the name before a number, recognize marks, rows and quantities, and count lines and
+columns. src/evidence.stet has the exact conditions for measurements and names. Reading the command line,
+including `--keep`, is only tested too. REVIEWS.md has drafts that a review found to be misread.
 
 **Checked on every run:** a draft with a reported problem isn't renumbered, and the new draft is read
 again before it's written. It must have no problems, and must mention the same parts in the same
