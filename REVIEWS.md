@@ -114,3 +114,125 @@ README.md or NOTES.md allows each of these, and I saw each happen. All but the l
   lens 120", or "the surface 111 of the lens 120b" if 120b has no mark.
 - **Two kept families are refused if one lies among the other's numbers,** though the ticket lets any marked
   part be kept. That's the open question in NOTES.md.
+
+## 2027-01-07, of 4ce1082
+
+I looked where the review above didn't, with about 270 small drafts in the built program: primes and long
+suffixes, other ways to write a size, a range or a list of parts, lens tables with a column for the type,
+and names with several words. I also tried file modes, hard links, odd paths and the program piped into
+itself, and 21 shapes of large draft, such as one long line, an embedded picture and a chain of 2,000 owners.
+I found no fault in saving or in writing out a range. The large drafts took under 3 s, but for one that no
+author would write: 220 KB of "plate/plate/…" and the like beside a `{λ/4 plate 16}` took 7.5 s, and 880 KB
+over 20 s. The code hasn't changed, so the seven bugs above are still open. These are numbered after them.
+
+### Bugs, worst first
+
+In each, `check` finds 0 problems and `renumber` exits with 0, with the default options. The rules are those
+of NOTES.md.
+
+**8. A suffix doesn't follow its parent, if it's a prime or is longer than one letter.**
+
+    A {lens 12} faces a {stop 14}.
+    A camera has a lens (12; 12') and a stop (14; 14').
+
+It should give "(10; 10')" and "(12; 12')", or report both primes, by SPEC.md and rule 3. It gave "a lens
+(10; **12'**) and a stop (12; **14'**)", so the lens's 12' now reads as a variant of the stop. These second
+lines keep their old suffixed numbers too, though "edges 12a and 12b" and "the lens 12'" are reported:
+- "The lens 12 (12') is glass."
+- "The stop 14 moves to the place shown at 14'."
+- "The lens 12 has edges 12a1 and 12a2." No unit looks like these, or like the 12a' of "shown at 12a'".
+
+**9. A measurement is renumbered, though it has a listed unit.**
+
+    A {lens 12} rests on a {spacer 20}.
+    Use a spacer 20 to less than 25 mm long.
+
+The 20 should stay or be reported, as it is in "20 to about 25 mm", since SPEC.md says that measurements are
+never renumbered. It gave "a spacer **12** to less than 25 mm long". So do these, before "long":
+- "20 to approx. 25 mm", "20...25 mm" and "20 (+0.1, -0.2) mm";
+- "20～25 mm" and "20∼25 mm" (U+FF5E and U+223C), though "20~25 mm" is left alone;
+- "20 in (508 mm)".
+
+After `A {stop 14} faces a {sensor 24}.`, `It suits a sensor 24*36 mm in size` gets `12*36 mm`, and
+"It suits sensors 24 by 36 mm in size" becomes "**12** by 36 mm". "A sensor 24 by 36 mm" is reported.
+
+**10. A surface's number in a lens table is renumbered.**
+
+    A {lens 12} faces a {stop 14}.
+
+    | No. | Type   | Radius   | Thickness |
+    | 13  | Sphere | 35.2     | 4.1       |
+    | 14  | Stop   | Infinity | 2.0 mm    |
+
+The 14 should stay or be reported, by rule 8. It became **12**, so the surfaces run 13, 12. It's the same
+with "D14" or "2" for the thickness, though with "2.0" it's reported. A table with commas has the fault too:
+a row "14,Infinity,2.0" after a row "13,35.2,4.1,stop" becomes "**12**,Infinity,2.0".
+
+**11. A whole list of parts keeps its old numbers.**
+
+    A {lens 12} faces a {stop 14}.
+
+    In the figures: 12-lens; 14-stop.
+
+It should give "10-lens; 12-stop" or a report, since each part keeps one number throughout. With en dashes,
+or "12: lens", such a list is renumbered. It stayed "**12**-lens; **14**-stop", and 12 is now the stop. So
+does a list with one entry on each line, if they're written in one of these ways:
+- "12-lens;" and "14-stop.";
+- "·", a tab and "12 lens", as a word processor's bullets may be pasted ("•" is right);
+- "+ 12 lens" or "-12 lens" ("- 12 lens" is right).
+
+A key is half renumbered: "FIG. 1 is a section, where 12 = lens, 14 = stop." becomes "where **12** = lens,
+**12** = stop".
+
+**12. A part's number is left behind in a plain sentence.**
+
+    A {first lens 12}, a {second lens 14} and a {third lens 16} follow.
+    The lens 12 in FIG. 1 and 14 in FIG. 2 are glass.
+
+The 14 should become 12 or be reported. "FIG." is singular, and NOTES.md says that a number with no name is
+reported if a part has it. It gave "The lens 10 in FIG. 1 and **14** in FIG. 2", and 14 is now the third lens.
+The bold numbers in these second lines stay too:
+- "In the figure, **12** and **14** denote lenses." With "are" for "denote", they're reported.
+- "Light crosses the lenses 12 -> **14** -> **16**."
+- "The lenses 12 and preferably **14** are glass."
+- "The first lens L1" before a line "(**12**) is glass." On one line, it's reported.
+
+**13. Two names for one number aren't reported.**
+
+    A {first collimating lens 12} faces {relay optics 14}.
+    The first focusing lens 12 is flat.
+
+Line 2 should be reported with the mark, by SPEC.md and rule 5. NOTES.md says that a shortened name mustn't
+add a word, and only excuses words further from the noun. "The focusing lens 12" is reported, but this
+passed and was renumbered, as "the thin focusing lens 12" was.
+
+**14. A part's number stays straight after its own name, before a typed dash or a colon.**
+
+    A {lens 12} faces a {stop 14}.
+    The lens 12--3 mm thick--is glass.
+
+The 12 should become 10 or be reported, by rule 2, as it is with "—" for "--". It stayed **12**, which is now
+the stop. So did the 12 of "Thickness of lens 12:3.5 mm". README.md leaves these out of what's proved, but no
+owner would read either 12 as a length.
+
+### For the owner to decide
+
+README.md, NOTES.md or a test allows each of these, and I saw each pass with no report.
+
+- **A part's number stays before a tolerance in a sentence:** "Tilt the lens 12 ±2° about its axis" and
+  "Shift the lens 12 +/-2 mm". This is bug 5's form, but here either reading is possible. Should it be reported?
+- **It stays in** "They are in the order 12, 16, 14" and "Referring to FIGS. 1-3, 12 is the first lens". So
+  it does in a row with decimals, even just before its own name, if anything comes first: "L1  12  lens  4.1"
+  or `| **12** | lens | 4.1 |`.
+- **A value changes** in "a grating 600 lines/mm in pitch" if the grating is 600, though "lines per mm" is
+  reported. So it does in "f stop 14", and in a row "Stop<tab>14" under "Part<tab>Diameter (mm)".
+- **A lens table's row with no radius,** such as "14  Stop" between the surfaces 13 and 15, is renumbered as
+  an entry in a list of parts.
+- **Two names pass if each adds a word to the whole marked name:** after `{lens 12}`, "the crown lens 12
+  faces the flint lens 12". So does another describing word before a plural, as in "the focusing optics 14"
+  for `{relay optics 14}`.
+- **A mark's joined names are only told apart for two single words.** After `{first to third lenses 12, 14
+  and 16}`, both "the first lens 12" and "the third lens 12" pass. After `{object side and image side surfaces
+  12 and 14}`, so does "the image side surface 12".
+- **The list respells the name in a mark with several numbers:** `{IR filters 12 and 14}` gives "ir filter",
+  and `{niches 16 and 18}` gives "nich".
