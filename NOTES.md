@@ -2,10 +2,7 @@
 
 ## Open questions about the spec
 
-- **May two families both be kept if one lies among the other's numbers?** Say 150 belongs to 110, and 120
-  belongs to nothing. `--keep 110 --keep 120` would leave 120 among 110's family, against rule 10, and
-  moving either would break rule 12. Here it's refused as a bad command line, which names both heads.
-  Either may be kept alone.
+None.
 
 ## Rules that must always hold
 
@@ -14,7 +11,7 @@
 2. Each of my parts keeps one number throughout, and two parts never end up with the same number. A
    number that follows its own part's name is either renumbered or shown to me, unless its own line
    shows that it's a measurement or a surface's.
-3. A letter suffix follows its parent: when 12 becomes 20, 12a becomes 20a.
+3. A suffix follows its parent, or is shown to me: when 12 becomes 20, 12a becomes 20a.
 4. A range means the same parts, in the same order, after renumbering as it did before.
 5. If I use a number with two different part names, I'm shown both places, and it's left for me to
    settle.
@@ -27,6 +24,7 @@
     its family's.
 11. If I mark a member with two owners, I'm shown both places, and nothing is renumbered.
 12. A part that I ask to keep has its old number at every mention in the new draft.
+13. An entry in my list of parts, with a part's number and its own name, is renumbered or shown to me.
 
 ## Other rules
 

@@ -175,10 +175,13 @@ These are taken for the part and renumbered, if they come straight after its nam
 
 These keep their old numbers with no report:
 - a number by another name in a row of data or an item, as in "(12) mirror";
+- one that starts a row of decimals and has no name, as in "12  35.2" under "Lens  Focal length";
 - one after a word for a value or a citation, as in "the power 14", "the contrast of 18" and "the
   embodiment 10";
 - a decimal, a ratio or full-width digits away from the part's own name, such as the "14.1" of "lenses
   {=12.1} and 14.1".
+
+Two families can't both be kept if one lies among the other's numbers, though either may be kept alone.
 
 A number by a shortened name isn't checked against a word that no mark has, unless a word such as "the"
 comes first. So "λ/8 plate 12" passes for a `{λ/4 plate 12}`, though "the λ/8 plate 12" doesn't. NOTES.md
