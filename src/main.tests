@@ -786,3 +786,43 @@ test "a family isn't kept among another's numbers" with scenarios {
       == `A {lens 110} has a {rim 150 of 110}, and faces a {stop 152}.`
   })
 }
+
+// Returns the place of each problem, as "2:14", if renumber refuses the draft.
+fn refused_at(text: Str) -> List<Text> {
+  outcome = run_on("renumber", text)
+  expect (text, outcome.exit_code, outcome.stdout) == (text, 1, "")
+  outcome.stderr.lines().filter_map(line => "{(try line.strip_prefix("d.txt:")).cut_text(": ").0}")
+}
+
+const lens_on_spacer = `A {lens 12} rests on a {spacer 20}.`
+
+test "a part's number is reported if it may start a measurement" with scenarios {
+  with_drafts(() => {
+    for size in [
+      "20 to less than 25 mm",
+      "20 to approx. 25 mm",
+      "20...25 mm",
+      "20 (+0.1, -0.2) mm",
+      "20 in (508 mm)",
+    ] {
+      expect refused_at("{lens_on_spacer}\nUse a spacer {size} long.\n") == ["2:14"]
+    }
+
+    expect refused_at("{lens_on_spacer}\nIt suits spacers 20 by 36 mm in size.\n") == ["2:18"]
+  })
+}
+
+test "a size stays with any tilde or an asterisk, and a part may move by one" with scenarios {
+  sizes = "Use a spacer 20～25 mm long, a spacer 20∼25 mm long or a spacer 20*36 mm in size."
+  with_drafts(() => {
+    expect run_on(
+      "renumber",
+      "{lens_on_spacer}\n{sizes}\nA screw moves the spacer 20 by 3 mm.\n",
+    ).stdout == """
+      A \{lens 10} rests on a \{spacer 12}.
+      {sizes}
+      A screw moves the spacer 12 by 3 mm.
+
+      """
+  })
+}
