@@ -35,6 +35,9 @@ const clear = """
   Elements @12 and @14, 16 mm apart, are thin.
   Elements @12a-@12c and rims @18a-c are round.
   It moves the element @12 by 14 mm.
+  It moves the stops @18 by 14 mm, and moves elements @12 and @14 by 16 mm.
+  It moves the stop @18 up to 14 mm, and the element @12 to within 16 mm of it.
+  It moves the stop @18 in 14 mm steps. It holds the stop @18. 24 mm is its width.
   It puts the stop @18 about 24 mm from the sensor @24.
   It puts the stop 18 mm from the sensor @24.
   It has a stop 18 millimeters in diameter.
@@ -295,14 +298,18 @@ test "no number is changed wrongly or silently left behind, wherever two line br
   }
 }
 
+fn expect_nothing_else_taken(body: Str) {
+  meant = "{marks}\n\n{body}"
+  parts = part_places(meant)
+  for reference in draft.read(as_written(meant)).references {
+    expect (meant, parts.has(reference.first().place)) == (meant, true)
+  }
+}
+
 test "nor is any number changed wrongly if a line break is double-spaced" {
   sentence = each(sentences)
   for at in 1..=sentence.count(" ") {
-    meant = "{marks}\n\n{wrapped(sentence, gap => gap == at).replace("\n", "\n\n")}"
-    parts = part_places(meant)
-    for reference in draft.read(as_written(meant)).references {
-      expect (meant, parts.has(reference.first().place)) == (meant, true)
-    }
+    expect_nothing_else_taken(wrapped(sentence, gap => gap == at).replace("\n", "\n\n"))
   }
 }
 
@@ -312,4 +319,69 @@ type LineLength = Int where 1 <= it <= 12
 test "nor when sentences share their lines" (picks: Picks, words_per_line: LineLength, indent: u8) {
   text = picks.map(pick => sentences[Int(pick) % sentences.size]).join(" ")
   expect_no_harm(wrapped(text, gap => (gap + indent) % words_per_line == 0))
+}
+
+// Checks the text on one line, and with one break or a blank line at each of its spaces.
+fn expect_no_harm_if_wrapped(text: Str) {
+  for at in 0..=text.count(" ") {
+    lines = wrapped(text, gap => gap == at)
+    expect_no_harm(lines)
+    expect_nothing_else_taken(lines.replace("\n", "\n\n"))
+  }
+}
+
+test "neither end of a span of sizes is renumbered, whatever joins or qualifies them" {
+  hedge = each(
+    "",
+    "about ",
+    "approx. ",
+    "ca. ",
+    "circa ",
+    "nearly ",
+    "less than ",
+    "no more than ",
+    "at most ",
+    "just under ",
+    "up to ",
+    "as much as ",
+    "preferably ",
+    "max. ",
+    "<",
+    "≤ ",
+    "~",
+  )
+  for link in [" to ", " or ", " up to ", "-", " – ", "...", " ... ", "..", "…", "～", "∼", "－"] {
+    for end in ["24 mm", "24mm"] { expect_no_harm("It has a stop 18{link}{hedge}{end} wide.") }
+  }
+
+  expect_no_harm_if_wrapped("A stop 18 to {hedge}24 mm fits.")
+}
+
+test "nor is a size with a tolerance, a remark or a second unit" {
+  (open, close) = each(("(", ")"), ("[", "]"))
+  for inside in ["+0.1, -0.2", "−0.2; +0.1", "+0.1 -0.2", "+0/-1", "∓1", "nominal", "or 24"] {
+    expect_no_harm_if_wrapped("A stop 18 {open}{inside}{close} mm fits.")
+  }
+
+  for other in ["457 mm", "about 45.7 cm", "457mm", "~457 mm"] {
+    expect_no_harm_if_wrapped("A stop 18 in {open}{other}{close} fits.")
+  }
+
+  for rest in ["/457 mm", " or 457 mm", " x 24 in wide", " by 24 in wide", " to 24 in. wide"] {
+    expect_no_harm_if_wrapped("A stop 18 in{rest} fits.")
+  }
+}
+
+test "nor is either side of an area" {
+  times = each(" by ", " x ", "×", "*", " * ", "＊", "∗", " ✕ ", "...", "～")
+  for lead in [
+    "a sensor",
+    "sensors",
+    "the sensors",
+    "any sensor",
+    "the sensor @24,",
+    "sensors @24a and @24b,",
+  ] {
+    expect_no_harm_if_wrapped("It suits {lead} 24{times}30 mm in size.")
+  }
 }
