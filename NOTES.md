@@ -126,8 +126,13 @@ None.
 - A number that starts an item of a numbered list is reported if the line above ends with a part's
   name. It takes two items in a row, such as "11." and "12.", to make a list.
 - A number is also reported if it's after its part's name but may share a later unit, as in "a stop 18
-  to about 24 mm" or "18 (±1) mm", or may have an oddly written one, as in "(18) mm", "18 sq. mm"
-  or "18 arc seconds", or has one after markup.
+  to less than 24 mm", "18...24 mm" or "18 (+0.1, -0.2) mm", or may have an oddly written one, as in
+  "(18) mm", "18 sq. mm", "18 in (457 mm)" or "18 arc seconds", or has one after markup.
+- "～" and "∼" are dashes, as "~" is. "*" is a times sign between two numbers, with a space on both sides
+  or on neither.
+- Before "by 3 mm" or "up to 3 mm", a number after its name is the part's, as in "moves the spacer 20 by
+  3 mm". But it's reported after "a spacer", or alone after a plural with no word such as "the". So is
+  the 20 of "20 by 36 mm in size", and the second 20 of "the spacer 20, 20 by 36 mm".
 - A blank line ends a paragraph, but a draft may be double-spaced. So a part's number is reported if its
   unit may be past a blank line, and so is a lone entry such as "18 stop." after "FIG." and one.
 - Numbers of figures, claims, paragraphs, formulas and list items, dates, counts, and values such as

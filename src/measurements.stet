@@ -205,8 +205,15 @@ fn may_resume_at(tokens: Tokens, at: Size) -> Bool {
 }
 
 const other_joiners = word_set("— + ± plus")
-const hedges = word_set("/ ) a minus about approximately around roughly")
-const number_words = word_set("half fewer thousand million")
+const loose_joiners = word_set("… ‥ － ― ∓ x × ✕ ＊ ∗")
+const shortened_hedges = word_set("approx ca c max min")
+const hedges = word_set("""
+  / ) < > ≤ ≥ ≦ ≧ ≈ a minus about approximately around roughly circa nearly almost exactly just
+  substantially preferably typically perhaps some no not less more greater smaller larger than at
+  least most up down over under above below as much many little
+  """)
+
+const number_words = word_set("half fewer thousand million nominal")
 
 fn is_joiner(token: Token) -> Bool {
   token.is_one_of(other_joiners)
@@ -215,21 +222,41 @@ fn is_joiner(token: Token) -> Bool {
     or runs.is_conjunction(token)
 }
 
-// Returns true if a number before `from` may share a later number's unit, as 12 may in "12 to about
-// 14 mm", "12 (±1) mm" and "12 and a half inches".
-fn may_share_unit(tokens: Tokens, from: Size) -> Bool {
+// Returns true for a period that doesn't end a sentence, as in "12...14" and "approx. 14".
+fn is_inner_period(tokens: Tokens, at: Size) -> Bool {
+  proved require at < tokens.size
+
+  tokens[at].text == "."
+    and (tokens[at - 1].text is "." | "sq"
+      or tokens[at + 1].text == "."
+      or tokens[at - 1].is_one_of(shortened_hedges))
+}
+
+// Returns true if the token at `at` may join two numbers of one measurement.
+fn may_join(tokens: Tokens, at: Size) -> Bool {
+  proved require at < tokens.size
+  claim if result { at + 1 < tokens.size }
+
+  is_joiner(tokens[at])
+    or tokens[at].is_one_of(loose_joiners)
+    or is_inner_period(tokens, at)
+    or (tokens[at].text == "*" and tokens[at + 1].kind == :number)
+}
+
+fn is_hedge(token: Token) -> Bool { token.is_one_of(hedges) or token.is_one_of(shortened_hedges) }
+
+// Returns true if a number with a unit comes next from `from`, past words such as "to about".
+fn leads_to_unit(tokens: Tokens, from: Size) -> Bool {
   proved require from < tokens.size
 
-  var at = if tokens[from].text == "(" { from + 1 } else { from }
-  if not is_joiner(tokens[at]) and not tokens[at].is_one_of(number_words) { return false }
-
-  var follows_number = false
+  var at = from, follows_number = false
   loop {
     token = tokens[at]
     if follows_number and unit_at(tokens, at) is :certain | :wrapped { return true }
+    if token.kind == :number and ends_with_unit(token) { return true }
 
     is_number = token.kind == :number or token.is_one_of(number_words)
-    if not is_number and not is_joiner(token) and not token.is_one_of(hedges) { return false }
+    if not is_number and not may_join(tokens, at) and not is_hedge(token) { return false }
 
     // "The stop 12 and a 14 mm lens" are two things.
     if token.text == "a" and tokens[at + 1].text != "half" { return false }
@@ -237,6 +264,76 @@ fn may_share_unit(tokens: Tokens, from: Size) -> Bool {
     follows_number = is_number or (follows_number and token.text == ")")
     at += 1
   }
+}
+
+// Returns true for "14mm" and "3.5mm".
+fn ends_with_unit(token: Token) -> Bool {
+  is_certain_unit(spelling_of(token.unquoted().trim_chars(ascii_set("0123456789.-"))))
+}
+
+// Returns true if a number before `from` may share a later number's unit, as 12 may in "12 to about
+// 14 mm", "12 (±1) mm" and "12 and a half inches".
+fn may_share_unit(tokens: Tokens, from: Size) -> Bool {
+  proved require from < tokens.size
+
+  at = if tokens[from].text is "(" | "[" { from + 1 } else { from }
+  (may_join(tokens, at) or tokens[at].is_one_of(number_words)) and leads_to_unit(tokens, at)
+}
+
+// Returns true if the "in" at `at` has another length after it, as in "12 in (305 mm)" and "12 in
+// by 14 in wide".
+fn may_be_inches(tokens: Tokens, at: Size) -> Bool {
+  proved require at < tokens.size
+
+  if tokens[at].text != "in" { return false }
+  if tokens[at + 1].text is not "(" | "[" | "/" | "by" and not may_join(tokens, at + 1) {
+    return false
+  }
+
+  leads_to_unit(tokens, at + 2) or (tokens[at + 2].kind == :number and tokens[at + 3].text == "in")
+}
+
+// In a double-spaced draft, a sentence goes on after a blank line.
+fn past_blank_line(tokens: Tokens, at: Size) -> Size {
+  proved require at < tokens.size
+  claim at <= result < tokens.size
+
+  if tokens[at].kind == :boundary and at + 1 < tokens.size { at + 1 } else { at }
+}
+
+// Returns true if just numbers and signs in brackets come between `from` and a unit, as in "12
+// (+0.1, -0.2) mm".
+fn may_be_bracketed_tolerance(tokens: Tokens, from: Size) -> Bool {
+  proved require from < tokens.size
+
+  open = past_blank_line(tokens, from)
+  if tokens[open].text is not "(" | "[" { return false }
+
+  for at in open + 1..tokens.size - 1 {
+    token = tokens[at]
+    if token.text is ")" | "]" { return spells_unit(tokens[past_blank_line(tokens, at + 1)]) }
+    if not may_be_in_quantity(token) and token.text != ";" { return false }
+  }
+
+  false
+}
+
+// Returns true if "by" or "up to" is at `at`, and leads to a length. That's how far a part moves in
+// "moves the lens 12 up to 14 mm", and its size in "a lens 12 up to 14 mm thick".
+pub fn may_give_size_at(tokens: Tokens, at: Size) -> Bool {
+  proved require at < tokens.size
+
+  tokens[at].text is "by" | "up" and leads_to_unit(tokens, at + 1)
+}
+
+const extents = word_set("size area section")
+
+// Returns true if the unit at `at` is followed by words such as "in size".
+pub fn is_called_size(tokens: Tokens, at: Size) -> Bool {
+  proved require at < tokens.size
+
+  words = tokens[at + 1..].first_items(4).filter(token => token.kind != :boundary)
+  words is [first, second, ..] and first.text == "in" and second.is_one_of(extents)
 }
 
 // Returns true if what starts at `at` may be a unit that's written in an unusual way, as in
@@ -290,7 +387,8 @@ fn may_be_in_quantity(token: Token) -> Bool {
   token.kind is :number | :boundary
     or (token.kind == :symbol and token.text is not ";" | ":")
     or is_joiner(token)
-    or [words_in_quantity, hedges, number_words, fillers].any(words => token.is_one_of(words))
+    or is_hedge(token)
+    or [words_in_quantity, number_words, fillers].any(words => token.is_one_of(words))
 }
 
 // Returns true if a measurement may go on from `from` to a unit that's past a blank line, as it can
@@ -301,6 +399,7 @@ fn may_cross_blank_line(tokens: Tokens, from: Size) -> Bool {
   var has_crossed = false
   for at in from..tokens.size - 1 {
     (token, next) = (tokens[at], tokens[at + 1])
+    if has_crossed and token.kind == :number and ends_with_unit(token) { return true }
     if has_crossed
         and token.kind != :number
         and (token.text == "in" or unit_at(tokens, at) is not none) {
@@ -308,7 +407,7 @@ fn may_cross_blank_line(tokens: Tokens, from: Size) -> Bool {
       return not is_defined and (token.text.size > 1 or not token.is_capitalized())
     }
 
-    ends_sentence = token.text == "." and tokens[at - 1].text != "sq"
+    ends_sentence = token.text == "." and not is_inner_period(tokens, at)
     if ends_sentence or not may_be_in_quantity(token) { return false }
     if token.kind == :boundary { has_crossed = true }
   }
@@ -322,6 +421,8 @@ pub fn may_go_on_at(tokens: Tokens, at: Size) -> Bool {
 
   may_resume_at(tokens, at)
     or may_share_unit(tokens, at)
+    or may_be_inches(tokens, at)
+    or may_be_bracketed_tolerance(tokens, at)
     or may_be_odd_unit(tokens, at)
     or may_be_split_unit(tokens, at)
     or may_be_distant_unit(tokens, at)
@@ -329,7 +430,7 @@ pub fn may_go_on_at(tokens: Tokens, at: Size) -> Bool {
 }
 
 const inner_signs = word_set(". , : · ． ， ：")
-const measuring_signs = word_set("± × x")
+const measuring_signs = word_set("± × x *")
 
 // Returns true if the token at `at` can stand between two numbers that share a unit.
 fn links_quantity(tokens: Tokens, at: Size) -> Bool {
@@ -350,8 +451,7 @@ pub fn has_unit_on_line(tokens: Tokens, number_at: Size) -> Bool {
 
   var at = number_at + 1, has_sign = false
   loop {
-    suffix = tokens[at - 1].unquoted().trim_chars(ascii_set("0123456789.-"))
-    if is_certain_unit(spelling_of(suffix)) { return true }
+    if ends_with_unit(tokens[at - 1]) { return true }
     if tokens[number_at + 1].gap == :new_line { return false }
 
     var next = at

@@ -292,6 +292,7 @@ fn Reader.add_run(edit self, run: Run) {
   prove every numeral in run.numerals { not evidence.is_not_a_part(numeral, run, @tokens) }
   if phrase is some(name) and name.is_familiar {
     if measurements.may_go_on_at(@tokens, run.after)
+        or (may_take_size(name, run.numerals) and measurements.may_give_size_at(@tokens, run.after))
         or @layout.is_item_number(@tokens, run)
         or @has_subscript(run, name) {
       return @add_strays(run.numerals)
@@ -608,10 +609,12 @@ fn Reader.add_measurement(edit self, run: Run, phrase: Phrase?) -> Bool {
   }
 
   is_named = name.is_familiar or @follows_numbered_noun(run)
-  follows_mention = start > 0 and ends_mention(numerals[..start], name, numerals[start])
+  mentioned = @mentions_before(run, start, name)
+  follows_mention = mentioned > 0
   if follows_mention {
     if name.is_familiar {
-      @add_mentions(numerals[..start], name)
+      @add_mentions(numerals[..mentioned], name)
+      @add_strays(numerals[mentioned..start])
     } else if not measurements.is_quantity(@tokens, run) {
       @add_unfamiliar(numerals[..start], name)
     }
@@ -662,22 +665,38 @@ fn Reader.rests_on_doubtful_unit(self, run: Run, index: Size) -> Bool {
     and measurements.has_other_reading(@tokens, run.after)
 }
 
-// Returns true if a measurement that starts with `next` can't take in the numbers before it, as in
-// "the lens 12, 3 mm thick", "lenses 12 and 14, 3 mm apart" and "moves the lens 12 by 3 mm".
-fn ends_mention(before: [Numeral], name: Phrase, next: Numeral) -> Bool {
-  proved require before.size > 0
+// Returns how many of the run's first numbers can't belong to the measurement that starts at
+// `start`, as in "the lens 12, 3 mm thick", "lenses 12 and 14, 3 mm apart" and "moves the lens 12
+// by 3 mm". The 24 may belong to it in "the lens 12, 24 by 36 mm".
+fn Reader.mentions_before(self, run: Run, start: Size, name: Phrase) -> Size {
+  proved require run.is_in(@tokens) and start < run.numerals.size
+  claim result <= start
+  claim if result > 0 { run.numerals[start].link is :comma | :by }
 
-  is_complete = match before[before.size - 1].link {
+  numerals = run.numerals
+  if ends_mention(numerals, start, name) { return start }
+  if numerals[start].link != :by or not name.is_familiar { return 0 }
+  if may_take_size(name, numerals[..start]) { return 0 }
+  if ends_mention(numerals, start - 1, name) { return start - 1 }
+
+  if measurements.is_called_size(@tokens, run.after) { 0 } else { start }
+}
+
+// Returns true if a comma before the number at `index` ends the list that the name covers.
+fn ends_mention(numerals: [Numeral], index: Size, name: Phrase) -> Bool {
+  proved require index < numerals.size
+
+  index > 0 and numerals[index].link == :comma and match numerals[index - 1].link {
     :start => not name.is_plural
     :conjunction | :dash | :to => true
     else => false
   }
+}
 
-  match next.link {
-    :comma => is_complete
-    :by => name.is_familiar and not name.is_indefinite  // "A sensor 24 by 36 mm" gives a size.
-    else => false
-  }
+// Returns true if the name may be that of any such things, and the numbers their size, as in "a
+// sensor 24 by 36 mm" and "sensors 24 by 36 mm".
+fn may_take_size(name: Phrase, numerals: [Numeral]) -> Bool {
+  name.is_indefinite or (name.is_plural and not name.is_determined and numerals.size == 1)
 }
 
 // Adds numbers that follow a familiar name: one, a range, or a list of either.

@@ -38,7 +38,7 @@ pub table Link | is_tight: Bool | is_list: Bool {
   dash         | true           | false  // 12-14
   bare_comma   | true           | true   // 12,14
   slash        | true           | true   // 12/14
-  arithmetic   | true           | false  // 12 × 14, 12 ± 1 or 12:14
+  arithmetic   | true           | false  // 12 × 14, 12*14, 12 ± 1 or 12:14
   of           | false          | false  // 111 of 110, which is only read in a mark
 }
 
@@ -101,7 +101,7 @@ pub spec fn are_numbers(numerals: [Numeral], tokens: [Token]) -> Bool {
 }
 
 pub const dashes =
-  Set.of<Text>(["-", "--", "\u{2010}", "\u{2011}", "\u{2012}", "–", "−", "~", "〜"])
+  Set.of<Text>(["-", "--", "\u{2010}", "\u{2011}", "\u{2012}", "–", "−", "~", "〜", "～", "∼"])
 
 const conjunctions = Set.of<Text>(["and", "or", "and/or", "nor", "&"])
 const range_words = Set.of<Text>(["to", "through", "thru"])
@@ -124,6 +124,9 @@ fn read_link(tokens: Tokens, at: Size) -> (Link, Size)? {
   is_joined = token.gap == :joined and next.gap == :joined
   if token.text == "," and is_conjunction(next) { return (:conjunction, at + 2) }
 
+  // Any other asterisk is markup, a bullet, or the mark of a note or an aspheric surface.
+  is_times = token.text == "*" and token.gap == next.gap and token.gap is :joined | :space
+
   // The letter ends a table's cell, and isn't a times sign.
   if token.text is "x" | "X" and next.gap == :wide { return none }
 
@@ -141,7 +144,7 @@ fn read_link(tokens: Tokens, at: Size) -> (Link, Size)? {
     :plus
   } else if token.text == "/" {
     :slash
-  } else if token.is_one_of(operators) or (token.text == ":" and is_joined) {
+  } else if token.is_one_of(operators) or is_times or (token.text == ":" and is_joined) {
     :arithmetic
   } else {
     return none
