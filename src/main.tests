@@ -826,3 +826,23 @@ test "a size stays with any tilde or an asterisk, and a part may move by one" wi
       """
   })
 }
+
+const lens_and_stop = `A {lens 12} faces a {stop 14}.`
+
+// Returns what `text` becomes after a line that turns a lens 12 and a stop 14 into 10 and 12.
+fn renumbered(text: Str) -> Text {
+  outcome = run_on("renumber", "{lens_and_stop}\n{text}")
+  expect (text, outcome.exit_code) == (text, 0)
+  outcome.stdout.trim_prefix("A \{lens 10} faces a \{stop 12}.\n")
+}
+
+test "a list of parts may start straight under a heading that ends with \"drawings\""
+    with scenarios {
+  start = "Both are shown in figures\n12 and 14.\n\nREFERENCE NUMERALS IN THE DRAWINGS"
+  with_drafts(() => {
+    expect renumbered("{start}\n12 lens\n14 stop\n") == "{start}\n10 lens\n12 stop\n"
+    for word in ["FIG.", "claim"] {
+      expect refused_at("{lens_and_stop}\nParts of the {word}\n12 lens\n14 stop\n") == ["3:1"]
+    }
+  })
+}
