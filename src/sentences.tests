@@ -15,6 +15,7 @@ const new_numbers: List<(Text, Text)> = [
   ("18", "130"),
   ("30", "140"),
   ("24", "150"),
+  ("40", "160"),  // For a test that marks one more part.
 ]
 
 // On one line, these leave no doubt.
@@ -384,4 +385,95 @@ test "nor is either side of an area" {
   ] {
     expect_no_harm_if_wrapped("It suits {lead} 24{times}30 mm in size.")
   }
+}
+
+const citing_words: List<Text> = [
+  "FIG.", "Figs.", "figure", "DRAWING", "claim", "CLAIMS", "Example", "embodiments", "Table",
+  "table", "No.", "May", "§",
+]
+
+const heading_ends: List<Text> = [
+  "DRAWINGS", "Drawings", "drawings", "FIGURES", "Figures", "figures",
+]
+
+// In these, # is the number.
+const entry_forms: List<Text> = [
+  "# NAME", "#\tNAME", "#: NAME", "# – NAME;", "#... NAME", "(#) NAME", "#. NAME", "# NAME (new)",
+  "# NAME that tilts",
+]
+
+fn entry(form: Str, number: Str, name: Str) -> Text {
+  form.replace("#", number).replace("NAME", name)
+}
+
+test "no entry in a list of parts is left behind, whatever ends the line above" {
+  others: List<Text> = ["parts", "List", "are", "of", "at least", "has", "f/", "n =", "them,"]
+  word = each(citing_words + heading_ends + others)
+  for form in entry_forms {
+    for rest in ["", "\n" + entry(form, "@18", "stop")] {
+      expect_no_harm("Signs in the {word}\n{entry(form, "@12", "front element")}{rest}")
+    }
+  }
+}
+
+test "nor is one on the same line as that, if another follows" {
+  word = each(heading_ends + ["are", "comprises", "FIG. 1,", "where"])
+  for link in [", ", "; "] {
+    expect_no_harm("See {word} @12 front element{link}@18 stop.")
+  }
+}
+
+test "nor is one whose name starts like a unit" {
+  name = each("C mount", "X stage", "HR coating", "foot", "frames", "in long grip")
+  for form in entry_forms {
+    for lead in ["\n", "\nParts\n", "\n@18 stop\n"] {
+      expect_no_harm("A \{{name} @40}.\n{lead}{entry(form, "@40", name)}")
+    }
+  }
+
+  expect_no_harm("A \{{name} @40}. It has these: @40 {name}; @18 stop.")
+}
+
+// Returns the labels that the text refers to after the marks, and the columns of its problems.
+fn outcome_of(body: Str) -> (List<Text>, List<Int>) {
+  found = draft.read(as_written("{marks}\n\n{body}"))
+  labels = found.references.flat_map(reference => reference.labels()).map(label => label.text())
+  (labels, found.problems.map(problem => problem.place.column))
+}
+
+test "a blank line makes no difference to an entry after \"drawings\" or \"figures\"" {
+  heading = "Signs in the {each(heading_ends)}"
+  for form in entry_forms {
+    for (number, name) in [
+      ("12", "element"),
+      ("12", "stop"),
+      ("20", "stop"),
+      ("12, 14", "elements"),
+    ] {
+      for rest in ["", "\n" + entry(form, "18", "stop")] {
+        list = entry(form, number, name) + rest
+        expect (list, outcome_of("{heading}\n{list}")) == (list, outcome_of("{heading}\n\n{list}"))
+      }
+    }
+  }
+
+  expect outcome_of("{heading}\n12 mirror\n18 stop")
+    == outcome_of("{heading}\n\n12 mirror\n18 stop")
+}
+
+test "figures are still cited from the line above" {
+  word = each(heading_ends + ["FIGS."])
+  for rest in [
+    "",
+    ".",
+    " show it.",
+    " respectively.",
+    ", elements @12 and @14 tilt.",
+    " stop @18 tilts.",
+  ] {
+    meant = "{marks}\n\nSee {word}\n12 and 14{rest}"
+    expect renumbering.renumber(as_written(meant), 100, 10).text == as_renumbered(meant)
+  }
+
+  expect_no_harm_if_wrapped("In {word}\n12 and 14 elements @12 and @14 tilt.")
 }
