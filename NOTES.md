@@ -122,7 +122,12 @@ None.
 - A number is reported if a line break may have split its measurement, as in "a stop 18" before a line
   "1/2 inches" or "- 24 mm", or in "12 lens" after a line that ends with "f/". So is that 12 after a
   line that ends with a word such as "Table", unless the word ends an entry in a list of parts.
-  After any other capitalized word, such as "Type", it's reported unless another number comes next.
+  After any other capitalized word, such as "Type", it's reported unless another number comes next,
+  which after "12 and 14 lenses" has to have a marked name.
+- An entry on the line after "drawings" or "figures" is read as it is after a blank line. After any other
+  citing word, such as "FIG." or "claim", a line that starts with a part's number and its own name is
+  reported, unless a number follows the name. So is such an entry on the same line, if another follows.
+- An entry whose name starts like a unit, as in "12 C mount", is reported.
 - A number that starts an item of a numbered list is reported if the line above ends with a part's
   name. It takes two items in a row, such as "11." and "12.", to make a list.
 - A number is also reported if it's after its part's name but may share a later unit, as in "a stop 18

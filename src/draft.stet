@@ -30,7 +30,9 @@ pub spec fn Draft.refers_to(self, numbers: [Size]) -> Bool {
 
 // Outside a mark, a number that's plainly a measurement or a figure's is never a reference.
 spec fn Draft.spares_measurements(self, passage: Passage, all: Tokens) -> Bool {
-  if passage is :run(run) { evidence.spares(@references, run, all) } else { true }
+  require passage.is_in(all)
+
+  if passage is :run(run) { evidence.spares(@references, run, all, @catalog) } else { true }
 }
 
 // Unless there's a problem, a part's number in a mark or after a name is always a reference.

@@ -19,15 +19,23 @@ pub spec fn is_measured(numeral: Numeral, run: Run, tokens: [Token]) -> Bool {
     or (tokens.get(run.after) is some(next) and measurements.is_unit(next) and not is_cut_off)
 }
 
-pub spec fn is_not_a_part(numeral: Numeral, run: Run, tokens: [Token]) -> Bool {
+pub spec fn is_not_a_part(numeral: Numeral, run: Run, tokens: Tokens, catalog: Catalog) -> Bool {
   opaque
-  citations.follows_citing_word(tokens, run) or is_measured(numeral, run, tokens)
+
+  require run.is_in(tokens)
+
+  is_listed =
+    citations.may_follow_heading(tokens, run) and layout.entry_of(tokens, run, catalog) is not none
+  (citations.follows_citing_word(tokens, run) and not is_listed)
+    or is_measured(numeral, run, tokens)
 }
 
 // None of the references takes in a number of the run that's plainly not a part's.
-pub spec fn spares(references: [Reference], run: Run, tokens: [Token]) -> Bool {
+pub spec fn spares(references: [Reference], run: Run, tokens: Tokens, catalog: Catalog) -> Bool {
+  require run.is_in(tokens)
+
   every numeral in run.numerals {
-    if is_not_a_part(numeral, run, tokens) {
+    if is_not_a_part(numeral, run, tokens, catalog) {
       every reference in references {
         reference.last().at < numeral.at or numeral.at < reference.first().at
       }

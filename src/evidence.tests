@@ -12,22 +12,24 @@ fn first_run(all: Tokens) -> Run {
 }
 
 test "measurements and figures' numbers are plainly not parts'" {
-  all = tokenize(
-    marked + each(
-      "the stop 18 mm wide",
-      "the stop 18\nmm wide",
-      "the stop 18mm wide",
-      "the stop 18°",
-      "the stop 18 to 24 µm",
-      "elements 12-16 inches",
-      "FIG. 12",
-      "FIGS.\n12, 14 and 16",
-      "Figure 12",
-      "claims 12-16",
-    )
+  text = marked + each(
+    "the stop 18 mm wide",
+    "the stop 18\nmm wide",
+    "the stop 18mm wide",
+    "the stop 18°",
+    "the stop 18 to 24 µm",
+    "elements 12-16 inches",
+    "FIG. 12",
+    "FIGS.\n12, 14 and 16",
+    "Figure 12",
+    "claims 12-16",
+    "figures\n12 and 16 show",
+    "claim\n18 stop",
   )
+  all = tokenize(text)
   run = first_run(all)
-  claim every numeral in run.numerals { is_not_a_part(numeral, run, all) }
+  known = draft.read(text).catalog
+  claim every numeral in run.numerals { is_not_a_part(numeral, run, all, known) }
 }
 
 test "a number after a part's name is named, whatever the next line holds" {

@@ -88,7 +88,7 @@ pub spec fn Findings.covers(
 
   match passage {
     :mark(mark) => every numeral in mark.run.numerals { @has_seen(numeral) }
-    :run(run) => evidence.spares(@references, run, tokens)
+    :run(run) => evidence.spares(@references, run, tokens, catalog)
       and (not evidence.is_named(run, tokens, catalog, lines) or @has_seen(run.numerals[0]))
   }
 }

@@ -89,9 +89,16 @@ const bullets = word_set("- – * •")
 
 // The entry before may end with a name, but any other word leads into the number, and so does the
 // sign in "an f/12 lens".
-fn may_precede_entry(lead: Token, first: Token, catalog: Catalog) -> Bool {
+fn may_start_entry(tokens: Tokens, run: Run, catalog: Catalog) -> Bool {
+  proved require run.is_in(tokens)
+
+  at = citations.lead_of(tokens, run)
+  (lead, first) = (tokens[at], tokens[at + 1])
   if first.gap == :new_line {
-    return lead.kind != :word or lead.is_capitalized() or catalog.knows_ending(key_of([lead]))
+    return lead.kind != :word
+      or lead.is_capitalized()
+      or citations.may_follow_heading(tokens, run)
+      or catalog.knows_ending(key_of([lead]))
   }
 
   is_bullet = lead.gap == :new_line and lead.is_one_of(bullets)
@@ -119,11 +126,14 @@ fn leaves_sentence_open(tokens: Tokens, at: Size) -> Bool {
     or measurements.awaits_quantity(tokens, at)
 }
 
-// Returns true if a number comes next after the name that ends at `end`, as it does in a list.
-fn has_next_entry(tokens: Tokens, end: Size) -> Bool {
+// Returns the position of a number that comes next after the name that ends at `end`, as one does
+// in a list.
+fn next_number(tokens: Tokens, end: Size) -> Size? {
   proved require end < tokens.size
+  claim if result is some(at) { at < tokens.size and tokens[at].kind == :number }
 
-  tokens[end..].first_where(token => token.kind is not :symbol | :boundary)?.kind == :number
+  at = end + try tokens[end..].find_where(token => token.kind is not :symbol | :boundary)
+  if tokens[at].kind == :number { at } else { none }
 }
 
 // Skips the signs that part a number from its name, as in "12: lens".
@@ -136,9 +146,26 @@ fn after_separators(tokens: Tokens, from: Size) -> Size {
   at
 }
 
+// Returns true if the run is one number with a word after it, so isn't what "figures" cites.
+pub fn is_lone_number_with_word(tokens: Tokens, run: Run) -> Bool {
+  proved require run.is_in(tokens)
+
+  word = tokens[after_separators(tokens, run.after)]
+  run.numerals.size == 1 and word.gap != :new_line and english.is_content_word(word)
+}
+
+// Returns true for "12 elements", unless that's just what part 12 is called. `plural` follows the
+// run.
+fn is_count(run: Run, plural: Name, catalog: Catalog) -> Bool {
+  [only] = run.numerals else return false
+  label = only.label else return true
+  part = catalog.parts.get(label) else return true
+  spelling_of(part.name) != spelling_of(plural.text)
+}
+
 // Returns the name that follows a run at the start of a line, whatever comes after that name, as in
-// "12  front element  35.2". A plural may be what's counted.
-pub fn name_of_line(tokens: Tokens, run: Run, catalog: Catalog) -> Name? {
+// "12  front element  35.2".
+pub fn name_of_line(tokens: Tokens, run: Run, catalog: Catalog) -> Phrase? {
   proved require run.is_in(tokens)
 
   first = if tokens[run.first - 1].text is "(" | "[" | "|" { run.first - 1 } else { run.first }
@@ -146,41 +173,82 @@ pub fn name_of_line(tokens: Tokens, run: Run, catalog: Catalog) -> Name? {
 
   after = if tokens[run.after].text == "]" { run.after + 1 } else { run.after }
   phrase = try phrases.phrase_starting_at(tokens, after_separators(tokens, after), catalog)
-  if phrase.is_plural and run.numerals.size == 1 { none } else { phrase.name }
+  if phrase.is_plural and is_count(run, phrase.name, catalog) { none } else { phrase }
+}
+
+// Returns the marked name that follows a run and ends as an entry's does, and the position after
+// it.
+fn name_of_entry(tokens: Tokens, run: Run, catalog: Catalog) -> (Name, Size)? {
+  proved require run.is_in(tokens)
+  claim if result is some((_, end)) { end < tokens.size }
+
+  start = after_separators(tokens, run.after)
+  var end = start
+  while tokens[end].kind == :word and tokens[end].gap != :new_line { end += 1 }
+
+  if tokens[end].gap != :new_line and not tokens[end].is_one_of(entry_ends) { return none }
+
+  words = tokens[start..end]
+  name = Name { text: text_of(words), key: key_of(words) }
+  if not catalog.knows_ending(name.key) { return none }
+
+  if english.looks_plural(tokens[end - 1]) and is_count(run, name, catalog) { return none }
+  (name, end)
+}
+
+// Returns true if a number and a marked name come next after the name that ends at `end`.
+fn has_next_named_entry(tokens: Tokens, end: Size, catalog: Catalog) -> Bool {
+  proved require end < tokens.size
+
+  next_number(tokens, end) is some(at)
+    and name_of_entry(tokens, runs.read_run(tokens, at), catalog) is not none
+}
+
+// Returns the name that the run has if it's an entry, although something else may claim its number.
+// That's so at the start of a line, unless the name has a number after it too, and before another
+// entry.
+pub fn name_of_possible_entry(tokens: Tokens, run: Run, catalog: Catalog) -> Name? {
+  proved require run.is_in(tokens)
+
+  if name_of_line(tokens, run, catalog) is some(phrase) {
+    next = tokens.get(phrase.last + 1)
+    if next?.kind != :number or next?.gap == :new_line { return phrase.name }
+  }
+
+  (name, end) = try name_of_entry(tokens, run, catalog)
+  is_set_off = citations.citation_of(tokens, run) is none and may_start_entry(tokens, run, catalog)
+  if is_set_off or has_next_named_entry(tokens, end, catalog) { name } else { none }
 }
 
 // Returns the entry that the run starts in a list of parts, such as "12: front element".
 pub fn entry_of(tokens: Tokens, run: Run, catalog: Catalog) -> Entry? {
   proved require run.is_in(tokens)
 
+  if not may_start_entry(tokens, run, catalog) { return none }
+
+  (name, end) = try name_of_entry(tokens, run, catalog)
   lead = citations.lead_of(tokens, run)
-  if not may_precede_entry(tokens[lead], tokens[lead + 1], catalog) { return none }
-
-  start = after_separators(tokens, run.after)
-  var end = start
-  while tokens[end].kind == :word and tokens[end].gap != :new_line { end += 1 }
-
-  words = tokens[start..end]
-  name = Name { text: text_of(words), key: key_of(words) }
-  is_whole = tokens[end].gap == :new_line or tokens[end].is_one_of(entry_ends)
-  if not is_whole or not catalog.knows_ending(name.key) { return none }
-
-  // "12 elements" is a count, unless that's just what part 12 is called.
-  if run.numerals is [only] and english.looks_plural(tokens[end - 1]) {
-    part = try catalog.parts.get(try only.label)
-    if spelling_of(part.name) != spelling_of(name.text) { return none }
-  }
 
   // A period that isn't a heading's ends a sentence, and the name belongs to the next one.
-  may_be_heading = start == run.after + 1 and tokens[run.after].text is "." | ")"
+  may_be_heading =
+    tokens[run.after].text is "." | ")" and after_separators(tokens, run.after) == run.after + 1
   if may_be_heading and not citations.starts_item(tokens, lead + 1) { return none }
 
   // What's before may end a heading, or may be part of a sentence, as "It has a Type" is. In a
   // double-spaced draft, that may be beyond a blank line.
   before = if lead > 0 and tokens[lead].kind == :boundary { lead - 1 } else { lead }
   is_open = tokens[before].kind == :word or (before < lead and leaves_sentence_open(tokens, before))
-  leads_in =
-    citations.citation_of(tokens, run) is not none or (is_open and not has_next_entry(tokens, end))
+  is_cited =
+    citations.citation_of(tokens, run) is not none and not citations.may_follow_heading(tokens, run)
+
+  // A sentence may wrap as "In figures", "12 and 14 lenses" and "12 and 14 are thin".
+  has_next = if run.numerals.size > 1 {
+    has_next_named_entry(tokens, end, catalog)
+  } else {
+    next_number(tokens, end) is not none
+  }
+
+  leads_in = is_cited or (is_open and not has_next)
   may_be_cited = leads_in and not ends_entry(tokens, before, catalog)
   Entry {
     name,

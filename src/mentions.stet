@@ -275,7 +275,7 @@ fn Reader.add_run(edit self, run: Run) {
 
   claim @findings.adds_to(old @findings, run.first)
   claim every numeral in run.numerals {
-    if evidence.is_not_a_part(numeral, run, @tokens) { @is_before(numeral.at) }
+    if evidence.is_not_a_part(numeral, run, @tokens, @catalog) { @is_before(numeral.at) }
   }
 
   claim @is_before(run.after)
@@ -285,11 +285,18 @@ fn Reader.add_run(edit self, run: Run) {
 
   // In a list of parts, the word before a number is the last entry's name, even if that's "table".
   is_cited = citations.citation_of(@tokens, run) is some((:certain, _))
+    and not citations.may_follow_heading(@tokens, run)
   if not is_cited and @add_entry(run) { return }
-  if @is_set_apart_label(run) { return @add_strays(run.numerals) }
+  if @is_set_apart_label(run) or @is_doubtful_entry(run, phrase) {
+    return @add_strays(run.numerals)
+  }
+
   if @add_citation(run, phrase) or @add_measurement(run, phrase) { return }
 
-  prove every numeral in run.numerals { not evidence.is_not_a_part(numeral, run, @tokens) }
+  prove every numeral in run.numerals {
+    not evidence.is_not_a_part(numeral, run, @tokens, @catalog)
+  }
+
   if phrase is some(name) and name.is_familiar {
     if measurements.may_go_on_at(@tokens, run.after)
         or (may_take_size(name, run.numerals) and measurements.may_give_size_at(@tokens, run.after))
@@ -341,7 +348,27 @@ fn Reader.is_set_apart_label(self, run: Run) -> Bool {
 fn Reader.heads_own_line(self, run: Run) -> Bool {
   proved require run.is_in(@tokens)
 
-  layout.name_of_line(@tokens, run, @catalog) is some(name) and @agrees(name, run.numerals[0])
+  layout.name_of_line(@tokens, run, @catalog) is some(phrase)
+    and @agrees(phrase.name, run.numerals[0])
+}
+
+// Returns true for what may be an entry in a list of parts, but may also be cited or be a quantity,
+// as "12 lens" may after a line that ends with "claim", and "12 C mount" may anywhere.
+fn Reader.is_doubtful_entry(self, run: Run, phrase: Phrase?) -> Bool {
+  proved require run.is_in(@tokens)
+
+  if citations.may_follow_heading(@tokens, run) and layout.is_lone_number_with_word(@tokens, run) {
+    return true
+  }
+
+  name = layout.name_of_possible_entry(@tokens, run, @catalog) else return false
+  if not run.numerals.all(numeral => @agrees(name, numeral)) { return false }
+
+  // A name before the number settles it, unless the one after it starts like a unit.
+  (index, _) = @first_measured(run) else return phrase?.is_familiar != true
+  run.numerals[index].label is some(label)
+    and @catalog.parts.has(label)
+    and @tokens[run.after].kind == :word
 }
 
 fn Reader.is_ordinal(self, run: Run) -> Bool {
