@@ -846,3 +846,25 @@ test "a list of parts may start straight under a heading that ends with \"drawin
     }
   })
 }
+
+test "a list of parts may have hyphens, equals signs or other bullets" with scenarios {
+  text = """
+    A 12-lens array is not needed.
+
+    In the figures: <lens>-lens; <stop>-stop.
+
+    FIG. 1 is a section, where <lens> = lens, <stop> = stop.
+
+    ·\t<lens> lens
+    ·\t<stop> stop
+
+    + <lens> lens
+    -<stop> stop
+
+    """
+  with_drafts(() => {
+    expect renumbered(text.replace("<lens>", "12").replace("<stop>", "14"))
+      == text.replace("<lens>", "10").replace("<stop>", "12")
+    expect refused_at("{lens_and_stop}\nIn the figures: 12-stop; 14-stop.\n") == ["2:17"]
+  })
+}
