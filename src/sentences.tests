@@ -477,3 +477,111 @@ test "figures are still cited from the line above" {
 
   expect_no_harm_if_wrapped("In {word}\n12 and 14 elements @12 and @14 tilt.")
 }
+
+// Each is what comes before a list, between its entries and after it.
+const list_shapes: List<(Text, Text, Text)> = [
+  ("In the figures: ", "; ", "."),
+  ("In the figures: ", ", ", "."),
+  ("In the figures, ", ", ", ". It is thin."),
+  ("In the figures: ", " and ", "."),
+  ("", "\n", ""),
+  ("", ";\n", "."),
+  ("", "\n\n", ""),
+  ("", " (new)\n", " (new)"),
+  ("PARTS\n", ",\n", "\nIt is thin."),
+  ("list of parts\n", "\n", ""),
+  ("DRAWINGS\n", "\n", ""),
+  ("- ", "\n- ", ""),
+  ("| ", " |\n| ", " |"),
+]
+
+// Some of these have the right name, some another part's, and some one that no mark has.
+const listed: List<(Text, Text)> = [
+  ("12", "front element"),
+  ("18", "stop"),
+  ("18a", "rim"),
+  ("12, 14", "elements"),
+  ("12-16", "elements"),
+  ("12", "stop"),
+  ("20", "stop"),
+  ("14", "mirror"),
+]
+
+test "in a list of parts, a hyphen is read just as an en dash is" {
+  (start, link, end) = each(list_shapes)
+  for (number, name) in listed {
+    for other in ["24–sensor", "30–rotary table", "24–fold mirror"] {
+      for entries in [["{number}–{name}", other], [other, "{number}–{name}"]] {
+        list = start + entries.join(link) + end
+
+        // That may be a count, as in "a compact, 12-element, 24-group design".
+        if not (start.ends_with(", ") and entries[1] == "24–fold mirror") {
+          expect (list, outcome_of(list.replace("–", "-"))) == (list, outcome_of(list))
+        }
+      }
+    }
+  }
+}
+
+test "any bullet is read just as • is" {
+  bullet = each("· ", "·\t", "·", "+ ", "+\t", "+", "-", "–")
+  for start in ["", "Parts:\n", "PARTS\n", "Parts of FIG. 1\n", "It has the stop 18\n"] {
+    for (number, name) in listed {
+      for form in ["# NAME", "#: NAME", "#-NAME", "# NAME (new)"] {
+        list = "{start}•{entry(form, number, name)}\n•24 sensor"
+        (labels, problems) = outcome_of(list.replace("•", bullet))
+        (expected, expected_problems) = outcome_of(list.replace("•", "• "))
+        expect (list, labels, problems.size) == (list, expected, expected_problems.size)
+      }
+    }
+  }
+}
+
+test "no sign before or after its number hides an entry" {
+  sign = each(`!#$&*+-/:;<=>?\^_|~–—−·≈§†…•◦▪→`.char_list())
+  for gap in ["", " "] {
+    expect_no_harm("{sign}{gap}@12 front element\n{sign}{gap}@18 stop")
+    expect_no_harm("@12{gap}{sign}{gap}front element\n@18{gap}{sign}{gap}stop")
+  }
+}
+
+test "nor does any way to lead into a list, or to wrap one" {
+  start = each("Key: ", "where ", "in which ", "Key ", "It is thin (", "The signs are ", "FIG. 1: ")
+  for form in ["#-NAME", "# = NAME", "#=NAME"] {
+    for link in [", ", "; ", " and "] {
+      entries = [entry(form, "@12", "front element"), entry(form, "@18", "stop")]
+      expect_no_harm_if_wrapped("{start}{entries.join(link)}.")
+    }
+  }
+}
+
+test "nor does a hyphen before a name that has digits or signs, or starts like a unit" {
+  name = each("λ/4 plate", "3D camera", "45° mirror", "Nd:YAG laser", "X stage", "foot")
+  for list in ["Key: @40-{name}; @18-stop.", "@18-stop\n@40-{name}"] {
+    meant = "{marks} A \{{name} @40}.\n\n{list}"
+    expect renumbering.renumber(as_written(meant), 100, 10).text == as_renumbered(meant)
+  }
+}
+
+test "a count or a signed value in a sentence stays, and a count isn't reported" {
+  count = each(
+    "A 12-element array is thin.",
+    "12-element arrays are thin.",
+    "It is thin. 12-element arrays work.",
+    "It is a compact, 12-element array.",
+    "It is a compact, 12-element, wide design.",
+    "It is a 12-element, 18-stop camera.",
+    "It is a compact, 12-element, 18-stop, wide design.",
+    "It is a compact, 12-element, 14-group design.",
+    "Output: 12-bit, 14-bit. Power: 12-fold. Width: 12-mm.",
+    "Options: 12-element and 14-element designs are known.",
+    "It has two kinds: 12-element or larger arrays, and small ones.",
+    "Parts: @18-stop. A 12-element array is thin.",
+  )
+  for at in 0..=count.count(" ") {
+    meant = "{marks}\n\n{wrapped(count, gap => gap == at)}"
+    expect renumbering.renumber(as_written(meant), 100, 10).text == as_renumbered(meant)
+  }
+
+  for value in ["-12", "+12", "+ 12"] { expect_no_harm_if_wrapped("It is a {value} element.") }
+}
