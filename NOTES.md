@@ -104,6 +104,18 @@ None.
   If it goes by a relative's name anywhere, each name that no relative has is a conflict with the
   first such place. "Part 12c" isn't such a place.
 
+**Lists of parts**
+- In a list, "12-lens" is read as "12–lens" is. It's a count, and stays, if it has a noun to describe, as
+  in "12-lens array", or if a sentence leads into it and it isn't one of several entries. A list needs
+  a marked name or two different ones, so "Output: 12-bit, 14-bit" isn't one.
+- "12 = lens" is an entry after "where", "and" and the like too. After other words it's reported.
+- At the start of a line, "·" is a bullet, and so are "+" and a joined dash if what may be a name follows
+  the number. But "-12 lens" or "+ 12 lens" is reported if it's alone and a sentence leads into it.
+- An entry on the line after "drawings" or "figures" is read as it is after a blank line. After any other
+  citing word, such as "FIG." or "claim", a line that starts with a part's number and its own name is
+  reported, unless a number follows the name. So is such an entry on the same line, if another follows.
+- An entry whose name starts like a unit, as in "12 C mount", is reported.
+
 **Numbers that aren't parts**
 - A unit on the same line wins over a name, so "the front element 12 mm from the stop" has a
   measurement. But a part's own number is reported before a unit that may be something else: a single
@@ -124,10 +136,6 @@ None.
   line that ends with a word such as "Table", unless the word ends an entry in a list of parts.
   After any other capitalized word, such as "Type", it's reported unless another number comes next,
   which after "12 and 14 lenses" has to have a marked name.
-- An entry on the line after "drawings" or "figures" is read as it is after a blank line. After any other
-  citing word, such as "FIG." or "claim", a line that starts with a part's number and its own name is
-  reported, unless a number follows the name. So is such an entry on the same line, if another follows.
-- An entry whose name starts like a unit, as in "12 C mount", is reported.
 - A number that starts an item of a numbered list is reported if the line above ends with a part's
   name. It takes two items in a row, such as "11." and "12.", to make a list.
 - A number is also reported if it's after its part's name but may share a later unit, as in "a stop 18

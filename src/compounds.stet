@@ -197,6 +197,22 @@ fn Names.has_noun(self, token: Token) -> Bool {
   token.kind == :word and @endings.has(marks.noun_of(token))
 }
 
+// Returns the "λ/4" of "12-λ/4", with which an entry in a list of parts may start.
+fn Names.without_entry_number(self, all: Tokens, word: Span) -> Span {
+  proved require word.is_in(all)
+  claim result.is_in(all) and result.last == word.last
+
+  if word.last - word.first < 2 { return word }
+
+  rest = Span { first: word.first + 2, last: word.last }
+  is_entry = all[word.first].kind == :number
+    and all[word.first + 1].text is "-" | "–" | "="
+    and not all[word.first - 1].is_one_of(english.determiners)
+    and @words.has(rest.spelling(all))
+    and not @words.has(word.spelling(all))
+  if is_entry { rest } else { word }
+}
+
 // Returns the words with digits or signs that may be in the name that ends with the noun at
 // `noun_at`.
 fn Names.words_before(self, all: Tokens, noun_at: Size) -> List<Span> {
@@ -224,7 +240,7 @@ fn Names.words_before(self, all: Tokens, noun_at: Size) -> List<Span> {
     has_link = link < word.first and all[link].text != "the"
     is_in_series = may_end_series and has_link
     before = if is_in_series { word_ending_at(all, link - 1) } else { word_before(all, word.first) }
-    word = before else return found
+    word = @without_entry_number(all, before else return found)
 
     spelled = word.spelling(all)
     if is_marked {

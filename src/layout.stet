@@ -86,6 +86,21 @@ const separators = word_set(": - -- – — … . | ) =")
 const entry_ends = word_set("; , . |")
 
 const bullets = word_set("- – * •")
+const words_before_key = word_set("where wherein which with here and")
+
+// Returns true for the 12 of "where 12 = lens".
+fn is_key(tokens: Tokens, run: Run) -> Bool {
+  proved require run.is_in(tokens)
+
+  tokens[run.after].text == "=" and tokens[run.first - 1].is_one_of(words_before_key)
+}
+
+pub fn is_and_before_number(tokens: Tokens, at: Size) -> Bool {
+  proved require at < tokens.size
+  claim if result { at + 1 < tokens.size }
+
+  tokens[at].text == "and" and tokens[at + 1].kind == :number
+}
 
 // The entry before may end with a name, but any other word leads into the number, and so does the
 // sign in "an f/12 lens".
@@ -94,6 +109,8 @@ fn may_start_entry(tokens: Tokens, run: Run, catalog: Catalog) -> Bool {
 
   at = citations.lead_of(tokens, run)
   (lead, first) = (tokens[at], tokens[at + 1])
+  if is_key(tokens, run) or runs.is_sign_as_bullet(tokens, at) { return true }
+
   if first.gap == :new_line {
     return lead.kind != :word
       or lead.is_capitalized()
@@ -128,7 +145,7 @@ fn leaves_sentence_open(tokens: Tokens, at: Size) -> Bool {
 
 // Returns the position of a number that comes next after the name that ends at `end`, as one does
 // in a list.
-fn next_number(tokens: Tokens, end: Size) -> Size? {
+pub fn next_number(tokens: Tokens, end: Size) -> Size? {
   proved require end < tokens.size
   claim if result is some(at) { at < tokens.size and tokens[at].kind == :number }
 
@@ -137,7 +154,7 @@ fn next_number(tokens: Tokens, end: Size) -> Size? {
 }
 
 // Skips the signs that part a number from its name, as in "12: lens".
-fn after_separators(tokens: Tokens, from: Size) -> Size {
+pub fn after_separators(tokens: Tokens, from: Size) -> Size {
   proved require from < tokens.size
   claim from <= result < tokens.size
 
@@ -168,10 +185,11 @@ fn is_count(run: Run, plural: Name, catalog: Catalog) -> Bool {
 pub fn name_of_line(tokens: Tokens, run: Run, catalog: Catalog) -> Phrase? {
   proved require run.is_in(tokens)
 
-  first = if tokens[run.first - 1].text is "(" | "[" | "|" { run.first - 1 } else { run.first }
+  first = if tokens[run.first - 1].kind == :symbol { run.first - 1 } else { run.first }
   if tokens[first].gap != :new_line and tokens[run.first].gap != :new_line { return none }
 
-  after = if tokens[run.after].text == "]" { run.after + 1 } else { run.after }
+  has_sign = tokens[run.after].text == "]" or tokens[run.after].is_one_of(measurements.signs_after)
+  after = if has_sign { run.after + 1 } else { run.after }
   phrase = try phrases.phrase_starting_at(tokens, after_separators(tokens, after), catalog)
   if phrase.is_plural and is_count(run, phrase.name, catalog) { none } else { phrase }
 }
@@ -186,7 +204,11 @@ fn name_of_entry(tokens: Tokens, run: Run, catalog: Catalog) -> (Name, Size)? {
   var end = start
   while tokens[end].kind == :word and tokens[end].gap != :new_line { end += 1 }
 
-  if tokens[end].gap != :new_line and not tokens[end].is_one_of(entry_ends) { return none }
+  if tokens[run.after].text == "=" and end > start and is_and_before_number(tokens, end - 1) {
+    end -= 1
+  } else if tokens[end].gap != :new_line and not tokens[end].is_one_of(entry_ends) {
+    return none
+  }
 
   words = tokens[start..end]
   name = Name { text: text_of(words), key: key_of(words) }
@@ -220,6 +242,21 @@ pub fn name_of_possible_entry(tokens: Tokens, run: Run, catalog: Catalog) -> Nam
   if is_set_off or has_next_named_entry(tokens, end, catalog) { name } else { none }
 }
 
+// Returns true if the bullet at `at` may be a value's sign, as it is if "a -12 lens" wraps.
+fn may_be_signed(tokens: Tokens, at: Size) -> Bool {
+  proved require at + 1 < tokens.size
+  claim if result { at > 0 }
+
+  sign = tokens[at].text
+  if not runs.is_sign_as_bullet(tokens, at) or sign == "·" { return false }
+
+  line_above = tokens[..at].last_where(token => token.gap == :new_line and token.kind != :boundary)
+  follows_heading = tokens[at - 1].is_capitalized() and english.is_content_word(tokens[at - 1])
+  (sign == "+" or tokens[at + 1].gap == :joined)
+    and line_above?.text != sign
+    and not follows_heading
+}
+
 // Returns the entry that the run starts in a list of parts, such as "12: front element".
 pub fn entry_of(tokens: Tokens, run: Run, catalog: Catalog) -> Entry? {
   proved require run.is_in(tokens)
@@ -236,13 +273,17 @@ pub fn entry_of(tokens: Tokens, run: Run, catalog: Catalog) -> Entry? {
 
   // What's before may end a heading, or may be part of a sentence, as "It has a Type" is. In a
   // double-spaced draft, that may be beyond a blank line.
-  before = if lead > 0 and tokens[lead].kind == :boundary { lead - 1 } else { lead }
-  is_open = tokens[before].kind == :word or (before < lead and leaves_sentence_open(tokens, before))
+  is_signed = may_be_signed(tokens, lead)
+  var before = if is_signed { lead - 1 } else { lead }
+  if before > 0 and tokens[before].kind == :boundary { before -= 1 }
+
+  is_open = (tokens[before].kind == :word and not is_key(tokens, run))
+    or (before < lead and leaves_sentence_open(tokens, before))
   is_cited =
     citations.citation_of(tokens, run) is not none and not citations.may_follow_heading(tokens, run)
 
   // A sentence may wrap as "In figures", "12 and 14 lenses" and "12 and 14 are thin".
-  has_next = if run.numerals.size > 1 {
+  has_next = if run.numerals.size > 1 or is_signed {
     has_next_named_entry(tokens, end, catalog)
   } else {
     next_number(tokens, end) is not none
@@ -250,8 +291,7 @@ pub fn entry_of(tokens: Tokens, run: Run, catalog: Catalog) -> Entry? {
 
   leads_in = is_cited or (is_open and not has_next)
   may_be_cited = leads_in and not ends_entry(tokens, before, catalog)
-  Entry {
-    name,
-    is_unclear: may_be_heading or may_be_cited or measurements.awaits_quantity(tokens, lead),
-  }
+  may_be_value =
+    measurements.awaits_quantity(tokens, lead) and not runs.is_sign_as_bullet(tokens, lead)
+  Entry { name, is_unclear: may_be_heading or may_be_cited or may_be_value }
 }

@@ -1,5 +1,6 @@
 // Recognizes measurements and other quantities.
 import ./english { copulas, word_set }
+import ./marks
 import ./runs { Label, Run }
 import ./tokens { Token, Tokens, last_char, spelling_of }
 
@@ -114,6 +115,18 @@ fn certain_unless_wrapped(unit: [Token]) -> Unit {
   if unit.any(token => token.gap == :new_line) { :wrapped } else { :certain }
 }
 
+pub fn is_hyphen_before_word(tokens: Tokens, at: Size) -> Bool {
+  proved require at < tokens.size
+
+  token = tokens[at]
+  token.kind == :symbol
+    and token.text == "-"
+    and token.gap == :joined
+    and tokens[at + 1].gap is :joined | :new_line
+    and tokens[at + 1].kind == :word
+    and not spells_unit(token)
+}
+
 // Returns the kind of unit that starts at `at`, just after a number.
 pub fn unit_at(tokens: Tokens, at: Size) -> Unit? {
   proved require at < tokens.size
@@ -135,11 +148,7 @@ pub fn unit_at(tokens: Tokens, at: Size) -> Unit? {
   }
 
   if token.text == "or" and next.text is "more" | "less" | "so" { return :possible }
-  is_hyphen = token.kind == :symbol
-    and token.text == "-"
-    and token.gap == :joined
-    and next.gap is :joined | :new_line
-  if is_hyphen and next.kind == :word {
+  if is_hyphen_before_word(tokens, at) {
     return unit_at(tokens, at + 1) else :possible  // "12-mm" or "12-element"
   }
 
@@ -471,7 +480,7 @@ pub fn has_unit_on_line(tokens: Tokens, number_at: Size) -> Bool {
 }
 
 const signs_before = word_set(`= < > ≤ ≥ ≦ ≧ ≈ ≠ ± × + − ^ / · √ ~ $ € £ ¥`)
-const signs_after = word_set("= < > ≤ ≥ ≦ ≧ ≈ ≠ × + − ^ ·")
+pub const signs_after = word_set("= < > ≤ ≥ ≦ ≧ ≈ ≠ × + − ^ ·")
 
 // Words that only a quantity follows.
 const quantity_words = word_set("""
@@ -516,7 +525,13 @@ fn follows_sign(tokens: Tokens, first: Size) -> Bool {
   proved require 0 < first < tokens.size
 
   before = tokens[first - 1]
-  if before.kind != :symbol { return false }
+  if before.kind != :symbol or runs.is_sign_as_bullet(tokens, first - 1) { return false }
+
+  // A dot may part the entries on one line, as in "12 lens · 14 stop".
+  if before.text == "·" and before.gap != :joined and marks.is_noun(tokens[first - 2]) {
+    return false
+  }
+
   if before.is_one_of(signs_before) { return true }
   if tokens[first].gap != :joined { return false }
 
@@ -565,7 +580,7 @@ pub fn is_quantity(tokens: Tokens, run: Run) -> Bool {
 
   before = tokens[run.first - 1]
   follows_sign(tokens, run.first)
-    or tokens[run.after].is_one_of(signs_after)
+    or (tokens[run.after].is_one_of(signs_after) and not runs.is_sign_as_bullet(tokens, run.after))
     or before.is_one_of(quantity_words)
     or follows_pure_number(tokens, run.first)
     or is_count(tokens, run)

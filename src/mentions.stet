@@ -7,6 +7,7 @@ import ./english
 import ./evidence
 import ./findings { Findings, stays_covered }
 import ./layout { Layout }
+import ./lists
 import ./marks { Mark, Part }
 import ./measurements { Unit }
 import ./passages { Passage }
@@ -73,7 +74,7 @@ fn read_in_turn(
 
   claim is_reading_of(result, all, tokens, catalog, lines)
 
-  var reader = Reader.new(tokens, catalog, lines, borrowed)
+  var reader = Reader.new(tokens, catalog, lines, lists.find(all, tokens, catalog), borrowed)
   for index, passage in all {
     invariant reader.is_before(if index == 0 { 0 } else { all[index - 1].numbers().after })
     invariant every i in 0..index { reader.findings.covers(all[i], tokens, catalog, lines) }
@@ -128,6 +129,7 @@ type Reader {
   catalog: read Catalog,
   borrowed: read Map<Label, Part>,
   layout: read Layout,
+  listed: Set<Size>,    // The runs that have a hyphen or "=" before their names in a list of parts.
   numbers: List<Size>,  // The parts' numbers, in rising order.
   findings: Findings,
 }
@@ -149,6 +151,7 @@ fn Reader.new(
   tokens: Tokens,
   catalog: Catalog,
   lines: Layout,
+  take listed: Set<Size>,
   borrowed: Map<Label, Part>,
 ) -> Reader {
   Reader {
@@ -156,6 +159,7 @@ fn Reader.new(
     catalog,
     borrowed,
     layout: lines,
+    listed,
     numbers: catalog.numbers().sorted(),
     findings: Findings {},
   }
@@ -306,7 +310,7 @@ fn Reader.add_run(edit self, run: Run) {
     }
 
     @add_mentions(run.numerals, name)
-  } else if @follows_numbered_noun(run) or @heads_own_line(run) {
+  } else if @follows_numbered_noun(run) or @heads_own_line(run) or @listed.has(run.first) {
     @add_strays(run.numerals)
   } else if not measurements.is_quantity(@tokens, run) and not @is_ordinal(run) {
     @add_unfamiliar(run.numerals, phrase)
@@ -566,7 +570,13 @@ fn Reader.unit_of(self, run: Run, index: Size) -> Unit? {
     return :possible
   }
 
-  next = run.numerals.get(index + 1) else return measurements.unit_at(@tokens, run.after)
+  next = run.numerals.get(index + 1) else {
+    if measurements.is_hyphen_before_word(@tokens, run.after) and @listed.has(run.first) {
+      return none
+    }
+
+    return measurements.unit_at(@tokens, run.after)
+  }
 
   // The next line may start with the sign of "12 ± 1".
   ends_line = @tokens[numeral.after].gap == :new_line

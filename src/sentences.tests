@@ -528,6 +528,9 @@ test "any bullet is read just as • is" {
   for start in ["", "Parts:\n", "PARTS\n", "Parts of FIG. 1\n", "It has the stop 18\n"] {
     for (number, name) in listed {
       for form in ["# NAME", "#: NAME", "#-NAME", "# NAME (new)"] {
+        // The 18 is reported there, since "18-12-element" may have wrapped.
+        if start.ends_with("18\n") and form == "#-NAME" and bullet is "-" | "–" { continue }
+
         list = "{start}•{entry(form, number, name)}\n•24 sensor"
         (labels, problems) = outcome_of(list.replace("•", bullet))
         (expected, expected_problems) = outcome_of(list.replace("•", "• "))
@@ -543,11 +546,13 @@ test "no sign before or after its number hides an entry" {
     expect_no_harm("{sign}{gap}@12 front element\n{sign}{gap}@18 stop")
     expect_no_harm("@12{gap}{sign}{gap}front element\n@18{gap}{sign}{gap}stop")
   }
+
+  expect_no_harm("@12 front element · @18 stop · @24 sensor")
 }
 
 test "nor does any way to lead into a list, or to wrap one" {
   start = each("Key: ", "where ", "in which ", "Key ", "It is thin (", "The signs are ", "FIG. 1: ")
-  for form in ["#-NAME", "# = NAME", "#=NAME"] {
+  for form in ["#-NAME", "# = NAME", "#=NAME", "# = the NAME"] {
     for link in [", ", "; ", " and "] {
       entries = [entry(form, "@12", "front element"), entry(form, "@18", "stop")]
       expect_no_harm_if_wrapped("{start}{entries.join(link)}.")
@@ -572,7 +577,7 @@ test "a count or a signed value in a sentence stays, and a count isn't reported"
     "It is a compact, 12-element, wide design.",
     "It is a 12-element, 18-stop camera.",
     "It is a compact, 12-element, 18-stop, wide design.",
-    "It is a compact, 12-element, 14-group design.",
+    "It is a compact, 12-element, 24-group design.",
     "Output: 12-bit, 14-bit. Power: 12-fold. Width: 12-mm.",
     "Options: 12-element and 14-element designs are known.",
     "It has two kinds: 12-element or larger arrays, and small ones.",
