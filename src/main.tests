@@ -868,3 +868,31 @@ test "a list of parts may have hyphens, equals signs or other bullets" with scen
     expect refused_at("{lens_and_stop}\nIn the figures: 12-stop; 14-stop.\n") == ["2:17"]
   })
 }
+
+test "a part's number with a prime or a long suffix is reported" with scenarios {
+  with_drafts(() => {
+    for (text, places) in [
+      ("The stop 14 moves to the place shown at 14'.", "2:41"),
+      ("It is shown at 12a'.", "2:16"),
+      ("It has edges 12a1 and 12a2.", "2:14 2:23"),
+      ("It has a tilt of 12'.", "2:18"),
+    ] {
+      expect refused_at("{lens_and_stop}\n{text}\n").join(" ") == places
+    }
+  })
+}
+
+test "a prime follows its parent past a semicolon, and an angle's minutes stay" with scenarios {
+  with_drafts(() => {
+    expect renumbered("""
+      A thinner \{lens 12'} may replace it. The wedge is 1°12'.
+      1. A camera comprising a lens (12; 12') and a stop (14).
+      It has a grid of 12x12 and a gain of 12e3.
+      """)
+      == """
+        A thinner \{lens 10'} may replace it. The wedge is 1°12'.
+        1. A camera comprising a lens (10; 10') and a stop (12).
+        It has a grid of 12x12 and a gain of 12e3.
+        """
+  })
+}
