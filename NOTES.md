@@ -169,7 +169,11 @@ None.
 - After its own name, a part's number is renumbered even if it could be a count or a formula's, as in
   "rotates the stop 18 turns", "18 focal lengths", and a formula that ends with "for the stop (18)".
 - A suffix that may be a unit (12m, 12s, 12g, 12x, 12D, 12K, 12V, 12W, 12′) needs a mark of its own,
-  unless it follows a sibling, as in "12A-12D".
+  unless it follows a sibling, as in "12A-12D" and "lens (12; 12')".
+- Unmarked, a part's number with primes, or with a letter and then digits or primes, is reported wherever
+  12a would be, even in "a tilt of 12'". The minutes of "1°12'" pass, even if 12' is marked. So do 12'6",
+  and "x" or "e" before digits, as in "12x12" and "12e3".
+- In parentheses that hold only numbers, ";" joins a list as "," does.
 - A part's own number is reported if signs, markup, a blank line, "is" or "No." come between it and
   its name, as in "stop [18]" and "the stop is 18", or if nothing does, as in "stop18". So is one that
   starts a line, before its own name and then something else, and so is the 14 in "elements 12+14".

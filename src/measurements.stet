@@ -2,7 +2,7 @@
 import ./english { copulas, word_set }
 import ./marks
 import ./runs { Label, Run }
-import ./tokens { Token, Tokens, last_char, spelling_of }
+import ./tokens { Token, Tokens, is_prime, last_char, spelling_of }
 
 // A possible unit has another reading too: "12D" may be 12 diopters or a suffix, and "pixels" may
 // belong to the sensor 12. A wrapped unit would be certain, but the number's own line doesn't show
@@ -72,6 +72,38 @@ pub fn has_plain_suffix(label: Label) -> Bool {
       and not letter_units.has(label.suffix))
 }
 
+const digits = ascii_set("0123456789")
+
+// Returns true for "12x12" and "12e3".
+pub fn is_product_or_power(label: Label) -> Bool {
+  label.suffix.size > 1 and label.suffix[0] is 'x' | 'X' | 'e' | 'E' and label.suffix[1].is_digit()
+}
+
+// Returns true for primes, and for a letter and then digits or primes, as in "12'", "12a1" and
+// "12a'". These are more often a part's than a unit.
+pub fn has_long_suffix(label: Label) -> Bool {
+  suffix = label.suffix
+  has_letter = suffix.bytes.first() is some(first) and first.is_letter()
+  rest = if has_letter { suffix[suffix.skip(1, digits)..] } else { suffix[..] }
+  suffix.size > (if has_letter { 1 } else { 0 })
+    and rest.char_list().all(is_prime)
+    and not is_product_or_power(label)
+}
+
+// Returns true if the number at `at` is an angle's minutes or seconds, as in "1°12'" and
+// "1°30'12''".
+pub fn is_in_angle(tokens: Tokens, at: Size) -> Bool {
+  proved require 0 < at < tokens.size
+
+  (before, token) = (tokens[at - 1], tokens[at])
+  if token.gap is not :joined | :space or not ends_with_prime(token) { return false }
+  if before.kind == :number { return token.gap == :joined and ends_with_prime(before) }
+
+  before.text == "°" and tokens[at - 2].kind == :number
+}
+
+fn ends_with_prime(token: Token) -> Bool { last_char(token.text) is some(last) and is_prime(last) }
+
 const fractions = word_set("½ ⅓ ⅔ ¼ ¾ ⅛ ⅜ ⅝ ⅞")
 const unit_prefixes = word_set("square sq cubic arc")
 
@@ -136,6 +168,7 @@ pub fn unit_at(tokens: Tokens, at: Size) -> Unit? {
 
   token = tokens[at]
   if token.kind == :number {
+    if token.gap == :joined { return :possible }  // The inches of 12'6"
     return if token.gap == :space and may_continue_number(tokens, at) { :possible } else { none }
   }
 

@@ -301,6 +301,24 @@ fn Reader.add_run(edit self, run: Run) {
     not evidence.is_not_a_part(numeral, run, @tokens, @catalog)
   }
 
+  @add_labels(run, phrase)
+}
+
+// Adds a run that isn't cited, and has no unit.
+fn Reader.add_labels(edit self, run: Run, phrase: Phrase?) {
+  proved require run.is_in(@tokens) and are_labels(run.numerals)
+  proved require if phrase is some(name) { name.is_in(@tokens) }
+  proved require @is_before(run.first)
+  claim if phrase is some(name)
+      and evidence.is_in_prose(run, @tokens, @catalog, @layout)
+      and (run.numerals.size == 1 or phrases.joint_name(@tokens, name, @catalog) is none) {
+    @has_compared(run.numerals, name.name)
+  }
+
+  claim if phrase?.is_familiar == true { @findings.has_seen(run.numerals[0]) }
+  claim @findings.adds_to(old @findings, run.first)
+  claim @is_before(run.after)
+
   if phrase is some(name) and name.is_familiar {
     if measurements.may_go_on_at(@tokens, run.after)
         or (may_take_size(name, run.numerals) and measurements.may_give_size_at(@tokens, run.after))
@@ -312,6 +330,8 @@ fn Reader.add_run(edit self, run: Run) {
     @add_mentions(run.numerals, name)
   } else if @follows_numbered_noun(run) or @heads_own_line(run) or @listed.has(run.first) {
     @add_strays(run.numerals)
+  } else if phrase is none and measurements.is_in_angle(@tokens, run.first) {
+    @add_strays(run.numerals[1..])
   } else if not measurements.is_quantity(@tokens, run) and not @is_ordinal(run) {
     @add_unfamiliar(run.numerals, phrase)
   }
@@ -538,8 +558,8 @@ fn Reader.is_marked_noun(self, at: Size) -> Bool {
 }
 
 // Returns how surely the run's number at `index` is a measurement, or none if it doesn't look like
-// one.
-fn Reader.unit_of(self, run: Run, index: Size) -> Unit? {
+// one. With `takes_suffixes`, 12' and 12a1 are read as 12a is.
+fn Reader.unit_of(self, run: Run, index: Size, takes_suffixes: Bool) -> Unit? {
   proved require run.is_in(@tokens) and index < run.numerals.size
   claim if evidence.is_in_prose(run, @tokens, @catalog, @layout) { result is none }
   claim if result == :certain { evidence.has_certain_sign(run, @tokens) }
@@ -566,9 +586,11 @@ fn Reader.unit_of(self, run: Run, index: Size) -> Unit? {
   if measurements.has_unit_as_suffix(label) or numeral.link == :arithmetic { return :certain }
 
   follows_sibling = index > 0 and run.numerals[index - 1].label?.number == label.number
-  if not (measurements.has_plain_suffix(label) or @catalog.parts.has(label) or follows_sibling) {
-    return :possible
-  }
+  is_label = measurements.has_plain_suffix(label)
+    or @catalog.parts.has(label)
+    or (follows_sibling and not measurements.is_product_or_power(label))
+    or (takes_suffixes and measurements.has_long_suffix(label))
+  if not is_label { return :possible }
 
   next = run.numerals.get(index + 1) else {
     if measurements.is_hyphen_before_word(@tokens, run.after) and @listed.has(run.first) {
@@ -583,7 +605,7 @@ fn Reader.unit_of(self, run: Run, index: Size) -> Unit? {
   if ends_line and next.link.is_tight { :wrapped } else { none }
 }
 
-fn Reader.first_measured(self, run: Run) -> (Size, Unit)? {
+fn Reader.first_measured(self, run: Run, takes_suffixes: Bool = false) -> (Size, Unit)? {
   proved require run.is_in(@tokens)
   claim if evidence.is_in_prose(run, @tokens, @catalog, @layout) { result is none }
   claim if result is some((index, :certain)) and (index == 0 or run.numerals[1].link.is_tight) {
@@ -601,10 +623,24 @@ fn Reader.first_measured(self, run: Run) -> (Size, Unit)? {
   claim are_labels(run.numerals[..(result?.0 else run.numerals.size)])
 
   for index in 0..run.numerals.size {
-    if @unit_of(run, index) is some(unit) { return (index, unit) }
+    if @unit_of(run, index, takes_suffixes) is some(unit) { return (index, unit) }
   }
 
   none
+}
+
+// Returns true if the run has a suffix such as that of 12' or 12a1, and no name before it. It can't
+// be renumbered then, so it's safe to read as labels. "12 to 30'" isn't, unless a part has the 30.
+fn Reader.takes_suffixes(self, run: Run, phrase: Phrase?) -> Bool {
+  proved require run.is_in(@tokens)
+
+  if phrase is some(name) and (name.is_familiar or name.is_determined) { return false }
+
+  run.numerals.any(numeral => {
+    numeral.label is some(label)
+      and measurements.has_long_suffix(label)
+      and (numeral.link == :start or @catalog.nearest(label) is not none)
+  }) and not runs.is_in_quotes(@tokens, run)
 }
 
 // Returns false if none of the run's numbers is a measurement.
@@ -620,7 +656,8 @@ fn Reader.add_measurement(edit self, run: Run, phrase: Phrase?) -> Bool {
   }
 
   claim @findings.adds_to(old @findings, run.first)
-  claim result == ((old self).first_measured(run) is not none)
+  claim result
+    == ((old self).first_measured(run, (old self).takes_suffixes(run, phrase)) is not none)
   claim every numeral in run.numerals {
     if evidence.is_measured(numeral, run, @tokens) { result and @is_before(numeral.at) }
   }
@@ -629,7 +666,7 @@ fn Reader.add_measurement(edit self, run: Run, phrase: Phrase?) -> Bool {
   claim result or identical(self, old self)
   claim result or are_labels(run.numerals)
 
-  (measured, unit) = @first_measured(run) else return false
+  (measured, unit) = @first_measured(run, @takes_suffixes(run, phrase)) else return false
   numerals = run.numerals
   name = phrase else {
     // The closing mark of “12-16” needn't stand for inches.

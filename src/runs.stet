@@ -126,8 +126,9 @@ pub fn is_sign_as_bullet(tokens: Tokens, at: Size) -> Bool {
   sign.text == "·" or (word.gap != :new_line and may_be_name)
 }
 
-// Returns the link that starts at `at`, and the position after it.
-fn read_link(tokens: Tokens, at: Size) -> (Link, Size)? {
+// Returns the link that starts at `at`, and the position after it. A semicolon is only one in
+// parentheses that hold just a list.
+fn read_link(tokens: Tokens, at: Size, is_in_list: Bool) -> (Link, Size)? {
   proved require at < tokens.size
   claim if result is some((:dash | :to, after)) { after == at + 1 and is_range_link(tokens[at]) }
   claim if result is some((_, after)) { at < after < tokens.size }
@@ -137,7 +138,8 @@ fn read_link(tokens: Tokens, at: Size) -> (Link, Size)? {
 
   next = tokens[at + 1]
   is_joined = token.gap == :joined and next.gap == :joined
-  if token.text == "," and is_conjunction(next) { return (:conjunction, at + 2) }
+  is_semicolon = is_in_list and token.text == ";"
+  if (token.text == "," or is_semicolon) and is_conjunction(next) { return (:conjunction, at + 2) }
 
   // Any other asterisk is markup, a bullet, or the mark of a note or an aspheric surface.
   is_times = token.text == "*" and token.gap == next.gap and token.gap is :joined | :space
@@ -147,6 +149,8 @@ fn read_link(tokens: Tokens, at: Size) -> (Link, Size)? {
 
   link: Link = if token.text == "," {
     if is_joined { :bare_comma } else { :comma }
+  } else if is_semicolon {
+    :comma
   } else if token.is_one_of(dashes) and token.gap != :new_line {  // There it would be a bullet.
     if is_joined { :dash } else { :to }
   } else if is_range_word(token) {
@@ -194,17 +198,35 @@ pub fn last_letter(tokens: Tokens, numeral: Numeral) -> Str? {
 
 // Returns the link that starts at `at` and the position of the number that it leads to, if there is
 // one. Each number may have its own parentheses, as in "(12) and (14)".
-fn read_continuation(tokens: Tokens, at: Size) -> (Link, Size)? {
+fn read_continuation(tokens: Tokens, at: Size, is_in_list: Bool) -> (Link, Size)? {
   proved require at < tokens.size
   claim if result is some((:dash | :to, next)) { links_range(tokens, at, next) }
   claim if result is some((_, next)) { at < next < tokens.size and tokens[next].kind == :number }
 
   is_enclosed = tokens[at].text == ")"
-  (link, after_link) = try read_link(tokens, if is_enclosed { at + 1 } else { at })
+  (link, after_link) =
+    try read_link(tokens, if is_enclosed { at + 1 } else { at }, is_in_list and not is_enclosed)
   if is_enclosed and tokens[after_link].text != "(" { return none }
 
   number_at = if is_enclosed { after_link + 1 } else { after_link }
   if tokens[number_at].kind == :number { (link, number_at) } else { none }
+}
+
+// Returns true if only numbers and their links come from `first` to a closing parenthesis, as in
+// "(12; 14a-c)".
+fn fills_parentheses(tokens: Tokens, first: Size) -> Bool {
+  proved require first < tokens.size and tokens[first].kind == :number
+
+  var at = first
+  while tokens[at].kind == :number {
+    after = after_number(tokens, at)
+    if tokens[after].text == ")" { return true }
+
+    (_, next) = read_link(tokens, after, is_in_list: true) else return false
+    at = next
+  }
+
+  false
 }
 
 // Either all of a run's numbers have their own quotation marks, or none has.
@@ -212,7 +234,7 @@ pub fn read_run(tokens: Tokens, first: Size) -> Run {
   proved require first < tokens.size and tokens[first].kind == :number
   claim result.is_in(tokens) and result.first == first
 
-  var numerals = List<Numeral>(), link = Link.start, at = first
+  var numerals = List<Numeral>(), link = Link.start, at = first, is_in_list = false
   loop {
     invariant if numerals.is_empty() {
       at == first and link == :start
@@ -226,9 +248,11 @@ pub fn read_run(tokens: Tokens, first: Size) -> Run {
       links_range(tokens, before.after, at)
     }
 
+    if tokens[at - 1].text == "(" { is_in_list = fills_parentheses(tokens, at) }
+
     after = after_number(tokens, at)
     numerals.push(Numeral { at, after, label: read_label(tokens[at].unquoted()), link })
-    (next_link, next_at) = read_continuation(tokens, after)
+    (next_link, next_at) = read_continuation(tokens, after, is_in_list)
       else return Run { numerals, first, after }
     if tokens[next_at].is_quoted() != tokens[at].is_quoted() {
       return Run { numerals, first, after }

@@ -637,11 +637,8 @@ test "an angle, a length, a product or a power of ten stays, even beside a marke
   value = each("1°12'", "1° 12′", "1°12'30\"", "1°30'12''", "12'6\"", "12x12", "12X14", "12e3")
   for text in ["It has a tilt of #.", "# is its tilt.", "It tilts (#).", "It is from 0 to #."] {
     for mark in ["", `A {thin element @12'}, an {end element @12''} and a {flat element @12′}. `] {
-      // Once 12' is marked, this length may be that part's number.
-      if mark == "" or value != "12'6\"" {
-        meant = "{marks}\n\n{mark}{text.replace("#", value)}"
-        expect renumbering.renumber(as_written(meant), 100, 10).text == as_renumbered(meant)
-      }
+      meant = "{marks}\n\n{mark}{text.replace("#", value)}"
+      expect renumbering.renumber(as_written(meant), 100, 10).text == as_renumbered(meant)
     }
   }
 

@@ -187,6 +187,8 @@ fn is_double_quote(c: Char) -> Bool { c is '"' | '“' | '”' }
 
 pub fn is_quote(c: Char) -> Bool { is_single_quote(c) or is_double_quote(c) }
 
+pub fn is_prime(c: Char) -> Bool { c is '\'' | '’' | '′' | '\u{2033}' }
+
 fn is_word_character(c: Char) -> Bool {
   if Int(c) < 128 { return c is 'a'..='z' | 'A'..='Z' | '0'..='9' }
   unicode.is_letter(c) or unicode.category(c) is :nonspacing_mark or c == '\u{ad}'
@@ -270,7 +272,7 @@ fn read_number(text: Str, start: Size) -> (Kind, Size) {
   if text[digits_end..letters_end] is "st" | "nd" | "rd" | "th" { return (:word, letters_end) }
 
   // The apostrophe in "lens 12's rim" isn't a prime.
-  primes_end = skip(text, letters_end, c => c is '\'' | '’' | '′' | '\u{2033}')
+  primes_end = skip(text, letters_end, is_prime)
   (:number, if is_letter_at(text, primes_end) { letters_end } else { primes_end })
 }
 
