@@ -896,3 +896,24 @@ test "a prime follows its parent past a semicolon, and an angle's minutes stay" 
         """
   })
 }
+
+test "a part's number is reported between its own name and a tolerance" with scenarios {
+  with_drafts(() => {
+    expect refused_at("{lens_and_stop}\n\nPart\tDecenter\nLens 12\t±0.02 mm\n") == ["4:6"]
+    expect refused_at("{lens_and_stop}\nTilt the lens 12 ±2°.\n") == ["2:15"]
+    expect renumbered("""
+      The lens 12 is 12 ±0.1 mm across.
+      Tilt the \{lens 12} ±2° about its axis.
+
+      Part\tDecenter
+      \{Stop 14}\t±0.1 mm
+      """)
+      == """
+        The lens 10 is 12 ±0.1 mm across.
+        Tilt the \{lens 10} ±2° about its axis.
+
+        Part\tDecenter
+        \{Stop 12}\t±0.1 mm
+        """
+  })
+}
