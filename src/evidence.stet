@@ -74,6 +74,22 @@ pub spec fn has_certain_sign(run: Run, tokens: Tokens) -> Bool {
   }
 }
 
+// The run's first number is a marked part's, follows that part's own name, and has "±" or "+/-" next.
+// Whatever unit comes then may be just the tolerance's.
+pub spec fn has_tolerance(run: Run, tokens: Tokens, catalog: Catalog) -> Bool {
+  require run.is_in(tokens)
+
+  first = run.numerals[0]
+  label = first.label else return false
+  part = catalog.parts.get(label) else return false
+  phrase = phrases.phrase_ending_at(tokens, citations.lead_of(tokens, run), catalog)
+    else return false
+  sign = tokens[first.after].text
+  (sign == "±" or (sign == "+" and tokens.get(first.after + 1)?.text == "/"))
+    and not measurements.has_unit_as_suffix(label)
+    and not phrase.name.differs_from(part)
+}
+
 // The run's first number follows a part's name, and isn't a measurement by its own line, a figure's
 // or a surface's number, or the start of a row of data. So it mustn't be passed over.
 pub spec fn is_named(run: Run, tokens: Tokens, catalog: Catalog, lines: Layout) -> Bool {
@@ -83,7 +99,7 @@ pub spec fn is_named(run: Run, tokens: Tokens, catalog: Catalog, lines: Layout) 
 
   first = tokens[run.first]
   follows_marked_noun(run, tokens, catalog)
-    and not line_shows_measurement(run, tokens)
+    and (not line_shows_measurement(run, tokens) or has_tolerance(run, tokens, catalog))
     and citations.citation_of(tokens, run) is not some((:certain, _))
     and not (first.gap == :new_line and lines.data_rows.has(first.place.line))
     and not lines.surface_numbers.has(first.place)

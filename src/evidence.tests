@@ -43,6 +43,8 @@ test "a number after a part's name is named, whatever the next line holds" {
     "the stop 18\nmm",
     "the stop 18, 3 mm wide",
     "the stop 18 pixels",
+    "Stop 18\t±0.1 mm",
+    "the stop 18+/-2°",
   )
   all = tokenize(text)
   claim is_named(first_run(all), all, draft.read(text).catalog, layout.survey(all))

@@ -662,3 +662,42 @@ test "anywhere else a semicolon ends a list" {
   text = each("elements 12; 14.", "elements (12; 14 is thin)", "elements (12); (14)")
   expect outcome_of(text).1.size == 1
 }
+
+test "a part's number is reported before any tolerance, just if it follows its own name" {
+  sign = each("±", "± ", "+/-", "+/- ", "+/−", "+-")
+  for gap in ["", " ", "   ", "\t", " \t", "\u{a0}"] {
+    for amount in ["2°", "0.02 mm", "0.02\t±0.1", "2", "λ/4", "a little"] {
+      rest = gap + sign + amount
+      for start in ["Stop ", "Stop\t", "Tilt the stop ", "Tilt part ", "| Stop ", "the stop\n"] {
+        (_, problems) = outcome_of("{start}18{rest}")
+        expect (start + rest, problems.size) == (start + rest, 1)
+      }
+
+      for named in [
+        "the rim @18a",
+        "the element @12(a)",
+        "Table @30",
+        "elements @12 and @14",
+        "elements @12-@16",
+        "the front to rear elements @12-@16",
+        "the stop @１８",
+      ] {
+        expect_no_harm("Tilt {named}{rest}.")
+      }
+    }
+
+    for start in [
+      "The stop @18 is 18",
+      "The stop @18, 18",
+      "Move the stop @18 by 18",
+      "Put the stop 24",
+      "Put the stop 18.5",
+      "Put the stop 18 mm",
+      "Put the stop 18mm",
+      "Put the stop 16-18",
+    ] {
+      meant = "{marks}\n\n{start}{gap}{sign}0.1 mm away."
+      expect renumbering.renumber(as_written(meant), 100, 10).text == as_renumbered(meant)
+    }
+  }
+}
