@@ -126,6 +126,9 @@ None.
   unit is on the next line or may be something else, unless it has "±" or "×". "Part" and "numeral"
   count as its name, and so does the name of one of its suffixes. Full-width digits are reported later
   in a list too, as in "lenses 12 and １４".
+- But a part's number is reported between its own name and "±" or "+/-", whatever follows, as in "tilt the
+  lens 12 ±2°". So is a list or a range of them. The second 12 passes in "the lens 12 is 12 ±0.1 mm" and
+  "the lens 12, 12 ±0.1 mm".
 - Before a line that starts with a letter or a word and then ":" or "=", a number or a range is read as
   it would be at the end of a paragraph. That includes a line that starts with "mm:".
 - A measurement that's wrapped before its unit isn't reported unless a part's name may cover it. The

@@ -213,11 +213,13 @@ test "the name may be a joined one or a suffix's, and the number may be quoted" 
 test "a measurement after a part's name needs no settling" {
   unit = each(" mm away", "°", "-mm wide", "-15 mm", " m from it", "ｍｍ")
   for number in [
-    "12.5", "12,5", "12·5", "12½", "12-13.5", "12 × 3", "12 +/- 1", "１２", "１２．５",
+    "12.5", "12,5", "12·5", "12½", "12-13.5", "12 × 3", "12.5 +/- 1", "１２", "１２．５",
   ] {
     text = "Put the lens {number}{unit}."
     expect (text, problems_in(lens_and_stop + text)) == (text, [])
   }
+
+  expect asks_about("Put the lens ", "12 +/- 1{unit}.")  // That may be how far the lens 12 is put.
 }
 
 test "nor does exempt text, a shared unit, another whole number, or one after another word" {

@@ -74,16 +74,16 @@ pub spec fn has_certain_sign(run: Run, tokens: Tokens) -> Bool {
   }
 }
 
-// The run's first number is a marked part's, follows that part's own name, and has "±" or "+/-" next.
-// Whatever unit comes then may be just the tolerance's.
+// The run's first number is a marked part's, follows that part's own name, and has "±" or "+/-"
+// next. Whatever unit comes then may be just the tolerance's.
 pub spec fn has_tolerance(run: Run, tokens: Tokens, catalog: Catalog) -> Bool {
   require run.is_in(tokens)
 
   first = run.numerals[0]
   label = first.label else return false
   part = catalog.parts.get(label) else return false
-  phrase = phrases.phrase_ending_at(tokens, citations.lead_of(tokens, run), catalog)
-    else return false
+  phrase =
+    phrases.phrase_ending_at(tokens, citations.lead_of(tokens, run), catalog) else return false
   sign = tokens[first.after].text
   (sign == "±" or (sign == "+" and tokens.get(first.after + 1)?.text == "/"))
     and not measurements.has_unit_as_suffix(label)

@@ -68,7 +68,10 @@ fn problem_at(tokens: Tokens, first: Size, catalog: Catalog, lines: Layout) -> P
   (number, after) = try whole_number(tokens, first)
   label = Label { number }
   part = try catalog.nearest(label)
-  if measurements.has_unit_on_line(tokens, after - 1) { return none }
+
+  // The unit of "lens １２ ±2°" may be just the tolerance's.
+  has_tolerance = tokens[first].kind == :symbol and measurements.starts_tolerance(tokens, after)
+  if measurements.has_unit_on_line(tokens, after - 1) and not has_tolerance { return none }
 
   phrase = try phrases.phrase_ending_at(tokens, lead, catalog)
   name = phrases.joint_name(tokens, phrase, catalog)?.names.first() else phrase.name

@@ -116,6 +116,13 @@ fn may_continue_number(tokens: Tokens, at: Size) -> Bool {
   not token.is_quoted() and (is_thousands or tokens[at + 1].text == "/")
 }
 
+// Returns true if "±" or "+/-" starts at `at`, however that's typed.
+pub fn starts_tolerance(tokens: Tokens, at: Size) -> Bool {
+  proved require at < tokens.size
+
+  tokens[at].text == "±" or (tokens[at].text == "+" and tokens[at + 1].text is "/" | "-")
+}
+
 // Returns true if the token at `at` carries on the number before it, as in "12½", "12·5", "12 +/-
 // 1" or "1２".
 pub fn continues_quantity_at(tokens: Tokens, at: Size) -> Bool {

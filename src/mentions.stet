@@ -295,7 +295,9 @@ fn Reader.add_run(edit self, run: Run) {
     return @add_strays(run.numerals)
   }
 
-  if @add_citation(run, phrase) or @add_measurement(run, phrase) { return }
+  if @add_toleranced(run, phrase) or @add_citation(run, phrase) or @add_measurement(run, phrase) {
+    return
+  }
 
   prove every numeral in run.numerals {
     not evidence.is_not_a_part(numeral, run, @tokens, @catalog)
@@ -512,6 +514,42 @@ fn Reader.add_entry(edit self, run: Run) -> Bool {
     @add_list(run.numerals, entry.name, is_several: true)
   }
 
+  true
+}
+
+// Returns false unless the run's numbers come between their own name and a tolerance, as in "tilt
+// the lens 12 ±2°". They may as well be a measurement's.
+fn Reader.add_toleranced(edit self, run: Run, phrase: Phrase?) -> Bool {
+  proved require run.is_in(@tokens)
+  proved require phrase
+    == phrases.phrase_ending_at(@tokens, citations.lead_of(@tokens, run), @catalog)
+  claim if phrase?.is_familiar == true and evidence.has_tolerance(run, @tokens, @catalog) { result }
+  claim if result {
+    @has_as_stray(run.numerals[0]) and run.numerals[0].label is not none
+  }
+
+  claim if result and evidence.is_in_prose(run, @tokens, @catalog, @layout) {
+    every numeral in run.numerals { @has_as_stray(numeral) }
+  }
+
+  claim @findings.adds_to(old @findings, run.first)
+    and @findings.references == old @findings.references
+  claim result or identical(self, old self)
+
+  name = phrase else return false
+  if not name.is_familiar { return false }
+
+  last = run.numerals.find_where(numeral => measurements.starts_tolerance(@tokens, numeral.after))
+    else return false
+  joint = if last > 0 { phrases.joint_name(@tokens, name, @catalog) } else { none }
+  for index, numeral in run.numerals[..=last] {
+    label = numeral.label else return false
+    is_apart = numeral.link is :by | :arithmetic or ends_mention(run.numerals, index, name)
+    if is_apart or measurements.has_unit_as_suffix(label) { return false }
+    if not @agrees(joint?.shared else name.name, numeral) { return false }
+  }
+
+  @add_strays(run.numerals.filter(numeral => numeral.link != :arithmetic))
   true
 }
 

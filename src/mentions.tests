@@ -60,7 +60,7 @@ test "a range's ends go with the ends of its name" {
 test "measurements aren't mentions, even after a part's name" {
   check("""
     the front element 12 mm from the stop 18.5 mm wide, at 12°, 12% or 12 to 14 mm
-    a front element 12mm thick, a stop 12-18 mm wide, a stop 18 ± 0.1 mm, a stop 18,5 mm wide
+    a front element 12mm thick, a stop 12-18 mm wide, a stop 20 ± 0.1 mm, a stop 18,5 mm wide
     a sensor 24 x 36 mm, at f/12, with a 12x zoom, a 12-element lens and a focal length 12 to 14 mm
     thicknesses of 12, 14 and 16 mm, magnified 12 times, in 12,000 steps, n = 12, in [0012]
     """)
@@ -204,7 +204,8 @@ test "a verb doesn't make a count of the number before it" {
 
 test "a measurement after a part's name may go on before its unit" {
   check("""
-    a stop 18½ mm wide, a stop 18·5 mm wide, a stop 18 +/- 1 mm wide, a sensor 24 square mm in area
+    a stop ?18 +/- 1 mm wide, a stop ?18 ± 0.1 mm
+    a stop 18½ mm wide, a stop 18·5 mm wide, a stop 20 +/- 1 mm wide, a sensor 24 square mm in area
     a stop ?18 1/2 inches wide, a stop ?18 500 mm away, a stop ?18 or more millimeters wide
     It puts the stop <18 2.5 mm from the lens.
     """)
@@ -228,7 +229,7 @@ test "a unit on the next line leaves a number unclear only after a part's name" 
     elements ?12 and ?14⏎N is their index, the element <12, ?14⏎K is, the stop ?18⏎± 0.1 mm wide
     the gap is 14⏎mm, a distance 14⏎mm, the distance 14⏎mm, 12 to 14⏎mm, in FIG. 3, 12⏎mm apart
     the front element <12, 14⏎mm thick, moves the element <12 by 14⏎mm
-    the stop 18 mm⏎D is, the stop 18mm⏎D is, the stop ?18.5⏎mm, the stop 18 ± 1⏎mm, the stop 3⏎mm
+    the stop 18 mm⏎D is, the stop 18mm⏎D is, the stop ?18.5⏎mm, the stop ?18 ± 1⏎mm, the stop 3⏎mm
     the stop ?18⏎⏎mm, the stop ?18⏎D⏎= 3, the stop ?18⏎%: 3, the stop 18 mm: wide
     """)
 }

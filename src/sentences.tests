@@ -46,7 +46,8 @@ const clear = """
   It has a stop 18° off axis.
   It has a stop 18 % smaller.
   It has a stop 18 × 24 mm wide.
-  It has a stop 18 ± 1 mm wide.
+  It has a stop 24 ± 1 mm wide.
+  The stop @18, 18 ±1 mm wide, and the stop @18, 18 +/-1 mm wide, are one.
   It has a stop 18,000 nm wide.
   It has a stop 18 in. wide.
   It has a stop 18 ½ mm wide.
@@ -80,6 +81,7 @@ const doubtful = """
   It has a stop 18 to about 24 mm wide.
   It has a stop 18 or approximately 24 mm wide.
   It has a stop 18 plus or minus 1 mm wide.
+  It has a stop 18 ± 1 mm wide.
   It has a stop 18 (±1) mm wide.
   It has a stop 18 (+/- 1) mm wide.
   It has a stop 18 +0.1/-0.2 mm wide.
@@ -688,7 +690,6 @@ test "a part's number is reported before any tolerance, just if it follows its o
 
     for start in [
       "The stop @18 is 18",
-      "The stop @18, 18",
       "Move the stop @18 by 18",
       "Put the stop 24",
       "Put the stop 18.5",
