@@ -278,6 +278,7 @@ pub fn entry_of(tokens: Tokens, run: Run, catalog: Catalog) -> Entry? {
   if before > 0 and tokens[before].kind == :boundary { before -= 1 }
 
   is_open = (tokens[before].kind == :word and not is_key(tokens, run))
+    or (is_signed and tokens[before].kind == :number)  // "FIGS. 10-12" may wrap at its dash.
     or (before < lead and leaves_sentence_open(tokens, before))
   is_cited =
     citations.citation_of(tokens, run) is not none and not citations.may_follow_heading(tokens, run)

@@ -383,7 +383,9 @@ fn Reader.heads_own_line(self, run: Run) -> Bool {
 fn Reader.is_doubtful_entry(self, run: Run, phrase: Phrase?) -> Bool {
   proved require run.is_in(@tokens)
 
-  if citations.may_follow_heading(@tokens, run) and layout.is_lone_number_with_word(@tokens, run) {
+  if citations.may_follow_heading(@tokens, run)
+      and layout.is_lone_number_with_word(@tokens, run)
+      and @first_measured(run) is none {
     return true
   }
 

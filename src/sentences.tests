@@ -702,3 +702,9 @@ test "a part's number is reported before any tolerance, just if it follows its o
     }
   }
 }
+
+test "what wraps after \"drawings\" or before a dash isn't taken for an entry" {
+  meant = "{marks}\n\nThey are shown in the drawings\n12 mm apart."
+  expect renumbering.renumber(as_written(meant), 100, 10).text == as_renumbered(meant)
+  expect_no_harm("See the FIGS. 10\n-12 front element.")
+}
