@@ -53,6 +53,19 @@ table_draft 12 14 > table.txt
 table_draft 10 12 > expected.txt
 "$PROGRAM" renumber table.txt 2> changes.txt | cmp expected.txt -
 
+# A list with hyphens is read as one however long it is, and so is a list with semicolons.
+list_draft() {
+  echo "A {front element $1} and a {stop $2}, in a 12-element array."
+  yes "$1-front element, $2-stop," | head -n 100000
+  printf '%s-stop. A stop (' "$2"
+  yes "$2; $2';" | head -n 100000
+  echo "$2)."
+}
+
+list_draft 12 14 > list.txt
+list_draft 10 12 > expected.txt
+"$PROGRAM" renumber list.txt 2> changes.txt | cmp expected.txt -
+
 # There are 20,000 lenses, $2 apart from $1, each with two surfaces that have the others' names.
 family_draft() {
   awk -v start="$1" -v step="$2" 'BEGIN {
