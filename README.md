@@ -29,7 +29,12 @@ Later mentions may be shortened, plural, or in parentheses or quotation marks: "
 "elements 12-16", "front and rear elements (12, 18)", `reference numeral "12"`, or "12: front element"
 in a list of parts. If the program can't tell whether a number is a part's, as in "moves the element 12
 to 14 mm" or `is designated "14"`, it says so. So it does for "element 12.1" or "elements 12:14", which
-start with the part's number and have no unit. Settle it with a mark or with `{=12}`.
+start with the part's number and have no unit, for "tilt the element 12 ±2°", and for a 12' or a 12a1 that
+has no name. Settle it with a mark or with `{=12}`.
+
+A list of parts may be on one line or several, with or without bullets, as in "12 lens", "12-lens; 14-stop"
+or "where 12 = lens, 14 = stop". It may start straight under a heading that ends with "drawings" or
+"figures". After a line that ends with "FIG.", "claim" or the like, the first entry is reported.
 
 A line may end with a part's number before a symbol's definition, such as "D: diameter" or "K = -1.2".
 But if the next line starts in any other way with what can be a unit, the program can't tell. "The front
@@ -111,12 +116,14 @@ measurement for one.
 - **Plain measurements and figure numbers stay.** Outside a mark, a number isn't renumbered if it has a
   listed unit such as "mm", shares one as in "12 to 14 mm", or is in a list straight after "FIG.",
   "claim" or another listed word. That holds across a line break, unless the next line starts with a
-  dash or like "mm:". It isn't proved of a unit that's shared across a comma or "by", as in "24 by 36
-  mm", or of one-letter units, fractions and other forms.
+  dash or "+", or like "mm:", or is an entry in a list of parts under "drawings" or "figures". It
+  isn't proved of a unit that's shared across a comma or "by", as in "24 by 36 mm", or of one-letter
+  units, fractions and other forms.
 - **A part's number isn't left behind in a mark, or straight after its name.** It's renumbered, or else
-  the draft is refused. That isn't proved of a number that:
-  - seems by its own line to be a measurement, a figure's or a claim's, even in "the stop 18 F number",
-    "the stop 18.1" or "Stop 18 ±0.1 mm";
+  the draft is refused. That includes a marked number between its own name and "±" or "+/-", as in
+  "Stop 18 ±0.1 mm". It isn't proved of a number that:
+  - otherwise seems by its own line to be a measurement, a figure's or a claim's, even in "the stop 18 F
+    number" or "the stop 18.1";
   - starts a row of data, or is a surface's number, radius or thickness in a lens table;
   - comes later in a list or a range;
   - is set apart from its name, as in "the stop is 18", or comes before it, as in a list of parts.
@@ -152,13 +159,14 @@ including `--keep`, is only tested too. REVIEWS.md has drafts that a review foun
 again before it's written. It must have no problems, and must mention the same parts in the same
 order. The same code reads both, so this can't catch a number that's misread both times.
 
-**Only tested:** all other reading of English, that a sound draft and a sound `--keep` are accepted, that
-parts and families are numbered in the order of their marks, a name with two numbers, which members may
-share a name, that the digits in a name never change, that a lens table is left alone, refusing a file
-that isn't text, and what's printed. The tests use examples, separate models, jumbled text, drawn lens
-tables and families, and sentences that say what each of their numbers is, which are wrapped and run
-together in many ways. They also run the commands above on the example draft. Saving is tested against
-simulated crashes, power cuts and two runs at once.
+**Only tested:** all other reading of English, that a sound draft and a sound `--keep` are accepted,
+that parts and families are numbered in the order of their marks, a name with two numbers, which members
+may share a name, that no entry in a list of parts or suffix with no name is left behind, that a number
+which may start a measurement is reported, that the digits in a name never change, that a lens table is
+left alone, refusing a file that isn't text, and what's printed. The tests use examples, separate
+models, jumbled text, drawn lens tables and families, and sentences that say what each of their numbers
+is, which are wrapped and run together in many ways. They also run the commands above on the example
+draft. Saving is tested against simulated crashes, power cuts and two runs at once.
 
 ## Limits
 
@@ -178,6 +186,10 @@ These keep their old numbers with no report:
 - one that starts a row of decimals and has no name, as in "12  35.2" under "Lens  Focal length";
 - one after a word for a value or a citation, as in "the power 14", "the contrast of 18" and "the
   embodiment 10";
+- one before a hyphen that reads as a count, as in "the design is 12-lens", or in a lone "Key: 12-mirror"
+  if no mark has that noun;
+- an unmarked suffix that's like a unit or has several letters, away from any name, as in "shown at 12m",
+  "12e3" or "12ab";
 - a decimal, a ratio or full-width digits away from the part's own name, such as the "14.1" of "lenses
   {=12.1} and 14.1".
 

@@ -1,5 +1,9 @@
 # Reviews
 
+Bugs 4, 6, 7, 10, 12, 13 and 14 below are still open. The others are fixed. The owner has settled three of
+the questions: a number before a tolerance is reported, and kept families that overlap and rows with no
+name stay as they were.
+
 ## 2027-01-07, of bfbb557
 
 I tried about 120 sentences, tables and lists of parts in the built program, and the gaps that README.md
