@@ -5,15 +5,16 @@ import server/scenarios {
 }
 
 const sound = `A {front element 12} faces a {stop 14}.`
+
 const conflicting = "A \{front element 12}.\nA \{mirror 12}.\n"
 
+// Runs `scene` on a machine that has these files.
+fn on_machine(files: [(Str, [u8])], scene: fn()) {
+  scenarios.run(main, autostart: false, files: files, scene)
+}
+
 fn with_drafts(scene: fn()) {
-  scenarios.run(
-    main,
-    autostart: false,
-    files: [("sound", sound), ("conflicting", conflicting)],
-    scene,
-  )
+  on_machine([("sound", sound), ("conflicting", conflicting)], scene)
 }
 
 test "check exits with 1 only if there are problems" with scenarios {
@@ -31,7 +32,7 @@ test "check exits with 1 only if there are problems" with scenarios {
 }
 
 test "a draft that can't be read exits with 2" with scenarios {
-  with_drafts(() => {
+  on_machine([], () => {
     expect run_command("check absent")
       == CommandResult { exit_code: 2, stderr: "partkeeper: \"absent\": no such file or folder\n" }
 
@@ -44,23 +45,18 @@ test "a draft that can't be read exits with 2" with scenarios {
 }
 
 test "list prints the parts in order, and counts mentions within ranges" with scenarios {
-  with_drafts(() => {
-    write_file(
-      "zoo",
-      "\{rear lens 100} \{rim 20a}\n\{front lens 8} \{lens 20}\nlenses 8-100, lens 8b",
-    )
-    expect run_command("list zoo") == CommandResult {
-      stdout: """
-        No.  Part        Mentions  First line
-        8    front lens         2           2
-        8b   (see 8)            1           3
-        20   lens               2           2
-        20a  rim                1           1
-        100  rear lens          2           1
+  text = "\{rear lens 100} \{rim 20a}\n\{front lens 8} \{lens 20}\nlenses 8-100, lens 8b"
+  expect run_on("list", text) == CommandResult {
+    stdout: """
+      No.  Part        Mentions  First line
+      8    front lens         2           2
+      8b   (see 8)            1           3
+      20   lens               2           2
+      20a  rim                1           1
+      100  rear lens          2           1
 
-        """,
-    }
-  })
+      """,
+  }
 }
 
 test "list says if it may be wrong" with scenarios {
@@ -82,6 +78,7 @@ test "list says if it may be wrong" with scenarios {
 }
 
 const renumbered_sound = `A {front element 10} faces a {stop 12}.`
+
 const changes = "Old  New  Part\n12   10   front element\n14   12   stop\n"
 
 test "renumber prints the new draft and the changes, and leaves the file alone" with scenarios {
@@ -157,10 +154,11 @@ test "two commands at once act as if one ran after the other" with scenarios {
   with_drafts(() => check_concurrent("renumber sound --in-place", other))
 }
 
-// Runs a command on a draft, which it calls d.txt.
+// Runs a command on a machine that has just one draft, which is called d.txt.
 fn run_on(command: Str, text: Str) -> CommandResult {
-  write_file("d.txt", text)
-  run_command("{command} d.txt")
+  var result = CommandResult {}
+  on_machine([("d.txt", text.bytes)], () => { result = run_command("{command} d.txt") })
+  result
 }
 
 test "a part's number may end a line in a list of symbols" with scenarios {
@@ -177,35 +175,33 @@ test "a part's number may end a line in a list of symbols" with scenarios {
     ft : focal length at the long end
 
     """
-  with_drafts(() => {
-    renumbered = run_on("renumber", symbols)
-    expect renumbered.exit_code == 0
-    expect renumbered.stdout == """
-      A \{front element 10} faces a \{stop 12} and a \{sensor 14}, where
-      f: focal length of the front element 10
-      D: diameter of the stop 12
-      ω: half angle of view at the sensor 14
+  renumbered = run_on("renumber", symbols)
+  expect renumbered.exit_code == 0
+  expect renumbered.stdout == """
+    A \{front element 10} faces a \{stop 12} and a \{sensor 14}, where
+    f: focal length of the front element 10
+    D: diameter of the stop 12
+    ω: half angle of view at the sensor 14
 
-      """
-    expect run_on("list", symbols) == CommandResult {
-      stdout: """
-        No.  Part           Mentions  First line
-        12   front element         2           1
-        14   stop                  2           1
-        16   sensor                2           1
+    """
+  expect run_on("list", symbols) == CommandResult {
+    stdout: """
+      No.  Part           Mentions  First line
+      12   front element         2           1
+      14   stop                  2           1
+      16   sensor                2           1
 
-        """,
-    }
+      """,
+  }
 
-    expect run_on("check", misnamed) == CommandResult {
-      exit_code: 1,
-      stdout: """
-        d.txt:2:32: 12 is "mirror" here, but "front element" at d.txt:1:18
-        2 parts, 1 problem
+  expect run_on("check", misnamed) == CommandResult {
+    exit_code: 1,
+    stdout: """
+      d.txt:2:32: 12 is "mirror" here, but "front element" at d.txt:1:18
+      2 parts, 1 problem
 
-        """,
-    }
-  })
+      """,
+  }
 }
 
 test "a range may end a line before a formula, and a measurement may wrap" with scenarios {
@@ -218,19 +214,17 @@ test "a range may end a line before a formula, and a measurement may wrap" with 
     D at most. It puts the rear element 16 mm from the object.
 
     """
-  with_drafts(() => {
-    renumbered = run_on("renumber", text)
-    expect renumbered.exit_code == 0
-    expect renumbered.stdout == """
-      A \{front element 10}, a \{rear element 12} and a \{middle element 14}.
-      Aspheric data for elements 10 and 14
-      K = -1.2
-      The gap is 16
-      mm, and the power is 12
-      D at most. It puts the rear element 16 mm from the object.
+  renumbered = run_on("renumber", text)
+  expect renumbered.exit_code == 0
+  expect renumbered.stdout == """
+    A \{front element 10}, a \{rear element 12} and a \{middle element 14}.
+    Aspheric data for elements 10 and 14
+    K = -1.2
+    The gap is 16
+    mm, and the power is 12
+    D at most. It puts the rear element 16 mm from the object.
 
-      """
-  })
+    """
 }
 
 test "a number between a name and a line that may start with its unit is shown" with scenarios {
@@ -241,15 +235,13 @@ test "a number between a name and a line that may start with its unit is shown" 
 
     """
   unclear = `12 may be "front element" at d.txt:1:18; write {front element 12} if it is, or {=12} if it isn't`
-  with_drafts(() => {
-    expect run_on("check", symbols)
-      == CommandResult { exit_code: 1, stdout: "d.txt:2:44: {unclear}\n2 parts, 1 problem\n" }
-    expect run_on("renumber", "{sound}\nIt puts the front element 12\nmm from the stop 14.\n")
-      == CommandResult {
-        exit_code: 1,
-        stderr: "d.txt:2:27: {unclear}\npartkeeper: 1 problem, so nothing was renumbered\n",
-      }
-  })
+  expect run_on("check", symbols)
+    == CommandResult { exit_code: 1, stdout: "d.txt:2:44: {unclear}\n2 parts, 1 problem\n" }
+  expect run_on("renumber", "{sound}\nIt puts the front element 12\nmm from the stop 14.\n")
+    == CommandResult {
+      exit_code: 1,
+      stderr: "d.txt:2:27: {unclear}\npartkeeper: 1 problem, so nothing was renumbered\n",
+    }
 }
 
 test "a part's number in quotation marks is renumbered, and the marks stay" with scenarios {
@@ -259,31 +251,27 @@ test "a part's number in quotation marks is renumbered, and the marks stay" with
     The stop '14' is round, and the whole is 12" long.
 
     """
-  with_drafts(() => {
-    renumbered = run_on("renumber", text)
-    expect renumbered.exit_code == 0
-    expect renumbered.stdout == """
-      A \{front element 10} faces a \{stop 12}.
-      Reference numeral "10" denotes the front element, and numeral “12” the stop.
-      The stop '12' is round, and the whole is 12" long.
+  renumbered = run_on("renumber", text)
+  expect renumbered.exit_code == 0
+  expect renumbered.stdout == """
+    A \{front element 10} faces a \{stop 12}.
+    Reference numeral "10" denotes the front element, and numeral “12” the stop.
+    The stop '12' is round, and the whole is 12" long.
 
-      """
-  })
+    """
 }
 
 test "a number in quotation marks is reported if it has no name, or the wrong one" with scenarios {
   text = "{sound}\nThe stop is designated \"14\".\nThe stop “12” is round.\n"
-  with_drafts(() => {
-    expect run_on("check", text) == CommandResult {
-      exit_code: 1,
-      stdout: """
-        d.txt:2:25: 14 may be "stop" at d.txt:1:36; write \{stop 14} if it is, or \{=14} if it isn't
-        d.txt:3:11: 12 is "stop" here, but "front element" at d.txt:1:18
-        2 parts, 2 problems
+  expect run_on("check", text) == CommandResult {
+    exit_code: 1,
+    stdout: """
+      d.txt:2:25: 14 may be "stop" at d.txt:1:36; write \{stop 14} if it is, or \{=14} if it isn't
+      d.txt:3:11: 12 is "stop" here, but "front element" at d.txt:1:18
+      2 parts, 2 problems
 
-        """,
-    }
-  })
+      """,
+  }
 }
 
 test "joined names are compared one by one past a describing word" with scenarios {
@@ -293,17 +281,15 @@ test "joined names are compared one by one past a describing word" with scenario
     The first and second cemented lenses 12 and 14 move together.
 
     """
-  with_drafts(() => {
-    expect run_on("check", text) == CommandResult {
-      exit_code: 1,
-      stdout: """
-        d.txt:2:38: 14 is "first cemented lens" here, but "second lens" at d.txt:1:38
-        d.txt:2:45: 12 is "second cemented lens" here, but "first lens" at d.txt:1:15
-        2 parts, 2 problems
+  expect run_on("check", text) == CommandResult {
+    exit_code: 1,
+    stdout: """
+      d.txt:2:38: 14 is "first cemented lens" here, but "second lens" at d.txt:1:38
+      d.txt:2:45: 12 is "second cemented lens" here, but "first lens" at d.txt:1:15
+      2 parts, 2 problems
 
-        """,
-    }
-  })
+      """,
+  }
 }
 
 test "what starts with a part's number after its name is reported if it has no unit"
@@ -317,28 +303,24 @@ test "what starts with a part's number after its name is reported if it has no u
 
     """
   unclear = `12 may be "lens" at d.txt:1:9; write {lens 12} if it is, or {=12} if it isn't`
-  with_drafts(() => {
-    expect run_on("check", text)
-      == CommandResult { exit_code: 1, stdout: "d.txt:2:10: {unclear}\n2 parts, 1 problem\n" }
-    expect run_on("renumber --start 100", "{marks}\nThe lens １２ is convex.\n") == CommandResult {
-      exit_code: 1,
-      stderr: "d.txt:2:10: {unclear}\npartkeeper: 1 problem, so nothing was renumbered\n",
-    }
-  })
+  expect run_on("check", text)
+    == CommandResult { exit_code: 1, stdout: "d.txt:2:10: {unclear}\n2 parts, 1 problem\n" }
+  expect run_on("renumber --start 100", "{marks}\nThe lens １２ is convex.\n") == CommandResult {
+    exit_code: 1,
+    stderr: "d.txt:2:10: {unclear}\npartkeeper: 1 problem, so nothing was renumbered\n",
+  }
 }
 
 test "an unmarked suffix with two names is shown with both places" with scenarios {
   text = "A \{lens 12} faces a \{stop 14}.\nThe lens 12c is glass.\nThe prism 12c is glass.\n"
-  with_drafts(() => {
-    expect run_on("check", text) == CommandResult {
-      exit_code: 1,
-      stdout: """
-        d.txt:3:11: 12c is "prism" here, but "lens" at d.txt:2:10
-        2 parts, 1 problem
+  expect run_on("check", text) == CommandResult {
+    exit_code: 1,
+    stdout: """
+      d.txt:3:11: 12c is "prism" here, but "lens" at d.txt:2:10
+      2 parts, 1 problem
 
-        """,
-    }
-  })
+      """,
+  }
 }
 
 test "a heading and a kind of part are checked, and \"Numeral\" suits any part" with scenarios {
@@ -354,17 +336,15 @@ test "a heading and a kind of part are checked, and \"Numeral\" suits any part" 
     3.3 Example 12
 
     """
-  with_drafts(() => {
-    expect run_on("check", text) == CommandResult {
-      exit_code: 1,
-      stdout: """
-        d.txt:3:12: 12 is "Mirror" here, but "lens" at d.txt:1:9
-        d.txt:5:16: 12 is "prism part" here, but "lens" at d.txt:1:9
-        2 parts, 2 problems
+  expect run_on("check", text) == CommandResult {
+    exit_code: 1,
+    stdout: """
+      d.txt:3:12: 12 is "Mirror" here, but "lens" at d.txt:1:9
+      d.txt:5:16: 12 is "prism part" here, but "lens" at d.txt:1:9
+      2 parts, 2 problems
 
-        """,
-    }
-  })
+      """,
+  }
 }
 
 const not_text = CommandResult {
@@ -374,7 +354,7 @@ const not_text = CommandResult {
 
 test "a UTF-16 draft with no byte-order mark is refused" with scenarios {
   text = "A \{lens 12}.\n".char_list().map(c => "{c}\u{0}").join("")
-  with_drafts(() => { expect run_on("check", text) == not_text })
+  expect run_on("check", text) == not_text
 }
 
 test "no command takes a file with a zero byte, wherever it is, or writes anything" with scenarios {
@@ -388,9 +368,10 @@ test "no command takes a file with a zero byte, wherever it is, or writes anythi
     sound.char_list().map(c => "\u{0}{c}").join(""),
     sound.char_list().map(c => "{c}\u{0}\u{0}\u{0}").join(""),
   ]
-  with_drafts(() => {
+  on_machine([], () => {
     for text in texts {
-      expect run_on(command, text) == not_text
+      write_file("d.txt", text)
+      expect run_command("{command} d.txt") == not_text
       expect read_file("d.txt") == text and read_file("new") is none
     }
   })
@@ -403,37 +384,36 @@ test "a name may hold digits and signs, and they're never renumbered" with scena
 
     """
   misnamed = "A \{λ/4 plate 12} follows a \{λ/2 plate 14}.\nThe λ/2 plate 12 is thin.\n"
-  with_drafts(() => {
-    renumbered = run_on("renumber", text)
-    expect renumbered.exit_code == 0
-    expect renumbered.stdout == """
-      A \{λ/4 plate 10} follows a \{λ/2 plate 12} and a \{45° mirror 14}.
-      The λ/4 plate 10 faces the 45° mirror 14, and the plate 12 faces a \{3D sensor 16}.
+  renumbered = run_on("renumber", text)
+  expect renumbered.exit_code == 0
+  expect renumbered.stdout == """
+    A \{λ/4 plate 10} follows a \{λ/2 plate 12} and a \{45° mirror 14}.
+    The λ/4 plate 10 faces the 45° mirror 14, and the plate 12 faces a \{3D sensor 16}.
 
-      """
-    expect run_on("list", text) == CommandResult {
-      stdout: """
-        No.  Part        Mentions  First line
-        2    λ/2 plate          2           1
-        3    3D sensor          1           2
-        4    λ/4 plate          2           1
-        45   45° mirror         2           1
+    """
+  expect run_on("list", text) == CommandResult {
+    stdout: """
+      No.  Part        Mentions  First line
+      2    λ/2 plate          2           1
+      3    3D sensor          1           2
+      4    λ/4 plate          2           1
+      45   45° mirror         2           1
 
-        """,
-    }
+      """,
+  }
 
-    expect run_on("check", misnamed) == CommandResult {
-      exit_code: 1,
-      stdout: """
-        d.txt:2:15: 12 is "λ/2 plate" here, but "λ/4 plate" at d.txt:1:14
-        2 parts, 1 problem
+  expect run_on("check", misnamed) == CommandResult {
+    exit_code: 1,
+    stdout: """
+      d.txt:2:15: 12 is "λ/2 plate" here, but "λ/4 plate" at d.txt:1:14
+      2 parts, 1 problem
 
-        """,
-    }
-  })
+      """,
+  }
 }
 
 const three_parts = `A {front element 12} faces a {stop 14} and a {filter 16}.`
+
 const three_renumbered = `A {front element 100} faces a {stop 102} and a {filter 104}.`
 
 const glass_table = """
@@ -461,28 +441,26 @@ test "a flat surface's number in a lens table is left alone, and isn't a mention
     14 (stop) Infinity 2.0
 
     """
-  with_drafts(() => {
-    expect run_on("check", "{three_parts}\n\n{glass_table}")
-      == CommandResult { stdout: "3 parts, 0 problems\n" }
+  expect run_on("check", "{three_parts}\n\n{glass_table}")
+    == CommandResult { stdout: "3 parts, 0 problems\n" }
 
-    for (before, after) in [
-      ("{tabbed}\nThe filter 16 is flat.\n", "{tabbed}\nThe filter 104 is flat.\n"),
-      (spaced, spaced),
-    ] {
-      renumbered = run_on("renumber --start 100", "{three_parts}\n\n{before}")
-      expect (renumbered.exit_code, renumbered.stdout) == (0, "{three_renumbered}\n\n{after}")
-    }
+  for (before, after) in [
+    ("{tabbed}\nThe filter 16 is flat.\n", "{tabbed}\nThe filter 104 is flat.\n"),
+    (spaced, spaced),
+  ] {
+    renumbered = run_on("renumber --start 100", "{three_parts}\n\n{before}")
+    expect (renumbered.exit_code, renumbered.stdout) == (0, "{three_renumbered}\n\n{after}")
+  }
 
-    expect run_on("list", "{three_parts}\n\n{tabbed}") == CommandResult {
-      stdout: """
-        No.  Part           Mentions  First line
-        12   front element         1           1
-        14   stop                  1           1
-        16   filter                1           1
+  expect run_on("list", "{three_parts}\n\n{tabbed}") == CommandResult {
+    stdout: """
+      No.  Part           Mentions  First line
+      12   front element         1           1
+      14   stop                  1           1
+      16   filter                1           1
 
-        """,
-    }
-  })
+      """,
+  }
 }
 
 test "a heading or a wrapped sentence is still reported after a lens table" with scenarios {
@@ -490,21 +468,20 @@ test "a heading or a wrapped sentence is still reported after a lens table" with
   conflict = `d.txt:7:12: 12 is "Mirror" here, but "front element" at d.txt:1:18`
   unclear =
     `d.txt:8:1: 14 may be "stop" at d.txt:1:36; write {stop 14} if it is, or {=14} if it isn't`
-  with_drafts(() => {
-    expect run_on("check", "{start}3.2 Mirror 12\n")
-      == CommandResult { exit_code: 1, stdout: "{conflict}\n3 parts, 1 problem\n" }
-    expect run_on("check", "{start}The stop\n14 measures 3.5\n")
-      == CommandResult { exit_code: 1, stdout: "{unclear}\n3 parts, 1 problem\n" }
-  })
+  expect run_on("check", "{start}3.2 Mirror 12\n")
+    == CommandResult { exit_code: 1, stdout: "{conflict}\n3 parts, 1 problem\n" }
+  expect run_on("check", "{start}The stop\n14 measures 3.5\n")
+    == CommandResult { exit_code: 1, stdout: "{unclear}\n3 parts, 1 problem\n" }
 }
 
 const readme: Str = embed "../README.md"
+
 const example: Str = embed "../examples/triplet.txt"
 
 test "the commands in README.md succeed on the example draft, in their order" with scenarios {
   commands = readme.lines().filter_map(line => line.strip_prefix("    partkeeper "))
   expect commands.size > 0
-  scenarios.run(main, autostart: false, files: [("examples/triplet.txt", example)], () => {
+  on_machine([("examples/triplet.txt", example)], () => {
     for command in commands {
       expect (command, run_command(command).exit_code) == (command, 0)
     }
@@ -515,45 +492,39 @@ test "the commands in README.md succeed on the example draft, in their order" wi
 
 test "the list shows a member's owner, and the table of changes doesn't" with scenarios {
   text = `A {lens 10} has a {front surface 12 of 10}, with an {edge 12a}.`
-  with_drafts(() => {
-    expect run_on("list", text) == CommandResult {
-      stdout: """
-        No.  Part                   Mentions  First line
-        10   lens                          2           1
-        12   front surface (of 10)         1           1
-        12a  edge                          1           1
+  expect run_on("list", text) == CommandResult {
+    stdout: """
+      No.  Part                   Mentions  First line
+      10   lens                          2           1
+      12   front surface (of 10)         1           1
+      12a  edge                          1           1
 
-        """,
-    }
+      """,
+  }
 
-    expect run_on("renumber --start 20", text) == CommandResult {
-      stdout: `A {lens 20} has a {front surface 22 of 20}, with an {edge 22a}.`,
-      stderr: "Old  New  Part\n10   20   lens\n12   22   front surface\n12a  22a  edge\n",
-    }
-  })
+  expect run_on("renumber --start 20", text) == CommandResult {
+    stdout: `A {lens 20} has a {front surface 22 of 20}, with an {edge 22a}.`,
+    stderr: "Old  New  Part\n10   20   lens\n12   22   front surface\n12a  22a  edge\n",
+  }
 }
 
 test "a member with a wrong mark or two owners isn't renumbered" with scenarios {
   start = "A \{lens 110} has a \{face 111 of 110}.\n"
-  with_drafts(() => {
-    for (rest, problem) in [
-      (`It has a {rim 105 of 110}.`, "d.txt:2:10: a member's number is greater than its owner's"),
-      (
-        `A {stop 100} has the {face 111 of 100}.`,
-        "d.txt:2:28: 111 belongs to 100 here, but to 110 at d.txt:1:26",
-      ),
-    ] {
-      result = run_on("renumber", start + rest)
-      expect result.exit_code == 1 and result.stdout == "" and result.stderr.starts_with(problem)
-    }
-  })
+  for (rest, problem) in [
+    (`It has a {rim 105 of 110}.`, "d.txt:2:10: a member's number is greater than its owner's"),
+    (
+      `A {stop 100} has the {face 111 of 100}.`,
+      "d.txt:2:28: 111 belongs to 100 here, but to 110 at d.txt:1:26",
+    ),
+  ] {
+    result = run_on("renumber", start + rest)
+    expect result.exit_code == 1 and result.stdout == "" and result.stderr.starts_with(problem)
+  }
 }
 
 test "the number in a row that starts with a part's name is that part's" with scenarios {
-  with_drafts(() => {
-    expect run_on("renumber", "A \{stop 14}.\n\n13 35.2 4.1\nStop 14 Infinity 2.0\n").stdout
-      == "A \{stop 10}.\n\n13 35.2 4.1\nStop 10 Infinity 2.0\n"
-  })
+  expect run_on("renumber", "A \{stop 14}.\n\n13 35.2 4.1\nStop 14 Infinity 2.0\n").stdout
+    == "A \{stop 10}.\n\n13 35.2 4.1\nStop 10 Infinity 2.0\n"
 }
 
 const two_lenses = """
@@ -565,21 +536,19 @@ const two_lenses = """
   """
 
 test "a range of lenses doesn't mention their surfaces" with scenarios {
-  with_drafts(() => {
-    expect run_on("list", two_lenses) == CommandResult {
-      stdout: """
-        No.  Part                    Mentions  First line
-        110  first lens                     4           1
-        111  front surface (of 110)         1           1
-        112  rear surface (of 110)          1           1
-        120  second lens                    5           2
-        121  front surface (of 120)         2           2
-        122  rear surface (of 120)          2           2
-        200  barrel                         1           3
+  expect run_on("list", two_lenses) == CommandResult {
+    stdout: """
+      No.  Part                    Mentions  First line
+      110  first lens                     4           1
+      111  front surface (of 110)         1           1
+      112  rear surface (of 110)          1           1
+      120  second lens                    5           2
+      121  front surface (of 120)         2           2
+      122  rear surface (of 120)          2           2
+      200  barrel                         1           3
 
-        """,
-    }
-  })
+      """,
+  }
 }
 
 test "a name that can't be shared is reported, and so is a range that leaves out its end"
@@ -591,32 +560,28 @@ test "a name that can't be shared is reported, and so is a range that leaves out
     The surfaces 111-122 are coated.
 
     """
-  with_drafts(() => {
-    expect run_on("check", text) == CommandResult {
-      exit_code: 1,
-      stdout: """
-        d.txt:1:74: "front surface" is 112 here, but 111 at d.txt:1:41
-        d.txt:3:17: "rear surface" is 130 here, but 122 at d.txt:2:74
-        d.txt:4:14: can't tell which parts 111 to 122 are; list each of them
-        7 parts, 3 problems
+  expect run_on("check", text) == CommandResult {
+    exit_code: 1,
+    stdout: """
+      d.txt:1:74: "front surface" is 112 here, but 111 at d.txt:1:41
+      d.txt:3:17: "rear surface" is 130 here, but 122 at d.txt:2:74
+      d.txt:4:14: can't tell which parts 111 to 122 are; list each of them
+      7 parts, 3 problems
 
-        """,
-    }
-  })
+      """,
+  }
 }
 
 test "members keep their distances, and a range of their owners stays one" with scenarios {
-  with_drafts(() => {
-    result = run_on("renumber", two_lenses)
-    expect result.exit_code == 0
-    expect result.stdout == """
-      A \{first lens 10} has a \{front surface 11 of 10} and a \{rear surface 12 of 10}.
-      A \{second lens 14} has a \{front surface 15 of 14} and a \{rear surface 16 of 14}.
-      Lenses 10-14 sit in a \{barrel 18}.
-      The surfaces 15-16 of the second lens 14 are 112 mm across (see FIG. 111).
+  result = run_on("renumber", two_lenses)
+  expect result.exit_code == 0
+  expect result.stdout == """
+    A \{first lens 10} has a \{front surface 11 of 10} and a \{rear surface 12 of 10}.
+    A \{second lens 14} has a \{front surface 15 of 14} and a \{rear surface 16 of 14}.
+    Lenses 10-14 sit in a \{barrel 18}.
+    The surfaces 15-16 of the second lens 14 are 112 mm across (see FIG. 111).
 
-      """
-  })
+    """
 }
 
 test "a range is written out once another family comes between its parts" with scenarios {
@@ -627,17 +592,15 @@ test "a range is written out once another family comes between its parts" with s
     Lenses 110-130 are plastic, and lenses 120-130 are cemented.
 
     """
-  with_drafts(() => {
-    result = run_on("renumber --start 110 --step 10", text)
-    expect result.exit_code == 0
-    expect result.stdout == """
-      A \{first lens 110} has a \{front surface 111 of 110}.
-      A \{corrector lens 120} has a \{rear surface 122 of 120}, with an \{edge 122a}.
-      A \{second lens 130} has \{surfaces 131 and 132 of 130}, and a \{third lens 140} follows.
-      Lenses 110, 130 and 140 are plastic, and lenses 130-140 are cemented.
+  result = run_on("renumber --start 110 --step 10", text)
+  expect result.exit_code == 0
+  expect result.stdout == """
+    A \{first lens 110} has a \{front surface 111 of 110}.
+    A \{corrector lens 120} has a \{rear surface 122 of 120}, with an \{edge 122a}.
+    A \{second lens 130} has \{surfaces 131 and 132 of 130}, and a \{third lens 140} follows.
+    Lenses 110, 130 and 140 are plastic, and lenses 130-140 are cemented.
 
-      """
-  })
+    """
 }
 
 test "families of any depth are numbered in the order of their heads' own marks" with scenarios {
@@ -648,26 +611,21 @@ test "families of any depth are numbered in the order of their heads' own marks"
     The surface 211 of the zoom camera 200 faces a \{sensor 50}.
 
     """
-  with_drafts(() => {
-    result = run_on("renumber", text)
-    expect result.exit_code == 0
-    expect result.stdout == """
-      A \{stop 27 of 22} is fixed.
-      A \{wide camera 10} has a \{first lens 20 of 10} with a \{front surface 21 of 20}.
-      A \{zoom camera 22} has a \{first lens 32 of 22} with a \{front surface 33 of 32}.
-      The surface 33 of the zoom camera 22 faces a \{sensor 34}.
+  result = run_on("renumber", text)
+  expect result.exit_code == 0
+  expect result.stdout == """
+    A \{stop 27 of 22} is fixed.
+    A \{wide camera 10} has a \{first lens 20 of 10} with a \{front surface 21 of 20}.
+    A \{zoom camera 22} has a \{first lens 32 of 22} with a \{front surface 33 of 32}.
+    The surface 33 of the zoom camera 22 faces a \{sensor 34}.
 
-      """
-  })
+    """
 }
 
 test "a number that nothing explains is never given to a member" with scenarios {
-  with_drafts(() => {
-    result =
-      run_on("renumber", "A \{lens 110} has a \{face 111 of 110}.\nThe flaw is shown at 11.\n")
-    expect result.exit_code == 1 and result.stdout == ""
-    expect result.stderr.starts_with("d.txt:2:22: a part would be given this number")
-  })
+  result = run_on("renumber", "A \{lens 110} has a \{face 111 of 110}.\nThe flaw is shown at 11.\n")
+  expect result.exit_code == 1 and result.stdout == ""
+  expect result.stderr.starts_with("d.txt:2:22: a part would be given this number")
 }
 
 test "the wrong owner is reported with both places, in a sentence, a claim or a mark"
@@ -681,18 +639,16 @@ test "the wrong owner is reported with both places, in a sentence, a claim or a 
     It coats the front surface (111) of the second lens (120).
 
     """
-  with_drafts(() => {
-    expect run_on("check", text) == CommandResult {
-      exit_code: 1,
-      stdout: """
-        d.txt:3:13: 121 belongs to 110 here, but to 120 at d.txt:2:42
-        d.txt:5:19: 122 belongs to 110 here, but to 120 at d.txt:2:74
-        d.txt:6:29: 111 belongs to 120 here, but to 110 at d.txt:1:59
-        6 parts, 3 problems
+  expect run_on("check", text) == CommandResult {
+    exit_code: 1,
+    stdout: """
+      d.txt:3:13: 121 belongs to 110 here, but to 120 at d.txt:2:42
+      d.txt:5:19: 122 belongs to 110 here, but to 120 at d.txt:2:74
+      d.txt:6:29: 111 belongs to 120 here, but to 110 at d.txt:1:59
+      6 parts, 3 problems
 
-        """,
-    }
-  })
+      """,
+  }
 }
 
 test "a member may be said to be of its owner's suffix" with scenarios {
@@ -703,12 +659,10 @@ test "a member may be said to be of its owner's suffix" with scenarios {
       The surface 121 of the first lens 110 is coated.
 
       """
-  with_drafts(() => {
-    expect run_on("check", text) == CommandResult {
-      exit_code: 1,
-      stdout: "d.txt:3:13: 121 belongs to 110 here, but to 120 at d.txt:1:100\n4 parts, 1 problem\n",
-    }
-  })
+  expect run_on("check", text) == CommandResult {
+    exit_code: 1,
+    stdout: "d.txt:3:13: 121 belongs to 110 here, but to 120 at d.txt:1:100\n4 parts, 1 problem\n",
+  }
 }
 
 const barrel_draft = """
@@ -724,12 +678,12 @@ test "a kept part has its old number, doesn't use up a turn, and is in the table
 
     """
   stderr = "Old  New  Part\n7    10   front element\n3    12   stop\n200  200  barrel\n"
-  with_drafts(() => {
-    expect run_on("renumber --keep 200", barrel_draft) == CommandResult { stdout: after, stderr }
-    expect run_on("renumber --keep 200 --out new", barrel_draft) == CommandResult { stderr }
-    expect run_on("renumber --keep 200 --in-place", barrel_draft) == CommandResult { stderr }
+  expect run_on("renumber --keep 200", barrel_draft) == CommandResult { stdout: after, stderr }
+  expect run_on("renumber --keep 3 --keep 7 --keep 200", barrel_draft).stdout == barrel_draft
+  on_machine([("d.txt", barrel_draft)], () => {
+    expect run_command("renumber d.txt --keep 200 --out new") == CommandResult { stderr }
+    expect run_command("renumber d.txt --keep 200 --in-place") == CommandResult { stderr }
     expect read_file("new") == after and read_file("d.txt") == after
-    expect run_on("renumber --keep 3 --keep 7 --keep 200", barrel_draft).stdout == barrel_draft
     expect run_command("renumber --help").stdout.contains("--keep N")
   })
 }
@@ -741,14 +695,12 @@ test "--keep may be repeated, in any order, and suffixes stay too" with scenario
     1. A camera (5) comprising elements (12-14), a sensor (50) and a cover (50a).
 
     """
-  with_drafts(() => {
-    expect run_on("renumber --keep 50 --start 100 --keep 5 --step 10 --keep 50", text).stdout == """
-      A \{camera 5} has a \{front element 100}, a \{rear element 110} and a \{sensor 50}.
-      The sensor 50 has a \{cover 50a}, and the element 110 has a \{rim 110a}.
-      1. A camera (5) comprising elements (100-110), a sensor (50) and a cover (50a).
+  expect run_on("renumber --keep 50 --start 100 --keep 5 --step 10 --keep 50", text).stdout == """
+    A \{camera 5} has a \{front element 100}, a \{rear element 110} and a \{sensor 50}.
+    The sensor 50 has a \{cover 50a}, and the element 110 has a \{rim 110a}.
+    1. A camera (5) comprising elements (100-110), a sensor (50) and a cover (50a).
 
-      """
-  })
+    """
 }
 
 test "keeping an owner or its member keeps the family" with scenarios {
@@ -758,33 +710,32 @@ test "keeping an owner or its member keeps the family" with scenarios {
     A \{stop 130} faces the surface 111 of the first lens 110.
 
     """
-  with_drafts(() => {
-    for number in [110, 111] {
-      expect run_on("renumber --keep {number}", text).stdout == """
-        A \{first lens 110} has a \{front surface 111 of 110}.
-        A \{second lens 10} has a \{front surface 11 of 10} and a \{rear surface 12 of 10}.
-        A \{stop 14} faces the surface 111 of the first lens 110.
+  for number in [110, 111] {
+    expect run_on("renumber --keep {number}", text).stdout == """
+      A \{first lens 110} has a \{front surface 111 of 110}.
+      A \{second lens 10} has a \{front surface 11 of 10} and a \{rear surface 12 of 10}.
+      A \{stop 14} faces the surface 111 of the first lens 110.
 
-        """
-    }
-  })
+      """
+  }
 }
 
 test "a family isn't kept among another's numbers" with scenarios {
   text = `A {lens 110} has a {rim 150 of 110}, and faces a {stop 120}.`
-  with_drafts(() => {
-    expect run_on("renumber --in-place --keep 120 --keep 150", text) == CommandResult {
+  on_machine([("d.txt", text)], () => {
+    expect run_command("renumber d.txt --in-place --keep 120 --keep 150") == CommandResult {
       exit_code: 2,
       stderr: "partkeeper: --keep can't hold both 110 and 120, since 120 is among 110's family "
         + "(see --help)\n",
     }
 
     expect read_file("d.txt") == text
-    expect run_on("renumber --keep 120 --start 100", text).stdout
-      == `A {lens 122} has a {rim 162 of 122}, and faces a {stop 120}.`
-    expect run_on("renumber --keep 110 --start 120", text).stdout
-      == `A {lens 110} has a {rim 150 of 110}, and faces a {stop 152}.`
   })
+
+  expect run_on("renumber --keep 120 --start 100", text).stdout
+    == `A {lens 122} has a {rim 162 of 122}, and faces a {stop 120}.`
+  expect run_on("renumber --keep 110 --start 120", text).stdout
+    == `A {lens 110} has a {rim 150 of 110}, and faces a {stop 152}.`
 }
 
 // Returns the place of each problem, as "2:14", if renumber refuses the draft.
@@ -797,34 +748,30 @@ fn refused_at(text: Str) -> List<Text> {
 const lens_on_spacer = `A {lens 12} rests on a {spacer 20}.`
 
 test "a part's number is reported if it may start a measurement" with scenarios {
-  with_drafts(() => {
-    for size in [
-      "20 to less than 25 mm",
-      "20 to approx. 25 mm",
-      "20...25 mm",
-      "20 (+0.1, -0.2) mm",
-      "20 in (508 mm)",
-    ] {
-      expect refused_at("{lens_on_spacer}\nUse a spacer {size} long.\n") == ["2:14"]
-    }
+  for size in [
+    "20 to less than 25 mm",
+    "20 to approx. 25 mm",
+    "20...25 mm",
+    "20 (+0.1, -0.2) mm",
+    "20 in (508 mm)",
+  ] {
+    expect refused_at("{lens_on_spacer}\nUse a spacer {size} long.\n") == ["2:14"]
+  }
 
-    expect refused_at("{lens_on_spacer}\nIt suits spacers 20 by 36 mm in size.\n") == ["2:18"]
-  })
+  expect refused_at("{lens_on_spacer}\nIt suits spacers 20 by 36 mm in size.\n") == ["2:18"]
 }
 
 test "a size stays with any tilde or an asterisk, and a part may move by one" with scenarios {
   sizes = "Use a spacer 20～25 mm long, a spacer 20∼25 mm long or a spacer 20*36 mm in size."
-  with_drafts(() => {
-    expect run_on(
-      "renumber",
-      "{lens_on_spacer}\n{sizes}\nA screw moves the spacer 20 by 3 mm.\n",
-    ).stdout == """
-      A \{lens 10} rests on a \{spacer 12}.
-      {sizes}
-      A screw moves the spacer 12 by 3 mm.
+  expect run_on(
+    "renumber",
+    "{lens_on_spacer}\n{sizes}\nA screw moves the spacer 20 by 3 mm.\n",
+  ).stdout == """
+    A \{lens 10} rests on a \{spacer 12}.
+    {sizes}
+    A screw moves the spacer 12 by 3 mm.
 
-      """
-  })
+    """
 }
 
 const lens_and_stop = `A {lens 12} faces a {stop 14}.`
@@ -839,12 +786,10 @@ fn renumbered(text: Str) -> Text {
 test "a list of parts may start straight under a heading that ends with \"drawings\""
     with scenarios {
   start = "Both are shown in figures\n12 and 14.\n\nREFERENCE NUMERALS IN THE DRAWINGS"
-  with_drafts(() => {
-    expect renumbered("{start}\n12 lens\n14 stop\n") == "{start}\n10 lens\n12 stop\n"
-    for word in ["FIG.", "claim"] {
-      expect refused_at("{lens_and_stop}\nParts of the {word}\n12 lens\n14 stop\n") == ["3:1"]
-    }
-  })
+  expect renumbered("{start}\n12 lens\n14 stop\n") == "{start}\n10 lens\n12 stop\n"
+  for word in ["FIG.", "claim"] {
+    expect refused_at("{lens_and_stop}\nParts of the {word}\n12 lens\n14 stop\n") == ["3:1"]
+  }
 }
 
 test "a list of parts may have hyphens, equals signs or other bullets" with scenarios {
@@ -862,58 +807,50 @@ test "a list of parts may have hyphens, equals signs or other bullets" with scen
     -<stop> stop
 
     """
-  with_drafts(() => {
-    expect renumbered(text.replace("<lens>", "12").replace("<stop>", "14"))
-      == text.replace("<lens>", "10").replace("<stop>", "12")
-    expect refused_at("{lens_and_stop}\nIn the figures: 12-stop; 14-stop.\n") == ["2:17"]
-  })
+  expect renumbered(text.replace("<lens>", "12").replace("<stop>", "14"))
+    == text.replace("<lens>", "10").replace("<stop>", "12")
+  expect refused_at("{lens_and_stop}\nIn the figures: 12-stop; 14-stop.\n") == ["2:17"]
 }
 
 test "a part's number with a prime or a long suffix is reported" with scenarios {
-  with_drafts(() => {
-    for (text, places) in [
-      ("The stop 14 moves to the place shown at 14'.", "2:41"),
-      ("It is shown at 12a'.", "2:16"),
-      ("It has edges 12a1 and 12a2.", "2:14 2:23"),
-      ("It has a tilt of 12'.", "2:18"),
-    ] {
-      expect refused_at("{lens_and_stop}\n{text}\n").join(" ") == places
-    }
-  })
+  for (text, places) in [
+    ("The stop 14 moves to the place shown at 14'.", "2:41"),
+    ("It is shown at 12a'.", "2:16"),
+    ("It has edges 12a1 and 12a2.", "2:14 2:23"),
+    ("It has a tilt of 12'.", "2:18"),
+  ] {
+    expect refused_at("{lens_and_stop}\n{text}\n").join(" ") == places
+  }
 }
 
 test "a prime follows its parent past a semicolon, and an angle's minutes stay" with scenarios {
-  with_drafts(() => {
-    expect renumbered("""
-      A thinner \{lens 12'} may replace it. The wedge is 1°12'.
-      1. A camera comprising a lens (12; 12') and a stop (14).
+  expect renumbered("""
+    A thinner \{lens 12'} may replace it. The wedge is 1°12'.
+    1. A camera comprising a lens (12; 12') and a stop (14).
+    It has a grid of 12x12 and a gain of 12e3.
+    """)
+    == """
+      A thinner \{lens 10'} may replace it. The wedge is 1°12'.
+      1. A camera comprising a lens (10; 10') and a stop (12).
       It has a grid of 12x12 and a gain of 12e3.
-      """)
-      == """
-        A thinner \{lens 10'} may replace it. The wedge is 1°12'.
-        1. A camera comprising a lens (10; 10') and a stop (12).
-        It has a grid of 12x12 and a gain of 12e3.
-        """
-  })
+      """
 }
 
 test "a part's number is reported between its own name and a tolerance" with scenarios {
-  with_drafts(() => {
-    expect refused_at("{lens_and_stop}\n\nPart\tDecenter\nLens 12\t±0.02 mm\n") == ["4:6"]
-    expect refused_at("{lens_and_stop}\nTilt the lens 12 ±2°.\n") == ["2:15"]
-    expect renumbered("""
-      The lens 12 is 12 ±0.1 mm across.
-      Tilt the \{lens 12} ±2° about its axis.
+  expect refused_at("{lens_and_stop}\n\nPart\tDecenter\nLens 12\t±0.02 mm\n") == ["4:6"]
+  expect refused_at("{lens_and_stop}\nTilt the lens 12 ±2°.\n") == ["2:15"]
+  expect renumbered("""
+    The lens 12 is 12 ±0.1 mm across.
+    Tilt the \{lens 12} ±2° about its axis.
+
+    Part\tDecenter
+    \{Stop 14}\t±0.1 mm
+    """)
+    == """
+      The lens 10 is 12 ±0.1 mm across.
+      Tilt the \{lens 10} ±2° about its axis.
 
       Part\tDecenter
-      \{Stop 14}\t±0.1 mm
-      """)
-      == """
-        The lens 10 is 12 ±0.1 mm across.
-        Tilt the \{lens 10} ±2° about its axis.
-
-        Part\tDecenter
-        \{Stop 12}\t±0.1 mm
-        """
-  })
+      \{Stop 12}\t±0.1 mm
+      """
 }
