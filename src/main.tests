@@ -732,6 +732,8 @@ test "a family isn't kept among another's numbers" with scenarios {
     expect read_file("d.txt") == text
   })
 
+  refused = run_on("renumber --keep 150 --keep 120", text)
+  expect refused.exit_code == 2 and refused.stdout == "" and refused.stderr.contains("110")
   expect run_on("renumber --keep 120 --start 100", text).stdout
     == `A {lens 122} has a {rim 162 of 122}, and faces a {stop 120}.`
   expect run_on("renumber --keep 110 --start 120", text).stdout
@@ -853,4 +855,163 @@ test "a part's number is reported between its own name and a tolerance" with sce
       Part\tDecenter
       \{Stop 12}\t±0.1 mm
       """
+}
+
+test "entries of every shape are renumbered in one draft, and the counts among them stay"
+    with scenarios {
+  text = """
+    A \{front element 12}, a \{rear element 16}, a \{middle element 14} and a \{stop 18}.
+
+    Reference Signs List
+    12: front element; 18: stop.
+
+    | 16 | rear element |
+
+    - 12-16 elements
+
+    + 14 middle element
+    + 18 stop
+
+    It has these: 12 elements.
+    Output: 12-bit, 14-bit.
+
+    """
+  result = run_on("renumber --start 100", text)
+  expect result.exit_code == 0
+  expect result.stdout == """
+    A \{front element 100}, a \{rear element 102}, a \{middle element 104} and a \{stop 106}.
+
+    Reference Signs List
+    100: front element; 106: stop.
+
+    | 102 | rear element |
+
+    - 100, 104 and 102 elements
+
+    + 104 middle element
+    + 106 stop
+
+    It has these: 12 elements.
+    Output: 12-bit, 14-bit.
+
+    """
+}
+
+test "an entry is reported if it may be a quantity, a citation, a heading or a row of data"
+    with scenarios {
+  text = """
+    A \{C mount 12} holds a \{lens 14}.
+
+    12 C mount
+
+    It is as in claim
+    14 lens
+
+    14. Lens
+
+    14  lens  35.2  4.1
+
+    It takes a
+    -14 lens.
+
+    """
+  expect run_on("check", text) == CommandResult {
+    exit_code: 1,
+    stdout: """
+      d.txt:3:1: 12 may be "C mount" at d.txt:1:12; write \{C mount 12} if it is, or \{=12} if it isn't
+      d.txt:6:1: 14 may be "lens" at d.txt:1:30; write \{lens 14} if it is, or \{=14} if it isn't
+      d.txt:8:1: 14 may be "lens" at d.txt:1:30; write \{lens 14} if it is, or \{=14} if it isn't
+      d.txt:10:1: 14 may be "lens" at d.txt:1:30; write \{lens 14} if it is, or \{=14} if it isn't
+      d.txt:13:2: 14 may be "lens" at d.txt:1:30; write \{lens 14} if it is, or \{=14} if it isn't
+      2 parts, 5 problems
+
+      """,
+  }
+}
+
+test "a part's number is reported if it may have a unit, or isn't just a space from its name"
+    with scenarios {
+  text = """
+    A \{lens 12} faces a \{stop 18} and a \{sensor 24}.
+    A screw moves the lens 12 to 15 mm.
+    It turns the stop 18 arc seconds.
+    The stop 18 F number is low.
+    The sensor 24, 24 by 36 mm, is flat.
+    The stop18 faces the lens [12].
+
+    """
+  expect run_on("check", text) == CommandResult {
+    exit_code: 1,
+    stdout: """
+      d.txt:2:24: 12 may be "lens" at d.txt:1:9; write \{lens 12} if it is, or \{=12} if it isn't
+      d.txt:3:19: 18 may be "stop" at d.txt:1:27; write \{stop 18} if it is, or \{=18} if it isn't
+      d.txt:4:10: 18 may be "stop" at d.txt:1:27; write \{stop 18} if it is, or \{=18} if it isn't
+      d.txt:5:16: 24 may be "sensor" at d.txt:1:45; write \{sensor 24} if it is, or \{=24} if it isn't
+      d.txt:6:9: 18 may be "stop" at d.txt:1:27; write \{stop 18} if it is, or \{=18} if it isn't
+      d.txt:6:28: 12 may be "lens" at d.txt:1:9; write \{lens 12} if it is, or \{=12} if it isn't
+      3 parts, 6 problems
+
+      """,
+  }
+}
+
+test "renumbering keeps a draft's quantities, its CR LFs and its byte-order mark" with scenarios {
+  text = "\u{feff}"
+    + """
+      A \{lens 12} faces a \{stop 14}.
+      The lens 12, 14 mm thick, works at f/14 with an Abbe number of 12 to 14.
+      The stop 14 has 12 blades, and covers 12 x 14 mm.
+      Its sag has a term in r^\{12}, and \{=the stop 14 of r^\{14}} is prior art.
+
+      """.replace("\n", "\r\n")
+  after = "\u{feff}"
+    + """
+      A \{lens 100} faces a \{stop 102}.
+      The lens 100, 14 mm thick, works at f/14 with an Abbe number of 12 to 14.
+      The stop 102 has 12 blades, and covers 12 x 14 mm.
+      Its sag has a term in r^\{12}, and \{=the stop 14 of r^\{14}} is prior art.
+
+      """.replace("\n", "\r\n")
+  result = run_on("renumber --start 100", text)
+  expect (result.exit_code, result.stdout) == (0, after)
+}
+
+test "a saved draft has its ranges written out, and can be listed" with scenarios {
+  text = """
+    A \{front element 12}, a \{rear element 16}, a \{middle element 14} and a \{stop 18}.
+    Elements 12 through 16 are glass, and the elements 12a-12c are coated.
+    1. A camera comprising elements (12-14) and a stop (18).
+
+    """
+  on_machine([("d.txt", text)], () => {
+    saved = run_command("renumber d.txt --start 100 --out new.txt")
+    expect saved.exit_code == 0 and saved.stdout == "" and saved.stderr.contains("100c")
+    expect read_file("new.txt") == """
+      A \{front element 100}, a \{rear element 102}, a \{middle element 104} and a \{stop 106}.
+      Elements 100, 104 and 102 are glass, and the elements 100a-100c are coated.
+      1. A camera comprising elements (100, 104) and a stop (106).
+
+      """
+    expect run_command("list new.txt") == CommandResult {
+      stdout: """
+        No.   Part            Mentions  First line
+        100   front element          3           1
+        100a  (see 100)              1           2
+        100b  (see 100)              1           2
+        100c  (see 100)              1           2
+        102   rear element           2           1
+        104   middle element         3           1
+        106   stop                   2           1
+
+        """,
+    }
+  })
+}
+
+test "a family that moves goes wholly above a kept part" with scenarios {
+  text = "A \{lens 30} has a \{face 33 of 30}.\nA \{stop 12} faces a \{sensor 40}.\n"
+  result = run_on("renumber --keep 12", text)
+  expect result.exit_code == 0
+  expect result.stdout
+    == "A \{lens 14} has a \{face 17 of 14}.\nA \{stop 12} faces a \{sensor 18}.\n"
 }
