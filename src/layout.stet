@@ -3,6 +3,7 @@
 import ./catalog { Catalog, Name }
 import ./citations
 import ./english { word_set }
+import ./entries/bullets
 import ./marks { key_of, text_of }
 import ./measurements
 import ./phrases { Phrase }
@@ -85,7 +86,6 @@ pub data Entry { name: Name, is_unclear: Bool }
 const separators = word_set(": - -- – — … . | ) =")
 const entry_ends = word_set("; , . |")
 
-const bullets = word_set("- – * •")
 const words_before_key = word_set("where wherein which with here and")
 
 // Returns true for the 12 of "where 12 = lens".
@@ -109,7 +109,7 @@ fn may_start_entry(tokens: Tokens, run: Run, catalog: Catalog) -> Bool {
 
   at = citations.lead_of(tokens, run)
   (lead, first) = (tokens[at], tokens[at + 1])
-  if is_key(tokens, run) or runs.is_sign_as_bullet(tokens, at) { return true }
+  if is_key(tokens, run) or bullets.is_bullet(tokens, at) { return true }
 
   if first.gap == :new_line {
     return lead.kind != :word
@@ -118,8 +118,7 @@ fn may_start_entry(tokens: Tokens, run: Run, catalog: Catalog) -> Bool {
       or catalog.knows_ending(key_of([lead]))
   }
 
-  is_bullet = lead.gap == :new_line and lead.is_one_of(bullets)
-  lead.text == "|" or (first.gap != :joined and (is_bullet or lead.text is ";" | "," | ":" | "."))
+  lead.text == "|" or (first.gap != :joined and lead.text is ";" | "," | ":" | ".")
 }
 
 // Returns true if the line that ends at `last` ends with a number and a name, as an entry does.
@@ -242,21 +241,6 @@ pub fn name_of_possible_entry(tokens: Tokens, run: Run, catalog: Catalog) -> Nam
   if is_set_off or has_next_named_entry(tokens, end, catalog) { name } else { none }
 }
 
-// Returns true if the bullet at `at` may be a value's sign, as it is if "a -12 lens" wraps.
-fn may_be_signed(tokens: Tokens, at: Size) -> Bool {
-  proved require at + 1 < tokens.size
-  claim if result { at > 0 }
-
-  sign = tokens[at].text
-  if not runs.is_sign_as_bullet(tokens, at) or sign == "·" { return false }
-
-  line_above = tokens[..at].last_where(token => token.gap == :new_line and token.kind != :boundary)
-  follows_heading = tokens[at - 1].is_capitalized() and english.is_content_word(tokens[at - 1])
-  (sign == "+" or tokens[at + 1].gap == :joined)
-    and line_above?.text != sign
-    and not follows_heading
-}
-
 // Returns the entry that the run starts in a list of parts, such as "12: front element".
 pub fn entry_of(tokens: Tokens, run: Run, catalog: Catalog) -> Entry? {
   proved require run.is_in(tokens)
@@ -273,7 +257,7 @@ pub fn entry_of(tokens: Tokens, run: Run, catalog: Catalog) -> Entry? {
 
   // What's before may end a heading, or may be part of a sentence, as "It has a Type" is. In a
   // double-spaced draft, that may be beyond a blank line.
-  is_signed = may_be_signed(tokens, lead)
+  is_signed = bullets.may_be_signed(tokens, lead)
   var before = if is_signed { lead - 1 } else { lead }
   if before > 0 and tokens[before].kind == :boundary { before -= 1 }
 
@@ -293,6 +277,6 @@ pub fn entry_of(tokens: Tokens, run: Run, catalog: Catalog) -> Entry? {
   leads_in = is_cited or (is_open and not has_next)
   may_be_cited = leads_in and not ends_entry(tokens, before, catalog)
   may_be_value =
-    measurements.awaits_quantity(tokens, lead) and not runs.is_sign_as_bullet(tokens, lead)
+    measurements.awaits_quantity(tokens, lead) and not bullets.is_sign_as_bullet(tokens, lead)
   Entry { name, is_unclear: may_be_heading or may_be_cited or may_be_value }
 }

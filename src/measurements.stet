@@ -1,5 +1,6 @@
 // Recognizes measurements and other quantities.
 import ./english { copulas, word_set }
+import ./entries/bullets
 import ./marks
 import ./runs { Label, Run }
 import ./tokens { Token, Tokens, is_prime, last_char, spelling_of }
@@ -565,7 +566,7 @@ fn follows_sign(tokens: Tokens, first: Size) -> Bool {
   proved require 0 < first < tokens.size
 
   before = tokens[first - 1]
-  if before.kind != :symbol or runs.is_sign_as_bullet(tokens, first - 1) { return false }
+  if before.kind != :symbol or bullets.is_sign_as_bullet(tokens, first - 1) { return false }
 
   // A dot may part the entries on one line, as in "12 lens · 14 stop".
   if before.text == "·" and before.gap != :joined and marks.is_noun(tokens[first - 2]) {
@@ -620,7 +621,8 @@ pub fn is_quantity(tokens: Tokens, run: Run) -> Bool {
 
   before = tokens[run.first - 1]
   follows_sign(tokens, run.first)
-    or (tokens[run.after].is_one_of(signs_after) and not runs.is_sign_as_bullet(tokens, run.after))
+    or (tokens[run.after].is_one_of(signs_after)
+      and not bullets.is_sign_as_bullet(tokens, run.after))
     or before.is_one_of(quantity_words)
     or follows_pure_number(tokens, run.first)
     or is_count(tokens, run)

@@ -1,6 +1,6 @@
 // Reads numbers that are written together, such as "12, 14 and 18-22", without deciding what they
 // stand for.
-import ./english
+import ./entries/bullets
 import ./tokens { Token, Tokens, is_quote, last_char, quoted }
 
 // What a part is called in the drawings. "12a" has the number 12 and the suffix "a".
@@ -112,20 +112,6 @@ pub fn is_conjunction(token: Token) -> Bool { token.is_one_of(conjunctions) }
 
 pub fn is_range_word(token: Token) -> Bool { token.is_one_of(range_words) }
 
-// Returns true if a line starts at `at` with a sign that's an item's bullet, as in "+ 12 lens" and
-// "-12 lens", but not in "-12 or less" or "+ 12 x".
-pub fn is_sign_as_bullet(tokens: Tokens, at: Size) -> Bool {
-  proved require at < tokens.size
-
-  sign = tokens[at]
-  if sign.gap != :new_line or sign.text is not "·" | "+" | "-" | "–" { return false }
-
-  word = tokens[at + 1..].first_where(token => token.kind == :word or token.gap == :new_line)
-    else return false
-  may_be_name = english.is_content_word(word) and word.text.char_count() > 1
-  sign.text == "·" or (word.gap != :new_line and may_be_name)
-}
-
 // Returns the link that starts at `at`, and the position after it. A semicolon is only one in
 // parentheses that hold just a list.
 fn read_link(tokens: Tokens, at: Size, is_in_list: Bool) -> (Link, Size)? {
@@ -159,7 +145,7 @@ fn read_link(tokens: Tokens, at: Size, is_in_list: Bool) -> (Link, Size)? {
     :conjunction
   } else if token.text == "by" {
     :by
-  } else if token.text == "+" and not is_sign_as_bullet(tokens, at) {
+  } else if token.text == "+" and not bullets.is_sign_as_bullet(tokens, at) {
     :plus
   } else if token.text == "/" {
     :slash
