@@ -4,10 +4,10 @@
 import ./catalog { Borrowing, Catalog, Name, shows_both }
 import ./citations
 import ./english
+import ./entries
 import ./evidence
 import ./findings { Findings, stays_covered }
 import ./layout { Layout }
-import ./lists
 import ./marks { Mark, Part }
 import ./measurements { Unit }
 import ./passages { Passage }
@@ -74,7 +74,8 @@ fn read_in_turn(
 
   claim is_reading_of(result, all, tokens, catalog, lines)
 
-  var reader = Reader.new(tokens, catalog, lines, lists.find(all, tokens, catalog), borrowed)
+  var reader =
+    Reader.new(tokens, catalog, lines, entries.signed_entries(all, tokens, catalog), borrowed)
   for index, passage in all {
     invariant reader.is_before(if index == 0 { 0 } else { all[index - 1].numbers().after })
     invariant every i in 0..index { reader.findings.covers(all[i], tokens, catalog, lines) }
@@ -374,7 +375,7 @@ fn Reader.is_set_apart_label(self, run: Run) -> Bool {
 fn Reader.heads_own_line(self, run: Run) -> Bool {
   proved require run.is_in(@tokens)
 
-  layout.name_of_line(@tokens, run, @catalog) is some(phrase)
+  entries.name_of_line(@tokens, run, @catalog) is some(phrase)
     and @agrees(phrase.name, run.numerals[0])
 }
 
@@ -384,12 +385,12 @@ fn Reader.is_doubtful_entry(self, run: Run, phrase: Phrase?) -> Bool {
   proved require run.is_in(@tokens)
 
   if citations.may_follow_heading(@tokens, run)
-      and layout.is_lone_number_with_word(@tokens, run)
+      and entries.is_lone_number_with_word(@tokens, run)
       and @first_measured(run) is none {
     return true
   }
 
-  name = layout.name_of_possible_entry(@tokens, run, @catalog) else return false
+  name = entries.name_of_possible_entry(@tokens, run, @catalog) else return false
   if not run.numerals.all(numeral => @agrees(name, numeral)) { return false }
 
   // A name before the number settles it, unless the one after it starts like a unit.
@@ -497,7 +498,7 @@ fn Reader.may_be_wrapped_mention(self, run: Run, name: Phrase) -> Bool {
 fn Reader.add_entry(edit self, run: Run) -> Bool {
   proved require run.is_in(@tokens)
   proved require @is_before(run.first)
-  claim if result { layout.entry_of(@tokens, run, @catalog) is not none }
+  claim if result { entries.entry_of(@tokens, run, @catalog) is not none }
   claim if result { @findings.has_seen(run.numerals[0]) }
   claim @findings.adds_to(old @findings, run.first)
   claim if result {
@@ -509,7 +510,7 @@ fn Reader.add_entry(edit self, run: Run) -> Bool {
 
   if @first_measured(run) is not none { return false }
 
-  entry = layout.entry_of(@tokens, run, @catalog) else return false
+  entry = entries.entry_of(@tokens, run, @catalog) else return false
   if entry.is_unclear {
     @add_strays(run.numerals)
   } else {

@@ -1,18 +1,9 @@
 // Tells a list of parts such as "12-lens; 14-stop" or "12 = lens, 14 = stop" from counts and
 // formulas. One entry reads just as "a 12-lens array" starts, so it takes what's around it to tell.
-import ./catalog { Catalog }
-import ./citations
-import ./english { is_content_word, word_set }
-import ./layout
-import ./marks { key_of }
-import ./measurements
-import ./passages { Passage }
-import ./phrases
-import ./runs { Run }
-import ./tokens { Token, Tokens }
+part of entries
 
 // Returns the positions of the runs that have a hyphen or "=" before their names in such a list.
-pub fn find(all: [Passage], tokens: Tokens, catalog: Catalog) -> Set<Size> {
+pub fn signed_entries(all: [Passage], tokens: Tokens, catalog: Catalog) -> Set<Size> {
   proved require every passage in all { passage.is_in(tokens) }
 
   var found = Set<Size>()
@@ -48,7 +39,7 @@ fn has_sign(tokens: Tokens, run: Run) -> Bool {
 
 // What comes before an item: a comma, a word that leads into it, or what sets it off from that, as
 // a colon, a bullet or the start of a paragraph does.
-type Lead = set_off | comma | word
+type Setting = set_off | comma | word
 
 // A run with what may be a name after it. A short name is a marked one or a single word, and a
 // closed one has no noun to come that it may describe. `next` is the position of the next number.
@@ -56,7 +47,7 @@ data Item {
   first: Size,
   next: Size?,
   key: Text,
-  lead: Lead,
+  setting: Setting,
   has_sign: Bool,
   has_part: Bool,
   is_marked: Bool,
@@ -71,38 +62,38 @@ fn is_list(chain: [Item]) -> Bool {
   if not chain.any(item => item.is_short) { return false }
   if marked == 0 and chain.all(item => item.key == first.key) { return false }
 
-  if chain.any(item => item.lead == :set_off) {
+  if chain.any(item => item.setting == :set_off) {
     return chain.any(item => item.is_closed and (item.is_short or item.has_part))
   }
 
   chain.any(item => item.is_closed and item.is_short)
-    and (marked > 1 or (first.lead == :comma and chain.size > 1))
+    and (marked > 1 or (first.setting == :comma and chain.size > 1))
 }
 
 fn item_of(tokens: Tokens, run: Run, catalog: Catalog) -> Item? {
   proved require run.is_in(tokens)
 
   is_signed = has_sign(tokens, run)
-  var start = if is_signed { run.after + 1 } else { layout.after_separators(tokens, run.after) }
+  var start = if is_signed { run.after + 1 } else { after_separators(tokens, run.after) }
   if tokens[start].gap == :new_line and not is_signed { return none }
   if tokens[start].text == "the" { start += 1 }
 
-  end = after_words(tokens, start)
+  end = after_item_words(tokens, start)
   if end == start { return none }
 
   marked_end = after_marked_name(tokens, start, end, catalog)
   is_marked = marked_end is not none
   name_end = marked_end else end
   words = tokens[start..name_end]
-  lead = lead_of(tokens, run)
-  if not is_marked and not may_be_name(tokens, start, end, lead) { return none }
+  setting = setting_of(tokens, run)
+  if not is_marked and not may_be_name(tokens, start, end, setting) { return none }
 
   is_key = is_marked and tokens[run.after].text == "="
   Item {
     first: run.first,
-    next: next_number(tokens, end),
+    next: next_item(tokens, end),
     key: key_of(words),
-    lead: if is_key { :set_off } else { lead },
+    setting: if is_key { :set_off } else { setting },
     has_sign: is_signed,
     has_part: run.numerals[0].label is some(label) and catalog.nearest(label) is not none,
     is_marked,
@@ -113,7 +104,7 @@ fn item_of(tokens: Tokens, run: Run, catalog: Catalog) -> Item? {
 
 const breaks = word_set(": ; . |")
 
-fn lead_of(tokens: Tokens, run: Run) -> Lead {
+fn setting_of(tokens: Tokens, run: Run) -> Setting {
   proved require run.is_in(tokens)
 
   at = citations.lead_of(tokens, run)
@@ -133,13 +124,13 @@ fn lead_of(tokens: Tokens, run: Run) -> Lead {
 }
 
 // The words stop at an "and" before a number, and at a capital that starts a later line.
-fn after_words(tokens: Tokens, start: Size) -> Size {
+fn after_item_words(tokens: Tokens, start: Size) -> Size {
   proved require start < tokens.size
   claim start <= result < tokens.size
 
   var at = start
   while tokens[at].kind == :word
-      and not layout.is_and_before_number(tokens, at)
+      and not is_and_before_number(tokens, at)
       and not (at > start and tokens[at].gap == :new_line and tokens[at].is_capitalized()) {
     at += 1
   }
@@ -162,14 +153,14 @@ fn after_marked_name(tokens: Tokens, start: Size, end: Size, catalog: Catalog) -
 }
 
 // Returns true if words that no mark has may be a wrong name, and not a unit or a sentence.
-fn may_be_name(tokens: Tokens, start: Size, end: Size, lead: Lead) -> Bool {
+fn may_be_name(tokens: Tokens, start: Size, end: Size, setting: Setting) -> Bool {
   proved require start < end < tokens.size
 
   unit = measurements.unit_at(tokens, start)
   if not marks.is_noun(tokens[end - 1]) { return false }
   if end == start + 1 { return unit is none }
 
-  lead != :word and unit is none | :possible and tokens[start..end - 1].all(phrases.may_describe)
+  setting != :word and unit is none | :possible and tokens[start..end - 1].all(phrases.may_describe)
 }
 
 // Returns true if the noun that a count describes may be still to come after `next`.
@@ -181,7 +172,7 @@ fn leaves_open(next: Token) -> Bool {
 }
 
 // Returns the position of a number that has just signs, "and" or a remark between `from` and it.
-fn next_number(tokens: Tokens, from: Size) -> Size? {
+fn next_item(tokens: Tokens, from: Size) -> Size? {
   proved require from < tokens.size
 
   var at = from
@@ -191,5 +182,5 @@ fn next_number(tokens: Tokens, from: Size) -> Size? {
   }
 
   if tokens[at].text == "," { at += 1 }
-  layout.next_number(tokens, if layout.is_and_before_number(tokens, at) { at + 1 } else { at })
+  next_number(tokens, if is_and_before_number(tokens, at) { at + 1 } else { at })
 }
