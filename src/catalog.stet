@@ -4,7 +4,7 @@ import ./marks { Flaw, Mark, Part }
 import ./passages { Passage }
 import ./problems { Problem, Tie, Trouble }
 import ./references { Owners }
-import ./runs { Label }
+import ./runs { Label, Numeral }
 import ./tokens { Place }
 
 pub type Catalog {
@@ -319,6 +319,11 @@ pub fn Catalog.disagreement(self, name: Name, label: Label) -> Trouble? {
   }
 
   :unmarked(label, name.text)
+}
+
+// Returns true if the numeral is a part's label, and the name is that part's.
+pub fn Catalog.agrees(self, name: Name, numeral: Numeral) -> Bool {
+  numeral.label is some(label) and @disagreement(name, label) is none
 }
 
 // A mention of a label that has no mark of its own, and so goes by a relative's name.

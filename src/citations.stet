@@ -73,17 +73,6 @@ pub fn citation_of(tokens: Tokens, run: Run) -> (Citation, Size)? {
   (try started_by(english.singular(tokens[lead].spelling())), lead)
 }
 
-const heading_ends = word_set("drawings figures")
-
-// Returns true if the run starts the line after a word that may end the heading of a list of parts,
-// as "Reference signs in the drawings" does.
-pub fn may_follow_heading(tokens: Tokens, run: Run) -> Bool {
-  proved require run.is_in(tokens)
-
-  lead = lead_of(tokens, run)
-  tokens[lead].is_one_of(heading_ends) and tokens[lead + 1].gap == :new_line
-}
-
 const naming_verbs = word_set("denote denotes designate designates")
 
 // Returns true if the run ends with the subject of the verb after it, so can't be all figures.

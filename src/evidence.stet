@@ -25,8 +25,8 @@ pub spec fn is_not_a_part(numeral: Numeral, run: Run, tokens: Tokens, catalog: C
 
   require run.is_in(tokens)
 
-  is_listed =
-    citations.may_follow_heading(tokens, run) and entries.entry_of(tokens, run, catalog) is not none
+  is_listed = entries.opening_of(tokens, run) == :heading
+    and entries.plain_entry(tokens, run, :heading, catalog) is not none
   (citations.follows_citing_word(tokens, run) and not is_listed)
     or is_measured(numeral, run, tokens)
 }
@@ -119,7 +119,7 @@ pub spec fn is_in_prose(run: Run, tokens: Tokens, catalog: Catalog, lines: Layou
     and not measurements.is_quantity(tokens, run)
     and citations.citation_of(tokens, run) is none
     and not citations.is_ordinal(tokens, run)
-    and entries.entry_of(tokens, run, catalog) is none
+    and entries.plain_entry(tokens, run, entries.opening_of(tokens, run), catalog) is none
     and not lines.data_rows.has(line)
     and not lines.formulas.has(line)
     and not lines.surface_numbers.has(tokens[run.first].place)

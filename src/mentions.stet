@@ -4,7 +4,7 @@
 import ./catalog { Borrowing, Catalog, Name, shows_both }
 import ./citations
 import ./english
-import ./entries
+import ./entries { Entries }
 import ./evidence
 import ./findings { Findings, stays_covered }
 import ./layout { Layout }
@@ -74,8 +74,7 @@ fn read_in_turn(
 
   claim is_reading_of(result, all, tokens, catalog, lines)
 
-  var reader =
-    Reader.new(tokens, catalog, lines, entries.signed_entries(all, tokens, catalog), borrowed)
+  var reader = Reader.new(tokens, catalog, lines, Entries.new(all, tokens, catalog), borrowed)
   for index, passage in all {
     invariant reader.is_before(if index == 0 { 0 } else { all[index - 1].numbers().after })
     invariant every i in 0..index { reader.findings.covers(all[i], tokens, catalog, lines) }
@@ -130,7 +129,7 @@ type Reader {
   catalog: read Catalog,
   borrowed: read Map<Label, Part>,
   layout: read Layout,
-  listed: Set<Size>,    // The runs that have a hyphen or "=" before their names in a list of parts.
+  entries: Entries,
   numbers: List<Size>,  // The parts' numbers, in rising order.
   findings: Findings,
 }
@@ -152,7 +151,7 @@ fn Reader.new(
   tokens: Tokens,
   catalog: Catalog,
   lines: Layout,
-  take listed: Set<Size>,
+  take entries: Entries,
   borrowed: Map<Label, Part>,
 ) -> Reader {
   Reader {
@@ -160,7 +159,7 @@ fn Reader.new(
     catalog,
     borrowed,
     layout: lines,
-    listed,
+    entries,
     numbers: catalog.numbers().sorted(),
     findings: Findings {},
   }
@@ -288,13 +287,10 @@ fn Reader.add_run(edit self, run: Run) {
   phrase = phrases.phrase_ending_at(@tokens, citations.lead_of(@tokens, run), @catalog)
   if @add_quoted(run, phrase) or @add_surface(run) or @add_cell(run, phrase) { return }
 
-  // In a list of parts, the word before a number is the last entry's name, even if that's "table".
-  is_cited = citations.citation_of(@tokens, run) is some((:certain, _))
-    and not citations.may_follow_heading(@tokens, run)
-  if not is_cited and @add_entry(run) { return }
-  if @is_set_apart_label(run) or @is_doubtful_entry(run, phrase) {
-    return @add_strays(run.numerals)
-  }
+  measured = @first_measured(run)?.0
+  entry = @entries.entry_at(@tokens, run, @catalog, measured, phrase?.is_familiar == true)
+  if entry is some(:certain(name)) { return @add_list(run.numerals, name, is_several: true) }
+  if entry == :doubtful or @is_set_apart_label(run) { return @add_strays(run.numerals) }
 
   if @add_toleranced(run, phrase) or @add_citation(run, phrase) or @add_measurement(run, phrase) {
     return
@@ -304,11 +300,11 @@ fn Reader.add_run(edit self, run: Run) {
     not evidence.is_not_a_part(numeral, run, @tokens, @catalog)
   }
 
-  @add_labels(run, phrase)
+  @add_labels(run, phrase, may_be_entry: entry == :possible)
 }
 
 // Adds a run that isn't cited, and has no unit.
-fn Reader.add_labels(edit self, run: Run, phrase: Phrase?) {
+fn Reader.add_labels(edit self, run: Run, phrase: Phrase?, may_be_entry: Bool) {
   proved require run.is_in(@tokens) and are_labels(run.numerals)
   proved require if phrase is some(name) { name.is_in(@tokens) }
   proved require @is_before(run.first)
@@ -331,7 +327,7 @@ fn Reader.add_labels(edit self, run: Run, phrase: Phrase?) {
     }
 
     @add_mentions(run.numerals, name)
-  } else if @follows_numbered_noun(run) or @heads_own_line(run) or @listed.has(run.first) {
+  } else if @follows_numbered_noun(run) or may_be_entry {
     @add_strays(run.numerals)
   } else if phrase is none and measurements.is_in_angle(@tokens, run.first) {
     @add_strays(run.numerals[1..])
@@ -346,7 +342,7 @@ fn Reader.has_subscript(self, run: Run, name: Phrase) -> Bool {
 
   run.numerals is [only]
     and measurements.starts_subscript(@tokens, run.after)
-    and @agrees(name.name, only)
+    and @catalog.agrees(name.name, only)
 }
 
 // Returns true for "lens number 12", which isn't like "Abbe number 12".
@@ -368,36 +364,7 @@ fn Reader.is_set_apart_label(self, run: Run) -> Bool {
   name_at < citations.lead_of(@tokens, run)
     and phrases.phrase_ending_at(@tokens, name_at, @catalog) is some(phrase)
     and phrase.is_familiar
-    and @agrees(phrase.name, run.numerals[0])
-}
-
-// Returns true if a line starts with a part's number and then its name.
-fn Reader.heads_own_line(self, run: Run) -> Bool {
-  proved require run.is_in(@tokens)
-
-  entries.name_of_line(@tokens, run, @catalog) is some(phrase)
-    and @agrees(phrase.name, run.numerals[0])
-}
-
-// Returns true for what may be an entry in a list of parts, but may also be cited or be a quantity,
-// as "12 lens" may after a line that ends with "claim", and "12 C mount" may anywhere.
-fn Reader.is_doubtful_entry(self, run: Run, phrase: Phrase?) -> Bool {
-  proved require run.is_in(@tokens)
-
-  if citations.may_follow_heading(@tokens, run)
-      and entries.is_lone_number_with_word(@tokens, run)
-      and @first_measured(run) is none {
-    return true
-  }
-
-  name = entries.name_of_possible_entry(@tokens, run, @catalog) else return false
-  if not run.numerals.all(numeral => @agrees(name, numeral)) { return false }
-
-  // A name before the number settles it, unless the one after it starts like a unit.
-  (index, _) = @first_measured(run) else return phrase?.is_familiar != true
-  run.numerals[index].label is some(label)
-    and @catalog.parts.has(label)
-    and @tokens[run.after].kind == :word
+    and @catalog.agrees(phrase.name, run.numerals[0])
 }
 
 fn Reader.is_ordinal(self, run: Run) -> Bool {
@@ -443,8 +410,8 @@ fn Reader.add_surface(edit self, run: Run) -> Bool {
   may_be_mention = before is some(phrase)
     and phrase.is_familiar
     and (phrase.is_determined or (phrase.last + 1 == run.first and first.gap != :new_line))
-    and @agrees(phrase.name, run.numerals[0])
-  if may_be_mention or @heads_own_line(run) { @add_strays(run.numerals) }
+    and @catalog.agrees(phrase.name, run.numerals[0])
+  if may_be_mention or entries.starts_row(@tokens, run, @catalog) { @add_strays(run.numerals) }
   true
 }
 
@@ -465,7 +432,7 @@ fn Reader.add_cell(edit self, run: Run, phrase: Phrase?) -> Bool {
     return false
   }
 
-  var is_unclear = @heads_own_line(run) or @is_set_apart_label(run)
+  var is_unclear = entries.starts_row(@tokens, run, @catalog) or @is_set_apart_label(run)
   if phrase is some(name) and name.is_familiar {
     if first.gap is :joined | :space { return false }
     if first.gap == :wide or first.is_quoted() or @may_be_wrapped_mention(run, name) {
@@ -485,39 +452,14 @@ fn Reader.is_misnamed_in_heading(self, run: Run, phrase: Phrase?) -> Bool {
     and run.numerals[0].label is some(label)
     and @catalog.nearest(label) is not none
     and phrase is some(name)
-    and not @agrees(name.name, run.numerals[0])
+    and not @catalog.agrees(name.name, run.numerals[0])
 }
 
 fn Reader.may_be_wrapped_mention(self, run: Run, name: Phrase) -> Bool {
   proved require run.is_in(@tokens)
 
-  layout.may_carry_on_sentence(name, @tokens[run.after]) and @agrees(name.name, run.numerals[0])
-}
-
-// Returns false unless the run starts an entry in a list of parts.
-fn Reader.add_entry(edit self, run: Run) -> Bool {
-  proved require run.is_in(@tokens)
-  proved require @is_before(run.first)
-  claim if result { entries.entry_of(@tokens, run, @catalog) is not none }
-  claim if result { @findings.has_seen(run.numerals[0]) }
-  claim @findings.adds_to(old @findings, run.first)
-  claim if result {
-    every numeral in run.numerals { not evidence.is_measured(numeral, run, @tokens) }
-  }
-
-  claim @is_before(run.after)
-  claim result or identical(self, old self)
-
-  if @first_measured(run) is not none { return false }
-
-  entry = entries.entry_of(@tokens, run, @catalog) else return false
-  if entry.is_unclear {
-    @add_strays(run.numerals)
-  } else {
-    @add_list(run.numerals, entry.name, is_several: true)
-  }
-
-  true
+  layout.may_carry_on_sentence(name, @tokens[run.after])
+    and @catalog.agrees(name.name, run.numerals[0])
 }
 
 // Returns false unless the run's numbers come between their own name and a tolerance, as in "tilt
@@ -549,7 +491,7 @@ fn Reader.add_toleranced(edit self, run: Run, phrase: Phrase?) -> Bool {
     label = numeral.label else return false
     is_apart = numeral.link is :by | :arithmetic or ends_mention(run.numerals, index, name)
     if is_apart or measurements.has_unit_as_suffix(label) { return false }
-    if not @agrees(joint?.shared else name.name, numeral) { return false }
+    if not @catalog.agrees(joint?.shared else name.name, numeral) { return false }
   }
 
   @add_strays(run.numerals.filter(numeral => numeral.link != :arithmetic))
@@ -634,10 +576,7 @@ fn Reader.unit_of(self, run: Run, index: Size, takes_suffixes: Bool) -> Unit? {
   if not is_label { return :possible }
 
   next = run.numerals.get(index + 1) else {
-    if measurements.is_hyphen_before_word(@tokens, run.after) and @listed.has(run.first) {
-      return none
-    }
-
+    if @entries.has_hyphen_before_name(@tokens, run) { return none }
     return measurements.unit_at(@tokens, run.after)
   }
 
@@ -749,12 +688,12 @@ fn Reader.add_measurement(edit self, run: Run, phrase: Phrase?) -> Bool {
   is_unsettled = match unit {
     :certain => name.is_familiar
       and numerals[start].link != :by
-      and @agrees(name.name, numerals[start])
+      and @catalog.agrees(name.name, numerals[start])
       and @rests_on_doubtful_unit(run, measured)
     :possible => is_named or name.is_determined
     :wrapped => is_named
       and numerals[start].link != :by
-      and (not follows_mention or @agrees(name.name, numerals[start]))
+      and (not follows_mention or @catalog.agrees(name.name, numerals[start]))
   }
 
   if is_named or is_unsettled {
@@ -914,10 +853,6 @@ fn Reader.check_later_letters(edit self, site: Site, last_letter: Str?, name: Na
   for member in members[1..] { _ = @check_name(name, member, site.place) }
 }
 
-fn Reader.agrees(self, name: Name, numeral: Numeral) -> Bool {
-  numeral.label is some(label) and @catalog.disagreement(name, label) is none
-}
-
 // Returns true if the name covers this later number too. It doesn't cover the 14 in "lenses 10 and
 // 12, and 14 spacers", or in "the lens 12 and 14 blades".
 fn Reader.continues_list(self, numeral: Numeral, name: Name, is_several: Bool) -> Bool {
@@ -925,7 +860,7 @@ fn Reader.continues_list(self, numeral: Numeral, name: Name, is_several: Bool) -
 
   if not numeral.link.is_list { return false }
 
-  agrees = @agrees(name, numeral)
+  agrees = @catalog.agrees(name, numeral)
   is_count = english.reads_as_counted(@tokens, numeral.at + 1)
   if is_several { agrees or not is_count } else { agrees and not is_count }
 }

@@ -3,7 +3,7 @@
 part of entries
 
 // Returns the positions of the runs that have a hyphen or "=" before their names in such a list.
-pub fn signed_entries(all: [Passage], tokens: Tokens, catalog: Catalog) -> Set<Size> {
+fn signed_entries(all: [Passage], tokens: Tokens, catalog: Catalog) -> Set<Size> {
   proved require every passage in all { passage.is_in(tokens) }
 
   var found = Set<Size>()

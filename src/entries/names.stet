@@ -1,4 +1,5 @@
-// Reads the name that follows an entry's number.
+// Reads the marked name that follows an entry's number. A closed name has nothing more before the
+// entry's end, and only that can make an entry certain. A leading name may have anything after it.
 part of entries
 
 const separators = word_set(": - -- – — … . | ) =")
@@ -43,7 +44,7 @@ fn counts_parts(run: Run, plural: Name, catalog: Catalog) -> Bool {
 
 // Returns the name that follows a run at the start of a line, whatever comes after that name, as in
 // "12  front element  35.2".
-pub fn name_of_line(tokens: Tokens, run: Run, catalog: Catalog) -> Phrase? {
+fn leading_name(tokens: Tokens, run: Run, catalog: Catalog) -> Phrase? {
   proved require run.is_in(tokens)
 
   first = if tokens[run.first - 1].kind == :symbol { run.first - 1 } else { run.first }
@@ -57,7 +58,7 @@ pub fn name_of_line(tokens: Tokens, run: Run, catalog: Catalog) -> Phrase? {
 
 // Returns the marked name that follows a run and ends as an entry's does, and the position after
 // it.
-fn name_of_entry(tokens: Tokens, run: Run, catalog: Catalog) -> (Name, Size)? {
+fn closed_name(tokens: Tokens, run: Run, catalog: Catalog) -> (Name, Size)? {
   proved require run.is_in(tokens)
   claim if result is some((_, end)) { end < tokens.size }
 
