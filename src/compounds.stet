@@ -8,6 +8,7 @@ import ./marks
 import ./measurements
 import ./phrases
 import ./runs
+import ./suffixes
 import ./tokens { Token, Tokens, spelling_of, tokenize }
 
 // Returns a draft's tokens, in which each such word is one.
@@ -278,6 +279,6 @@ fn describes_noun(all: Tokens, word: Span) -> Bool {
   if measurements.unit_at(all, word.first + 1) == :certain { return is_in_phrase }
 
   is_like_label =
-    runs.read_label(all[word.first].text) is some(label) and measurements.has_plain_suffix(label)
+    runs.read_label(all[word.first].text) is some(label) and suffixes.has_plain_suffix(label)
   before.is_one_of(english.determiners) or (tells_apart and not is_like_label)
 }

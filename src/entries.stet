@@ -10,6 +10,7 @@ import ./marks { key_of, text_of }
 import ./measurements
 import ./passages { Passage }
 import ./phrases { Phrase }
+import ./quantities
 import ./runs { Run }
 import ./tokens { Token, Tokens, spelling_of }
 
@@ -146,7 +147,7 @@ pub fn plain_entry(tokens: Tokens, run: Run, opening: Opening, catalog: Catalog)
   leads_in = opening is :citation(_) or (is_open and not has_next)
   may_be_cited = leads_in and not ends_entry(tokens, before, catalog)
   may_be_value =
-    measurements.awaits_quantity(tokens, lead) and not bullets.is_sign_as_bullet(tokens, lead)
+    quantities.awaits_quantity(tokens, lead) and not bullets.is_sign_as_bullet(tokens, lead)
   if may_be_heading or may_be_cited or may_be_value { :doubtful } else { :certain(name) }
 }
 
@@ -218,7 +219,7 @@ fn leaves_sentence_open(tokens: Tokens, at: Size) -> Bool {
 
   tokens[at].text == ","
     or (tokens[at].text == "." and tokens[at - 1].is_one_of(citations.abbreviations))
-    or measurements.awaits_quantity(tokens, at)
+    or quantities.awaits_quantity(tokens, at)
 }
 
 // Returns true if the run is one number with a word after it, so isn't what "figures" cites.

@@ -7,8 +7,10 @@ import ./layout { Layout }
 import ./marks
 import ./measurements
 import ./phrases
+import ./quantities
 import ./references { Reference }
 import ./runs { Numeral, Run }
+import ./suffixes
 import ./tokens { Token, Tokens }
 
 // The numeral has a unit, or shares the one at the end of its run, as 12 does in "12 to 14 mm". It
@@ -16,7 +18,7 @@ import ./tokens { Token, Tokens }
 pub spec fn is_measured(numeral: Numeral, run: Run, tokens: [Token]) -> Bool {
   // These may end a mention, as in "the lens 12, 3 mm thick" and "moves the lens 12 by 3 mm".
   is_cut_off = any later in run.numerals { later.at > numeral.at and later.link is :comma | :by }
-  (numeral.label is some(label) and measurements.has_unit_as_suffix(label))
+  (numeral.label is some(label) and suffixes.has_unit_as_suffix(label))
     or (tokens.get(run.after) is some(next) and measurements.is_unit(next) and not is_cut_off)
 }
 
@@ -62,7 +64,7 @@ pub spec fn line_shows_measurement(run: Run, tokens: Tokens) -> Bool {
   label = first.label else return true
   goes_on = tokens[first.after].gap != :new_line
     and (run.numerals.size == 1 or run.numerals[1].link.is_tight)
-  measurements.has_unit_as_suffix(label) or (goes_on and has_certain_sign(run, tokens))
+  suffixes.has_unit_as_suffix(label) or (goes_on and has_certain_sign(run, tokens))
 }
 
 // The run has a unit that leaves no doubt, a decimal, or a sign such as "×" or "±".
@@ -71,7 +73,7 @@ pub spec fn has_certain_sign(run: Run, tokens: Tokens) -> Bool {
 
   measurements.unit_at(tokens, run.after) == :certain or any numeral in run.numerals {
     numeral.link == :arithmetic
-      or (if numeral.label is some(label) { measurements.has_unit_as_suffix(label) } else { true })
+      or (if numeral.label is some(label) { suffixes.has_unit_as_suffix(label) } else { true })
   }
 }
 
@@ -87,7 +89,7 @@ pub spec fn has_tolerance(run: Run, tokens: Tokens, catalog: Catalog) -> Bool {
     phrases.phrase_ending_at(tokens, citations.lead_of(tokens, run), catalog) else return false
   sign = tokens[first.after].text
   (sign == "±" or (sign == "+" and tokens.get(first.after + 1)?.text == "/"))
-    and not measurements.has_unit_as_suffix(label)
+    and not suffixes.has_unit_as_suffix(label)
     and not phrase.name.differs_from(part)
 }
 
@@ -116,7 +118,7 @@ pub spec fn is_in_prose(run: Run, tokens: Tokens, catalog: Catalog, lines: Layou
   line = tokens[run.first].place.line
   are_marked_labels(run, tokens, catalog)
     and measurements.unit_at(tokens, run.after) is none
-    and not measurements.is_quantity(tokens, run)
+    and not quantities.is_quantity(tokens, run)
     and citations.citation_of(tokens, run) is none
     and not citations.is_ordinal(tokens, run)
     and entries.plain_entry(tokens, run, entries.opening_of(tokens, run), catalog) is none
@@ -131,7 +133,7 @@ spec fn are_marked_labels(run: Run, tokens: Tokens, catalog: Catalog) -> Bool {
   every numeral in run.numerals {
     numeral.label is some(label)
       and catalog.parts.has(label)
-      and not measurements.has_unit_as_suffix(label)
+      and not suffixes.has_unit_as_suffix(label)
       and numeral.link != :arithmetic
       and (numeral.after == run.after or tokens[numeral.after].gap != :new_line)
   }

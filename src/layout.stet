@@ -20,7 +20,7 @@ pub fn survey(tokens: Tokens) -> Layout {
   var layout = Layout { surface_numbers: surfaces.find(tokens) }
   var last_item: (Int, Int)? = none  // Its number and its line.
   for line in tokens.chunks_by(token => token.place.line) {
-    if measurements.is_data_row(line) {
+    if is_data_row(line) {
       layout.data_rows.add(line[0].place.line)
       if is_heading(line) { layout.headings.add(line[0].place.line) }
     }
@@ -37,6 +37,18 @@ pub fn survey(tokens: Tokens) -> Layout {
   }
 
   layout
+}
+
+// Returns true if a line is a row of a table of data, such as "12  35.2  4.1  N-BK7": it has
+// several numbers, a decimal among them, and nothing that belongs in a sentence.
+fn is_data_row(line: [Token]) -> Bool {
+  line.count(token => token.kind == :number) >= 2
+    and line.any(token => token.is_decimal())
+    and line.all(token => match token.kind {
+      :word => english.is_content_word(token) and not measurements.spells_unit(token)
+      :symbol => token.text is not "." | "," | ";" | "="
+      else => true
+    })
 }
 
 const heading_markup = word_set("# * § ( )")

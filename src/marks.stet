@@ -1,8 +1,8 @@
 // Reads the marks with which an author introduces parts, such as `{front element 12}`.
 import ./citations
 import ./english
-import ./measurements
 import ./runs { Label, Numeral, Run }
+import ./suffixes
 import ./tokens { Place, Token, Tokens }
 
 pub table Flaw | advice: Str {
@@ -164,7 +164,7 @@ fn flaw_of_shape(tokens: Tokens, open: Size) -> Flaw {
 
 fn label_of(numeral: Numeral) -> Label? {
   label = try numeral.label
-  if measurements.has_unit_as_suffix(label) { none } else { label }
+  if suffixes.has_unit_as_suffix(label) { none } else { label }
 }
 
 // Reads the mark that opens at `open`.

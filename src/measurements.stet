@@ -1,9 +1,7 @@
 // Recognizes measurements and other quantities.
 import ./english { copulas, word_set }
-import ./entries/bullets
-import ./marks
-import ./runs { Label, Run }
-import ./tokens { Token, Tokens, is_prime, last_char, spelling_of }
+import ./runs
+import ./tokens { Token, Tokens, last_char, spelling_of }
 
 // A possible unit has another reading too: "12D" may be 12 diopters or a suffix, and "pixels" may
 // belong to the sensor 12. A wrapped unit would be certain, but the number's own line doesn't show
@@ -34,7 +32,7 @@ const metric_prefixes = word_set("femto pico nano micro milli centi deci kilo me
 const prefixed_units = word_set("second pixel bar amp bit byte")
 
 // These are units after a space, but may be a suffix when they're joined to the number.
-const letter_units = word_set("m s g x X D K V W")
+pub const letter_units = word_set("m s g x X D K V W")
 const other_letter_units = word_set("h C F N J")
 
 const dimensions = word_set("thick long wide deep high tall away apart")
@@ -56,54 +54,14 @@ pub fn is_certain_unit(spelled: Str) -> Bool {
 }
 
 // The "λ/4" of a part's name isn't a unit, although "λ/mm" is.
-fn spells_unit(token: Token) -> Bool { not token.is_compound and is_certain_unit(token.spelling()) }
+pub fn spells_unit(token: Token) -> Bool {
+  not token.is_compound and is_certain_unit(token.spelling())
+}
 
 // The token is one of the units that have no other reading.
 pub spec fn is_unit(token: Token) -> Bool {
   token.kind is :word | :symbol and token.text is not "(" | "[" and spells_unit(token)
 }
-
-pub fn has_unit_as_suffix(label: Label) -> Bool { is_certain_unit(spelling_of(label.suffix)) }
-
-// Returns true for a suffix that has no other reading, as in "12a".
-pub fn has_plain_suffix(label: Label) -> Bool {
-  label.suffix.size == 0
-    or (label.suffix.size == 1
-      and label.suffix[0].is_letter()
-      and not letter_units.has(label.suffix))
-}
-
-const digits = ascii_set("0123456789")
-
-// Returns true for "12x12" and "12e3".
-pub fn is_product_or_power(label: Label) -> Bool {
-  label.suffix.size > 1 and label.suffix[0] is 'x' | 'X' | 'e' | 'E' and label.suffix[1].is_digit()
-}
-
-// Returns true for primes, and for a letter and then digits or primes, as in "12'", "12a1" and
-// "12a'". These are more often a part's than a unit.
-pub fn has_long_suffix(label: Label) -> Bool {
-  suffix = label.suffix
-  has_letter = suffix.bytes.first() is some(first) and first.is_letter()
-  rest = if has_letter { suffix[suffix.skip(1, digits)..] } else { suffix[..] }
-  suffix.size > (if has_letter { 1 } else { 0 })
-    and rest.char_list().all(is_prime)
-    and not is_product_or_power(label)
-}
-
-// Returns true if the number at `at` is an angle's minutes or seconds, as in "1°12'" and
-// "1°30'12''".
-pub fn is_in_angle(tokens: Tokens, at: Size) -> Bool {
-  proved require 0 < at < tokens.size
-
-  (before, token) = (tokens[at - 1], tokens[at])
-  if token.gap is not :joined | :space or not ends_with_prime(token) { return false }
-  if before.kind == :number { return token.gap == :joined and ends_with_prime(before) }
-
-  before.text == "°" and tokens[at - 2].kind == :number
-}
-
-fn ends_with_prime(token: Token) -> Bool { last_char(token.text) is some(last) and is_prime(last) }
 
 const fractions = word_set("½ ⅓ ⅔ ¼ ¾ ⅛ ⅜ ⅝ ⅞")
 const unit_prefixes = word_set("square sq cubic arc")
@@ -137,17 +95,6 @@ pub fn continues_quantity_at(tokens: Tokens, at: Size) -> Bool {
   token.is_one_of(fractions)
     or (token.gap == :joined and (is_point or token.starts_with_digit()))
     or (token.text == "+" and next.text is "/" | "-")
-}
-
-// Returns true if what starts at `at` gives the label before it a further number, as in "12_1" and
-// "12a.1".
-pub fn starts_subscript(tokens: Tokens, at: Size) -> Bool {
-  proved require at < tokens.size
-
-  tokens[at].text is "_" | "."
-    and tokens[at].gap == :joined
-    and tokens[at + 1].gap == :joined
-    and tokens[at + 1].starts_with_digit()
 }
 
 // Returns the kind of a unit that has no other reading within a line, and is written as `unit`.
@@ -518,128 +465,4 @@ pub fn has_unit_on_line(tokens: Tokens, number_at: Size) -> Bool {
 
   unit = unit_at(tokens, at) else return false
   has_sign or (unit == :certain and not has_other_reading(tokens, at))
-}
-
-const signs_before = word_set(`= < > ≤ ≥ ≦ ≧ ≈ ≠ ± × + − ^ / · √ ~ $ € £ ¥`)
-pub const signs_after = word_set("= < > ≤ ≥ ≦ ≧ ≈ ≠ × + − ^ ·")
-
-// Words that only a quantity follows.
-const quantity_words = word_set("""
-  approximately roughly nearly almost exactly substantially least most equal equals exceed exceeds
-  exceeding preferably typically f
-  """)
-
-// Quantities that have no unit.
-const pure_numbers = word_set("""
-  number ratio index magnification factor value power order total range coefficient constant
-  contrast count fno na
-  """)
-
-// Words that can stand between such a quantity and its value, as in "a ratio of about 12".
-const linking_words = word_set("of about around from between above below over under than up to")
-
-const comparatives = word_set("more less fewer greater")
-
-const counting_words = word_set("""
-  has have having had comprise comprises comprising include includes including contain contains
-  containing use uses using all the these those
-  """)
-
-// These can't be taken for verbs, so they make a count after other words too, as in "of 12 lenses".
-const counted_nouns =
-  word_set("elements lenses groups blades components pieces zones segments steps")
-
-fn follows_pure_number(tokens: Tokens, first: Size) -> Bool {
-  proved require 0 < first < tokens.size
-
-  var at = first - 1
-  while tokens[at].is_one_of(linking_words) { at -= 1 }
-
-  spelled = tokens[at].spelling()
-  noun = spelled.cut_last(' ').1 else spelled  // The end of "f-number"
-  pure_numbers.has(english.singular(noun))
-    or tokens[at].is_one_of(comparatives)
-    or (tokens[at].is_one_of(copulas) and (at == first - 1 or tokens[first - 1].text == "about"))
-}
-
-fn follows_sign(tokens: Tokens, first: Size) -> Bool {
-  proved require 0 < first < tokens.size
-
-  before = tokens[first - 1]
-  if before.kind != :symbol or bullets.is_sign_as_bullet(tokens, first - 1) { return false }
-
-  // A dot may part the entries on one line, as in "12 lens · 14 stop".
-  if before.text == "·" and before.gap != :joined and marks.is_noun(tokens[first - 2]) {
-    return false
-  }
-
-  if before.is_one_of(signs_before) { return true }
-  if tokens[first].gap != :joined { return false }
-
-  is_minus =
-    before.is_one_of(runs.dashes) and (before.gap != :joined or tokens[first - 2].text == "(")
-  is_attached = before.gap == :joined and before.text is "_" | ":"  // "A_12" or "f:12"
-  is_minus or is_attached or (before.text == "\{" and tokens[first - 2].text is "^" | "_")
-}
-
-// Returns true if the token at `at` calls for a quantity, as the last one of "at F" or "n =" does.
-pub fn awaits_quantity(tokens: Tokens, at: Size) -> Bool {
-  proved require at < tokens.size
-
-  tokens[at].is_one_of(quantity_words)
-    or (tokens[at].is_one_of(signs_before) and tokens[at - 1].kind == :word)
-}
-
-fn is_count(tokens: Tokens, run: Run) -> Bool {
-  proved require run.is_in(tokens)
-
-  before = tokens[run.first - 1]
-  if before.is_one_of(counting_words) { return english.reads_as_counted(tokens, run.after) }
-  if english.is_content_word(before) and not english.looks_plural(before) { return false }
-
-  next = tokens[run.after]
-  next.is_one_of(counted_nouns)
-    or (english.is_content_word(next)
-      and tokens[run.after + 1].is_one_of(counted_nouns)
-      and not english.looks_plural(next))
-}
-
-// Returns true for "12,500", but not for "112,114", which may be a list.
-fn has_thousands(tokens: Tokens, run: Run) -> Bool {
-  proved require run.is_in(tokens)
-
-  run.numerals is [first, second, ..]
-    and second.link == :bare_comma
-    and tokens[first.at].text.size < 3
-    and tokens[second.at].text.size == 3
-}
-
-// Returns true if a run that has no unit and no part's name is a quantity all the same, as in
-// "n = 12", "an Abbe number of 20 to 40", "16:9" or "has 12 blades".
-pub fn is_quantity(tokens: Tokens, run: Run) -> Bool {
-  proved require run.is_in(tokens)
-
-  before = tokens[run.first - 1]
-  follows_sign(tokens, run.first)
-    or (tokens[run.after].is_one_of(signs_after)
-      and not bullets.is_sign_as_bullet(tokens, run.after))
-    or before.is_one_of(quantity_words)
-    or follows_pure_number(tokens, run.first)
-    or is_count(tokens, run)
-    or has_thousands(tokens, run)
-    or run.numerals.any(numeral => numeral.link is :plus | :slash | :arithmetic)
-}
-
-pub fn is_decimal(token: Token) -> Bool { token.kind == :number and token.text.has('.') }
-
-// Returns true if a line is a row of a table of data, such as "12  35.2  4.1  N-BK7": it has
-// several numbers, a decimal among them, and nothing that belongs in a sentence.
-pub fn is_data_row(line: [Token]) -> Bool {
-  line.count(token => token.kind == :number) >= 2
-    and line.any(is_decimal)
-    and line.all(token => match token.kind {
-      :word => english.is_content_word(token) and not spells_unit(token)
-      :symbol => token.text is not "." | "," | ";" | "="
-      else => true
-    })
 }

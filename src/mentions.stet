@@ -13,9 +13,11 @@ import ./measurements { Unit }
 import ./passages { Passage }
 import ./phrases { Phrase }
 import ./problems { Problem, Trouble }
+import ./quantities
 import ./references { Range, Site }
 import ./runs { Label, Numeral, Run }
-import ./tokens { Place, Token, Tokens }
+import ./suffixes
+import ./tokens { Place, Tokens }
 
 // Each reference is to marked parts, and each passage has had all that it's owed.
 pub spec fn is_reading_of(
@@ -329,9 +331,9 @@ fn Reader.add_labels(edit self, run: Run, phrase: Phrase?, may_be_entry: Bool) {
     @add_mentions(run.numerals, name)
   } else if @follows_numbered_noun(run) or may_be_entry {
     @add_strays(run.numerals)
-  } else if phrase is none and measurements.is_in_angle(@tokens, run.first) {
+  } else if phrase is none and suffixes.is_in_angle(@tokens, run.first) {
     @add_strays(run.numerals[1..])
-  } else if not measurements.is_quantity(@tokens, run) and not @is_ordinal(run) {
+  } else if not quantities.is_quantity(@tokens, run) and not @is_ordinal(run) {
     @add_unfamiliar(run.numerals, phrase)
   }
 }
@@ -341,7 +343,7 @@ fn Reader.has_subscript(self, run: Run, name: Phrase) -> Bool {
   proved require run.is_in(@tokens)
 
   run.numerals is [only]
-    and measurements.starts_subscript(@tokens, run.after)
+    and suffixes.starts_subscript(@tokens, run.after)
     and @catalog.agrees(name.name, only)
 }
 
@@ -388,7 +390,7 @@ fn Reader.add_quoted(edit self, run: Run, phrase: Phrase?) -> Bool {
   if not @tokens[run.first].is_quoted() or phrase?.is_familiar == true { return false }
 
   @add_strays(run.numerals.filter(numeral => {
-    numeral.label is some(label) and not measurements.has_unit_as_suffix(label)
+    numeral.label is some(label) and not suffixes.has_unit_as_suffix(label)
   }))
 
   true
@@ -490,7 +492,7 @@ fn Reader.add_toleranced(edit self, run: Run, phrase: Phrase?) -> Bool {
   for index, numeral in run.numerals[..=last] {
     label = numeral.label else return false
     is_apart = numeral.link is :by | :arithmetic or ends_mention(run.numerals, index, name)
-    if is_apart or measurements.has_unit_as_suffix(label) { return false }
+    if is_apart or suffixes.has_unit_as_suffix(label) { return false }
     if not @catalog.agrees(joint?.shared else name.name, numeral) { return false }
   }
 
@@ -554,7 +556,7 @@ fn Reader.unit_of(self, run: Run, index: Size, takes_suffixes: Bool) -> Unit? {
     @tokens[run.numerals[0].after].gap != :new_line
   }
 
-  claim if run.numerals[index].label is some(label) and measurements.has_unit_as_suffix(label) {
+  claim if run.numerals[index].label is some(label) and suffixes.has_unit_as_suffix(label) {
     result == :certain
   }
 
@@ -566,13 +568,13 @@ fn Reader.unit_of(self, run: Run, index: Size, takes_suffixes: Bool) -> Unit? {
 
   numeral = run.numerals[index]
   label = numeral.label else return :certain
-  if measurements.has_unit_as_suffix(label) or numeral.link == :arithmetic { return :certain }
+  if suffixes.has_unit_as_suffix(label) or numeral.link == :arithmetic { return :certain }
 
   follows_sibling = index > 0 and run.numerals[index - 1].label?.number == label.number
-  is_label = measurements.has_plain_suffix(label)
+  is_label = suffixes.has_plain_suffix(label)
     or @catalog.parts.has(label)
-    or (follows_sibling and not measurements.is_product_or_power(label))
-    or (takes_suffixes and measurements.has_long_suffix(label))
+    or (follows_sibling and not suffixes.is_product_or_power(label))
+    or (takes_suffixes and suffixes.has_long_suffix(label))
   if not is_label { return :possible }
 
   next = run.numerals.get(index + 1) else {
@@ -593,7 +595,7 @@ fn Reader.first_measured(self, run: Run, takes_suffixes: Bool = false) -> (Size,
   }
 
   claim every i, numeral in run.numerals {
-    if numeral.label is some(label) and measurements.has_unit_as_suffix(label) {
+    if numeral.label is some(label) and suffixes.has_unit_as_suffix(label) {
       result is some((index, _)) and index <= i
     }
   }
@@ -618,7 +620,7 @@ fn Reader.takes_suffixes(self, run: Run, phrase: Phrase?) -> Bool {
 
   run.numerals.any(numeral => {
     numeral.label is some(label)
-      and measurements.has_long_suffix(label)
+      and suffixes.has_long_suffix(label)
       and (numeral.link == :start or @catalog.nearest(label) is not none)
   }) and not runs.is_in_quotes(@tokens, run)
 }
@@ -669,13 +671,13 @@ fn Reader.add_measurement(edit self, run: Run, phrase: Phrase?) -> Bool {
     if name.is_familiar {
       @add_mentions(numerals[..mentioned], name)
       @add_strays(numerals[mentioned..start])
-    } else if not measurements.is_quantity(@tokens, run) {
+    } else if not quantities.is_quantity(@tokens, run) {
       @add_unfamiliar(numerals[..start], name)
     }
   } else if is_named
       or (name.is_determined
         and not name.is_indefinite
-        and not measurements.is_quantity(@tokens, run)) {
+        and not quantities.is_quantity(@tokens, run)) {
     @add_strays(numerals[..start])  // "Moves the lens 12 to 14 mm" can be read either way.
   }
 
@@ -714,7 +716,7 @@ fn Reader.rests_on_doubtful_unit(self, run: Run, index: Size) -> Bool {
 
   numeral = run.numerals[index]
   numeral.label is some(label)
-    and not measurements.has_unit_as_suffix(label)
+    and not suffixes.has_unit_as_suffix(label)
     and numeral.link != :arithmetic
     and measurements.has_other_reading(@tokens, run.after)
 }

@@ -50,7 +50,7 @@ fn row_of(line: [Token], stretch: Int) -> Row? {
     numbers: cells.first_items(3).filter_map(cell => cell.number_at),
     stretch,
     is_sure,
-    has_decimal: line.any(measurements.is_decimal),
+    has_decimal: line.any(token => token.is_decimal()),
   }
 }
 

@@ -178,6 +178,8 @@ pub fn Token.starts_with_digit(self) -> Bool {
   char_at(@text, 0) is some(first) and unicode.is_digit(first)
 }
 
+pub fn Token.is_decimal(self) -> Bool { @kind == :number and @text.has('.') }
+
 fn is_hyphen(c: Char) -> Bool { c is '-' | '\u{2010}' | '\u{2011}' }
 
 // A word processor may curl a mark the wrong way, so any of these can open a pair.

@@ -50,7 +50,7 @@ fn leading_name(tokens: Tokens, run: Run, catalog: Catalog) -> Phrase? {
   first = if tokens[run.first - 1].kind == :symbol { run.first - 1 } else { run.first }
   if tokens[first].gap != :new_line and tokens[run.first].gap != :new_line { return none }
 
-  has_sign = tokens[run.after].text == "]" or tokens[run.after].is_one_of(measurements.signs_after)
+  has_sign = tokens[run.after].text == "]" or tokens[run.after].is_one_of(quantities.signs_after)
   after = if has_sign { run.after + 1 } else { run.after }
   phrase = try phrases.phrase_starting_at(tokens, after_separators(tokens, after), catalog)
   if phrase.is_plural and counts_parts(run, phrase.name, catalog) { none } else { phrase }

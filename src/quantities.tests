@@ -1,0 +1,44 @@
+import ./tokens { tokenize }
+
+fn has_quantity(text: Str) -> Bool {
+  all = tokenize(text)
+  is_quantity(
+    all,
+    runs.read_run(all, all.find_where(token => token.kind == :number) else panic("")),
+  )
+}
+
+test "quantities without units" {
+  expect has_quantity(
+    each(
+      "f/12",
+      "n = 12",
+      "12 < v",
+      "at -12",
+      `r^{12}`,
+      "16:9",
+      "1/12",
+      "at least 12",
+      "is about 12",
+      "an Abbe number between 20 and 40",
+      "an f-number of 12",
+      "has 12 thin blades",
+      "less than 12",
+    )
+  )
+}
+
+test "numbers that may be parts" {
+  expect not has_quantity(
+    each(
+      "between 12 and 14",
+      "the rim of 12",
+      "the rim of 12 faces the stop",
+      "lens-12",
+      "12",
+      "(12)",
+      "is above 12",
+      "is thicker than 12",
+    )
+  )
+}
