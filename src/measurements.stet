@@ -1,5 +1,6 @@
 // Recognizes measurements and other quantities.
 import ./english { copulas, word_set }
+import ./joiners
 import ./runs
 import ./tokens { Token, Tokens, last_char, spelling_of }
 
@@ -75,11 +76,18 @@ fn may_continue_number(tokens: Tokens, at: Size) -> Bool {
   not token.is_quoted() and (is_thousands or tokens[at + 1].text == "/")
 }
 
+// Returns true if "+/-" or "+-" starts at `at`, whichever dash ends the first.
+fn spells_plus_minus(tokens: Tokens, at: Size) -> Bool {
+  proved require at < tokens.size
+
+  tokens[at].text == "+" and tokens[at + 1].text is "/" | "-"
+}
+
 // Returns true if "±" or "+/-" starts at `at`, however that's typed.
 pub fn starts_tolerance(tokens: Tokens, at: Size) -> Bool {
   proved require at < tokens.size
 
-  tokens[at].text == "±" or (tokens[at].text == "+" and tokens[at + 1].text is "/" | "-")
+  tokens[at].text == "±" or spells_plus_minus(tokens, at)
 }
 
 // Returns true if the token at `at` carries on the number before it, as in "12½", "12·5", "12 +/-
@@ -94,7 +102,7 @@ pub fn continues_quantity_at(tokens: Tokens, at: Size) -> Bool {
   is_point = token.text is "·" | "．" and (next.kind == :number or next.starts_with_digit())
   token.is_one_of(fractions)
     or (token.gap == :joined and (is_point or token.starts_with_digit()))
-    or (token.text == "+" and next.text is "/" | "-")
+    or spells_plus_minus(tokens, at)
 }
 
 // Returns the kind of a unit that has no other reading within a line, and is written as `unit`.
@@ -102,9 +110,13 @@ fn certain_unless_wrapped(unit: [Token]) -> Unit {
   if unit.any(token => token.gap == :new_line) { :wrapped } else { :certain }
 }
 
+// Returns true for the hyphen of "12-mm" or "12-lens".
 pub fn is_hyphen_before_word(tokens: Tokens, at: Size) -> Bool {
   proved require at < tokens.size
+  claim if result { not is_unit(tokens[at]) }
 
+  // No hyphen spells a unit, but the prover can't look in the list of units to see that. The last
+  // test tells it that passing over an entry's hyphen never passes over a measurement's unit.
   token = tokens[at]
   token.kind == :symbol
     and token.text == "-"
@@ -201,46 +213,7 @@ fn may_resume_at(tokens: Tokens, at: Size) -> Bool {
     and unit_at(tokens, runs.read_run(tokens, number_at).after) is not none
 }
 
-const other_joiners = word_set("— + ± plus")
-const loose_joiners = word_set("… ‥ － ― ∓ x × ✕ ＊ ∗")
-const shortened_hedges = word_set("approx ca c max min")
-const hedges = word_set("""
-  / ) < > ≤ ≥ ≦ ≧ ≈ a minus about approximately around roughly circa nearly almost exactly just
-  substantially preferably typically perhaps some no not less more greater smaller larger than at
-  least most up down over under above below as much many little
-  """)
-
 const number_words = word_set("half fewer thousand million nominal")
-
-fn is_joiner(token: Token) -> Bool {
-  token.is_one_of(other_joiners)
-    or token.is_one_of(runs.dashes)
-    or runs.is_range_word(token)
-    or runs.is_conjunction(token)
-}
-
-// Returns true for a period that doesn't end a sentence, as in "12...14" and "approx. 14".
-fn is_inner_period(tokens: Tokens, at: Size) -> Bool {
-  proved require at < tokens.size
-
-  tokens[at].text == "."
-    and (tokens[at - 1].text is "." | "sq"
-      or tokens[at + 1].text == "."
-      or tokens[at - 1].is_one_of(shortened_hedges))
-}
-
-// Returns true if the token at `at` may join two numbers of one measurement.
-fn may_join(tokens: Tokens, at: Size) -> Bool {
-  proved require at < tokens.size
-  claim if result { at + 1 < tokens.size }
-
-  is_joiner(tokens[at])
-    or tokens[at].is_one_of(loose_joiners)
-    or is_inner_period(tokens, at)
-    or (tokens[at].text == "*" and tokens[at + 1].kind == :number)
-}
-
-fn is_hedge(token: Token) -> Bool { token.is_one_of(hedges) or token.is_one_of(shortened_hedges) }
 
 // Returns true if a number with a unit comes next from `from`, past words such as "to about".
 fn leads_to_unit(tokens: Tokens, from: Size) -> Bool {
@@ -253,7 +226,9 @@ fn leads_to_unit(tokens: Tokens, from: Size) -> Bool {
     if token.kind == :number and ends_with_unit(token) { return true }
 
     is_number = token.kind == :number or token.is_one_of(number_words)
-    if not is_number and not may_join(tokens, at) and not is_hedge(token) { return false }
+    if not is_number and not joiners.may_join(tokens, at) and not joiners.is_hedge(token) {
+      return false
+    }
 
     // "The stop 12 and a 14 mm lens" are two things.
     if token.text == "a" and tokens[at + 1].text != "half" { return false }
@@ -274,7 +249,7 @@ fn may_share_unit(tokens: Tokens, from: Size) -> Bool {
   proved require from < tokens.size
 
   at = if tokens[from].text is "(" | "[" { from + 1 } else { from }
-  (may_join(tokens, at) or tokens[at].is_one_of(number_words)) and leads_to_unit(tokens, at)
+  (joiners.may_join(tokens, at) or tokens[at].is_one_of(number_words)) and leads_to_unit(tokens, at)
 }
 
 // Returns true if the "in" at `at` has another length after it, as in "12 in (305 mm)" and "12 in
@@ -283,7 +258,7 @@ fn may_be_inches(tokens: Tokens, at: Size) -> Bool {
   proved require at < tokens.size
 
   if tokens[at].text != "in" { return false }
-  if tokens[at + 1].text is not "(" | "[" | "/" | "by" and not may_join(tokens, at + 1) {
+  if tokens[at + 1].text is not "(" | "[" | "/" | "by" and not joiners.may_join(tokens, at + 1) {
     return false
   }
 
@@ -378,13 +353,15 @@ fn may_be_distant_unit(tokens: Tokens, from: Size) -> Bool {
   tokens[at].kind is :word | :symbol and spells_unit(tokens[at])
 }
 
-const words_in_quantity = word_set("by x in sq square cubic arc")
+const words_in_quantity = word_set("by in sq square cubic arc")
 
+// Returns true for whatever may be anywhere in a measurement. This takes more than `may_join` does,
+// since it only says how far to look for a unit, within brackets or across a blank line.
 fn may_be_in_quantity(token: Token) -> Bool {
   token.kind is :number | :boundary
     or (token.kind == :symbol and token.text is not ";" | ":")
-    or is_joiner(token)
-    or is_hedge(token)
+    or joiners.is_common(token)
+    or joiners.is_hedge(token)
     or [words_in_quantity, number_words, fillers].any(words => token.is_one_of(words))
 }
 
@@ -404,7 +381,7 @@ fn may_cross_blank_line(tokens: Tokens, from: Size) -> Bool {
       return not is_defined and (token.text.size > 1 or not token.is_capitalized())
     }
 
-    ends_sentence = token.text == "." and not is_inner_period(tokens, at)
+    ends_sentence = token.text == "." and not joiners.is_inner_period(tokens, at)
     if ends_sentence or not may_be_in_quantity(token) { return false }
     if token.kind == :boundary { has_crossed = true }
   }
@@ -426,21 +403,6 @@ pub fn may_go_on_at(tokens: Tokens, at: Size) -> Bool {
     or may_cross_blank_line(tokens, at)
 }
 
-const inner_signs = word_set(". , : · ． ， ：")
-const measuring_signs = word_set("± × x *")
-
-// Returns true if the token at `at` can stand between two numbers that share a unit.
-fn links_quantity(tokens: Tokens, at: Size) -> Bool {
-  proved require at < tokens.size
-  claim if result { at + 1 < tokens.size }
-
-  token = tokens[at]
-  (is_joiner(token) and token.text != "—")
-    or token.text == "/"
-    or token.is_one_of(measuring_signs)
-    or (token.is_one_of(inner_signs) and token.gap == :joined and tokens[at + 1].gap == :joined)
-}
-
 // Returns true if the number at `number_at` has a unit or shares one, and its own line leaves no
 // doubt of that. Any unit will do after "12 ± 1" or "12 × 14", which can't be a part's number.
 pub fn has_unit_on_line(tokens: Tokens, number_at: Size) -> Bool {
@@ -452,14 +414,14 @@ pub fn has_unit_on_line(tokens: Tokens, number_at: Size) -> Bool {
     if tokens[number_at + 1].gap == :new_line { return false }
 
     var next = at
-    while links_quantity(tokens, next) { next += 1 }
+    while joiners.surely_joins(tokens, next) { next += 1 }
 
     token = tokens[next]
     is_linked = next > at or token.gap == :joined
     is_number = token.kind == :number or token.starts_with_digit()
     if not (token.is_one_of(fractions) or (is_number and is_linked)) { break }
 
-    if tokens[at..next].any(sign => sign.is_one_of(measuring_signs)) { has_sign = true }
+    if tokens[at..next].any(joiners.is_operator) { has_sign = true }
     at = next + 1
   }
 
