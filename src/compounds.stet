@@ -5,11 +5,11 @@ import ./catalog
 import ./citations
 import ./english { word_set }
 import ./marks
-import ./measurements
 import ./phrases
 import ./runs
 import ./suffixes
 import ./tokens { Token, Tokens, spelling_of, tokenize }
+import ./units
 
 // Returns a draft's tokens, in which each such word is one.
 pub fn tokens_of(text: Str) -> Tokens {
@@ -276,7 +276,7 @@ fn describes_noun(all: Tokens, word: Span) -> Bool {
     return is_in_phrase and pieces[..number_at].all(token => token.text.char_count() == 1)
   }
 
-  if measurements.unit_at(all, word.first + 1) == :certain { return is_in_phrase }
+  if units.unit_at(all, word.first + 1) == :certain { return is_in_phrase }
 
   is_like_label =
     runs.read_label(all[word.first].text) is some(label) and suffixes.has_plain_suffix(label)

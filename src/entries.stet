@@ -7,12 +7,12 @@ import ./citations { Citation }
 import ./english { is_content_word, word_set }
 import ./entries/bullets
 import ./marks { key_of, text_of }
-import ./measurements
 import ./passages { Passage }
 import ./phrases { Phrase }
 import ./quantities
 import ./runs { Run }
 import ./tokens { Token, Tokens, spelling_of }
+import ./units
 
 // A doubtful entry may as well be cited or be a quantity, and is reported. A possible one only
 // starts as an entry does, and is reported unless a citation, a unit or a name explains it.
@@ -78,7 +78,7 @@ pub fn Entries.entry_at(
 pub fn Entries.has_hyphen_before_name(self, tokens: Tokens, run: Run) -> Bool {
   proved require run.is_in(tokens)
 
-  measurements.is_hyphen_before_word(tokens, run.after) and @signed.has(run.first)
+  units.is_hyphen_before_word(tokens, run.after) and @signed.has(run.first)
 }
 
 // Returns true if a row of a table starts with a part's number and its own name. No other shape of

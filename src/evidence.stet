@@ -5,13 +5,13 @@ import ./citations
 import ./entries
 import ./layout { Layout }
 import ./marks
-import ./measurements
 import ./phrases
 import ./quantities
 import ./references { Reference }
 import ./runs { Numeral, Run }
 import ./suffixes
 import ./tokens { Token, Tokens }
+import ./units
 
 // The numeral has a unit, or shares the one at the end of its run, as 12 does in "12 to 14 mm". It
 // makes no difference where the lines break.
@@ -19,7 +19,7 @@ pub spec fn is_measured(numeral: Numeral, run: Run, tokens: [Token]) -> Bool {
   // These may end a mention, as in "the lens 12, 3 mm thick" and "moves the lens 12 by 3 mm".
   is_cut_off = any later in run.numerals { later.at > numeral.at and later.link is :comma | :by }
   (numeral.label is some(label) and suffixes.has_unit_as_suffix(label))
-    or (tokens.get(run.after) is some(next) and measurements.is_unit(next) and not is_cut_off)
+    or (tokens.get(run.after) is some(next) and units.is_unit(next) and not is_cut_off)
 }
 
 pub spec fn is_not_a_part(numeral: Numeral, run: Run, tokens: Tokens, catalog: Catalog) -> Bool {
@@ -71,7 +71,7 @@ pub spec fn line_shows_measurement(run: Run, tokens: Tokens) -> Bool {
 pub spec fn has_certain_sign(run: Run, tokens: Tokens) -> Bool {
   require run.is_in(tokens)
 
-  measurements.unit_at(tokens, run.after) == :certain or any numeral in run.numerals {
+  units.unit_at(tokens, run.after) == :certain or any numeral in run.numerals {
     numeral.link == :arithmetic
       or (if numeral.label is some(label) { suffixes.has_unit_as_suffix(label) } else { true })
   }
@@ -117,7 +117,7 @@ pub spec fn is_in_prose(run: Run, tokens: Tokens, catalog: Catalog, lines: Layou
 
   line = tokens[run.first].place.line
   are_marked_labels(run, tokens, catalog)
-    and measurements.unit_at(tokens, run.after) is none
+    and units.unit_at(tokens, run.after) is none
     and not quantities.is_quantity(tokens, run)
     and citations.citation_of(tokens, run) is none
     and not citations.is_ordinal(tokens, run)

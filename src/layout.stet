@@ -1,11 +1,11 @@
 // Recognizes lines that aren't sentences: rows of data, headings, formulas and numbered items.
 import ./citations
 import ./english { word_set }
-import ./measurements
 import ./phrases { Phrase }
 import ./runs { Run }
 import ./surfaces
 import ./tokens { Place, Token, Tokens }
+import ./units
 
 // The Ints are line numbers. The headings are those of the rows that may be a section's.
 pub data Layout {
@@ -45,7 +45,7 @@ fn is_data_row(line: [Token]) -> Bool {
   line.count(token => token.kind == :number) >= 2
     and line.any(token => token.is_decimal())
     and line.all(token => match token.kind {
-      :word => english.is_content_word(token) and not measurements.spells_unit(token)
+      :word => english.is_content_word(token) and not units.spells_unit(token)
       :symbol => token.text is not "." | "," | ";" | "="
       else => true
     })

@@ -5,13 +5,13 @@ import unicode
 import ./catalog { Catalog }
 import ./english
 import ./layout { Layout }
-import ./measurements
 import ./passages { Passage }
 import ./phrases
 import ./problems { Problem }
 import ./references { Site }
 import ./runs { Label, Run }
 import ./tokens { Token, Tokens }
+import ./units
 
 // The strays are reported already.
 pub fn find(
@@ -56,7 +56,7 @@ fn is_more_than_label(tokens: Tokens, run: Run) -> Bool {
     if numeral.label is none or numeral.link == :arithmetic { return true }
   }
 
-  measurements.continues_quantity_at(tokens, run.after)
+  units.continues_quantity_at(tokens, run.after)
 }
 
 fn problem_at(tokens: Tokens, first: Size, catalog: Catalog, lines: Layout) -> Problem? {
@@ -70,8 +70,8 @@ fn problem_at(tokens: Tokens, first: Size, catalog: Catalog, lines: Layout) -> P
   part = try catalog.nearest(label)
 
   // The unit of "lens １２ ±2°" may be just the tolerance's.
-  has_tolerance = tokens[first].kind == :symbol and measurements.starts_tolerance(tokens, after)
-  if measurements.has_unit_on_line(tokens, after - 1) and not has_tolerance { return none }
+  has_tolerance = tokens[first].kind == :symbol and units.starts_tolerance(tokens, after)
+  if units.has_unit_on_line(tokens, after - 1) and not has_tolerance { return none }
 
   phrase = try phrases.phrase_ending_at(tokens, lead, catalog)
   name = phrases.joint_name(tokens, phrase, catalog)?.names.first() else phrase.name

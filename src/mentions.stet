@@ -7,9 +7,9 @@ import ./english
 import ./entries { Entries }
 import ./evidence
 import ./findings { Findings, stays_covered }
+import ./guesses
 import ./layout { Layout }
 import ./marks { Mark, Part }
-import ./measurements { Unit }
 import ./passages { Passage }
 import ./phrases { Phrase }
 import ./problems { Problem, Trouble }
@@ -18,6 +18,7 @@ import ./references { Range, Site }
 import ./runs { Label, Numeral, Run }
 import ./suffixes
 import ./tokens { Place, Tokens }
+import ./units { Unit }
 
 // Each reference is to marked parts, and each passage has had all that it's owed.
 pub spec fn is_reading_of(
@@ -321,8 +322,8 @@ fn Reader.add_labels(edit self, run: Run, phrase: Phrase?, may_be_entry: Bool) {
   claim @is_before(run.after)
 
   if phrase is some(name) and name.is_familiar {
-    if measurements.may_go_on_at(@tokens, run.after)
-        or (may_take_size(name, run.numerals) and measurements.may_give_size_at(@tokens, run.after))
+    if guesses.may_go_on_at(@tokens, run.after)
+        or (may_take_size(name, run.numerals) and guesses.may_give_size_at(@tokens, run.after))
         or @layout.is_item_number(@tokens, run)
         or @has_subscript(run, name) {
       return @add_strays(run.numerals)
@@ -486,7 +487,7 @@ fn Reader.add_toleranced(edit self, run: Run, phrase: Phrase?) -> Bool {
   name = phrase else return false
   if not name.is_familiar { return false }
 
-  last = run.numerals.find_where(numeral => measurements.starts_tolerance(@tokens, numeral.after))
+  last = run.numerals.find_where(numeral => units.starts_tolerance(@tokens, numeral.after))
     else return false
   joint = if last > 0 { phrases.joint_name(@tokens, name, @catalog) } else { none }
   for index, numeral in run.numerals[..=last] {
@@ -560,7 +561,7 @@ fn Reader.unit_of(self, run: Run, index: Size, takes_suffixes: Bool) -> Unit? {
     result == :certain
   }
 
-  claim if index == run.numerals.size - 1 and measurements.is_unit(@tokens[run.after]) {
+  claim if index == run.numerals.size - 1 and units.is_unit(@tokens[run.after]) {
     result is not none
   }
 
@@ -579,7 +580,7 @@ fn Reader.unit_of(self, run: Run, index: Size, takes_suffixes: Bool) -> Unit? {
 
   next = run.numerals.get(index + 1) else {
     if @entries.has_hyphen_before_name(@tokens, run) { return none }
-    return measurements.unit_at(@tokens, run.after)
+    return units.unit_at(@tokens, run.after)
   }
 
   // The next line may start with the sign of "12 ± 1".
@@ -600,7 +601,7 @@ fn Reader.first_measured(self, run: Run, takes_suffixes: Bool = false) -> (Size,
     }
   }
 
-  claim if measurements.is_unit(@tokens[run.after]) { result is not none }
+  claim if units.is_unit(@tokens[run.after]) { result is not none }
   claim if result is some((index, _)) { index < run.numerals.size }
   claim are_labels(run.numerals[..(result?.0 else run.numerals.size)])
 
@@ -718,7 +719,7 @@ fn Reader.rests_on_doubtful_unit(self, run: Run, index: Size) -> Bool {
   numeral.label is some(label)
     and not suffixes.has_unit_as_suffix(label)
     and numeral.link != :arithmetic
-    and measurements.has_other_reading(@tokens, run.after)
+    and units.has_other_reading(@tokens, run.after)
 }
 
 // Returns how many of the run's first numbers can't belong to the measurement that starts at
@@ -735,7 +736,7 @@ fn Reader.mentions_before(self, run: Run, start: Size, name: Phrase) -> Size {
   if may_take_size(name, numerals[..start]) { return 0 }
   if ends_mention(numerals, start - 1, name) { return start - 1 }
 
-  if measurements.is_called_size(@tokens, run.after) { 0 } else { start }
+  if guesses.is_called_size(@tokens, run.after) { 0 } else { start }
 }
 
 // Returns true if a comma before the number at `index` ends the list that the name covers.

@@ -1,18 +1,16 @@
 // Tells a label's suffix, such as that of "12a" or "12'", from a unit that's joined to a number.
-import ./measurements
 import ./runs { Label }
 import ./tokens { Token, Tokens, is_prime, last_char, spelling_of }
+import ./units
 
-pub fn has_unit_as_suffix(label: Label) -> Bool {
-  measurements.is_certain_unit(spelling_of(label.suffix))
-}
+pub fn has_unit_as_suffix(label: Label) -> Bool { units.is_certain_unit(spelling_of(label.suffix)) }
 
 // Returns true for a suffix that has no other reading, as in "12a".
 pub fn has_plain_suffix(label: Label) -> Bool {
   label.suffix.size == 0
     or (label.suffix.size == 1
       and label.suffix[0].is_letter()
-      and not measurements.letter_units.has(label.suffix))
+      and not units.letter_units.has(label.suffix))
 }
 
 const digits = ascii_set("0123456789")

@@ -1,8 +1,8 @@
 // Finds the surfaces in lens tables. A surface's row starts with its number, its radius and its
 // thickness, as "14 Infinity D14" does. It needn't have a decimal, and any words may follow.
 import ./english { word_set }
-import ./measurements
 import ./tokens { Place, Token, Tokens }
+import ./units
 
 // A stretch of rows has no other line among them. A row is sure if no sentence starts as it does.
 data Row { numbers: List<Place>, stretch: Int, is_sure: Bool, has_decimal: Bool }
@@ -72,7 +72,7 @@ fn cells_of(line: [Token]) -> List<Cell> {
   cells + later.filter(each => not each.is_remark())
 }
 
-fn Cell.is_unit(self) -> Bool { @number_at is none and measurements.is_certain_unit(@text) }
+fn Cell.is_unit(self) -> Bool { @number_at is none and units.is_certain_unit(@text) }
 
 // Returns true for "(stop)", and for each half of "(aperture stop)".
 fn Cell.is_remark(self) -> Bool {

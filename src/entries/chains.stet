@@ -33,7 +33,7 @@ fn signed_entries(all: [Passage], tokens: Tokens, catalog: Catalog) -> Set<Size>
 fn has_sign(tokens: Tokens, run: Run) -> Bool {
   proved require run.is_in(tokens)
 
-  measurements.is_hyphen_before_word(tokens, run.after)
+  units.is_hyphen_before_word(tokens, run.after)
     or (tokens[run.after].text == "=" and tokens[run.after + 1].kind == :word)
 }
 
@@ -156,7 +156,7 @@ fn after_marked_name(tokens: Tokens, start: Size, end: Size, catalog: Catalog) -
 fn may_be_name(tokens: Tokens, start: Size, end: Size, setting: Setting) -> Bool {
   proved require start < end < tokens.size
 
-  unit = measurements.unit_at(tokens, start)
+  unit = units.unit_at(tokens, start)
   if not marks.is_noun(tokens[end - 1]) { return false }
   if end == start + 1 { return unit is none }
 
