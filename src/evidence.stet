@@ -116,8 +116,7 @@ pub spec fn is_in_prose(run: Run, tokens: Tokens, catalog: Catalog, lines: Layou
   require run.is_in(tokens)
 
   line = tokens[run.first].place.line
-  are_marked_labels(run, tokens, catalog)
-    and units.unit_at(tokens, run.after) is none
+  has_just_labels(run, tokens, catalog)
     and not quantities.is_quantity(tokens, run)
     and citations.citation_of(tokens, run) is none
     and not citations.is_ordinal(tokens, run)
@@ -127,10 +126,11 @@ pub spec fn is_in_prose(run: Run, tokens: Tokens, catalog: Catalog, lines: Layou
     and not lines.surface_numbers.has(tokens[run.first].place)
 }
 
-spec fn are_marked_labels(run: Run, tokens: Tokens, catalog: Catalog) -> Bool {
+// The run's numbers are all marked labels, and no unit follows them.
+pub spec fn has_just_labels(run: Run, tokens: Tokens, catalog: Catalog) -> Bool {
   require run.is_in(tokens)
 
-  every numeral in run.numerals {
+  units.unit_at(tokens, run.after) is none and every numeral in run.numerals {
     numeral.label is some(label)
       and catalog.parts.has(label)
       and not suffixes.has_unit_as_suffix(label)

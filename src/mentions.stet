@@ -10,15 +10,16 @@ import ./findings { Findings, stays_covered }
 import ./guesses
 import ./layout { Layout }
 import ./marks { Mark, Part }
+import ./measurements { Sign, Signs }
 import ./passages { Passage }
 import ./phrases { Phrase }
 import ./problems { Problem, Trouble }
 import ./quantities
 import ./references { Range, Site }
-import ./runs { Label, Numeral, Run }
+import ./runs { Label, Numeral, Run, are_labels }
 import ./suffixes
 import ./tokens { Place, Tokens }
-import ./units { Unit }
+import ./units
 
 // Each reference is to marked parts, and each passage has had all that it's owed.
 pub spec fn is_reading_of(
@@ -179,10 +180,6 @@ spec fn Reader.has_compared(self, numerals: [Numeral], name: Name) -> Bool {
   @findings.has_compared_all(numerals, name, @tokens, @catalog)
 }
 
-spec fn are_labels(numerals: [Numeral]) -> Bool {
-  every numeral in numerals { numeral.label is not none }
-}
-
 // Returns none for a number that can't be a label.
 fn Reader.site(self, numeral: Numeral) -> Site? {
   proved require numeral.is_in(@tokens)
@@ -288,14 +285,16 @@ fn Reader.add_run(edit self, run: Run) {
   claim @is_before(run.after)
 
   phrase = phrases.phrase_ending_at(@tokens, citations.lead_of(@tokens, run), @catalog)
-  if @add_quoted(run, phrase) or @add_surface(run) or @add_cell(run, phrase) { return }
+  signs = @signs_of(run)
+  if @add_quoted(run, phrase) or @add_surface(run) or @add_cell(run, phrase, signs) { return }
 
-  measured = @first_measured(run)?.0
-  entry = @entries.entry_at(@tokens, run, @catalog, measured, phrase?.is_familiar == true)
+  entry = @entries.entry_at(@tokens, run, @catalog, signs.first?.index, phrase?.is_familiar == true)
   if entry is some(:certain(name)) { return @add_list(run.numerals, name, is_several: true) }
-  if entry == :doubtful or @is_set_apart_label(run) { return @add_strays(run.numerals) }
+  if entry == :doubtful or @is_set_apart_label(run, signs) { return @add_strays(run.numerals) }
 
-  if @add_toleranced(run, phrase) or @add_citation(run, phrase) or @add_measurement(run, phrase) {
+  if @add_toleranced(run, phrase)
+      or @add_citation(run, phrase, signs)
+      or @add_measurement(run, phrase, signs) {
     return
   }
 
@@ -357,10 +356,10 @@ fn Reader.follows_numbered_noun(self, run: Run) -> Bool {
 
 // Returns true for "lens [12]", "lens <b>12</b>" and "the lens is 12", if 12 is a lens, and for
 // "Reference No. 12". Anywhere else, such a number is a note's, a document's or a quantity.
-fn Reader.is_set_apart_label(self, run: Run) -> Bool {
-  proved require run.is_in(@tokens)
+fn Reader.is_set_apart_label(self, run: Run, signs: Signs) -> Bool {
+  proved require run.is_in(@tokens) and signs.are_of(run, @tokens, @catalog)
 
-  if @first_measured(run)?.1 == :certain { return false }
+  if signs.first?.unit == :certain { return false }
   if phrases.announces_label(@tokens, run.first) { return true }
 
   name_at = phrases.before_padding(@tokens, run.first)
@@ -420,8 +419,8 @@ fn Reader.add_surface(edit self, run: Run) -> Bool {
 
 // Returns false unless the run is a cell in a table of data. A part's number there has to be in the
 // same cell as its name.
-fn Reader.add_cell(edit self, run: Run, phrase: Phrase?) -> Bool {
-  proved require run.is_in(@tokens)
+fn Reader.add_cell(edit self, run: Run, phrase: Phrase?, signs: Signs) -> Bool {
+  proved require run.is_in(@tokens) and signs.are_of(run, @tokens, @catalog)
   claim @findings.adds_to(old @findings, run.first)
     and @findings.references == old @findings.references
   claim result or identical(self, old self)
@@ -435,7 +434,7 @@ fn Reader.add_cell(edit self, run: Run, phrase: Phrase?) -> Bool {
     return false
   }
 
-  var is_unclear = entries.starts_row(@tokens, run, @catalog) or @is_set_apart_label(run)
+  var is_unclear = entries.starts_row(@tokens, run, @catalog) or @is_set_apart_label(run, signs)
   if phrase is some(name) and name.is_familiar {
     if first.gap is :joined | :space { return false }
     if first.gap == :wide or first.is_quoted() or @may_be_wrapped_mention(run, name) {
@@ -502,8 +501,8 @@ fn Reader.add_toleranced(edit self, run: Run, phrase: Phrase?) -> Bool {
 }
 
 // Returns false if the run isn't the number of a figure, a claim or the like.
-fn Reader.add_citation(edit self, run: Run, phrase: Phrase?) -> Bool {
-  proved require run.is_in(@tokens)
+fn Reader.add_citation(edit self, run: Run, phrase: Phrase?, signs: Signs) -> Bool {
+  proved require run.is_in(@tokens) and signs.are_of(run, @tokens, @catalog)
   claim if result { citations.citation_of(@tokens, run) is not none }
   claim @findings.adds_to(old @findings, run.first)
     and @findings.references == old @findings.references
@@ -527,9 +526,9 @@ fn Reader.add_citation(edit self, run: Run, phrase: Phrase?) -> Bool {
   may_be_part = (citation == :possible and phrase?.is_familiar == true)
     or (word.spelling() is "no" | "nos" and @is_marked_noun(word_at - 1))
   cited = if may_be_part { 0 } else { citations.cited_count(@tokens, run, word_at) }
-  measured = match @first_measured(run) {
-    some((index, :certain)) => index
-    some((index, :wrapped)) if not may_be_part => index
+  measured = match signs.first {
+    some(Sign { index, unit: :certain }) => index
+    some(Sign { index, unit: :wrapped }) if not may_be_part => index
     else => run.numerals.size
   }
 
@@ -543,92 +542,37 @@ fn Reader.is_marked_noun(self, at: Size) -> Bool {
   @tokens[at].kind == :word and @catalog.knows_ending(marks.key_of(@tokens[at..=at]))
 }
 
-// Returns how surely the run's number at `index` is a measurement, or none if it doesn't look like
-// one. With `takes_suffixes`, 12' and 12a1 are read as 12a is.
-fn Reader.unit_of(self, run: Run, index: Size, takes_suffixes: Bool) -> Unit? {
-  proved require run.is_in(@tokens) and index < run.numerals.size
-  claim if evidence.is_in_prose(run, @tokens, @catalog, @layout) { result is none }
-  claim if result == :certain { evidence.has_certain_sign(run, @tokens) }
-  claim if index == 0 and result == :certain { evidence.line_shows_measurement(run, @tokens) }
-  claim if index == 0
-      and result is none
-      and run.numerals.size > 1
-      and run.numerals[1].link.is_tight {
-    @tokens[run.numerals[0].after].gap != :new_line
-  }
-
-  claim if run.numerals[index].label is some(label) and suffixes.has_unit_as_suffix(label) {
-    result == :certain
-  }
-
-  claim if index == run.numerals.size - 1 and units.is_unit(@tokens[run.after]) {
-    result is not none
-  }
-
-  claim if result is none { run.numerals[index].label is not none }
-
-  numeral = run.numerals[index]
-  label = numeral.label else return :certain
-  if suffixes.has_unit_as_suffix(label) or numeral.link == :arithmetic { return :certain }
-
-  follows_sibling = index > 0 and run.numerals[index - 1].label?.number == label.number
-  is_label = suffixes.has_plain_suffix(label)
-    or @catalog.parts.has(label)
-    or (follows_sibling and not suffixes.is_product_or_power(label))
-    or (takes_suffixes and suffixes.has_long_suffix(label))
-  if not is_label { return :possible }
-
-  next = run.numerals.get(index + 1) else {
-    if @entries.has_hyphen_before_name(@tokens, run) { return none }
-    return units.unit_at(@tokens, run.after)
-  }
-
-  // The next line may start with the sign of "12 ± 1".
-  ends_line = @tokens[numeral.after].gap == :new_line
-  if ends_line and next.link.is_tight { :wrapped } else { none }
-}
-
-fn Reader.first_measured(self, run: Run, takes_suffixes: Bool = false) -> (Size, Unit)? {
-  proved require run.is_in(@tokens)
-  claim if evidence.is_in_prose(run, @tokens, @catalog, @layout) { result is none }
-  claim if result is some((index, :certain)) and (index == 0 or run.numerals[1].link.is_tight) {
-    evidence.line_shows_measurement(run, @tokens)
-  }
-
-  claim every i, numeral in run.numerals {
-    if numeral.label is some(label) and suffixes.has_unit_as_suffix(label) {
-      result is some((index, _)) and index <= i
-    }
-  }
-
-  claim if units.is_unit(@tokens[run.after]) { result is not none }
-  claim if result is some((index, _)) { index < run.numerals.size }
-  claim are_labels(run.numerals[..(result?.0 else run.numerals.size)])
-
-  for index in 0..run.numerals.size {
-    if @unit_of(run, index, takes_suffixes) is some(unit) { return (index, unit) }
-  }
-
-  none
-}
-
-// Returns true if the run has a suffix such as that of 12' or 12a1, and no name before it. It can't
-// be renumbered then, so it's safe to read as labels. "12 to 30'" isn't, unless a part has the 30.
-fn Reader.takes_suffixes(self, run: Run, phrase: Phrase?) -> Bool {
+fn Reader.signs_of(self, run: Run) -> Signs {
   proved require run.is_in(@tokens)
 
-  if phrase is some(name) and (name.is_familiar or name.is_determined) { return false }
+  measurements.signs_of(@tokens, run, @catalog, @entries.has_hyphen_before_name(@tokens, run))
+}
 
-  run.numerals.any(numeral => {
+// Returns the sign that makes a measurement of the run. With no name before it, a run can't be
+// renumbered, so it's safe to take its 12' or 12a1 for a label, which gets it reported. But that
+// isn't so of "12 to 30'", unless a part has the 30.
+fn Reader.deciding_sign(self, run: Run, phrase: Phrase?, signs: Signs) -> Sign? {
+  proved require run.is_in(@tokens)
+
+  first = try signs.first
+  if phrase is some(name) and (name.is_familiar or name.is_determined) { return first }
+
+  has_suffixed_label = run.numerals.any(numeral => {
     numeral.label is some(label)
       and suffixes.has_long_suffix(label)
       and (numeral.link == :start or @catalog.nearest(label) is not none)
-  }) and not runs.is_in_quotes(@tokens, run)
+  })
+
+  if has_suffixed_label and not runs.is_in_quotes(@tokens, run) {
+    signs.besides_suffixes
+  } else {
+    first
+  }
 }
 
 // Returns false if none of the run's numbers is a measurement.
-fn Reader.add_measurement(edit self, run: Run, phrase: Phrase?) -> Bool {
-  proved require run.is_in(@tokens)
+fn Reader.add_measurement(edit self, run: Run, phrase: Phrase?, signs: Signs) -> Bool {
+  proved require run.is_in(@tokens) and signs.are_of(run, @tokens, @catalog)
   proved require if phrase is some(name) { name.is_in(@tokens) }
   proved require @is_before(run.first)
   claim if evidence.is_in_prose(run, @tokens, @catalog, @layout) { not result }
@@ -639,8 +583,7 @@ fn Reader.add_measurement(edit self, run: Run, phrase: Phrase?) -> Bool {
   }
 
   claim @findings.adds_to(old @findings, run.first)
-  claim result
-    == ((old self).first_measured(run, (old self).takes_suffixes(run, phrase)) is not none)
+  claim result == ((old self).deciding_sign(run, phrase, signs) is not none)
   claim every numeral in run.numerals {
     if evidence.is_measured(numeral, run, @tokens) { result and @is_before(numeral.at) }
   }
@@ -649,7 +592,7 @@ fn Reader.add_measurement(edit self, run: Run, phrase: Phrase?) -> Bool {
   claim result or identical(self, old self)
   claim result or are_labels(run.numerals)
 
-  (measured, unit) = @first_measured(run, @takes_suffixes(run, phrase)) else return false
+  Sign { index: measured, unit } = @deciding_sign(run, phrase, signs) else return false
   numerals = run.numerals
   name = phrase else {
     // The closing mark of “12-16” needn't stand for inches.

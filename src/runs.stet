@@ -101,6 +101,10 @@ pub spec fn are_numbers(numerals: [Numeral], tokens: [Token]) -> Bool {
     }
 }
 
+pub spec fn are_labels(numerals: [Numeral]) -> Bool {
+  every numeral in numerals { numeral.label is not none }
+}
+
 pub const dashes =
   Set.of<Text>(["-", "--", "\u{2010}", "\u{2011}", "\u{2012}", "–", "−", "~", "〜", "～", "∼"])
 
