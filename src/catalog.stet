@@ -207,10 +207,10 @@ pub fn Catalog.owner_of(self, label: Label) -> Size? {
 
 // Returns a problem for each part that has the name of one from an earlier mark, unless they're
 // members of different owners. Every mark's owner has to be learned first.
-pub fn Catalog.namesake_conflicts(self, all: [Passage]) -> List<Problem> {
+pub fn Catalog.namesake_conflicts(self, passages: [Passage]) -> List<Problem> {
   // The first part that has each name, for each owner and for none.
   var found = List<Problem>(), firsts = Map<(Text, Label?), Part>()
-  for passage in all {
+  for passage in passages {
     :mark(mark) = passage else continue
     for part in mark.parts {
       if not part.label.suffix.is_empty() or @parts.get(part.label) != part { continue }

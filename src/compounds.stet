@@ -23,59 +23,59 @@ pub fn tokens_of(text: Str) -> Tokens {
 }
 
 // Returns the byte at which each such word starts, and the one after its last.
-fn find(all: Tokens) -> Map<Size, Size> {
+fn find(tokens: Tokens) -> Map<Size, Size> {
   var names = Names {}, found = List<Span>()
-  for open in 0..all.size {
-    words = marked_words(all, open) else continue
-    names.learn(all, words)
-    found.extend(words.filter(word => not word.is_plain(all)))
+  for open in 0..tokens.size {
+    words = marked_words(tokens, open) else continue
+    names.learn(tokens, words)
+    found.extend(words.filter(word => not word.is_plain(tokens)))
   }
 
   if found.is_empty() { return Map() }
 
-  for at, token in all {
-    invariant every word in found { word.is_in(all) }
+  for at, token in tokens {
+    invariant every word in found { word.is_in(tokens) }
 
-    if names.has_noun(token) { found.append(names.words_before(all, at)) }
+    if names.has_noun(token) { found.append(names.words_before(tokens, at)) }
   }
 
-  Map.of(found, word => (all[word.first].start, all[word.last].end()))
+  Map.of(found, word => (tokens[word.first].start, tokens[word.last].end()))
 }
 
 // The positions of a word's first and last tokens.
 data Span { first: Size, last: Size }
 
-spec fn Span.is_in(self, all: [Token]) -> Bool { 0 < @first <= @last < all.size - 1 }
+spec fn Span.is_in(self, tokens: [Token]) -> Bool { 0 < @first <= @last < tokens.size - 1 }
 
-fn Span.is_plain(self, all: Tokens) -> Bool {
-  proved require @is_in(all)
+fn Span.is_plain(self, tokens: Tokens) -> Bool {
+  proved require @is_in(tokens)
 
-  @first == @last and all[@first].kind == :word
+  @first == @last and tokens[@first].kind == :word
 }
 
-fn Span.spelling(self, all: Tokens) -> Text {
-  proved require @is_in(all)
+fn Span.spelling(self, tokens: Tokens) -> Text {
+  proved require @is_in(tokens)
 
-  spelling_of(all[@first..=@last].map(token => token.text).join(""))
+  spelling_of(tokens[@first..=@last].map(token => token.text).join(""))
 }
 
 const breaks = word_set(`( ) [ ] { } < > （ ） | \ $ , ; ! ? — -- “ ‘`)
 const signs_after_word = word_set(". : * _")
 const signs_before_word = word_set(`. : * _ / " ' ” ’`)
 
-fn may_be_in_word(all: Tokens, at: Size) -> Bool {
-  proved require at < all.size
-  claim if result { 0 < at < all.size - 1 }
+fn may_be_in_word(tokens: Tokens, at: Size) -> Bool {
+  proved require at < tokens.size
+  claim if result { 0 < at < tokens.size - 1 }
 
-  match all[at].kind {
+  match tokens[at].kind {
     :word => true
-    :number => not all[at].is_quoted()
-    :symbol => not all[at].is_one_of(breaks)
-      or (all[at].text == ","  // "1,064-nm"
-        and all[at - 1].kind == :number
-        and all[at + 1].kind == :number
-        and all[at + 1].gap == :joined
-        and all[at + 1].text.size >= 3)
+    :number => not tokens[at].is_quoted()
+    :symbol => not tokens[at].is_one_of(breaks)
+      or (tokens[at].text == ","  // "1,064-nm"
+        and tokens[at - 1].kind == :number
+        and tokens[at + 1].kind == :number
+        and tokens[at + 1].gap == :joined
+        and tokens[at + 1].text.size >= 3)
     else => false
   }
 }
@@ -85,63 +85,63 @@ fn is_bare_number(word: [Token]) -> Bool {
 }
 
 // Returns the word that ends with the token at `last`. A bare number or a sign alone isn't one.
-fn word_ending_at(all: Tokens, last: Size) -> Span? {
-  proved require last < all.size
-  claim if result is some(word) { word.is_in(all) and word.last == last }
+fn word_ending_at(tokens: Tokens, last: Size) -> Span? {
+  proved require last < tokens.size
+  claim if result is some(word) { word.is_in(tokens) and word.last == last }
 
-  if not may_be_in_word(all, last) { return none }
+  if not may_be_in_word(tokens, last) { return none }
 
   var first = last
-  while all[first].gap == :joined and may_be_in_word(all, first - 1) { first -= 1 }
-  while first < last and all[first].is_one_of(signs_before_word) { first += 1 }
+  while tokens[first].gap == :joined and may_be_in_word(tokens, first - 1) { first -= 1 }
+  while first < last and tokens[first].is_one_of(signs_before_word) { first += 1 }
 
-  word = all[first..=last]
-  is_abbreviation = all[last].text == "."
+  word = tokens[first..=last]
+  is_abbreviation = tokens[last].text == "."
     and word.size > 2
     and word.all(token => token.text == "." or (token.kind == :word and token.text.size == 1))
-  if all[last].is_one_of(signs_after_word) and not is_abbreviation { return none }
-  if (first == last and all[last].kind == :symbol) or is_bare_number(word) { return none }
+  if tokens[last].is_one_of(signs_after_word) and not is_abbreviation { return none }
+  if (first == last and tokens[last].kind == :symbol) or is_bare_number(word) { return none }
 
   Span { first, last }
 }
 
 // Returns true for the break that "Nd:YAG" gets at the start of a line, where it looks like a
 // symbol's definition.
-fn is_definition_break(all: Tokens, at: Size) -> Bool {
-  proved require at < all.size
-  claim if result { 0 < at < all.size - 1 }
+fn is_definition_break(tokens: Tokens, at: Size) -> Bool {
+  proved require at < tokens.size
+  claim if result { 0 < at < tokens.size - 1 }
 
-  all[at].kind == :boundary
-    and 0 < at < all.size - 1
-    and all[at].place.line > all[at - 1].place.line
-    and all[at].place.line - 1 == all[at - 1].place.line
+  tokens[at].kind == :boundary
+    and 0 < at < tokens.size - 1
+    and tokens[at].place.line > tokens[at - 1].place.line
+    and tokens[at].place.line - 1 == tokens[at - 1].place.line
 }
 
 // Returns the word before the one that starts at `next`, if there's just space between them.
-fn word_before(all: Tokens, next: Size) -> Span? {
-  proved require 0 < next < all.size
-  claim if result is some(word) { word.is_in(all) and word.last < next }
+fn word_before(tokens: Tokens, next: Size) -> Span? {
+  proved require 0 < next < tokens.size
+  claim if result is some(word) { word.is_in(tokens) and word.last < next }
 
-  if all[next].gap == :joined { return none }
-  word_ending_at(all, if is_definition_break(all, next - 1) { next - 2 } else { next - 1 })
+  if tokens[next].gap == :joined { return none }
+  word_ending_at(tokens, if is_definition_break(tokens, next - 1) { next - 2 } else { next - 1 })
 }
 
 // Returns the position of what comes before the numbers with which the braces at `open` end.
-fn before_marked_numbers(all: Tokens, open: Size) -> Size? {
-  proved require open + 1 < all.size
-  claim if result is some(at) { at < all.size }
+fn before_marked_numbers(tokens: Tokens, open: Size) -> Size? {
+  proved require open + 1 < tokens.size
+  claim if result is some(at) { at < tokens.size }
 
   var at = open + 1
-  while all[at].text is not "\{" | "}"
-      and (all[at].kind != :boundary or is_definition_break(all, at)) {
-    if all[at].kind != :number {
+  while tokens[at].text is not "\{" | "}"
+      and (tokens[at].kind != :boundary or is_definition_break(tokens, at)) {
+    if tokens[at].kind != :number {
       at += 1
       continue
     }
 
-    run = runs.read_run(all, at)
+    run = runs.read_run(tokens, at)
     at = run.after
-    if marks.closes_at(all, at) { return citations.lead_of(all, run) }
+    if marks.closes_at(tokens, at) { return citations.lead_of(tokens, run) }
   }
 
   none
@@ -151,29 +151,29 @@ const operations = word_set("times plus minus mod modulo choose max min")
 
 // Returns the words of the name in a mark that opens at `open`, from the last to the first, if one
 // of them has digits or signs.
-fn marked_words(all: Tokens, open: Size) -> List<Span>? {
-  proved require open < all.size
+fn marked_words(tokens: Tokens, open: Size) -> List<Span>? {
+  proved require open < tokens.size
   claim if result is some(words) {
-    every word in words { word.is_in(all) }
+    every word in words { word.is_in(tokens) }
   }
 
-  if not marks.is_free_brace(all, open) { return none }
+  if not marks.is_free_brace(tokens, open) { return none }
 
-  noun_at = try before_marked_numbers(all, open)
-  var word = try word_ending_at(all, noun_at)
-  if not word.is_plain(all) { return none }
+  noun_at = try before_marked_numbers(tokens, open)
+  var word = try word_ending_at(tokens, noun_at)
+  if not word.is_plain(tokens) { return none }
 
   var words: List<Span> = [word]
   while word.first > open + 1 {
-    word = try word_before(all, word.first)
+    word = try word_before(tokens, word.first)
     words.push(word)
   }
 
-  if words.all(each => each.is_plain(all)) { return none }
+  if words.all(each => each.is_plain(tokens)) { return none }
 
-  noun = all[noun_at]
+  noun = tokens[noun_at]
   has_operator =
-    all[open..].first_items(noun_at - open).any(token => token.is_one_of(marks.operators))
+    tokens[open..].first_items(noun_at - open).any(token => token.is_one_of(marks.operators))
   is_formula = noun.is_one_of(operations) or (has_operator and noun.text.char_count() < 3)
   if marks.is_noun(noun) and not is_formula { words } else { none }
 }
@@ -184,13 +184,13 @@ type Names {
   words: Set<Text> = Set(),    // The words that have digits or signs.
 }
 
-fn Names.learn(edit self, all: Tokens, words: [Span]) {
-  proved require every word in words { word.is_in(all) }
+fn Names.learn(edit self, tokens: Tokens, words: [Span]) {
+  proved require every word in words { word.is_in(tokens) }
 
-  key = english.singular_phrase(words.reversed().map(word => word.spelling(all)).join(" "))
+  key = english.singular_phrase(words.reversed().map(word => word.spelling(tokens)).join(" "))
   @endings.extend(catalog.endings_of(key))
   for word in words {
-    if not word.is_plain(all) { @words.add(word.spelling(all)) }
+    if not word.is_plain(tokens) { @words.add(word.spelling(tokens)) }
   }
 }
 
@@ -199,34 +199,34 @@ fn Names.has_noun(self, token: Token) -> Bool {
 }
 
 // Returns the "λ/4" of "12-λ/4", with which an entry in a list of parts may start.
-fn Names.without_entry_number(self, all: Tokens, word: Span) -> Span {
-  proved require word.is_in(all)
-  claim result.is_in(all) and result.last == word.last
+fn Names.without_entry_number(self, tokens: Tokens, word: Span) -> Span {
+  proved require word.is_in(tokens)
+  claim result.is_in(tokens) and result.last == word.last
 
   if word.last - word.first < 2 { return word }
 
   rest = Span { first: word.first + 2, last: word.last }
-  is_entry = all[word.first].kind == :number
-    and all[word.first + 1].text is "-" | "–" | "="
-    and not all[word.first - 1].is_one_of(english.determiners)
-    and @words.has(rest.spelling(all))
-    and not @words.has(word.spelling(all))
+  is_entry = tokens[word.first].kind == :number
+    and tokens[word.first + 1].text is "-" | "–" | "="
+    and not tokens[word.first - 1].is_one_of(english.determiners)
+    and @words.has(rest.spelling(tokens))
+    and not @words.has(word.spelling(tokens))
   if is_entry { rest } else { word }
 }
 
 // Returns the words with digits or signs that may be in the name that ends with the noun at
 // `noun_at`.
-fn Names.words_before(self, all: Tokens, noun_at: Size) -> List<Span> {
-  proved require noun_at < all.size
-  claim every word in result { word.is_in(all) }
+fn Names.words_before(self, tokens: Tokens, noun_at: Size) -> List<Span> {
+  proved require noun_at < tokens.size
+  claim every word in result { word.is_in(tokens) }
 
   var found = List<Span>()
-  var word = word_ending_at(all, noun_at) else return found
-  var key = english.singular_phrase(word.spelling(all))
-  if not word.is_plain(all) {
+  var word = word_ending_at(tokens, noun_at) else return found
+  var key = english.singular_phrase(word.spelling(tokens))
+  if not word.is_plain(tokens) {
     // A hyphen may join the noun to the word before it, as in "the λ/8-plate 12".
-    is_mention = key.has(' ') and all[noun_at + 1].kind == :number
-    if not (@endings.has(key) or (is_mention and describes_noun(all, word))) { return found }
+    is_mention = key.has(' ') and tokens[noun_at + 1].kind == :number
+    if not (@endings.has(key) or (is_mention and describes_noun(tokens, word))) { return found }
     found.push(word)
   }
 
@@ -236,23 +236,30 @@ fn Names.words_before(self, all: Tokens, noun_at: Size) -> List<Span> {
 
     // Each word of "the λ/4, λ/2 and λ/8 plates" goes with the noun.
     may_end_series =
-      not word.is_plain(all) or (word.last < noun_at and english.looks_plural(all[noun_at]))
-    link = phrases.series_link_start(all, word.first)
-    has_link = link < word.first and all[link].text != "the"
+      not word.is_plain(tokens) or (word.last < noun_at and english.looks_plural(tokens[noun_at]))
+    link = phrases.series_link_start(tokens, word.first)
+    has_link = link < word.first and tokens[link].text != "the"
     is_in_series = may_end_series and has_link
-    before = if is_in_series { word_ending_at(all, link - 1) } else { word_before(all, word.first) }
-    word = @without_entry_number(all, before else return found)
+    before = if is_in_series {
+      word_ending_at(tokens, link - 1)
+    } else {
+      word_before(tokens, word.first)
+    }
 
-    spelled = word.spelling(all)
+    word = @without_entry_number(tokens, before else return found)
+
+    spelled = word.spelling(tokens)
     if is_marked {
       key = "{spelled} {key}"
       is_marked = not is_in_series and @endings.has(key)
     }
 
-    if word.is_plain(all) {
-      token = all[word.last]
+    if word.is_plain(tokens) {
+      token = tokens[word.last]
       if not is_marked and (@has_noun(token) or not phrases.may_describe(token)) { return found }
-    } else if is_marked or @words.has(spelled) or (not is_in_series and describes_noun(all, word)) {
+    } else if is_marked
+        or @words.has(spelled)
+        or (not is_in_series and describes_noun(tokens, word)) {
       found.push(word)
     } else {
       return found
@@ -263,22 +270,22 @@ fn Names.words_before(self, all: Tokens, noun_at: Size) -> List<Span> {
 // Returns true if a word that no mark has starts or carries on a phrase such as "the thin λ/8
 // plate". It mustn't take in a part's number, as it would in "the rim 14a facing plate 12" or "the
 // stop/18 facing plate 12".
-fn describes_noun(all: Tokens, word: Span) -> Bool {
-  proved require word.is_in(all)
+fn describes_noun(tokens: Tokens, word: Span) -> Bool {
+  proved require word.is_in(tokens)
 
-  pieces = all[word.first..=word.last]
-  before = all[word.first - 1]
+  pieces = tokens[word.first..=word.last]
+  before = tokens[word.first - 1]
   tells_apart = before.is_one_of(english.distinguishing_words)
-  is_in_phrase = tells_apart or english.determined_phrase_start(all, word.first) is not none
+  is_in_phrase = tells_apart or english.determined_phrase_start(tokens, word.first) is not none
   number_at = pieces.find_where(token => token.kind == :number)
-    else return is_in_phrase and all[word.last].kind == :word  // Not "the lenses' plate"
+    else return is_in_phrase and tokens[word.last].kind == :word  // Not "the lenses' plate"
   if number_at > 0 {
     return is_in_phrase and pieces[..number_at].all(token => token.text.char_count() == 1)
   }
 
-  if units.unit_at(all, word.first + 1) == :certain { return is_in_phrase }
+  if units.unit_at(tokens, word.first + 1) == :certain { return is_in_phrase }
 
   is_like_label =
-    runs.read_label(all[word.first].text) is some(label) and suffixes.has_plain_suffix(label)
+    runs.read_label(tokens[word.first].text) is some(label) and suffixes.has_plain_suffix(label)
   before.is_one_of(english.determiners) or (tells_apart and not is_like_label)
 }

@@ -3,7 +3,7 @@ import ./catalog { Catalog, Name, makes_tie }
 import ./compounds
 import ./evidence
 import ./findings { Findings }
-import ./layout { Layout }
+import ./layout { Layout, survey }
 import ./leftovers
 import ./marks { Part }
 import ./mentions
@@ -29,20 +29,20 @@ pub spec fn Draft.refers_to(self, numbers: [Size]) -> Bool {
 }
 
 // Outside a mark, a number that's plainly a measurement or a figure's is never a reference.
-spec fn Draft.spares_measurements(self, passage: Passage, all: Tokens) -> Bool {
-  require passage.is_in(all)
+spec fn Draft.spares_measurements(self, passage: Passage, tokens: Tokens) -> Bool {
+  require passage.is_in(tokens)
 
-  if passage is :run(run) { evidence.spares(@references, run, all, @catalog) } else { true }
+  if passage is :run(run) { evidence.spares(@references, run, tokens, @catalog) } else { true }
 }
 
 // Unless there's a problem, a part's number in a mark or after a name is always a reference.
-spec fn Draft.misses_no_mention(self, passage: Passage, all: Tokens, lines: Layout) -> Bool {
-  require passage.is_in(all)
+spec fn Draft.misses_no_mention(self, passage: Passage, tokens: Tokens, layout: Layout) -> Bool {
+  require passage.is_in(tokens)
 
   @problems.size > 0 or match passage {
     :mark(mark) => every numeral in mark.run.numerals { @refers_if_part(numeral) }
     :run(run) =>
-      not evidence.is_named(run, all, @catalog, lines) or @refers_if_part(run.numerals[0])
+      not evidence.is_named(run, tokens, @catalog, layout) or @refers_if_part(run.numerals[0])
   }
 }
 
@@ -54,8 +54,8 @@ spec fn Draft.refers_if_part(self, numeral: Numeral) -> Bool {
 
 // If `name` isn't that of the numeral's mark, the numeral is shown together with that mark. But an
 // end of a range that makes no sense is only reported as that.
-spec fn Draft.shows_conflict(self, numeral: Numeral, name: Name, all: Tokens) -> Bool {
-  token = all.get(numeral.at) else return true
+spec fn Draft.shows_conflict(self, numeral: Numeral, name: Name, tokens: Tokens) -> Bool {
+  token = tokens.get(numeral.at) else return true
   label = numeral.label else return true
   marked = @catalog.parts.get(label) else return true
   not name.differs_from(marked) or any problem in @problems {
@@ -63,10 +63,10 @@ spec fn Draft.shows_conflict(self, numeral: Numeral, name: Name, all: Tokens) ->
   }
 }
 
-spec fn Draft.shows_conflicts(self, numerals: [Numeral], name: Name, all: Tokens) -> Bool {
+spec fn Draft.shows_conflicts(self, numerals: [Numeral], name: Name, tokens: Tokens) -> Bool {
   opaque
 
-  every numeral in numerals { @shows_conflict(numeral, name, all) }
+  every numeral in numerals { @shows_conflict(numeral, name, tokens) }
 }
 
 spec fn points_to(problem: Problem, place: Place, marked: Part) -> Bool {
@@ -76,33 +76,33 @@ spec fn points_to(problem: Problem, place: Place, marked: Part) -> Bool {
 }
 
 // Each of the passage's numbers is dealt with in both of those ways.
-spec fn Draft.is_true_to(self, passage: Passage, all: Tokens, lines: Layout) -> Bool {
+spec fn Draft.is_true_to(self, passage: Passage, tokens: Tokens, layout: Layout) -> Bool {
   opaque
 
-  passage.is_in(all)
-    and @spares_measurements(passage, all)
-    and @misses_no_mention(passage, all, lines)
+  passage.is_in(tokens)
+    and @spares_measurements(passage, tokens)
+    and @misses_no_mention(passage, tokens, layout)
 }
 
 // Each mark's owner is accounted for, and no owner has come from anywhere else.
-spec fn has_owners_of(catalog: Catalog, all: [Passage], problems: [Problem]) -> Bool {
+spec fn has_owners_of(catalog: Catalog, passages: [Passage], problems: [Problem]) -> Bool {
   opaque
 
-  (every passage in all {
+  (every passage in passages {
     if passage is :mark(mark) { catalog.accounts_for_owner(mark, problems) }
   })
     and every label, tie in catalog.ties {
-      any passage in all { passage is :mark(mark) and makes_tie(mark, label, tie) }
+      any passage in passages { passage is :mark(mark) and makes_tie(mark, label, tie) }
     }
 }
 
 pub fn read(text: Str) -> Draft {
-  spec all_tokens = compounds.tokens_of(text)
-  spec whole = outline_of(all_tokens)
+  spec draft_tokens = compounds.tokens_of(text)
+  spec whole = outline_of(draft_tokens)
 
   // Each reference is a marked part's number or a range of them, and none overlaps the next.
   claim every reference in result.references {
-    reference.is_in(all_tokens)
+    reference.is_in(draft_tokens)
       and reference.is_to_parts(result.catalog.numbers(), result.catalog.owners)
   }
 
@@ -110,7 +110,7 @@ pub fn read(text: Str) -> Draft {
   claim every reference in result.references { reference.avoids_exempt(text) }
 
   claim every passage in whole.passages {
-    result.is_true_to(passage, all_tokens, layout.survey(all_tokens))
+    result.is_true_to(passage, draft_tokens, survey(draft_tokens))
   }
 
   claim every problem in whole.problems { result.problems.has(problem) }
@@ -124,8 +124,8 @@ pub fn read(text: Str) -> Draft {
   claim every passage in whole.passages {
     every name: Name {
       if passage is :run(run)
-          and evidence.is_called(run, name, all_tokens, result.catalog, layout.survey(all_tokens)) {
-        result.shows_conflicts(run.numerals, name, all_tokens)
+          and evidence.is_called(run, name, draft_tokens, result.catalog, survey(draft_tokens)) {
+        result.shows_conflicts(run.numerals, name, draft_tokens)
       }
     }
   }
@@ -138,21 +138,21 @@ pub fn read(text: Str) -> Draft {
     any passage in whole.passages { passage.parts().has(part) }
   }
 
-  all = compounds.tokens_of(text)
-  outline = outline_of(all)
+  tokens = compounds.tokens_of(text)
+  outline = outline_of(tokens)
   var problems = copy outline.problems
   var catalog = learn_marks(outline.passages, edit problems)
   owner_problems = learn_owners(outline.passages, edit catalog)
   problems.extend(owner_problems)
   problems.append(catalog.namesake_conflicts(outline.passages))
-  problems.append(run_ons.find(all, catalog))
+  problems.append(run_ons.find(tokens, catalog))
 
-  lines = layout.survey(all)
-  found = mentions.find(outline.passages, all, catalog, lines)
-  problems.append(leftovers.find(outline.passages, all, catalog, lines, found.strays))
-  problems.append(wrong_owners.find(outline.passages, found.references, all, catalog))
+  layout = survey(tokens)
+  found = mentions.find(outline.passages, tokens, catalog, layout)
+  problems.append(leftovers.find(outline.passages, tokens, catalog, layout, found.strays))
+  problems.append(wrong_owners.find(outline.passages, found.references, tokens, catalog))
   prove every reference in found.references { reference.avoids_exempt(text) } by {
-    references.avoids_exempt_text(reference, all, text)
+    references.avoids_exempt_text(reference, tokens, text)
   }
 
   spec findings = found
@@ -165,43 +165,43 @@ pub fn read(text: Str) -> Draft {
   }
 
   proof owners_carry_over(draft, outline.passages, owner_problems)
-  prove every passage in outline.passages { draft.is_true_to(passage, all, lines) } by {
-    findings_carry_over(draft, findings, passage, all, lines)
+  prove every passage in outline.passages { draft.is_true_to(passage, tokens, layout) } by {
+    findings_carry_over(draft, findings, passage, tokens, layout)
   }
 
   prove every passage in outline.passages {
     every name: Name {
-      if passage is :run(run) and evidence.is_called(run, name, all, draft.catalog, lines) {
-        draft.shows_conflicts(run.numerals, name, all)
+      if passage is :run(run) and evidence.is_called(run, name, tokens, draft.catalog, layout) {
+        draft.shows_conflicts(run.numerals, name, tokens)
       }
     }
   } by {
-    conflicts_carry_over(draft, findings, passage.numbers().numerals, name, all)
+    conflicts_carry_over(draft, findings, passage.numbers().numerals, name, tokens)
   }
 
   draft
 }
 
-fn learn_marks(all: [Passage], edit problems: List<Problem>) -> Catalog {
-  claim every passage in all {
+fn learn_marks(passages: [Passage], edit problems: List<Problem>) -> Catalog {
+  claim every passage in passages {
     every part in passage.parts() { result.accounts_for(part, problems) }
   }
 
   claim every _, part in result.parts {
-    any passage in all { passage.parts().has(part) }
+    any passage in passages { passage.parts().has(part) }
   }
 
   claim (old problems).is_prefix_of(problems) and result.ties.is_empty()
 
   var catalog = Catalog.new()
-  for index, passage in all {
+  for index, passage in passages {
     // Each mark so far is accounted for, and no part has come from anywhere else.
-    invariant every done in all[..index] {
+    invariant every done in passages[..index] {
       every part in done.parts() { catalog.accounts_for(part, problems) }
     }
 
     invariant every _, part in catalog.parts {
-      any done in all { done.parts().has(part) }
+      any done in passages { done.parts().has(part) }
     }
 
     if passage is :mark(mark) { problems.append(catalog.learn(mark)) }
@@ -210,17 +210,17 @@ fn learn_marks(all: [Passage], edit problems: List<Problem>) -> Catalog {
   catalog
 }
 
-fn learn_owners(all: [Passage], edit catalog: Catalog) -> List<Problem> {
+fn learn_owners(passages: [Passage], edit catalog: Catalog) -> List<Problem> {
   proved require catalog.ties.is_empty()
-  proved require every passage in all {
+  proved require every passage in passages {
     every part in passage.parts() { catalog.parts.has(part.label) }
   }
 
-  claim has_owners_of(catalog, all, result)
+  claim has_owners_of(catalog, passages, result)
 
   var found = List<Problem>()
-  for index, passage in all {
-    invariant every done in all[..index] {
+  for index, passage in passages {
+    invariant every done in passages[..index] {
       if done is :mark(mark) { catalog.accounts_for_owner(mark, found) }
     }
 
@@ -252,33 +252,33 @@ fn assemble(take found: Findings, take catalog: Catalog, take problems: List<Pro
   claim result.reports_all_of(found)
   claim every problem in problems { result.problems.has(problem) }
 
-  var all = problems
-  all.extend(found.problems)
-  all.append(catalog.borrowing_conflicts(found.borrowings))
-  spec before_strays = all
+  var reported = problems
+  reported.extend(found.problems)
+  reported.append(catalog.borrowing_conflicts(found.borrowings))
+  spec before_strays = reported
   for index, stray in found.strays {
-    invariant before_strays.is_prefix_of(all)
-    invariant every done in found.strays[..index] { reports_stray(all, done, catalog) }
+    invariant before_strays.is_prefix_of(reported)
+    invariant every done in found.strays[..index] { reports_stray(reported, done, catalog) }
 
     if catalog.nearest(stray.label) is some(part) {
-      all.push(Problem { place: stray.place, trouble: :unclear(stray.label, part) })
+      reported.push(Problem { place: stray.place, trouble: :unclear(stray.label, part) })
     }
   }
 
-  all.sort_by(problem => problem.place)
-  Draft { references: found.references, strays: found.strays, catalog, problems: all }
+  reported.sort_by(problem => problem.place)
+  Draft { references: found.references, strays: found.strays, catalog, problems: reported }
 }
 
 proof fn findings_carry_over(
   draft: Draft,
   found: Findings,
   passage: Passage,
-  all: Tokens,
-  lines: Layout,
+  tokens: Tokens,
+  layout: Layout,
 ) {
-  require passage.is_in(all) and found.covers(passage, all, draft.catalog, lines)
+  require passage.is_in(tokens) and found.covers(passage, tokens, draft.catalog, layout)
   require draft.references == found.references and draft.reports_all_of(found)
-  claim draft.is_true_to(passage, all, lines)
+  claim draft.is_true_to(passage, tokens, layout)
 }
 
 proof fn conflicts_carry_over(
@@ -286,10 +286,11 @@ proof fn conflicts_carry_over(
   found: Findings,
   numerals: [Numeral],
   name: Name,
-  all: Tokens,
+  tokens: Tokens,
 ) {
-  require draft.reports_all_of(found) and found.has_compared_all(numerals, name, all, draft.catalog)
-  claim draft.shows_conflicts(numerals, name, all)
+  require draft.reports_all_of(found)
+    and found.has_compared_all(numerals, name, tokens, draft.catalog)
+  claim draft.shows_conflicts(numerals, name, tokens)
 }
 
 proof fn marks_carry_over(draft: Draft, problems: [Problem], part: Part) {
@@ -298,8 +299,8 @@ proof fn marks_carry_over(draft: Draft, problems: [Problem], part: Part) {
   claim draft.catalog.accounts_for(part, draft.problems)
 }
 
-proof fn owners_carry_over(draft: Draft, all: [Passage], problems: [Problem]) {
-  require has_owners_of(draft.catalog, all, problems)
+proof fn owners_carry_over(draft: Draft, passages: [Passage], problems: [Problem]) {
+  require has_owners_of(draft.catalog, passages, problems)
   require every problem in problems { draft.problems.has(problem) }
-  claim has_owners_of(draft.catalog, all, draft.problems)
+  claim has_owners_of(draft.catalog, passages, draft.problems)
 }

@@ -21,14 +21,14 @@ pub type Entry =
   | doubtful       // "12 C mount", or "12 lens" after a line that ends with "claim"
   | possible       // "12 lens  35.2", or the first of "12-mirror; 14-stop" if no mark has "mirror"
 
-// `signed` has the position of each run that has a hyphen or "=" before its name in a list. That
+// `chained` has the position of each run that has a hyphen or "=" before its name in a list. That
 // takes the runs around it to tell, so it's worked out for the whole draft first.
-pub type Entries { signed: Set<Size> }
+pub type Entries { chained: Set<Size> }
 
-pub fn Entries.new(all: [Passage], tokens: Tokens, catalog: Catalog) -> Entries {
-  proved require every passage in all { passage.is_in(tokens) }
+pub fn Entries.new(passages: [Passage], tokens: Tokens, catalog: Catalog) -> Entries {
+  proved require every passage in passages { passage.is_in(tokens) }
 
-  Entries { signed: signed_entries(all, tokens, catalog) }
+  Entries { chained: chained_entries(passages, tokens, catalog) }
 }
 
 // Returns none if the run is no kind of entry. `measured` is the index of its first number that may
@@ -70,7 +70,7 @@ pub fn Entries.entry_at(
     if is_doubtful { return :doubtful }
   }
 
-  if is_own_name(leading, run, catalog) or @signed.has(run.first) { :possible } else { none }
+  if is_own_name(leading, run, catalog) or @chained.has(run.first) { :possible } else { none }
 }
 
 // Returns true if the run has a hyphen before its name, as in "12-lens; 14-stop". Anywhere else,
@@ -78,7 +78,7 @@ pub fn Entries.entry_at(
 pub fn Entries.has_hyphen_before_name(self, tokens: Tokens, run: Run) -> Bool {
   proved require run.is_in(tokens)
 
-  units.is_hyphen_before_word(tokens, run.after) and @signed.has(run.first)
+  units.is_hyphen_before_word(tokens, run.after) and @chained.has(run.first)
 }
 
 // Returns true if a row of a table starts with a part's number and its own name. No other shape of

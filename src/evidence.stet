@@ -95,7 +95,7 @@ pub spec fn has_tolerance(run: Run, tokens: Tokens, catalog: Catalog) -> Bool {
 
 // The run's first number follows a part's name, and isn't a measurement by its own line, a figure's
 // or a surface's number, or the start of a row of data. So it mustn't be passed over.
-pub spec fn is_named(run: Run, tokens: Tokens, catalog: Catalog, lines: Layout) -> Bool {
+pub spec fn is_named(run: Run, tokens: Tokens, catalog: Catalog, layout: Layout) -> Bool {
   opaque
 
   require run.is_in(tokens)
@@ -104,13 +104,13 @@ pub spec fn is_named(run: Run, tokens: Tokens, catalog: Catalog, lines: Layout) 
   follows_marked_noun(run, tokens, catalog)
     and (not line_shows_measurement(run, tokens) or has_tolerance(run, tokens, catalog))
     and citations.citation_of(tokens, run) is not some((:certain, _))
-    and not (first.gap == :new_line and lines.data_rows.has(first.place.line))
-    and not lines.surface_numbers.has(first.place)
+    and not (first.gap == :new_line and layout.data_rows.has(first.place.line))
+    and not layout.surface_numbers.has(first.place)
 }
 
 // The run is a list or a range of marked labels in a sentence, with no sign that it's anything
 // else.
-pub spec fn is_in_prose(run: Run, tokens: Tokens, catalog: Catalog, lines: Layout) -> Bool {
+pub spec fn is_in_prose(run: Run, tokens: Tokens, catalog: Catalog, layout: Layout) -> Bool {
   opaque
 
   require run.is_in(tokens)
@@ -121,9 +121,9 @@ pub spec fn is_in_prose(run: Run, tokens: Tokens, catalog: Catalog, lines: Layou
     and citations.citation_of(tokens, run) is none
     and not citations.is_ordinal(tokens, run)
     and entries.plain_entry(tokens, run, entries.opening_of(tokens, run), catalog) is none
-    and not lines.data_rows.has(line)
-    and not lines.formulas.has(line)
-    and not lines.surface_numbers.has(tokens[run.first].place)
+    and not layout.data_rows.has(line)
+    and not layout.formulas.has(line)
+    and not layout.surface_numbers.has(tokens[run.first].place)
 }
 
 // The run's numbers are all marked labels, and no unit follows them.
@@ -145,13 +145,13 @@ pub spec fn is_called(
   name: Name,
   tokens: Tokens,
   catalog: Catalog,
-  lines: Layout,
+  layout: Layout,
 ) -> Bool {
   opaque
 
   require run.is_in(tokens)
 
-  is_in_prose(run, tokens, catalog, lines)
+  is_in_prose(run, tokens, catalog, layout)
     and phrases.phrase_ending_at(tokens, citations.lead_of(tokens, run), catalog) is some(phrase)
     and phrase.name == name
     and (run.numerals.size == 1 or phrases.joint_name(tokens, phrase, catalog) is none)

@@ -80,7 +80,7 @@ pub spec fn Findings.covers(
   passage: Passage,
   tokens: Tokens,
   catalog: Catalog,
-  lines: Layout,
+  layout: Layout,
 ) -> Bool {
   opaque
 
@@ -89,7 +89,7 @@ pub spec fn Findings.covers(
   match passage {
     :mark(mark) => every numeral in mark.run.numerals { @has_seen(numeral) }
     :run(run) => evidence.spares(@references, run, tokens, catalog)
-      and (not evidence.is_named(run, tokens, catalog, lines) or @has_seen(run.numerals[0]))
+      and (not evidence.is_named(run, tokens, catalog, layout) or @has_seen(run.numerals[0]))
   }
 }
 
@@ -101,9 +101,9 @@ pub proof fn stays_covered(
   passage: Passage,
   tokens: Tokens,
   catalog: Catalog,
-  lines: Layout,
+  layout: Layout,
 ) {
   require passage.is_in(tokens) and passage.numbers().after <= from
-  require before.covers(passage, tokens, catalog, lines) and after.adds_to(before, from)
-  claim after.covers(passage, tokens, catalog, lines)
+  require before.covers(passage, tokens, catalog, layout) and after.adds_to(before, from)
+  claim after.covers(passage, tokens, catalog, layout)
 }

@@ -15,10 +15,10 @@ pub fn is_common(token: Token) -> Bool {
     or runs.is_conjunction(token)
 }
 
-const operators = word_set("± × x *")
+const measuring_signs = word_set("± × x *")
 
 // Returns true for the sign of a size or a tolerance, which never joins two parts' numbers.
-pub fn is_operator(token: Token) -> Bool { token.is_one_of(operators) }
+pub fn is_measuring_sign(token: Token) -> Bool { token.is_one_of(measuring_signs) }
 
 // With no space on either side, these are inside one value, as in "12,5" and "12:14".
 const inner_signs = word_set(". , : · ． ， ：")
@@ -32,7 +32,7 @@ pub fn surely_joins(tokens: Tokens, at: Size) -> Bool {
   token = tokens[at]
   (is_common(token) and token.text != "—")
     or token.text == "/"
-    or is_operator(token)
+    or is_measuring_sign(token)
     or (token.is_one_of(inner_signs) and token.gap == :joined and tokens[at + 1].gap == :joined)
 }
 

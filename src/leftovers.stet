@@ -4,7 +4,7 @@
 import unicode
 import ./catalog { Catalog }
 import ./english
-import ./layout { Layout }
+import ./layout { Layout, may_carry_on_sentence }
 import ./passages { Passage }
 import ./phrases
 import ./problems { Problem }
@@ -15,21 +15,21 @@ import ./units
 
 // The strays are reported already.
 pub fn find(
-  all: [Passage],
+  passages: [Passage],
   tokens: Tokens,
   catalog: Catalog,
-  lines: Layout,
+  layout: Layout,
   strays: [Site],
 ) -> List<Problem> {
-  proved require every passage in all { passage.is_in(tokens) }
+  proved require every passage in passages { passage.is_in(tokens) }
 
   reported = Set.of(strays.map(stray => stray.at))
   var found = List<Problem>()
-  for passage in all {
+  for passage in passages {
     if passage is :run(run)
         and is_more_than_label(tokens, run)
         and not reported.has(run.first)
-        and problem_at(tokens, run.first, catalog, lines) is some(problem) {
+        and problem_at(tokens, run.first, catalog, layout) is some(problem) {
       found.push(problem)
     }
   }
@@ -38,7 +38,7 @@ pub fn find(
   for at, token in tokens {
     if token.kind is :word | :symbol
         and token.starts_with_digit()
-        and problem_at(tokens, at, catalog, lines) is some(problem)
+        and problem_at(tokens, at, catalog, layout) is some(problem)
         and not phrases.is_in_name(tokens, at, catalog) {
       found.push(problem)
     }
@@ -59,10 +59,10 @@ fn is_more_than_label(tokens: Tokens, run: Run) -> Bool {
   units.continues_quantity_at(tokens, run.after)
 }
 
-fn problem_at(tokens: Tokens, first: Size, catalog: Catalog, lines: Layout) -> Problem? {
+fn problem_at(tokens: Tokens, first: Size, catalog: Catalog, layout: Layout) -> Problem? {
   proved require 0 < first and first + 1 < tokens.size
 
-  lead = lead_of(tokens, first)
+  lead = naming_word_at(tokens, first)
   if tokens[lead].kind != :word { return none }
 
   (number, after) = try whole_number(tokens, first)
@@ -78,8 +78,8 @@ fn problem_at(tokens: Tokens, first: Size, catalog: Catalog, lines: Layout) -> P
   if not catalog.has_part_called(name, number) { return none }
 
   // A row of data has nothing to do with the name that ends the line above.
-  starts_row = tokens[first].gap == :new_line and lines.data_rows.has(tokens[first].place.line)
-  if starts_row and not layout.may_carry_on_sentence(phrase, tokens[after]) { return none }
+  starts_row = tokens[first].gap == :new_line and layout.data_rows.has(tokens[first].place.line)
+  if starts_row and not may_carry_on_sentence(phrase, tokens[after]) { return none }
 
   Problem { place: tokens[first].unquoted_place(), trouble: :unclear(label, part) }
 }
@@ -94,7 +94,7 @@ fn is_link(token: Token) -> Bool {
 }
 
 // Returns the position of the word that may name the number at `first`.
-fn lead_of(tokens: Tokens, first: Size) -> Size {
+fn naming_word_at(tokens: Tokens, first: Size) -> Size {
   proved require 0 < first < tokens.size
   claim result < first
 

@@ -36,12 +36,12 @@ const exit_problems: u8 = 1
 const exit_trouble: u8 = 2
 
 // A file in UTF-16 can be valid UTF-8 too, but its zero bytes give it away.
-fn text_of(bytes: [u8], path: Path) -> Str {
+fn decoded(bytes: [u8], path: Path) -> Str {
   if bytes.has(0) { fail io.error(path, :not_utf8) }
   bytes.utf8() else fail io.error(path, :not_utf8)
 }
 
-fn read_draft(path: Path) -> Text { text_of(io.read(path), path) }
+fn read_draft(path: Path) -> Text { decoded(io.read(path), path) }
 
 fn check(file: cli.File) -> u8 {
   claim never uses files except [files.read]
@@ -96,7 +96,7 @@ fn write_renumbered(path: Path, options: Renumber) -> Text {
   io.update(path, contents => {
     bytes = contents else fail io.error(path, :missing)
     renumbered =
-      renumbering.renumber(text_of(bytes, path), options.start, options.step, options.keep)
+      renumbering.renumber(decoded(bytes, path), options.start, options.step, options.keep)
     changes = reports.change_list(renumbered)
     copy renumbered.text.bytes
   })

@@ -1,4 +1,4 @@
-// Finds where a run of numbers first looks like a measurement.
+// Finds the first clue that a run of numbers has a measurement in it.
 import ./catalog { Catalog }
 import ./evidence
 import ./runs { Run }
@@ -7,11 +7,11 @@ import ./tokens { Tokens }
 import ./units { Unit }
 
 // The run's number at `index` is a measurement, as surely as `unit` says.
-pub data Sign { index: Size, unit: Unit }
+pub data Clue { index: Size, unit: Unit }
 
-// An unmarked prime or long suffix, as in 12' and 12a1, is a weak sign, since it's more often a
-// part's. `besides_suffixes` is the first sign of any other kind.
-pub data Signs { first: Sign?, besides_suffixes: Sign? }
+// An unmarked prime or long suffix, as in 12' and 12a1, is a weak clue, since it's more often a
+// part's. `besides_suffixes` is the first clue of any other kind.
+pub data Clues { first: Clue?, besides_suffixes: Clue? }
 
 // The run's first `count` numbers are labels, and none has a unit joined to it.
 spec fn starts_with_labels(run: Run, count: Int) -> Bool {
@@ -20,43 +20,43 @@ spec fn starts_with_labels(run: Run, count: Int) -> Bool {
   }
 }
 
-// No plain measurement comes before the sign, and only a plain one is taken for certain.
-pub spec fn is_first_sign(found: Sign?, run: Run, tokens: Tokens, catalog: Catalog) -> Bool {
+// No plain measurement comes before the clue, and only a plain one is taken for certain.
+pub spec fn is_first_clue(found: Clue?, run: Run, tokens: Tokens, catalog: Catalog) -> Bool {
   require run.is_in(tokens)
 
-  sign = found
+  clue = found
     else return starts_with_labels(run, run.numerals.size) and not units.is_unit(tokens[run.after])
-  sign.index < run.numerals.size
-    and starts_with_labels(run, sign.index)
+  clue.index < run.numerals.size
+    and starts_with_labels(run, clue.index)
     and not evidence.has_just_labels(run, tokens, catalog)
-    and if sign.unit == :certain and (sign.index == 0 or run.numerals[1].link.is_tight) {
+    and if clue.unit == :certain and (clue.index == 0 or run.numerals[1].link.is_tight) {
       evidence.line_shows_measurement(run, tokens)
     }
 }
 
-pub spec fn Signs.are_of(self, run: Run, tokens: Tokens, catalog: Catalog) -> Bool {
+pub spec fn Clues.are_of(self, run: Run, tokens: Tokens, catalog: Catalog) -> Bool {
   require run.is_in(tokens)
 
-  is_first_sign(@first, run, tokens, catalog)
-    and is_first_sign(@besides_suffixes, run, tokens, catalog)
+  is_first_clue(@first, run, tokens, catalog)
+    and is_first_clue(@besides_suffixes, run, tokens, catalog)
 }
 
 // With `is_before_name`, what follows the run is known to lead to its name, and so isn't a unit.
-pub fn signs_of(tokens: Tokens, run: Run, catalog: Catalog, is_before_name: Bool) -> Signs {
+pub fn clues_of(tokens: Tokens, run: Run, catalog: Catalog, is_before_name: Bool) -> Clues {
   proved require run.is_in(tokens) and not (is_before_name and units.is_unit(tokens[run.after]))
   claim result.are_of(run, tokens, catalog)
 
-  var suffix: Sign? = none
+  var suffix: Clue? = none
   for index in 0..run.numerals.size {
     invariant starts_with_labels(run, index)
-    invariant suffix is none or is_first_sign(suffix, run, tokens, catalog)
+    invariant suffix is none or is_first_clue(suffix, run, tokens, catalog)
     invariant index < run.numerals.size or not units.is_unit(tokens[run.after])
     invariant if index > 0 and run.numerals.get(1)?.link.is_tight == true {
       tokens[run.numerals[0].after].gap != :new_line
     }
 
     form = form_of(run, index, catalog)
-    if form == :long_suffix and suffix is none { suffix = Sign { index, unit: :possible } }
+    if form == :long_suffix and suffix is none { suffix = Clue { index, unit: :possible } }
 
     unit: Unit = match form {
       :value => :certain
@@ -64,11 +64,11 @@ pub fn signs_of(tokens: Tokens, run: Run, catalog: Catalog, is_before_name: Bool
       :label | :long_suffix => unit_after(tokens, run, index, is_before_name) else continue
     }
 
-    sign = Sign { index, unit }
-    return Signs { first: suffix else sign, besides_suffixes: sign }
+    clue = Clue { index, unit }
+    return Clues { first: suffix else clue, besides_suffixes: clue }
   }
 
-  Signs { first: suffix, besides_suffixes: none }
+  Clues { first: suffix, besides_suffixes: none }
 }
 
 // What a number is like by itself.

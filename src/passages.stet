@@ -48,34 +48,34 @@ pub spec fn Passage.parts(self) -> [Part] {
 // The problems are the marks that can't be read.
 pub data Outline { passages: List<Passage>, problems: List<Problem> }
 
-pub fn outline_of(all: Tokens) -> Outline {
-  claim every passage in result.passages { passage.is_in(all) }
+pub fn outline_of(tokens: Tokens) -> Outline {
+  claim every passage in result.passages { passage.is_in(tokens) }
   claim are_in_order(result.passages)
 
   // No number is skipped.
-  claim every at, token in all {
+  claim every at, token in tokens {
     if token.kind == :number and result.problems.is_empty() {
       any passage in result.passages { passage.holds(at) }
     }
   }
 
   var passages = List<Passage>(), problems = List<Problem>(), at: Size = 0
-  while at < all.size {
-    invariant every passage in passages { passage.is_in(all) and passage.numbers().after <= at }
+  while at < tokens.size {
+    invariant every passage in passages { passage.is_in(tokens) and passage.numbers().after <= at }
     invariant are_in_order(passages)
-    invariant every i in 0..min(at, all.size) {
-      if all[i].kind == :number and problems.is_empty() {
+    invariant every i in 0..min(at, tokens.size) {
+      if tokens[i].kind == :number and problems.is_empty() {
         any passage in passages { passage.holds(i) }
       }
     }
 
-    place = all[at].place
-    if all[at].kind == :unclosed {
+    place = tokens[at].place
+    if tokens[at].kind == :unclosed {
       problems.push(Problem { place, trouble: :bad_mark(:unclosed) })
     }
 
-    if marks.opens_mark(all, at) {
-      mark = marks.read_mark(all, at) catch bad {
+    if marks.opens_mark(tokens, at) {
+      mark = marks.read_mark(tokens, at) catch bad {
         problems.push(Problem { place, trouble: :bad_mark(bad.flaw) })
         at = bad.after
         continue
@@ -83,8 +83,8 @@ pub fn outline_of(all: Tokens) -> Outline {
 
       at = mark.after
       passages.push(:mark(mark))
-    } else if all[at].kind == :number {
-      run = runs.read_run(all, at)
+    } else if tokens[at].kind == :number {
+      run = runs.read_run(tokens, at)
       at = run.after
       passages.push(:run(run))
     } else {

@@ -9,7 +9,7 @@ import ./evidence
 import ./guesses
 import ./layout { Layout, may_carry_on_sentence }
 import ./marks
-import ./measurements { Sign, Signs }
+import ./measurements { Clue, Clues }
 import ./phrases { Phrase }
 import ./quantities
 import ./runs { Numeral, Run, are_labels }
@@ -59,13 +59,13 @@ pub type Context {
   pub readonly layout: read Layout,
   pub readonly run: read Run,
   pub readonly phrase: Phrase?,
-  signs: Signs,
+  clues: Clues,
 }
   claim @run.is_in(@tokens)
   claim @phrase == phrases.phrase_ending_at(@tokens, citations.lead_of(@tokens, @run), @catalog)
   claim if evidence.follows_marked_noun(@run, @tokens, @catalog) { @phrase?.is_familiar == true }
   claim if @phrase is some(name) { name.is_in(@tokens) }
-  claim @signs.are_of(@run, @tokens, @catalog)
+  claim @clues.are_of(@run, @tokens, @catalog)
 
 pub fn Context.new(
   run: Run,
@@ -82,7 +82,7 @@ pub fn Context.new(
     layout,
     run,
     phrase: phrases.phrase_ending_at(tokens, citations.lead_of(tokens, run), catalog),
-    signs: measurements.signs_of(tokens, run, catalog, entries.has_hyphen_before_name(tokens, run)),
+    clues: measurements.clues_of(tokens, run, catalog, entries.has_hyphen_before_name(tokens, run)),
   }
 }
 
@@ -110,7 +110,7 @@ pub fn Context.reading(self, entries: Entries) -> Reading {
 
   // An entry may follow a word such as "drawings", and its name may start like a unit. The numbers
   // of "stop No. 18" and "the stop is 18" would likewise pass for a citation and a quantity.
-  entry = entries.entry_at(@tokens, @run, @catalog, @signs.first?.index, @follows_marked_name())
+  entry = entries.entry_at(@tokens, @run, @catalog, @clues.first?.index, @follows_marked_name())
   if entry is some(:certain(name)) { return Reading { naming: :entry(name) } }
   if entry == :doubtful or @is_set_apart_label() { return @all_strays() }
 
@@ -147,7 +147,7 @@ fn Context.as_quoted(self) -> Reading? {
 // Returns true for "lens [12]", "lens <b>12</b>" and "the lens is 12", if 12 is a lens, and for
 // "Reference No. 12". Anywhere else, such a number is a note's, a document's or a quantity.
 fn Context.is_set_apart_label(self) -> Bool {
-  if @signs.first?.unit == :certain { return false }
+  if @clues.first?.unit == :certain { return false }
   if phrases.announces_label(@tokens, @run.first) { return true }
 
   name_at = phrases.before_padding(@tokens, @run.first)
@@ -216,9 +216,9 @@ fn Context.as_citation(self) -> Reading? {
   may_be_part = (citation == :possible and @follows_marked_name())
     or (word.spelling() is "no" | "nos" and @is_marked_noun(word_at - 1))
   cited = if may_be_part { 0 } else { citations.cited_count(@tokens, @run, word_at) }
-  measured = match @signs.first {
-    some(Sign { index, unit: :certain }) => index
-    some(Sign { index, unit: :wrapped }) if not may_be_part => index
+  measured = match @clues.first {
+    some(Clue { index, unit: :certain }) => index
+    some(Clue { index, unit: :wrapped }) if not may_be_part => index
     else => @run.numerals.size
   }
 

@@ -1,6 +1,6 @@
 // The places where a draft refers to parts.
 import ./runs { Label, spelled }
-import ./tokens { Place, Quotes, Token, is_outside_exempt, quoted }
+import ./tokens { Place, Quotes, Token, is_outside_exempt, keeps_exempt_apart, quoted }
 
 // A label where it's written. `at` is the position of its token. `start` and `end` count bytes, and
 // take in any quotation marks.
@@ -70,8 +70,8 @@ pub spec fn Reference.avoids_exempt(self, text: [u8]) -> Bool {
     and (first.label.number == last.label.number or is_outside_exempt(text, first.end, last.start))
 }
 
-pub proof fn avoids_exempt_text(reference: Reference, all: [Token], text: [u8]) {
-  require reference.is_in(all) and tokens.keeps_exempt_apart(all, text)
+pub proof fn avoids_exempt_text(reference: Reference, tokens: [Token], text: [u8]) {
+  require reference.is_in(tokens) and keeps_exempt_apart(tokens, text)
   claim reference.avoids_exempt(text)
 
   :range(Range { from, to, .. }) = reference else return

@@ -180,19 +180,24 @@ spec fn renumbers(change: Edit, reference: Reference, text: [u8], numbering: Num
     }
 }
 
-spec fn renumber_all(changes: [Edit], all: [Reference], text: [u8], numbering: Numbering) -> Bool {
-  changes.size == all.size
-    and every i in 0..all.size { renumbers(changes[i], all[i], text, numbering) }
+spec fn renumber_all(
+  changes: [Edit],
+  references: [Reference],
+  text: [u8],
+  numbering: Numbering,
+) -> Bool {
+  changes.size == references.size
+    and every i in 0..references.size { renumbers(changes[i], references[i], text, numbering) }
 }
 
-fn edits_for(all: [Reference], text: Str, numbering: Numbering) -> List<Edit> {
-  proved require every reference in all {
+fn edits_for(references: [Reference], text: Str, numbering: Numbering) -> List<Edit> {
+  proved require every reference in references {
     reference.spans(text) and reference.is_to_parts(numbering.order, numbering.owners)
   }
 
-  claim renumber_all(result, all, text, numbering)
+  claim renumber_all(result, references, text, numbering)
 
-  all.map(reference => edit_for(reference, text, numbering))
+  references.map(reference => edit_for(reference, text, numbering))
 }
 
 fn relabel(site: Site, label: Label, numbering: Numbering) -> Text {

@@ -9,10 +9,10 @@ import ./tokens { Place, Token, Tokens, spelling_of }
 
 const digits = ascii_set("0123456789")
 
-pub fn find(all: Tokens, catalog: Catalog) -> List<Problem> {
+pub fn find(tokens: Tokens, catalog: Catalog) -> List<Problem> {
   var found = List<Problem>()
-  for at, token in all {
-    if problem_in(token, catalog) is some(problem) and not phrases.is_in_name(all, at, catalog) {
+  for at, token in tokens {
+    if problem_in(token, catalog) is some(problem) and not phrases.is_in_name(tokens, at, catalog) {
       found.push(problem)
     }
   }

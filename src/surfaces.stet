@@ -8,9 +8,9 @@ import ./units
 data Row { numbers: List<Place>, stretch: Int, is_sure: Bool, has_decimal: Bool }
 
 // Returns the places of the numbers in each such row's first three cells.
-pub fn find(all: Tokens) -> Set<Place> {
+pub fn find(tokens: Tokens) -> Set<Place> {
   var rows = List<Row>(), stretch = 0
-  for index, line in all.chunks_by(token => token.place.line) {
+  for index, line in tokens.chunks_by(token => token.place.line) {
     if row_of(line, stretch) is some(row) { rows.push(row) } else { stretch = index + 1 }
   }
 

@@ -222,7 +222,7 @@ pub fn has_unit_on_line(tokens: Tokens, number_at: Size) -> Bool {
     is_number = token.kind == :number or token.starts_with_digit()
     if not (token.is_one_of(fractions) or (is_number and is_linked)) { break }
 
-    if tokens[at..next].any(joiners.is_operator) { has_sign = true }
+    if tokens[at..next].any(joiners.is_measuring_sign) { has_sign = true }
     at = next + 1
   }
 

@@ -13,27 +13,27 @@ import ./tokens { Place, Token, Tokens }
 
 // `mentions` are the draft's references, in order.
 pub fn find(
-  all: [Passage],
+  passages: [Passage],
   mentions: [Reference],
   tokens: Tokens,
   catalog: Catalog,
 ) -> List<Problem> {
-  proved require every passage in all { passage.is_in(tokens) }
+  proved require every passage in passages { passage.is_in(tokens) }
 
   var found = List<Problem>()
   if catalog.owners.is_empty() { return found }
 
   reader = Reader { tokens, catalog, mentions }
-  for index in 1..all.size {
-    of_at = marks.of_at(tokens, all[index - 1].after()) else continue
-    named = reader.named_label(of_at + 1, all[index]) else continue
+  for index in 1..passages.size {
+    of_at = marks.of_at(tokens, passages[index - 1].after()) else continue
+    named = reader.named_label(of_at + 1, passages[index]) else continue
     whole = catalog.parts.get(named) else continue
-    members = reader.labels_in(all[index - 1])
+    members = reader.labels_in(passages[index - 1])
 
     // "The surfaces 111 and 121 of the lens 110 and the lens 120" has more than one named part.
     // But 120a and 120b are only one owner.
-    has_more_owners = all.get(index + 1) is some(next)
-      and reader.joined_label(all[index], next) is some(other)
+    has_more_owners = passages.get(index + 1) is some(next)
+      and reader.joined_label(passages[index], next) is some(other)
       and (other.number != named.number or other == named)
       and [named, other].all(
         owner => members.any(((label, _)) => belongs_to(label, owner, catalog))
@@ -62,13 +62,13 @@ fn belongs_to(member: Label, whole: Label, catalog: Catalog) -> Bool {
   false
 }
 
-fn noun_of(part: Part) -> Str { part.key.cut_last(' ').1 else part.key }
+fn last_word_of(part: Part) -> Str { part.key.cut_last(' ').1 else part.key }
 
 // A lens's surface may be said to be of the barrel, but not of another lens.
 fn is_wrong_owner(member: Label, whole: Part, catalog: Catalog) -> Bool {
   catalog.owner_of(member) is some(number)
     and catalog.parts.get(Label { number }) is some(owner)
-    and noun_of(owner) == noun_of(whole)
+    and last_word_of(owner) == last_word_of(whole)
     and not belongs_to(member, whole.label, catalog)
 }
 

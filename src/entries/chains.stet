@@ -3,15 +3,17 @@
 part of entries
 
 // Returns the positions of the runs that have a hyphen or "=" before their names in such a list.
-fn signed_entries(all: [Passage], tokens: Tokens, catalog: Catalog) -> Set<Size> {
-  proved require every passage in all { passage.is_in(tokens) }
+fn chained_entries(passages: [Passage], tokens: Tokens, catalog: Catalog) -> Set<Size> {
+  proved require every passage in passages { passage.is_in(tokens) }
 
   var found = Set<Size>()
-  if not all.any(passage => passage is :run(run) and has_sign(tokens, run)) { return found }
+  if not passages.any(passage => passage is :run(run) and has_connector(tokens, run)) {
+    return found
+  }
 
   // Each chain is of items that follow straight on from each other.
   var chains = List<List<Item>>()
-  for passage in all {
+  for passage in passages {
     :run(run) = passage else continue
     item = item_of(tokens, run, catalog) else continue
     if edit chains.last() is some(chain) and chain.last()?.next == run.first {
@@ -23,14 +25,15 @@ fn signed_entries(all: [Passage], tokens: Tokens, catalog: Catalog) -> Set<Size>
 
   for chain in chains {
     if is_list(chain) {
-      found.extend(chain.filter(item => item.has_sign).map(item => item.first))
+      found.extend(chain.filter(item => item.has_connector).map(item => item.first))
     }
   }
 
   found
 }
 
-fn has_sign(tokens: Tokens, run: Run) -> Bool {
+// A connector is the hyphen of "12-lens" or the "=" of "12 = lens".
+fn has_connector(tokens: Tokens, run: Run) -> Bool {
   proved require run.is_in(tokens)
 
   units.is_hyphen_before_word(tokens, run.after)
@@ -48,7 +51,7 @@ data Item {
   next: Size?,
   key: Text,
   setting: Setting,
-  has_sign: Bool,
+  has_connector: Bool,
   has_part: Bool,
   is_marked: Bool,
   is_short: Bool,
@@ -73,9 +76,9 @@ fn is_list(chain: [Item]) -> Bool {
 fn item_of(tokens: Tokens, run: Run, catalog: Catalog) -> Item? {
   proved require run.is_in(tokens)
 
-  is_signed = has_sign(tokens, run)
-  var start = if is_signed { run.after + 1 } else { after_separators(tokens, run.after) }
-  if tokens[start].gap == :new_line and not is_signed { return none }
+  is_connected = has_connector(tokens, run)
+  var start = if is_connected { run.after + 1 } else { after_separators(tokens, run.after) }
+  if tokens[start].gap == :new_line and not is_connected { return none }
   if tokens[start].text == "the" { start += 1 }
 
   end = after_item_words(tokens, start)
@@ -94,7 +97,7 @@ fn item_of(tokens: Tokens, run: Run, catalog: Catalog) -> Item? {
     next: next_item(tokens, end),
     key: key_of(words),
     setting: if is_key { :set_off } else { setting },
-    has_sign: is_signed,
+    has_connector: is_connected,
     has_part: run.numerals[0].label is some(label) and catalog.nearest(label) is not none,
     is_marked,
     is_short: is_marked or words.size == 1,

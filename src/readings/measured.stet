@@ -18,31 +18,31 @@ fn Context.as_measurement(self) -> Reading? {
     reading.sees_first(@run)
   }
 
-  claim if result is none { measurements.is_first_sign(none, @run, @tokens, @catalog) }
+  claim if result is none { measurements.is_first_clue(none, @run, @tokens, @catalog) }
 
-  sign = try @deciding_sign()
+  clue = try @deciding_clue()
   name = @phrase else {
     // The closing mark of “12-16” needn't stand for inches.
-    may_be_quoted = sign.unit == :possible and runs.is_in_quotes(@tokens, @run)
+    may_be_quoted = clue.unit == :possible and runs.is_in_quotes(@tokens, @run)
     return if may_be_quoted { @all_strays() } else { Reading {} }
   }
 
-  start = start_of_measurement(@run.numerals, sign.index)
+  start = start_of_measurement(@run.numerals, clue.index)
   mentioned = @mentions_before(start, name)
   prove every i in 0..start {
     mentioned == 0 or not evidence.is_measured(@run.numerals[i], @run, @tokens)
   }
 
   var reading = @read_before(start, mentioned, name)
-  reading.strays.append(@strays_from(start, sign, mentioned, name))
+  reading.strays.append(@strays_from(start, clue, mentioned, name))
   reading
 }
 
-// Returns the sign that makes a measurement of the run. With no name before it, a run can't be
+// Returns the clue that makes a measurement of the run. With no name before it, a run can't be
 // renumbered, so it's safe to take its 12' or 12a1 for a label, which gets it reported. But that
 // isn't so of "12 to 30'", unless a part has the 30.
-fn Context.deciding_sign(self) -> Sign? {
-  first = try @signs.first
+fn Context.deciding_clue(self) -> Clue? {
+  first = try @clues.first
   if @phrase is some(name) and (name.is_familiar or name.is_determined) { return first }
 
   has_suffixed_label = @run.numerals.any(numeral => {
@@ -52,7 +52,7 @@ fn Context.deciding_sign(self) -> Sign? {
   })
 
   if has_suffixed_label and not runs.is_in_quotes(@tokens, @run) {
-    @signs.besides_suffixes
+    @clues.besides_suffixes
   } else {
     first
   }
@@ -135,18 +135,18 @@ fn Context.read_before(self, start: Size, mentioned: Size, name: Phrase) -> Read
 fn Context.strays_from(
   self,
   start: Size,
-  sign: Sign,
+  clue: Clue,
   mentioned: Size,
   name: Phrase,
 ) -> List<Numeral> {
-  proved require start <= sign.index < @run.numerals.size
+  proved require start <= clue.index < @run.numerals.size
   claim every stray in result { stray.is_in(@tokens) }
-  claim if name.is_familiar and start == 0 and sign.unit != :certain and mentioned == 0 {
+  claim if name.is_familiar and start == 0 and clue.unit != :certain and mentioned == 0 {
     result.has(@run.numerals[0])
   }
 
-  if @is_unsettled(start, sign, mentioned, name) { return without_operands(@run.numerals[start..]) }
-  if @is_named_by(name) { without_operands(@run.numerals[sign.index + 1..]) } else { [] }
+  if @is_unsettled(start, clue, mentioned, name) { return without_operands(@run.numerals[start..]) }
+  if @is_named_by(name) { without_operands(@run.numerals[clue.index + 1..]) } else { [] }
 }
 
 // Returns true for "lens 12" and "lens number 12".
@@ -156,15 +156,15 @@ fn Context.is_named_by(self, name: Phrase) -> Bool { name.is_familiar or @follow
 // line doesn't outweigh a part's name, unless the name is only that of the numbers before, as in
 // "the front lens 12, 3 mm thick" or "moves the lens 12 by 3 mm". Nor does one that has another
 // reading, if the number is that very part's.
-fn Context.is_unsettled(self, start: Size, sign: Sign, mentioned: Size, name: Phrase) -> Bool {
-  proved require start <= sign.index < @run.numerals.size
+fn Context.is_unsettled(self, start: Size, clue: Clue, mentioned: Size, name: Phrase) -> Bool {
+  proved require start <= clue.index < @run.numerals.size
 
   first = @run.numerals[start]
-  match sign.unit {
+  match clue.unit {
     :certain => name.is_familiar
       and first.link != :by
       and @catalog.agrees(name.name, first)
-      and @rests_on_doubtful_unit(sign.index)
+      and @rests_on_doubtful_unit(clue.index)
     :possible => @is_named_by(name) or name.is_determined
     :wrapped => @is_named_by(name)
       and first.link != :by
