@@ -73,9 +73,6 @@ pub spec fn Reference.avoids_exempt(self, text: [u8]) -> Bool {
 pub proof fn avoids_exempt_text(reference: Reference, tokens: [Token], text: [u8]) {
   require reference.is_in(tokens) and keeps_exempt_apart(tokens, text)
   claim reference.avoids_exempt(text)
-
-  :range(Range { from, to, .. }) = reference else return
-  if from.label.number == to.label.number { return }
 }
 
 // The number of each member's owner.
