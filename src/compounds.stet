@@ -105,16 +105,12 @@ fn word_ending_at(tokens: Tokens, last: Size) -> Span? {
   Span { first, last }
 }
 
-// Returns true for the break that "Nd:YAG" gets at the start of a line, where it looks like a
-// symbol's definition.
-fn is_definition_break(tokens: Tokens, at: Size) -> Bool {
-  proved require at < tokens.size
-  claim if result { 0 < at < tokens.size - 1 }
-
-  tokens[at].kind == :boundary
-    and 0 < at < tokens.size - 1
-    and tokens[at].place.line > tokens[at - 1].place.line
-    and tokens[at].place.line - 1 == tokens[at - 1].place.line
+// Returns true if `token` is the break that "Nd:YAG" gets at the start of a line, where it looks
+// like a symbol's definition.
+fn is_definition_break(before: Token, token: Token) -> Bool {
+  token.kind == :boundary
+    and token.place.line > before.place.line
+    and token.place.line - 1 == before.place.line
 }
 
 // Returns the word before the one that starts at `next`, if there's just space between them.
@@ -123,28 +119,9 @@ fn word_before(tokens: Tokens, next: Size) -> Span? {
   claim if result is some(word) { word.is_in(tokens) and word.last < next }
 
   if tokens[next].gap == :joined { return none }
-  word_ending_at(tokens, if is_definition_break(tokens, next - 1) { next - 2 } else { next - 1 })
-}
 
-// Returns the position of what comes before the numbers with which the braces at `open` end.
-fn before_marked_numbers(tokens: Tokens, open: Size) -> Size? {
-  proved require open + 1 < tokens.size
-  claim if result is some(at) { at < tokens.size }
-
-  var at = open + 1
-  while tokens[at].text is not "\{" | "}"
-      and (tokens[at].kind != :boundary or is_definition_break(tokens, at)) {
-    if tokens[at].kind != :number {
-      at += 1
-      continue
-    }
-
-    run = runs.read_run(tokens, at)
-    at = run.after
-    if marks.closes_at(tokens, at) { return citations.lead_of(tokens, run) }
-  }
-
-  none
+  has_break = next > 1 and is_definition_break(tokens[next - 2], tokens[next - 1])
+  word_ending_at(tokens, if has_break { next - 2 } else { next - 1 })
 }
 
 const operations = word_set("times plus minus mod modulo choose max min")
@@ -159,7 +136,11 @@ fn marked_words(tokens: Tokens, open: Size) -> List<Span>? {
 
   if not marks.is_free_brace(tokens, open) { return none }
 
-  noun_at = try before_marked_numbers(tokens, open)
+  run = try marks.closing_numbers(tokens, open, (before, token) => {
+    token.kind == :boundary and not is_definition_break(before, token)
+  })
+
+  noun_at = citations.lead_of(tokens, run)
   var word = try word_ending_at(tokens, noun_at)
   if not word.is_plain(tokens) { return none }
 

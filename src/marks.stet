@@ -101,26 +101,42 @@ pub fn closes_at(tokens: Tokens, at: Size) -> Bool {
   tokens[if tokens[end].text == ")" { end + 1 } else { end }].text == "}"
 }
 
-// Returns true if the braces that open at `open` end with a noun and its numbers, whatever comes
-// before, as in `{50 mm lens 12}` and `{mirror #12}`.
-fn ends_as_mark(tokens: Tokens, open: Size) -> Bool {
+// Returns the numbers with which the braces that open at `open` end. The search stops at another
+// brace, and at any token of which `stops` is true, given the one before it and that token.
+pub fn closing_numbers(tokens: Tokens, open: Size, stops: fn(Token, Token) -> Bool) -> Run? {
   proved require open + 1 < tokens.size
+  claim if result is some(run) { run.is_in(tokens) and open < run.first }
 
   var at = open + 1
-  while tokens[at].kind != :boundary
+  while at + 1 < tokens.size
       and tokens[at].text is not "\{" | "}"
-      and not tokens[at].is_one_of(operators) {
+      and not stops(tokens[at - 1], tokens[at]) {
     if tokens[at].kind != :number {
       at += 1
       continue
     }
 
-    lead = tokens[if tokens[at - 1].is_one_of(signs_before_label) { at - 2 } else { at - 1 }]
-    at = runs.read_run(tokens, at).after
-    if closes_at(tokens, at) { return is_noun(lead) or lead.spelling() == "no" }
+    run = runs.read_run(tokens, at)
+    at = run.after
+    if closes_at(tokens, at) { return run }
   }
 
-  false
+  none
+}
+
+// Returns true if the braces that open at `open` end with a noun and its numbers, whatever comes
+// before, as in `{50 mm lens 12}` and `{mirror #12}`.
+fn ends_as_mark(tokens: Tokens, open: Size) -> Bool {
+  proved require open + 1 < tokens.size
+
+  run = closing_numbers(
+    tokens,
+    open,
+    (_, token) => token.kind == :boundary or token.is_one_of(operators),
+  ) else return false
+  has_sign = tokens[run.first - 1].is_one_of(signs_before_label)
+  lead = tokens[if has_sign { run.first - 2 } else { run.first - 1 }]
+  is_noun(lead) or lead.spelling() == "no"
 }
 
 fn after_words(tokens: Tokens, from: Size) -> Size {
