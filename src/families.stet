@@ -6,32 +6,29 @@ import ./references { Owners }
 
 pub type Positive = Int where it >= 1
 
+// The parts to number. `order` has their present numbers, in the order of their marks, and `kept`
+// those that mustn't move.
+pub data Roster { order: List<Size>, owners: Owners = Map(), kept: List<Size> = [] }
+
+// A head that moves gets one of start, start + step and so on.
+pub data Steps { start: Positive, step: Positive }
+
 // What each number becomes, which may be too large for a label.
 pub type NewNumbers = Map<Size, i128>
 
-// `order` has the present numbers, in the order of their marks.
-pub fn new_numbers(
-  order: [Size],
-  owners: Owners,
-  kept: [Size],
-  start: Positive,
-  step: Positive,
-) -> NewNumbers {
-  proved require are_distinct(order) and are_among(owners, order)
-  proved require kept.all(number => order.has(number)) and can_keep(order, owners, kept)
-  claim every number: Size { result.has(number) == order.has(number) }
-  claim keeps_distances(result, order, owners)
-  claim has_heads_in_turn(result, order, owners, kept, start, step)
-  claim if owners.is_empty() and kept.is_empty() {
-    every rank, number in order { new_of(number, result) == start + rank * step }
+pub fn new_numbers(roster: Roster, steps: Steps) -> NewNumbers {
+  proved require are_distinct(roster.order) and roster.is_complete() and roster.can_keep()
+  claim every number: Size { result.has(number) == roster.order.has(number) }
+  claim keeps_distances(result, roster)
+  claim has_heads_in_turn(result, roster, steps)
+  claim if roster.owners.is_empty() and roster.kept.is_empty() {
+    every rank, number in roster.order { new_of(number, result) == steps.start + rank * steps.step }
   }
 
-  heads = heads_of(order, owners)
-  tops = tops_of(heads)
-  fixed = spans_of(kept, heads, tops)
-  proof spans_show_overlaps(order, owners, kept, tops, fixed)
-  moving = without(tops, fixed)
-  firsts = number_heads(order, moving, fixed, start, step)
+  Roster { order, owners, .. } = roster
+  extents = extents_of(roster)
+  moving = without(extents.tops, extents.fixed)
+  firsts = number_heads(order, moving, extents.fixed, steps)
   var news = NewNumbers()
   for index, number in order {
     invariant every key: Size { news.has(key) == order[..index].has(key) }
@@ -40,7 +37,7 @@ pub fn new_numbers(
       new == if moving.has(head) { new_of(head, firsts) + key - head } else { key }
     }
 
-    head = heads.get(number) else panic("each part has a head")
+    head = extents.heads.get(number) else panic("each part has a head")
     news[number] = if moving.has(head) {
       (firsts.get(head) else panic("each head that moves is numbered")) + (number - head)
     } else {
@@ -48,37 +45,57 @@ pub fn new_numbers(
     }
   }
 
-  prove follows_heads(news, order, owners, kept, tops, moving, firsts)
+  spec moves = Moves { tops: moving, firsts, news }
+  prove moves.follow_heads(roster, extents)
   prove every rank, head in order {
-    if moving.has(head) { is_in_turn(rank, news, order, owners, kept, start, step) }
+    if moving.has(head) { is_in_turn(rank, news, roster, steps) }
   } by {
-    placed_is_in_turn(rank, order, owners, kept, tops, moving, fixed, firsts, news, start, step)
+    placed_is_in_turn(rank, roster, steps, extents, moves)
   }
 
   prove every head in order {
-    if not owners.has(head) { heads.get(head) == head and tops.has(head) }
+    if not owners.has(head) { extents.heads.get(head) == head and extents.tops.has(head) }
   }
 
-  prove if owners.is_empty() and kept.is_empty() { order.all(head => moving.get(head) == head) }
+  prove if owners.is_empty() and roster.kept.is_empty() {
+    order.all(head => moving.get(head) == head)
+  }
+
   news
 }
 
 // Returns the heads of two families that would stay, if the second is among the first's numbers.
-pub fn first_overlap(order: [Size], owners: Owners, kept: [Size]) -> (Size, Size)? {
-  proved require are_among(owners, order) and kept.all(number => order.has(number))
-  claim (result is none) == can_keep(order, owners, kept)
+pub fn first_overlap(roster: Roster) -> (Size, Size)? {
+  proved require roster.is_complete()
+  claim (result is none) == roster.can_keep()
 
-  if kept.is_empty() { return none }
+  if roster.kept.is_empty() { return none }
 
-  heads = heads_of(order, owners)
-  tops = tops_of(heads)
-  fixed = spans_of(kept, heads, tops)
-  proof spans_show_overlaps(order, owners, kept, tops, fixed)
+  fixed = extents_of(roster).fixed
   for i in 1..fixed.size {
     if fixed[i].head <= fixed[i - 1].top { return (fixed[i - 1].head, fixed[i].head) }
   }
 
   none
+}
+
+// Where the families are now: each number's head, each head's top, and the spans of those that
+// stay.
+data Extents { heads: Map<Size, Size>, tops: Map<Size, Size>, fixed: List<Span> }
+
+fn extents_of(roster: Roster) -> Extents {
+  proved require roster.is_complete()
+  claim every number in roster.order { result.heads.get(number) == head_of(number, roster.owners) }
+  claim result.are_of(roster)
+  claim every span in result.fixed { span.head <= span.top }
+  claim roster.can_keep() == are_in_order(result.fixed)
+
+  heads = heads_of(roster.order, roster.owners)
+  tops = tops_of(heads)
+  fixed = spans_of(roster.kept, heads, tops)
+  extents = Extents { heads, tops, fixed }
+  proof spans_show_overlaps(roster, extents)
+  extents
 }
 
 // Returns the head of each number's family.
@@ -151,84 +168,77 @@ fn without(tops: Map<Size, Size>, fixed: [Span]) -> Map<Size, Size> {
   rest
 }
 
-// Returns the lowest of start, start + step and so on that's above `top`.
-fn step_above(top: i128, start: Positive, step: Positive) -> i128 {
-  proved require start <= top <= 1 << 122
-  claim top < result <= top + step and is_step(result, start, step)
-  claim every lower in top + 1..result { not is_step(lower, start, step) }
+// Returns the lowest step that's above `top`.
+fn Steps.above(self, top: i128) -> i128 {
+  proved require @start <= top <= 1 << 122
+  claim top < result <= top + @step and @has(result)
+  claim every lower in top + 1..result { not @has(lower) }
 
-  top - (top - start) % step + step
+  top - (top - @start) % @step + @step
 }
 
 // Returns the lowest step, `from` or above, at which a family can start and be clear of the `fixed`
 // ones, if its top is `width` above its head.
-fn first_clear(from: i128, width: Size, fixed: [Span], start: Positive, step: Positive) -> i128 {
-  proved require is_step(from, start, step) and from <= 1 << 121 and are_in_order(fixed)
-  claim from <= result <= max(from, Size.largest() + step)
-  claim is_step(result, start, step) and is_clear(result, width, fixed)
-  claim every lower in from..result {
-    not (is_step(lower, start, step) and is_clear(lower, width, fixed))
-  }
+fn first_clear(from: i128, width: Size, fixed: [Span], steps: Steps) -> i128 {
+  proved require steps.has(from) and from <= 1 << 121 and are_in_order(fixed)
+  claim from <= result <= max(from, Size.largest() + steps.step)
+  claim steps.has(result) and is_clear(result, width, fixed)
+  claim every lower in from..result { not (steps.has(lower) and is_clear(lower, width, fixed)) }
 
   var first = from
   for at in fixed.partition_point(span => span.top < from)..fixed.size {
-    invariant from <= first <= max(from, Size.largest() + step) and is_step(first, start, step)
+    invariant from <= first <= max(from, Size.largest() + steps.step) and steps.has(first)
 
     // It's past the spans so far, and each step that it has passed over was in the way of one.
     invariant every span in fixed[..at] { span.top < first }
     invariant every lower in from..first {
-      not (is_step(lower, start, step) and is_clear(lower, width, fixed))
+      not (steps.has(lower) and is_clear(lower, width, fixed))
     }
 
     span = fixed[at]
     if first + width < span.head { break }
-    if first <= span.top { first = step_above(span.top, start, step) }
+    if first <= span.top { first = steps.above(span.top) }
   }
 
   first
 }
 
 // Returns the new number of each head that moves, which is each number that has a top.
-fn number_heads(
-  order: [Size],
-  tops: Map<Size, Size>,
-  fixed: [Span],
-  start: Positive,
-  step: Positive,
-) -> NewNumbers {
+fn number_heads(order: [Size], tops: Map<Size, Size>, fixed: [Span], steps: Steps) -> NewNumbers {
   proved require are_distinct(order) and are_in_order(fixed)
   proved require every head, top in tops { head <= top }
   claim every rank, head in order {
-    if tops.has(head) { is_placed(rank, order, tops, fixed, result, start, step) }
+    if tops.has(head) { is_placed(rank, order, tops, fixed, result, steps) }
   }
 
   claim every _, first in result { first <= 1 << 121 }
   claim if fixed.is_empty() and order.all(head => tops.get(head) == head) {
-    every rank, head in order { new_of(head, result) == start + rank * step }
+    every rank, head in order { new_of(head, result) == steps.start + rank * steps.step }
   }
 
-  var firsts = NewNumbers(), next = i128(start)
+  var firsts = NewNumbers(), next = i128(steps.start)
   for index, head in order {
     invariant next <= (index + 2) * (Size.largest() + Int.max_value())
     invariant every _, first in firsts { first <= next }
-    invariant is_step(next, start, step) and is_above(next, index, order, tops, firsts)
-    invariant every lower in start..next {
-      not (is_step(lower, start, step) and is_above(lower, index, order, tops, firsts))
+    invariant steps.has(next) and is_above(next, index, order, tops, firsts)
+    invariant every lower in steps.start..next {
+      not (steps.has(lower) and is_above(lower, index, order, tops, firsts))
     }
 
     invariant every rank in 0..index {
-      if tops.has(order[rank]) { is_placed(rank, order, tops, fixed, firsts, start, step) }
+      if tops.has(order[rank]) { is_placed(rank, order, tops, fixed, firsts, steps) }
     }
 
     invariant if fixed.is_empty() and order.all(each => tops.get(each) == each) {
-      next == start + index * step
-        and every rank in 0..index { new_of(order[rank], firsts) == start + rank * step }
+      next == steps.start + index * steps.step and every rank in 0..index {
+        new_of(order[rank], firsts) == steps.start + rank * steps.step
+      }
     }
 
     width = (tops.get(head) else continue) - head
-    first = first_clear(next, width, fixed, start, step)
+    first = first_clear(next, width, fixed, steps)
     firsts[head] = first
-    next = step_above(first + width, start, step)
+    next = steps.above(first + width)
   }
 
   firsts

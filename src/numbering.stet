@@ -1,24 +1,19 @@
 // Holds the parts' new numbers.
-import ./families { NewNumbers, Positive, are_among, are_distinct, can_keep, head_of, new_of }
-import ./references { Owners }
+import ./families { NewNumbers, Roster, Steps, are_among, are_distinct, head_of, new_of }
 import ./runs { Label }
 
-// `order` has the present numbers, in the order of their marks, and `kept` those that mustn't move.
 pub type Numbering {
-  pub readonly start: Positive,
-  pub readonly step: Positive,
-  pub readonly order: List<Size>,
-  pub readonly owners: Owners,
-  pub readonly kept: List<Size>,
+  pub readonly roster: Roster,
+  pub readonly steps: Steps,
   news: NewNumbers,
   olds: Map<Size, Size>,  // The present number of the part that gets each new one.
   given: List<Size>,      // The new numbers, in rising order.
 }
-  claim are_distinct(@order) and are_among(@owners, @order)
-  claim every number: Size { @news.has(number) == @order.has(number) }
-  claim families.keeps_distances(@news, @order, @owners)
-  claim can_keep(@order, @owners, @kept)
-  claim families.has_heads_in_turn(@news, @order, @owners, @kept, @start, @step)
+  claim are_distinct(@roster.order) and are_among(@roster.owners, @roster.order)
+  claim every number: Size { @news.has(number) == @roster.order.has(number) }
+  claim families.keeps_distances(@news, @roster)
+  claim @roster.can_keep()
+  claim families.has_heads_in_turn(@news, @roster, @steps)
   claim every number, new in @news {
     0 <= new <= Size.largest() and @olds.get(Size(new)) == number
   }
@@ -26,34 +21,21 @@ pub type Numbering {
   claim @given.is_sorted() and every new: Size { @given.has(new) == @olds.has(new) }
 
 // Returns none if the new numbers would be too large to hold.
-pub fn Numbering.new(
-  order: [Size],
-  owners: Owners,
-  start: Positive,
-  step: Positive,
-  kept: [Size] = [],
-) -> Numbering? {
-  proved require are_distinct(order) and are_among(owners, order)
-  proved require kept.all(number => order.has(number)) and can_keep(order, owners, kept)
+pub fn Numbering.new(take roster: Roster, steps: Steps) -> Numbering? {
+  proved require are_distinct(roster.order) and roster.is_complete() and roster.can_keep()
   claim (result is none)
-    == any _, new in families.new_numbers(order, owners, kept, start, step) { new > Size.largest() }
-  claim if result is some(made) {
-    made.order == order
-      and identical(made.owners, owners)
-      and made.kept == kept
-      and made.start == start
-      and made.step == step
-  }
+    == any _, new in families.new_numbers(roster, steps) { new > Size.largest() }
+  claim if result is some(made) { identical(made.roster, roster) and made.steps == steps }
 
-  news = families.new_numbers(order, owners, kept, start, step)
+  news = families.new_numbers(roster, steps)
   if news.any((_, new) => new > Size.largest()) { return none }
 
-  proof families.are_given_once(news, order, owners, kept, start, step)
+  proof families.are_given_once(news, roster, steps)
   var olds = Map<Size, Size>()
   for number, new in news { olds[Size(new)] = number }
 
   given = olds.keys().sorted()
-  Numbering { start, step, order: copy order, owners, kept: copy kept, news, olds, given }
+  Numbering { roster, steps, news, olds, given }
 }
 
 // What a part's number becomes.
@@ -61,7 +43,7 @@ pub spec fn Numbering.new_number(self, number: Size) -> Int { new_of(number, @ne
 
 // Returns none if no part has the label's number.
 pub fn Numbering.renumbered(self, label: Label) -> Label? {
-  claim (result is not none) == @order.has(label.number)
+  claim (result is not none) == @roster.order.has(label.number)
   claim if result is some(new) {
     new.suffix == label.suffix and new.number == @new_number(label.number)
   }
@@ -78,30 +60,32 @@ pub proof fn parts_stay_distinct(numbering: Numbering, a: Label, b: Label) {
 }
 
 pub proof fn members_keep_their_distance(numbering: Numbering, member: Size) {
-  claim if numbering.owners.get(member) is some(owner) {
+  claim if numbering.roster.owners.get(member) is some(owner) {
     numbering.new_number(member) - numbering.new_number(owner) == member - owner
   }
 }
 
 pub proof fn kept_parts_stay(numbering: Numbering, number: Size) {
-  require numbering.order.has(number) and numbering.kept.has(number)
+  require numbering.roster.order.has(number) and numbering.roster.kept.has(number)
   claim numbering.new_number(number) == number
 
-  families.has_a_head(number, numbering.order, numbering.owners)
+  families.has_a_head(number, numbering.roster.order, numbering.roster.owners)
 }
 
 // A part whose new number is between those of two parts of one family is of that family too.
 pub proof fn families_stay_apart(numbering: Numbering, low: Size, other: Size, high: Size) {
-  require numbering.order.has(low) and numbering.order.has(other) and numbering.order.has(high)
-  require head_of(low, numbering.owners) == head_of(high, numbering.owners)
+  require numbering.roster.order.has(low)
+    and numbering.roster.order.has(other)
+    and numbering.roster.order.has(high)
+  require head_of(low, numbering.roster.owners) == head_of(high, numbering.roster.owners)
   claim if numbering.new_number(low) <= numbering.new_number(other) <= numbering.new_number(high) {
-    head_of(other, numbering.owners) == head_of(low, numbering.owners)
+    head_of(other, numbering.roster.owners) == head_of(low, numbering.roster.owners)
   }
 
   // Another family is wholly below `low`, or wholly above `high`.
-  Numbering { news, order, owners, kept, start, step, .. } = numbering
-  families.are_apart(news, order, owners, kept, start, step, low, other)
-  families.are_apart(news, order, owners, kept, start, step, high, other)
+  Numbering { news, roster, steps, .. } = numbering
+  families.are_apart(news, roster, steps, low, other)
+  families.are_apart(news, roster, steps, high, other)
 }
 
 // Returns true if some part will have this number.
@@ -114,7 +98,7 @@ pub proof fn every_new_number_is_given_out(numbering: Numbering, label: Label) {
 // Once the draft is renumbered, a range from `low` to `high` takes in the part that had `number`.
 pub spec fn Numbering.takes_in(self, low: Int, high: Int, number: Size) -> Bool {
   low <= @new_number(number) <= high
-    and not (@owners.get(number) is some(owner) and low <= @new_number(owner) <= high)
+    and not (@roster.owners.get(number) is some(owner) and low <= @new_number(owner) <= high)
 }
 
 // The parts' new numbers rise, and a range from the first to the last takes in just those parts.
@@ -122,27 +106,27 @@ pub spec fn Numbering.is_unbroken(self, numbers: [Size]) -> Bool {
   first = numbers.first() else return true
   (low, high) = (@new_number(first), @new_number(numbers[numbers.size - 1]))
   (every i in 1..numbers.size { @new_number(numbers[i - 1]) < @new_number(numbers[i]) })
-    and every number in @order { numbers.has(number) == @takes_in(low, high, number) }
+    and every number in @roster.order { numbers.has(number) == @takes_in(low, high, number) }
 }
 
 fn Numbering.new_size(self, number: Size) -> Size {
-  proved require @order.has(number)
+  proved require @roster.order.has(number)
   claim result == @new_number(number)
 
   Size(@news.get(number) else panic("each part has a new number"))
 }
 
 fn Numbering.is_taken_in(self, low: Size, high: Size, number: Size) -> Bool {
-  proved require @order.has(number)
+  proved require @roster.order.has(number)
   claim result == @takes_in(low, high, number)
 
   low <= @new_size(number) <= high
-    and not (@owners.get(number) is some(owner) and low <= @new_size(owner) <= high)
+    and not (@roster.owners.get(number) is some(owner) and low <= @new_size(owner) <= high)
 }
 
 // Returns true if the parts that have these numbers now can be written as a range afterward.
 pub fn Numbering.keeps_range(self, numbers: [Size]) -> Bool {
-  proved require numbers.size > 0 and every number in numbers { @order.has(number) }
+  proved require numbers.size > 0 and every number in numbers { @roster.order.has(number) }
   claim result == @is_unbroken(numbers)
 
   (low, high) = (@new_size(numbers[0]), @new_size(numbers[numbers.size - 1]))
@@ -164,7 +148,7 @@ pub fn Numbering.keeps_range(self, numbers: [Size]) -> Bool {
     if not meant.has(number) and @is_taken_in(low, high, number) { return false }
   }
 
-  prove every number in @order {
+  prove every number in @roster.order {
     if @takes_in(low, high, number) { numbers.has(number) }
   } by {
     new = @new_size(number)

@@ -1,5 +1,18 @@
+import ./families { Positive }
+import ./references { Owners }
+
+fn numbered(
+  order: [Size],
+  owners: Owners,
+  start: Positive,
+  step: Positive,
+  kept: [Size] = [],
+) -> Numbering? {
+  Numbering.new(Roster { order: copy order, owners, kept: copy kept }, Steps { start, step })
+}
+
 fn sample() -> Numbering {
-  Numbering.new([30, 12, 14], Map(), 10, 2) else panic("the numbers are small")
+  numbered([30, 12, 14], Map(), 10, 2) else panic("the numbers are small")
 }
 
 test "parts are numbered in order, and suffixes follow" {
@@ -21,7 +34,7 @@ test "a range is kept if its new numbers rise and skip no part" {
 // The lens 110 has a face 111 and a rim 150, and the stop 120 comes first.
 fn with_members(start: Positive, step: Positive) -> Numbering {
   owners = Map.of_pairs<Size, Size>([(111, 110), (150, 110)])
-  Numbering.new([150, 120, 111, 110, 130], owners, start, step) else panic("the numbers are small")
+  numbered([150, 120, 111, 110, 130], owners, start, step) else panic("the numbers are small")
 }
 
 test "a family moves as one, and the next starts at the first step above it" {
@@ -47,18 +60,18 @@ test "a range may pass over members, but can't take in both a part and its owner
 }
 
 test "numbers that would overflow are refused" {
-  expect Numbering.new([1], Map(), Size.largest(), 1) is not none
-  expect Numbering.new([1, 2], Map(), Size.largest(), 1) is none
+  expect numbered([1], Map(), Size.largest(), 1) is not none
+  expect numbered([1, 2], Map(), Size.largest(), 1) is none
 
   owners = Map.of_pairs<Size, Size>([(3, 1)])
-  expect Numbering.new([1, 3], owners, Size.largest() - 2, Int.max_value()) is not none
-  expect Numbering.new([1, 3], owners, Size.largest() - 1, 1) is none
+  expect numbered([1, 3], owners, Size.largest() - 2, Int.max_value()) is not none
+  expect numbered([1, 3], owners, Size.largest() - 1, 1) is none
 }
 
 test "so are those that a kept number pushes too far, but not the kept one" {
   top = Size.largest()
-  expect Numbering.new([top, 1], Map(), top, 1, [top]) is none
-  expect Numbering.new([5, 1], Map(), 5, Int.max_value(), [5]) is none
-  expect Numbering.new([top, 1], Map(), top - 1, 1, [top]) is not none
-  expect Numbering.new([top], Map(), Int.max_value(), Int.max_value(), [top]) is not none
+  expect numbered([top, 1], Map(), top, 1, [top]) is none
+  expect numbered([5, 1], Map(), 5, Int.max_value(), [5]) is none
+  expect numbered([top, 1], Map(), top - 1, 1, [top]) is not none
+  expect numbered([top], Map(), Int.max_value(), Int.max_value(), [top]) is not none
 }

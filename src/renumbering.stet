@@ -2,7 +2,7 @@
 import ./catalog { Catalog }
 import ./draft { Draft }
 import ./edits { Edit }
-import ./families { Positive }
+import ./families { Positive, Roster, Steps }
 import ./numbering { Numbering, kept_parts_stay }
 import ./problems { Problem }
 import ./references { Range, Reference, Site }
@@ -37,11 +37,10 @@ pub fn renumber(text: Str, start: Positive, step: Positive, keep: [Int] = []) ->
 
   // The marked parts are numbered as asked.
   claim if succeeds {
-    result.numbering.order == draft.read(text).catalog.numbers()
-      and identical(result.numbering.owners, draft.read(text).catalog.owners)
-      and result.numbering.start == start
-      and result.numbering.step == step
-      and every number: Size { result.numbering.kept.has(number) == keep.has(number) }
+    result.numbering.roster.order == draft.read(text).catalog.numbers()
+      and identical(result.numbering.roster.owners, draft.read(text).catalog.owners)
+      and result.numbering.steps == Steps { start, step }
+      and every number: Size { result.numbering.roster.kept.has(number) == keep.has(number) }
   }
 
   // Each number to keep is a part's, and is written as it was wherever that part is referred to.
@@ -70,16 +69,13 @@ pub fn renumber(text: Str, start: Positive, step: Positive, keep: [Int] = []) ->
   before = draft.read(text)
   if not before.problems.is_empty() { fail Refusal.unsettled(before.problems) }
 
-  order = before.catalog.numbers()
   kept =
     keep.map(number => part_number(number, before.catalog) else fail Refusal.no_such_part(number))
-  if families.first_overlap(order, before.catalog.owners, kept) is some((head, other)) {
-    fail Refusal.kept_among(head, other)
-  }
+  roster = Roster { order: before.catalog.numbers(), owners: before.catalog.owners, kept }
+  if families.first_overlap(roster) is some((head, other)) { fail Refusal.kept_among(head, other) }
 
-  numbering = Numbering.new(order, before.catalog.owners, start, step, kept)
-    else fail Refusal.numbers_too_large
-  prove every number in kept { numbering.new_number(number) == number } by {
+  numbering = Numbering.new(roster, Steps { start, step }) else fail Refusal.numbers_too_large
+  prove every number in numbering.roster.kept { numbering.new_number(number) == number } by {
     kept_parts_stay(numbering, number)
   }
 
@@ -135,7 +131,7 @@ fn old_place(place: Place, text: Str, rewritten: Str, changes: [Edit]) -> Place 
 }
 
 pub fn new_label(label: Label, numbering: Numbering) -> Label {
-  proved require numbering.order.has(label.number)
+  proved require numbering.roster.order.has(label.number)
 
   numbering.renumbered(label) else panic("a reference is to a marked number")
 }
@@ -192,7 +188,7 @@ spec fn renumber_all(
 
 fn edits_for(references: [Reference], text: Str, numbering: Numbering) -> List<Edit> {
   proved require every reference in references {
-    reference.spans(text) and reference.is_to_parts(numbering.order, numbering.owners)
+    reference.spans(text) and reference.is_to_parts(numbering.roster.order, numbering.roster.owners)
   }
 
   claim renumber_all(result, references, text, numbering)
@@ -201,14 +197,15 @@ fn edits_for(references: [Reference], text: Str, numbering: Numbering) -> List<E
 }
 
 fn relabel(site: Site, label: Label, numbering: Numbering) -> Text {
-  proved require numbering.order.has(label.number)
+  proved require numbering.roster.order.has(label.number)
   claim result.bytes == relabeled(site, label, numbering)
 
   site.written(new_label(label, numbering))
 }
 
 fn edit_for(reference: Reference, text: Str, numbering: Numbering) -> Edit {
-  proved require reference.spans(text) and reference.is_to_parts(numbering.order, numbering.owners)
+  proved require reference.spans(text)
+    and reference.is_to_parts(numbering.roster.order, numbering.roster.owners)
   claim renumbers(result, reference, text, numbering)
 
   replacement = match reference {
@@ -223,7 +220,7 @@ fn edit_for(reference: Reference, text: Str, numbering: Numbering) -> Edit {
 }
 
 fn stays_a_range(range: Range, numbering: Numbering) -> Bool {
-  proved require Reference.range(range).is_to_parts(numbering.order, numbering.owners)
+  proved require Reference.range(range).is_to_parts(numbering.roster.order, numbering.roster.owners)
   claim result == can_be_kept(range, numbering)
 
   range.from.label.number == range.to.label.number
@@ -232,7 +229,7 @@ fn stays_a_range(range: Range, numbering: Numbering) -> Bool {
 
 // The members keep their order, since a "respectively" may depend on it.
 fn written_out(range: Range, numbering: Numbering) -> Text {
-  proved require every member in range.members { numbering.order.has(member.number) }
+  proved require every member in range.members { numbering.roster.order.has(member.number) }
   claim result.bytes == listed(range, range.members.size, numbering)
 
   var text = ""
@@ -266,7 +263,7 @@ type Misreading = lost(Place) | gained(Place) | either(lost: Place, gained: Plac
 
 // Returns where the new draft first doesn't refer to the part that the old one did.
 fn first_misread(before: Draft, after: Draft, numbering: Numbering) -> Misreading? {
-  proved require before.refers_to(numbering.order)
+  proved require before.refers_to(numbering.roster.order)
 
   expected = mentions_in(before)
   actual = mentions_in(after)

@@ -111,7 +111,8 @@ test "a refusal points at the number that's at fault, however the text before it
 
 test "the check on the new draft notices a mention that's changed, lost or gained" {
   before = draft.read(`{lens 3} {stop 5} lens 3`)
-  plan = Numbering.new([3, 5], Map(), 10, 2) else panic("the numbers are small")
+  plan = Numbering.new(Roster { order: [3, 5] }, Steps { start: 10, step: 2 })
+    else panic("the numbers are small")
   expect first_misread(before, draft.read(`{lens 10} {stop 12} lens 10`), plan) is none
 
   ending = each("stop 12", "", "lens 10a", "lens 10 stop 12")

@@ -68,7 +68,7 @@ pub fn parts_list(draft: Draft) -> Text {
 // The drawings have to be relabeled to match, so this lists every label, in its new order.
 pub fn change_list(renumbered: Renumbered) -> Text {
   proved require renumbered.before.refers_to(renumbered.before.catalog.numbers())
-  proved require renumbered.numbering.order == renumbered.before.catalog.numbers()
+  proved require renumbered.numbering.roster.order == renumbered.before.catalog.numbers()
 
   changes = rows_of(renumbered.before).map(row => (new_label(row.label, renumbered.numbering), row))
   var cells: List<List<Text>> = [["Old", "New", "Part"]]

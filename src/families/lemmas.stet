@@ -52,16 +52,15 @@ spec fn is_placed(
   tops: Map<Size, Size>,
   fixed: [Span],
   firsts: NewNumbers,
-  start: Positive,
-  step: Positive,
+  steps: Steps,
 ) -> Bool {
   require 0 <= rank < order.size
 
   firsts.get(order[rank]) is some(first)
-    and is_step(first, start, step)
+    and steps.has(first)
     and fits(first, rank, order, tops, fixed, firsts)
-    and every lower in start..first {
-      not (is_step(lower, start, step) and fits(lower, rank, order, tops, fixed, firsts))
+    and every lower in steps.start..first {
+      not (steps.has(lower) and fits(lower, rank, order, tops, fixed, firsts))
     }
 }
 
@@ -88,83 +87,63 @@ spec fn are_spans(fixed: [Span], tops: Map<Size, Size>, owners: Owners, kept: [S
     }
 }
 
-proof fn spans_show_overlaps(
-  order: [Size],
-  owners: Owners,
-  kept: [Size],
-  tops: Map<Size, Size>,
-  fixed: [Span],
-) {
-  require are_tops(tops, order, owners) and are_spans(fixed, tops, owners, kept)
-  claim every span in fixed { span.head <= span.top }
-  claim if can_keep(order, owners, kept) { are_in_order(fixed) }
-  claim if are_in_order(fixed) { can_keep(order, owners, kept) }
+spec fn Extents.are_of(self, roster: Roster) -> Bool {
+  are_tops(@tops, roster.order, roster.owners)
+    and are_spans(@fixed, @tops, roster.owners, roster.kept)
 }
 
-// `moving` has the tops of the families that don't stay, and each of those starts at its first.
-spec fn follows_heads(
-  news: NewNumbers,
-  order: [Size],
-  owners: Owners,
-  kept: [Size],
-  tops: Map<Size, Size>,
-  moving: Map<Size, Size>,
-  firsts: NewNumbers,
-) -> Bool {
-  (every head, top in moving { tops.get(head) == top }) and every number in order {
-    head = head_of(number, owners)
-    moving.has(head) == not stays(number, owners, kept)
-      and if moving.has(head) { new_of(number, news) == new_of(head, firsts) + number - head }
+proof fn spans_show_overlaps(roster: Roster, extents: Extents) {
+  require extents.are_of(roster)
+  claim every span in extents.fixed { span.head <= span.top }
+  claim if roster.can_keep() { are_in_order(extents.fixed) }
+  claim if are_in_order(extents.fixed) { roster.can_keep() }
+}
+
+// The tops of the families that move, their heads' new numbers, and every part's.
+data Moves { tops: Map<Size, Size>, firsts: NewNumbers, news: NewNumbers }
+
+// The families that move are just those that don't stay, and each starts at its first.
+spec fn Moves.follow_heads(self, roster: Roster, extents: Extents) -> Bool {
+  (every head, top in @tops { extents.tops.get(head) == top }) and every number in roster.order {
+    head = head_of(number, roster.owners)
+    @tops.has(head) == not roster.stays(number)
+      and if @tops.has(head) {
+        new_of(number, @news) == new_of(head, @firsts) + number - head
+      }
   }
 }
 
 proof fn fits_just_with_room(
   first: Int,
   rank: Int,
-  order: [Size],
-  owners: Owners,
-  kept: [Size],
-  tops: Map<Size, Size>,
-  moving: Map<Size, Size>,
-  fixed: [Span],
-  firsts: NewNumbers,
-  news: NewNumbers,
+  roster: Roster,
+  extents: Extents,
+  moves: Moves,
 ) {
-  require 0 <= rank < order.size and moving.has(order[rank])
-  require are_tops(tops, order, owners) and are_spans(fixed, tops, owners, kept)
-  require follows_heads(news, order, owners, kept, tops, moving, firsts)
+  require 0 <= rank < roster.order.size and moves.tops.has(roster.order[rank])
+  require extents.are_of(roster) and moves.follow_heads(roster, extents)
 
-  claim if has_room(first, rank, news, order, owners, kept) {
-    fits(first, rank, order, moving, fixed, firsts)
-  }
-
-  claim if fits(first, rank, order, moving, fixed, firsts) {
-    has_room(first, rank, news, order, owners, kept)
-  }
+  spec does_fit = fits(first, rank, roster.order, moves.tops, extents.fixed, moves.firsts)
+  claim if has_room(first, rank, moves.news, roster) { does_fit }
+  claim if does_fit { has_room(first, rank, moves.news, roster) }
 }
 
 proof fn placed_is_in_turn(
   rank: Int,
-  order: [Size],
-  owners: Owners,
-  kept: [Size],
-  tops: Map<Size, Size>,
-  moving: Map<Size, Size>,
-  fixed: [Span],
-  firsts: NewNumbers,
-  news: NewNumbers,
-  start: Positive,
-  step: Positive,
+  roster: Roster,
+  steps: Steps,
+  extents: Extents,
+  moves: Moves,
 ) {
-  require 0 <= rank < order.size and is_placed(rank, order, moving, fixed, firsts, start, step)
-  require are_tops(tops, order, owners) and are_spans(fixed, tops, owners, kept)
-  require follows_heads(news, order, owners, kept, tops, moving, firsts)
-  claim is_in_turn(rank, news, order, owners, kept, start, step)
+  require 0 <= rank < roster.order.size
+  require is_placed(rank, roster.order, moves.tops, extents.fixed, moves.firsts, steps)
+  require extents.are_of(roster) and moves.follow_heads(roster, extents)
+  claim is_in_turn(rank, moves.news, roster, steps)
 
-  prove every lower in start..new_of(order[rank], news) {
-    not (is_step(lower, start, step) and has_room(lower, rank, news, order, owners, kept))
+  prove every lower in steps.start..new_of(roster.order[rank], moves.news) {
+    not (steps.has(lower) and has_room(lower, rank, moves.news, roster))
   } by {
-    fits_just_with_room(lower, rank, order, owners, kept, tops, moving, fixed, firsts, news)
+    fits_just_with_room(lower, rank, roster, extents, moves)
   }
 }
 
@@ -177,49 +156,32 @@ pub proof fn has_a_head(number: Size, order: [Size], owners: Owners) {
 }
 
 // If two parts are of different families, one is below the other's head.
-pub proof fn are_apart(
-  news: NewNumbers,
-  order: [Size],
-  owners: Owners,
-  kept: [Size],
-  start: Positive,
-  step: Positive,
-  a: Size,
-  b: Size,
-) {
-  require are_among(owners, order) and order.has(a) and order.has(b)
-  require keeps_distances(news, order, owners) and can_keep(order, owners, kept)
-  require has_heads_in_turn(news, order, owners, kept, start, step)
+pub proof fn are_apart(news: NewNumbers, roster: Roster, steps: Steps, a: Size, b: Size) {
+  require are_among(roster.owners, roster.order) and roster.order.has(a) and roster.order.has(b)
+  require keeps_distances(news, roster) and roster.can_keep()
+  require has_heads_in_turn(news, roster, steps)
 
-  spec head_a = head_of(a, owners)
-  spec head_b = head_of(b, owners)
+  spec head_a = head_of(a, roster.owners)
+  spec head_b = head_of(b, roster.owners)
   claim new_of(head_a, news) >= 0
   claim head_a == head_b
     or new_of(a, news) < new_of(head_b, news)
     or new_of(b, news) < new_of(head_a, news)
 
-  has_a_head(a, order, owners)
-  has_a_head(b, order, owners)
+  has_a_head(a, roster.order, roster.owners)
+  has_a_head(b, roster.order, roster.owners)
 }
 
-pub proof fn are_given_once(
-  news: NewNumbers,
-  order: [Size],
-  owners: Owners,
-  kept: [Size],
-  start: Positive,
-  step: Positive,
-) {
-  require are_among(owners, order) and keeps_distances(news, order, owners)
-  require can_keep(order, owners, kept)
-    and has_heads_in_turn(news, order, owners, kept, start, step)
-  claim every a in order { new_of(a, news) >= 0 }
+pub proof fn are_given_once(news: NewNumbers, roster: Roster, steps: Steps) {
+  require are_among(roster.owners, roster.order) and keeps_distances(news, roster)
+  require roster.can_keep() and has_heads_in_turn(news, roster, steps)
+  claim every a in roster.order { new_of(a, news) >= 0 }
 
-  claim every a in order {
-    every b in order {
+  claim every a in roster.order {
+    every b in roster.order {
       if a != b { new_of(a, news) != new_of(b, news) }
     }
   } by {
-    are_apart(news, order, owners, kept, start, step, a, b)
+    are_apart(news, roster, steps, a, b)
   }
 }

@@ -14,6 +14,11 @@ pub spec fn are_distinct(numbers: [Size]) -> Bool {
   }
 }
 
+// Each member, owner and kept part is in the order.
+pub spec fn Roster.is_complete(self) -> Bool {
+  are_among(@owners, @order) and every number in @kept { @order.has(number) }
+}
+
 pub spec fn head_of(number: Size, owners: Owners) -> Size {
   decreases number
   claim result <= number
@@ -24,42 +29,36 @@ pub spec fn head_of(number: Size, owners: Owners) -> Size {
 pub spec fn new_of(number: Size, news: NewNumbers) -> Int { news.get(number) else 0 }
 
 // Each part is as far above its head as it was.
-pub spec fn keeps_distances(news: NewNumbers, order: [Size], owners: Owners) -> Bool {
-  every number in order {
-    head = head_of(number, owners)
+pub spec fn keeps_distances(news: NewNumbers, roster: Roster) -> Bool {
+  every number in roster.order {
+    head = head_of(number, roster.owners)
     new_of(number, news) - new_of(head, news) == number - head
   }
 }
 
-// One of the `kept` parts is of this part's family, so none of the family moves.
-pub spec fn stays(number: Size, owners: Owners, kept: [Size]) -> Bool {
-  any other in kept { head_of(other, owners) == head_of(number, owners) }
+// One of the kept parts is of this part's family, so none of the family moves.
+pub spec fn Roster.stays(self, number: Size) -> Bool {
+  any other in @kept { head_of(other, @owners) == head_of(number, @owners) }
 }
 
 // No family that stays has its head among the numbers of another.
-pub spec fn can_keep(order: [Size], owners: Owners, kept: [Size]) -> Bool {
-  every a in kept {
-    every number in order {
-      not (stays(number, owners, kept) and head_of(number, owners) < head_of(a, owners) <= number)
+pub spec fn Roster.can_keep(self) -> Bool {
+  every a in @kept {
+    every number in @order {
+      not (@stays(number) and head_of(number, @owners) < head_of(a, @owners) <= number)
     }
   }
 }
 
-// If `head` became `first`, its family would be above those that move and whose heads come before
-// `rank` in `order`, and would be wholly below or wholly above each one that stays.
-spec fn has_room(
-  first: Int,
-  rank: Int,
-  news: NewNumbers,
-  order: [Size],
-  owners: Owners,
-  kept: [Size],
-) -> Bool {
-  require 0 <= rank < order.size
+// If the head at `rank` became `first`, its family would be above those that move and whose heads
+// come before it in the order, and would be wholly below or wholly above each one that stays.
+spec fn has_room(first: Int, rank: Int, news: NewNumbers, roster: Roster) -> Bool {
+  require 0 <= rank < roster.order.size
 
+  Roster { order, owners, .. } = roster
   head = order[rank]
   every other in order {
-    if stays(other, owners, kept) {
+    if roster.stays(other) {
       other < first or every number in order {
         if head_of(number, owners) == head { first + number - head < head_of(other, owners) }
       }
@@ -70,45 +69,26 @@ spec fn has_room(
 }
 
 // `number` is one of start, start + step and so on.
-spec fn is_step(number: Int, start: Positive, step: Positive) -> Bool {
-  number >= start and (number - start) % step == 0
-}
+spec fn Steps.has(self, number: Int) -> Bool { number >= @start and (number - @start) % @step == 0 }
 
 // The head at `rank` has the lowest step at which there's room.
-spec fn is_in_turn(
-  rank: Int,
-  news: NewNumbers,
-  order: [Size],
-  owners: Owners,
-  kept: [Size],
-  start: Positive,
-  step: Positive,
-) -> Bool {
-  require 0 <= rank < order.size
+spec fn is_in_turn(rank: Int, news: NewNumbers, roster: Roster, steps: Steps) -> Bool {
+  require 0 <= rank < roster.order.size
 
-  new = new_of(order[rank], news)
-  is_step(new, start, step)
-    and has_room(new, rank, news, order, owners, kept)
-    and every lower in start..new {
-      not (is_step(lower, start, step) and has_room(lower, rank, news, order, owners, kept))
-    }
+  new = new_of(roster.order[rank], news)
+  steps.has(new) and has_room(new, rank, news, roster) and every lower in steps.start..new {
+    not (steps.has(lower) and has_room(lower, rank, news, roster))
+  }
 }
 
 // A head that stays has its old number, and the others are numbered in turn.
-pub spec fn has_heads_in_turn(
-  news: NewNumbers,
-  order: [Size],
-  owners: Owners,
-  kept: [Size],
-  start: Positive,
-  step: Positive,
-) -> Bool {
-  every rank, head in order {
-    owners.has(head)
-      or if stays(head, owners, kept) {
+pub spec fn has_heads_in_turn(news: NewNumbers, roster: Roster, steps: Steps) -> Bool {
+  every rank, head in roster.order {
+    roster.owners.has(head)
+      or if roster.stays(head) {
         new_of(head, news) == head
       } else {
-        is_in_turn(rank, news, order, owners, kept, start, step)
+        is_in_turn(rank, news, roster, steps)
       }
   }
 }
