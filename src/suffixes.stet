@@ -3,7 +3,9 @@ import ./runs { Label }
 import ./tokens { Token, Tokens, is_prime, last_char, spelling_of }
 import ./units
 
-pub fn has_unit_as_suffix(label: Label) -> Bool { units.is_certain_unit(spelling_of(label.suffix)) }
+pub fn has_unit_as_suffix(label: Label) -> Bool {
+  label.suffix.size > 0 and units.is_certain_unit(spelling_of(label.suffix))
+}
 
 // Returns true for a suffix that has no other reading, as in "12a".
 pub fn has_plain_suffix(label: Label) -> Bool {

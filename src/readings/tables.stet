@@ -11,6 +11,11 @@ fn Context.as_surface(self) -> Reading? {
   first = @tokens[@run.first]
   if not @layout.surface_numbers.has(first.place) { return none }
 
+  // Most of a table's numbers are no part's, and it saves time not to look for their names.
+  if @run.numerals[0].label is not some(label) or @catalog.nearest(label) is none {
+    return Reading {}
+  }
+
   before = phrases.phrase_ending_at(@tokens, phrases.before_padding(@tokens, @run.first), @catalog)
   may_be_mention = before is some(phrase)
     and phrase.is_familiar
