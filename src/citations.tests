@@ -1,15 +1,12 @@
+import ./testing/drafts { first_run }
 import ./tokens { tokenize }
-
-fn first_run(all: Tokens) -> Run {
-  runs.read_run(all, all.find_where(token => token.kind == :number) else panic("no number"))
-}
 
 // Returns the kind of the first citation in `text`, and how many numbers it covers.
 fn cited(text: Str) -> (Citation, Int)? {
-  all = tokenize(text)
-  run = first_run(all)
-  (citation, word) = try citation_of(all, run)
-  (citation, cited_count(all, run, word))
+  tokens = tokenize(text)
+  run = first_run(tokens)
+  (citation, word) = try citation_of(tokens, run)
+  (citation, cited_count(tokens, run, word))
 }
 
 test "figures, claims and formulas are cited" {
@@ -29,11 +26,11 @@ test "a citation doesn't reach into the next sentence" {
 }
 
 test "items, notes and days are ordinals" {
-  all = tokenize(each("12. A lens", "Claims\n12) A", "a stop.\n(12) A", "see [12]", "on 12 May"))
-  expect is_ordinal(all, first_run(all))
+  tokens = tokenize(each("12. A lens", "Claims\n12) A", "a stop.\n(12) A", "see [12]", "on 12 May"))
+  expect is_ordinal(tokens, first_run(tokens))
 }
 
 test "a number that ends a wrapped sentence isn't an ordinal" {
-  all = tokenize(each("faces the mirror\n12. It", "faces 12. It", "the mirror\n(12) and"))
-  expect not is_ordinal(all, first_run(all))
+  tokens = tokenize(each("faces the mirror\n12. It", "faces 12. It", "the mirror\n(12) and"))
+  expect not is_ordinal(tokens, first_run(tokens))
 }

@@ -1,9 +1,6 @@
 import ./draft
-import ./renumbering
-
-fn problems_in(text: Str) -> List<Text> {
-  draft.read(text).problems.map(problem => problem.message("d"))
-}
+import ./testing/drafts { labels_in, problems_in }
+import ./testing/meant { expect_whole_draft_as_meant }
 
 fn names_in(text: Str) -> List<Text> { draft.read(text).catalog.parts.map((_, part) => part.name) }
 
@@ -83,13 +80,6 @@ test "a formula's braces aren't marks" {
   expect names_in(formula) == [] and problems_in(formula) == []
 }
 
-// Renumbers `text`, in which # is the name and each @ stands before a part's number.
-fn expect_renumbered(name: Str, text: Str) {
-  meant = "A \{lens @4}, a \{# @12}.\n\n{text}".replace("#", name)
-  renumbered = renumbering.renumber(meant.replace("@", ""), 100, 10)
-  expect renumbered.text == meant.replace("@4", "100").replace("@12", "110")
-}
-
 test "renumbering never changes a name, wherever it's mentioned" {
   name = "{each(starts)} rim"
   for text in [
@@ -104,7 +94,7 @@ test "renumbering never changes a name, wherever it's mentioned" {
     "3.2 # @12",
     "Nothing in \{=the # 12} changes.",
   ] {
-    expect_renumbered(name, text)
+    expect_whole_draft_as_meant("A \{lens @4}, a \{# @12}.\n\n{text}".replace("#", name))
   }
 }
 
@@ -118,7 +108,7 @@ test "case, hyphens and line breaks don't matter in such a name" {
 }
 
 // Returns what's made of `text`, with <A>, <B> and <C> in it replaced by `words`.
-fn reading(text: Str, words: [Str]) -> (List<Text>, List<Text>) {
+fn read_with_words(text: Str, words: [Str]) -> (List<Text>, List<Text>) {
   marks = `{<A> plate 12} {<B> plate 14} {first <A> lens 16} {second <B> lens 18} {stop 2} {rim 4} `
   var whole = marks + text
   for index, letter in ["<A>", "<B>", "<C>"] { whole = whole.replace(letter, words[index]) }
@@ -133,7 +123,7 @@ fn reading(text: Str, words: [Str]) -> (List<Text>, List<Text>) {
     else => "{problem.trouble}".cut(',').0
   })
 
-  (found.references.flat_map(reference => reference.labels()).map(label => label.text()), problems)
+  (labels_in(found), problems)
 }
 
 test "such a word is compared just as a plain one is" {
@@ -153,7 +143,8 @@ test "such a word is compared just as a plain one is" {
     "Parts\n12 <A> plate\n12 <B> plate\n14: <B> plate",
     "the <A> plate 12a and the <C> plate 12a",
   ] {
-    expect (text, reading(text, words)) == (text, reading(text, ["aleph", "beth", "gimel"]))
+    expect (text, read_with_words(text, words))
+      == (text, read_with_words(text, ["aleph", "beth", "gimel"]))
   }
 }
 

@@ -1,4 +1,4 @@
-fn problems_in(text: Str) -> List<Text> { read(text).problems.map(problem => problem.message("d")) }
+import ./testing/drafts { asks_about, lenses_and_stop, misnamed, problems_in }
 
 test "a number that's marked with two names is reported with both places" {
   expect problems_in("A \{lens 12}.\nA \{mirror 12}.")
@@ -128,14 +128,6 @@ test "a range of letters has the same problems, whether or not its number is rep
   }
 }
 
-// Returns the numbers that `text` is said to use with two names.
-fn misnamed(text: Str) -> List<Text> {
-  read(text).problems.map(problem => match problem.trouble {
-    :two_names(label, _, _) => label.text()
-    else => problem.message("d")
-  })
-}
-
 test "each of the joined names keeps its own number, whatever describes them all" {
   (a, b, c) = each(("first", "second", "third"), ("relay", "field", "zoom"))
   marked = "\{{a} lens 12} \{{b} lens 14} \{{c} lens 16} "
@@ -167,25 +159,12 @@ test "a joined name covers each letter of its short range" {
   expect misnamed("{faces}The front and rear polished faces 12a-b and 14a.") == ["12b"]
 }
 
-const lens_and_stop = "\{front lens 12} \{rear lens 16} \{stop 14}\n\n"
-
 // Each of these starts with the whole number 12, and is more than a part's number.
 const twelves: List<Text> = [
   "12.1", "12.1.3", "12.10a", "12_1", "12a.1", "12:14", "12a:14", "12,35.2", "12-3.5", "12/3.5",
   "12·1", "12½", "12 × 3", "12 ± 1", "12 +/- 1", "12th", "１２", "１２ａ", "1２", "１２．５",
   "12．5", "𝟏𝟐",
 ]
-
-// Returns true if the draft's only problem is that the number after `start` may be part 12's.
-fn asks_about(start: Str, rest: Str) -> Bool {
-  lines = "{lens_and_stop}{start}.".lines()
-  place = Place { line: lines.size, column: lines[lines.size - 1].char_count() }
-  read("{lens_and_stop}{start}{rest}").problems is [problem]
-    and problem.place == place
-    and problem.trouble is :unclear(label, part)
-    and label.number == 12
-    and part.name == "front lens"
-}
 
 test "however a part's number goes on after its name, it's shown unless a unit settles it" {
   start = each("The lens ", "Front lenses ", "the lens\n", "the lens (", "Lens\t", "numeral ")
@@ -216,14 +195,14 @@ test "a measurement after a part's name needs no settling" {
     "12.5", "12,5", "12·5", "12½", "12-13.5", "12 × 3", "12.5 +/- 1", "１２", "１２．５",
   ] {
     text = "Put the lens {number}{unit}."
-    expect (text, problems_in(lens_and_stop + text)) == (text, [])
+    expect (text, problems_in(lenses_and_stop + text)) == (text, [])
   }
 
   expect asks_about("Put the lens ", "12 +/- 1{unit}.")  // That may be how far the lens 12 is put.
 }
 
 test "nor does exempt text, a shared unit, another whole number, or one after another word" {
-  expect twelves.all(number => problems_in("{lens_and_stop}The lens \{={number}} tilts.") == [])
+  expect twelves.all(number => problems_in("{lenses_and_stop}The lens \{={number}} tilts.") == [])
 
   text = each(
     "lens 120.5",
@@ -234,7 +213,7 @@ test "nor does exempt text, a shared unit, another whole number, or one after an
     "FIG. 12.1",
     "a gap of 12.1",
   )
-  expect problems_in(lens_and_stop + text) == []
+  expect problems_in(lenses_and_stop + text) == []
 }
 
 test "a heading with a section number can't give a part another name" {
@@ -253,15 +232,15 @@ test "a section number makes no difference to the name and the part's number aft
     for number in [" 12", " (12)", " 12a", " 14"] {
       for next in ["", "\nIt tilts.", "\n3.3 Stop 14", "\n\nIt tilts."] {
         text = "{words}{number}{next}"
-        expect (text, troubles_in(lens_and_stop + section + text))
-          == (text, troubles_in(lens_and_stop + text))
+        expect (text, troubles_in(lenses_and_stop + section + text))
+          == (text, troubles_in(lenses_and_stop + text))
       }
     }
   }
 }
 
 test "a heading's number may be set apart, but is then never renumbered" {
-  expect misnamed("{lens_and_stop}3.2 Mirror\t12\n3.3 Stop\t12") == ["12", "12"]
+  expect misnamed("{lenses_and_stop}3.2 Mirror\t12\n3.3 Stop\t12") == ["12", "12"]
   expect asks_about("3.2 Front lens\t", "12")
 }
 
@@ -273,7 +252,7 @@ test "a line with more on it is still a row of data, and a number that no part h
     "-3.2  BK7  12",
     "3.2 BK7 20",
   )
-  found = read(lens_and_stop + row)
+  found = read(lenses_and_stop + row)
   expect found.problems == [] and found.strays == []
 }
 
@@ -357,7 +336,8 @@ test "joined kinds of part go with their numbers in order" {
 
 test "a full-width number is shown at the end of a list too" {
   expect asks_about("The lenses 16{each(" and ", ", ", ", or ", "-", " to ")}", "１２")
-  expect problems_in("{lens_and_stop}The lens 16 and １２ mm, and the stop 14 and １２ rays.") == []
+  expect problems_in("{lenses_and_stop}The lens 16 and １２ mm, and the stop 14 and １２ rays.")
+    == []
 }
 
 test "an owner may be marked anywhere, and a member again with or without it" {

@@ -1,15 +1,10 @@
 // The reader's claims only apply where these terms hold, so make sure that they hold of everyday
 // sentences.
 import ./draft
+import ./testing/drafts { first_run }
 import ./tokens { tokenize }
 
 const marked = "\{front element 12} \{rear element 16} \{stop 18}\n\n"
-
-// Returns the run that starts at the first number after the marks.
-fn first_run(all: Tokens) -> Run {
-  at = all.find_where(token => token.kind == :number and token.start >= marked.size)
-  runs.read_run(all, at else panic("no number"))
-}
 
 test "measurements and figures' numbers are plainly not parts'" {
   text = marked + each(
@@ -26,10 +21,10 @@ test "measurements and figures' numbers are plainly not parts'" {
     "figures\n12 and 16 show",
     "claim\n18 stop",
   )
-  all = tokenize(text)
-  run = first_run(all)
+  tokens = tokenize(text)
+  run = first_run(tokens, marked.size)
   known = draft.read(text).catalog
-  claim every numeral in run.numerals { is_not_a_part(numeral, run, all, known) }
+  claim every numeral in run.numerals { is_not_a_part(numeral, run, tokens, known) }
 }
 
 test "a number after a part's name is named, whatever the next line holds" {
@@ -46,8 +41,13 @@ test "a number after a part's name is named, whatever the next line holds" {
     "Stop 18\t±0.1 mm",
     "the stop 18+/-2°",
   )
-  all = tokenize(text)
-  claim is_named(first_run(all), all, draft.read(text).catalog, layout.survey(all))
+  tokens = tokenize(text)
+  claim is_named(
+    first_run(tokens, marked.size),
+    tokens,
+    draft.read(text).catalog,
+    layout.survey(tokens),
+  )
 }
 
 test "a sentence calls its numbers by the name before them" {
@@ -59,11 +59,11 @@ test "a sentence calls its numbers by the name before them" {
     "stops 12-16",
     "the stop “12”",
   )
-  all = tokenize(text)
+  tokens = tokenize(text)
   known = draft.read(text).catalog
-  run = first_run(all)
-  name =
-    phrases.phrase_ending_at(all, citations.lead_of(all, run), known)?.name else panic("no name")
+  run = first_run(tokens, marked.size)
+  name = phrases.phrase_ending_at(tokens, citations.lead_of(tokens, run), known)?.name
+    else panic("no name")
   front = known.parts.get(runs.Label { number: 12 }) else panic("12 is marked")
-  claim is_called(run, name, all, known, layout.survey(all)) and name.differs_from(front)
+  claim is_called(run, name, tokens, known, layout.survey(tokens)) and name.differs_from(front)
 }

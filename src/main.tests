@@ -3,14 +3,22 @@ import server/scenarios {
   CommandResult, check_all_or_nothing, check_concurrent, read_file, read_file_bytes, run_command,
   write_file,
 }
+import ./testing/commands { lens_and_stop, refused_at, renumbered_after_marks }
 
-const sound = `A {front element 12} faces a {stop 14}.`
+pub const sound = `A {front element 12} faces a {stop 14}.`
 
 const conflicting = "A \{front element 12}.\nA \{mirror 12}.\n"
 
 // Runs `scene` on a machine that has these files.
-fn on_machine(files: [(Str, [u8])], scene: fn()) {
+pub fn on_machine(files: [(Str, [u8])], scene: fn()) {
   scenarios.run(main, autostart: false, files: files, scene)
+}
+
+// Runs a command on a machine that has just one draft, which is called d.txt.
+pub fn run_on(command: Str, text: Str) -> CommandResult {
+  var result = CommandResult {}
+  on_machine([("d.txt", text.bytes)], () => { result = run_command("{command} d.txt") })
+  result
 }
 
 fn with_drafts(scene: fn()) {
@@ -154,13 +162,6 @@ test "two commands at once act as if one ran after the other" with scenarios {
   with_drafts(() => check_concurrent("renumber sound --in-place", other))
 }
 
-// Runs a command on a machine that has just one draft, which is called d.txt.
-fn run_on(command: Str, text: Str) -> CommandResult {
-  var result = CommandResult {}
-  on_machine([("d.txt", text.bytes)], () => { result = run_command("{command} d.txt") })
-  result
-}
-
 test "a part's number may end a line in a list of symbols" with scenarios {
   symbols = """
     A \{front element 12} faces a \{stop 14} and a \{sensor 16}, where
@@ -169,7 +170,7 @@ test "a part's number may end a line in a list of symbols" with scenarios {
     ω: half angle of view at the sensor 16
 
     """
-  misnamed = """
+  with_wrong_name = """
     A \{front element 12} faces a \{stop 14}, where
     fw: focal length of the mirror 12
     ft : focal length at the long end
@@ -194,7 +195,7 @@ test "a part's number may end a line in a list of symbols" with scenarios {
       """,
   }
 
-  expect run_on("check", misnamed) == CommandResult {
+  expect run_on("check", with_wrong_name) == CommandResult {
     exit_code: 1,
     stdout: """
       d.txt:2:32: 12 is "mirror" here, but "front element" at d.txt:1:18
@@ -383,7 +384,7 @@ test "a name may hold digits and signs, and they're never renumbered" with scena
     The λ/4 plate 4 faces the 45° mirror 45, and the plate 2 faces a \{3D sensor 3}.
 
     """
-  misnamed = "A \{λ/4 plate 12} follows a \{λ/2 plate 14}.\nThe λ/2 plate 12 is thin.\n"
+  with_wrong_name = "A \{λ/4 plate 12} follows a \{λ/2 plate 14}.\nThe λ/2 plate 12 is thin.\n"
   renumbered = run_on("renumber", text)
   expect renumbered.exit_code == 0
   expect renumbered.stdout == """
@@ -402,7 +403,7 @@ test "a name may hold digits and signs, and they're never renumbered" with scena
       """,
   }
 
-  expect run_on("check", misnamed) == CommandResult {
+  expect run_on("check", with_wrong_name) == CommandResult {
     exit_code: 1,
     stdout: """
       d.txt:2:15: 12 is "λ/2 plate" here, but "λ/4 plate" at d.txt:1:14
@@ -740,13 +741,6 @@ test "a family isn't kept among another's numbers" with scenarios {
     == `A {lens 110} has a {rim 150 of 110}, and faces a {stop 152}.`
 }
 
-// Returns the place of each problem, as "2:14", if renumber refuses the draft.
-fn refused_at(text: Str) -> List<Text> {
-  outcome = run_on("renumber", text)
-  expect (text, outcome.exit_code, outcome.stdout) == (text, 1, "")
-  outcome.stderr.lines().filter_map(line => "{(try line.strip_prefix("d.txt:")).cut_text(": ").0}")
-}
-
 const lens_on_spacer = `A {lens 12} rests on a {spacer 20}.`
 
 test "a part's number is reported if it may start a measurement" with scenarios {
@@ -776,19 +770,10 @@ test "a size stays with any tilde or an asterisk, and a part may move by one" wi
     """
 }
 
-const lens_and_stop = `A {lens 12} faces a {stop 14}.`
-
-// Returns what `text` becomes after a line that turns a lens 12 and a stop 14 into 10 and 12.
-fn renumbered(text: Str) -> Text {
-  outcome = run_on("renumber", "{lens_and_stop}\n{text}")
-  expect (text, outcome.exit_code) == (text, 0)
-  outcome.stdout.trim_prefix("A \{lens 10} faces a \{stop 12}.\n")
-}
-
 test "a list of parts may start straight under a heading that ends with \"drawings\""
     with scenarios {
   start = "Both are shown in figures\n12 and 14.\n\nREFERENCE NUMERALS IN THE DRAWINGS"
-  expect renumbered("{start}\n12 lens\n14 stop\n") == "{start}\n10 lens\n12 stop\n"
+  expect renumbered_after_marks("{start}\n12 lens\n14 stop\n") == "{start}\n10 lens\n12 stop\n"
   for word in ["FIG.", "claim"] {
     expect refused_at("{lens_and_stop}\nParts of the {word}\n12 lens\n14 stop\n") == ["3:1"]
   }
@@ -809,7 +794,7 @@ test "a list of parts may have hyphens, equals signs or other bullets" with scen
     -<stop> stop
 
     """
-  expect renumbered(text.replace("<lens>", "12").replace("<stop>", "14"))
+  expect renumbered_after_marks(text.replace("<lens>", "12").replace("<stop>", "14"))
     == text.replace("<lens>", "10").replace("<stop>", "12")
   expect refused_at("{lens_and_stop}\nIn the figures: 12-stop; 14-stop.\n") == ["2:17"]
 }
@@ -826,7 +811,7 @@ test "a part's number with a prime or a long suffix is reported" with scenarios 
 }
 
 test "a prime follows its parent past a semicolon, and an angle's minutes stay" with scenarios {
-  expect renumbered("""
+  expect renumbered_after_marks("""
     A thinner \{lens 12'} may replace it. The wedge is 1°12'.
     1. A camera comprising a lens (12; 12') and a stop (14).
     It has a grid of 12x12 and a gain of 12e3.
@@ -841,7 +826,7 @@ test "a prime follows its parent past a semicolon, and an angle's minutes stay" 
 test "a part's number is reported between its own name and a tolerance" with scenarios {
   expect refused_at("{lens_and_stop}\n\nPart\tDecenter\nLens 12\t±0.02 mm\n") == ["4:6"]
   expect refused_at("{lens_and_stop}\nTilt the lens 12 ±2°.\n") == ["2:15"]
-  expect renumbered("""
+  expect renumbered_after_marks("""
     The lens 12 is 12 ±0.1 mm across.
     Tilt the \{lens 12} ±2° about its axis.
 

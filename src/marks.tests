@@ -1,9 +1,9 @@
 import ./tokens { tokenize }
 
 fn marked(text: Str) -> Text {
-  all = tokenize(text)
-  expect opens_mark(all, 1)
-  read_mark(all, 1).parts.map(part => "{part.label} {part.name} [{part.key}]").join(", ")
+  tokens = tokenize(text)
+  expect opens_mark(tokens, 1)
+  read_mark(tokens, 1).parts.map(part => "{part.label} {part.name} [{part.key}]").join(", ")
 }
 
 test "a mark gives a name and one or more labels" {
@@ -63,7 +63,7 @@ test "a mark that's wrong says why" {
 }
 
 test "the braces of a formula aren't marks" {
-  all = tokenize(
+  tokens = tokenize(
     each(
       `r^{12}`,
       `\frac{cr 2}{sqrt}`,
@@ -78,5 +78,5 @@ test "the braces of a formula aren't marks" {
       `{2 of 3}`,
     )
   )
-  for at in 0..all.size { expect not opens_mark(all, at) }
+  for at in 0..tokens.size { expect not opens_mark(tokens, at) }
 }

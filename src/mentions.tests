@@ -1,39 +1,8 @@
-import ./draft
-
-const marked = `{front element 12} {middle element 14} {rear element 16} {stop 18} {rim 18a} `
-  + `{sensor 24} {rotary table 30}`
-  + "\n\n"
-
-// Returns `text`, read after the marks above, with < before each reference, ? before each unclear
-// number and ! before each other problem. `text` has to be ASCII wherever it has a problem.
-fn annotated(text: Str) -> Text {
-  whole = marked + text
-  found = draft.read(whole)
-  var notes = found.references.map(reference => (reference.first().start, "<"))
-  for problem in found.problems {
-    lines_before = whole.split_inclusive('\n')[..problem.place.line - 1]
-    start = lines_before.sum(line => line.size) + problem.place.column - 1
-    notes.push((start, if problem.trouble is :unclear(_, _) { "?" } else { "!" }))
-  }
-
-  var shown: Text = text
-  for (start, note) in notes.sorted_by(entry => -entry.0) {
-    if start >= marked.size { shown.insert(start - marked.size, note) }
-  }
-
-  shown
-}
-
-// Each line of `cases` is a text as `annotated` should show it, with ⏎ for a line break.
-fn check(cases: Str) {
-  for line in cases.lines() {
-    expected = line.replace("⏎", "\n")
-    expect annotated(expected.replace("<", "").replace("?", "").replace("!", "")) == expected
-  }
-}
+import ./testing/annotations { annotated, expect_annotated, is_seen }
+import ./testing/meant { Outcome, outcome_of }
 
 test "later mentions are found" {
-  check("""
+  expect_annotated("""
     The front element <12 faces the stop <18.
     Element <12's rim <18a is in front of the stop⏎<18. It is round.
     a front element (<12), and the element <12a in the barrel
@@ -43,22 +12,24 @@ test "later mentions are found" {
 }
 
 test "names and numbers that disagree are problems" {
-  check("""
+  expect_annotated("""
     the rear element !12, the mirror !12, the front element !20 and the element !20
     Mirror !12 faces the prism !22, which has a face !22a.
     """)
 }
 
 test "a word in the middle of a name doesn't hide the one that tells parts apart" {
-  check("the rear lens element !12, the rear cemented glass element !12, the front element <12")
+  expect_annotated(
+    "the rear lens element !12, the rear cemented glass element !12, the front element <12"
+  )
 }
 
 test "a range's ends go with the ends of its name" {
-  check("the front to middle elements 12-!16, the middle and rear elements !12-16")
+  expect_annotated("the front to middle elements 12-!16, the middle and rear elements !12-16")
 }
 
 test "measurements aren't mentions, even after a part's name" {
-  check("""
+  expect_annotated("""
     the front element 12 mm from the stop 18.5 mm wide, at 12°, 12% or 12 to 14 mm
     a front element 12mm thick, a stop 12-18 mm wide, a stop 20 ± 0.1 mm, a stop 18,5 mm wide
     a sensor 24 x 36 mm, at f/12, with a 12x zoom, a 12-element lens and a focal length 12 to 14 mm
@@ -67,7 +38,7 @@ test "measurements aren't mentions, even after a part's name" {
 }
 
 test "a mention may come just before a measurement" {
-  check("""
+  expect_annotated("""
     the front element <12, 14 mm thick
     moves the front element <12 by 14 mm
     the mirror !12, 3.5 mm thick
@@ -75,7 +46,7 @@ test "a mention may come just before a measurement" {
 }
 
 test "a number that reads either way is unclear" {
-  check("""
+  expect_annotated("""
     moves the front element ?12 to 14 mm
     a sensor ?24 by 36 mm, and the sensor ?24 pixels
     the front element ?12D, the front element ?12' and the mirror ?12'
@@ -85,7 +56,7 @@ test "a number that reads either way is unclear" {
 }
 
 test "a part's own number is unclear before what only looks like a unit" {
-  check("""
+  expect_annotated("""
     the stop ?18 in wide angle mode, elements ?12-?16 in high magnification
     the stop ?18 F number, the stop ?18 F/2.8, the sensor ?24 X axis, the sensor ?24 D/A converter
     The stop ?18 meters the light, and has the sensor ?24 day/night filter.
@@ -94,11 +65,13 @@ test "a part's own number is unclear before what only looks like a unit" {
 }
 
 test "a number that no part has needs no explanation" {
-  check("the gap between 3 and 5, the stop 3 times, the iris uses 9 blades, the first 3 lenses")
+  expect_annotated(
+    "the gap between 3 and 5, the stop 3 times, the iris uses 9 blades, the first 3 lenses"
+  )
 }
 
 test "figures and claims aren't mentions" {
-  check("""
+  expect_annotated("""
     FIG. 12, FIGS. 12-16 and 18a, Figure 14 and claim 16 of U.S. Pat. No. 12,014,016
     12. The lens of claim 12, as in Section 12, column 12, lines 14-16, on May 12, 2020
     In FIG. 3, ?12 denotes the front element.
@@ -107,7 +80,7 @@ test "figures and claims aren't mentions" {
 }
 
 test "a list of figures may run into the part that the sentence is about" {
-  check("""
+  expect_annotated("""
     In FIGS. 1 to 3, ?12 denotes the front element. In FIGS. 1A-1C, ?18 is the stop.
     It's shown in FIG. 1 and ?12 denotes the front element.
     In FIGS. 12, 14 and 16, it's thin. FIGS. 1-3, 12 and 14 represent it, as in FIGS. 1, 12 and 14.
@@ -116,11 +89,13 @@ test "a list of figures may run into the part that the sentence is about" {
 }
 
 test "the author's own word settles a number" {
-  check(`between {=12 and 14}, moves the {element <12} to 14 mm, {element <12D} and element <12D`)
+  expect_annotated(
+    `between {=12 and 14}, moves the {element <12} to 14 mm, {element <12D} and element <12D`
+  )
 }
 
 test "a name covers a list or a range" {
-  check("""
+  expect_annotated("""
     elements <12, <14 and <16, elements (<12, <16), elements (<12) and (<14), elements <12,<14
     elements <12-16, elements <12 through 14 or <16, each element <12 to 16, parts <12–18
     elements <12a-12d, elements <12A-12D, elements <12a-c, and either element <12 or <14 is thin
@@ -129,14 +104,14 @@ test "a name covers a list or a range" {
 }
 
 test "every part in a list or a range has to agree with its name" {
-  check("""
+  expect_annotated("""
     elements <12 and !18, elements <12 and !20, elements 12-!18, elements !12-!24
     elements !16-12, elements !12a-16b, elements !12(a)-16(b)
     """)
 }
 
 test "a list ends where the numbers may be something else" {
-  check("""
+  expect_annotated("""
     elements <12 and <14, and ?18 blades, elements <12 and <14, and 3 spacers
     the element <12 and ?14 blades, the element <12, ?18
     moves element <12 to ?16, elements <12-14-?16
@@ -145,7 +120,7 @@ test "a list ends where the numbers may be something else" {
 }
 
 test "names that share a noun go with their numbers in order" {
-  check("""
+  expect_annotated("""
     the front and rear elements <12 and <16, the front and the rear element <12, <16
     the front, middle, and rear elements <12, <14, and <16
     the front to rear elements <12-16, the front, middle and rear elements <12 to 16
@@ -155,7 +130,7 @@ test "names that share a noun go with their numbers in order" {
 }
 
 test "a list of parts has its numbers before their names" {
-  check("""
+  expect_annotated("""
     Reference Signs List⏎<12 front element⏎<30 rotary table⏎<18 stop⏎<18a rim
     <12: front element, <18: stop; <14, <16 ... elements.
     | <12 | front element |⏎- <12-16 elements⏎!12 rear element
@@ -166,20 +141,20 @@ test "a list of parts has its numbers before their names" {
 }
 
 test "the next item's number doesn't belong to the name that ends the line above" {
-  check("""
+  expect_annotated("""
     11. Polish the front element⏎?12. Clean it
     (17) Fit the stop⏎(?18) Close it
     """)
 }
 
 test "a type's number that wraps isn't an entry in a list of parts" {
-  check("See Type⏎?12 element.")
+  expect_annotated("See Type⏎?12 element.")
 }
 
-test "nor is a figure's number after a blank line" { check("See FIG.⏎⏎?18 stop.") }
+test "nor is a figure's number after a blank line" { expect_annotated("See FIG.⏎⏎?18 stop.") }
 
 test "tables of data and the numbers of formulas aren't mentions" {
-  check("""
+  expect_annotated("""
     12  35.2  4.1  N-BK7  front element <12⏎14*  -80.5  12⏎| 18 (stop) | Infinity | 2.0 |
     Stop    ?18    2.5
     f1/f = 0.5   (12)⏎where f1 is the focal length of the element (<12)⏎and of (?14)
@@ -187,11 +162,13 @@ test "tables of data and the numbers of formulas aren't mentions" {
 }
 
 test "a line that starts with a part's number and its name is unclear if it has more on it" {
-  check("?12  front element  35.2  4.1⏎?18 = stop (round)⏎(?24) sensor with a cover glass")
+  expect_annotated(
+    "?12  front element  35.2  4.1⏎?18 = stop (round)⏎(?24) sensor with a cover glass"
+  )
 }
 
 test "more ways to write a quantity" {
-  check("""
+  expect_annotated("""
     the stop 18 [mm] away, the front element ?12 (mm) and the sensor 24 oz or 12 lbs, after 12 years
     US 12,345,678, at F 16 or Fno. 16, is preferably 12, needs 12 or more
     It consists of 14 thin elements in 12 groups, and holds 12 lenses.
@@ -199,11 +176,11 @@ test "more ways to write a quantity" {
 }
 
 test "a verb doesn't make a count of the number before it" {
-  check("The rim of ?12 tilts. The mirror !12 steps aside. So does element number ?12.")
+  expect_annotated("The rim of ?12 tilts. The mirror !12 steps aside. So does element number ?12.")
 }
 
 test "a measurement after a part's name may go on before its unit" {
-  check("""
+  expect_annotated("""
     a stop ?18 +/- 1 mm wide, a stop ?18 ± 0.1 mm
     a stop 18½ mm wide, a stop 18·5 mm wide, a stop 20 +/- 1 mm wide, a sensor 24 square mm in area
     a stop ?18 1/2 inches wide, a stop ?18 500 mm away, a stop ?18 or more millimeters wide
@@ -212,11 +189,13 @@ test "a measurement after a part's name may go on before its unit" {
 }
 
 test "a quantity before a part's name isn't an entry in a list of parts" {
-  check("It is an f/12 element, a +12 element; a -12 element, an f:18 stop, or an f / 18 stop.")
+  expect_annotated(
+    "It is an f/12 element, a +12 element; a -12 element, an f:18 stop, or an f / 18 stop."
+  )
 }
 
 test "a measurement doesn't hide the number before it, and a citation doesn't hide a measurement" {
-  check("""
+  expect_annotated("""
     It moves the mirror ?12 by 3 mm, and the mirror ?12 to 3 mm, in the range 12 to 14 mm.
     It has a large flat sensor ?24 by 36 mm, with an active area 12 by 16 mm.
     In FIG. 3, 12 mm separates them.
@@ -224,7 +203,7 @@ test "a measurement doesn't hide the number before it, and a citation doesn't hi
 }
 
 test "a unit on the next line leaves a number unclear only after a part's name" {
-  check("""
+  expect_annotated("""
     the front element ?12⏎D is the diameter, the stop ?18⏎mm away, elements ?12-?16⏎mm thick
     elements ?12 and ?14⏎N is their index, the element <12, ?14⏎K is, the stop ?18⏎± 0.1 mm wide
     the gap is 14⏎mm, a distance 14⏎mm, the distance 14⏎mm, 12 to 14⏎mm, in FIG. 3, 12⏎mm apart
@@ -232,12 +211,6 @@ test "a unit on the next line leaves a number unclear only after a part's name" 
     the stop 18 mm⏎D is, the stop 18mm⏎D is, the stop ?18.5⏎mm, the stop ?18 ± 1⏎mm, the stop 3⏎mm
     the stop ?18⏎⏎mm, the stop ?18⏎D⏎= 3, the stop ?18⏎%: 3, the stop 18 mm: wide
     """)
-}
-
-// Returns true if `number`, where `text` first has it, is renumbered or is shown to the author.
-fn is_seen(text: Str, number: Str) -> Bool {
-  before = annotated(text).cut_text(number).0
-  ["<", "?", "!"].any(note => before.ends_with(note))
 }
 
 // In each of these, 12 follows its own part's name, and nothing shows that it's a measurement.
@@ -319,7 +292,7 @@ test "before a line that defines a symbol, a number is read as at the end of a p
 }
 
 test "a measurement that wraps in the middle isn't taken for a mention" {
-  check("""
+  expect_annotated("""
     a stop ?18⏎1/2 inches wide, a stop ?18⏎500 mm away, a stop ?18⏎- 24 mm wide
     a stop ?18-⏎mm wide, a stop ?18-⏎element lens
     an f/⏎?12 element, at F⏎?12 element, N =⏎?12 element
@@ -329,7 +302,7 @@ test "a measurement that wraps in the middle isn't taken for a mention" {
 }
 
 test "a sentence that wraps doesn't hide a mention in what looks like a row of data" {
-  check("""
+  expect_annotated("""
     The stop⏎?18 measures 3.5⏎mm.
     17  35.2  4.1  stop⏎18  Infinity  2.0
     The stop⏎?18.1 faces sensor <24
@@ -379,7 +352,7 @@ test "a measurement or a figure's number is never a mention, wherever its lines 
     "see FIGS. 12-16 elements.",
     "see Figures 12 - 16, elements.",
   )
-  for wrapped in wrappings(text) { expect not annotated(wrapped).contains("<") }
+  for lines in wrappings(text) { expect not annotated(lines).contains("<") }
 }
 
 test "a number that follows its part's name is always seen, wherever its lines wrap" {
@@ -392,11 +365,11 @@ test "a number that follows its part's name is always seen, wherever its lines w
     "Reference numeral 12 denotes it.",
     "It has element 12; D is 3.5 mm.",
   )
-  for wrapped in wrappings(text) { expect is_seen(wrapped, "12") }
+  for lines in wrappings(text) { expect is_seen(lines, "12") }
 }
 
 test "a mark with no opening one stands for inches or a prime" {
-  check("""
+  expect_annotated("""
     it is 12" long, 12"-14" wide, 12" x 14" or 10'12" high, with a "12 mm" gap and a "12mm" gap
     the element ?12', the element ?12" long, a "12-element" lens, a "16:12" ratio
     the stop <18 "3" times, the \{stop <"18"}, "\{stop <18}" and "\{=18}"
@@ -410,13 +383,6 @@ fn with_quotes(text: Str, open: Str, close: Str) -> Text {
   text.replace("«", open).replace("»", close)
 }
 
-// Returns the labels that `text` refers to after the marks above, and what's wrong with it.
-fn reading(text: Str) -> (List<Text>, List<Text>) {
-  found = draft.read(marked + text)
-  labels = found.references.flat_map(reference => reference.labels()).map(label => label.text())
-  (labels, found.problems.map(problem => "{problem.trouble}"))
-}
-
 test "after a part's name, quotation marks make no difference to a number" {
   (open, close) = each(quotation_marks)
   names = ["the front element ", "the stop\n", "reference numeral ", "elements ", "the element ("]
@@ -425,7 +391,8 @@ test "after a part's name, quotation marks make no difference to a number" {
     for number in numbers {
       for rest in ["", ".", ")", " is round", " mm away", " pixels", "\nD: diameter", "\nD is"] {
         text = "{name}{number}{rest}"
-        expect reading(with_quotes(text, open, close)) == reading(with_quotes(text, "", ""))
+        expect outcome_of(with_quotes(text, open, close)).without_columns()
+          == outcome_of(with_quotes(text, "", "")).without_columns()
       }
     }
   }
@@ -437,8 +404,8 @@ test "anywhere else, a number in quotation marks is unclear just if a part has i
   for lead in leads {
     for rest in ["", ".", "]", " blades", " mm", " 2.5", ": stop", "\nD is"] {
       text = with_quotes("{lead}«18»{rest}", open, close)
-      expect reading(text) == reading("designated 18")
-      expect reading(text.replace("18", "20")) == reading("")
+      expect outcome_of(text).without_columns() == outcome_of("designated 18").without_columns()
+      expect outcome_of(text.replace("18", "20")) == outcome_of("")
     }
   }
 }
@@ -460,19 +427,19 @@ test "quotation marks never hide a number that follows its part's name" {
     "element No. «12»",
     "element\n«12»  3.5  2.0",
   ] {
-    (labels, problems) = reading(with_quotes(text, open, close))
-    expect labels.count(label => label == "12") > 1 or problems.any(found => found.contains("12"))
+    Outcome { labels, troubles, .. } = outcome_of(with_quotes(text, open, close))
+    expect labels.count(label => label == "12") > 1 or troubles.any(found => found.contains("12"))
   }
 }
 
 test "the words for a label suit any part in any case, but a capitalized \"Part\" may cite" {
   words = each("numeral", "numerals", "reference numeral", "reference sign", "reference numbers")
   for written in [words, words.upper_ascii(), words[..1].upper_ascii() + words[1..]] {
-    check("""
+    expect_annotated("""
       {written} <12 denotes it, and the {written} <18a too.
       {written} <12, <18 and <24 denote them.
       """)
   }
 
-  check("Part !12 applies, as does 47 CFR PART !18, to part <12.")
+  expect_annotated("Part !12 applies, as does 47 CFR PART !18, to part <12.")
 }

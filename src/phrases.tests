@@ -8,8 +8,8 @@ const marked =
 // Returns true if `words` and `number` agree with the marks above.
 fn agrees(words: Str, number: Size, suffix: Str = "") -> Bool {
   known = draft.read(marked).catalog
-  all = tokenize(words)
-  phrase = phrase_ending_at(all, all.size - 2, known) else panic("no phrase")
+  tokens = tokenize(words)
+  phrase = phrase_ending_at(tokens, tokens.size - 2, known) else panic("no phrase")
   known.disagreement(phrase.name, runs.Label { number, suffix }) is none
 }
 
@@ -40,6 +40,6 @@ test "an unmarked suffix may only have its parent's name" {
 }
 
 test "a word that can't be a noun isn't a name" {
-  all = tokenize(each("rim of", "the first", "lens,"))
-  expect phrase_ending_at(all, all.size - 2, draft.read(marked).catalog) is none
+  tokens = tokenize(each("rim of", "the first", "lens,"))
+  expect phrase_ending_at(tokens, tokens.size - 2, draft.read(marked).catalog) is none
 }

@@ -1,11 +1,9 @@
+import ./testing/drafts { first_run }
 import ./tokens { tokenize }
 
 fn has_quantity(text: Str) -> Bool {
-  all = tokenize(text)
-  is_quantity(
-    all,
-    runs.read_run(all, all.find_where(token => token.kind == :number) else panic("")),
-  )
+  tokens = tokenize(text)
+  is_quantity(tokens, first_run(tokens))
 }
 
 test "quantities without units" {

@@ -1,11 +1,12 @@
+import ./testing/drafts { first_run }
 import ./tokens { tokenize }
 
 // Shows the first run in `text` as its links and labels, and then the token that follows it.
 fn shown(text: Str) -> Text {
-  all = tokenize(text)
-  run = read_run(all, all.find_where(token => token.kind == :number) else panic("no number"))
+  tokens = tokenize(text)
+  run = first_run(tokens)
   numerals = run.numerals.map(numeral => "{numeral.link} {numeral.label?.text() else "?"}")
-  "{numerals.join(" ")} [{all[run.after].text}]"
+  "{numerals.join(" ")} [{tokens[run.after].text}]"
 }
 
 test "a run goes on through lists and ranges" {

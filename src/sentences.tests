@@ -1,22 +1,8 @@
-// Renumbering reads its own result back, so it can't notice what both readings get wrong. Here the
-// author says what each number is instead: @ stands before a part's number, and every other number
-// has to stay, though most are some part's number too.
-import ./draft
-import ./renumbering
-import ./tokens { Place }
-
-const marks = `A {front element @12}, a {rear element @16}, a {middle element @14}, a {stop @18}, `
-  + `a {rim @18a}, a {rotary table @30} and a {sensor @24}.`
-
-const new_numbers: List<(Text, Text)> = [
-  ("12", "100"),
-  ("16", "110"),
-  ("14", "120"),
-  ("18", "130"),
-  ("30", "140"),
-  ("24", "150"),
-  ("40", "160"),  // For a test that marks one more part.
-]
+// Everyday sentences, wrapped and run together in many ways. An @ stands before a part's number.
+import ./testing/meant {
+  common_marks, expect_as_meant, expect_no_harm, expect_no_harm_if_wrapped,
+  expect_nothing_else_taken, expect_whole_draft_as_meant, outcome_of, wrapped,
+}
 
 // On one line, these leave no doubt.
 const clear = """
@@ -123,50 +109,8 @@ const doubtful = """
 
 const sentences: List<Text> = (clear.lines() + doubtful.lines()).map(line => "{line}")
 
-fn as_written(meant: Str) -> Text { meant.replace("@", "") }
-
-fn as_renumbered(meant: Str) -> Text {
-  var text: Text = meant
-  for (before, after) in new_numbers { text = text.replace("@{before}", after) }
-  text
-}
-
-// Returns where each @ would be once they're all taken out.
-fn part_places(meant: Str) -> List<Place> {
-  var places = List<Place>()
-  for index, line in meant.lines() {
-    var column = 1
-    for c in line.chars {
-      if c == '@' { places.push(Place { line: index + 1, column }) } else { column += 1 }
-    }
-  }
-
-  places
-}
-
-// A draft that's refused is checked too, since settling one number would let the others through.
-fn expect_no_harm(body: Str) {
-  meant = "{marks}\n\n{body}"
-  found = draft.read(as_written(meant))
-  if found.problems.is_empty() {
-    expect renumbering.renumber(as_written(meant), 100, 10).text == as_renumbered(meant)
-    return
-  }
-
-  taken = found.references.flat_map(reference => match reference {
-    :single(site) => [site.place]
-    :range(range) => [range.from.place, range.to.place]
-  })
-
-  seen = taken + found.problems.map(problem => problem.place)
-  parts = part_places(meant)
-  expect (body, taken.filter(place => not parts.has(place))) == (body, [])
-  expect (body, parts.filter(place => not seen.has(place))) == (body, [])
-}
-
 test "a clear sentence is renumbered just as its author meant" {
-  meant = "{marks}\n\n{each(clear.lines())}"
-  expect renumbering.renumber(as_written(meant), 100, 10).text == as_renumbered(meant)
+  expect_as_meant(each(clear.lines()))
 }
 
 test "no sign or markup between a part's name and its number hides the number" {
@@ -277,20 +221,6 @@ test "nor is a number that a capitalized word leads into, wherever the line brea
   }
 }
 
-// Breaks the line at the spaces that `breaks` picks, counting from 1.
-fn wrapped(text: Str, breaks: fn(Int) -> Bool) -> Text {
-  var lines = ""
-  for gap, word in text.split(' ').list() {
-    if gap > 0 {
-      lines.add(if breaks(gap) { "\n" } else { " " })
-    }
-
-    lines.add(word)
-  }
-
-  lines
-}
-
 test "no number is changed wrongly or silently left behind, wherever two line breaks fall" {
   sentence = each(sentences)
   gaps = sentence.count(" ")
@@ -298,14 +228,6 @@ test "no number is changed wrongly or silently left behind, wherever two line br
     for first in 0..=second {
       expect_no_harm(wrapped(sentence, gap => gap == first or gap == second))
     }
-  }
-}
-
-fn expect_nothing_else_taken(body: Str) {
-  meant = "{marks}\n\n{body}"
-  parts = part_places(meant)
-  for reference in draft.read(as_written(meant)).references {
-    expect (meant, parts.has(reference.first().place)) == (meant, true)
   }
 }
 
@@ -322,15 +244,6 @@ type LineLength = Int where 1 <= it <= 12
 test "nor when sentences share their lines" (picks: Picks, words_per_line: LineLength, indent: u8) {
   text = picks.map(pick => sentences[Int(pick) % sentences.size]).join(" ")
   expect_no_harm(wrapped(text, gap => (gap + indent) % words_per_line == 0))
-}
-
-// Checks the text on one line, and with one break or a blank line at each of its spaces.
-fn expect_no_harm_if_wrapped(text: Str) {
-  for at in 0..=text.count(" ") {
-    lines = wrapped(text, gap => gap == at)
-    expect_no_harm(lines)
-    expect_nothing_else_taken(lines.replace("\n", "\n\n"))
-  }
 }
 
 test "neither end of a span of sizes is renumbered, whatever joins or qualifies them" {
@@ -436,13 +349,6 @@ test "nor is one whose name starts like a unit" {
   expect_no_harm("A \{{name} @40}. It has these: @40 {name}; @18 stop.")
 }
 
-// Returns the labels that the text refers to after the marks, and the columns of its problems.
-fn outcome_of(body: Str) -> (List<Text>, List<Int>) {
-  found = draft.read(as_written("{marks}\n\n{body}"))
-  labels = found.references.flat_map(reference => reference.labels()).map(label => label.text())
-  (labels, found.problems.map(problem => problem.place.column))
-}
-
 test "a blank line makes no difference to an entry after \"drawings\" or \"figures\"" {
   heading = "Signs in the {each(heading_ends)}"
   for form in entry_forms {
@@ -473,8 +379,7 @@ test "figures are still cited from the line above" {
     ", elements @12 and @14 tilt.",
     " stop @18 tilts.",
   ] {
-    meant = "{marks}\n\nSee {word}\n12 and 14{rest}"
-    expect renumbering.renumber(as_written(meant), 100, 10).text == as_renumbered(meant)
+    expect_as_meant("See {word}\n12 and 14{rest}")
   }
 
   expect_no_harm_if_wrapped("In {word}\n12 and 14 elements @12 and @14 tilt.")
@@ -518,7 +423,8 @@ test "in a list of parts, a hyphen is read just as an en dash is" {
 
         // That may be a count, as in "a compact, 12-element, 24-group design".
         if not (start.ends_with(", ") and entries[1] == "24–fold mirror") {
-          expect (list, outcome_of(list.replace("–", "-"))) == (list, outcome_of(list))
+          (found, expected) = (outcome_of(list.replace("–", "-")), outcome_of(list))
+          expect (list, found.labels, found.columns) == (list, expected.labels, expected.columns)
         }
       }
     }
@@ -534,9 +440,9 @@ test "any bullet is read just as • is" {
         if start.ends_with("18\n") and form == "#-NAME" and bullet is "-" | "–" { continue }
 
         list = "{start}•{entry(form, number, name)}\n•24 sensor"
-        (labels, problems) = outcome_of(list.replace("•", bullet))
-        (expected, expected_problems) = outcome_of(list.replace("•", "• "))
-        expect (list, labels, problems.size) == (list, expected, expected_problems.size)
+        found = outcome_of(list.replace("•", bullet))
+        expected = outcome_of(list.replace("•", "• "))
+        expect (list, found.without_columns()) == (list, expected.without_columns())
       }
     }
   }
@@ -565,8 +471,7 @@ test "nor does any way to lead into a list, or to wrap one" {
 test "nor does a hyphen before a name that has digits or signs, or starts like a unit" {
   name = each("λ/4 plate", "3D camera", "45° mirror", "Nd:YAG laser", "X stage", "foot")
   for list in ["Key: @40-{name}; @18-stop.", "@18-stop\n@40-{name}"] {
-    meant = "{marks} A \{{name} @40}.\n\n{list}"
-    expect renumbering.renumber(as_written(meant), 100, 10).text == as_renumbered(meant)
+    expect_whole_draft_as_meant("{common_marks} A \{{name} @40}.\n\n{list}")
   }
 }
 
@@ -585,10 +490,7 @@ test "a count or a signed value in a sentence stays, and a count isn't reported"
     "It has two kinds: 12-element or larger arrays, and small ones.",
     "Parts: @18-stop. A 12-element array is thin.",
   )
-  for at in 0..=count.count(" ") {
-    meant = "{marks}\n\n{wrapped(count, gap => gap == at)}"
-    expect renumbering.renumber(as_written(meant), 100, 10).text == as_renumbered(meant)
-  }
+  for at in 0..=count.count(" ") { expect_as_meant(wrapped(count, gap => gap == at)) }
 
   for value in ["-12", "+12", "+ 12"] { expect_no_harm_if_wrapped("It is a {value} element.") }
 }
@@ -628,10 +530,10 @@ const suffix_places: List<Text> = [
 test "a prime or a long suffix is shown wherever a plain suffix is, and only there" {
   suffix = each("'", "''", "’", "′", "\u{2033}", "a'", "B′′", "a1", "b12", "A2'", "e'", "x'")
   for place in suffix_places {
-    (plain_labels, plain_problems) = outcome_of(place.replace("#", "12a"))
-    is_seen = plain_labels.has("12a") or plain_problems.size > 0
-    (_, problems) = outcome_of(place.replace("#", "12{suffix}"))
-    expect (place, problems.size > 0) == (place, is_seen)
+    plain = outcome_of(place.replace("#", "12a"))
+    is_shown = plain.labels.has("12a") or plain.troubles.size > 0
+    troubles = outcome_of(place.replace("#", "12{suffix}")).troubles
+    expect (place, troubles.size > 0) == (place, is_shown)
   }
 }
 
@@ -639,8 +541,7 @@ test "an angle, a length, a product or a power of ten stays, even beside a marke
   value = each("1°12'", "1° 12′", "1°12'30\"", "1°30'12''", "12'6\"", "12x12", "12X14", "12e3")
   for text in ["It has a tilt of #.", "# is its tilt.", "It tilts (#).", "It is from 0 to #."] {
     for mark in ["", `A {thin element @12'}, an {end element @12''} and a {flat element @12′}. `] {
-      meant = "{marks}\n\n{mark}{text.replace("#", value)}"
-      expect renumbering.renumber(as_written(meant), 100, 10).text == as_renumbered(meant)
+      expect_as_meant("{mark}{text.replace("#", value)}")
     }
   }
 
@@ -662,7 +563,7 @@ test "in parentheses that hold only numbers, a semicolon is read as a comma is" 
 
 test "anywhere else a semicolon ends a list" {
   text = each("elements 12; 14.", "elements (12; 14 is thin)", "elements (12); (14)")
-  expect outcome_of(text).1.size == 1
+  expect outcome_of(text).troubles.size == 1
 }
 
 test "a part's number is reported before any tolerance, just if it follows its own name" {
@@ -671,8 +572,8 @@ test "a part's number is reported before any tolerance, just if it follows its o
     for amount in ["2°", "0.02 mm", "0.02\t±0.1", "2", "λ/4", "a little"] {
       rest = gap + sign + amount
       for start in ["Stop ", "Stop\t", "Tilt the stop ", "Tilt part ", "| Stop ", "the stop\n"] {
-        (_, problems) = outcome_of("{start}18{rest}")
-        expect (start + rest, problems.size) == (start + rest, 1)
+        troubles = outcome_of("{start}18{rest}").troubles
+        expect (start + rest, troubles.size) == (start + rest, 1)
       }
 
       for named in [
@@ -697,14 +598,12 @@ test "a part's number is reported before any tolerance, just if it follows its o
       "Put the stop 18mm",
       "Put the stop 16-18",
     ] {
-      meant = "{marks}\n\n{start}{gap}{sign}0.1 mm away."
-      expect renumbering.renumber(as_written(meant), 100, 10).text == as_renumbered(meant)
+      expect_as_meant("{start}{gap}{sign}0.1 mm away.")
     }
   }
 }
 
 test "what wraps after \"drawings\" or before a dash isn't taken for an entry" {
-  meant = "{marks}\n\nThey are shown in the drawings\n12 mm apart."
-  expect renumbering.renumber(as_written(meant), 100, 10).text == as_renumbered(meant)
+  expect_as_meant("They are shown in the drawings\n12 mm apart.")
   expect_no_harm("See the FIGS. 10\n-12 front element.")
 }

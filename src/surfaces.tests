@@ -83,7 +83,7 @@ test "so is a flat surface that has no thickness, or no numbered row next to it"
 }
 
 // Returns true if the 14 in `text` is a mention, or is shown to the author.
-fn is_seen(text: Str) -> Bool {
+fn is_stop_seen(text: Str) -> Bool {
   found = draft.read("{marked}\n\n{text}")
   found.references.count(reference => reference.first().label.number == 14) > 1
     or found.problems.any(problem => problem.message("d").contains(": 14 "))
@@ -106,7 +106,7 @@ test "a part's number isn't passed over in what only starts like a surface's row
     "The stop\n14 Infinity D14",
     "The stop:\n\n14 Infinity 2.0",
   )
-  expect (text, is_seen(text)) == (text, true)
+  expect (text, is_stop_seen(text)) == (text, true)
 }
 
 test "a thickness may be a part's number, and is only shown if the radius is that part's name" {

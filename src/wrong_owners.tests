@@ -6,7 +6,7 @@ const marked = `{wide camera 100} {first lens 110 of 100} {front surface 111 of 
 
 // Returns `text`, read after the marks above, with ! before each number that has the wrong owner.
 // There mustn't be any other problem.
-fn annotated(text: Str) -> Text {
+fn with_wrong_owners_shown(text: Str) -> Text {
   var lines = text.lines().map(line => "{line}")
   for problem in draft.read("{marked}\n{text}").problems.reversed() {
     expect problem.trouble is :two_owners(_, _, _)
@@ -16,17 +16,17 @@ fn annotated(text: Str) -> Text {
   lines.join("\n")
 }
 
-// Each line of `cases` is a text as `annotated` should show it, however it's wrapped.
-fn check(cases: Str) {
+// Each line of `cases` is a text as `with_wrong_owners_shown` should show it, however it's wrapped.
+fn expect_wrong_owners(cases: Str) {
   for line in cases.lines() {
     for expected in [line, line.replace(" ", "\n")] {
-      expect annotated(expected.replace("!", "")) == expected
+      expect with_wrong_owners_shown(expected.replace("!", "")) == expected
     }
   }
 }
 
 test "a member is reported with another part of its owner's kind, however that's named" {
-  check("""
+  expect_wrong_owners("""
     The surface !221 of the first lens 110 is convex.
     The surface !221 of lens 110, 3 mm thick, is convex.
     said surface (!221) of said first lens (110)
@@ -42,7 +42,7 @@ test "a member is reported with another part of its owner's kind, however that's
 }
 
 test "each member of a list or a range is checked" {
-  check("""
+  expect_wrong_owners("""
     The surfaces !221, 111 and !222 of the first lens 110.
     The surfaces (!221) and (!223) of the first lens (110).
     The surfaces !!221-!223 of the first lens 110.
@@ -53,7 +53,7 @@ test "each member of a list or a range is checked" {
 }
 
 test "either side may be a mark" {
-  check("""
+  expect_wrong_owners("""
     The \{surface !221} of the first lens 110.
     A \{rear face !224 of 220} of the first lens 110.
     The surface !221 of a thin \{third lens 230 of 200}.
@@ -61,7 +61,7 @@ test "either side may be a mark" {
 }
 
 test "its owners at any depth pass, and so does a part of another kind" {
-  check("""
+  expect_wrong_owners("""
     The surfaces 221-223 of the second lens 220 of the zoom camera 200.
     The surface 221 of the barrel 300, and the surface 221 of the wide camera 100.
     A \{crown lens 225 of 220} has a \{face 226 of 225}, the face 226 of the second lens 220.
@@ -69,7 +69,7 @@ test "its owners at any depth pass, and so does a part of another kind" {
 }
 
 test "a suffix of an owner at any depth counts as that owner, and another part's doesn't" {
-  check("""
+  expect_wrong_owners("""
     The surfaces 221-223 of a \{crown lens 220a}, and the surface 221 of the crown lens 220a.
     A \{crown lens 225 of 220} has a \{face 226 of 225}, the face 226 of a \{flint lens 220b}.
     The surface !221 of a \{crown lens 110a}, and the surface 111 of the crown lens 110a.
@@ -82,7 +82,7 @@ test "a suffix of an owner at any depth counts as that owner, and another part's
 }
 
 test "other wordings aren't checked" {
-  check("""
+  expect_wrong_owners("""
     The surface 221 faces the first lens 110.
     The surface 221 of the cell facing lens 110.
     The surface 221 of the cell opposite lens 110.
