@@ -46,7 +46,7 @@ test "any word of a name but the last may hold digits and signs" {
   }
 }
 
-test "a bare number, a word in brackets and a last word with digits are still reported" {
+test "a mark with a bare number, a word in brackets or digits in its last word is reported" {
   name = each(
     "50 mm lens",
     "1.5 inch lens",
@@ -98,7 +98,7 @@ test "renumbering never changes a name, wherever it's mentioned" {
   }
 }
 
-test "case, hyphens and line breaks don't matter in such a name" {
+test "case, hyphens and line breaks don't matter in a name with digits or signs" {
   for name in ["Λ/4 Wave Plate", "λ/4-wave plate", "λ/4-wave-plate", "λ/4\nwave\nplate"] {
     marked = `{λ/4 wave plate 12} {λ/2 wave plate 14} `
     expect problems_in("{marked}{name} 12") == []
@@ -126,7 +126,7 @@ fn read_with_words(text: Str, words: [Str]) -> (List<Text>, List<Text>) {
   (labels_in(found), problems)
 }
 
-test "such a word is compared just as a plain one is" {
+test "a name's word with digits or signs is compared just as a plain one is" {
   words = each(["λ/4", "λ/2", "λ/8"], ["4°", "2°", "8°"], ["4x", "2x", "8x"], ["a:b", "a:c", "a:d"])
   for text in [
     "the plate 12 and the plate 14",
@@ -167,7 +167,7 @@ fn seen_after(marks: Str, text: Str) -> List<Text> {
     + found.problems.map(problem => "{problem.place} {"{problem.trouble}".cut(',').0}")
 }
 
-test "a part's number before such a noun is read as it is before any other" {
+test "a part's number before a noun is read alike, whether or not its mark has digits" {
   before = each(
     "The rim 14a",
     "The mirror 14a",
@@ -207,7 +207,7 @@ test "a name's word that may as well be a part's number is reported" {
   expect problems_in(marked + "The stop 14 and 3D image sensor 16.") == []
 }
 
-test "before any other noun, such words are read as if no mark had them" {
+test "before another noun, words with digits or signs are read as if no mark had them" {
   text =
     each("the 45° stop 14", "the λ/3 rim 14a", "the 3D stop 14", "a 14-plate stop 14", "face 3D")
   expect seen_after(others + `{45° λ/3 3D plate 12}`, text)

@@ -9,7 +9,7 @@ test "a name that's marked with two numbers is reported with both places" {
   expect problems_in(`{stop 14} {Stop 16}`) == [`d:1:17: "stop" is 16 here, but 14 at d:1:7`]
 }
 
-test "marks that agree" {
+test "marks that agree with each other are accepted" {
   text = each(
     `{front element 12} {front element 12} {element 12}`,
     `{spacers 20 and 22} {spacer 22}`,
@@ -75,7 +75,7 @@ test "a number with no mark of its own can't go by two relatives' names" {
     == [`d:2:25: 12d is "lens" here, but "Faces" at d:2:7`]
 }
 
-test "it can go by one relative's name, however that's shortened" {
+test "an unmarked suffix can go by one relative's name, however that's shortened" {
   expect problems_in("{family}\nThe face 12c, part 12c, the convex face 12c and the lens 12d.")
     == []
 }
@@ -176,14 +176,14 @@ test "however a part's number goes on after its name, it's shown unless a unit s
   }
 }
 
-test "nor does a unit settle it from the next line, or if it may be something else" {
+test "a unit on the next line, or with another reading, doesn't settle the 12.1 of a lens 12" {
   rest = each("\nmm away", "\nD is its width", " F number", " in wide angle", " lines up")
   for number in ["12.1", "12:14", "12,35.2", "１２"] {
     expect (number, asks_about("The lens ", number + rest)) == (number, true)
   }
 }
 
-test "the name may be a joined one or a suffix's, and the number may be quoted" {
+test "12.1 and the like are shown after a joined name or a suffix's, and in quotation marks" {
   expect asks_about("The front and rear lenses ", "12:16")
   expect asks_about("\{rim 12a} The rim ", "12.1")
   expect asks_about("The lens “", "12.1”") and asks_about("The lens “", "１２”")
@@ -201,7 +201,7 @@ test "a measurement after a part's name needs no settling" {
   expect asks_about("Put the lens ", "12 +/- 1{unit}.")  // That may be how far the lens 12 is put.
 }
 
-test "nor does exempt text, a shared unit, another whole number, or one after another word" {
+test "12.1 and the like pass if exempt, if they share a unit, or if no part 12 is named" {
   expect twelves.all(number => problems_in("{lenses_and_stop}The lens \{={number}} tilts.") == [])
 
   text = each(
@@ -244,7 +244,7 @@ test "a heading's number may be set apart, but is then never renumbered" {
   expect asks_about("3.2 Front lens\t", "12")
 }
 
-test "a line with more on it is still a row of data, and a number that no part has is left" {
+test "a line with more than a heading has is a row of data, and a number of no part is left" {
   row = each(
     "3.2  BK7  12  4.1",
     "1  3.2  BK7  12",
@@ -287,7 +287,7 @@ test "a noun before \"part\" or \"component\" suits just the parts that have it 
   }
 }
 
-test "that holds with no article, and if \"component\" is a marked noun, but not of a verb" {
+test "a noun before \"part\" needs no article to count, but a verb there doesn't count" {
   expect problems_in(`{lens 12} {mirror 14} Mirror part 12`)
     == [`d:1:35: 12 is "Mirror part" here, but "lens" at d:1:7`]
   expect misnamed(`{optical component 12} {mirror 14} Mirror component 12`) == ["12"]

@@ -119,7 +119,7 @@ test "renumbering families matches a model" (drawn: [Drawn; 9], start: Small, st
   expect renumbering.renumber(model.written(model.unchanged()), start, step).text == after
 }
 
-test "so does keeping some of them, unless one is among another's numbers" (
+test "keeping some families matches a model, unless one is among another's numbers" (
   drawn: [Drawn; 9],
   picks: [Small; 4],
   start: Small,

@@ -464,7 +464,7 @@ test "a flat surface's number in a lens table is left alone, and isn't a mention
   }
 }
 
-test "a heading or a wrapped sentence is still reported after a lens table" with scenarios {
+test "a heading or a wrapped sentence is reported even after a lens table" with scenarios {
   start = "{three_parts}\n\n{glass_table}\n"
   conflict = `d.txt:7:12: 12 is "Mirror" here, but "front element" at d.txt:1:18`
   unclear =

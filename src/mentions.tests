@@ -151,7 +151,9 @@ test "a type's number that wraps isn't an entry in a list of parts" {
   expect_annotated("See Type⏎?12 element.")
 }
 
-test "nor is a figure's number after a blank line" { expect_annotated("See FIG.⏎⏎?18 stop.") }
+test "a figure's number after a blank line isn't an entry in a list of parts" {
+  expect_annotated("See FIG.⏎⏎?18 stop.")
+}
 
 test "tables of data and the numbers of formulas aren't mentions" {
   expect_annotated("""
@@ -167,7 +169,7 @@ test "a line that starts with a part's number and its name is unclear if it has 
   )
 }
 
-test "more ways to write a quantity" {
+test "a bracketed unit, a patent's number, an f-number and a count aren't mentions" {
   expect_annotated("""
     the stop 18 [mm] away, the front element ?12 (mm) and the sensor 24 oz or 12 lbs, after 12 years
     US 12,345,678, at F 16 or Fno. 16, is preferably 12, needs 12 or more
@@ -368,7 +370,7 @@ test "a number that follows its part's name is always seen, wherever its lines w
   for lines in wrappings(text) { expect is_seen(lines, "12") }
 }
 
-test "a mark with no opening one stands for inches or a prime" {
+test "a quotation mark with no opening one stands for inches or a prime" {
   expect_annotated("""
     it is 12" long, 12"-14" wide, 12" x 14" or 10'12" high, with a "12 mm" gap and a "12mm" gap
     the element ?12', the element ?12" long, a "12-element" lens, a "16:12" ratio
@@ -398,7 +400,7 @@ test "after a part's name, quotation marks make no difference to a number" {
   }
 }
 
-test "anywhere else, a number in quotation marks is unclear just if a part has it" {
+test "with no part's name before it, a quoted number is unclear just if a part has it" {
   (open, close) = each(quotation_marks)
   leads = ["", "designated ", "it is ", "the mirror ", "n = ", "FIG. 3, ", "has ", "3.5 ", "(", "["]
   for lead in leads {

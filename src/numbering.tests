@@ -68,7 +68,7 @@ test "numbers that would overflow are refused" {
   expect numbered([1, 3], owners, Size.largest() - 1, 1) is none
 }
 
-test "so are those that a kept number pushes too far, but not the kept one" {
+test "numbers that a kept one pushes too far are refused, but the kept one isn't" {
   top = Size.largest()
   expect numbered([top, 1], Map(), top, 1, [top]) is none
   expect numbered([5, 1], Map(), 5, Int.max_value(), [5]) is none

@@ -29,7 +29,7 @@ test "a name may be shortened, described, capitalized or plural" {
   expect agrees("the first group", 20) and agrees("the aperture stop", 14)
 }
 
-test "another name doesn't agree" {
+test "a name with another noun or qualifier doesn't agree with a part's mark" {
   words = each("the rear element", "the mirror", "inner element", "the movable element", "stop")
   expect not agrees(words, 12)
   expect not agrees("the field stop", 14) and not agrees("the first lens", 20)

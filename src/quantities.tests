@@ -6,7 +6,7 @@ fn has_quantity(text: Str) -> Bool {
   is_quantity(tokens, first_run(tokens))
 }
 
-test "quantities without units" {
+test "a value, a ratio or a count is a quantity, though it has no unit" {
   expect has_quantity(
     each(
       "f/12",
@@ -26,7 +26,7 @@ test "quantities without units" {
   )
 }
 
-test "numbers that may be parts" {
+test "a number that may be a part's isn't a quantity" {
   expect not has_quantity(
     each(
       "between 12 and 14",

@@ -20,7 +20,7 @@ test "a range has to rise, in its number or its suffix alone" {
   expect between(12, "a", 16, "b") is none and between(12, "A", 12, "c") is none
 }
 
-test "only letters have others between them" {
+test "in a range of suffixes, only letters have others between them" {
   expect between(12, "a", 12, "b'") == "12a 12b'" and between(12, "'", 12, "c") == "12' 12c"
 }
 

@@ -230,7 +230,7 @@ test "renumbering matches a model" (
     == written_draft(sentences, before, after)
 }
 
-test "so does keeping some parts" (
+test "keeping some parts matches a model" (
   labels: [Small; 6],
   sentences: List<Sentence>,
   picks: [Pick; 3],
@@ -331,7 +331,7 @@ const member_fragments: List<Text> = [
   "\n",
 ]
 
-test "so is any jumble of members" (picks: List<u8>) {
+test "any jumble of members is refused, or renumbered once and for all" (picks: List<u8>) {
   jumble = picks.map(pick => member_fragments[Int(pick) % member_fragments.size]).join("")
   once = renumber("{marked} {jumble}", 10, 2) catch :unsettled(_) { return }
   expect renumber(once.text, 10, 2).text == once.text

@@ -125,7 +125,7 @@ test "no sign or markup between a part's name and its number hides the number" {
   }
 }
 
-test "nor does anything on a line that starts with a part's number and its name" {
+test "nothing on a line that starts with a part's number and its name hides the number" {
   (before, after) =
     each(("", ""), ("", "."), ("", ":"), ("", " ="), ("(", ")"), ("[", "]"), ("| ", " |"))
   for rest in ["", " (glass)", " of glass", "  35.2  4.1", " | 35.2", " = 3", ", 3.5 mm thick"] {
@@ -176,7 +176,7 @@ test "no metric unit is renumbered, whatever its prefix and however it's split" 
   }
 }
 
-test "nor is a unit, however it's typed or set apart from its number" {
+test "a measurement stays, however its unit is typed or set apart from its number" {
   unit = each(
     "mm",
     "ｍｍ",
@@ -214,7 +214,7 @@ test "no item of a numbered list is renumbered, whatever the lines before it end
   }
 }
 
-test "nor is a number that a capitalized word leads into, wherever the line breaks" {
+test "a number that a capitalized word leads into stays, wherever the line breaks" {
   word = each("Type", "Model", "Class", "Grade", "Series", "Mark", "Schott", "Sample")
   for rest in ["", ".", ", which is thin.", ".\nIt is thin.", "; the stop @18."] {
     expect_no_harm("It has a {word}\n12 front element{rest}")
@@ -231,7 +231,7 @@ test "no number is changed wrongly or silently left behind, wherever two line br
   }
 }
 
-test "nor is any number changed wrongly if a line break is double-spaced" {
+test "no number is changed wrongly if a line break is double-spaced" {
   sentence = each(sentences)
   for at in 1..=sentence.count(" ") {
     expect_nothing_else_taken(wrapped(sentence, gap => gap == at).replace("\n", "\n\n"))
@@ -241,7 +241,11 @@ test "nor is any number changed wrongly if a line break is double-spaced" {
 type Picks = List<u8> where it.size <= 8
 type LineLength = Int where 1 <= it <= 12
 
-test "nor when sentences share their lines" (picks: Picks, words_per_line: LineLength, indent: u8) {
+test "no number is changed wrongly or left behind when sentences share lines" (
+  picks: Picks,
+  words_per_line: LineLength,
+  indent: u8,
+) {
   text = picks.map(pick => sentences[Int(pick) % sentences.size]).join(" ")
   expect_no_harm(wrapped(text, gap => (gap + indent) % words_per_line == 0))
 }
@@ -273,7 +277,7 @@ test "neither end of a span of sizes is renumbered, whatever joins or qualifies 
   expect_no_harm_if_wrapped("A stop 18 to {hedge}24 mm fits.")
 }
 
-test "nor is a size with a tolerance, a remark or a second unit" {
+test "a size with a tolerance, a remark or a second unit isn't renumbered" {
   (open, close) = each(("(", ")"), ("[", "]"))
   for inside in ["+0.1, -0.2", "−0.2; +0.1", "+0.1 -0.2", "+0/-1", "∓1", "nominal", "or 24"] {
     expect_no_harm_if_wrapped("A stop 18 {open}{inside}{close} mm fits.")
@@ -288,7 +292,7 @@ test "nor is a size with a tolerance, a remark or a second unit" {
   }
 }
 
-test "nor is either side of an area" {
+test "neither side of an area is renumbered" {
   times = each(" by ", " x ", "×", "*", " * ", "＊", "∗", " ✕ ", "...", "～")
   for lead in [
     "a sensor",
@@ -331,14 +335,14 @@ test "no entry in a list of parts is left behind, whatever ends the line above" 
   }
 }
 
-test "nor is one on the same line as that, if another follows" {
+test "an entry on the same line as a citing word isn't left behind, if another follows" {
   word = each(heading_ends + ["are", "comprises", "FIG. 1,", "where"])
   for link in [", ", "; "] {
     expect_no_harm("See {word} @12 front element{link}@18 stop.")
   }
 }
 
-test "nor is one whose name starts like a unit" {
+test "an entry whose name starts like a unit isn't left behind" {
   name = each("C mount", "X stage", "HR coating", "foot", "frames", "in long grip")
   for form in entry_forms {
     for lead in ["\n", "\nParts\n", "\n@18 stop\n"] {
@@ -369,7 +373,7 @@ test "a blank line makes no difference to an entry after \"drawings\" or \"figur
     == outcome_of("{heading}\n\n12 mirror\n18 stop")
 }
 
-test "figures are still cited from the line above" {
+test "figures are cited by a word that ends the line above" {
   word = each(heading_ends + ["FIGS."])
   for rest in [
     "",
@@ -458,7 +462,7 @@ test "no sign before or after its number hides an entry" {
   expect_no_harm("@12 front element · @18 stop · @24 sensor")
 }
 
-test "nor does any way to lead into a list, or to wrap one" {
+test "no way to lead into a list of parts, or to wrap one, hides an entry" {
   start = each("Key: ", "where ", "in which ", "Key ", "It is thin (", "The signs are ", "FIG. 1: ")
   for form in ["#-NAME", "# = NAME", "#=NAME", "# = the NAME"] {
     for link in [", ", "; ", " and "] {
@@ -468,7 +472,7 @@ test "nor does any way to lead into a list, or to wrap one" {
   }
 }
 
-test "nor does a hyphen before a name that has digits or signs, or starts like a unit" {
+test "a hyphen doesn't hide an entry whose name has digits or signs, or starts like a unit" {
   name = each("λ/4 plate", "3D camera", "45° mirror", "Nd:YAG laser", "X stage", "foot")
   for list in ["Key: @40-{name}; @18-stop.", "@18-stop\n@40-{name}"] {
     expect_whole_draft_as_meant("{common_marks} A \{{name} @40}.\n\n{list}")
@@ -561,7 +565,7 @@ test "in parentheses that hold only numbers, a semicolon is read as a comma is" 
   }
 }
 
-test "anywhere else a semicolon ends a list" {
+test "a semicolon ends a list, outside parentheses that hold only numbers" {
   text = each("elements 12; 14.", "elements (12; 14 is thin)", "elements (12); (14)")
   expect outcome_of(text).troubles.size == 1
 }

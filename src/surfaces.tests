@@ -57,7 +57,7 @@ test "a lens table is left alone" (rows: Rows, first: FirstSurface, title: u8, g
   expect_left_alone(text.replace(" ", pick(column_gaps, gap)))
 }
 
-test "so is each form of row, whatever ends the line above" {
+test "each form of a surface's row is left alone, whatever ends the line above" {
   ending = each(titles + media)
   for surface in surfaces {
     for radius in radii {
@@ -75,7 +75,7 @@ test "a surface's number stays if its row has no decimal, or its glass is spelle
   }
 }
 
-test "so is a flat surface that has no thickness, or no numbered row next to it" {
+test "a flat surface is left alone if it has no thickness, or no numbered row next to it" {
   row = "14 {each("Infinity", "Plano", "∞")}{each("", " -", " D14", " 2.0 FS")}"
   for ending in media {
     expect_left_alone("STO Infinity 2.0 {ending}\n{row}\nIMA Infinity")

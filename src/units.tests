@@ -2,7 +2,7 @@ import ./tokens { tokenize }
 
 fn unit_in(text: Str) -> Unit? { unit_at(tokenize(text), 2) }
 
-test "units" {
+test "a listed unit on the number's own line is certain" {
   certain = each(
     "12 mm",
     "12\u{a0}µm",
@@ -26,15 +26,15 @@ test "units" {
   expect unit_in(certain) == :certain
 }
 
-test "units that the number's own line doesn't show" {
+test "a unit that the number's own line doesn't show is wrapped" {
   expect unit_in(each("12\nMillimeters", "12\nD is", "12 square\nmm", "12 in\nthick")) == :wrapped
 }
 
-test "words that may or may not be units" {
+test "a word with another reading is only a possible unit" {
   expect unit_in(each("12 times", "12-element", "12\" thick", "12 pixels", "12× zoom")) == :possible
 }
 
-test "words that aren't units" {
+test "an everyday word, or a unit in the next paragraph, isn't a number's unit" {
   expect unit_in(each("12 in the barrel", "12 in. The", "12 x-axis", "12 a", "12\n\nmm", "12 is"))
     is none
 }

@@ -41,7 +41,7 @@ test "a member is reported with another part of its owner's kind, however that's
     """)
 }
 
-test "each member of a list or a range is checked" {
+test "each member of a list or a range is checked against the owner after it" {
   expect_wrong_owners("""
     The surfaces !221, 111 and !222 of the first lens 110.
     The surfaces (!221) and (!223) of the first lens (110).
@@ -52,7 +52,7 @@ test "each member of a list or a range is checked" {
     """)
 }
 
-test "either side may be a mark" {
+test "a wrong owner is found if either the member or the owner is in a mark" {
   expect_wrong_owners("""
     The \{surface !221} of the first lens 110.
     A \{rear face !224 of 220} of the first lens 110.
@@ -60,7 +60,7 @@ test "either side may be a mark" {
     """)
 }
 
-test "its owners at any depth pass, and so does a part of another kind" {
+test "a member may be said to be of its owner at any depth, or of a part of another kind" {
   expect_wrong_owners("""
     The surfaces 221-223 of the second lens 220 of the zoom camera 200.
     The surface 221 of the barrel 300, and the surface 221 of the wide camera 100.
@@ -81,7 +81,7 @@ test "a suffix of an owner at any depth counts as that owner, and another part's
     """)
 }
 
-test "other wordings aren't checked" {
+test "an owner is only checked after \"of\" and as one named part" {
   expect_wrong_owners("""
     The surface 221 faces the first lens 110.
     The surface 221 of the cell facing lens 110.
@@ -96,7 +96,7 @@ test "other wordings aren't checked" {
     """)
 }
 
-test "the other place is the member's first mark with an owner" {
+test "a wrong owner is shown with the member's first mark that has an owner" {
   text =
     "\{lens 10} \{rear lens 20} \{face 21}\n\{face 21 of 20}\n\{face 21 of 20}\nface 21 of lens 10"
   expect draft.read(text).problems.map(problem => problem.message("d"))
