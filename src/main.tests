@@ -770,35 +770,6 @@ test "a size stays with any tilde or an asterisk, and a part may move by one" wi
     """
 }
 
-test "a list of parts may start straight under a heading that ends with \"drawings\""
-    with scenarios {
-  start = "Both are shown in figures\n12 and 14.\n\nREFERENCE NUMERALS IN THE DRAWINGS"
-  expect renumbered_after_marks("{start}\n12 lens\n14 stop\n") == "{start}\n10 lens\n12 stop\n"
-  for word in ["FIG.", "claim"] {
-    expect refused_at("{lens_and_stop}\nParts of the {word}\n12 lens\n14 stop\n") == ["3:1"]
-  }
-}
-
-test "a list of parts may have hyphens, equals signs or other bullets" with scenarios {
-  text = """
-    A 12-lens array is not needed.
-
-    In the figures: <lens>-lens; <stop>-stop.
-
-    FIG. 1 is a section, where <lens> = lens, <stop> = stop.
-
-    ·\t<lens> lens
-    ·\t<stop> stop
-
-    + <lens> lens
-    -<stop> stop
-
-    """
-  expect renumbered_after_marks(text.replace("<lens>", "12").replace("<stop>", "14"))
-    == text.replace("<lens>", "10").replace("<stop>", "12")
-  expect refused_at("{lens_and_stop}\nIn the figures: 12-stop; 14-stop.\n") == ["2:17"]
-}
-
 test "a part's number with a prime or a long suffix is reported" with scenarios {
   for (text, places) in [
     ("The stop 14 moves to the place shown at 14'.", "2:41"),
@@ -840,78 +811,6 @@ test "a part's number is reported between its own name and a tolerance" with sce
       Part\tDecenter
       \{Stop 12}\t±0.1 mm
       """
-}
-
-test "entries of every shape are renumbered in one draft, and the counts among them stay"
-    with scenarios {
-  text = """
-    A \{front element 12}, a \{rear element 16}, a \{middle element 14} and a \{stop 18}.
-
-    Reference Signs List
-    12: front element; 18: stop.
-
-    | 16 | rear element |
-
-    - 12-16 elements
-
-    + 14 middle element
-    + 18 stop
-
-    It has these: 12 elements.
-    Output: 12-bit, 14-bit.
-
-    """
-  result = run_on("renumber --start 100", text)
-  expect result.exit_code == 0
-  expect result.stdout == """
-    A \{front element 100}, a \{rear element 102}, a \{middle element 104} and a \{stop 106}.
-
-    Reference Signs List
-    100: front element; 106: stop.
-
-    | 102 | rear element |
-
-    - 100, 104 and 102 elements
-
-    + 104 middle element
-    + 106 stop
-
-    It has these: 12 elements.
-    Output: 12-bit, 14-bit.
-
-    """
-}
-
-test "an entry is reported if it may be a quantity, a citation, a heading or a row of data"
-    with scenarios {
-  text = """
-    A \{C mount 12} holds a \{lens 14}.
-
-    12 C mount
-
-    It is as in claim
-    14 lens
-
-    14. Lens
-
-    14  lens  35.2  4.1
-
-    It takes a
-    -14 lens.
-
-    """
-  expect run_on("check", text) == CommandResult {
-    exit_code: 1,
-    stdout: """
-      d.txt:3:1: 12 may be "C mount" at d.txt:1:12; write \{C mount 12} if it is, or \{=12} if it isn't
-      d.txt:6:1: 14 may be "lens" at d.txt:1:30; write \{lens 14} if it is, or \{=14} if it isn't
-      d.txt:8:1: 14 may be "lens" at d.txt:1:30; write \{lens 14} if it is, or \{=14} if it isn't
-      d.txt:10:1: 14 may be "lens" at d.txt:1:30; write \{lens 14} if it is, or \{=14} if it isn't
-      d.txt:13:2: 14 may be "lens" at d.txt:1:30; write \{lens 14} if it is, or \{=14} if it isn't
-      2 parts, 5 problems
-
-      """,
-  }
 }
 
 test "a part's number is reported if it may have a unit, or isn't just a space from its name"

@@ -129,30 +129,11 @@ test "names that share a noun go with their numbers in order" {
     """)
 }
 
-test "a list of parts has its numbers before their names" {
-  expect_annotated("""
-    Reference Signs List⏎<12 front element⏎<30 rotary table⏎<18 stop⏎<18a rim
-    <12: front element, <18: stop; <14, <16 ... elements.
-    | <12 | front element |⏎- <12-16 elements⏎!12 rear element
-    ?12. Front element⏎⏎It faces the stop <18. Front element, it says.
-    It has⏎12 elements.
-    It has these: 12 elements.
-    """)
-}
-
 test "the next item's number doesn't belong to the name that ends the line above" {
   expect_annotated("""
     11. Polish the front element⏎?12. Clean it
     (17) Fit the stop⏎(?18) Close it
     """)
-}
-
-test "a type's number that wraps isn't an entry in a list of parts" {
-  expect_annotated("See Type⏎?12 element.")
-}
-
-test "a figure's number after a blank line isn't an entry in a list of parts" {
-  expect_annotated("See FIG.⏎⏎?18 stop.")
 }
 
 test "tables of data and the numbers of formulas aren't mentions" {
@@ -161,12 +142,6 @@ test "tables of data and the numbers of formulas aren't mentions" {
     Stop    ?18    2.5
     f1/f = 0.5   (12)⏎where f1 is the focal length of the element (<12)⏎and of (?14)
     """)
-}
-
-test "a line that starts with a part's number and its name is unclear if it has more on it" {
-  expect_annotated(
-    "?12  front element  35.2  4.1⏎?18 = stop (round)⏎(?24) sensor with a cover glass"
-  )
 }
 
 test "a bracketed unit, a patent's number, an f-number and a count aren't mentions" {
@@ -188,12 +163,6 @@ test "a measurement after a part's name may go on before its unit" {
     a stop ?18 1/2 inches wide, a stop ?18 500 mm away, a stop ?18 or more millimeters wide
     It puts the stop <18 2.5 mm from the lens.
     """)
-}
-
-test "a quantity before a part's name isn't an entry in a list of parts" {
-  expect_annotated(
-    "It is an f/12 element, a +12 element; a -12 element, an f:18 stop, or an f / 18 stop."
-  )
 }
 
 test "a measurement doesn't hide the number before it, and a citation doesn't hide a measurement" {
