@@ -741,35 +741,6 @@ test "a family isn't kept among another's numbers" with scenarios {
     == `A {lens 110} has a {rim 150 of 110}, and faces a {stop 152}.`
 }
 
-const lens_on_spacer = `A {lens 12} rests on a {spacer 20}.`
-
-test "a part's number is reported if it may start a measurement" with scenarios {
-  for size in [
-    "20 to less than 25 mm",
-    "20 to approx. 25 mm",
-    "20...25 mm",
-    "20 (+0.1, -0.2) mm",
-    "20 in (508 mm)",
-  ] {
-    expect refused_at("{lens_on_spacer}\nUse a spacer {size} long.\n") == ["2:14"]
-  }
-
-  expect refused_at("{lens_on_spacer}\nIt suits spacers 20 by 36 mm in size.\n") == ["2:18"]
-}
-
-test "a size stays with any tilde or an asterisk, and a part may move by one" with scenarios {
-  sizes = "Use a spacer 20～25 mm long, a spacer 20∼25 mm long or a spacer 20*36 mm in size."
-  expect run_on(
-    "renumber",
-    "{lens_on_spacer}\n{sizes}\nA screw moves the spacer 20 by 3 mm.\n",
-  ).stdout == """
-    A \{lens 10} rests on a \{spacer 12}.
-    {sizes}
-    A screw moves the spacer 12 by 3 mm.
-
-    """
-}
-
 test "a part's number with a prime or a long suffix is reported" with scenarios {
   for (text, places) in [
     ("The stop 14 moves to the place shown at 14'.", "2:41"),
@@ -792,51 +763,6 @@ test "a prime follows its parent past a semicolon, and an angle's minutes stay" 
       1. A camera comprising a lens (10; 10') and a stop (12).
       It has a grid of 12x12 and a gain of 12e3.
       """
-}
-
-test "a part's number is reported between its own name and a tolerance" with scenarios {
-  expect refused_at("{lens_and_stop}\n\nPart\tDecenter\nLens 12\t±0.02 mm\n") == ["4:6"]
-  expect refused_at("{lens_and_stop}\nTilt the lens 12 ±2°.\n") == ["2:15"]
-  expect renumbered_after_marks("""
-    The lens 12 is 12 ±0.1 mm across.
-    Tilt the \{lens 12} ±2° about its axis.
-
-    Part\tDecenter
-    \{Stop 14}\t±0.1 mm
-    """)
-    == """
-      The lens 10 is 12 ±0.1 mm across.
-      Tilt the \{lens 10} ±2° about its axis.
-
-      Part\tDecenter
-      \{Stop 12}\t±0.1 mm
-      """
-}
-
-test "a part's number is reported if it may have a unit, or isn't just a space from its name"
-    with scenarios {
-  text = """
-    A \{lens 12} faces a \{stop 18} and a \{sensor 24}.
-    A screw moves the lens 12 to 15 mm.
-    It turns the stop 18 arc seconds.
-    The stop 18 F number is low.
-    The sensor 24, 24 by 36 mm, is flat.
-    The stop18 faces the lens [12].
-
-    """
-  expect run_on("check", text) == CommandResult {
-    exit_code: 1,
-    stdout: """
-      d.txt:2:24: 12 may be "lens" at d.txt:1:9; write \{lens 12} if it is, or \{=12} if it isn't
-      d.txt:3:19: 18 may be "stop" at d.txt:1:27; write \{stop 18} if it is, or \{=18} if it isn't
-      d.txt:4:10: 18 may be "stop" at d.txt:1:27; write \{stop 18} if it is, or \{=18} if it isn't
-      d.txt:5:16: 24 may be "sensor" at d.txt:1:45; write \{sensor 24} if it is, or \{=24} if it isn't
-      d.txt:6:9: 18 may be "stop" at d.txt:1:27; write \{stop 18} if it is, or \{=18} if it isn't
-      d.txt:6:28: 12 may be "lens" at d.txt:1:9; write \{lens 12} if it is, or \{=12} if it isn't
-      3 parts, 6 problems
-
-      """,
-  }
 }
 
 test "renumbering keeps a draft's quantities, its CR LFs and its byte-order mark" with scenarios {

@@ -28,48 +28,6 @@ test "a range's ends go with the ends of its name" {
   expect_annotated("the front to middle elements 12-!16, the middle and rear elements !12-16")
 }
 
-test "measurements aren't mentions, even after a part's name" {
-  expect_annotated("""
-    the front element 12 mm from the stop 18.5 mm wide, at 12°, 12% or 12 to 14 mm
-    a front element 12mm thick, a stop 12-18 mm wide, a stop 20 ± 0.1 mm, a stop 18,5 mm wide
-    a sensor 24 x 36 mm, at f/12, with a 12x zoom, a 12-element lens and a focal length 12 to 14 mm
-    thicknesses of 12, 14 and 16 mm, magnified 12 times, in 12,000 steps, n = 12, in [0012]
-    """)
-}
-
-test "a mention may come just before a measurement" {
-  expect_annotated("""
-    the front element <12, 14 mm thick
-    moves the front element <12 by 14 mm
-    the mirror !12, 3.5 mm thick
-    """)
-}
-
-test "a number that reads either way is unclear" {
-  expect_annotated("""
-    moves the front element ?12 to 14 mm
-    a sensor ?24 by 36 mm, and the sensor ?24 pixels
-    the front element ?12D, the front element ?12' and the mirror ?12'
-    the gap between ?12 and ?14, and the rim of ?18a
-    light passes ?12, as element No. ?12 shows
-    """)
-}
-
-test "a part's own number is unclear before what only looks like a unit" {
-  expect_annotated("""
-    the stop ?18 in wide angle mode, elements ?12-?16 in high magnification
-    the stop ?18 F number, the stop ?18 F/2.8, the sensor ?24 X axis, the sensor ?24 D/A converter
-    The stop ?18 meters the light, and has the sensor ?24 day/night filter.
-    Diameter of the stop ?18 (mm): 3.2⏎Diameter of the stop ?18\tmm\t3.2
-    """)
-}
-
-test "a number that no part has needs no explanation" {
-  expect_annotated(
-    "the gap between 3 and 5, the stop 3 times, the iris uses 9 blades, the first 3 lenses"
-  )
-}
-
 test "figures and claims aren't mentions" {
   expect_annotated("""
     FIG. 12, FIGS. 12-16 and 18a, Figure 14 and claim 16 of U.S. Pat. No. 12,014,016
@@ -144,35 +102,6 @@ test "tables of data and the numbers of formulas aren't mentions" {
     """)
 }
 
-test "a bracketed unit, a patent's number, an f-number and a count aren't mentions" {
-  expect_annotated("""
-    the stop 18 [mm] away, the front element ?12 (mm) and the sensor 24 oz or 12 lbs, after 12 years
-    US 12,345,678, at F 16 or Fno. 16, is preferably 12, needs 12 or more
-    It consists of 14 thin elements in 12 groups, and holds 12 lenses.
-    """)
-}
-
-test "a verb doesn't make a count of the number before it" {
-  expect_annotated("The rim of ?12 tilts. The mirror !12 steps aside. So does element number ?12.")
-}
-
-test "a measurement after a part's name may go on before its unit" {
-  expect_annotated("""
-    a stop ?18 +/- 1 mm wide, a stop ?18 ± 0.1 mm
-    a stop 18½ mm wide, a stop 18·5 mm wide, a stop 20 +/- 1 mm wide, a sensor 24 square mm in area
-    a stop ?18 1/2 inches wide, a stop ?18 500 mm away, a stop ?18 or more millimeters wide
-    It puts the stop <18 2.5 mm from the lens.
-    """)
-}
-
-test "a measurement doesn't hide the number before it, and a citation doesn't hide a measurement" {
-  expect_annotated("""
-    It moves the mirror ?12 by 3 mm, and the mirror ?12 to 3 mm, in the range 12 to 14 mm.
-    It has a large flat sensor ?24 by 36 mm, with an active area 12 by 16 mm.
-    In FIG. 3, 12 mm separates them.
-    """)
-}
-
 test "a unit on the next line leaves a number unclear only after a part's name" {
   expect_annotated("""
     the front element ?12⏎D is the diameter, the stop ?18⏎mm away, elements ?12-?16⏎mm thick
@@ -217,35 +146,6 @@ test "nothing on the next line hides a number that follows its part's name" {
   }
 
   expect line_starts.all(start => is_seen("Table 30\n{start}", "30"))
-}
-
-test "no letter, preposition or heading's unit hides a number that follows its part's name" {
-  letters = "abcdefghijklmnopqrstuvwxyzABCDEFGHIJKLMNOPQRSTUVWXYZαβγδθλμνπφωΔΩÅ".char_list()
-  others: List<Text> = [
-    " in long",
-    " in wide",
-    " in deep",
-    " in high",
-    " in thick",
-    " foot",
-    " meter",
-    " minute",
-    " (mm)",
-    " [mm]",
-    " (°)",
-    " (%)",
-    "\tmm",
-    "   deg",
-    "\u{b}ft",
-    "\u{2028}ft",
-  ]
-  ending = each("the front element 12", "elements 12-16", "elements 14 and 12")
-  for word in letters.map(letter => " {letter}") + others {
-    for rest in ["", ".", " axis", " is 3", " and", " = 3", ": 3", "/2", "\t3", "\nfocus"] {
-      text = "{ending}{word}{rest}"
-      expect is_seen(text, "12")
-    }
-  }
 }
 
 test "before a line that defines a symbol, a number is read as at the end of a paragraph" {

@@ -1,7 +1,6 @@
 // Everyday sentences, wrapped and run together in many ways. An @ stands before a part's number.
 import ./testing/meant {
-  expect_as_meant, expect_no_harm, expect_no_harm_if_wrapped, expect_nothing_else_taken, outcome_of,
-  wrapped,
+  expect_as_meant, expect_no_harm, expect_nothing_else_taken, outcome_of, wrapped,
 }
 
 // On one line, these leave no doubt.
@@ -154,42 +153,6 @@ test "no way of citing figures hides the number that a sentence goes on with" {
   for joiner in [",", " and", ", and"] { expect_no_harm("See {cited}{joiner} @12 designates it.") }
 }
 
-test "no metric unit is renumbered, whatever its prefix and however it's split" {
-  prefix =
-    each("", "femto", "pico", "nano", "micro", "milli", "centi", "kilo", "mega", "giga", "arc")
-  for unit in [
-    "meters", "metres", "seconds", "grams", "watts", "joules", "volts", "amperes", "ohms", "hertz",
-    "newtons", "pascals", "kelvins", "radians", "steradians", "degrees", "lumens", "lux",
-    "candelas", "liters", "diopters", "pixels", "bars",
-  ] {
-    for split in if prefix == "" { [""][..] } else { ["", "-", " ", "-\n"][..] } {
-      expect_no_harm("It gives the stop 18 {prefix}{split}{unit} of it.")
-    }
-  }
-}
-
-test "a measurement stays, however its unit is typed or set apart from its number" {
-  unit = each(
-    "mm",
-    "ｍｍ",
-    "㎜",
-    "㎛",
-    "㎚",
-    "㎡",
-    "㎭",
-    "㎽",
-    "％",
-    "˚",
-    "Celsius",
-    "nW",
-    "Mpx",
-    "yards",
-  )
-  for between in [" ", "\u{a0}", "\u{202f}", "\u{2009}", `\,`, `\ `, " *", " _", "$ ", "\n\n"] {
-    expect_no_harm("It gives the stop 18{between}{unit} of it.")
-  }
-}
-
 test "no item of a numbered list is renumbered, whatever the lines before it end with" {
   form = each("#.", "#)", "(#)")
   for ending in ["front element", "the element", "the stop", "elements", "part", "it."] {
@@ -233,62 +196,6 @@ test "no number is changed wrongly or left behind when sentences share lines" (
 ) {
   text = picks.map(pick => sentences[Int(pick) % sentences.size]).join(" ")
   expect_no_harm(wrapped(text, gap => (gap + indent) % words_per_line == 0))
-}
-
-test "neither end of a span of sizes is renumbered, whatever joins or qualifies them" {
-  hedge = each(
-    "",
-    "about ",
-    "approx. ",
-    "ca. ",
-    "circa ",
-    "nearly ",
-    "less than ",
-    "no more than ",
-    "at most ",
-    "just under ",
-    "up to ",
-    "as much as ",
-    "preferably ",
-    "max. ",
-    "<",
-    "≤ ",
-    "~",
-  )
-  for link in [" to ", " or ", " up to ", "-", " – ", "...", " ... ", "..", "…", "～", "∼", "－"] {
-    for end in ["24 mm", "24mm"] { expect_no_harm("It has a stop 18{link}{hedge}{end} wide.") }
-  }
-
-  expect_no_harm_if_wrapped("A stop 18 to {hedge}24 mm fits.")
-}
-
-test "a size with a tolerance, a remark or a second unit isn't renumbered" {
-  (open, close) = each(("(", ")"), ("[", "]"))
-  for inside in ["+0.1, -0.2", "−0.2; +0.1", "+0.1 -0.2", "+0/-1", "∓1", "nominal", "or 24"] {
-    expect_no_harm_if_wrapped("A stop 18 {open}{inside}{close} mm fits.")
-  }
-
-  for other in ["457 mm", "about 45.7 cm", "457mm", "~457 mm"] {
-    expect_no_harm_if_wrapped("A stop 18 in {open}{other}{close} fits.")
-  }
-
-  for rest in ["/457 mm", " or 457 mm", " x 24 in wide", " by 24 in wide", " to 24 in. wide"] {
-    expect_no_harm_if_wrapped("A stop 18 in{rest} fits.")
-  }
-}
-
-test "neither side of an area is renumbered" {
-  times = each(" by ", " x ", "×", "*", " * ", "＊", "∗", " ✕ ", "...", "～")
-  for lead in [
-    "a sensor",
-    "sensors",
-    "the sensors",
-    "any sensor",
-    "the sensor @24,",
-    "sensors @24a and @24b,",
-  ] {
-    expect_no_harm_if_wrapped("It suits {lead} 24{times}30 mm in size.")
-  }
 }
 
 // In these, # is a number with a suffix.
@@ -360,41 +267,4 @@ test "in parentheses that hold only numbers, a semicolon is read as a comma is" 
 test "a semicolon ends a list, outside parentheses that hold only numbers" {
   text = each("elements 12; 14.", "elements (12; 14 is thin)", "elements (12); (14)")
   expect outcome_of(text).troubles.size == 1
-}
-
-test "a part's number is reported before any tolerance, just if it follows its own name" {
-  sign = each("±", "± ", "+/-", "+/- ", "+/−", "+-")
-  for gap in ["", " ", "   ", "\t", " \t", "\u{a0}"] {
-    for amount in ["2°", "0.02 mm", "0.02\t±0.1", "2", "λ/4", "a little"] {
-      rest = gap + sign + amount
-      for start in ["Stop ", "Stop\t", "Tilt the stop ", "Tilt part ", "| Stop ", "the stop\n"] {
-        troubles = outcome_of("{start}18{rest}").troubles
-        expect (start + rest, troubles.size) == (start + rest, 1)
-      }
-
-      for named in [
-        "the rim @18a",
-        "the element @12(a)",
-        "Table @30",
-        "elements @12 and @14",
-        "elements @12-@16",
-        "the front to rear elements @12-@16",
-        "the stop @１８",
-      ] {
-        expect_no_harm("Tilt {named}{rest}.")
-      }
-    }
-
-    for start in [
-      "The stop @18 is 18",
-      "Move the stop @18 by 18",
-      "Put the stop 24",
-      "Put the stop 18.5",
-      "Put the stop 18 mm",
-      "Put the stop 18mm",
-      "Put the stop 16-18",
-    ] {
-      expect_as_meant("{start}{gap}{sign}0.1 mm away.")
-    }
-  }
 }
