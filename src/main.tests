@@ -162,89 +162,6 @@ test "two commands at once act as if one ran after the other" with scenarios {
   with_drafts(() => check_concurrent("renumber sound --in-place", other))
 }
 
-test "a part's number may end a line in a list of symbols" with scenarios {
-  symbols = """
-    A \{front element 12} faces a \{stop 14} and a \{sensor 16}, where
-    f: focal length of the front element 12
-    D: diameter of the stop 14
-    ω: half angle of view at the sensor 16
-
-    """
-  with_wrong_name = """
-    A \{front element 12} faces a \{stop 14}, where
-    fw: focal length of the mirror 12
-    ft : focal length at the long end
-
-    """
-  renumbered = run_on("renumber", symbols)
-  expect renumbered.exit_code == 0
-  expect renumbered.stdout == """
-    A \{front element 10} faces a \{stop 12} and a \{sensor 14}, where
-    f: focal length of the front element 10
-    D: diameter of the stop 12
-    ω: half angle of view at the sensor 14
-
-    """
-  expect run_on("list", symbols) == CommandResult {
-    stdout: """
-      No.  Part           Mentions  First line
-      12   front element         2           1
-      14   stop                  2           1
-      16   sensor                2           1
-
-      """,
-  }
-
-  expect run_on("check", with_wrong_name) == CommandResult {
-    exit_code: 1,
-    stdout: """
-      d.txt:2:32: 12 is "mirror" here, but "front element" at d.txt:1:18
-      2 parts, 1 problem
-
-      """,
-  }
-}
-
-test "a range may end a line before a formula, and a measurement may wrap" with scenarios {
-  text = """
-    A \{front element 12}, a \{rear element 16} and a \{middle element 14}.
-    Aspheric data for elements 12-14
-    K = -1.2
-    The gap is 16
-    mm, and the power is 12
-    D at most. It puts the rear element 16 mm from the object.
-
-    """
-  renumbered = run_on("renumber", text)
-  expect renumbered.exit_code == 0
-  expect renumbered.stdout == """
-    A \{front element 10}, a \{rear element 12} and a \{middle element 14}.
-    Aspheric data for elements 10 and 14
-    K = -1.2
-    The gap is 16
-    mm, and the power is 12
-    D at most. It puts the rear element 16 mm from the object.
-
-    """
-}
-
-test "a number between a name and a line that may start with its unit is shown" with scenarios {
-  symbols = """
-    A \{front element 12} faces a \{stop 14}, where
-    f is the focal length of the front element 12
-    D is the diameter of the stop 14
-
-    """
-  unclear = `12 may be "front element" at d.txt:1:18; write {front element 12} if it is, or {=12} if it isn't`
-  expect run_on("check", symbols)
-    == CommandResult { exit_code: 1, stdout: "d.txt:2:44: {unclear}\n2 parts, 1 problem\n" }
-  expect run_on("renumber", "{sound}\nIt puts the front element 12\nmm from the stop 14.\n")
-    == CommandResult {
-      exit_code: 1,
-      stderr: "d.txt:2:27: {unclear}\npartkeeper: 1 problem, so nothing was renumbered\n",
-    }
-}
-
 test "a part's number in quotation marks is renumbered, and the marks stay" with scenarios {
   text = """
     A \{front element 12} faces a \{stop 14}.

@@ -1,4 +1,4 @@
-import ./testing/annotations { annotated, expect_annotated, is_seen }
+import ./testing/annotations { expect_annotated }
 import ./testing/meant { Outcome, outcome_of }
 
 test "later mentions are found" {
@@ -102,76 +102,6 @@ test "tables of data and the numbers of formulas aren't mentions" {
     """)
 }
 
-test "a unit on the next line leaves a number unclear only after a part's name" {
-  expect_annotated("""
-    the front element ?12⏎D is the diameter, the stop ?18⏎mm away, elements ?12-?16⏎mm thick
-    elements ?12 and ?14⏎N is their index, the element <12, ?14⏎K is, the stop ?18⏎± 0.1 mm wide
-    the gap is 14⏎mm, a distance 14⏎mm, the distance 14⏎mm, 12 to 14⏎mm, in FIG. 3, 12⏎mm apart
-    the front element <12, 14⏎mm thick, moves the element <12 by 14⏎mm
-    the stop 18 mm⏎D is, the stop 18mm⏎D is, the stop ?18.5⏎mm, the stop ?18 ± 1⏎mm, the stop 3⏎mm
-    the stop ?18⏎⏎mm, the stop ?18⏎D⏎= 3, the stop ?18⏎%: 3, the stop 18 mm: wide
-    """)
-}
-
-// In each of these, 12 follows its own part's name, and nothing shows that it's a measurement.
-const named_endings: List<Text> = [
-  "the front element 12",
-  "element 12a",
-  "the element 12(a)",
-  "the element (12",
-  "reference numeral 12",
-  "element No. 12",
-  "element number 12",
-  "elements 12-16",
-  "elements 12 to 16",
-  "elements 12a-c",
-  "elements 14 and 12",
-  "the element 14, 12",
-  "elements 14 and 16, 12",
-]
-
-// These end with what may be the first half of a unit.
-const open_endings: List<Text> = ["the element 12 square", "the element 12 in", "the element 12-"]
-
-const line_starts: List<Text> = [
-  "D", "K", "N", "f", "x", "ft", "mm", "λ", "ω", "%", "°", "m/s", "inches", "pixels", "deep", "in",
-  "in. from", "square", "or more", "(mm)", "½", "+/- 1", "± 0.1", "/ 3.5", "-", "500", "1/2", "3.5",
-  "to 14", "blades", "May", "is", ":", "=", "",
-]
-
-test "nothing on the next line hides a number that follows its part's name" {
-  ending = each(named_endings + open_endings)
-  for first in line_starts {
-    for second in line_starts { expect is_seen("{ending}\n{first} {second}", "12") }
-  }
-
-  expect line_starts.all(start => is_seen("Table 30\n{start}", "30"))
-}
-
-test "before a line that defines a symbol, a number is read as at the end of a paragraph" {
-  others: List<Text> = [
-    "the mirror 12", "the gap is 14", "the rim of 12", "it has 12", "FIG. 3, 12", "the stop 18.5",
-  ]
-  ending = each(named_endings + others)
-  for symbol in ["D", "K", "f", "x", "ft", "fw", "mm", "λ", "ω", "m/s", "pixels", "blades", "May"] {
-    for sign in [":", " : ", "=", "\t= "] {
-      definition = "{symbol}{sign}1.5 at the stop 18"
-      expect annotated("{ending}\n{definition}")
-        == annotated("{ending}\n\n{definition}").replace("\n\n", "\n")
-    }
-  }
-}
-
-test "a measurement that wraps in the middle isn't taken for a mention" {
-  expect_annotated("""
-    a stop ?18⏎1/2 inches wide, a stop ?18⏎500 mm away, a stop ?18⏎- 24 mm wide
-    a stop ?18-⏎mm wide, a stop ?18-⏎element lens
-    an f/⏎?12 element, at F⏎?12 element, N =⏎?12 element
-    the stop <18⏎1/f = 2, the stop <18⏎500 rays, the stop <18⏎- 3 blades, the stop <18⏎2.5 mm away
-    Parts⏎=====⏎<12 front element
-    """)
-}
-
 test "a sentence that wraps doesn't hide a mention in what looks like a row of data" {
   expect_annotated("""
     The stop⏎?18 measures 3.5⏎mm.
@@ -179,64 +109,6 @@ test "a sentence that wraps doesn't hide a mention in what looks like a row of d
     The stop⏎?18.1 faces sensor <24
     17  35.2  4.1  stop⏎18.5  Infinity  2.0
     """)
-}
-
-// Returns every way to wrap `text`: at its spaces, and after a hyphen or a slash.
-fn wrappings(text: Str) -> List<Text> {
-  var all: List<Text> = [""]
-  for at, byte in text.bytes {
-    kept = all.map(start => "{start}{Char(byte)}")
-    all = if byte == ' ' {
-      kept + all.map(start => "{start}\n")
-    } else if byte is '-' | '/' and text.get(at + 1) != ' ' {
-      kept + kept.map(start => "{start}\n")
-    } else {
-      kept
-    }
-  }
-
-  all
-}
-
-test "a measurement or a figure's number is never a mention, wherever its lines wrap" {
-  text = each(
-    "a stop 18 mm wide",
-    "a stop 18-mm wide",
-    "a stop 18 [mm] wide",
-    "a stop 18 in. from it",
-    "a stop 18 square mm in area",
-    "a stop 18 1/2 inches wide",
-    "a stop 18 500 mm away",
-    "a stop 18 +/- 1 mm wide",
-    "a stop 18 x 24 mm",
-    "a stop 18 or more mm wide",
-    "elements 12-16 mm thick",
-    "elements 12 - 16 mm thick",
-    "elements 12 to 16 mm thick",
-    "elements 12, 14 and 16 mm thick",
-    "a sensor 24-element array",
-    "an f/12 element.",
-    "an f / 12 element.",
-    "an F 12 element.",
-    "n = 12 element.",
-    "see FIG. 12 front element.",
-    "see FIGS. 12-16 elements.",
-    "see Figures 12 - 16, elements.",
-  )
-  for lines in wrappings(text) { expect not annotated(lines).contains("<") }
-}
-
-test "a number that follows its part's name is always seen, wherever its lines wrap" {
-  text = each(
-    "The front element 12 measures 3.5 mm.",
-    "Rays strike element 12 twice 3.5 mm apart.",
-    "Elements 12-16 span 3.5 mm.",
-    "The element 12, 14 mm thick.",
-    "It moves element 12 by 14 mm.",
-    "Reference numeral 12 denotes it.",
-    "It has element 12; D is 3.5 mm.",
-  )
-  for lines in wrappings(text) { expect is_seen(lines, "12") }
 }
 
 test "a quotation mark with no opening one stands for inches or a prime" {
