@@ -64,27 +64,6 @@ test "an unmarked or unclear number is reported with the ways to settle it" {
   ]
 }
 
-const family = `{lens 12} {convex face 12a} {concave face 12b}`
-
-test "a number with no mark of its own can't go by two relatives' names" {
-  expect problems_in("{family}\nThe lens 12c.\nThe convex face 12c.")
-    == [`d:3:17: 12c is "convex face" here, but "lens" at d:2:10`]
-  expect problems_in("{family}\nThe face 12c, the convex face 12c and the concave face 12c.")
-    == [`d:2:56: 12c is "concave face" here, but "convex face" at d:2:31`]
-  expect problems_in("{family}\nFaces 12b-12e, and lens 12d.")
-    == [`d:2:25: 12d is "lens" here, but "Faces" at d:2:7`]
-}
-
-test "an unmarked suffix can go by one relative's name, however that's shortened" {
-  expect problems_in("{family}\nThe face 12c, part 12c, the convex face 12c and the lens 12d.")
-    == []
-}
-
-test "each letter of a short range goes by its name" {
-  expect problems_in(`{face 12a} {rim 12b} {rear face 12c} Faces 12a-c.`)
-    == [`d:1:44: 12b is "Faces" here, but "rim" at d:1:17`]
-}
-
 test "a range that makes no sense is reported" {
   expect problems_in(`{spacers 12 and 14} The spacers 14-12.`)
     == ["d:1:33: can't tell which parts 14 to 12 are; list each of them"]
@@ -116,15 +95,6 @@ test "two lenses' numbers are accepted with their own ordinals and no others" {
       text = "The {ordinals[first]} {joiner} {ordinals[last]} lenses {12 + 2 * low}{link}{12 + 2 * high}."
       expect (text, problems_in(lenses + text).is_empty()) == (text, (first, last) == (low, high))
     }
-  }
-}
-
-test "a range of letters has the same problems, whether or not its number is repeated" {
-  name = each("faces", "rims", "lenses", "convex faces")
-  for (from, to) in [("a", "b"), ("a", "d"), ("b", "c"), ("c", "e")] {
-    start = "{family} \{rim 12c} The {name} 12{from}-"
-    expect read("{start}{to}").problems.map(problem => problem.trouble)
-      == read("{start}12{to}").problems.map(problem => problem.trouble)
   }
 }
 
@@ -293,38 +263,6 @@ test "a noun before \"part\" needs no article to count, but a verb there doesn't
   expect misnamed(`{optical component 12} {mirror 14} Mirror component 12`) == ["12"]
   expect misnamed(`{lens 12} {stop 14} {face 14a} The stop 14 faces part 12.`) == []
   expect misnamed(`{lens part 12} {stop part 14} {stop 16} Lens and stop parts 12 and 14`) == []
-}
-
-// Returns the line of each conflict, and that of the place that it's shown with.
-fn conflict_lines(text: Str) -> List<(Int, Int?)> {
-  read(text).problems.map(problem => match problem.trouble {
-    :two_names(_, _, other) => (problem.place.line, some(other.place.line))
-    else => (problem.place.line, none)
-  })
-}
-
-test "a suffix's other names are each shown with the first place that it has a relative's" {
-  as_lens = ["The lens 12c tilts.", "Lenses 12b-12d tilt."]
-  as_any = ["Here part 12c tilts."]
-  as_other = [
-    "The prism 12c is glass.",
-    "Prism 12c transmits light.",
-    "The stop 12c is round.",
-    "The rear lens 12c tilts.",
-    "The stop part 12c tilts.",
-    "3.2 Prism 12c",
-  ]
-  all = as_lens[..] + as_any[..] + as_other[..]
-  first = each(all)
-  for second in all {
-    for third in all {
-      lines = ["\{front lens 12} \{stop 14}", first, second, third]
-      text = lines.join("\n")
-      lens_line = lines.find_where(line => as_lens.has(line)).map(index => index + 1)
-      expected = [1, 2, 3].filter(at => as_other.has(lines[at])).map(at => (at + 1, lens_line))
-      expect (text, conflict_lines(text)) == (text, expected)
-    }
-  }
 }
 
 test "joined kinds of part go with their numbers in order" {

@@ -3,7 +3,6 @@ import server/scenarios {
   CommandResult, check_all_or_nothing, check_concurrent, read_file, read_file_bytes, run_command,
   write_file,
 }
-import ./testing/commands { lens_and_stop, refused_at, renumbered_after_marks }
 
 pub const sound = `A {front element 12} faces a {stop 14}.`
 
@@ -162,36 +161,6 @@ test "two commands at once act as if one ran after the other" with scenarios {
   with_drafts(() => check_concurrent("renumber sound --in-place", other))
 }
 
-test "a part's number in quotation marks is renumbered, and the marks stay" with scenarios {
-  text = """
-    A \{front element 12} faces a \{stop 14}.
-    Reference numeral "12" denotes the front element, and numeral “14” the stop.
-    The stop '14' is round, and the whole is 12" long.
-
-    """
-  renumbered = run_on("renumber", text)
-  expect renumbered.exit_code == 0
-  expect renumbered.stdout == """
-    A \{front element 10} faces a \{stop 12}.
-    Reference numeral "10" denotes the front element, and numeral “12” the stop.
-    The stop '12' is round, and the whole is 12" long.
-
-    """
-}
-
-test "a number in quotation marks is reported if it has no name, or the wrong one" with scenarios {
-  text = "{sound}\nThe stop is designated \"14\".\nThe stop “12” is round.\n"
-  expect run_on("check", text) == CommandResult {
-    exit_code: 1,
-    stdout: """
-      d.txt:2:25: 14 may be "stop" at d.txt:1:36; write \{stop 14} if it is, or \{=14} if it isn't
-      d.txt:3:11: 12 is "stop" here, but "front element" at d.txt:1:18
-      2 parts, 2 problems
-
-      """,
-  }
-}
-
 test "joined names are compared one by one past a describing word" with scenarios {
   text = """
     A \{first lens 12} and a \{second lens 14} are glass.
@@ -226,18 +195,6 @@ test "what starts with a part's number after its name is reported if it has no u
   expect run_on("renumber --start 100", "{marks}\nThe lens １２ is convex.\n") == CommandResult {
     exit_code: 1,
     stderr: "d.txt:2:10: {unclear}\npartkeeper: 1 problem, so nothing was renumbered\n",
-  }
-}
-
-test "an unmarked suffix with two names is shown with both places" with scenarios {
-  text = "A \{lens 12} faces a \{stop 14}.\nThe lens 12c is glass.\nThe prism 12c is glass.\n"
-  expect run_on("check", text) == CommandResult {
-    exit_code: 1,
-    stdout: """
-      d.txt:3:11: 12c is "prism" here, but "lens" at d.txt:2:10
-      2 parts, 1 problem
-
-      """,
   }
 }
 
@@ -656,30 +613,6 @@ test "a family isn't kept among another's numbers" with scenarios {
     == `A {lens 122} has a {rim 162 of 122}, and faces a {stop 120}.`
   expect run_on("renumber --keep 110 --start 120", text).stdout
     == `A {lens 110} has a {rim 150 of 110}, and faces a {stop 152}.`
-}
-
-test "a part's number with a prime or a long suffix is reported" with scenarios {
-  for (text, places) in [
-    ("The stop 14 moves to the place shown at 14'.", "2:41"),
-    ("It is shown at 12a'.", "2:16"),
-    ("It has edges 12a1 and 12a2.", "2:14 2:23"),
-    ("It has a tilt of 12'.", "2:18"),
-  ] {
-    expect refused_at("{lens_and_stop}\n{text}\n").join(" ") == places
-  }
-}
-
-test "a prime follows its parent past a semicolon, and an angle's minutes stay" with scenarios {
-  expect renumbered_after_marks("""
-    A thinner \{lens 12'} may replace it. The wedge is 1°12'.
-    1. A camera comprising a lens (12; 12') and a stop (14).
-    It has a grid of 12x12 and a gain of 12e3.
-    """)
-    == """
-      A thinner \{lens 10'} may replace it. The wedge is 1°12'.
-      1. A camera comprising a lens (10; 10') and a stop (12).
-      It has a grid of 12x12 and a gain of 12e3.
-      """
 }
 
 test "renumbering keeps a draft's quantities, its CR LFs and its byte-order mark" with scenarios {

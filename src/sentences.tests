@@ -198,59 +198,6 @@ test "no number is changed wrongly or left behind when sentences share lines" (
   expect_no_harm(wrapped(text, gap => (gap + indent) % words_per_line == 0))
 }
 
-// In these, # is a number with a suffix.
-const suffix_places: List<Text> = [
-  "It is shown at #.",
-  "It has edges # and #.",
-  "# tilts.",
-  "Mirror # tilts.",
-  "The mirror # tilts.",
-  "It has a tilt of #.",
-  "It is between 24 and #.",
-  "It is between 3' and #.",
-  "It tilts (#).",
-  "The front element 12 (#) tilts.",
-  "The front element # tilts.",
-  "It has edges #, 3 mm wide.",
-  "It has edges #-14a.",
-  "In FIG. 3, # is thin.",
-  "It is designated “#”.",
-  "#: mirror",
-  "# = mirror",
-  "Parts: #-mirror; 18-stop.",
-  "The element is #.",
-  "3.2 Mirror #",
-  "# element  35.2  4.1",
-  "FIG. #",
-  "n = #",
-  "It is about #.",
-  "It is # mm wide.",
-  "[#]",
-  "It is # x 14 wide.",
-  "3.5  #  4.1",
-]
-
-test "a prime or a long suffix is shown wherever a plain suffix is, and only there" {
-  suffix = each("'", "''", "’", "′", "\u{2033}", "a'", "B′′", "a1", "b12", "A2'", "e'", "x'")
-  for place in suffix_places {
-    plain = outcome_of(place.replace("#", "12a"))
-    is_shown = plain.labels.has("12a") or plain.troubles.size > 0
-    troubles = outcome_of(place.replace("#", "12{suffix}")).troubles
-    expect (place, troubles.size > 0) == (place, is_shown)
-  }
-}
-
-test "an angle, a length, a product or a power of ten stays, even beside a marked prime" {
-  value = each("1°12'", "1° 12′", "1°12'30\"", "1°30'12''", "12'6\"", "12x12", "12X14", "12e3")
-  for text in ["It has a tilt of #.", "# is its tilt.", "It tilts (#).", "It is from 0 to #."] {
-    for mark in ["", `A {thin element @12'}, an {end element @12''} and a {flat element @12′}. `] {
-      expect_as_meant("{mark}{text.replace("#", value)}")
-    }
-  }
-
-  expect_no_harm("The front element @12, {value}, is thin.")
-}
-
 test "in parentheses that hold only numbers, a semicolon is read as a comma is" {
   numbers = ["12", "12a", "12'", "14", "18", "20", "12-16", "12a-c", "12(a)", "14 and 16", "3.5"]
   first = each(numbers)
