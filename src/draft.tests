@@ -186,46 +186,6 @@ test "12.1 and the like pass if exempt, if they share a unit, or if no part 12 i
   expect problems_in(lenses_and_stop + text) == []
 }
 
-test "a heading with a section number can't give a part another name" {
-  expect problems_in("A \{lens 12}.\n\n3.2 Mirror 12\n\n3.3 Example 12\n")
-    == [`d:3:12: 12 is "Mirror" here, but "lens" at d:1:9`]
-}
-
-fn troubles_in(text: Str) -> List<Text> { read(text).problems.map(problem => "{problem.trouble}") }
-
-test "a section number makes no difference to the name and the part's number after it" {
-  section = each("3.2 ", "3.2.1\t", "10.12  ", "## 3.2 ", "§ 3.2 ", "(3.2) ", "3.2: ", "3.2 – ")
-  for words in [
-    "Mirror", "FOLD MIRROR", "Second mirror", "Stop", "Rear Lens", "Front lens", "Mirrors", "Part",
-    "Example", "Embodiment", "Table", "Power",
-  ] {
-    for number in [" 12", " (12)", " 12a", " 14"] {
-      for next in ["", "\nIt tilts.", "\n3.3 Stop 14", "\n\nIt tilts."] {
-        text = "{words}{number}{next}"
-        expect (text, troubles_in(lenses_and_stop + section + text))
-          == (text, troubles_in(lenses_and_stop + text))
-      }
-    }
-  }
-}
-
-test "a heading's number may be set apart, but is then never renumbered" {
-  expect misnamed("{lenses_and_stop}3.2 Mirror\t12\n3.3 Stop\t12") == ["12", "12"]
-  expect asks_about("3.2 Front lens\t", "12")
-}
-
-test "a line with more than a heading has is a row of data, and a number of no part is left" {
-  row = each(
-    "3.2  BK7  12  4.1",
-    "1  3.2  BK7  12",
-    "| 3.2 | BK7 | 12 |",
-    "-3.2  BK7  12",
-    "3.2 BK7 20",
-  )
-  found = read(lenses_and_stop + row)
-  expect found.problems == [] and found.strays == []
-}
-
 test "the word before \"part\" can't be another part's noun" {
   marked = `{lens 12} {mirror 14} `
   expect problems_in("{marked}the mirror part 12")

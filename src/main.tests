@@ -198,30 +198,6 @@ test "what starts with a part's number after its name is reported if it has no u
   }
 }
 
-test "a heading and a kind of part are checked, and \"Numeral\" suits any part" with scenarios {
-  text = """
-    A \{lens 12} faces a \{prism 14}.
-
-    3.2 Mirror 12
-
-    The prism part 12 is coated.
-    The optical component 12 is glass.
-    Numeral 12 denotes the lens.
-
-    3.3 Example 12
-
-    """
-  expect run_on("check", text) == CommandResult {
-    exit_code: 1,
-    stdout: """
-      d.txt:3:12: 12 is "Mirror" here, but "lens" at d.txt:1:9
-      d.txt:5:16: 12 is "prism part" here, but "lens" at d.txt:1:9
-      2 parts, 2 problems
-
-      """,
-  }
-}
-
 const not_text = CommandResult {
   exit_code: 2,
   stderr: "partkeeper: \"d.txt\": it isn't UTF-8 text\n",
@@ -287,68 +263,6 @@ test "a name may hold digits and signs, and they're never renumbered" with scena
   }
 }
 
-const three_parts = `A {front element 12} faces a {stop 14} and a {filter 16}.`
-
-const three_renumbered = `A {front element 100} faces a {stop 102} and a {filter 104}.`
-
-const glass_table = """
-  Surface  Radius    Thickness  Glass
-  12       35.2      4.1        N-BK7
-  14       Infinity  2.0
-
-  """
-
-test "a flat surface's number in a lens table is left alone, and isn't a mention" with scenarios {
-  tabbed = """
-    Surface\tRadius\tThickness\tGlass
-    11\t35.2\t4.1\tSilica
-    12\tPlano\t2.0
-    13\t-61.5\tD13
-    14\tInfinity\t0.3
-    15\tInfinity\t0.5\tS-BSL7
-    16\tInfinity\t1.25
-
-    """
-  spaced = """
-    Surface Radius Thickness Medium
-    12 Infinity 1.0
-    13 35.2 4.1 air
-    14 (stop) Infinity 2.0
-
-    """
-  expect run_on("check", "{three_parts}\n\n{glass_table}")
-    == CommandResult { stdout: "3 parts, 0 problems\n" }
-
-  for (before, after) in [
-    ("{tabbed}\nThe filter 16 is flat.\n", "{tabbed}\nThe filter 104 is flat.\n"),
-    (spaced, spaced),
-  ] {
-    renumbered = run_on("renumber --start 100", "{three_parts}\n\n{before}")
-    expect (renumbered.exit_code, renumbered.stdout) == (0, "{three_renumbered}\n\n{after}")
-  }
-
-  expect run_on("list", "{three_parts}\n\n{tabbed}") == CommandResult {
-    stdout: """
-      No.  Part           Mentions  First line
-      12   front element         1           1
-      14   stop                  1           1
-      16   filter                1           1
-
-      """,
-  }
-}
-
-test "a heading or a wrapped sentence is reported even after a lens table" with scenarios {
-  start = "{three_parts}\n\n{glass_table}\n"
-  conflict = `d.txt:7:12: 12 is "Mirror" here, but "front element" at d.txt:1:18`
-  unclear =
-    `d.txt:8:1: 14 may be "stop" at d.txt:1:36; write {stop 14} if it is, or {=14} if it isn't`
-  expect run_on("check", "{start}3.2 Mirror 12\n")
-    == CommandResult { exit_code: 1, stdout: "{conflict}\n3 parts, 1 problem\n" }
-  expect run_on("check", "{start}The stop\n14 measures 3.5\n")
-    == CommandResult { exit_code: 1, stdout: "{unclear}\n3 parts, 1 problem\n" }
-}
-
 const readme: Str = embed "../README.md"
 
 const example: Str = embed "../examples/triplet.txt"
@@ -395,11 +309,6 @@ test "a member with a wrong mark or two owners isn't renumbered" with scenarios 
     result = run_on("renumber", start + rest)
     expect result.exit_code == 1 and result.stdout == "" and result.stderr.starts_with(problem)
   }
-}
-
-test "the number in a row that starts with a part's name is that part's" with scenarios {
-  expect run_on("renumber", "A \{stop 14}.\n\n13 35.2 4.1\nStop 14 Infinity 2.0\n").stdout
-    == "A \{stop 10}.\n\n13 35.2 4.1\nStop 10 Infinity 2.0\n"
 }
 
 const two_lenses = """

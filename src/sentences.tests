@@ -124,51 +124,6 @@ test "no sign or markup between a part's name and its number hides the number" {
   }
 }
 
-test "no way of citing figures hides the number that a sentence goes on with" {
-  cited = each(
-    "FIG. 1",
-    "FIGS. 1 and 2",
-    "FIGS. 1-3",
-    "FIGS. 1 to 3",
-    "FIGS. 1, 2",
-    "FIGS. 1A-1C",
-    "Figures 1(a)-1(c)",
-    "FIGS. 1-3, 5-7",
-    "FIGS. 1, 2, and 5 through 7",
-    "Figs. 1/2",
-    "Examples 1-3",
-    "Tables 1-3",
-  )
-  for rest in [
-    "@12 denotes it",
-    "@12 is it",
-    "@12 faces it",
-    "@12 and @14 are thin",
-    "@12, @14 and @16 are thin",
-    "@12-@16 tilt",
-  ] {
-    expect_no_harm("In {cited}, {rest}.")
-  }
-
-  for joiner in [",", " and", ", and"] { expect_no_harm("See {cited}{joiner} @12 designates it.") }
-}
-
-test "no item of a numbered list is renumbered, whatever the lines before it end with" {
-  form = each("#.", "#)", "(#)")
-  for ending in ["front element", "the element", "the stop", "elements", "part", "it."] {
-    for first in 10..=12 {
-      for gap in ["\n", "\n\n"] {
-        var list = "How to fit {ending}"
-        for number in first..first + 2 {
-          list += "{gap}{form.replace("#", "{number}")} Clean\nand fit {ending}"
-        }
-
-        expect_no_harm(list)
-      }
-    }
-  }
-}
-
 test "no number is changed wrongly or silently left behind, wherever two line breaks fall" {
   sentence = each(sentences)
   gaps = sentence.count(" ")

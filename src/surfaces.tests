@@ -1,9 +1,11 @@
 // Lens tables, whose surfaces have the same numbers as the draft's parts.
+import server/scenarios { CommandResult }
 import ./draft
+import ./main { run_on }
 import ./renumbering
 
 const marked = `A {front element 12} faces a {stop 14} and a {filter 16}.`
-const renumbered = `A {front element 11} faces a {stop 13} and a {filter 15}.`
+const marked_anew = `A {front element 11} faces a {stop 13} and a {filter 15}.`
 
 // The new numbers are among the surfaces' too.
 fn expect_left_alone(table_text: Str) {
@@ -11,7 +13,7 @@ fn expect_left_alone(table_text: Str) {
   found = draft.read(text)
   expect (table_text, found.problems.map(problem => problem.message("d"))) == (table_text, [])
   expect (table_text, found.references.size) == (table_text, 3)
-  expect renumbering.renumber(text, 11, 2).text == "{renumbered}\n\n{table_text}"
+  expect renumbering.renumber(text, 11, 2).text == "{marked_anew}\n\n{table_text}"
 }
 
 const column_gaps: List<Text> = [" ", "    ", "\t"]
@@ -113,4 +115,71 @@ test "a thickness may be a part's number, and is only shown if the radius is tha
   expect_left_alone("13 35.2 4.1\n15 (stop) ∞ 14")
   expect draft.read("A \{flat 14}.\n\n13 35.2 4.1\n15 Flat 14").problems is [problem]
     and problem.trouble is :unclear(_, _)
+}
+
+const three_parts = `A {front element 12} faces a {stop 14} and a {filter 16}.`
+
+const three_renumbered = `A {front element 100} faces a {stop 102} and a {filter 104}.`
+
+const glass_table = """
+  Surface  Radius    Thickness  Glass
+  12       35.2      4.1        N-BK7
+  14       Infinity  2.0
+
+  """
+
+test "a flat surface's number in a lens table is left alone, and isn't a mention" with scenarios {
+  tabbed = """
+    Surface\tRadius\tThickness\tGlass
+    11\t35.2\t4.1\tSilica
+    12\tPlano\t2.0
+    13\t-61.5\tD13
+    14\tInfinity\t0.3
+    15\tInfinity\t0.5\tS-BSL7
+    16\tInfinity\t1.25
+
+    """
+  spaced = """
+    Surface Radius Thickness Medium
+    12 Infinity 1.0
+    13 35.2 4.1 air
+    14 (stop) Infinity 2.0
+
+    """
+  expect run_on("check", "{three_parts}\n\n{glass_table}")
+    == CommandResult { stdout: "3 parts, 0 problems\n" }
+
+  for (before, after) in [
+    ("{tabbed}\nThe filter 16 is flat.\n", "{tabbed}\nThe filter 104 is flat.\n"),
+    (spaced, spaced),
+  ] {
+    renumbered = run_on("renumber --start 100", "{three_parts}\n\n{before}")
+    expect (renumbered.exit_code, renumbered.stdout) == (0, "{three_renumbered}\n\n{after}")
+  }
+
+  expect run_on("list", "{three_parts}\n\n{tabbed}") == CommandResult {
+    stdout: """
+      No.  Part           Mentions  First line
+      12   front element         1           1
+      14   stop                  1           1
+      16   filter                1           1
+
+      """,
+  }
+}
+
+test "a heading or a wrapped sentence is reported even after a lens table" with scenarios {
+  start = "{three_parts}\n\n{glass_table}\n"
+  conflict = `d.txt:7:12: 12 is "Mirror" here, but "front element" at d.txt:1:18`
+  unclear =
+    `d.txt:8:1: 14 may be "stop" at d.txt:1:36; write {stop 14} if it is, or {=14} if it isn't`
+  expect run_on("check", "{start}3.2 Mirror 12\n")
+    == CommandResult { exit_code: 1, stdout: "{conflict}\n3 parts, 1 problem\n" }
+  expect run_on("check", "{start}The stop\n14 measures 3.5\n")
+    == CommandResult { exit_code: 1, stdout: "{unclear}\n3 parts, 1 problem\n" }
+}
+
+test "the number in a row that starts with a part's name is that part's" with scenarios {
+  expect run_on("renumber", "A \{stop 14}.\n\n13 35.2 4.1\nStop 14 Infinity 2.0\n").stdout
+    == "A \{stop 10}.\n\n13 35.2 4.1\nStop 10 Infinity 2.0\n"
 }
