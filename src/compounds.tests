@@ -1,4 +1,6 @@
+import server/scenarios { CommandResult }
 import ./draft
+import ./main { run_on }
 import ./testing/drafts { labels_in, problems_in }
 import ./testing/meant { expect_whole_draft_as_meant }
 
@@ -212,4 +214,39 @@ test "before another noun, words with digits or signs are read as if no mark had
     each("the 45° stop 14", "the λ/3 rim 14a", "the 3D stop 14", "a 14-plate stop 14", "face 3D")
   expect seen_after(others + `{45° λ/3 3D plate 12}`, text)
     == seen_after(others + `{plate 12}`, text)
+}
+
+test "a name may hold digits and signs, and they're never renumbered" with scenarios {
+  text = """
+    A \{λ/4 plate 4} follows a \{λ/2 plate 2} and a \{45° mirror 45}.
+    The λ/4 plate 4 faces the 45° mirror 45, and the plate 2 faces a \{3D sensor 3}.
+
+    """
+  with_wrong_name = "A \{λ/4 plate 12} follows a \{λ/2 plate 14}.\nThe λ/2 plate 12 is thin.\n"
+  renumbered = run_on("renumber", text)
+  expect renumbered.exit_code == 0
+  expect renumbered.stdout == """
+    A \{λ/4 plate 10} follows a \{λ/2 plate 12} and a \{45° mirror 14}.
+    The λ/4 plate 10 faces the 45° mirror 14, and the plate 12 faces a \{3D sensor 16}.
+
+    """
+  expect run_on("list", text) == CommandResult {
+    stdout: """
+      No.  Part        Mentions  First line
+      2    λ/2 plate          2           1
+      3    3D sensor          1           2
+      4    λ/4 plate          2           1
+      45   45° mirror         2           1
+
+      """,
+  }
+
+  expect run_on("check", with_wrong_name) == CommandResult {
+    exit_code: 1,
+    stdout: """
+      d.txt:2:15: 12 is "λ/2 plate" here, but "λ/4 plate" at d.txt:1:14
+      2 parts, 1 problem
+
+      """,
+  }
 }

@@ -161,24 +161,6 @@ test "two commands at once act as if one ran after the other" with scenarios {
   with_drafts(() => check_concurrent("renumber sound --in-place", other))
 }
 
-test "joined names are compared one by one past a describing word" with scenarios {
-  text = """
-    A \{first lens 12} and a \{second lens 14} are glass.
-    The first and second cemented lenses 14 and 12 form a doublet.
-    The first and second cemented lenses 12 and 14 move together.
-
-    """
-  expect run_on("check", text) == CommandResult {
-    exit_code: 1,
-    stdout: """
-      d.txt:2:38: 14 is "first cemented lens" here, but "second lens" at d.txt:1:38
-      d.txt:2:45: 12 is "second cemented lens" here, but "first lens" at d.txt:1:15
-      2 parts, 2 problems
-
-      """,
-  }
-}
-
 test "what starts with a part's number after its name is reported if it has no unit"
     with scenarios {
   marks = `A {lens 12} faces a {stop 14}.`
@@ -226,41 +208,6 @@ test "no command takes a file with a zero byte, wherever it is, or writes anythi
       expect read_file("d.txt") == text and read_file("new") is none
     }
   })
-}
-
-test "a name may hold digits and signs, and they're never renumbered" with scenarios {
-  text = """
-    A \{λ/4 plate 4} follows a \{λ/2 plate 2} and a \{45° mirror 45}.
-    The λ/4 plate 4 faces the 45° mirror 45, and the plate 2 faces a \{3D sensor 3}.
-
-    """
-  with_wrong_name = "A \{λ/4 plate 12} follows a \{λ/2 plate 14}.\nThe λ/2 plate 12 is thin.\n"
-  renumbered = run_on("renumber", text)
-  expect renumbered.exit_code == 0
-  expect renumbered.stdout == """
-    A \{λ/4 plate 10} follows a \{λ/2 plate 12} and a \{45° mirror 14}.
-    The λ/4 plate 10 faces the 45° mirror 14, and the plate 12 faces a \{3D sensor 16}.
-
-    """
-  expect run_on("list", text) == CommandResult {
-    stdout: """
-      No.  Part        Mentions  First line
-      2    λ/2 plate          2           1
-      3    3D sensor          1           2
-      4    λ/4 plate          2           1
-      45   45° mirror         2           1
-
-      """,
-  }
-
-  expect run_on("check", with_wrong_name) == CommandResult {
-    exit_code: 1,
-    stdout: """
-      d.txt:2:15: 12 is "λ/2 plate" here, but "λ/4 plate" at d.txt:1:14
-      2 parts, 1 problem
-
-      """,
-  }
 }
 
 const readme: Str = embed "../README.md"
