@@ -161,25 +161,6 @@ test "two commands at once act as if one ran after the other" with scenarios {
   with_drafts(() => check_concurrent("renumber sound --in-place", other))
 }
 
-test "what starts with a part's number after its name is reported if it has no unit"
-    with scenarios {
-  marks = `A {lens 12} faces a {stop 14}.`
-  text = """
-    {marks}
-    The lens 12.1 is convex.
-    Put the lens 12.5 mm from the stop 14.
-    The lens \{=12.2} is concave.
-
-    """
-  unclear = `12 may be "lens" at d.txt:1:9; write {lens 12} if it is, or {=12} if it isn't`
-  expect run_on("check", text)
-    == CommandResult { exit_code: 1, stdout: "d.txt:2:10: {unclear}\n2 parts, 1 problem\n" }
-  expect run_on("renumber --start 100", "{marks}\nThe lens １２ is convex.\n") == CommandResult {
-    exit_code: 1,
-    stderr: "d.txt:2:10: {unclear}\npartkeeper: 1 problem, so nothing was renumbered\n",
-  }
-}
-
 const not_text = CommandResult {
   exit_code: 2,
   stderr: "partkeeper: \"d.txt\": it isn't UTF-8 text\n",

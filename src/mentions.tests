@@ -1,4 +1,5 @@
 import ./testing/annotations { expect_annotated }
+import ./testing/meant { outcome_of }
 
 test "later mentions are found" {
   expect_annotated("""
@@ -39,4 +40,22 @@ test "a list ends where the numbers may be something else" {
     moves element <12 to ?16, elements <12-14-?16
     elements ?12, ?14 and 16 mm thick
     """)
+}
+
+test "in parentheses that hold only numbers, a semicolon is read as a comma is" {
+  numbers = ["12", "12a", "12'", "14", "18", "20", "12-16", "12a-c", "12(a)", "14 and 16", "3.5"]
+  first = each(numbers)
+  for lead in ["An element", "The elements", "It tilts", "The mirror", "FIGS."] {
+    for second in numbers {
+      for list in ["({first}; {second})", "(12; {first}; {second}) and (14; 16)"] {
+        text = "{lead} {list}."
+        expect (text, outcome_of(text)) == (text, outcome_of(text.replace(";", ",")))
+      }
+    }
+  }
+}
+
+test "a semicolon ends a list, outside parentheses that hold only numbers" {
+  text = each("elements 12; 14.", "elements (12; 14 is thin)", "elements (12); (14)")
+  expect outcome_of(text).troubles.size == 1
 }

@@ -1,7 +1,5 @@
 // Everyday sentences, wrapped and run together in many ways. An @ stands before a part's number.
-import ./testing/meant {
-  expect_as_meant, expect_no_harm, expect_nothing_else_taken, outcome_of, wrapped,
-}
+import ./testing/meant { expect_as_meant, expect_no_harm, expect_nothing_else_taken, wrapped }
 
 // On one line, these leave no doubt.
 const clear = """
@@ -151,22 +149,4 @@ test "no number is changed wrongly or left behind when sentences share lines" (
 ) {
   text = picks.map(pick => sentences[Int(pick) % sentences.size]).join(" ")
   expect_no_harm(wrapped(text, gap => (gap + indent) % words_per_line == 0))
-}
-
-test "in parentheses that hold only numbers, a semicolon is read as a comma is" {
-  numbers = ["12", "12a", "12'", "14", "18", "20", "12-16", "12a-c", "12(a)", "14 and 16", "3.5"]
-  first = each(numbers)
-  for lead in ["An element", "The elements", "It tilts", "The mirror", "FIGS."] {
-    for second in numbers {
-      for list in ["({first}; {second})", "(12; {first}; {second}) and (14; 16)"] {
-        text = "{lead} {list}."
-        expect (text, outcome_of(text)) == (text, outcome_of(text.replace(";", ",")))
-      }
-    }
-  }
-}
-
-test "a semicolon ends a list, outside parentheses that hold only numbers" {
-  text = each("elements 12; 14.", "elements (12; 14 is thin)", "elements (12); (14)")
-  expect outcome_of(text).troubles.size == 1
 }
