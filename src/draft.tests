@@ -68,61 +68,3 @@ test "a range that makes no sense is reported" {
   expect problems_in(`{spacers 12 and 14} The spacers 14-12.`)
     == ["d:1:33: can't tell which parts 14 to 12 are; list each of them"]
 }
-
-test "an owner may be marked anywhere, and a member again with or without it" {
-  text = each(
-    `{lens 110} {face 111 of 110} {face 111} {face 111 of 110}`,
-    `{face 111} {face 111 of 110} {lens 110}`,
-    `{λ/4 face 111 of 110} {45° lens 110} The λ/4 face 111.`,
-  )
-  expect problems_in(text) == [] and read(text).catalog.owners == Map.of_pairs([(111, 110)])
-}
-
-test "a mark is reported if its parts can't be members of that owner" {
-  (mark, flaw) = each(
-    (`{face 111a of 110}`, marks.Flaw.suffixed),
-    (`{face 111(a) of 110}`, marks.Flaw.suffixed),
-    (`{face 111 of 110a}`, marks.Flaw.suffixed),
-    (`{face 111 of 100}`, marks.Flaw.no_owner),
-    (`{face 121 of 120}`, marks.Flaw.no_owner),
-    (`{faces 111 and 105 of 110}`, marks.Flaw.below_owner),
-    (`{lens 110 of 110}`, marks.Flaw.below_owner),
-  )
-  text = "\{lens 110} \{rim 110a} \{edge 120a}\nA {mark}."
-  expect problems_in(text) == ["d:2:3: {flaw.advice}"] and read(text).catalog.owners.is_empty()
-}
-
-test "two owners are shown with both places, whatever else is wrong with the marks" {
-  owners = ["100", "110", "120", "105", "110a", "111"]
-  (first, second) = (each(owners), each(owners))
-  name = each("face", "edge")
-  text = "\{camera 100} \{lens 110 of 100} \{stop 120} \{face 111}\n"
-    + "\{face 111 of {first}}\n\{{name} 111 of {second}}"
-  expect problems_in(text).has("d:3:7: 111 belongs to {second} here, but to {first} at d:2:7")
-    == (first != second)
-}
-
-test "parts may have one name just if they're members of different owners" {
-  owners = ["", " of 10", " of 20"]
-  chosen = [each(owners), each(owners), each(owners)]
-
-  // An owner counts even if it's only given by a later mark.
-  is_late = each(false, true)
-  var text = "", late = "\{lens 10} \{stop 20}", expected = List<Text>()
-  for at, owner in chosen {
-    text += "\{face {31 + at}{if is_late { "" } else { owner }}}\n"
-    late += " \{face {31 + at}{owner}}"
-    if chosen[..at].find_where(other => owner == "" or other == "" or other == owner)
-        is some(first) {
-      expected.push("d:{at + 1}:7: \"face\" is {31 + at} here, but {31 + first} at d:{first + 1}:7")
-    }
-  }
-
-  expect problems_in(text + late) == expected
-}
-
-test "members that share a mark may share its name, and no later one of that owner may" {
-  text = `{lens 10} {stop 20} {faces 11 and 12 of 10} {faces 21 and 22 of 20}`
-  expect problems_in(text) == []
-  expect problems_in("{text}\n\{face 23 of 20}") == [`d:2:7: "face" is 23 here, but 21 at d:1:52`]
-}

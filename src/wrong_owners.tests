@@ -1,4 +1,6 @@
+import server/scenarios { CommandResult }
 import ./draft
+import ./main { run_on }
 
 const marked = `{wide camera 100} {first lens 110 of 100} {front surface 111 of 110} `
   + `{zoom camera 200} {second lens 220 of 200} {surfaces 221, 222 and 223 of 220} {rim 221a} `
@@ -101,4 +103,41 @@ test "a wrong owner is shown with the member's first mark that has an owner" {
     "\{lens 10} \{rear lens 20} \{face 21}\n\{face 21 of 20}\n\{face 21 of 20}\nface 21 of lens 10"
   expect draft.read(text).problems.map(problem => problem.message("d"))
     == ["d:4:6: 21 belongs to 10 here, but to 20 at d:2:7"]
+}
+
+test "the wrong owner is reported with both places, in a sentence, a claim or a mark"
+    with scenarios {
+  text = """
+    A \{first lens 110} in a \{barrel 200} has a \{front surface 111 of 110}.
+    A \{second lens 120} has a \{front surface 121 of 120} and a \{rear surface 122 of 120}.
+    The surface 121 of the first lens 110 is convex.
+    The surface 121 of the barrel 200 is black.
+    The \{rear surface 122 of 110} is flat.
+    It coats the front surface (111) of the second lens (120).
+
+    """
+  expect run_on("check", text) == CommandResult {
+    exit_code: 1,
+    stdout: """
+      d.txt:3:13: 121 belongs to 110 here, but to 120 at d.txt:2:42
+      d.txt:5:19: 122 belongs to 110 here, but to 120 at d.txt:2:74
+      d.txt:6:29: 111 belongs to 120 here, but to 110 at d.txt:1:59
+      6 parts, 3 problems
+
+      """,
+  }
+}
+
+test "a member may be said to be of its owner's suffix" with scenarios {
+  text =
+    "A \{first lens 110} faces a \{cemented lens 120}, which has a \{crown lens 120a} and a " + """
+      \{front surface 121 of 120}.
+      The surface 121 of the crown lens 120a is convex.
+      The surface 121 of the first lens 110 is coated.
+
+      """
+  expect run_on("check", text) == CommandResult {
+    exit_code: 1,
+    stdout: "d.txt:3:13: 121 belongs to 110 here, but to 120 at d.txt:1:100\n4 parts, 1 problem\n",
+  }
 }
