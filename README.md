@@ -153,7 +153,7 @@ These proofs rest on helpers that are only tested. They split the text into word
 numbers into lists and ranges, tell a name's "λ/4" or "3D" from a number or a unit, look up units and words
 such as "FIG.", find the name before a number, recognize marks, rows and quantities, and count lines and
 columns. src/evidence.stet has the exact conditions for measurements and names. Reading the command line,
-including `--keep`, is only tested too. REVIEWS.md has drafts that a review found to be misread.
+including `--keep`, is only tested too.
 
 **Checked on every run:** a draft with a reported problem isn't renumbered, and the new draft is read
 again before it's written. It must have no problems, and must mention the same parts in the same
@@ -170,31 +170,64 @@ draft. Saving is tested against simulated crashes, power cuts and two runs at on
 
 ## Limits
 
-Numbers are told apart by English wording and by lists of units and of words such as "FIG.". So compare
-the old and new drafts before you file.
+The program tells numbers apart by English wording, and by lists of units and of words such as "FIG.". It
+is known to misread the drafts below, and it reports none of them. So compare the old and new drafts
+before you file. Unless an example says otherwise, 12 is a lens and 14 is a stop.
 
-These are taken for the part and renumbered, if they come straight after its name and have its number:
-- a measurement in an unlisted unit, or a count, as in "rotates the stop 18 turns" or "18 focal lengths";
-- a formula's number, as in a line that ends with "for the stop (18)";
-- a measurement that wraps just before a unit and then ":" or "=", as in "the stop 18" before a line
-  "mm: too far", since that reads as a symbol's definition;
-- a surface's number in a row that doesn't start with it, a radius and a thickness, as in "14 r = 35.2"
-  after a line that ends with "stop".
+**These numbers are renumbered, though they aren't a part's.** Write `{=14}` to keep one as it is.
+- A count or a measurement in an unlisted unit changes if it follows the name of the part that has its
+  number, as in "rotates the stop 14 turns", "the stop 14 focal lengths away" and "the stop 14 mmφ". So does
+  the 600 of "a grating 600 lines/mm in pitch", if the grating is 600.
+- Another value after that name changes too, as in "f stop 14", or in a row "Stop  14" under the titles
+  "Part  Diameter (mm)". So does a formula's number, in a line that ends with "for the stop (14)".
+- A lone "Dynamic range: 14-stop" is taken for an entry in a list of parts.
+- A measurement changes if it wraps just before a unit and then ":" or "=", as "the stop 14" does before a
+  line "mm: too far", since that line reads as a symbol's definition.
+- A surface's number changes in some lens tables whose rows don't start with it, a radius and a thickness.
+  That happens in a row `| 14 | Stop | Infinity | 2.0 mm |`, and in a row "14  Stop" with no radius. It also
+  happens in "14,Infinity,2.0" or "14 r = 35.2" after a line that ends with "stop".
 
-These keep their old numbers with no report:
-- a number by another name in a row of data or an item, as in "(12) mirror";
-- one that starts a row of decimals and has no name, as in "12  35.2" under "Lens  Focal length";
-- one after a word for a value or a citation, as in "the power 14", "the contrast of 18" and "the
-  embodiment 10";
-- one before a hyphen that reads as a count, as in "the design is 12-lens", or in a lone "Key: 12-mirror"
-  if no mark has that noun;
-- an unmarked suffix that's like a unit or has several letters, away from any name, as in "shown at 12m",
-  "12e3" or "12ab";
-- a decimal, a ratio or full-width digits away from the part's own name, such as the "14.1" of "lenses
-  {=12.1} and 14.1".
+**These numbers are a part's, but keep their old values.** Mark one, as in `{stop 14}`, or reword it.
+- A range loses its second half if the line breaks before its dash. In "the lenses 12" before a line "-16
+  are glass", only the 12 changes.
+- Numbers after joined names stay if they may have a unit or are set apart, as in "the first to third
+  lenses 12-16 in wide angle use" and "the first and second lenses are 12 and 14".
+- A later number can be missed in a sentence, as the 14 is in "the lens 12 in FIG. 1 and 14 in FIG. 2", "the
+  lenses 12 and preferably 14" and "the lenses 12 -> 14". So can the 12 of "the lens L1" before a line "(12)".
+- A number stays before a typed dash or a colon and then a length, as in "the lens 12--3 mm thick--is glass"
+  and "thickness of lens 12:3.5 mm".
+- It stays before a word that's also a unit, as in "the lens 12 HR coating" and "the stop 14 min. diameter".
+- It stays where it looks like a value, as in "the power 14", "the contrast of 14", "the doublet (12+14)",
+  "the interface 12/14" and "in the order 12, 16, 14".
+- It stays where it looks cited, as in "the embodiment 12", "In the figure, 12 and 14 denote lenses" and
+  "Referring to FIGS. 1-3, 12 is the lens".
+- It stays before a hyphen that reads as a count, as in "the design is 12-lens", or in a lone "Key:
+  12-mirror" if no mark has that noun.
+- It stays in a row of decimals if it has no name, as in "12  35.2" under "Lens  Focal length". It also stays
+  before its own name if something else starts that row, as in "L1  12  lens  4.1".
+- An unmarked suffix stays if it's away from any name and is like a unit or has several letters, as in
+  "shown at 12m", "12e3" and "12ab".
+- A decimal, a ratio or a number in full-width digits stays if it's away from the part's own name, as the
+  14.1 does in "lenses {=12.1} and 14.1".
 
-Two families can't both be kept if one lies among the other's numbers, though either may be kept alone.
+**These conflicts aren't noticed.**
+- A wrong name passes, and its number stays, in an item "(12) mirror", a row "Prism 12  35.2  4.1" or "the
+  mirror 14 in high vacuum", if no mark has that noun.
+- A wrong word passes in the middle of a name. After `{first collimating lens 12}`, "the first focusing lens
+  12" passes, though "the focusing lens 12" doesn't.
+- Any word may come before a whole name or a plural. So "the crown lens 12 faces the flint lens 12" passes
+  after `{lens 12}`, and so does "the focusing optics 14" after `{relay optics 14}`.
+- A word that no mark has is only checked after a word such as "the". So "λ/8 plate 12" passes for a
+  `{λ/4 plate 12}`, though "the λ/8 plate 12" doesn't.
+- A mark's joined names are only told apart if they're two single words, as in `{first and second lenses 12
+  and 14}`. After `{first to third lenses 12, 14 and 16}`, "the third lens 12" passes.
+- `{a first and a second lens 12 and 14}` calls 12 "first second lens", so "the second lens 12" passes.
+- A wrong owner passes in other wordings than "of", such as "the first lens 110 has a surface 121". It also
+  passes for a member with a suffix, as in "the edge 121a of the first lens 110", and for an owner with an
+  unmarked suffix, as in "the surface 121 of the lens 110a".
 
-A number by a shortened name isn't checked against a word that no mark has, unless a word such as "the"
-comes first. So "λ/8 plate 12" passes for a `{λ/4 plate 12}`, though "the λ/8 plate 12" doesn't. NOTES.md
-has the finer cases.
+**There are two other limits.**
+- "Lens 12 through lens 16" is read as two mentions and not as a range, so it may take in other parts once
+  they're renumbered. Write "lenses 12 through 16".
+- The parts list respells the name in a mark that has several numbers. `{IR filters 12 and 14}` gives "ir
+  filter", and `{niches 16 and 18}` gives "nich".
