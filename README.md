@@ -1,73 +1,37 @@
 # partkeeper
 
-A command that tracks numbered parts through a lens patent draft, finds names and numbers that
-disagree, and renumbers the parts without touching measurements or figure numbers.
+partkeeper keeps track of the numbered parts in a lens patent draft. It finds names and numbers that
+disagree, prints a parts list, and renumbers the parts while leaving measurements and figure numbers alone.
 
-`stet build` writes the program to tmp/main. Copy it onto your PATH as `partkeeper`.
+You put braces around each part's first mention, and write the later ones as usual. This draft is
+examples/short.txt:
 
-## Marking a draft
+    A {front element 12} faces a {stop 20} and a {rear element 14}.
+    Elements 12-14 are 12 mm across, as FIG. 12 shows.
+    The stop 20 is round.
 
-A draft is plain text in UTF-8. Any other file is refused, and so is one with a zero byte, as UTF-16 has.
-Put braces around each part's first mention, and write the later ones as usual:
+This command renumbers it:
 
-    A {front element 12} faces a {stop 14}. The element 12 is 12 mm across (see FIG. 12).
+    partkeeper renumber examples/short.txt
 
-| Write | For |
-|-|-|
-| `{front element 12}` | a part |
-| `{convex face 12a}` | a part whose number follows its parent's |
-| `{spacers 20 and 22}` | several parts with one name |
-| `{front surface 111 of 110}` | a member of the part 110, which is its owner |
-| `{surfaces 111 and 112 of 110}` | several members with one name |
-| `{=12}` or `{=a whole table}` | text that has no part numbers, however it looks |
+It prints the new draft, and then the old and new numbers, which you need for relabeling the drawings:
 
-Any word of a name but the last may hold digits and signs, as in `{λ/4 plate 12}`, `{45° mirror 14}` or
-`{Nd:YAG laser 18}`. A bare number, as in `{50 mm lens 12}`, is reported, and so is a word in parentheses.
-Write `{50-mm lens 12}` or `50 mm {lens 12}`.
+    A {front element 10} faces a {stop 12} and a {rear element 14}.
+    Elements 10 and 14 are 12 mm across, as FIG. 12 shows.
+    The stop 12 is round.
+    Old  New  Part
+    12   10   front element
+    20   12   stop
+    14   14   rear element
 
-Later mentions may be shortened, plural, or in parentheses or quotation marks: "the element 12",
-"elements 12-16", "front and rear elements (12, 18)", `reference numeral "12"`, or "12: front element"
-in a list of parts. If the program can't tell whether a number is a part's, as in "moves the element 12
-to 14 mm" or `is designated "14"`, it says so. So it does for "element 12.1" or "elements 12:14", which
-start with the part's number and have no unit, for "tilt the element 12 ±2°", and for a 12' or a 12a1 that
-has no name. Settle it with a mark or with `{=12}`.
+The range was written out, because "10-14" would now take in the stop. The draft goes to standard output
+and the table to standard error, and the file itself isn't changed.
 
-A list of parts may be on one line or several, with or without bullets, as in "12 lens", "12-lens; 14-stop"
-or "where 12 = lens, 14 = stop". It may start straight under a heading that ends with "drawings" or
-"figures". After a line that ends with "FIG.", "claim" or the like, the first entry is reported.
-
-A line may end with a part's number before a symbol's definition, such as "D: diameter" or "K = -1.2".
-But if the next line starts in any other way with what can be a unit, the program can't tell. "The front
-element 12" is reported before a line "D is the diameter", and also before a line "mm from the stop".
-Settle it in the same way, or keep the number and its unit on one line.
-
-A lens table needs no marks. The 14 of a row "14  Infinity  2.0" is a surface's, and is left alone.
-The 14 of "Stop 14 Infinity 2.0" is the part's, and is renumbered.
-
-## Parts that belong to another part
-
-    A {first lens 110} has a {front surface 111 of 110}. A {second lens 120} has a
-    {front surface 121 of 120}. Lenses 110-120 are glass, and the surface 121 is coated.
-
-A member's number is greater than its owner's, and neither has a suffix. The owner needs a mark of its
-own, anywhere in the draft, and may be a member too. Members of different owners may have the same name.
-
-A range leaves out each part whose owner lies within it. So "lenses 110-120" is just the two lenses, and
-"surfaces 111-121" is reported, since it would leave out its own end.
-
-Two marks that give a member different owners are reported. So is "the surface 121 of the first lens
-110", since 121 belongs to another lens:
-
-    draft.txt:3:13: 121 belongs to 110 here, but to 120 at draft.txt:2:16
-
-That's checked where a member, or a list or a range of them, is followed by "of" and one named part, with
-or without a claim's parentheses. It's a conflict if that part's marked name ends in the same word as the
-owner's, unless it's the owner, the owner's owner and so on, or a suffix of one of them. So "the surface 121
-of the barrel 200" passes, and so does "the surface 121 of the crown lens 120a". A member with a suffix, as
-in "the edge 121a of the first lens 110", isn't checked. Nor are other wordings, such as "the first lens 110
-has a surface 121".
+To get the program, run `stet build`, and copy tmp/main onto your PATH as `partkeeper`.
 
 ## Commands
+
+You can try each of these on the longer example:
 
     partkeeper check examples/triplet.txt
     partkeeper list examples/triplet.txt
@@ -83,90 +47,156 @@ and column:
     draft.txt:2:12: 12 is "mirror" here, but "front element" at draft.txt:1:18
 
 **list** prints each part's number and name, how often it's mentioned, and the line where it first is.
-A member is shown as "front surface (of 110)".
 
-**renumber** numbers the parts 10, 12, 14 and so on, in the order of their marks, and prints the new
-draft unless you give `--out` or `--in-place`. A range that's no longer consecutive is written out: in
-the example, "Elements 16-18" becomes "Elements 16 and 20". The old and new numbers go to standard
-error, for relabeling the drawings. It writes nothing while the draft has a problem.
+**renumber** numbers the parts 10, 12, 14 and so on, in the order of their marks. `--start` and `--step`
+choose other numbers. It prints the new draft, marks and all, unless you save it with `--out` or
+`--in-place`. It writes nothing while the draft has a problem.
+
+`--keep N` lets the part that's now N keep its number, as when its drawing is finished. Give it once for
+each such part. A kept part doesn't use up a turn, so if a front element, a barrel 200 and a stop are marked
+in that order, `--keep 200` gives 10, 200 and 12. The parts that move pass over each kept number, so with a
+kept 12 they become 10, 14, 16 and so on. N has to be a whole number that a marked part has, and so can't
+be `12a`, but a kept part's suffixes stay with it.
+
+The exit code is 0 if all is well, 1 if the draft has problems, and 2 for a bad command line or a file
+that can't be read or written.
+
+## Marking a draft
+
+A draft is plain text in UTF-8. Any other file is refused, and so is one with a zero byte, as UTF-16 has.
+
+| Write | For |
+|-|-|
+| `{front element 12}` | a part |
+| `{convex face 12a}` | a part whose number follows its parent's |
+| `{spacers 20 and 22}` | several parts with one name |
+| `{front surface 111 of 110}` | a member of the part 110, which is its owner |
+| `{surfaces 111 and 112 of 110}` | several members with one name |
+| `{=12}` or `{=a whole table}` | text that has no part numbers, however it looks |
+
+Any word of a name but the last may hold digits and signs, as in `{λ/4 plate 12}`, `{45° mirror 14}` or
+`{Nd:YAG laser 18}`. A bare number, as in `{50 mm lens 12}`, is reported, and so is a word in parentheses.
+Write `{50-mm lens 12}` or `50 mm {lens 12}`.
+
+Later mentions need no marks. They may be shortened, plural, or in parentheses or quotation marks, as in
+"the element 12", "elements 12-16", "front and rear elements (12, 18)" and `reference numeral "12"`.
+
+A list of parts needs none either. It may be on one line or several, with or without bullets, as in "12:
+lens", "12-lens; 14-stop" or "where 12 = lens, 14 = stop". It may start straight under a heading that ends
+with "drawings" or "figures".
+
+Nor does a lens table need marks. The 14 of a row "14  Infinity  2.0" is a surface's, and is left alone.
+The 14 of "Stop 14 Infinity 2.0" is the part's, and is renumbered.
+
+### When the program asks
+
+If the program can't tell whether a number is a part's, it reports it. Settle that with a mark if the number
+is a part's, or with `{=12}` if it isn't. These are the usual cases:
+- The number may be a measurement, as in "moves the element 12 to 14 mm" and "tilt the element 12 ±2°".
+- It has no name, as in `is designated "14"` and "shown at 12'".
+- It only starts with the part's number, and has no unit, as in "element 12.1" and "elements 12:14".
+- It starts a list of parts, but the line above ends with "FIG.", "claim" or the like.
+- It ends a line, and the next starts with what can be a unit, such as "mm from the stop" or "D is the
+  diameter". A symbol's definition, such as "D: diameter" or "K = -1.2", isn't taken for a unit.
+
+## Parts that belong to another part
+
+    A {first lens 110} has a {front surface 111 of 110}. A {second lens 120} has a
+    {front surface 121 of 120}. Lenses 110-120 are glass, and the surface 121 is coated.
+
+A member's number is greater than its owner's, and neither has a suffix. The owner needs a mark of its
+own, anywhere in the draft, and may be a member too. Members of different owners may have the same name,
+and the parts list shows each as "front surface (of 110)".
+
+A range leaves out each part whose owner lies within it. So "lenses 110-120" is just the two lenses, and
+"surfaces 111-121" is reported, since it would leave out its own end.
 
 A part with no owner and all of its members, at any depth, are a family, and move together. Families are
 numbered in the order of those parts' marks, each from the first step that's above every number so far.
 So 110-112 and 120-122 become 10-12 and 14-16, or with `--start 100 --step 10`, 100-102 and 110-112.
 
-`--keep N` lets the part that's now N keep its number, as when its drawing is finished. Give it once for
-each such part. A kept part doesn't use up a turn, so if a front element, a barrel 200 and a stop are marked
-in that order, `--keep 200` gives 10, 200 and 12. The table shows the barrel with 200 in both columns.
-- The part's suffixes and its whole family stay with it. So keeping the surface 111 keeps its lens 110.
-- The parts that move pass over each kept number, and over a kept family from its lowest number to its
-  highest. With a kept 12, they become 10, 14, 16 and so on.
-- N is a whole number that a marked part has. Anything else, such as `12a`, is a bad command line. So is
-  keeping two families if one lies among the other's numbers, as a stop 120 does if 150 belongs to 110.
+Keeping a part keeps its whole family, so `--keep 111` keeps the lens 110. A family that moves goes wholly
+below or wholly above a kept one. Two families can't both be kept if one lies among the other's numbers, as
+a stop 120 does if 150 belongs to 110. That's a bad command line, though either may be kept alone.
 
-The exit code is 0 if all is well, 1 if the draft has problems, and 2 for a bad command line or a file
-that can't be read or written. NOTES.md has the finer rules.
+Two marks that give a member different owners are reported. So is "the surface 121 of the first lens
+110", since 121 belongs to another lens:
+
+    draft.txt:3:13: 121 belongs to 110 here, but to 120 at draft.txt:2:16
+
+That's checked where a member, or a list or a range of them, is followed by "of" and one named part, with
+or without a claim's parentheses. It's a conflict if that part's marked name ends in the same word as the
+owner's, unless it's the owner, the owner's owner and so on, or a suffix of one of them. So "the surface 121
+of the barrel 200" passes, and so does "the surface 121 of the crown lens 120a".
 
 ## How far to trust it
 
-**Proved** for every draft, of the functions that read it and renumber it. A *mention* here is a number
-or a range that the program takes for a part's. Outside the cases below, it may miss one, or take a
-measurement for one.
+The program has two jobs. First it reads the draft to find the *mentions*, which are the numbers and ranges
+that stand for parts. Then it renumbers them. The renumbering is proved. The reading is a matter of English,
+so it's proved for the plain cases and only tested for the rest, and it can be wrong (see Limits).
+
+### What is proved of renumbering
+
+These hold for every draft.
 - **Only mentions change.** Each gets its part's new number, and the rest of the draft stays byte for
   byte. A range that's written out also loses what was between its ends. Nothing in a `{=…}` changes.
-- **Plain measurements and figure numbers stay.** Outside a mark, a number isn't renumbered if it has a
-  listed unit such as "mm", shares one as in "12 to 14 mm", or is in a list straight after "FIG.",
-  "claim" or another listed word. That holds across a line break, unless the next line starts with a
-  dash or "+", or like "mm:", or is an entry in a list of parts under "drawings" or "figures". It
-  isn't proved of a unit that's shared across a comma or "by", as in "24 by 36 mm", or of one-letter
-  units, fractions and other forms.
-- **A part's number isn't left behind in a mark, or straight after its name.** It's renumbered, or else
-  the draft is refused. That includes a marked number between its own name and "±" or "+/-", as in
-  "Stop 18 ±0.1 mm". It isn't proved of a number that:
-  - otherwise seems by its own line to be a measurement, a figure's or a claim's, even in "the stop 18 F
-    number" or "the stop 18.1";
-  - starts a row of data, or is a surface's number, radius or thickness in a lens table;
-  - comes later in a list or a range;
-  - is set apart from its name, as in "the stop is 18", or comes before it, as in a list of parts.
 - **Each part keeps one number** at all of its mentions. Two numbers never become one, and a suffix stays
   with its parent.
+- **A range means the same parts.** "12-16" is every marked number from 12 to 16 whose owner isn't within
+  it, and "12a-12c" is every letter. It stays a range if its ends' new numbers still mean those parts in
+  their old order. Otherwise they're all written out, in that order.
 - **A family stays together.** A member stays as far above its marked owner as it was, and no other
   family's number lands among its family's. Each family that moves starts at the lowest step that's above
   those that moved before it, and that leaves it clear of the kept ones.
 - **A kept part keeps its number** at each of its mentions, and so does the rest of its family.
-- **A range means the same parts.** "12-16" is every marked number from 12 to 16 whose owner isn't within
-  it, and "12a-12c" every letter. It stays a range if its ends' new numbers still mean those parts in
-  their old order. Otherwise they're all written out, in that order. Telling a range from two separate
-  numbers is only tested.
-- **Two owners are reported with both places,** if two marks give them, and nothing is renumbered. Finding
-  the wrong owner in a sentence is only tested.
-- **Two names are reported with both places,** if two marks give them, or a mark and a plain sentence do.
-  The sentence may have one marked number, or a list or a range of them on one line. A range that makes
-  no sense is reported as that instead. These are only tested, and a wrong name isn't always noticed:
-  - names in tables, formulas, lists of parts and headings such as "3.2 Mirror 12";
-  - names beside a quantity, a citation or what may be a unit, as in "the mirror 12 in high vacuum";
-  - joined names such as "front and rear elements", in a sentence or a mark;
-  - the later letters of "12a-c", the "mirror" of "the mirror part 12", and finding the names that an
-    unmarked suffix goes by.
-- **No draft can crash it,** short of running out of memory. `check` and `list` can't change a file.
 
-These proofs rest on helpers that are only tested. They split the text into words and numbers, group
-numbers into lists and ranges, tell a name's "λ/4" or "3D" from a number or a unit, look up units and words
-such as "FIG.", find the name before a number, recognize marks, rows and quantities, and count lines and
-columns. src/evidence.stet has the exact conditions for measurements and names. Reading the command line,
-including `--keep`, is only tested too.
+It's also proved that no draft can crash the program, short of running out of memory, and that `check` and
+`list` can't change a file.
 
-**Checked on every run:** a draft with a reported problem isn't renumbered, and the new draft is read
-again before it's written. It must have no problems, and must mention the same parts in the same
-order. The same code reads both, so this can't catch a number that's misread both times.
+### What is proved of reading
 
-**Only tested:** all other reading of English, that a sound draft and a sound `--keep` are accepted,
-that parts and families are numbered in the order of their marks, a name with two numbers, which members
-may share a name, that no entry in a list of parts or suffix with no name is left behind, that a number
-which may start a measurement is reported, that the digits in a name never change, that a lens table is
-left alone, refusing a file that isn't text, and what's printed. The tests use examples, separate
-models, jumbled text, drawn lens tables and families, and sentences that say what each of their numbers
-is, which are wrapped and run together in many ways. They also run the commands above on the example
-draft. Saving is tested against simulated crashes, power cuts and two runs at once.
+- **Plain measurements and figure numbers stay.** Outside a mark, a number isn't renumbered if it has a
+  listed unit such as "mm", or shares one as in "12 to 14 mm". Nor is one in a list straight after "FIG.",
+  "claim" or another listed word.
+- **A part's number isn't left behind in a mark, or straight after its name.** It's renumbered, or else the
+  draft is refused. That holds even before a tolerance, as in "Stop 18 ±0.1 mm".
+- **Two names for one number are reported with both places,** if two marks give them, or a mark and a plain
+  sentence do. The sentence may have one marked number, or a list or a range of them on one line. A range
+  that makes no sense is reported as that instead.
+- **Two owners for one member are reported with both places,** if two marks give them.
+
+These proofs rest on helpers that are only tested. The helpers split the text into words and numbers, group
+numbers into lists and ranges, look up units and words such as "FIG.", and find the name before a number.
+They also recognize marks, names such as "λ/4 plate", rows, entries and quantities, and count lines and
+columns. src/evidence.stet has the exact conditions.
+
+### What is checked on every run
+
+A draft with a reported problem isn't renumbered. The new draft is read again before it's written, and it
+must have no problems and mention the same parts in the same order. The same code reads both, so this can't
+catch a number that's misread both times.
+
+### What is only tested
+
+The proofs of reading leave out these cases.
+- **Other measurements.** A unit may have one letter, follow a fraction, or be shared across a comma or "by",
+  as in "24 by 36 mm". A line break is covered, unless the next line starts with a dash, "+" or the like of
+  "mm:", or is an entry in a list of parts under "drawings" or "figures".
+- **Other places for a part's number.** It may come later in a list or a range, be set apart as in "the stop
+  is 18", or come before its name as in a list of parts. It may start a row of data, or be in a surface's
+  row. Or its own line may make it look cited or measured, as in "the stop 18 F number" and "the stop 18.1".
+- **Other places for a wrong name.** It may be in a table, a formula, a list of parts or a heading, or beside
+  a quantity, a citation or what may be a unit. It may be a joined name such as "front and rear elements",
+  the "mirror" of "the mirror part 12", or the name of an unmarked suffix or of a later letter in "12a-c".
+
+All other reading is only tested too. That includes telling a range from two separate numbers, finding a
+name with two numbers or the wrong owner in a sentence, and leaving alone a lens table and the digits in a
+name. So are accepting a sound draft, numbering the parts in the order of their marks, reading the command
+line, refusing a file that isn't text, and what's printed.
+
+The tests use examples, separate models, jumbled text, and generated lens tables and families. They also use
+sentences that say what each of their numbers is, which are wrapped and run together in many ways. They run
+the commands on this page. Saving is tested against simulated crashes, power cuts and two runs at once.
 
 ## Limits
 
@@ -231,3 +261,11 @@ before you file. Unless an example says otherwise, 12 is a lens and 14 is a stop
   they're renumbered. Write "lenses 12 through 16".
 - The parts list respells the name in a mark that has several numbers. `{IR filters 12 and 14}` gives "ir
   filter", and `{niches 16 and 18}` gives "nich".
+
+## Working on the program
+
+NOTES.md has the finer rules. `stet prove` proves the claims, and `stet test --scripts` runs the tests.
+
+src/draft.stet reads a draft, and src/renumbering.stet rewrites it with the numbers that src/families.stet
+works out. src/readings.stet decides what each run of numbers stands for, and src/entries.stet whether it's
+an entry in a list of parts. Each subject has its own file of tests, and their helpers are in src/testing.

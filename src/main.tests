@@ -194,17 +194,28 @@ test "no command takes a file with a zero byte, wherever it is, or writes anythi
 const readme: Str = embed "../README.md"
 
 const example: Str = embed "../examples/triplet.txt"
+const short_example: Str = embed "../examples/short.txt"
 
-test "the commands in README.md succeed on the example draft, in their order" with scenarios {
+test "the commands in README.md succeed on the example drafts, in their order" with scenarios {
   commands = readme.lines().filter_map(line => line.strip_prefix("    partkeeper "))
   expect commands.size > 0
-  on_machine([("examples/triplet.txt", example)], () => {
+  on_machine([("examples/triplet.txt", example), ("examples/short.txt", short_example)], () => {
     for command in commands {
       expect (command, run_command(command).exit_code) == (command, 0)
     }
 
     expect run_command("check examples/triplet.txt").stdout == "9 parts, 0 problems\n"
   })
+}
+
+fn as_code_block(text: Str) -> Text {
+  "\n\n" + text.lines().map(line => "    {line}\n").join("") + "\n"
+}
+
+test "README.md shows the short example, and just what renumbering it prints" with scenarios {
+  result = run_on("renumber", short_example)
+  expect readme.contains(as_code_block(short_example))
+  expect readme.contains(as_code_block(result.stdout + result.stderr))
 }
 
 test "renumbering keeps a draft's quantities, its CR LFs and its byte-order mark" with scenarios {
