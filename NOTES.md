@@ -1,78 +1,58 @@
 # Notes
 
-## Open questions about the spec
-
-None.
-
 ## Rules that must always hold
 
-1. My measurements and figure numbers are never renumbered, wherever my lines happen to wrap, and
-   nothing but part numbers changes.
-2. Each of my parts keeps one number throughout, and two parts never end up with the same number. A
-   number that follows its own part's name is either renumbered or shown to me, unless its own line
-   shows that it's a measurement or a surface's.
+README.md's limits list the drafts on which the program is known to break these.
+
+1. Nothing but part numbers changes. My measurements and figure numbers are never renumbered, wherever
+   my lines happen to wrap, and no part's name changes. Nor is a surface's number renumbered in a row of a
+   lens table with decimals, where a glass is never taken for its name.
+2. Each of my parts keeps one number throughout, and two parts never end up with the same number. So a
+   part's number is renumbered or shown to me if it has its own name after it in my list of parts. So is
+   one that follows its own name, unless its own line shows that it's a measurement or a surface's.
 3. A suffix follows its parent, or is shown to me: when 12 becomes 20, 12a becomes 20a.
 4. A range means the same parts, in the same order, after renumbering as it did before.
-5. If I use a number with two different part names, I'm shown both places, and it's left for me to
-   settle.
-6. My draft is never left half renumbered or half written.
-7. Renumbering never changes a part's name.
-8. A surface's number in a row of a lens table with decimals is never renumbered, and a glass is never
-   taken for its name.
-9. The commands that README.md shows succeed on the example draft.
-10. A member always stays the same distance above its owner, and no other family's number lands among
-    its family's.
-11. If I mark a member with two owners, I'm shown both places, and nothing is renumbered.
-12. A part that I ask to keep has its old number at every mention in the new draft.
-13. An entry in my list of parts, with a part's number and its own name, is renumbered or shown to me.
+5. A member always stays the same distance above its owner, and no other family's number lands among
+   its family's.
+6. A part that I ask to keep has its old number at every mention in the new draft.
+7. If I use a number with two different part names, or mark a member with two owners, I'm shown both
+   places, and nothing is renumbered until I settle it.
+8. My draft is never left half renumbered or half written.
+9. The commands that README.md shows succeed on the example drafts.
 
 ## Other rules
 
 **Marks**
-- A part's number is a whole number with no leading zero, and may have letters or primes after it.
-  Labels such as L1 aren't parts, and are left alone.
+- A part's number is a whole number with no leading zero, and may have letters or primes after it. So a
+  label such as L1 isn't a part.
 - A table, a document or a page may be a part. "Table 2" and "page 2" cite, but "the page 2" doesn't.
 - A mark can't hold a range, or a figure's or a claim's number. A formula's braces aren't marks,
   and nor is a brace that's joined to the word or the brace before it.
-- Any word of a name but the last may hold digits and signs. A mark is reported if it has a bare number,
-  a sign alone, a word in brackets or quotation marks, or a comma or a period after a word, though
-  "I.R." and "1,064-nm" are words.
+- A mark is reported if its name has a sign alone, a word in brackets or quotation marks, or a comma or a
+  period after a word, though "I.R." and "1,064-nm" are words.
 - Braces whose words have "+", "=" or "^" are a formula's unless they end with a noun of three letters
   or more and its number. "Times", "mod" and the like aren't nouns after a word with digits or signs.
 - A part may be mentioned before its mark, and may be marked again by the same or a shortened name.
-- Two parts with the same name are reported as one part with two numbers, unless one mark introduces
-  both, as in `{spacers 20 and 22}`, or they have letter suffixes, or they're members of different
-  owners. The later part is shown with the first that it can't share the name with.
-- Marks and `{=…}` stay in the renumbered draft.
+- Parts may share a name if one mark introduces them, or if they have letter suffixes. Where they may not,
+  the later part is shown with the first that it can't share the name with.
 
 **Members**
-- `{front surface 111 of 110}` makes 111 a member of 110, its owner, and is a mention of both. Either
-  number may be in parentheses or quotation marks. The member's other marks, earlier or later, need no
-  "of", and the owner may be marked anywhere.
-- The mark is reported if either number has a suffix, the owner is never marked, or the member's number
-  isn't greater than the owner's. It still names its part.
-- Two marks that give a member different owners are reported even if one is wrong in those ways too, or
-  one owner belongs to the other.
-- A member, or a list or a range of numbers, is checked against the one named part after its "of". Each
-  member is reported if that part's marked name ends in the same word as its owner's, unless the part is
-  its owner at some depth, or a suffix of one, as 120a is of 120. Either side may be a mark. A member
-  inside a range is shown at the range's first number. A number that's called by the wrong name is only
-  reported as that.
-- "The surface 121 of the lens 110a" isn't checked unless 110a has a mark.
+- `{front surface 111 of 110}` is a mention of both parts. Either number may be in parentheses or quotation
+  marks. The member's other marks, earlier or later, need no "of".
+- A mark that gives an unfit owner is reported, but still names its part. If another mark gives a different
+  owner, that's reported too, even if one owner belongs to the other.
+- In a sentence that gives a member's owner, either may be a mark. A member inside a range is shown at the
+  range's first number. A number that's called by the wrong name is only reported as that.
 - Only words such as "the" and ones that describe the part may come between "of" and its name. So "the
   surface 121 of the doublet facing lens 110" isn't checked.
 - In "the front surface 121 and the rear surface 122 of the lens 110", only 122 is checked. "The surfaces
   111 and 121 of the lens 110 and the lens 120" isn't checked, since each lens owns one of them. Nor is it
   with 120a for 120, marked or not. With "the lens 120a and the lens 120b", 111 is checked.
-- A family is a part with no owner, its head, with its members at every depth. Families are numbered in
-  the order of their heads' marks, where a mark of 110a counts as one of 110. Each head that moves gets
-  the lowest of start, start + step and so on that's above every number that has moved so far, and that
-  leaves its family clear of the kept ones.
+- In the order of families, a mark of 110a counts as one of 110.
 
 **Kept numbers**
-- Keeping a part keeps its whole family, with every suffix: its owners, its members and theirs.
-- A kept family takes up every number from its head to its highest member. A family that moves goes wholly
-  below or wholly above that, and a step that it passes over isn't given to a later, smaller family.
+- The table of old and new numbers lists a kept part too, with its number in both columns.
+- A step that a family passes over isn't given to a later, smaller family.
 - `--keep 12` keeps 12a and 12b even if 12 itself has no mark.
 - N is read as `--start`'s is, so 012 is 12. A negative one, or one too large for 64 bits, is refused before
   the draft is read. Of several numbers that no part has, the first is shown.
@@ -80,11 +60,10 @@ None.
   only renumbering finds.
 
 **Names**
-- Case, hyphens and plurals don't matter, and words may be left off the front of a name.
-- Any word may come before a whole name. A shortened one mustn't add a word: after
-  `{front element 12}`, "the cemented front element 12" agrees, and "the cemented element 12" doesn't.
-  Further from the noun, as in "the rear glass element 12", only words such as "rear" and "second"
-  count, and those that make another part's name.
+- Case, hyphens and plurals don't matter, and a name is shortened by leaving words off its front.
+- A shortened name mustn't add a word. After `{front element 12}`, "the cemented element 12" doesn't agree.
+  Further from the noun, as in "the rear glass element 12", only words such as "rear" and "second" count,
+  and those that make another part's name.
 - A word with digits or signs is compared as any other, and its digits aren't a part's number. It's
   only read as a word before the noun of a mark that has one. There it has to be a word of such a mark,
   or to follow a word such as "the" or "second". So the 14a of "the rim 14a facing plate 12" is a part's.
@@ -111,9 +90,8 @@ None.
 - "12 = lens" is an entry after "where", "and" and the like too. After other words it's reported.
 - At the start of a line, "·" is a bullet, and so are "+" and a joined dash if what may be a name follows
   the number. But "-12 lens" or "+ 12 lens" is reported if it's alone and a sentence leads into it.
-- An entry on the line after "drawings" or "figures" is read as it is after a blank line. After any other
-  citing word, such as "FIG." or "claim", a line that starts with a part's number and its own name is
-  reported, unless a number follows the name. So is such an entry on the same line, if another follows.
+- After a line that ends with a citing word other than "drawings" or "figures", an entry isn't reported if
+  a number follows its name. An entry on the same line as a citing word is reported if another follows.
 - An entry whose name starts like a unit, as in "12 C mount", is reported.
 
 **Numbers that aren't parts**
@@ -126,11 +104,9 @@ None.
   unit is on the next line or may be something else, unless it has "±" or "×". "Part" and "numeral"
   count as its name, and so does the name of one of its suffixes. Full-width digits are reported later
   in a list too, as in "lenses 12 and １４".
-- But a part's number is reported between its own name and "±" or "+/-", whatever follows, as in "tilt the
-  lens 12 ±2°". So is a list or a range of them. The second 12 passes in "the lens 12 is 12 ±0.1 mm" and
-  "the lens 12, 12 ±0.1 mm".
-- Before a line that starts with a letter or a word and then ":" or "=", a number or a range is read as
-  it would be at the end of a paragraph. That includes a line that starts with "mm:".
+- A list or a range is reported between its name and "±" or "+/-", as one part's number is, whatever
+  follows. The second 12 passes in "the lens 12 is 12 ±0.1 mm" and "the lens 12, 12 ±0.1 mm".
+- Before a symbol's definition, a number or a range is read as it would be at the end of a paragraph.
 - A measurement that's wrapped before its unit isn't reported unless a part's name may cover it. The
   name doesn't cover the 14 in "moves the lens 12 by 14", or in "the front lens 12, 14" unless 14 is a
   front lens too.
@@ -151,26 +127,21 @@ None.
   the 20 of "20 by 36 mm in size", and the second 20 of "the spacer 20, 20 by 36 mm".
 - A blank line ends a paragraph, but a draft may be double-spaced. So a part's number is reported if its
   unit may be past a blank line, and so is a lone entry such as "18 stop." after "FIG." and one.
-- Numbers of figures, claims, paragraphs, formulas and list items, dates, counts, and values such as
-  "f/12" or "an Abbe number of 20" are left alone.
+- The numbers of claims, paragraphs, formulas and list items aren't parts', and nor are dates, counts, and
+  values such as "f/12" or "an Abbe number of 20".
 - A list of figures may run into a part's number. So its last numbers count as having no name if
   "denotes" or "designates" follows, or any verb does after "In", as in "In FIGS. 1-3, 12 is the lens".
-- A number is also left alone in a row of a table with decimals, unless a part's name is beside it. If
-  that name ends the line above, the number is reported where the two read as one sentence.
+- In a row of a table with decimals, a number is left alone unless a part's name is beside it. If that name
+  ends the line above, the number is reported where the two read as one sentence.
 - A lens table's row starts with a surface's number, a radius and a thickness. These are left alone
   whatever ends the line above, unless that's the part's own name after a word such as "the". The row
   may have units, asterisks, "|" and remarks such as "(stop)", and a thickness may be "D14", "Variable",
   "BF" or a dash. With "Infinity", "Inf", "∞" or "Plano", one such row will do, and needs no thickness.
   Otherwise it takes two together, with a decimal in one of them.
-- The 14 of a row "Stop 14 Infinity 2.0" is the part's, and is renumbered. With a tab or several spaces
-  after the name, it's reported.
+- The 14 of a row "Stop 14 Infinity 2.0" is reported if there's a tab or several spaces after the name.
 - A line that's just a section number, words and a part's number, such as "3.2 Mirror 12", has its name
   checked as in a sentence. So has a row of just that shape, or a line in a table of contents. A
   row that starts with a whole number, such as "14 Infinity 2.0", hasn't that shape.
-- A part's number is left alone by another name in a row or an item, as in "(12) mirror", and after a
-  word for a value or a citation, as in "the power 14" and "the embodiment 10".
-- After its own name, a part's number is renumbered even if it could be a count or a formula's, as in
-  "rotates the stop 18 turns", "18 focal lengths", and a formula that ends with "for the stop (18)".
 - A suffix that may be a unit (12m, 12s, 12g, 12x, 12D, 12K, 12V, 12W, 12′) needs a mark of its own,
   unless it follows a sibling, as in "12A-12D" and "lens (12; 12')".
 - Unmarked, a part's number with primes, or with a letter and then digits or primes, is reported wherever
@@ -194,13 +165,7 @@ None.
 - With no opening mark, `12"` may be inches and `12'` has a prime.
 
 **Ranges**
-- "Elements 12-16" is every marked part from 12 to 16, and one of them that isn't an element is
-  reported. A number that's only in the drawings isn't in the range, and nor is a part whose owner lies
-  within it, ends included. "Rims 110a-130a" leaves out the same numbers as "lenses 110-130".
-- "To" and "through" only make a range after a plural, "each" or "every". In "lens 12 to lens 16", the
-  two mentions are renumbered separately.
-- A range is kept if, with its ends' new numbers, it means the same parts in the same order.
-  Otherwise all of its parts are written out, in their old order, and any line break within the range
-  is dropped.
-- A range is reported if it falls, would leave out its own end, or changes both number and suffix, as
-  "12a-16b" does.
+- One of the parts in "elements 12-16" that isn't an element is reported. A number that's only in the
+  drawings isn't in the range. "Rims 110a-130a" leaves out the same numbers as "lenses 110-130".
+- "To" and "through" only make a range after a plural, "each" or "every".
+- A range is reported if it falls, or changes both number and suffix, as "12a-16b" does.
