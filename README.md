@@ -178,7 +178,7 @@ catch a number that's misread both times.
 
 ### What is only tested
 
-The proofs of reading leave out these cases.
+The proofs of reading leave out these cases, and the program isn't always right in them.
 - **Other measurements.** A unit may have one letter, follow a fraction, or be shared across a comma or "by",
   as in "24 by 36 mm". A line break is covered, unless the next line starts with a dash, "+" or the like of
   "mm:", or is an entry in a list of parts under "drawings" or "figures".
@@ -191,8 +191,8 @@ The proofs of reading leave out these cases.
 
 All other reading is only tested too. That includes telling a range from two separate numbers, finding a
 name with two numbers or the wrong owner in a sentence, and leaving alone a lens table and the digits in a
-name. So are accepting a sound draft, numbering the parts in the order of their marks, reading the command
-line, refusing a file that isn't text, and what's printed.
+name. So are accepting a sound draft and a sound `--keep`, numbering the parts in the order of their marks,
+reading the command line, refusing a file that isn't text, and what's printed.
 
 The tests use examples, separate models, jumbled text, and generated lens tables and families. They also use
 sentences that say what each of their numbers is, which are wrapped and run together in many ways. They run
