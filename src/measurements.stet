@@ -29,6 +29,7 @@ pub spec fn is_first_clue(found: Clue?, run: Run, tokens: Tokens, catalog: Catal
   clue.index < run.numerals.size
     and starts_with_labels(run, clue.index)
     and not evidence.has_just_labels(run, tokens, catalog)
+    and (clue.unit != :certain or evidence.has_certain_sign(run, tokens))
     and if clue.unit == :certain and (clue.index == 0 or run.numerals[1].link.is_tight) {
       evidence.line_shows_measurement(run, tokens)
     }
@@ -80,6 +81,9 @@ type Form =
 
 fn form_of(run: Run, index: Size, catalog: Catalog) -> Form {
   proved require index < run.numerals.size
+  claim if run.numerals[index].label is some(label) and suffixes.has_unit_as_suffix(label) {
+    result == :value
+  }
 
   numeral = run.numerals[index]
   label = numeral.label else return :value

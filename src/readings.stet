@@ -88,7 +88,7 @@ pub fn Context.new(
 
 spec fn Context.fits(self, reading: Reading) -> Bool { reading.fits(@run, @phrase, @tokens) }
 
-// Returns the first reading that fits the run. Each comes before those that would misread it.
+// Returns the first reading that suits the run. Each comes before those that would misread it.
 pub fn Context.reading(self, entries: Entries) -> Reading {
   claim result.fits(@run, @phrase, @tokens)
 

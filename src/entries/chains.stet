@@ -1,5 +1,6 @@
 // Tells a list of parts such as "12-lens; 14-stop" or "12 = lens, 14 = stop" from counts and
 // formulas. One entry reads just as "a 12-lens array" starts, so it takes what's around it to tell.
+// So a name is read more loosely here than in names.stet: it may wrap, or be one that no mark has.
 part of entries
 
 // Returns the positions of the runs that have a hyphen or "=" before their names in such a list.

@@ -4,6 +4,7 @@ part of readings
 
 // Returns none if none of the run's numbers is a measurement.
 fn Context.as_measurement(self) -> Reading? {
+  claim (result is none) == (@deciding_clue() is none)
   claim result is none or not evidence.has_just_labels(@run, @tokens, @catalog)
   claim if result is some(reading) { @fits(reading) }
   claim if result is some(reading) {
@@ -65,11 +66,7 @@ fn start_of_measurement(numerals: [Numeral], index: Size) -> Size {
   claim result > 0 or index == 0 or numerals[1].link.is_tight
 
   var start = index
-  while numerals[start].link.is_tight {
-    invariant start > 0 or index == 0 or numerals[1].link.is_tight
-
-    start -= 1
-  }
+  while numerals[start].link.is_tight { start -= 1 }
 
   start
 }

@@ -6,7 +6,7 @@ part of readings
 // the line above is another cell or a column's title, unless it's a name such as "the stop".
 fn Context.as_surface(self) -> Reading? {
   claim if result is some(reading) { @fits(reading) and reading.naming is none }
-  claim result is none or @layout.surface_numbers.has(@tokens[@run.first].place)
+  claim (result is not none) == @layout.surface_numbers.has(@tokens[@run.first].place)
 
   first = @tokens[@run.first]
   if not @layout.surface_numbers.has(first.place) { return none }
